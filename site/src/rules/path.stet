@@ -1,0 +1,118 @@
+// The way that a cable goes: a chain of stops, with a straight segment from each to the next.
+// A chain can't have a hole in it, so a part that isn't known has to be an undisclosed segment.
+import json { Json }
+import ./geometry { Point, Segment, Span }
+
+pub table SiteKind | label: Str | usual_length: SiteLength {
+  building         | "Building" | 30
+  bridge           | "Bridge"   | 100
+  tunnel           | "Tunnel"   | 200
+  chamber          | "Chamber"  | 2
+}
+
+pub SiteKind is Json
+
+pub type SiteLength = Int where 1 <= it <= 100_000, "Enter from 1 to 100,000 metres."
+
+// `length` is how much of the route is in the site, half before its stop and half after.
+pub data Site { name: Text, kind: SiteKind, length: SiteLength }
+pub Site is Json
+
+// `is_disclosed` is about the segment that arrives here, so it means nothing on the first stop.
+pub data Stop { at: Point, site: Site? = none, is_disclosed: Bool = true }
+pub Stop is Json
+
+pub data Path { stops: List<Stop> = [] }
+pub Path is Json
+
+// A segment, and where it comes along its path.
+pub data Leg { segment: Segment, span: Span }
+
+pub fn Path.is_drawn(self) -> Bool { @stops.size >= 2 }
+
+// Segment `i` goes from stop `i` to stop `i + 1`.
+pub fn Path.segments(self) -> List<Segment> {
+  claim result.size == max(0, @stops.size - 1)
+  claim every i, segment in result {
+    segment.from == @stops[i].at
+      and segment.to == @stops[i + 1].at
+      and segment.is_disclosed == @stops[i + 1].is_disclosed
+  }
+
+  var segments = List<Segment>()
+  for i in 1..@stops.size {
+    stop = @stops[i]
+    segments.push(Segment { from: @stops[i - 1].at, to: stop.at, is_disclosed: stop.is_disclosed })
+  }
+
+  segments
+}
+
+// The segments laid end to end, so that each metre of the path is in just one of them.
+pub fn Path.legs(self) -> List<Leg> {
+  claim result.size == @segments().size
+  claim every i, leg in result {
+    leg.segment == @segments()[i]
+      and leg.span.from == (if i == 0 { 0 } else { result[i - 1].span.to })
+      and leg.span.length() == leg.segment.length()
+  }
+
+  var legs = List<Leg>()
+  for segment in @segments() {
+    from = legs.last()?.span.to else 0
+    legs.push(Leg { segment, span: Span { from, to: from + segment.length() } })
+  }
+
+  legs
+}
+
+// An undisclosed segment counts as a straight line, which is the least that it can be.
+pub fn Path.length(self) -> Int { @distance_to_stop(@segments().size) }
+
+pub fn Path.distance_to_stop(self, index: Size) -> Int {
+  @segments()[..index].sum(segment => segment.length())
+}
+
+// The one or two segments that end at a stop.
+pub fn Path.segments_at(self, index: Size) -> List<Segment> {
+  segments = @segments()
+  segments[max(0, index - 1)..min(index + 1, segments.size)]
+}
+
+// The corners of the part of the path that's in `span`, with its two ends.
+pub fn Path.trace(self, span: Span) -> List<Point> {
+  var points = List<Point>()
+  for leg in @legs() {
+    if not leg.span.touches(span) { continue }
+    for metre in [max(span.from, leg.span.from), min(span.to, leg.span.to)] {
+      point = leg.segment.point_at(F64(metre - leg.span.from) / F64(max(1, leg.span.length())))
+      if points.last() != point { points.push(point) }
+    }
+  }
+
+  points
+}
+
+pub fn Path.point_at(self, metre: Int) -> Point? { @trace(Span { from: metre, to: metre }).first() }
+
+pub fn Path.reversed(self) -> Path {
+  var stops = List<Stop>()
+  for i, stop in reverse @stops {
+    stops.push(Stop { ..stop, is_disclosed: @stops.get(i + 1)?.is_disclosed else true })
+  }
+
+  Path { stops }
+}
+
+// Puts a bend in a segment. Both halves are as disclosed as the whole was.
+pub fn Path.bend(edit self, segment: Size, at: Point) {
+  @stops.insert(segment + 1, Stop { at, is_disclosed: @stops[segment + 1].is_disclosed })
+}
+
+// The segment that takes the place of two is undisclosed if either of them was.
+pub fn Path.remove_stop(edit self, index: Size) {
+  removed = @stops.remove(index)
+  if index == @stops.size { return }
+  edit next = @stops[index]
+  next.is_disclosed = index == 0 or (next.is_disclosed and removed.is_disclosed)
+}

@@ -1,0 +1,35 @@
+import ./helpers { hiding, point, segment, span, through }
+
+fn corner() -> Path { through([(0, 0), (100, 0), (100, 50), (130, 90)]) }
+
+test "legs are laid end to end" {
+  expect corner().legs().map(leg => leg.span) == [span(0, 100), span(100, 150), span(150, 200)]
+  expect corner().length() == 200
+  expect corner().distance_to_stop(2) == 150
+  expect Path {}.length() == 0
+}
+
+test "a trace follows the corners" {
+  expect corner().trace(span(60, 120)) == [point(60, 0), point(100, 0), point(100, 20)]
+  expect corner().point_at(175) == point(115, 70)
+  expect corner().point_at(201) is none
+}
+
+test "an end has one segment, and a corner has two" {
+  expect corner().segments_at(0) == [segment(0, 0, 100, 0)]
+  expect corner().segments_at(1) == [segment(0, 0, 100, 0), segment(100, 0, 100, 50)]
+  expect corner().segments_at(3) == [segment(100, 50, 130, 90)]
+}
+
+fn disclosures(path: Path) -> List<Bool> { path.segments().map(it => it.is_disclosed) }
+
+test "editing a path never discloses a segment by accident" {
+  var path = hiding(corner(), 0)
+  expect disclosures(path.reversed()) == [true, true, false]
+  path.bend(0, point(50, 10))
+  expect disclosures(path) == [false, false, true, true]
+  path.remove_stop(2)
+  expect disclosures(path) == [false, false, true]
+  path.remove_stop(1)
+  expect disclosures(path) == [false, true]
+}
