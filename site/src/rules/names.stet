@@ -1,0 +1,81 @@
+// Whether two carriers' names might be for the same place. This is a guess, for a person to check.
+import text_search
+
+pub type Likeness = unlike | alike | same
+
+// These say what sort of place it is, and not which one. Carriers add and drop them freely.
+const filler = """
+  the of and at on no st saint street rd road ave avenue ln lane way sq square
+  exchange exch exc te ate co pop node hub site office building bldg house hse
+  bridge br brg bdg crossing xing tunnel chamber manhole mh jb cabinet cab
+  """
+
+// Names are the same if every telling word of each is in the other, and alike if any is.
+pub fn likeness(first: Str, second: Str) -> Likeness {
+  (ours, theirs) = (telling_words(first), telling_words(second))
+  if ours.is_empty() or theirs.is_empty() { return :unlike }
+  if ours.join("") == theirs.join("") { return :same }
+
+  found = ours.count(word => has_match(theirs, word))
+  if found == ours.size and theirs.all(word => has_match(ours, word)) { return :same }
+  if found > 0 or ours.has(initials(second)) or theirs.has(initials(first)) { return :alike }
+  :unlike
+}
+
+fn words(name: Str) -> List<Text> {
+  var spaced = ""
+  for char in text_search.fold(name).chars {
+    match char {
+      '\'' | '’' => {}
+      'a'..='z' | '0'..='9' | 'À'..='῿' | '々'..='힣' => spaced.push_char(char)
+      else => spaced.push(' ')
+    }
+  }
+
+  spaced.split(' ').list().filter(word => not word.is_empty()).map(word => Text(word))
+}
+
+// A name that's all filler, such as "The Exchange", has to be told by that.
+fn telling_words(name: Str) -> List<Text> {
+  telling = words(name).filter(word => not filler.words().any(common => common == word))
+  if telling.is_empty() { words(name) } else { telling }
+}
+
+fn initials(name: Str) -> Text {
+  all = words(name)
+  if all.size < 2 { "" } else { all.map(word => word.first_bytes(1)).join("") }
+}
+
+fn has_match(others: [Text], word: Str) -> Bool { others.any(other => are_one_word(word, other)) }
+
+fn are_one_word(first: Str, second: Str) -> Bool {
+  if first == second { return true }
+
+  // Chamber 1204 isn't a misspelling of chamber 1205.
+  if first.bytes.any(byte => byte.is_digit()) or second.bytes.any(byte => byte.is_digit()) {
+    return false
+  }
+
+  is_short_for(first, second) or is_short_for(second, first) or are_a_typo_apart(first, second)
+}
+
+// "Vic" is short for "Victoria", and so is "Vctr".
+fn is_short_for(short: Str, long: Str) -> Bool {
+  if short.size < 3 or long.size <= short.size { return false }
+  consonants = long.bytes[1..].filter(byte => not "aeiou".bytes.has(byte))
+  long.starts_with(short) or (short[0] == long[0] and short.bytes[1..] == consonants)
+}
+
+// Whether one letter was added, dropped or changed, in words that are long enough to tell.
+fn are_a_typo_apart(first: [u8], second: [u8]) -> Bool {
+  shorter = min(first.size, second.size)
+  if shorter < 5 { return false }
+
+  var start = 0, end = 0
+  while start < shorter and first[start] == second[start] { start += 1 }
+  while start + end < shorter and first[first.size - 1 - end] == second[second.size - 1 - end] {
+    end += 1
+  }
+
+  max(first.size, second.size) - start - end <= 1
+}

@@ -1,0 +1,30 @@
+test "filler, case, accents and punctuation don't matter" {
+  expect likeness("Mill Street Exchange", "MILL ST. (TE)") == :same
+  expect likeness("St Mary's Bridge", "Saint Marys Xing") == :same
+  expect likeness("Pont Émile", "pont emile") == :same
+  expect likeness("North Gate", "Northgate PoP") == :same
+  expect likeness("Мост Победы", "мост победы") == :same
+  expect likeness("The Exchange", "the exchange") == :same
+}
+
+test "abbreviations and slips of the pen are seen through" {
+  expect likeness("Victoria Bridge", "Vic Br") == :same
+  expect likeness("Victoria Bridge", "VCTR-BDG") == :same
+  expect likeness("Harbour House", "Harbor Hse") == :same
+}
+
+test "one shared word, or the initials, make names alike" {
+  expect likeness("Old Mill Exchange", "Mill PoP 2") == :alike
+  expect likeness("Mill Street Exchange", "MSE-04") == :alike
+}
+
+test "filler alone, or a number that's nearly the same, doesn't" {
+  expect likeness("Mill Street Exchange", "King Street Exchange") == :unlike
+  expect likeness("Chamber 12045", "Chamber 12046") == :unlike
+  expect likeness("Mill Road", "Hill Road") == :unlike
+  expect likeness("", "—") == :unlike
+}
+
+test "it doesn't matter which name comes first" (first: Text, second: Text) {
+  expect likeness(first, second) == likeness(second, first)
+}
