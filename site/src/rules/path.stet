@@ -30,6 +30,10 @@ pub data Leg { segment: Segment, span: Span }
 
 pub fn Path.is_drawn(self) -> Bool { @stops.size >= 2 }
 
+pub fn Path.ends(self) -> List<Point> {
+  if @is_drawn() { [@stops[0].at, @stops[@stops.size - 1].at] } else { [] }
+}
+
 // Segment `i` goes from stop `i` to stop `i + 1`.
 pub fn Path.segments(self) -> List<Segment> {
   claim result.size == max(0, @stops.size - 1)
@@ -94,15 +98,6 @@ pub fn Path.trace(self, span: Span) -> List<Point> {
 }
 
 pub fn Path.point_at(self, metre: Int) -> Point? { @trace(Span { from: metre, to: metre }).first() }
-
-pub fn Path.reversed(self) -> Path {
-  var stops = List<Stop>()
-  for i, stop in reverse @stops {
-    stops.push(Stop { ..stop, is_disclosed: @stops.get(i + 1)?.is_disclosed else true })
-  }
-
-  Path { stops }
-}
 
 // Puts a bend in a segment. Both halves are as disclosed as the whole was.
 pub fn Path.bend(edit self, segment: Size, at: Point) {

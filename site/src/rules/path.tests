@@ -25,7 +25,6 @@ fn disclosures(path: Path) -> List<Bool> { path.segments().map(it => it.is_discl
 
 test "editing a path never discloses a segment by accident" {
   var path = hiding(corner(), 0)
-  expect disclosures(path.reversed()) == [true, true, false]
   path.bend(0, point(50, 10))
   expect disclosures(path) == [false, false, true, true]
   path.remove_stop(2)

@@ -1,0 +1,95 @@
+// Finding where the drawn parts of two routes come close, and telling stretches from crossings.
+import graph
+import ./finding { Basis, Finding, Kind }
+import ./geometry { Segment, Span }
+import ./nearness { part_near }
+import ./path { Leg, Path }
+import ./sides { Both, Side }
+
+// A straight crossing at 30° stays within reach for four times the reach. Routes that stay close
+// for longer than that are running together, however they zigzag.
+const longest_crossing_in_reaches = 4
+
+// Two segments that come within reach of each other, and the metres of each that do.
+data Contact { legs: Both<Leg>, spans: Both<Span> }
+
+// Contacts that run into each other make one finding, however many segments they're drawn with.
+pub fn find(routes: Both<Path>, reach: Int) -> List<Finding> {
+  join_up(contacts(routes, reach)).map(run => describe(run, routes, reach))
+}
+
+// The straight line of an undisclosed segment is only a placeholder, so it isn't measured.
+fn contacts(routes: Both<Path>, reach: Int) -> List<Contact> {
+  backup_legs = routes.backup.legs().filter(leg => leg.segment.is_disclosed)
+  routes.main.legs().filter(leg => leg.segment.is_disclosed).flat_map(main => {
+    backup_legs.filter_map(backup => contact(main, backup, reach))
+  })
+}
+
+fn contact(main: Leg, backup: Leg, reach: Int) -> Contact? {
+  on_main = try part_near(main.segment, backup.segment, reach)
+  on_backup = try part_near(backup.segment, main.segment, reach)
+  Contact {
+    legs: Both { main, backup },
+    spans: Both {
+      main: on_main.shifted(main.span.from),
+      backup: on_backup.shifted(backup.span.from),
+    },
+  }
+}
+
+fn join_up(all: [Contact]) -> List<List<Contact>> {
+  var sets = graph.UnionFind.new()
+  for i, later in all {
+    for j, earlier in all[..i] {
+      if later.spans.main.touches(earlier.spans.main)
+          and later.spans.backup.touches(earlier.spans.backup) {
+        _ = sets.union(i, j)
+      }
+    }
+  }
+
+  var runs = Map<Int, List<Contact>>()
+  for i, one in all { runs.get_or_insert(sets.find(i), []).push(one) }
+  runs.values()
+}
+
+fn describe(run: [Contact], routes: Both<Path>, reach: Int) -> Finding {
+  Finding {
+    kind: classify(run, routes, reach),
+    basis: Both { main: basis(run, :main), backup: basis(run, :backup) },
+    spans: Both { main: [extent(run, :main)], backup: [extent(run, :backup)] },
+  }
+}
+
+fn classify(run: [Contact], routes: Both<Path>, reach: Int) -> Kind {
+  length = max(extent(run, :main).length(), extent(run, :backup).length())
+  if length > longest_crossing_in_reaches * reach { return :stretch }
+  if run.any(it => it.legs.main.segment.runs_beside(it.legs.backup.segment)) { return :stretch }
+  if run.any(it => cross(it.legs.main.segment, it.legs.backup.segment, routes)) { return :crossing }
+  :pinch
+}
+
+// A route that ends on the other, as both do at the branch, doesn't cross it.
+fn cross(main: Segment, backup: Segment, routes: Both<Path>) -> Bool {
+  main.meets(backup) and not [routes.main, routes.backup].any(route => {
+    route.ends().any(end => main.has(end) and backup.has(end))
+  })
+}
+
+fn extent(run: [Contact], side: Side) -> Span {
+  var whole = run[0].spans.on(side)
+  for one in run { whole = whole.joined(one.spans.on(side)) }
+  whole
+}
+
+// The segments that take part, each once, in the route's order.
+fn basis(run: [Contact], side: Side) -> Basis {
+  legs = run.map(it => it.legs.on(side)).sorted_by(leg => (leg.span.from, leg.span.to))
+  var segments = List<Segment>()
+  for leg in legs {
+    if not segments.has(leg.segment) { segments.push(leg.segment) }
+  }
+
+  Basis { segments }
+}

@@ -1,0 +1,57 @@
+import ./helpers { hiding, segment, span, through }
+
+fn road() -> Path { through([(0, 0), (1000, 0)]) }
+
+// Each finding's kind, and its metres on the main route and on the backup.
+fn found(main: Path, backup: Path) -> List<(Kind, Span, Span)> {
+  find(Both { main, backup }, 20).map(it => (it.kind, it.spans.main[0], it.spans.backup[0]))
+}
+
+test "a crossing is told from a stretch" {
+  expect found(road(), through([(300, -100), (300, 100)]))
+    == [(:crossing, span(280, 320), span(80, 120))]
+  expect found(road(), through([(300, 12), (500, 12)]))
+    == [(:stretch, span(284, 516), span(0, 200))]
+  expect found(road(), through([(300, 21), (500, 21)])).is_empty()
+}
+
+test "a crossing at a shallow angle is a stretch" {
+  expect found(road(), through([(100, -150), (500, 150)]))[0].0 == :crossing
+  expect found(road(), through([(60, -70), (540, 70)]))
+    == [(:stretch, span(229, 371), span(179, 321))]
+}
+
+test "a crossing is one crossing, even if it's drawn in short pieces through a corner" {
+  main = through([(0, 0), (295, 0), (300, 0), (1000, 0)])
+  backup = through([(300, -100), (300, -5), (300, 0), (300, 5), (300, 100)])
+  expect found(main, backup) == [(:crossing, span(280, 320), span(80, 120))]
+}
+
+test "a stretch goes on round a corner, and rests on every segment in it" {
+  main = through([(0, 0), (100, 0), (100, 100), (100, 200), (400, 200)])
+  backup = through([(0, 0), (100, 0), (100, 100)])
+  expect found(main, backup) == [(:stretch, span(0, 220), span(0, 200))]
+  expect find(Both { main, backup }, 20)[0].basis.main.segments == main.segments()[..3]
+}
+
+test "a zigzag along the other route is a stretch, and not a row of crossings" {
+  zigzag = through(List.filled_by(21, i => (100 + i * 10, if i % 2 == 0 { 5 } else { -5 })))
+  expect found(road(), zigzag) == [(:stretch, span(81, 319), span(0, 280))]
+}
+
+test "routes that come close or end together, without crossing, make a pinch point" {
+  expect found(road(), through([(300, 12), (300, 100)])) == [(:pinch, span(284, 316), span(0, 8))]
+  expect found(road(), through([(2000, 0), (1000, 0)]))
+    == [(:pinch, span(980, 1000), span(980, 1000))]
+}
+
+test "two visits to the same road are two findings" {
+  backup = through([(100, -100), (100, 100), (700, 100), (700, -100)])
+  expect found(road(), backup).map(it => it.1) == [span(80, 120), span(680, 720)]
+}
+
+test "an undisclosed segment's straight line isn't measured" {
+  expect found(road(), hiding(road(), 0)).is_empty()
+  expect find(Both { main: road(), backup: road() }, 20)[0].basis.backup.segments
+    == [segment(0, 0, 1000, 0)]
+}

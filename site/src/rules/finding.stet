@@ -1,0 +1,27 @@
+// A place where one accident might cut both routes.
+import json { Json }
+import ./geometry { Segment, Span }
+import ./path { Site }
+import ./sides { Both }
+
+// Only a kind that `has_length` adds to the shared length. A crossing is a risk at one point.
+pub table Kind | label: Str    | has_length: Bool {
+  stretch      | "Stretch"     | true
+  same_place   | "Same place"  | true
+  crossing     | "Crossing"    | false
+  pinch        | "Pinch point" | false
+  undisclosed  | "Undisclosed" | false
+}
+
+pub Kind is Json
+
+// The parts of one route that a finding is about. If they change, it's another finding.
+pub data Basis { segments: List<Segment> = [], site: Site? = none }
+pub Basis is Json
+
+// `spans` are the metres of each route that it covers, in order.
+pub data Finding { kind: Kind, basis: Both<Basis>, spans: Both<List<Span>> }
+
+pub fn Finding.swapped(self) -> Finding {
+  Finding { kind: @kind, basis: @basis.swapped(), spans: @spans.swapped() }
+}
