@@ -8,7 +8,6 @@ pub type Coordinate = Int where -max_coordinate <= it <= max_coordinate, "must b
 
 pub data Point { east: Coordinate, north: Coordinate }
 pub Point is Json
-pub Point is Ordered
 
 // If a segment isn't disclosed, only its ends are known. The cable may go anywhere between them.
 pub data Segment { from: Point, to: Point, is_disclosed: Bool = true }

@@ -30,3 +30,28 @@ pub fn naming(take whole: Path, index: Size, name: Str, kind: SiteKind) -> Path 
   whole.stops[index].site = Site { name, kind, length: kind.usual_length }
   whole
 }
+
+// Generated routes stay on a small, coarse grid and use few names, so that they often meet.
+pub type Cell = Int where 0 <= it <= 12
+
+pub table Landmark | title: Str             | kind: SiteKind {
+  mill             | "Mill Street Exchange" | :building
+  old_mill         | "Old Mill PoP"         | :building
+  bridge           | "Victoria Bridge"      | :bridge
+}
+
+pub data Sketch { east: Cell, north: Cell, landmark: Landmark?, doubt: Cell }
+
+pub fn sketched(sketches: [Sketch]) -> Path {
+  stops = sketches[..min(8, sketches.size)].map(it => Stop {
+    at: point(it.east * 17, it.north * 13),
+    site: it.landmark.map(landmark => Site {
+      name: landmark.title,
+      kind: landmark.kind,
+      length: 45,
+    }),
+    is_disclosed: it.doubt < 10,
+  })
+
+  Path { stops }
+}

@@ -99,6 +99,33 @@ pub fn Path.trace(self, span: Span) -> List<Point> {
 
 pub fn Path.point_at(self, metre: Int) -> Point? { @trace(Span { from: metre, to: metre }).first() }
 
+// An arbitrary order, which depends on nothing but the two paths.
+pub fn Path.precedes(self, other: Path) -> Bool {
+  if @stops.size != other.stops.size { return @stops.size < other.stops.size }
+  for i, stop in @stops {
+    if stop != other.stops[i] { return stop.precedes(other.stops[i]) }
+  }
+
+  false
+}
+
+fn Stop.precedes(self, other: Stop) -> Bool {
+  if @at != other.at {
+    return (@at.east, @at.north) < (other.at.east, other.at.north)
+  }
+
+  if @is_disclosed != other.is_disclosed { return @is_disclosed }
+  theirs = other.site else return false
+  ours = @site else return true
+  if ours.name != theirs.name { return ours.name < theirs.name }
+  (Int(ours.kind), ours.length) < (Int(theirs.kind), theirs.length)
+}
+
+// Of two different paths, exactly one comes first.
+pub proof fn one_precedes(first: Path, second: Path) {
+  claim first == second or first.precedes(second) != second.precedes(first)
+}
+
 // Puts a bend in a segment. Both halves are as disclosed as the whole was.
 pub fn Path.bend(edit self, segment: Size, at: Point) {
   @stops.insert(segment + 1, Stop { at, is_disclosed: @stops[segment + 1].is_disclosed })
