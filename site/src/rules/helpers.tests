@@ -1,5 +1,7 @@
 // Short ways to write the rules' values in tests.
+import time
 import ./geometry { Coordinate, Point, Segment, Span }
+import ./review { Reply, Verdict }
 import ./path { Path, Site, SiteKind, Stop }
 
 pub fn point(east: Coordinate, north: Coordinate) -> Point { Point { east, north } }
@@ -54,4 +56,8 @@ pub fn sketched(sketches: [Sketch]) -> Path {
   })
 
   Path { stops }
+}
+
+pub fn reply(verdict: Verdict) -> Reply {
+  Reply { verdict, note: "By letter", day: time.Date.of(2027, 1, 8) else panic("that's a date") }
 }

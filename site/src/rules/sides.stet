@@ -19,4 +19,4 @@ pub fn Both.on(self, side: Side) -> edit T {
   if side == :main { @main } else { @backup }
 }
 
-pub fn Both.swapped<T: Copy>(self) -> Both<T> { Both { main: @backup, backup: @main } }
+pub fn Both.swapped<T: Copy>(self) -> Both<T> { Both { main: copy @backup, backup: copy @main } }

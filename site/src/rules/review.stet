@@ -1,0 +1,123 @@
+// The two routes, and the carriers' answers about them. They're kept together so that no route can
+// change without the answers that rest on it lapsing.
+import json { Json }
+import time
+import ./finding { Basis, Finding, Kind }
+import ./path { Path }
+import ./sides { Both, Side }
+
+pub type Verdict = confirmed | cleared
+pub Verdict is Json
+
+// What the engineer decided, and what the carrier said that led her to it.
+pub data Reply { verdict: Verdict, note: Text, day: time.Date }
+pub Reply is Json
+
+// A reply, with the segments and sites that it was about, exactly as they were drawn then.
+pub data Answer { kind: Kind, basis: Both<Basis>, reply: Reply, has_lapsed: Bool = false }
+pub Answer is Json
+
+pub fn Answer.stands_for(self, finding: Finding) -> Bool {
+  not @has_lapsed and @kind == finding.kind and @basis == finding.basis
+}
+
+// Whether every segment and site of `basis` is on `route` as it's drawn now.
+pub fn is_on(basis: Basis, route: Path) -> Bool {
+  segments = route.segments()
+  basis.segments.all(segment => segments.has(segment))
+    and (basis.site is none or route.stops.any(stop => stop.site == basis.site))
+}
+
+fn are_on(basis: Both<Basis>, routes: Both<Path>) -> Bool {
+  is_on(basis.main, routes.main) and is_on(basis.backup, routes.backup)
+}
+
+pub type Review { pub readonly routes: Both<Path>, pub readonly answers: List<Answer> }
+  // No answer outlives the drawing that it was given for.
+  claim every answer in @answers { answer.has_lapsed or are_on(answer.basis, @routes) }
+  // Nobody can answer for a path that hasn't been disclosed.
+  claim every answer in @answers { answer.kind != :undisclosed }
+
+pub Review is Json
+
+pub fn Review.new(take routes: Both<Path>) -> Review { Review { routes, answers: [] } }
+
+// The reply that holds for a finding, if any does.
+pub fn Review.reply_to(self, finding: Finding) -> Reply? {
+  claim (result is not none) == any answer in @answers { answer.stands_for(finding) }
+  claim if result is some(reply) {
+    any answer in @answers { answer.stands_for(finding) and answer.reply == reply }
+  }
+
+  claim if finding.kind == :undisclosed { result is none }
+
+  @answers.first_where(answer => answer.stands_for(finding))?.reply
+}
+
+// Records a reply in place of any that the finding had. It's refused for an undisclosed segment,
+// and for a finding from a drawing that has since changed.
+pub fn Review.answer(edit self, finding: Finding, take reply: Reply) -> Bool {
+  claim result == (finding.kind != :undisclosed and are_on(finding.basis, @routes))
+  claim if result { @reply_to(finding) == reply } else { identical(self, old self) }
+  claim @routes == old @routes
+
+  if finding.kind == :undisclosed or not are_on(finding.basis, @routes) { return false }
+  @reopen(finding)
+  @answers.push(Answer { kind: finding.kind, basis: finding.basis, reply })
+  true
+}
+
+pub fn Review.reopen(edit self, finding: Finding) {
+  claim @answers == (old @answers).filter(answer => not answer.stands_for(finding))
+  claim @routes == old @routes
+
+  @answers.retain(answer => not answer.stands_for(finding))
+}
+
+// Replaces one route. An answer lapses just when something that it rests on is no longer there, and
+// drawing that again doesn't bring it back.
+pub fn Review.redraw(edit self, side: Side, take route: Path) {
+  claim @routes.on(side) == route and @routes.on(side.other()) == (old @routes).on(side.other())
+  claim @answers.size == old @answers.size
+  claim every i, before in old @answers {
+    @answers[i] == Answer {
+      ..before,
+      has_lapsed: before.has_lapsed or not is_on(before.basis.on(side), route),
+    }
+  }
+
+  for edit answer in @answers {
+    if not is_on(answer.basis.on(side), route) { answer.has_lapsed = true }
+  }
+
+  @routes.on(side) = route
+}
+
+// Makes the backup the main route, and the main the backup. Every answer goes with its routes.
+pub fn Review.swap(edit self) {
+  claim @routes == (old @routes).swapped()
+  claim @answers == (old @answers).map(answer => Answer { ..answer, basis: answer.basis.swapped() })
+
+  self = Review {
+    routes: @routes.swapped(),
+    answers: @answers.map(answer => Answer { ..answer, basis: answer.basis.swapped() }),
+  }
+}
+
+// Whether an answer seems to be about an earlier drawing of this finding. That only decides whether
+// it's shown there as a reminder, and never counts for anything.
+pub fn Answer.resembles(self, finding: Finding) -> Bool {
+  if finding.kind == :undisclosed or (@kind == :same_place) != (finding.kind == :same_place) {
+    return false
+  }
+
+  Side.all.all(side => overlap(@basis.on(side), finding.basis.on(side)))
+}
+
+fn overlap(before: Basis, now: Basis) -> Bool {
+  if before.site is some(was) and now.site is some(site) {
+    return was.name == site.name or before.segments == now.segments
+  }
+
+  before.segments.any(was => now.segments.any(it => it.from == was.from or it.to == was.to))
+}

@@ -1,0 +1,74 @@
+import ./helpers { hiding, naming, point, reply, through }
+import ./survey { find_risks }
+
+// The main route's first segment crosses the backup's second.
+fn main_route() -> Path { through([(0, 0), (400, 0), (800, 0)]) }
+fn backup_route() -> Path { through([(-300, -200), (200, -200), (200, 200)]) }
+
+fn only_finding(review: Review) -> Finding {
+  [finding] = find_risks(review.routes, 20) else panic("expected one finding")
+  finding
+}
+
+fn cleared(main: Path, backup: Path) -> Review {
+  var review = Review(Both { main, backup })
+  expect review.answer(only_finding(review), reply(:cleared))
+  review
+}
+
+fn is_cleared(review: Review) -> Bool { review.reply_to(only_finding(review))?.verdict == :cleared }
+
+fn moving(take route: Path, stop: Size) -> Path {
+  route.stops[stop].at.north += 1
+  route
+}
+
+test "a clearance lapses if either segment is redrawn, by so much as a metre" {
+  (side, stop) = each((Side.main, 0), (Side.main, 1), (Side.backup, 1), (Side.backup, 2))
+  var review = cleared(main_route(), backup_route())
+  expect is_cleared(review)
+  review.redraw(side, moving(review.routes.on(side), stop))
+  expect not is_cleared(review)
+  expect review.answers[0].resembles(only_finding(review))
+}
+
+test "it stays if only other segments are" {
+  var review = cleared(main_route(), backup_route())
+  review.redraw(:main, moving(main_route(), 2))
+  review.redraw(:backup, moving(backup_route(), 0))
+  expect is_cleared(review)
+}
+
+test "putting the segment back doesn't bring the clearance back" {
+  var review = cleared(main_route(), backup_route())
+  review.redraw(:main, each(moving(main_route(), 0), hiding(main_route(), 0), Path {}))
+  review.redraw(:main, main_route())
+  expect not is_cleared(review)
+}
+
+test "an answer about two sites lapses if one is moved or renamed" {
+  main = naming(main_route(), 1, "Mill Exchange", :building)
+  backup = naming(through([(400, 100), (400, 500)]), 0, "Mill TE", :building)
+  var review = cleared(main, backup)
+  review.redraw(:main, each(moving(main, 1), naming(main, 1, "Mill PoP", :building)))
+  expect not is_cleared(review)
+}
+
+test "a clearance survives a swap" {
+  var review = cleared(main_route(), backup_route())
+  review.swap()
+  expect review.routes.main == backup_route() and is_cleared(review)
+}
+
+test "an undisclosed segment can't be cleared" {
+  var review = Review(Both { main: hiding(main_route(), 0), backup: backup_route() })
+  expect not review.answer(only_finding(review), reply(:cleared))
+}
+
+test "a file whose route was changed under a standing answer isn't read" {
+  saved = json.encode(cleared(main_route(), backup_route()))
+  expect json.try_decode<Review>(saved) is not none
+  tampered =
+    saved.replace(`"at":` + json.encode(point(400, 0)), `"at":` + json.encode(point(400, 9)))
+  expect json.try_decode<Review>(tampered) is none
+}
