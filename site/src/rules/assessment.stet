@@ -1,0 +1,145 @@
+// What the findings and the answers add up to: how much is shared, unknown and separate.
+import ./exposure { Band, Exposure, Profile, count_metres, exposure_at }
+import ./finding { Finding }
+import ./path { Path }
+import ./review { Reply, Review }
+import ./sides { Both, Side }
+import ./survey
+
+// `reply` is the one that holds now. `earlier` is one that has lapsed, kept as a reminder.
+pub data Risk { key number: Int, finding: Finding, reply: Reply?, earlier: Reply? }
+
+pub fn Risk.is_cleared(self) -> Bool { @reply?.verdict == :cleared }
+
+pub fn Risk.is_confirmed(self) -> Bool { @reply?.verdict == :confirmed }
+
+// `unproven` means that nothing is known to be shared, but some path is undisclosed.
+pub type Outlook = incomplete | at_risk | unproven | separate
+
+pub data Assessment { risks: List<Risk>, profiles: Both<Profile>, outlook: Outlook }
+
+// The two routes seldom share quite the same length, so the headline figures take the greater.
+pub fn Assessment.shared(self) -> Int { max(@profiles.main.shared(), @profiles.backup.shared()) }
+
+pub fn Assessment.unknown(self) -> Int {
+  max(@profiles.main.metres(:unknown), @profiles.backup.metres(:unknown))
+}
+
+pub fn Assessment.remaining(self) -> List<Risk> { @risks.filter(risk => not risk.is_cleared()) }
+
+pub fn assess(review: Review, reach: Int) -> Assessment {
+  // No metre of an undisclosed segment is counted as separate, whatever has been answered.
+  claim every side: Side {
+    keeps_doubt(review.routes.on(side), result.profiles.on(side))
+  }
+
+  // The routes are called separate just when they're drawn and disclosed, and all is cleared.
+  claim (result.outlook == :separate)
+    == (result.risks.all(risk => risk.is_cleared()) and every side: Side {
+      review.routes.on(side).is_drawn() and is_disclosed(review.routes.on(side))
+    })
+
+  // The shared length is the number of metres that are in at least one shared risk.
+  claim every side: Side {
+    result.profiles.on(side).shared() == range_list(0, review.routes.on(side).length())
+      .count(metre => is_shared(result.risks, side, metre))
+  }
+
+  // No finding is left out.
+  claim result.risks.map(risk => risk.finding) == survey.find_risks(review.routes, reach)
+
+  // A risk is only cleared by an answer about these very segments, which hasn't lapsed.
+  claim every risk in result.risks { risk.reply == review.reply_to(risk.finding) }
+
+  risks = list_risks(review, reach)
+  profiles = Both {
+    main: profile(review.routes.main, :main, risks),
+    backup: profile(review.routes.backup, :backup, risks),
+  }
+
+  Assessment { outlook: outlook(review.routes, risks), risks, profiles }
+}
+
+spec fn keeps_doubt(route: Path, profile: Profile) -> Bool {
+  every leg in route.legs() {
+    every band in profile.bands {
+      leg.segment.is_disclosed
+        or band.exposure != :separate
+        or max(leg.span.from, band.span.from) >= min(leg.span.to, band.span.to)
+    }
+  }
+}
+
+spec fn is_shared(risks: [Risk], side: Side, metre: Int) -> Bool {
+  any risk in risks {
+    risk.finding.kind is :stretch | :same_place
+      and risk.reply?.verdict != :cleared
+      and any span in risk.finding.spans.on(side) { span.from <= metre < span.to }
+  }
+}
+
+fn is_disclosed(route: Path) -> Bool { route.segments().all(segment => segment.is_disclosed) }
+
+fn list_risks(review: Review, reach: Int) -> List<Risk> {
+  claim result.map(risk => risk.finding) == survey.find_risks(review.routes, reach)
+  claim every risk in result { risk.reply == review.reply_to(risk.finding) }
+
+  findings = survey.find_risks(review.routes, reach)
+  spent = review.answers.filter(answer => not findings.any(finding => answer.stands_for(finding)))
+  var risks = List<Risk>()
+  for i, finding in findings {
+    earlier = spent.last_where(answer => answer.resembles(finding))?.reply
+    risks.push(Risk { number: i + 1, finding, reply: review.reply_to(finding), earlier })
+  }
+
+  risks
+}
+
+fn outlook(routes: Both<Path>, risks: [Risk]) -> Outlook {
+  if not routes.main.is_drawn() or not routes.backup.is_drawn() { return :incomplete }
+  open = risks.filter(risk => not risk.is_cleared())
+  if open.any(risk => risk.finding.kind != :undisclosed) { return :at_risk }
+  if open.is_empty() and is_disclosed(routes.main) and is_disclosed(routes.backup) {
+    return :separate
+  }
+
+  :unproven
+}
+
+// What a risk makes of the metres that it covers.
+fn Risk.exposure(self) -> Exposure {
+  if @finding.kind == :undisclosed { return :unknown }
+  if @is_cleared() or not @finding.kind.has_length { return :separate }
+  if @is_confirmed() { :confirmed } else { :suspected }
+}
+
+fn profile(route: Path, side: Side, risks: [Risk]) -> Profile {
+  claim keeps_doubt(route, result)
+  claim result.shared()
+    == range_list(0, route.length()).count(metre => is_shared(risks, side, metre))
+
+  marked = marks(route, side, risks)
+  length = route.length()
+  proof shared_adds_up(marked, risks, side, length)
+  exposure.flatten(marked, length)
+}
+
+proof fn shared_adds_up(marked: [Band], risks: [Risk], side: Side, length: Int) {
+  require length >= 0
+  require every metre in 0..length {
+    (exposure_at(marked, metre) is :suspected | :confirmed) == is_shared(risks, side, metre)
+  }
+
+  claim count_metres(marked, length, :suspected) + count_metres(marked, length, :confirmed)
+    == range_list(0, length).count(metre => is_shared(risks, side, metre))
+
+  if length > 0 { shared_adds_up(marked, risks, side, length - 1) }
+}
+
+// Undisclosed segments are marked straight from the route, so that it doesn't rest on the search.
+fn marks(route: Path, side: Side, risks: [Risk]) -> List<Band> {
+  hidden = route.legs().filter(leg => not leg.segment.is_disclosed)
+  hidden.map(leg => Band { span: leg.span, exposure: :unknown })
+    + risks.flat_map(risk => risk.finding.spans.on(side)
+      .map(span => Band { span, exposure: risk.exposure() }))
+}
