@@ -34,6 +34,8 @@ pub fn Path.ends(self) -> List<Point> {
   if @is_drawn() { [@stops[0].at, @stops[@stops.size - 1].at] } else { [] }
 }
 
+pub fn Path.stop_at(self, point: Point) -> Size? { @stops.find_where(stop => stop.at == point) }
+
 // Segment `i` goes from stop `i` to stop `i + 1`.
 pub fn Path.segments(self) -> List<Segment> {
   claim result.size == max(0, @stops.size - 1)

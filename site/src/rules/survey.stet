@@ -36,11 +36,8 @@ fn search(routes: Both<Path>, reach: Int) -> List<Finding> {
   all.sorted_by(position)
 }
 
-// Findings are listed by their middles, in order along the routes.
-fn position(finding: Finding) -> Int {
-  span = (finding.spans.main + finding.spans.backup)[0]
-  span.from + span.to
-}
+// Findings are listed by where they begin, so a stretch comes before a bridge that's in it.
+fn position(finding: Finding) -> Int { (finding.spans.main + finding.spans.backup)[0].from }
 
 // A site, and where it is on its route.
 data Visit { site: Site, at: Point, basis: Basis, span: Span }

@@ -1,0 +1,83 @@
+// Everything that's saved about one branch.
+import json { Json }
+import ./assessment { Assessment, assess }
+import ./detour { Detour, splice }
+import ./path { Path }
+import ./review { Review }
+import ./sides { Both, Side }
+
+pub type Reach = Int where 1 <= it <= 500, "Enter from 1 to 500 metres."
+
+// Anything that can be drawn and edited on the map.
+pub type Line = route(Side) | detour(id: Int)
+
+pub data Study {
+  title: Text,
+  carriers: Both<Text>,
+  reach: Reach = 20,  // How far one accident can reach, in metres.
+  review: Review,
+  detours: List<Detour> = [],
+  shows_town: Bool = false,  // The example is drawn on a made-up town.
+}
+
+pub Study is Json
+
+pub fn Study.blank() -> Study {
+  Study {
+    title: "",
+    carriers: Both { main: "", backup: "" },
+    review: Review(Both { main: Path {}, backup: Path {} }),
+  }
+}
+
+pub fn Study.assess(self) -> Assessment { assess(@review, @reach) }
+
+pub fn Study.route(self, side: Side) -> read Path { @review.routes.on(side) }
+
+pub fn Study.detour(self, id: Int) -> Detour? { @detours.first_where(detour => detour.id == id) }
+
+pub fn Study.path(self, line: Line) -> Path? {
+  match line {
+    :route(side) => @route(side)
+    :detour(id) => @detour(id)?.path
+  }
+}
+
+pub fn Study.redraw(edit self, line: Line, take path: Path) {
+  match line {
+    :route(side) => @review.redraw(side, path)
+    :detour(id) => @change_detour(id, detour => detour.path = copy path)
+  }
+}
+
+pub fn Study.change_detour(edit self, id: Int, change: fn(edit Detour)) {
+  for edit detour in @detours {
+    if detour.id == id { change(edit detour) }
+  }
+}
+
+// Returns the new detour's id.
+pub fn Study.add_detour(edit self, side: Side, take path: Path) -> Int {
+  var id = 1
+  while @detour(id) is not none { id += 1 }
+  @detours.push(Detour { id, side, name: "Detour {id}", path })
+  id
+}
+
+pub fn Study.remove_detour(edit self, id: Int) { @detours.retain(detour => detour.id != id) }
+
+// The study as it would be once a detour is taken, or none if that doesn't join its route. It goes
+// through `redraw`, so a detour gets no credit for clearances of the segments that it replaces.
+pub fn Study.with_detour(self, id: Int) -> Study? {
+  detour = try @detour(id)
+  var changed = copy self
+  changed.review.redraw(detour.side, try splice(@route(detour.side), detour.path))
+  changed.remove_detour(id)
+  changed
+}
+
+pub fn Study.swap(edit self) {
+  @review.swap()
+  @carriers = @carriers.swapped()
+  for edit detour in @detours { detour.side = detour.side.other() }
+}

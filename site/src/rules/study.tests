@@ -1,0 +1,30 @@
+import ./example
+
+test "the example has one of nearly everything" {
+  found = example.study().assess()
+  expect found.risks.map(risk => risk.finding.kind.name)
+    == ["same_place", "stretch", "same_place", "undisclosed", "crossing", "same_place"]
+
+  // The main route has the exchange's 40 m, and the stretch's 700 m with 16 m more at each end. The
+  // bridge is inside the stretch. The backup turns off square, and so has 8 m more at each end.
+  expect found.profiles.main.shared() == 40 + 732
+  expect found.profiles.backup.shared() == 40 + 716
+}
+
+test "a detour that takes the cable out of sight trades shared metres for unknown ones" {
+  now = example.study().assess()
+  after = example.study().with_detour(2)?.assess() else panic("it fits")
+  expect after.shared() == 40
+  expect after.profiles.backup.metres(:unknown) == now.profiles.backup.metres(:unknown) + 703
+}
+
+test "a swap takes the carriers' names and the detours along" {
+  var study = example.study()
+  study.swap()
+  expect study.carriers.main == "Corvid Fibre"
+  expect study.with_detour(1)?.assess().shared() == 40
+}
+
+test "a study reads back as it was saved" {
+  expect json.decode<Study>(json.encode(example.study())) == example.study()
+}
