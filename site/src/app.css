@@ -1,0 +1,22 @@
+.app { display: grid; grid-template: auto minmax(0, 1fr) / minmax(0, 1fr); height: 100dvh }
+
+.top { display: flex; align-items: center; gap: 8px; padding: 8px 16px; border-bottom: 1px solid var(--border) }
+h1 { display: flex; align-items: center; gap: 10px; margin: 0; font-size: 16px; white-space: nowrap }
+h1 img { width: 30px; height: 30px }
+
+main { display: grid; grid-template: minmax(0, 1fr) auto / minmax(0, 1fr) clamp(360px, 31vw, 460px) }
+
+aside {
+  grid-area: 1 / 2 / 3;
+  display: flex;
+  flex-direction: column;
+  min-height: 0;
+  border-left: 1px solid var(--border);
+}
+
+/* On a small screen, the map, the strip and the results follow each other down the page. */
+@media (width < 860px), (height < 520px) {
+  .app { display: block; height: auto }
+  main { grid-template: minmax(300px, 54svh) auto auto / minmax(0, 1fr) }
+  aside { grid-area: auto; min-height: 70svh; border-left: 0 }
+}

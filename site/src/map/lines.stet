@@ -1,0 +1,50 @@
+// The routes on the map, and the glow under the parts that aren't separate.
+import ../rules/exposure { Profile }
+import ../rules/path { Path }
+import ../rules/sides { Side }
+import ../rules/survey { circle_of_doubt }
+import ./camera { Camera }
+
+pub view RouteLine(camera: Camera, route: Path, side: Side) {
+  <g class="route side-{side.name}">
+    for i, segment in route.segments() key i {
+      <polyline
+        class.undisclosed={not segment.is_disclosed}
+        points={camera.polyline([segment.from, segment.to])}
+      />
+    }
+  </g>
+}
+
+pub view Glow(camera: Camera, route: Path, profile: Profile) {
+  for i, band in profile.bands key i {
+    if band.exposure == :separate { continue }
+    <polyline
+      class="glow is-{band.exposure.name}"
+      points={camera.polyline(route.trace(band.span))}
+    />
+  }
+}
+
+pub view Doubts(camera: Camera, route: Path, reach: Int) {
+  for i, segment in route.segments() key i {
+    if segment.is_disclosed { continue }
+    circle = circle_of_doubt(segment, reach)
+    centre = camera.pixel(circle.centre)
+    <circle class="doubt" cx={centre.x} cy={centre.y} r={F64(circle.radius) * camera.scale()}/>
+  }
+}
+
+// The main route's names go above its sites and the backup's below, since they often coincide.
+pub view Sites(camera: Camera, route: Path, side: Side) {
+  for i, stop in route.stops key i {
+    site = stop.site else continue
+    at = camera.pixel(stop.at)
+    <g class="site side-{side.name}" transform="translate({at.x} {at.y})">
+      <rect x="-5.5" y="-5.5" width="11" height="11" rx="2.5"/>
+      <text y={if side == :main { -15.0 } else { 24.0 }}>
+        {site.name}
+      </text>
+    </g>
+  }
+}

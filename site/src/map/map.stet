@@ -1,0 +1,66 @@
+// The map, layer by layer.
+import browser
+import extra/gestures
+import extra/zoomable/buttons
+import ../desk
+import ../rules/sides { Side }
+import ./ground { Grid, ScaleBar, Town }
+import ./lines { Doubts, Glow, RouteLine, Sites }
+import ./viewport
+
+fn keep_measured(element: HTMLElement) {
+  measure(element)
+  ResizeObserver(_ => measure(element)).observe(element)
+}
+
+fn measure(element: HTMLElement) {
+  box = element.get_bounding_client_rect()
+  viewport.resize(box.width, box.height)
+}
+
+pub view RouteMap() {
+  var pointers = gestures.Pointers.new()
+
+  <section class="map" aria-label="Map" on.mount={keep_measured(element)}>
+    <svg
+      id="map"
+      role="application"
+      aria-label="Map of both routes"
+      tabindex="0"
+      on.pointerdown={@pointers.press(event)}
+      on.pointermove={if @pointers.move(event) is some(motion) { viewport.follow(motion) }}
+      on.pointerup={@pointers.lift(event)}
+      on.pointercancel={@pointers.cancel(event)}
+      on.wheel.prevent={viewport.follow(gestures.wheel(event, always_zooms: true))}
+      on.keydown={
+        motion = gestures.key(event, viewport.camera.width, viewport.camera.height) else return
+        event.prevent_default()
+        if event.key == "0" { viewport.fit() } else { viewport.follow(motion) }
+      }
+    >
+      <Layers/>
+    </svg>
+    <ScaleBar camera={viewport.camera}/>
+    <buttons.Buttons can_zoom_in={true} can_zoom_out={true} on.zoom={viewport.zoom(value)}/>
+  </section>
+}
+
+view Layers() {
+  camera = viewport.camera
+  study = desk.study
+
+  if study.shows_town { <Town camera={camera}/> }
+  <Grid camera={camera}/>
+  for side in Side.all {
+    <Doubts camera={camera} route={study.route(side)} reach={study.reach}/>
+  }
+  for side in Side.all {
+    <Glow camera={camera} route={study.route(side)} profile={desk.assessment.profiles.on(side)}/>
+  }
+  for side in Side.all {
+    <RouteLine camera={camera} route={study.route(side)} side={side}/>
+  }
+  for side in Side.all {
+    <Sites camera={camera} route={study.route(side)} side={side}/>
+  }
+}

@@ -1,0 +1,22 @@
+// The words that the page and its exports both use.
+import ./assessment { Assessment }
+import ./sides { Side }
+import ./study { Study }
+
+pub fn metres(length: Int) -> Text { "{length.with_commas()} m" }
+
+pub fn carrier(study: Study, side: Side) -> Text {
+  name = study.carriers.on(side)
+  if name.is_blank() { "{side.label} carrier" } else { name }
+}
+
+pub fn headline(assessment: Assessment) -> Text {
+  match assessment.outlook {
+    :incomplete => "Draw both routes to compare them"
+    :at_risk if assessment.risks.any(risk => risk.is_confirmed()) =>
+      "One accident could cut both lines"
+    :at_risk => "One accident might cut both lines"
+    :unproven => "Not shown to be separate"
+    :separate => "Separate, as far as they're drawn"
+  }
+}
