@@ -24,3 +24,19 @@
 .is-confirmed { --tone: var(--confirmed); --on-tone: light-dark(#fff, #2b0502) }
 .is-unknown { --tone: var(--unknown); --on-tone: light-dark(#fff, #1d0d3b) }
 .is-cleared { --tone: var(--cleared); --on-tone: var(--background) }
+
+/* A risk's number looks the same on the map, the strip and the list. */
+.risk-number, button.risk-number {
+  display: grid;
+  place-items: center;
+  width: 24px;
+  height: 24px;
+  min-height: 0;
+  padding: 0;
+  border-radius: 50%;
+  background: var(--tone);
+  color: var(--on-tone);
+  font-size: 12px;
+  font-weight: 700;
+  line-height: 1;
+}

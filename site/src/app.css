@@ -1,9 +1,5 @@
 .app { display: grid; grid-template: auto minmax(0, 1fr) / minmax(0, 1fr); height: 100dvh }
 
-.top { display: flex; align-items: center; gap: 8px; padding: 8px 16px; border-bottom: 1px solid var(--border) }
-h1 { display: flex; align-items: center; gap: 10px; margin: 0; font-size: 16px; white-space: nowrap }
-h1 img { width: 30px; height: 30px }
-
 main { display: grid; grid-template: minmax(0, 1fr) auto / minmax(0, 1fr) clamp(360px, 31vw, 460px) }
 
 aside {
@@ -13,6 +9,8 @@ aside {
   min-height: 0;
   border-left: 1px solid var(--border);
 }
+
+.scrolls { flex: 1; min-height: 0; overflow-y: auto }
 
 /* On a small screen, the map, the strip and the results follow each other down the page. */
 @media (width < 860px), (height < 520px) {

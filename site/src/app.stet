@@ -1,17 +1,20 @@
+import widgets/tooltips
 import ./desk
+import ./header { Header }
+import ./panel/risks { Risks }
 import ./map/map { RouteMap }
 import ./panel/summary { Summary }
 
 view Page() {
   <div class="app">
-    <header class="top">
-      <h1><img src="/logo.svg" alt=""/>"Two Lines, One Trench"</h1>
-    </header>
+    <Header/>
     <main>
       <RouteMap/>
       <aside aria-label="Results">
         <Summary assessment={desk.assessment}/>
+        <div class="scrolls"><Risks/></div>
       </aside>
     </main>
+    <tooltips.Tooltips/>
   </div>
 }

@@ -6,6 +6,7 @@ import ../desk
 import ../rules/sides { Side }
 import ./ground { Grid, ScaleBar, Town }
 import ./lines { Doubts, Glow, RouteLine, Sites }
+import ./pins { Heads, Pin, Spotlight, Stalks, arrange }
 import ./viewport
 
 fn keep_measured(element: HTMLElement) {
@@ -20,6 +21,7 @@ fn measure(element: HTMLElement) {
 
 pub view RouteMap() {
   var pointers = gestures.Pointers.new()
+  live pins = arrange(desk.assessment.risks, desk.study.review.routes, viewport.camera)
 
   <section class="map" aria-label="Map" on.mount={keep_measured(element)}>
     <svg
@@ -38,25 +40,28 @@ pub view RouteMap() {
         if event.key == "0" { viewport.fit() } else { viewport.follow(motion) }
       }
     >
-      <Layers/>
+      <Layers pins={@pins}/>
     </svg>
+    <Heads pins={@pins}/>
     <ScaleBar camera={viewport.camera}/>
     <buttons.Buttons can_zoom_in={true} can_zoom_out={true} on.zoom={viewport.zoom(value)}/>
   </section>
 }
 
-view Layers() {
+view Layers(pins: [Pin]) {
   camera = viewport.camera
   study = desk.study
 
   if study.shows_town { <Town camera={camera}/> }
   <Grid camera={camera}/>
+  <Spotlight risks={desk.assessment.risks} routes={study.review.routes} camera={camera}/>
   for side in Side.all {
     <Doubts camera={camera} route={study.route(side)} reach={study.reach}/>
   }
   for side in Side.all {
     <Glow camera={camera} route={study.route(side)} profile={desk.assessment.profiles.on(side)}/>
   }
+  <Stalks pins={pins}/>
   for side in Side.all {
     <RouteLine camera={camera} route={study.route(side)} side={side}/>
   }

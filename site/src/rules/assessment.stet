@@ -13,6 +13,20 @@ pub fn Risk.is_cleared(self) -> Bool { @reply?.verdict == :cleared }
 
 pub fn Risk.is_confirmed(self) -> Bool { @reply?.verdict == :confirmed }
 
+pub fn Risk.has_lapsed(self) -> Bool { @reply is none and @earlier is not none }
+
+pub table Status | label: Str {
+  suspected      | "To ask"
+  confirmed      | "Confirmed"
+  unknown        | "Unknown"
+  cleared        | "Cleared"
+}
+
+pub fn Risk.status(self) -> Status {
+  if @finding.kind == :undisclosed { return :unknown }
+  if @is_cleared() { :cleared } else if @is_confirmed() { :confirmed } else { :suspected }
+}
+
 // `unproven` means that nothing is known to be shared, but some path is undisclosed.
 pub type Outlook = incomplete | at_risk | unproven | separate
 

@@ -2,7 +2,7 @@
 import json { Json }
 import ./geometry { Segment, Span }
 import ./path { Site }
-import ./sides { Both }
+import ./sides { Both, Side }
 
 // Only a kind that `has_length` adds to the shared length. A crossing is a risk at one point.
 pub table Kind | label: Str    | has_length: Bool {
@@ -21,6 +21,11 @@ pub Basis is Json
 
 // `spans` are the metres of each route that it covers, in order.
 pub data Finding { kind: Kind, basis: Both<Basis>, spans: Both<List<Span>> }
+
+// The route whose own segment is undisclosed. Any other finding is about both.
+pub fn Finding.owner(self) -> Side {
+  if @basis.main.segments.is_empty() { :backup } else { :main }
+}
 
 pub fn Finding.swapped(self) -> Finding {
   Finding { kind: @kind, basis: @basis.swapped(), spans: @spans.swapped() }

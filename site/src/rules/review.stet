@@ -6,7 +6,11 @@ import ./finding { Basis, Finding, Kind }
 import ./path { Path }
 import ./sides { Both, Side }
 
-pub type Verdict = confirmed | cleared
+pub table Verdict | label: Str {
+  confirmed       | "Confirmed"
+  cleared         | "Cleared"
+}
+
 pub Verdict is Json
 
 // What the engineer decided, and what the carrier said that led her to it.

@@ -1,0 +1,84 @@
+// Confirming or clearing one risk.
+import icons { Icon }
+import json
+import locale
+import ../desk
+import ../rules/assessment { Risk }
+import ../rules/describe
+import ../rules/finding { Finding }
+import ../rules/review { Reply, Verdict }
+
+// Notes that haven't been saved, by what they're about. They outlast a look at another risk.
+var drafts = Map<Text, Text>()
+
+fn subject(finding: Finding) -> Text { "{finding.kind.name} {json.encode(finding.basis)}" }
+
+pub view AnswerForm(risk: Risk) {
+  if risk.reply is some(reply) {
+    <Quotation reply={reply}/>
+    <div>
+      <button id="reopen" class="small" on.click={reopen(risk.finding, reply)}>
+        <Icon name={icons.rotate_ccw}/>"Reopen"
+      </button>
+    </div>
+  } else {
+    if risk.earlier is some(earlier) {
+      <p class="alert warning">
+        "This has changed since it was {earlier.verdict.name}, so that answer has lapsed."
+      </p>
+      <Quotation reply={earlier}/>
+    }
+    <Question finding={risk.finding}/>
+  }
+}
+
+// The note goes back in the field, so that it can be corrected.
+fn reopen(finding: Finding, reply: Reply) {
+  @drafts[subject(finding)] = reply.note
+  desk.change(study => study.review.reopen(finding))
+  Window.focus("note")
+}
+
+view Quotation(reply: Reply) {
+  <blockquote>
+    if not reply.note.is_empty() { <p>{reply.note}</p> }
+    <small>"{reply.verdict.label} on {locale.date(reply.day)}"</small>
+  </blockquote>
+}
+
+view Question(finding: Finding) {
+  var was_refused = false
+  live note = @drafts.get(subject(finding)) else ""
+
+  fn decide(verdict: Verdict) {
+    // A clearance takes a risk out of the export, so it has to say why.
+    if verdict == :cleared and @note.is_blank() {
+      @was_refused = true
+      return Window.focus("note")
+    }
+
+    day = locale.local_date(Clock.now()) else panic("today is a date")
+    reply = Reply { verdict, note: @note.trim(), day }
+    desk.change(study => _ = study.review.answer(finding, reply))
+    _ = @drafts.swap_remove(subject(finding))
+    Window.focus("reopen")
+  }
+
+  <p class="question">{describe.question(finding, desk.study)}</p>
+  <textarea
+    id="note"
+    aria-label="What the carriers said"
+    placeholder="What the carriers said"
+    value={@note}
+    on.input={@drafts[subject(finding)] = value}
+  ></textarea>
+  if @was_refused and @note.is_blank() {
+    <p class="danger" role="alert">"To clear a risk, note what the carriers said."</p>
+  }
+  <div class="row">
+    <button on.click={decide(:confirmed)}>
+      <Icon name={icons.triangle_alert}/>"Confirm as shared"
+    </button>
+    <button on.click={decide(:cleared)}><Icon name={icons.check}/>"Clear as separate"</button>
+  </div>
+}

@@ -1,0 +1,71 @@
+import test_tabs { css, open_tab }
+import ../driving { figures, states }
+
+with test_tabs
+
+test "each risk is listed with its size and its state" {
+  tab = open_tab("/")
+  expect tab.texts(css(".risk .what small")) == [
+    "Building on both routes, 40 m",
+    "Close together for 732 m",
+    "Bridge on both routes, 160 m",
+    "Path unknown for at least 616 m",
+    "A simple crossing, at one point",
+    "Building on both routes, 10 m",
+  ]
+  expect states(tab) == ["To ask", "To ask", "Confirmed", "Unknown", "To ask", "Cleared"]
+  tab.click("Risk 1")
+  expect tab.texts(css(".reason"))
+    == ["The names match, and the two are drawn 85 m apart. They may be one place."]
+  tab.click("Risk 2")
+  expect tab.texts(css(".where dd")) == ["1,214 to 1,946 m", "1,556 to 2,272 m"]
+}
+
+test "clearing the stretch leaves the bridge that was inside it, and lasts through a reload" {
+  tab = open_tab("/")
+  tab.click("Risk 2")
+  tab.type("What the carriers said", "Opposite footways")
+  tab.click("Clear as separate")
+  expect figures(tab) == ["200 m", "616 m", "4 of 6"]
+  tab.reload()
+  tab.click("Risk 2")
+  expect tab.texts(css("blockquote p")) == ["Opposite footways"]
+  tab.click("Reopen")
+  expect figures(tab) == ["772 m", "616 m", "5 of 6"]
+  expect tab.value("What the carriers said") == "Opposite footways"
+}
+
+test "clearing needs a note, but confirming doesn't, and either can be undone" {
+  tab = open_tab("/")
+  tab.click("Risk 5")
+  tab.click("Clear as separate")
+  expect tab.is_visible("To clear a risk, note what the carriers said.")
+    and states(tab)[4] == "To ask"
+  tab.click("Confirm as shared")
+  expect states(tab)[4] == "Confirmed" and figures(tab) == ["772 m", "616 m", "5 of 6"]
+  tab.click("Undo")
+  expect states(tab)[4] == "To ask" and tab.is_disabled("Undo")
+  tab.click("Redo")
+  expect states(tab)[4] == "Confirmed"
+}
+
+test "a half-written note stays with its own risk, and an undisclosed one can't be cleared" {
+  tab = open_tab("/")
+  tab.click("Risk 1")
+  tab.type("What the carriers said", "Waiting for")
+  tab.click("Risk 2")
+  expect tab.value("What the carriers said") == "" and tab.is_visible("Clear as separate")
+  tab.click("Risk 4")
+  expect not tab.is_visible("Clear as separate")
+  tab.click("Risk 1")
+  expect tab.value("What the carriers said") == "Waiting for"
+}
+
+test "a second tab follows the first, and can't undo over its work" {
+  (first, second) = (open_tab("/"), open_tab("/"))
+  second.click("Risk 1")
+  second.click("Confirm as shared")
+  first.click("Risk 2")
+  first.click("Confirm as shared")
+  expect states(second)[..2] == ["Confirmed", "Confirmed"] and second.is_disabled("Undo")
+}

@@ -1,0 +1,37 @@
+import ./example
+import ./helpers { Sketch, sketched, through }
+import ./review { Review }
+import ./sides { Both }
+
+test "the example's risks are named by their sites" {
+  study = example.study()
+  expect study.assess().risks.map(risk => title(risk.finding, study)) == [
+    "Mill Street Exchange / MILL ST TE",
+    "Stretch near Victoria Bridge",
+    "Victoria Bridge / Vic Br",
+    "Undisclosed by Corvid Fibre",
+    "Crossing near High Street Branch",
+    "High Street Branch / High St 14 (rear)",
+  ]
+}
+
+test "one that's far from any site is named by its position" {
+  routes = Both { main: through([(0, 7), (100, 7)]), backup: through([(50, -50), (50, 50)]) }
+  study = Study { ..Study.blank(), review: Review(routes) }
+  expect title(study.assess().risks[0].finding, study) == "Crossing at 50 E, 7 N"
+}
+
+test "any finding can be described" (main: [Sketch], backup: [Sketch]) {
+  routes = Both { main: sketched(main), backup: sketched(backup) }
+  study = Study { ..Study.blank(), review: Review(routes) }
+  for risk in study.assess().risks {
+    finding = risk.finding
+    words = [
+      title(finding, study),
+      subtitle(finding),
+      reason(finding, study),
+      question(finding, study),
+    ]
+    expect words.all(text => not text.is_blank())
+  }
+}

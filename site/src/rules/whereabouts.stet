@@ -1,0 +1,53 @@
+// Where a finding is on the ground.
+import ./finding { Finding }
+import ./geometry { Point, Segment }
+import ./path { Path }
+import ./sides { Both, Side }
+
+// How far from a site something can be, and still be described by it.
+const nearby = 400
+
+// The parts of the routes that a finding covers, each as a line.
+pub fn traces(finding: Finding, routes: Both<Path>) -> List<List<Point>> {
+  Side.all.flat_map(side => finding.spans.on(side).map(span => routes.on(side).trace(span)))
+}
+
+// The one point that stands for a finding.
+pub fn anchor(finding: Finding, routes: Both<Path>) -> Point {
+  if finding.kind == :undisclosed { return spot(finding, routes, finding.owner()) }
+  if finding.kind == :stretch { return spot(finding, routes, :main) }
+  between = Segment { from: spot(finding, routes, :main), to: spot(finding, routes, :backup) }
+  between.point_at(0.5)
+}
+
+// Where a finding is on one route. That's early in a stretch, whose middle often has a bridge.
+pub fn spot(finding: Finding, routes: Both<Path>, side: Side) -> Point {
+  (route, basis) = (routes.on(side), finding.basis.on(side))
+  for i, stop in route.stops {
+    if stop.site is not none
+        and stop.site == basis.site
+        and route.segments_at(i) == basis.segments {
+      return stop.at
+    }
+  }
+
+  span = finding.spans.on(side)[0]
+  share = if finding.kind == :stretch { 6 } else { 2 }
+  route.point_at(span.from + span.length() / share) else panic("a finding is on its route")
+}
+
+// The name of the site that's nearest to a finding, if any is near.
+pub fn landmark(finding: Finding, routes: Both<Path>) -> Text? {
+  lines =
+    traces(finding, routes).map(points => Segment { from: points[0], to: points[points.size - 1] })
+  sites = (routes.main.stops + routes.backup.stops).filter_map(stop => {
+    name = (try stop.site).name
+    distance = try lines.map(line => line.nearest_to(stop.at).distance_to(stop.at)).min()
+
+    // Of two names for one place, the longer is usually the plainer.
+    (distance / 50, -name.size, distance, name)
+  })
+
+  (_, _, distance, name) = try sites.min()
+  if distance <= nearby { name } else { none }
+}
