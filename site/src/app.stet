@@ -1,5 +1,6 @@
 import widgets/tooltips
 import ./desk
+import ./strip/strip { Strip }
 import ./header { Header }
 import ./panel/risks { Risks }
 import ./map/map { RouteMap }
@@ -10,6 +11,9 @@ view Page() {
     <Header/>
     <main>
       <RouteMap/>
+      if desk.assessment.outlook != :incomplete {
+        <Strip study={desk.study} assessment={desk.assessment}/>
+      }
       <aside aria-label="Results">
         <Summary assessment={desk.assessment}/>
         <div class="scrolls"><Risks/></div>

@@ -2,12 +2,7 @@
 import ./geometry { Span }
 
 // What's known about a metre of a route, from the best case to the worst.
-pub table Exposure | label: Str {
-  separate         | "Separate"
-  unknown          | "Unknown"
-  suspected        | "Shared, not yet confirmed"
-  confirmed        | "Shared, confirmed"
-}
+pub type Exposure = separate | unknown | suspected | confirmed
 
 // Some metres of a route, and what's known about them.
 pub data Band { span: Span, exposure: Exposure }
