@@ -1,5 +1,8 @@
+import widgets/toasts
 import widgets/tooltips
+import ./attention
 import ./desk
+import ./panel/inspector { Inspector }
 import ./strip/strip { Strip }
 import ./header { Header }
 import ./panel/risks { Risks }
@@ -7,7 +10,7 @@ import ./map/map { RouteMap }
 import ./panel/summary { Summary }
 
 view Page() {
-  <div class="app">
+  <div class="app" on.keydown.escape={desk.cancel_drag()}>
     <Header/>
     <main>
       <RouteMap/>
@@ -17,8 +20,10 @@ view Page() {
       <aside aria-label="Results">
         <Summary assessment={desk.assessment}/>
         <div class="scrolls"><Risks/></div>
+        if attention.part is some(part) { <Inspector key={part} part={part}/> }
       </aside>
     </main>
+    <toasts.ToastList/>
     <tooltips.Tooltips/>
   </div>
 }

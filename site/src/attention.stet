@@ -1,8 +1,13 @@
 // What the engineer is looking at.
+import ./rules/study { Part }
 
-pub type Selection = nothing | risk(number: Int)
+pub type Selection = nothing | risk(number: Int) | part(Part)
 
 pub var selection = Selection.nothing
+
+pub live part: Part? = if @selection is :part(selected) { selected } else { none }
+
+pub fn select(selected: Part) { @selection = :part(selected) }
 
 pub fn clear() { @selection = :nothing }
 

@@ -1,24 +1,80 @@
 // The study that's open, and what it adds up to. It's saved in the browser at every change.
 import storage
 import extra/undo { History }
+import widgets/toasts
 import ./attention
 import ./rules/example
-import ./rules/study { Study }
+import ./rules/geometry { Point }
+import ./rules/path { Path }
+import ./rules/study { Line, Study }
 
 live saved = storage.slot("study", example.study(), on.outside_change: follow_other_tab())
 
 pub var history = History<Study>.new(max_steps: 200)
 
-pub live study = @saved.value
+// A stop that's being dragged. It's shown where it has got to, but nothing's saved until it's
+// dropped.
+data Drag { line: Line, index: Size, to: Point? = none }
+
+var drag: Drag? = none
+
+pub live study = dragged(@saved.value, @drag)
 pub live assessment = @study.assess()
 
 // Every change to the study comes through here, and is one step to undo.
 pub fn change(make_change: fn(edit Study)) {
+  @drag = none
   var changed = copy @saved.value
   make_change(edit changed)
   if changed == @saved.value { return }
+  announce_lapses(@saved.value, changed)
   @history.record(@saved.value)
   @saved.set(changed)
+}
+
+fn announce_lapses(before: Study, after: Study) {
+  count = after.review.lapsed_count() - before.review.lapsed_count()
+  if count <= 0 { return }
+  toasts.show(
+    "{count.with_noun("answer has", "answers have")} lapsed, since the route was redrawn.",
+    kind: :warning,
+  )
+}
+
+pub fn change_path(line: Line, make_change: fn(edit Path)) {
+  var path = @saved.value.path(line) else return
+  make_change(edit path)
+  change(study => study.redraw(line, path))
+}
+
+pub fn bend(line: Line, segment: Size, at: Point) {
+  change_path(line, path => path.bend(segment, at))
+  attention.select(:stop(line, segment + 1))
+}
+
+pub fn remove_stop(line: Line, index: Size) {
+  change_path(line, path => path.remove_stop(index))
+  attention.clear()
+}
+
+pub fn grab(line: Line, index: Size) { @drag = Drag { line, index } }
+
+pub fn drag_to(point: Point) {
+  if edit @drag is some(held) { held.to = point }
+}
+
+pub fn drop() {
+  held = @drag.take() else return
+  to = held.to else return
+  change(study => study.move_stop(held.line, held.index, to))
+  attention.select(:stop(held.line, held.index))
+}
+
+pub fn cancel_drag() { @drag = none }
+
+fn dragged(take shown: Study, drag: Drag?) -> Study {
+  if drag is some(held) and held.to is some(to) { shown.move_stop(held.line, held.index, to) }
+  shown
 }
 
 pub fn undo() {
@@ -33,12 +89,14 @@ pub fn redo() {
 
 // What was selected may not be there any more, or its number may now be another's.
 fn restore(restored: Study) {
+  @drag = none
   @saved.set(restored)
   attention.clear()
 }
 
 // Undoing now would erase the other tab's work.
 fn follow_other_tab() {
+  @drag = none
   @history.clear()
   attention.clear()
 }

@@ -5,3 +5,32 @@ import test_tabs { BrowserTab, css }
 pub fn figures(tab: BrowserTab) -> List<Text> { tab.texts(css(".summary dd")) }
 
 pub fn states(tab: BrowserTab) -> List<Text> { tab.texts(css(".risk .state")) }
+
+// Moves the pointer to a position on the ground. It finds the scale from two of the example's
+// points, which no test moves: the main route's first, and the backup's.
+pub fn point_at(tab: BrowserTab, east: Int, north: Int) {
+  map = tab.bounding_box(css("#map"))
+  upper = tab.bounding_boxes(css(".handles.side-main circle"))[0]
+  lower = tab.bounding_boxes(css(".handles.side-backup circle"))[0]
+  scale = (lower.y - upper.y) / 1000.0
+  x = upper.x + upper.width / 2.0 - map.x + F64(east - 200) * scale
+  y = upper.y + upper.height / 2.0 - map.y - F64(north - 1300) * scale
+  tab.point_at(css("#map"), x, y)
+}
+
+pub fn click_at(tab: BrowserTab, east: Int, north: Int) {
+  point_at(tab, east, north)
+  tab.pointer_down()
+  tab.pointer_up()
+}
+
+pub fn enter(tab: BrowserTab, field: Str, text: Str) {
+  tab.type(field, text)
+  tab.press("enter")
+}
+
+pub fn clear_risk(tab: BrowserTab, number: Int) {
+  tab.click("Risk {number}")
+  tab.type("What the carriers said", "Surveyed")
+  tab.click("Clear as separate")
+}

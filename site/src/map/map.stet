@@ -2,7 +2,10 @@
 import browser
 import extra/gestures
 import extra/zoomable/buttons
+import ../attention
 import ../desk
+import ./handles { Handles, Highlight }
+import ./pointer
 import ../rules/sides { Side }
 import ./ground { Grid, ScaleBar, Town }
 import ./lines { Doubts, Glow, RouteLine, Sites }
@@ -20,7 +23,6 @@ fn measure(element: HTMLElement) {
 }
 
 pub view RouteMap() {
-  var pointers = gestures.Pointers.new()
   live pins = arrange(desk.assessment.risks, desk.study.review.routes, viewport.camera)
 
   <section class="map" aria-label="Map" on.mount={keep_measured(element)}>
@@ -29,10 +31,10 @@ pub view RouteMap() {
       role="application"
       aria-label="Map of both routes"
       tabindex="0"
-      on.pointerdown={@pointers.press(event)}
-      on.pointermove={if @pointers.move(event) is some(motion) { viewport.follow(motion) }}
-      on.pointerup={@pointers.lift(event)}
-      on.pointercancel={@pointers.cancel(event)}
+      on.pointerdown={pointer.press(event)}
+      on.pointermove={pointer.move(event)}
+      on.pointerup={pointer.lift(event)}
+      on.pointercancel={pointer.cancel(event)}
       on.wheel.prevent={viewport.follow(gestures.wheel(event, always_zooms: true))}
       on.keydown={
         motion = gestures.key(event, viewport.camera.width, viewport.camera.height) else return
@@ -62,10 +64,14 @@ view Layers(pins: [Pin]) {
     <Glow camera={camera} route={study.route(side)} profile={desk.assessment.profiles.on(side)}/>
   }
   <Stalks pins={pins}/>
+  if attention.part is some(part) { <Highlight camera={camera} study={study} part={part}/> }
   for side in Side.all {
     <RouteLine camera={camera} route={study.route(side)} side={side}/>
   }
   for side in Side.all {
     <Sites camera={camera} route={study.route(side)} side={side}/>
+  }
+  for line in reverse pointer.editable key line {
+    <Handles camera={camera} study={study} line={line}/>
   }
 }

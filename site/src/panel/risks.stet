@@ -5,6 +5,7 @@ import ../desk
 import ../map/viewport
 import ../rules/assessment { Risk }
 import ../rules/describe
+import ../rules/finding { Finding }
 import ../rules/sides { Side }
 import ../rules/whereabouts { traces }
 import ../rules/wording { carrier, metres }
@@ -70,8 +71,19 @@ view Details(risk: Risk) {
     </div>
     if finding.kind == :undisclosed {
       <p class="question">{describe.question(finding, desk.study)}</p>
+      <div>
+        <button on.click={edit_segment(finding)}>
+          <Icon name={icons.pencil}/>"Edit the segment"
+        </button>
+      </div>
     } else {
       <AnswerForm risk={risk}/>
     }
   </div>
+}
+
+fn edit_segment(finding: Finding) {
+  side = finding.owner()
+  index = desk.study.route(side).segments().find(finding.basis.on(side).segments[0]) else return
+  attention.select(:segment(:route(side), index))
 }

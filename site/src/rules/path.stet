@@ -18,6 +18,22 @@ pub type SiteLength = Int where 1 <= it <= 100_000, "Enter from 1 to 100,000 met
 pub data Site { name: Text, kind: SiteKind, length: SiteLength }
 pub Site is Json
 
+// A site whose kind is guessed from its name.
+pub fn Site.called(name: Str) -> Site {
+  words = name.lower_ascii()
+  kind = SiteKind.all.first_where(kind => words.contains(kind.name)) else :building
+  Site { name, kind, length: kind.usual_length }
+}
+
+// The length follows the kind, unless someone has set it.
+pub fn Site.with_kind(self, kind: SiteKind) -> Site {
+  Site {
+    ..self,
+    kind,
+    length: if @length == @kind.usual_length { kind.usual_length } else { @length },
+  }
+}
+
 // `is_disclosed` is about the segment that arrives here, so it means nothing on the first stop.
 pub data Stop { at: Point, site: Site? = none, is_disclosed: Bool = true }
 pub Stop is Json

@@ -21,6 +21,12 @@ test "an end has one segment, and a corner has two" {
   expect corner().segments_at(3) == [segment(100, 50, 130, 90)]
 }
 
+test "a site's kind and length are guessed until they're set" {
+  bridge = Site.called("Old Bridge")
+  expect bridge.kind == :bridge and bridge.with_kind(:tunnel).length == 200
+  expect Site { ..bridge, length: 75 }.with_kind(:tunnel).length == 75
+}
+
 fn disclosures(path: Path) -> List<Bool> { path.segments().map(it => it.is_disclosed) }
 
 test "editing a path never discloses a segment by accident" {

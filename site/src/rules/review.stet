@@ -46,6 +46,8 @@ pub Review is Json
 
 pub fn Review.new(take routes: Both<Path>) -> Review { Review { routes, answers: [] } }
 
+pub fn Review.lapsed_count(self) -> Int { @answers.count(answer => answer.has_lapsed) }
+
 // The reply that holds for a finding, if any does.
 pub fn Review.reply_to(self, finding: Finding) -> Reply? {
   claim (result is not none) == any answer in @answers { answer.stands_for(finding) }

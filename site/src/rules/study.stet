@@ -2,6 +2,7 @@
 import json { Json }
 import ./assessment { Assessment, assess }
 import ./detour { Detour, splice }
+import ./geometry { Point }
 import ./path { Path }
 import ./review { Review }
 import ./sides { Both, Side }
@@ -10,6 +11,15 @@ pub type Reach = Int where 1 <= it <= 500, "Enter from 1 to 500 metres."
 
 // Anything that can be drawn and edited on the map.
 pub type Line = route(Side) | detour(id: Int)
+
+// One piece of a line, by its place there.
+pub type Part = stop(Line, Size) | segment(Line, Size)
+
+pub fn Part.line(self) -> Line {
+  match self {
+    :stop(line, _) | :segment(line, _) => line
+  }
+}
 
 pub data Study {
   title: Text,
@@ -40,6 +50,26 @@ pub fn Study.path(self, line: Line) -> Path? {
   match line {
     :route(side) => @route(side)
     :detour(id) => @detour(id)?.path
+  }
+}
+
+pub fn Study.side_of(self, line: Line) -> Side? {
+  match line {
+    :route(side) => side
+    :detour(id) => @detour(id)?.side
+  }
+}
+
+// A detour that leaves or rejoins a route at the stop goes along with it.
+pub fn Study.move_stop(edit self, line: Line, index: Size, to: Point) {
+  var path = @path(line) else return
+  from = replace(edit path.stops[index].at, to)
+  @redraw(line, path)
+  for edit detour in @detours {
+    if line != :route(detour.side) or not detour.path.is_drawn() { continue }
+    for end in [0, detour.path.stops.size - 1] {
+      if detour.path.stops[end].at == from { detour.path.stops[end].at = to }
+    }
   }
 }
 

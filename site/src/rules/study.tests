@@ -25,6 +25,12 @@ test "a swap takes the carriers' names and the detours along" {
   expect study.with_detour(1)?.assess().shared() == 40
 }
 
+test "a detour stays joined to a stop that's moved" {
+  var study = example.study()
+  study.move_stop(:route(:backup), 5, Point { east: 1100, north: 650 })
+  expect study.with_detour(1)?.assess().shared() == 40
+}
+
 test "a study reads back as it was saved" {
   expect json.decode<Study>(json.encode(example.study())) == example.study()
 }

@@ -1,13 +1,20 @@
 // The words that the page and its exports both use.
 import ./assessment { Assessment }
 import ./sides { Side }
-import ./study { Study }
+import ./study { Line, Study }
 
 pub fn metres(length: Int) -> Text { "{length.with_commas()} m" }
 
 pub fn carrier(study: Study, side: Side) -> Text {
   name = study.carriers.on(side)
   if name.is_blank() { "{side.label} carrier" } else { name }
+}
+
+pub fn line_name(study: Study, line: Line) -> Text {
+  match line {
+    :route(side) => carrier(study, side)
+    :detour(id) => study.detour(id)?.name else "Detour"
+  }
 }
 
 pub fn headline(assessment: Assessment) -> Text {
