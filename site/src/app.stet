@@ -6,17 +6,16 @@ import ./panel/inspector { Inspector }
 import ./strip/strip { Strip }
 import ./header { Header }
 import ./panel/risks { Risks }
+import ./map/drawing
 import ./map/map { RouteMap }
 import ./panel/summary { Summary }
 
 view Page() {
-  <div class="app" on.keydown.escape={desk.cancel_drag()}>
+  <div class="app" on.keydown.escape={back_out()}>
     <Header/>
     <main>
       <RouteMap/>
-      if desk.assessment.outlook != :incomplete {
-        <Strip study={desk.study} assessment={desk.assessment}/>
-      }
+      <Strip study={desk.study} assessment={desk.assessment}/>
       <aside aria-label="Results">
         <Summary assessment={desk.assessment}/>
         <div class="scrolls"><Risks/></div>
@@ -26,4 +25,10 @@ view Page() {
     <toasts.ToastList/>
     <tooltips.Tooltips/>
   </div>
+}
+
+fn back_out() {
+  desk.cancel_drag()
+  drawing.finish()
+  attention.clear()
 }

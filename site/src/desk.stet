@@ -32,6 +32,11 @@ pub fn change(make_change: fn(edit Study)) {
   @saved.set(changed)
 }
 
+pub fn replace_study(other: Study) {
+  if other != @saved.value { @history.record(@saved.value) }
+  restore(other)
+}
+
 fn announce_lapses(before: Study, after: Study) {
   count = after.review.lapsed_count() - before.review.lapsed_count()
   if count <= 0 { return }

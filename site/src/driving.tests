@@ -34,3 +34,8 @@ pub fn clear_risk(tab: BrowserTab, number: Int) {
   tab.type("What the carriers said", "Surveyed")
   tab.click("Clear as separate")
 }
+
+pub fn choose_from(tab: BrowserTab, menu: Str, item: Str) {
+  tab.click(menu)
+  tab.click(item)
+}

@@ -1,10 +1,19 @@
 // The bar along the top.
 import icons { Icon }
+import widgets/menus
 import ./desk
+import ./files
 
 pub view Header() {
   <header>
     <h1><img src="/logo.svg" alt=""/><span>"Two Lines, One Trench"</span></h1>
+    <input
+      class="title"
+      aria-label="Branch"
+      placeholder="Name the branch"
+      value={desk.study.title}
+      on.change={desk.change(study => study.title = value.trim())}
+    />
     <div class="actions">
       <button
         class="ghost icon"
@@ -24,6 +33,19 @@ pub view Header() {
       >
         <Icon name={icons.redo_2}/>
       </button>
+      <StudyMenu/>
     </div>
   </header>
+}
+
+view StudyMenu() {
+  <menus.Menu class="ghost">
+    view label() { "Study" <Icon name={icons.chevron_down}/> }
+    <menus.MenuItem on.click={files.start_blank()}>
+      <Icon name={icons.file_plus}/>"New study"
+    </menus.MenuItem>
+    <menus.MenuItem on.click={files.load_example()}>
+      <Icon name={icons.map}/>"Load the example"
+    </menus.MenuItem>
+  </menus.Menu>
 }

@@ -7,9 +7,12 @@ import ../desk
 import ./handles { Handles, Highlight }
 import ./pointer
 import ../rules/sides { Side }
+import ../rules/wording { metres }
 import ./ground { Grid, ScaleBar, Town }
 import ./lines { Doubts, Glow, RouteLine, Sites }
 import ./pins { Heads, Pin, Spotlight, Stalks, arrange }
+import ./drawing
+import ./toolbar { Toolbar }
 import ./viewport
 
 fn keep_measured(element: HTMLElement) {
@@ -25,7 +28,12 @@ fn measure(element: HTMLElement) {
 pub view RouteMap() {
   live pins = arrange(desk.assessment.risks, desk.study.review.routes, viewport.camera)
 
-  <section class="map" aria-label="Map" on.mount={keep_measured(element)}>
+  <section
+    class="map"
+    aria-label="Map"
+    class.drawing={drawing.tool != :select}
+    on.mount={keep_measured(element)}
+  >
     <svg
       id="map"
       role="application"
@@ -34,6 +42,7 @@ pub view RouteMap() {
       on.pointerdown={pointer.press(event)}
       on.pointermove={pointer.move(event)}
       on.pointerup={pointer.lift(event)}
+      on.pointerleave={pointer.leave()}
       on.pointercancel={pointer.cancel(event)}
       on.wheel.prevent={viewport.follow(gestures.wheel(event, always_zooms: true))}
       on.keydown={
@@ -45,6 +54,7 @@ pub view RouteMap() {
       <Layers pins={@pins}/>
     </svg>
     <Heads pins={@pins}/>
+    <Toolbar/>
     <ScaleBar camera={viewport.camera}/>
     <buttons.Buttons can_zoom_in={true} can_zoom_out={true} on.zoom={viewport.zoom(value)}/>
   </section>
@@ -71,7 +81,21 @@ view Layers(pins: [Pin]) {
   for side in Side.all {
     <Sites camera={camera} route={study.route(side)} side={side}/>
   }
+  <NextSegment/>
   for line in reverse pointer.editable key line {
     <Handles camera={camera} study={study} line={line}/>
   }
+}
+
+// The segment that a click would draw.
+view NextSegment() {
+  side = drawing.side else return
+  from = drawing.loose_end else return
+  to = pointer.aim else return
+  end = viewport.camera.pixel(to)
+
+  <g class="next side-{side.name}" class.undisclosed={drawing.is_undisclosed}>
+    <polyline points={viewport.camera.polyline([from, to])}/>
+    <text x={end.x + 14.0} y={end.y - 10.0}>{metres(from.distance_to(to))}</text>
+  </g>
 }

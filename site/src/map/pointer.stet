@@ -4,6 +4,7 @@ import ../attention
 import ../desk
 import ../rules/geometry { Point }
 import ../rules/study { Line, Part }
+import ./drawing
 import ./picking { pick }
 import ./viewport
 
@@ -12,6 +13,9 @@ var taps = gestures.Taps.new()
 
 // Whether this press began on a stop. If its drag is called off, the map mustn't pan instead.
 var is_on_stop = false
+
+// Where a click would draw to, while there's a tool in hand and a mouse over the map.
+pub var aim: Point? = none
 
 // The line that's already selected comes first, so that it can be picked where two coincide.
 pub live editable: List<Line> = (if attention.part?.line() == Line.route(:backup) {
@@ -34,6 +38,7 @@ pub fn press(event: PointerEvent) {
 }
 
 pub fn move(event: PointerEvent) {
+  @aim = if drawing.tool == :select or event.touch { none } else { snapped(event) }
   motion = @pointers.move(event) else return
   if @is_on_stop { desk.drag_to(ground(event)) } else { viewport.follow(motion) }
 }
@@ -51,8 +56,14 @@ pub fn cancel(event: PointerEvent) {
   desk.cancel_drag()
 }
 
+pub fn leave() { @aim = none }
+
 fn tap(event: PointerEvent) {
   is_double = @taps.is_double(event)
+  if drawing.tool != :select {
+    return if is_double { drawing.finish() } else { drawing.add(snapped(event)) }
+  }
+
   match part_under(event) {
     some(:segment(line, index)) if is_double => desk.bend(line, index, ground(event))
     some(part) => attention.select(part)
@@ -61,6 +72,12 @@ fn tap(event: PointerEvent) {
 }
 
 fn ground(event: PointerEvent) -> Point { viewport.camera.ground(event.x, event.y) }
+
+// A click close to a stop lands on it.
+fn snapped(event: PointerEvent) -> Point {
+  some(:stop(line, index)) = part_under(event) else return ground(event)
+  desk.study.path(line)?.stops.get(index)?.at else ground(event)
+}
 
 fn part_under(event: PointerEvent) -> Part? {
   pixels = if event.touch { 18.0 } else { 10.0 }

@@ -21,6 +21,9 @@ pub fn fit() {
   @is_fitted = true
 }
 
+// A map that moved by itself would spoil a drawing.
+pub fn hold_still() { @is_fitted = false }
+
 pub fn frame(points: [Point]) {
   @camera.frame(points)
   @is_fitted = false

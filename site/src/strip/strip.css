@@ -1,4 +1,6 @@
-.strip { padding: 10px 24px; border-top: 1px solid var(--border) }
+/* It keeps its height while it's empty, so that the map doesn't jump under a drawing. */
+.strip { display: grid; align-content: center; min-height: 178px; margin: 0; padding: 6px 24px; border-top: 1px solid var(--border) }
+.waiting { color: var(--muted-foreground); text-align: center }
 
 .tally { display: flex; flex-wrap: wrap; justify-content: space-between; gap: 0 16px; padding: 6px 0; color: var(--muted-foreground); font-size: 12.5px }
 .tally p { margin: 0; overflow-wrap: anywhere }

@@ -10,6 +10,13 @@ import ./layout { Ruler }
 const worst_first = [Exposure.confirmed, Exposure.suspected, Exposure.unknown, Exposure.separate]
 
 pub view Strip(study: Study, assessment: Assessment) {
+  if assessment.outlook == :incomplete {
+    <p class="strip waiting">
+      "Both routes will be laid out here, side by side along their length."
+    </p>
+    return
+  }
+
   rulers = layout.rulers(study.review.routes)
   ribbons = layout.ribbons(assessment.risks, rulers)
 

@@ -1,0 +1,77 @@
+import test_tabs { BrowserTab, css, open_tab }
+import ../driving { choose_from, enter, figures, states }
+
+with test_tabs
+
+fn blank_study() -> BrowserTab {
+  tab = open_tab("/")
+  choose_from(tab, "Study", "New study")
+  tab
+}
+
+// Clicks the map at each of these pixels.
+fn draw(tab: BrowserTab, pixels: [(F64, F64)]) {
+  for (x, y) in pixels {
+    tab.point_at(css("#map"), x, y)
+    tab.pointer_down()
+    tab.pointer_up()
+  }
+}
+
+test "two routes that are drawn across each other have a crossing" {
+  tab = blank_study()
+  expect tab.texts(css(".summary h2")) == ["Draw both routes to compare them"]
+  draw(tab, [(100.0, 250.0), (500.0, 250.0)])
+  expect figures(tab).is_empty() and tab.count(css(".tally")) == 0
+  tab.click("Draw backup")
+  draw(tab, [(300.0, 150.0), (300.0, 350.0)])
+  expect figures(tab) == ["0 m", "0 m", "1 of 1"]
+  expect tab.texts(css(".risk small")) == ["A simple crossing, at one point"]
+}
+
+test "a click near the other route's point lands on it, so a shared duct is exact" {
+  tab = blank_study()
+  draw(tab, [(100.0, 250.0)])
+  enter(tab, "East (m)", "0")
+  enter(tab, "North (m)", "600")
+  draw(tab, [(500.0, 250.0)])
+  enter(tab, "East (m)", "800")
+  enter(tab, "North (m)", "600")
+  tab.click("Draw backup")
+  map = tab.bounding_box(css("#map"))
+  draw(tab, tab.bounding_boxes(css(".handles circle")).map(box => (box.x - map.x, box.y - map.y)))
+  expect figures(tab) == ["800 m", "0 m", "1 of 1"]
+}
+
+test "routes far apart are separate only if nothing was drawn as undisclosed" {
+  tab = blank_study()
+  draw(tab, [(100.0, 150.0), (300.0, 150.0)])
+  tab.click("Draw backup")
+  draw(tab, [(100.0, 350.0), (300.0, 350.0)])
+  expect tab.texts(css(".summary h2")) == ["Separate, as far as they're drawn"]
+  tab.click("Draw as undisclosed")
+  draw(tab, [(400.0, 350.0)])
+  expect tab.texts(css(".summary h2")) == ["Not shown to be separate"]
+    and states(tab) == ["Unknown"]
+}
+
+test "a double click adds one point and ends the drawing" {
+  tab = blank_study()
+  draw(tab, [(100.0, 250.0), (500.0, 250.0), (500.0, 250.0), (300.0, 350.0)])
+  expect tab.count(css(".handles circle")) == 2
+    and tab.attribute("Select", "aria-pressed") == "true"
+}
+
+test "a name that's half typed is kept by the next click" {
+  tab = blank_study()
+  draw(tab, [(100.0, 250.0)])
+  tab.type("Site name", "Depot")
+  draw(tab, [(500.0, 250.0)])
+  expect tab.texts(css(".site text")) == ["Depot"] and tab.value("Site name") == ""
+}
+
+test "Undo brings back the study that a new one replaced" {
+  tab = blank_study()
+  tab.click("Undo")
+  expect figures(tab) == ["772 m", "616 m", "5 of 6"]
+}
