@@ -2,19 +2,8 @@
 
 main { display: grid; grid-template: minmax(0, 1fr) auto / minmax(0, 1fr) clamp(360px, 31vw, 460px) }
 
-aside {
-  grid-area: 1 / 2 / 3;
-  display: flex;
-  flex-direction: column;
-  min-height: 0;
-  border-left: 1px solid var(--border);
-}
-
-.scrolls { flex: 1; min-height: 0; overflow-y: auto }
-
 /* On a small screen, the map, the strip and the results follow each other down the page. */
 @media (width < 860px), (height < 520px) {
   .app { display: block; height: auto }
-  main { grid-template: minmax(300px, 54svh) auto auto / minmax(0, 1fr) }
-  aside { grid-area: auto; min-height: 70svh; border-left: 0 }
+  main { grid-template: minmax(300px, 46svh) auto auto / minmax(0, 1fr) }
 }

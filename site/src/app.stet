@@ -2,13 +2,11 @@ import widgets/toasts
 import widgets/tooltips
 import ./attention
 import ./desk
-import ./panel/inspector { Inspector }
+import ./panel/panel { Panel }
 import ./strip/strip { Strip }
 import ./header { Header }
-import ./panel/risks { Risks }
 import ./map/drawing
 import ./map/map { RouteMap }
-import ./panel/summary { Summary }
 
 view Page() {
   <div class="app" on.keydown.escape={back_out()}>
@@ -16,11 +14,7 @@ view Page() {
     <main>
       <RouteMap/>
       <Strip study={desk.study} assessment={desk.assessment}/>
-      <aside aria-label="Results">
-        <Summary assessment={desk.assessment}/>
-        <div class="scrolls"><Risks/></div>
-        if attention.part is some(part) { <Inspector key={part} part={part}/> }
-      </aside>
+      <Panel/>
     </main>
     <toasts.ToastList/>
     <tooltips.Tooltips/>

@@ -39,3 +39,10 @@ pub fn choose_from(tab: BrowserTab, menu: Str, item: Str) {
   tab.click(menu)
   tab.click(item)
 }
+
+pub fn paste_route(tab: BrowserTab, side: Str, rows: Str) {
+  tab.click("Routes")
+  tab.click("Type or paste the {side} route")
+  tab.type("Points", rows)
+  tab.click("Use these points")
+}

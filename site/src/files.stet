@@ -1,5 +1,6 @@
 // Putting another study on the desk.
 import widgets/toasts
+import ./attention
 import ./desk
 import ./map/drawing
 import ./map/viewport
@@ -8,6 +9,7 @@ import ./rules/study { Study }
 
 pub fn start_blank() {
   open(Study.blank(), "Started a new study.")
+  attention.show(:routes)
   drawing.choose(:route(:main))
 }
 

@@ -26,6 +26,7 @@ test "two routes that are drawn across each other have a crossing" {
   tab.click("Draw backup")
   draw(tab, [(300.0, 150.0), (300.0, 350.0)])
   expect figures(tab) == ["0 m", "0 m", "1 of 1"]
+  tab.click("Risks")
   expect tab.texts(css(".risk small")) == ["A simple crossing, at one point"]
 }
 
@@ -51,6 +52,7 @@ test "routes far apart are separate only if nothing was drawn as undisclosed" {
   expect tab.texts(css(".summary h2")) == ["Separate, as far as they're drawn"]
   tab.click("Draw as undisclosed")
   draw(tab, [(400.0, 350.0)])
+  tab.click("Risks")
   expect tab.texts(css(".summary h2")) == ["Not shown to be separate"]
     and states(tab) == ["Unknown"]
 }

@@ -7,6 +7,18 @@ import ./sides { Both, Side }
 // How far from a site something can be, and still be described by it.
 const nearby = 400
 
+// How far apart two entries to one branch can be.
+const widest_branch = 150
+
+// Both routes should reach the branch. If no end of one is near an end of the other, part of a
+// route is probably missing, and this is how far apart they stop.
+pub fn shortfall(routes: Both<Path>) -> Int? {
+  gaps =
+    routes.main.ends().flat_map(end => routes.backup.ends().map(other => end.distance_to(other)))
+  gap = try gaps.min()
+  if gap > widest_branch { gap } else { none }
+}
+
 // The parts of the routes that a finding covers, each as a line.
 pub fn traces(finding: Finding, routes: Both<Path>) -> List<List<Point>> {
   Side.all.flat_map(side => finding.spans.on(side).map(span => routes.on(side).trace(span)))

@@ -1,0 +1,2 @@
+h2, p { margin: 0 }
+textarea { min-height: 220px; max-height: 45dvh; font-family: var(--font-mono, monospace); font-size: 13px }

@@ -1,0 +1,31 @@
+// The column beside the map.
+import widgets/tabs
+import ../attention { Tab }
+import ../desk
+import ./inspector { Inspector }
+import ./risks { Risks }
+import ./routes { Routes }
+import ./summary { Summary }
+
+pub view Panel() {
+  <aside aria-label="Results">
+    <Summary study={desk.study} assessment={desk.assessment}/>
+    <tabs.Tabs
+      id="views"
+      class="views"
+      aria-label="Views"
+      items={Tab.all}
+      selected={attention.tab}
+      on.select={attention.show(value)}
+    >
+      view label(tab) { {tab.label} }
+    </tabs.Tabs>
+    <tabs.Panel id="views" class="scrolls" key={attention.tab}>
+      match attention.tab {
+        :risks => <Risks/>
+        :routes => <Routes/>
+      }
+    </tabs.Panel>
+    if attention.part is some(part) { <Inspector key={part} part={part}/> }
+  </aside>
+}

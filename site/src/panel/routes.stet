@@ -1,0 +1,61 @@
+// The two routes as lists, and the settings of the comparison.
+import icons { Icon }
+import ../attention
+import ../desk
+import ../rules/sides { Side }
+import ../rules/wording { metres }
+import ./listing_dialog { ListingDialog }
+import ./stops { StopList }
+
+pub view Routes() {
+  <div class="settings">
+    <label>
+      <span>"Close means within"</span>
+      <span class="input">
+        <input
+          inputmode="numeric"
+          aria-label="Close means within"
+          value={desk.study.reach}
+          on.change={desk.change(study => study.reach = value)}
+        />
+        "m"
+      </span>
+    </label>
+    <button on.click={swap()}><Icon name={icons.arrow_up_down}/>"Swap routes"</button>
+  </div>
+  for side in Side.all { <Route side={side}/> }
+}
+
+fn swap() {
+  desk.change(study => study.swap())
+  attention.clear()
+}
+
+view Route(side: Side) {
+  var is_listing = false
+  route = desk.study.route(side)
+
+  <section class="side-{side.name}">
+    <header>
+      <h3>"{side.label} route " <small>{metres(route.length())}</small></h3>
+      <button
+        class="small ghost"
+        aria-label="Type or paste the {side.name} route"
+        on.click={@is_listing = true}
+      >
+        <Icon name={icons.clipboard_paste}/>"Type or paste"
+      </button>
+    </header>
+    <input
+      aria-label="{side.label} carrier"
+      placeholder="Name the carrier"
+      value={desk.study.carriers.on(side)}
+      on.change={desk.change(study => study.carriers.on(side) = value.trim())}
+    />
+    if route.stops.is_empty() { <p class="muted">"Nothing is drawn yet."</p> }
+    <StopList line={:route(side)} path={route}/>
+    if @is_listing {
+      <ListingDialog side={side} on.close={@is_listing = false}/>
+    }
+  </section>
+}

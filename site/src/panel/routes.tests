@@ -1,0 +1,59 @@
+import test_tabs { css, open_tab, role }
+import ../driving { enter, figures, paste_route, states }
+
+with test_tabs
+
+test "swapping the routes finds the same places, with the same answers" {
+  tab = open_tab("/")
+  before = (figures(tab), states(tab), tab.texts(css(".risk small")))
+  tab.click("Routes")
+  tab.click("Swap routes")
+  expect tab.value("Main carrier") == "Corvid Fibre"
+  expect tab.texts(css(".tally p")) == ["Corvid Fibre main, 4,903 m", "Northline backup, 3,380 m"]
+  tab.click("Risks")
+  expect (figures(tab), states(tab), tab.texts(css(".risk small"))) == before
+}
+
+test "routes that are 12 m apart aren't close if close means 10 m" {
+  tab = open_tab("/")
+  tab.click("Routes")
+  enter(tab, "Close means within", "10")
+  expect figures(tab) == ["200 m", "616 m", "4 of 5"]
+  enter(tab, "Close means within", "0")
+  expect figures(tab) == ["200 m", "616 m", "4 of 5"]
+}
+
+test "pasted routes are listed and compared" {
+  tab = open_tab("/")
+  paste_route(tab, "main", "0,0,Depot\n300,400\n900,400,undisclosed")
+  paste_route(tab, "backup", "0,0\n300,400\n300,2000")
+  expect tab.texts(css(".side-main .stop span")) == ["Depot", "Point 2", "Point 3"]
+  expect tab.texts(css(".side-main .stop small")) == ["0 E, 0 N", "300 E, 400 N", "900 E, 400 N"]
+  expect tab.has_text(css(".segment.undisclosed"), "Undisclosed, 600 m or more")
+  expect figures(tab) == ["520 m", "600 m", "2 of 2"]
+  tab.click(css(".segment.undisclosed button"))
+  expect tab.is_checked("Path undisclosed")
+}
+
+test "a list with a mistake changes nothing, and stays open to be mended" {
+  tab = open_tab("/")
+  paste_route(tab, "main", "0,0\n5,x")
+  expect tab.texts(css("dialog .alert")) == ["Line 2 has “x” where a number should be."]
+  tab.click("Cancel")
+  expect figures(tab) == ["772 m", "616 m", "5 of 6"]
+}
+
+test "a list that's left as it is lapses nothing" {
+  tab = open_tab("/")
+  tab.click("Routes")
+  tab.click("Type or paste the backup route")
+  tab.click("Use these points")
+  expect tab.is_disabled("Undo")
+}
+
+test "routes that don't end at the same place get a warning" {
+  tab = open_tab("/")
+  expect tab.count(css(".summary .short")) == 0
+  paste_route(tab, "backup", "200,300\n2750,50")
+  expect tab.has_text(css(".summary .short"), "1,000 m apart")
+}

@@ -1,0 +1,94 @@
+// A route as rows of text, to type or to paste from a spreadsheet. Each row is a stop:
+//     east, north, site name, kind, length, undisclosed
+// Only the first two are needed.
+import csv
+import ./geometry { Coordinate, Point, max_coordinate }
+import ./path { Path, Site, SiteKind, SiteLength, Stop }
+
+pub data Unreadable { why: Text }
+
+pub fn write(path: Path) -> Text {
+  var writer = csv.Writer.for_programs(',', line_ending: :lf)
+  for i, stop in path.stops {
+    var cells: List<Text> = ["{stop.at.east}", "{stop.at.north}"]
+    if stop.site is some(site) { cells += [site.name, site.kind.name, "{site.length}"] }
+    if i > 0 and not stop.is_disclosed { cells.push("undisclosed") }
+    writer.write_row(cells)
+  }
+
+  writer.take_text()
+}
+
+pub fn read(text: Str) -> Path {
+  var stops = List<Stop>(), is_in_degrees = true
+  for i, line in text.lines() {
+    cells = split(line) else fail problem(i, "has a quotation mark that isn't closed")
+    if cells.is_empty() or (stops.is_empty() and is_heading(cells)) { continue }
+    stop = read_stop(cells) catch e { fail problem(i, e.why) }
+    if stops.is_empty() and not stop.is_disclosed {
+      fail problem(i, "is the start, so put “undisclosed” on the row where that segment ends")
+    }
+
+    is_in_degrees = is_in_degrees and cells[..2].all(looks_like_degrees)
+    stops.push(stop)
+  }
+
+  // Rounded to metres, a route in degrees would shrink to a dot, and seem to share nothing.
+  if is_in_degrees and not stops.is_empty() {
+    fail Unreadable { why: "These look like degrees. Use metres, as on a national grid or UTM." }
+  }
+
+  Path { stops }
+}
+
+fn problem(index: Int, why: Str) -> Unreadable { Unreadable { why: "Line {index + 1} {why}." } }
+
+// The cells of a line that aren't blank. A spreadsheet puts tabs between them.
+fn split(line: Str) -> List<Text>? {
+  rows = csv.rows(line, if line.has('\t') { '\t' } else { ',' }) catch _ { return none }
+  rows.flat_map(row => row.map(cell => Text(cell.trim()))).filter(cell => not cell.is_empty())
+}
+
+fn is_heading(cells: [Text]) -> Bool {
+  first = cells[0].lower_ascii()
+  first == "x" or first.starts_with("east")
+}
+
+fn looks_like_degrees(cell: Text) -> Bool {
+  cell.has('.') and (cell.to_float() else 0.0).abs() <= 180.0
+}
+
+fn read_stop(cells: [Text]) -> Stop {
+  [east, north, ..] = cells else fail Unreadable { why: "needs two numbers, east and north" }
+  is_disclosed = cells.size == 2 or cells[cells.size - 1].lower_ascii() != "undisclosed"
+  Stop {
+    at: Point { east: read_coordinate(east), north: read_coordinate(north) },
+    site: read_site(cells[2..if is_disclosed { cells.size } else { cells.size - 1 }]),
+    is_disclosed,
+  }
+}
+
+fn read_coordinate(cell: Str) -> Coordinate {
+  number = cell.to_float() else fail Unreadable { why: "has “{cell}” where a number should be" }
+  if not number.abs() <= F64(max_coordinate) {
+    fail Unreadable { why: "is more than 10,000 km out" }
+  }
+
+  number.round().to_int_clamped(-max_coordinate, max_coordinate)
+}
+
+// A cell that isn't understood is refused, since it may be a misspelling of "undisclosed".
+fn read_site(cells: [Text]) -> Site? {
+  var site = Site.called(cells.first() else return none)
+  for cell in cells[1..] {
+    if SiteKind.from_name(cell.lower_ascii()) is some(kind) {
+      site = site.with_kind(kind)
+    } else if cell.to_int() is some(number) and SiteLength.of(number) is some(length) {
+      site.length = length
+    } else {
+      fail Unreadable { why: "has “{cell}”, which isn't a kind of site, a length or “undisclosed”" }
+    }
+  }
+
+  site
+}

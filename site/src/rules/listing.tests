@@ -1,0 +1,36 @@
+import ./helpers { Sketch, hiding, naming, sketched, through }
+
+test "rows from a spreadsheet are read, with a heading, blank cells and decimals" {
+  pasted =
+    "Easting\tNorthing\tSite\r\n530100.4\t180200\t\t\r\n\r\n530400\t180200\tOld Bridge\tUndisclosed"
+  expected = hiding(through([(530100, 180200), (530400, 180200)]), 0)
+  expect read(pasted) == naming(expected, 1, "Old Bridge", :bridge)
+}
+
+test "a name can have a comma in it" {
+  path = naming(through([(0, 0), (-5, 9)]), 0, `14, "The Mews"`, :chamber)
+  expect read(write(path)) == path
+}
+
+test "a route that's written and read back has the same segments and sites" (stops: [Sketch]) {
+  path = sketched(stops)
+  again = read(write(path))
+  expect again.segments() == path.segments()
+  expect again.stops.map(stop => stop.site) == path.stops.map(stop => stop.site)
+}
+
+fn complaint(text: Str) -> Text {
+  _ = read(text) catch e { return e.why }
+  "none"
+}
+
+test "a mistake is refused, with its line" {
+  expect complaint("0,0\n5") == "Line 2 needs two numbers, east and north."
+  expect complaint("0,0\n\n5,five") == "Line 3 has “five” where a number should be."
+  expect complaint("0,1e9") == "Line 1 is more than 10,000 km out."
+  expect complaint("0,0,undisclosed").starts_with("Line 1 is the start")
+  expect complaint("0,0\n9,9,Depot,undisclosd").starts_with("Line 2 has “undisclosd”")
+  expect complaint("51.5072,-0.1276\n51.5080,-0.1281").starts_with("These look like degrees")
+}
+
+test "any text is either read or refused" (text: Text) { _ = complaint(text) }
