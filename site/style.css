@@ -40,3 +40,8 @@
   font-weight: 700;
   line-height: 1;
 }
+
+/* Toasts go over the map, where they cover no fields. */
+@media (width >= 860px) {
+  .toasts { --toasts-inset: auto auto 220px 14px }
+}

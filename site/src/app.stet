@@ -13,7 +13,7 @@ view Page() {
     <Header/>
     <main>
       <RouteMap/>
-      <Strip study={desk.study} assessment={desk.assessment}/>
+      <Strip study={desk.shown} assessment={desk.assessment}/>
       <Panel/>
     </main>
     <toasts.ToastList/>

@@ -19,7 +19,16 @@ data Drag { line: Line, index: Size, to: Point? = none }
 var drag: Drag? = none
 
 pub live study = dragged(@saved.value, @drag)
-pub live assessment = @study.assess()
+
+// While a detour is being tried out, the map and the figures show the study as it would be.
+pub live preview: Study? = if attention.previewed is some(id) {
+  @study.with_detour(id)
+} else {
+  none
+}
+
+pub live shown: Study = @preview else @study
+pub live assessment = @shown.assess()
 
 // Every change to the study comes through here, and is one step to undo.
 pub fn change(make_change: fn(edit Study)) {
@@ -92,16 +101,21 @@ pub fn redo() {
   if @history.redo(edit restored) { restore(restored) }
 }
 
-// What was selected may not be there any more, or its number may now be another's.
 fn restore(restored: Study) {
   @drag = none
   @saved.set(restored)
-  attention.clear()
+  reset_attention()
 }
 
 // Undoing now would erase the other tab's work.
 fn follow_other_tab() {
   @drag = none
   @history.clear()
+  reset_attention()
+}
+
+// What was selected may not be there any more, or its number may now be another's.
+fn reset_attention() {
   attention.clear()
+  if attention.previewed is some(id) and @saved.value.detour(id) is none { attention.preview(none) }
 }

@@ -10,13 +10,14 @@ import ./rules/study { Study }
 pub fn start_blank() {
   open(Study.blank(), "Started a new study.")
   attention.show(:routes)
-  drawing.choose(:route(:main))
+  drawing.begin(:route(:main))
 }
 
 pub fn load_example() { open(example.study(), "Loaded the example.") }
 
 fn open(study: Study, notice: Str) {
   desk.replace_study(study)
+  attention.preview(none)
   drawing.finish()
   viewport.fit()
   toasts.show("{notice} Undo brings back the one before.")

@@ -3,6 +3,7 @@ import icons { Icon }
 import widgets/menus
 import ./desk
 import ./files
+import ./map/drawing
 
 pub view Header() {
   <header>
@@ -19,8 +20,8 @@ pub view Header() {
         class="ghost icon"
         aria-label="Undo"
         data-tip="Undo"
-        disabled={not desk.history.can_undo()}
-        on.click={desk.undo()}
+        disabled={not drawing.can_undo}
+        on.click={drawing.undo()}
       >
         <Icon name={icons.undo_2}/>
       </button>

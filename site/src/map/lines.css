@@ -4,6 +4,8 @@ polyline { fill: none; stroke: var(--tone); stroke-linecap: round; stroke-linejo
 .route.side-main { stroke-width: 4 }
 .route.side-backup { stroke-width: 2.75 }
 .undisclosed { stroke-dasharray: 1 8 }
+.replaced { opacity: 0.25 }
+.offered { stroke-width: 2; stroke-dasharray: 7 5; stroke-opacity: 0.6 }
 
 .glow { stroke-width: 20; stroke-linecap: butt; stroke: color-mix(in srgb, var(--tone) 62%, var(--land)) }
 .glow.is-unknown { stroke: color-mix(in srgb, var(--tone) 30%, var(--land)) }

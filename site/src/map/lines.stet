@@ -2,6 +2,7 @@
 import ../rules/exposure { Profile }
 import ../rules/path { Path }
 import ../rules/sides { Side }
+import ../rules/study { Study }
 import ../rules/survey { circle_of_doubt }
 import ./camera { Camera }
 
@@ -14,6 +15,21 @@ pub view RouteLine(camera: Camera, route: Path, side: Side) {
       />
     }
   </g>
+}
+
+// The ways not taken: each offered detour, and the routes as they are, which a preview draws over.
+pub view Alternatives(camera: Camera, study: Study, shown: Study) {
+  <g class="replaced">
+    for side in Side.all {
+      <RouteLine camera={camera} route={study.route(side)} side={side}/>
+    }
+  </g>
+  for detour in shown.detours {
+    <polyline
+      class="offered side-{detour.side.name}"
+      points={camera.polyline(detour.path.points())}
+    />
+  }
 }
 
 pub view Glow(camera: Camera, route: Path, profile: Profile) {

@@ -9,7 +9,7 @@ import ./pointer
 import ../rules/sides { Side }
 import ../rules/wording { metres }
 import ./ground { Grid, ScaleBar, Town }
-import ./lines { Doubts, Glow, RouteLine, Sites }
+import ./lines { Alternatives, Doubts, Glow, RouteLine, Sites }
 import ./pins { Heads, Pin, Spotlight, Stalks, arrange }
 import ./drawing
 import ./toolbar { Toolbar }
@@ -26,7 +26,7 @@ fn measure(element: HTMLElement) {
 }
 
 pub view RouteMap() {
-  live pins = arrange(desk.assessment.risks, desk.study.review.routes, viewport.camera)
+  live pins = arrange(desk.assessment.risks, desk.shown.review.routes, viewport.camera)
 
   <section
     class="map"
@@ -62,7 +62,7 @@ pub view RouteMap() {
 
 view Layers(pins: [Pin]) {
   camera = viewport.camera
-  study = desk.study
+  study = desk.shown
 
   if study.shows_town { <Town camera={camera}/> }
   <Grid camera={camera}/>
@@ -73,17 +73,25 @@ view Layers(pins: [Pin]) {
   for side in Side.all {
     <Glow camera={camera} route={study.route(side)} profile={desk.assessment.profiles.on(side)}/>
   }
+  if attention.tab == :detours {
+    <Alternatives camera={camera} study={desk.study} shown={study}/>
+  }
   <Stalks pins={pins}/>
-  if attention.part is some(part) { <Highlight camera={camera} study={study} part={part}/> }
+  if attention.part is some(part) {
+    <Highlight camera={camera} study={desk.study} part={part}/>
+  }
   for side in Side.all {
     <RouteLine camera={camera} route={study.route(side)} side={side}/>
   }
   for side in Side.all {
     <Sites camera={camera} route={study.route(side)} side={side}/>
   }
+  if drawing.tool is :detour(side) {
+    <RouteLine camera={camera} route={drawing.unfinished} side={side}/>
+  }
   <NextSegment/>
   for line in reverse pointer.editable key line {
-    <Handles camera={camera} study={study} line={line}/>
+    <Handles camera={camera} study={desk.study} line={line}/>
   }
 }
 

@@ -17,6 +17,16 @@ pub fn pick(study: Study, lines: [Line], point: Point, tolerance: Int) -> Part? 
   nearest(stops, tolerance) else return nearest(segments, tolerance)
 }
 
+// The place on `part` that's nearest to `point`, or `point` itself if there's no such part.
+pub fn snap(study: Study, part: Part?, point: Point) -> Point {
+  picked = part else return point
+  path = study.path(picked.line()) else return point
+  match picked {
+    :stop(_, index) => path.stops[index].at
+    :segment(_, index) => path.segments()[index].nearest_to(point)
+  }
+}
+
 fn nearest(parts: [(Int, Part)], tolerance: Int) -> Part? {
   (distance, part) = try parts.min_by(it => it.0)
   if distance <= tolerance { part } else { none }

@@ -15,7 +15,7 @@ pub view Toolbar() {
         <button
           class="ghost side-{side.name}"
           aria-pressed={drawing.tool == :route(side)}
-          on.click={drawing.choose(:route(side))}
+          on.click={drawing.begin(:route(side))}
         >
           <Icon name={icons.pen_line}/>"Draw {side.name}"
         </button>
@@ -32,7 +32,9 @@ pub view Toolbar() {
           />
           "Draw as undisclosed"
         </label>
-        <button class="small" on.click={drawing.finish()}>"Done"</button>
+        <button class="small" on.click={drawing.finish()}>
+          if drawing.tool is :detour(_) { "Cancel" } else { "Done" }
+        </button>
       </div>
     } else {
       <p class="tip">"Drag a point to redraw. Click a point or a segment to edit it."</p>
@@ -42,9 +44,10 @@ pub view Toolbar() {
 
 fn instruction(side: Side) -> Text {
   name = carrier(desk.study, side)
-  if drawing.loose_end is none {
-    "Click where {name}'s route starts."
-  } else {
-    "Click to extend {name}'s route."
+  match (drawing.tool, drawing.loose_end) {
+    (:detour(_), none) => "Click where the detour leaves {name}'s route."
+    (:detour(_), _) => "Click each bend, then where it rejoins."
+    (_, none) => "Click where {name}'s route starts."
+    else => "Click to extend {name}'s route."
   }
 }

@@ -17,7 +17,7 @@ pub fn resize(width: F64, height: F64) {
 pub fn fit() {
   study = desk.study
   paths = [study.route(:main), study.route(:backup)] + study.detours.map(detour => detour.path)
-  @camera.frame(paths.flat_map(path => path.stops.map(stop => stop.at)))
+  @camera.frame(paths.flat_map(path => path.points()))
   @is_fitted = true
 }
 

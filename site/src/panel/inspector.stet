@@ -27,7 +27,12 @@ pub view Inspector(part: Part) {
     </header>
     match part {
       :stop(_, index) => if path.stops.get(index) is some(stop) {
-        <StopFields line={line} index={index} stop={stop}/>
+        <StopFields
+          line={line}
+          index={index}
+          stop={stop}
+          is_junction={line is :detour(_) and path.is_end(index)}
+        />
       }
       :segment(_, index) => if path.segments().get(index) is some(segment) {
         <SegmentFields line={line} index={index} segment={segment}/>
@@ -36,13 +41,16 @@ pub view Inspector(part: Part) {
   </section>
 }
 
-view StopFields(line: Line, index: Size, stop: Stop) {
+// A junction is where a detour meets its route, so it can't be removed, and has no site of its own.
+view StopFields(line: Line, index: Size, stop: Stop, is_junction: Bool) {
   fn move(to: Point) { desk.change(study => study.move_stop(line, index, to)) }
 
-  <SiteFields
-    site={stop.site}
-    on.change={desk.change_path(line, path => path.stops[index].site = copy value)}
-  />
+  if not is_junction {
+    <SiteFields
+      site={stop.site}
+      on.change={desk.change_path(line, path => path.stops[index].site = copy value)}
+    />
+  }
   <div class="pair">
     <label>
       "East (m)" <input value={stop.at.east} on.change={move(Point { ..stop.at, east: value })}/>
@@ -51,9 +59,11 @@ view StopFields(line: Line, index: Size, stop: Stop) {
       "North (m)" <input value={stop.at.north} on.change={move(Point { ..stop.at, north: value })}/>
     </label>
   </div>
-  <button class="small" on.click={desk.remove_stop(line, index)}>
-    <Icon name={icons.trash_2}/>"Remove point"
-  </button>
+  if not is_junction {
+    <button class="small" on.click={desk.remove_stop(line, index)}>
+      <Icon name={icons.trash_2}/>"Remove point"
+    </button>
+  }
 }
 
 // A point is a site for as long as it has a name.

@@ -2,6 +2,7 @@
 import widgets/tabs
 import ../attention { Tab }
 import ../desk
+import ./detours { Detours }
 import ./inspector { Inspector }
 import ./risks { Risks }
 import ./routes { Routes }
@@ -9,7 +10,7 @@ import ./summary { Summary }
 
 pub view Panel() {
   <aside aria-label="Results">
-    <Summary study={desk.study} assessment={desk.assessment}/>
+    <Summary/>
     <tabs.Tabs
       id="views"
       class="views"
@@ -24,6 +25,7 @@ pub view Panel() {
       match attention.tab {
         :risks => <Risks/>
         :routes => <Routes/>
+        :detours => <Detours/>
       }
     </tabs.Panel>
     if attention.part is some(part) { <Inspector key={part} part={part}/> }

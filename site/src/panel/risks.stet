@@ -7,7 +7,7 @@ import ../rules/assessment { Risk }
 import ../rules/describe
 import ../rules/finding { Finding }
 import ../rules/sides { Side }
-import ../rules/whereabouts { traces }
+import ../rules/whereabouts { segment_index, traces }
 import ../rules/wording { carrier, metres }
 import ./answer { AnswerForm }
 
@@ -83,7 +83,7 @@ view Details(risk: Risk) {
 }
 
 fn edit_segment(finding: Finding) {
-  side = finding.owner()
-  index = desk.study.route(side).segments().find(finding.basis.on(side).segments[0]) else return
-  attention.select(:segment(:route(side), index))
+  attention.select(
+    :segment(:route(finding.owner()), segment_index(finding, desk.study.review.routes))
+  )
 }

@@ -9,7 +9,7 @@ test "each risk is listed with its size and its state" {
     "Building on both routes, 40 m",
     "Close together for 732 m",
     "Bridge on both routes, 160 m",
-    "Path unknown for at least 616 m",
+    "Path undisclosed for at least 616 m",
     "A simple crossing, at one point",
     "Building on both routes, 10 m",
   ]

@@ -18,7 +18,7 @@ pub view Routes() {
           value={desk.study.reach}
           on.change={desk.change(study => study.reach = value)}
         />
-        "m"
+        <span>"m"</span>
       </span>
     </label>
     <button on.click={swap()}><Icon name={icons.arrow_up_down}/>"Swap routes"</button>

@@ -10,6 +10,7 @@
 .outlook-at_risk { --tone: var(--confirmed) }
 .outlook-unproven { --tone: var(--unknown) }
 .outlook-separate { --tone: var(--backup) }
+.preview { --tone: var(--main) }
 
 h2 { margin: 0; font-size: 19px; letter-spacing: -0.01em }
 dl { display: grid; grid-template-columns: repeat(3, auto); gap: 12px; margin: 0 }

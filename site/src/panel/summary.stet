@@ -1,12 +1,23 @@
 // The answer at a glance.
-import ../rules/assessment { Assessment }
-import ../rules/study { Study }
+import ../attention
+import ../desk
 import ../rules/whereabouts { shortfall }
-import ../rules/wording { headline, metres }
+import ../rules/wording { headline, line_name, metres }
 
-pub view Summary(study: Study, assessment: Assessment) {
-  <header class="summary outlook-{assessment.outlook.name}">
-    <h2 role="status">{headline(assessment)}</h2>
+pub view Summary() {
+  assessment = desk.assessment
+
+  <header
+    class="summary outlook-{assessment.outlook.name}"
+    class.preview={desk.preview is not none}
+  >
+    <h2 role="status">
+      if desk.preview is not none and attention.previewed is some(id) {
+        "If you take {line_name(desk.study, :detour(id))}"
+      } else {
+        {headline(assessment)}
+      }
+    </h2>
     if assessment.outlook != :incomplete {
       <dl>
         <div id="shared"><dt>"Shared"</dt><dd>{metres(assessment.shared())}</dd></div>
@@ -17,7 +28,7 @@ pub view Summary(study: Study, assessment: Assessment) {
         </div>
       </dl>
     }
-    if shortfall(study.review.routes) is some(gap) {
+    if shortfall(desk.shown.review.routes) is some(gap) {
       <p class="short">
         "The routes end {metres(gap)} apart. If part of one isn't known, draw it as undisclosed."
       </p>

@@ -5,7 +5,7 @@ import ./names
 import ./path { Site }
 import ./sides { Side }
 import ./study { Study }
-import ./whereabouts { anchor, landmark, spot }
+import ./whereabouts { anchor, landmark, segment_index, spot }
 import ./wording { carrier, metres }
 
 pub fn title(finding: Finding, study: Study) -> Text {
@@ -13,7 +13,11 @@ pub fn title(finding: Finding, study: Study) -> Text {
     return "{main.name} / {backup.name}"
   }
 
-  if finding.kind == :undisclosed { return "Undisclosed by {carrier(study, finding.owner())}" }
+  if finding.kind == :undisclosed {
+    number = segment_index(finding, study.review.routes) + 1
+    return "Segment {number} of {carrier(study, finding.owner())}"
+  }
+
   routes = study.review.routes
   if landmark(finding, routes) is some(name) { return "{finding.kind.label} near {name}" }
   "{finding.kind.label} at {position(anchor(finding, routes))}"
@@ -38,7 +42,7 @@ pub fn subtitle(finding: Finding) -> Text {
     :same_place => "{shared_kind(finding)} on both routes, {size}"
     :crossing => "A simple crossing, at one point"
     :pinch => "Close at one point, without crossing"
-    :undisclosed => "Path unknown for at least {size}"
+    :undisclosed => "Path undisclosed for at least {size}"
   }
 }
 

@@ -9,7 +9,7 @@ test "the example's risks are named by their sites" {
     "Mill Street Exchange / MILL ST TE",
     "Stretch near Victoria Bridge",
     "Victoria Bridge / Vic Br",
-    "Undisclosed by Corvid Fibre",
+    "Segment 10 of Corvid Fibre",
     "Crossing near High Street Branch",
     "High Street Branch / High St 14 (rear)",
   ]

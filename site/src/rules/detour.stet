@@ -5,13 +5,17 @@ import ./sides { Side }
 
 pub type Price = Int where 0 <= it <= 1_000_000_000, "Enter a whole amount, with no currency sign."
 
-// The path's two ends are at stops of the route on `side`. `price` is what it adds each month.
+// The path's two ends are on the route on `side`. `price` is what it adds each month.
 pub data Detour { key id: Int, side: Side, name: Text, price: Price? = none, path: Path }
 pub Detour is Json
 
-// The route as it would be with this detour, or none if the two ends aren't at two of its stops.
-pub fn splice(route: Path, detour: Path) -> Path? {
+// The route as it would be with this detour, or none if that doesn't leave it and rejoin it.
+pub fn splice(take route: Path, detour: Path) -> Path? {
   [start, end] = detour.ends() else return none
+  for point in [start, end] {
+    if route.stop_at(point) is none { route.bend(try route.segment_through(point), point) }
+  }
+
   leaves = try route.stop_at(start)
   rejoins = try route.stop_at(end)
   if leaves == rejoins { return none }

@@ -17,8 +17,22 @@ test "its undisclosed segment stays undisclosed, whichever way it was drawn" {
   expect spliced.segments().map(it => it.is_disclosed) == [true, true, false, true]
 }
 
-test "it has to leave at one stop and rejoin at another" {
-  expect splice(route(), through([(100, 0), (200, 90), (301, 0)])) is none
+test "it can leave and rejoin in the middle of a segment" {
+  spliced = splice(route(), through([(280, 0), (250, 90), (220, 0)])) else panic("it fits")
+  expect spliced.points().map(it => it.east) == [0, 100, 200, 220, 250, 280, 300, 400]
+  expect spliced.segments().map(it => it.is_disclosed)
+    == [true, true, false, true, true, false, true]
+}
+
+test "it has to leave the route at one place and rejoin it at another" {
+  expect splice(route(), through([(100, 0), (200, 90), (300, 3)])) is none
   expect splice(route(), through([(100, 0), (200, 90), (100, 0)])) is none
   expect splice(route(), through([(100, 0)])) is none
+}
+
+test "any two points that are snapped to a slanting segment are on it" (to: [i8; 2], a: u8, b: u8) {
+  slant = through([(0, 0), (Int(to[0]) * 7, Int(to[1]) * 11)])
+  ends = [a, b].map(share => slant.segments()[0].point_at(F64(share) / 255.0))
+  spliced = splice(slant, through(ends.map(end => (end.east, end.north))))
+  expect (spliced is none) == (ends[0] == ends[1])
 }

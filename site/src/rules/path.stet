@@ -46,11 +46,22 @@ pub data Leg { segment: Segment, span: Span }
 
 pub fn Path.is_drawn(self) -> Bool { @stops.size >= 2 }
 
+pub fn Path.points(self) -> List<Point> { @stops.map(stop => stop.at) }
+
+pub fn Path.is_end(self, index: Size) -> Bool { index == 0 or index + 1 == @stops.size }
+
 pub fn Path.ends(self) -> List<Point> {
   if @is_drawn() { [@stops[0].at, @stops[@stops.size - 1].at] } else { [] }
 }
 
 pub fn Path.stop_at(self, point: Point) -> Size? { @stops.find_where(stop => stop.at == point) }
+
+// The segment that goes through a point. The slack allows for points' being rounded to the grid.
+pub fn Path.segment_through(self, point: Point) -> Size? {
+  @segments().find_where(segment => segment.nearest_to(point).distance_to(point) <= 2)
+}
+
+pub fn Path.passes(self, point: Point) -> Bool { @segment_through(point) is not none }
 
 // Segment `i` goes from stop `i` to stop `i + 1`.
 pub fn Path.segments(self) -> List<Segment> {

@@ -86,12 +86,10 @@ pub fn Study.change_detour(edit self, id: Int, change: fn(edit Detour)) {
   }
 }
 
-// Returns the new detour's id.
-pub fn Study.add_detour(edit self, side: Side, take path: Path) -> Int {
+pub fn Study.add_detour(edit self, side: Side, take path: Path) {
   var id = 1
   while @detour(id) is not none { id += 1 }
   @detours.push(Detour { id, side, name: "Detour {id}", path })
-  id
 }
 
 pub fn Study.remove_detour(edit self, id: Int) { @detours.retain(detour => detour.id != id) }

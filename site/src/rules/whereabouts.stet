@@ -1,7 +1,7 @@
 // Where a finding is on the ground.
 import ./finding { Finding }
 import ./geometry { Point, Segment }
-import ./path { Path }
+import ./path { Leg, Path }
 import ./sides { Both, Side }
 
 // How far from a site something can be, and still be described by it.
@@ -22,6 +22,13 @@ pub fn shortfall(routes: Both<Path>) -> Int? {
 // The parts of the routes that a finding covers, each as a line.
 pub fn traces(finding: Finding, routes: Both<Path>) -> List<List<Point>> {
   Side.all.flat_map(side => finding.spans.on(side).map(span => routes.on(side).trace(span)))
+}
+
+// Which of its route's segments an undisclosed finding is about.
+pub fn segment_index(finding: Finding, routes: Both<Path>) -> Size {
+  side = finding.owner()
+  leg = Leg { segment: finding.basis.on(side).segments[0], span: finding.spans.on(side)[0] }
+  routes.on(side).legs().find(leg) else panic("a finding is on its route")
 }
 
 // The one point that stands for a finding.

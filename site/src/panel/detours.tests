@@ -1,0 +1,104 @@
+import test_tabs { BrowserTab, css, open_tab, role }
+import ../driving { clear_risk, click_at, enter, figures, states }
+
+with test_tabs
+
+fn column(tab: BrowserTab, number: Int) -> List<Text> {
+  tab.texts(css(".offers td:nth-child({number})"))
+}
+
+test "each offer's row says what it would leave" {
+  tab = open_tab("/")
+  tab.click("Detours")
+  expect tab.texts(css(".offers .row-link"))
+    == ["As it is now", "Ferry Tunnel", "Partner network", "Swing Bridge"]
+  expect column(tab, 2) == ["772 m", "40 m", "40 m", "0 m"]
+  expect column(tab, 3) == ["616 m", "616 m", "1,319 m", "616 m"]
+  expect column(tab, 4) == ["5", "3", "4", "2"]
+  expect tab.has_text(css("td:has(.badge)"), "Swing Bridge")
+    and tab.count(css(".offers .badge")) == 1
+}
+
+test "trying an offer changes what's shown, but not the study" {
+  tab = open_tab("/")
+  tab.click("Detours")
+  tab.click("Ferry Tunnel")
+  expect figures(tab) == ["40 m", "616 m", "3 of 4"] and tab.is_visible("If you take Ferry Tunnel")
+  expect tab.texts(css(".effect"))
+    == ["As drawn, it makes Corvid Fibre's route 4 m longer, and leaves:"]
+  expect tab.texts(css(".left li span:last-child")) == [
+    "Mill Street Exchange / MILL ST TE",
+    "Segment 10 of Corvid Fibre",
+    "Crossing near High Street Branch",
+  ]
+  tab.click(role(:tab, "Risks"))
+  expect figures(tab) == ["772 m", "616 m", "5 of 6"] and tab.is_disabled("Undo")
+}
+
+test "taking an offer redraws the route, and keeps the answers about the rest of it" {
+  tab = open_tab("/")
+  clear_risk(tab, 5)
+  tab.click("Detours")
+  tab.click("Ferry Tunnel")
+  tab.click("Take this detour")
+  expect states(tab) == ["To ask", "Unknown", "Cleared", "Cleared"]
+  tab.click("Detours")
+  expect tab.texts(css(".offers .row-link")) == ["As it is now", "Partner network", "Swing Bridge"]
+}
+
+test "an offer can be renamed, priced and discarded" {
+  tab = open_tab("/")
+  tab.click("Detours")
+  tab.click("Swing Bridge")
+  enter(tab, "Name of the offer", "North way")
+  enter(tab, "Price a month", "1200")
+  expect tab.is_visible("North way") and tab.is_visible("Northline, 1,200/month")
+  tab.click("Discard it")
+  expect tab.count(css(".offers .row-link")) == 3 and figures(tab)[0] == "772 m"
+}
+
+test "a detour is drawn from its route back to its route, and can leave mid-segment" {
+  tab = open_tab("/")
+  tab.click("Detours")
+  tab.click("Draw a detour for Northline")
+  click_at(tab, 1000, 1300)
+  expect tab.is_visible("Click where the detour leaves Northline's route.")
+  click_at(tab, 1000, 905)
+  click_at(tab, 1000, 1100)
+  click_at(tab, 1500, 1400)
+  tab.click("Undo")
+  click_at(tab, 2150, 1100)
+  expect tab.is_visible("If you take Detour 4") and figures(tab) == ["40 m", "616 m", "3 of 4"]
+  tab.click("Its points and segments")
+  expect tab.count(css(".offer .stop")) == 3
+}
+
+test "a detour that's abandoned leaves nothing behind" {
+  tab = open_tab("/")
+  tab.click("Detours")
+  tab.click("Draw a detour for Corvid Fibre")
+  click_at(tab, 520, 300)
+  click_at(tab, 900, 200)
+  tab.press("escape")
+  expect tab.count(css(".offers .row-link")) == 4 and tab.is_disabled("Undo")
+}
+
+test "a detour whose end is off its route says so, until the end is dragged back" {
+  tab = open_tab("/")
+  tab.click("Detours")
+  tab.click("Partner network")
+  map = tab.bounding_box(css("#map"))
+  end = tab.bounding_boxes(css(".handles circle"))[0]
+  (x, y) = (end.x - map.x + 3.0, end.y - map.y + 3.0)
+  drag(tab, x, y, y + 60.0)
+  expect tab.is_disabled("Take this detour") and column(tab, 2)[2] == "–"
+  drag(tab, x, y + 60.0, y + 4.0)
+  expect not tab.is_disabled("Take this detour") and column(tab, 3)[2] == "1,319 m"
+}
+
+fn drag(tab: BrowserTab, x: F64, from_y: F64, to_y: F64) {
+  tab.point_at(css("#map"), x, from_y)
+  tab.pointer_down()
+  tab.point_at(css("#map"), x, to_y)
+  tab.pointer_up()
+}
