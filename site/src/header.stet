@@ -2,6 +2,7 @@
 import icons { Icon }
 import widgets/menus
 import ./desk
+import ./exports/exports { ExportMenu }
 import ./files
 import ./map/drawing
 
@@ -35,6 +36,7 @@ pub view Header() {
         <Icon name={icons.redo_2}/>
       </button>
       <StudyMenu/>
+      <ExportMenu/>
     </div>
   </header>
 }

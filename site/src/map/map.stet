@@ -10,7 +10,8 @@ import ../rules/sides { Side }
 import ../rules/wording { metres }
 import ./ground { Grid, ScaleBar, Town }
 import ./lines { Alternatives, Doubts, Glow, RouteLine, Sites }
-import ./pins { Heads, Pin, Spotlight, Stalks, arrange }
+import ./pin_layout { Pin, arrange }
+import ./pins { Heads, Spotlight, Stalks }
 import ./drawing
 import ./toolbar { Toolbar }
 import ./viewport

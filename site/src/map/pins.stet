@@ -3,37 +3,9 @@ import ../attention
 import ../rules/assessment { Risk }
 import ../rules/path { Path }
 import ../rules/sides { Both }
-import ../rules/whereabouts { anchor, traces }
-import ./camera { Camera, Pixel }
-
-const pin_size = 26.0
-
-// Stalks lean, so that a pin doesn't sit on a route that runs north.
-const lean = 22.0
-
-pub data Pin { key number: Int, risk: Risk, foot: Pixel, head: Pixel }
-
-// Each pin takes the shortest stalk, up or down, that keeps it off the pins before it.
-pub fn arrange(risks: [Risk], routes: Both<Path>, camera: Camera) -> List<Pin> {
-  var pins = List<Pin>()
-  for risk in risks {
-    foot = camera.pixel(anchor(risk.finding, routes))
-
-    // A site's pin has to clear its name.
-    stalk = if risk.finding.kind == :same_place { 56.0 } else { 34.0 }
-    heads = [-stalk, stalk, -stalk - pin_size, stalk + pin_size].map(dy => Pixel {
-      x: foot.x + lean,
-      y: foot.y + dy,
-    })
-
-    head = heads.first_where(
-      it => pins.all(pin => (pin.head.x - it.x).hypot(pin.head.y - it.y) >= pin_size)
-    )
-    pins.push(Pin { number: risk.number, risk, foot, head: head else heads[0] })
-  }
-
-  pins.filter(pin => 0.0 <= pin.head.x <= camera.width and 0.0 <= pin.head.y <= camera.height)
-}
+import ../rules/whereabouts { traces }
+import ./camera { Camera }
+import ./pin_layout { Pin }
 
 pub view Stalks(pins: [Pin]) {
   for pin in pins {

@@ -39,9 +39,7 @@ view RiskCard(risk: Risk) {
         <strong>{describe.title(risk.finding, desk.study)}</strong>
         <small>{describe.subtitle(risk.finding)}</small>
       </span>
-      <span class="state">
-        if risk.has_lapsed() { "Lapsed" } else { {risk.status().label} }
-      </span>
+      <span class="state">{risk.label()}</span>
     </button>
     if is_open { <Details risk={risk}/> }
   </li>

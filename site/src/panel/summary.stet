@@ -1,8 +1,7 @@
 // The answer at a glance.
 import ../attention
 import ../desk
-import ../rules/whereabouts { shortfall }
-import ../rules/wording { headline, line_name, metres }
+import ../rules/wording { headline, line_name, metres, shortfall_warning }
 
 pub view Summary() {
   assessment = desk.assessment
@@ -28,10 +27,6 @@ pub view Summary() {
         </div>
       </dl>
     }
-    if shortfall(desk.shown.review.routes) is some(gap) {
-      <p class="short">
-        "The routes end {metres(gap)} apart. If part of one isn't known, draw it as undisclosed."
-      </p>
-    }
+    if shortfall_warning(desk.shown) is some(warning) { <p class="short">{warning}</p> }
   </header>
 }

@@ -13,8 +13,6 @@ pub fn Risk.is_cleared(self) -> Bool { @reply?.verdict == :cleared }
 
 pub fn Risk.is_confirmed(self) -> Bool { @reply?.verdict == :confirmed }
 
-pub fn Risk.has_lapsed(self) -> Bool { @reply is none and @earlier is not none }
-
 pub table Status | label: Str {
   suspected      | "To ask"
   confirmed      | "Confirmed"
@@ -25,6 +23,10 @@ pub table Status | label: Str {
 pub fn Risk.status(self) -> Status {
   if @finding.kind == :undisclosed { return :unknown }
   if @is_cleared() { :cleared } else if @is_confirmed() { :confirmed } else { :suspected }
+}
+
+pub fn Risk.label(self) -> Str {
+  if @reply is none and @earlier is not none { "Lapsed" } else { @status().label }
 }
 
 // `unproven` means that nothing is known to be shared, but some path is undisclosed.

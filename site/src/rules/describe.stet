@@ -25,9 +25,10 @@ pub fn title(finding: Finding, study: Study) -> Text {
 
 pub fn position(point: Point) -> Text { "{point.east} E, {point.north} N" }
 
-// The metres that a finding covers, on whichever route it covers more of.
+// The metres that a finding covers, on whichever route it covers more of. A crossing has none.
 pub fn length(finding: Finding) -> Int {
   if finding.kind == :undisclosed { return length_on(finding, finding.owner()) }
+  if not finding.kind.has_length { return 0 }
   max(length_on(finding, :main), length_on(finding, :backup))
 }
 

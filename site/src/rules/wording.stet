@@ -2,6 +2,7 @@
 import ./assessment { Assessment }
 import ./sides { Side }
 import ./study { Line, Study }
+import ./whereabouts { shortfall }
 
 pub fn metres(length: Int) -> Text { "{length.with_commas()} m" }
 
@@ -26,4 +27,13 @@ pub fn headline(assessment: Assessment) -> Text {
     :unproven => "Not shown to be separate"
     :separate => "Separate, as far as they're drawn"
   }
+}
+
+pub fn shortfall_warning(study: Study) -> Text? {
+  gap = try shortfall(study.review.routes)
+  "The routes end {metres(gap)} apart. If part of one isn't known, draw it as undisclosed."
+}
+
+pub fn file_stem(study: Study) -> Text {
+  if study.title.is_blank() { "branch" } else { study.title.lower_ascii().replace(" ", "-") }
 }

@@ -23,12 +23,14 @@ pub view Strip(study: Study, assessment: Assessment) {
   <section class="strip" aria-label="Along the routes">
     <Tally study={study} side={:main} profile={assessment.profiles.main}/>
     <Bar side={:main} profile={assessment.profiles.main} ruler={rulers.main}/>
-    <div class="ribbons">
-      <svg viewBox="0 0 100 100" preserveAspectRatio="none" aria-hidden="true">
+    // These are shortcuts for the pointer. The list of risks does the same from the keyboard.
+    <div class="ribbons" aria-hidden="true">
+      <svg viewBox="0 0 100 100" preserveAspectRatio="none">
         for ribbon in ribbons {
           <path
             class="is-{ribbon.risk.status().name}"
             class.selected={attention.selection == :risk(ribbon.number)}
+            role="presentation"
             d={ribbon.outline()}
             on.click={attention.toggle_risk(ribbon.number)}
           />
@@ -37,7 +39,7 @@ pub view Strip(study: Study, assessment: Assessment) {
       for ribbon in ribbons {
         <span
           class="risk-number is-{ribbon.risk.status().name}"
-          aria-hidden="true"
+          role="presentation"
           style.left="{ribbon.x}%"
           style.top="{ribbon.y}%"
           on.click={attention.toggle_risk(ribbon.number)}

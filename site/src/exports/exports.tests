@@ -1,0 +1,46 @@
+import csv
+import test_tabs { BrowserTab, open_tab }
+import ../driving { choose_from, clear_risk, enter }
+
+with test_tabs
+
+fn export(tab: BrowserTab, item: Str) -> (Text, Text) {
+  choose_from(tab, "Export", item)
+  file = tab.downloads().last() else panic("nothing was downloaded")
+  (file.name, file.body.utf8_lossy())
+}
+
+test "the spreadsheet has every risk that isn't cleared, and no other" {
+  tab = open_tab("/")
+  clear_risk(tab, 1)
+  (name, text) = export(tab, "Remaining risks as CSV")
+  rows = csv.rows(text, ',')[1..]
+  expect name == "aldermouth-high-street-risks.csv"
+  expect rows.map(row => row[..5].join("|")) == [
+    "2|Stretch|Stretch near Victoria Bridge|To ask|732",
+    "3|Same place|Victoria Bridge / Vic Br|Confirmed|160",
+    "4|Undisclosed|Segment 10 of Corvid Fibre|Unknown|616",
+    "5|Crossing|Crossing near High Street Branch|To ask|0",
+  ]
+  expect rows[1][5..9].join("|") == "1,500 to 1,660 m|1,834 to 1,994 m|1500|894"
+  expect rows[1][10..].join("|")
+    == "Both cables are in the trough under the south footway.|2026-11-17"
+}
+
+test "the report gives the study's totals, and not those of a detour that's being tried" {
+  tab = open_tab("/")
+  enter(tab, "Branch", "<b>Quay</b>")
+  tab.click("Detours")
+  tab.click("Swing Bridge")
+  (_, text) = export(tab, "Remaining risks as a report")
+  expect text.contains("<h1>Shared risks: &lt;b&gt;Quay&lt;/b&gt;</h1>")
+  expect text.contains("160 m confirmed, 612 m suspected, 408 m unknown, 2,200 m separate")
+  expect text.contains("5 risks remain, of 6 found")
+  expect text.contains("Victoria Bridge / Vic Br") and not text.contains("High St 14")
+}
+
+test "there's nothing to export until both routes are drawn" {
+  tab = open_tab("/")
+  choose_from(tab, "Study", "New study")
+  expect tab.is_disabled("Export")
+}

@@ -1,0 +1,48 @@
+// The risks that remain, as a spreadsheet.
+import csv
+import ../rules/assessment { Risk }
+import ../rules/describe
+import ../rules/study { Study }
+import ../rules/whereabouts { anchor }
+import ../rules/wording { carrier }
+
+pub fn write(study: Study) -> Text {
+  var writer = csv.Writer.for_people(',')
+  writer.write_row([
+    "Risk",
+    "Kind",
+    "Place",
+    "Status",
+    "Length (m), may overlap others",
+    "Along {carrier(study, :main)} (main)",
+    "Along {carrier(study, :backup)} (backup)",
+    "East",
+    "North",
+    "Question",
+    "Answer",
+    "Answered on",
+  ])
+  for risk in study.assess().remaining() { writer.write_row(row(risk, study)) }
+
+  // Excel needs this mark to read the file as UTF-8.
+  "\u{feff}{writer.take_text()}"
+}
+
+fn row(risk: Risk, study: Study) -> List<Text> {
+  finding = risk.finding
+  at = anchor(finding, study.review.routes)
+  [
+    "{risk.number}",
+    finding.kind.label,
+    describe.title(finding, study),
+    risk.label(),
+    "{describe.length(finding)}",
+    describe.extent(finding, :main),
+    describe.extent(finding, :backup),
+    "{at.east}",
+    "{at.north}",
+    describe.question(finding, study),
+    risk.reply?.note else "",
+    risk.reply.map(reply => "{reply.day}") else "",
+  ]
+}
