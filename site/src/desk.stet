@@ -10,6 +10,8 @@ import ./rules/study { Line, Study }
 
 live saved = storage.slot("study", example.study(), on.outside_change: follow_other_tab())
 
+pub live is_unreadable = @saved.is_unreadable
+
 pub var history = History<Study>.new(max_steps: 200)
 
 // A stop that's being dragged. It's shown where it has got to, but nothing's saved until it's

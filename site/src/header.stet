@@ -42,13 +42,22 @@ pub view Header() {
 }
 
 view StudyMenu() {
+  var is_opening = false
+
   <menus.Menu class="ghost">
     view label() { "Study" <Icon name={icons.chevron_down}/> }
     <menus.MenuItem on.click={files.start_blank()}>
       <Icon name={icons.file_plus}/>"New study"
     </menus.MenuItem>
+    <menus.MenuItem on.click={@is_opening = true}>
+      <Icon name={icons.folder_open}/>"Open a file…"
+    </menus.MenuItem>
+    <menus.MenuItem on.click={files.save()}>
+      <Icon name={icons.download}/>"Save as a file"
+    </menus.MenuItem>
     <menus.MenuItem on.click={files.load_example()}>
       <Icon name={icons.map}/>"Load the example"
     </menus.MenuItem>
   </menus.Menu>
+  if @is_opening { <files.OpenDialog on.close={@is_opening = false}/> }
 }

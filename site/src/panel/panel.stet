@@ -10,6 +10,11 @@ import ./summary { Summary }
 
 pub view Panel() {
   <aside aria-label="Results">
+    if desk.is_unreadable {
+      <p class="alert warning unreadable" role="alert">
+        "The study that this browser kept couldn't be read, so this is the example."
+      </p>
+    }
     <Summary/>
     <tabs.Tabs
       id="views"

@@ -40,6 +40,13 @@ pub fn Study.blank() -> Study {
   }
 }
 
+// Reads a saved study. Decoding it checks that no answer stands for a segment that isn't there.
+pub fn Study.read(text: Str) -> Study? {
+  study = try json.try_decode<Study>(text)
+  ids = study.detours.map(detour => detour.id)
+  if Set.of(ids).size == ids.size and ids.all(id => id > 0) { study } else { none }
+}
+
 pub fn Study.assess(self) -> Assessment { assess(@review, @reach) }
 
 pub fn Study.route(self, side: Side) -> read Path { @review.routes.on(side) }

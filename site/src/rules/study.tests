@@ -32,5 +32,6 @@ test "a detour stays joined to a stop that's moved" {
 }
 
 test "a study reads back as it was saved" {
-  expect json.decode<Study>(json.encode(example.study())) == example.study()
+  expect Study.read(json.encode(example.study())) == example.study()
+  expect Study.read(json.encode(example.study()).replace(`"id":2`, `"id":1`)) is none
 }

@@ -1,0 +1,33 @@
+import test_tabs { css, open_tab }
+import ./driving { choose_from, clear_risk, figures }
+
+with test_tabs
+
+test "a saved study opens in another browser, with its answers" {
+  tab = open_tab("/")
+  clear_risk(tab, 2)
+  choose_from(tab, "Study", "Save as a file")
+  other = open_tab("/", browser: "colleague")
+  other.add_file("study.json", "application/json", tab.downloads()[0].body)
+  choose_from(other, "Study", "Open a file…")
+  other.drop_files(css(".drop-zone"), ["study.json"])
+  expect figures(other) == ["200 m", "616 m", "4 of 6"] and other.count(css("dialog")) == 0
+}
+
+test "a file that isn't a study is refused, and changes nothing" {
+  tab = open_tab("/")
+  tab.add_file("notes.json", "application/json", `{"title": 3}`.bytes)
+  choose_from(tab, "Study", "Open a file…")
+  tab.drop_files(css(".drop-zone"), ["notes.json"])
+  expect tab.count(css("dialog .alert")) == 1
+  tab.click("Cancel")
+  expect tab.is_disabled("Undo")
+}
+
+test "if what the browser kept can't be read, the page says so" {
+  tab = open_tab("/")
+  expect tab.count(css(".unreadable")) == 0
+  tab.store(:local, "study", "\{")
+  tab.reload()
+  expect tab.count(css(".unreadable")) == 1
+}
