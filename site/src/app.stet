@@ -1,28 +1,29 @@
+import widgets/shortcuts
 import widgets/toasts
 import widgets/tooltips
-import ./attention
+import ./commands
 import ./desk
+import ./header { Header }
+import ./help { Help }
+import ./map/map { RouteMap }
 import ./panel/panel { Panel }
 import ./strip/strip { Strip }
-import ./header { Header }
-import ./map/drawing
-import ./map/map { RouteMap }
 
 view Page() {
-  <div class="app" on.keydown.escape={back_out()}>
+  var keys = shortcuts.Listener()
+
+  <div
+    class="app"
+    on.keydown={if @keys.press(event, commands.all) is some(action) { commands.run(action) }}
+  >
     <Header/>
     <main>
       <RouteMap/>
       <Strip study={desk.shown} assessment={desk.assessment}/>
       <Panel/>
     </main>
+    if commands.shows_help { <Help on.close={commands.close_help()}/> }
     <toasts.ToastList/>
     <tooltips.Tooltips/>
   </div>
-}
-
-fn back_out() {
-  desk.cancel_drag()
-  drawing.finish()
-  attention.clear()
 }

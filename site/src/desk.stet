@@ -69,6 +69,7 @@ pub fn bend(line: Line, segment: Size, at: Point) {
 }
 
 pub fn remove_stop(line: Line, index: Size) {
+  if @saved.value.is_junction(line, index) { return }
   change_path(line, path => path.remove_stop(index))
   attention.clear()
 }

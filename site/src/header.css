@@ -5,3 +5,11 @@ h1 img { width: 30px; height: 30px }
 
 .title { flex: 0 1 320px; min-width: 0; border-color: transparent; background: none; box-shadow: none; font-size: 15px; text-overflow: ellipsis }
 .title:hover, .title:focus, .title:placeholder-shown { border-color: var(--border) }
+
+/* On a phone, the buttons get a row of their own. */
+@media (width < 760px) {
+  header { flex-wrap: wrap; gap: 2px 8px; padding-inline: 12px }
+  h1 { font-size: 15px }
+  .title { flex: 1 1 100px; padding-inline: 6px; font-size: 14px }
+  .actions { width: 100%; justify-content: end }
+}

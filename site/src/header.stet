@@ -1,6 +1,7 @@
 // The bar along the top.
 import icons { Icon }
 import widgets/menus
+import ./commands
 import ./desk
 import ./exports/exports { ExportMenu }
 import ./files
@@ -34,6 +35,14 @@ pub view Header() {
         on.click={desk.redo()}
       >
         <Icon name={icons.redo_2}/>
+      </button>
+      <button
+        class="ghost icon"
+        aria-label="How it works"
+        data-tip="How it works"
+        on.click={commands.run(:help)}
+      >
+        <Icon name={icons.circle_question_mark}/>
       </button>
       <StudyMenu/>
       <ExportMenu/>

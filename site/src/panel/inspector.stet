@@ -27,12 +27,7 @@ pub view Inspector(part: Part) {
     </header>
     match part {
       :stop(_, index) => if path.stops.get(index) is some(stop) {
-        <StopFields
-          line={line}
-          index={index}
-          stop={stop}
-          is_junction={line is :detour(_) and path.is_end(index)}
-        />
+        <StopFields line={line} index={index} stop={stop}/>
       }
       :segment(_, index) => if path.segments().get(index) is some(segment) {
         <SegmentFields line={line} index={index} segment={segment}/>
@@ -41,8 +36,9 @@ pub view Inspector(part: Part) {
   </section>
 }
 
-// A junction is where a detour meets its route, so it can't be removed, and has no site of its own.
-view StopFields(line: Line, index: Size, stop: Stop, is_junction: Bool) {
+view StopFields(line: Line, index: Size, stop: Stop) {
+  is_junction = desk.study.is_junction(line, index)
+
   fn move(to: Point) { desk.change(study => study.move_stop(line, index, to)) }
 
   if not is_junction {

@@ -67,6 +67,11 @@ pub fn Study.side_of(self, line: Line) -> Side? {
   }
 }
 
+// A junction is where a detour meets its route. It can't be removed, and has no site of its own.
+pub fn Study.is_junction(self, line: Line, index: Size) -> Bool {
+  line is :detour(_) and (@path(line)?.is_end(index) else false)
+}
+
 // A detour that leaves or rejoins a route at the stop goes along with it.
 pub fn Study.move_stop(edit self, line: Line, index: Size, to: Point) {
   var path = @path(line) else return
