@@ -30,7 +30,7 @@ pub view Help(on.close) {
         "An undisclosed segment is never separate, and nor is the other route inside the circle round it."
       </li>
       <li>
-        "An answer lapses if a segment or a site that it's about is changed. Only Undo brings it back."
+        "An answer lapses if a segment or a site that it's about is changed. Only Undo brings it back. A clearance also stops counting while “close” is wider than it was."
       </li>
     </ul>
     <h3>"Keys"</h3>

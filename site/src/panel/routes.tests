@@ -23,6 +23,14 @@ test "routes that are 12 m apart aren't close if close means 10 m" {
   expect figures(tab) == ["200 m", "616 m", "4 of 5"]
 }
 
+test "widening what's close reopens a clearance, and keeps a confirmation" {
+  tab = open_tab("/")
+  tab.click("Routes")
+  enter(tab, "Close means within", "25")
+  tab.click("Risks")
+  expect states(tab)[2] == "Confirmed" and states(tab)[5] == "Lapsed"
+}
+
 test "pasted routes are listed and compared" {
   tab = open_tab("/")
   paste_route(tab, "main", "0,0,Depot\n300,400\n900,400,undisclosed")

@@ -59,6 +59,7 @@ fn describe(run: [Contact], routes: Both<Path>, reach: Int) -> Finding {
     kind: classify(run, routes, reach),
     basis: Both { main: basis(run, :main), backup: basis(run, :backup) },
     spans: Both { main: [extent(run, :main)], backup: [extent(run, :backup)] },
+    reach,
   }
 }
 

@@ -19,8 +19,8 @@ pub Kind is Json
 pub data Basis { segments: List<Segment> = [], site: Site? = none }
 pub Basis is Json
 
-// `spans` are the metres of each route that it covers, in order.
-pub data Finding { kind: Kind, basis: Both<Basis>, spans: Both<List<Span>> }
+// `spans` are the metres of each route that it covers, in order. `reach` is what counted as close.
+pub data Finding { kind: Kind, basis: Both<Basis>, spans: Both<List<Span>>, reach: Int }
 
 // The route whose own segment is undisclosed. Any other finding is about both.
 pub fn Finding.owner(self) -> Side {
@@ -28,5 +28,5 @@ pub fn Finding.owner(self) -> Side {
 }
 
 pub fn Finding.swapped(self) -> Finding {
-  Finding { kind: @kind, basis: @basis.swapped(), spans: @spans.swapped() }
+  Finding { ..self, basis: @basis.swapped(), spans: @spans.swapped() }
 }

@@ -18,10 +18,22 @@ pub data Reply { verdict: Verdict, note: Text, day: time.Date }
 pub Reply is Json
 
 // A reply, with the segments and sites that it was about, exactly as they were drawn then.
-pub data Answer { kind: Kind, basis: Both<Basis>, reply: Reply, has_lapsed: Bool = false }
+pub data Answer {
+  kind: Kind,
+  basis: Both<Basis>,
+  reach: Int,
+  reply: Reply,
+  has_lapsed: Bool = false,
+}
+
 pub Answer is Json
 
+// Cables that are safely apart for one size of accident may not be for a larger one.
 pub fn Answer.stands_for(self, finding: Finding) -> Bool {
+  @is_about(finding) and (@reply.verdict == :confirmed or @reach >= finding.reach)
+}
+
+fn Answer.is_about(self, finding: Finding) -> Bool {
   not @has_lapsed and @kind == finding.kind and @basis == finding.basis
 }
 
@@ -69,15 +81,15 @@ pub fn Review.answer(edit self, finding: Finding, take reply: Reply) -> Bool {
 
   if finding.kind == :undisclosed or not are_on(finding.basis, @routes) { return false }
   @reopen(finding)
-  @answers.push(Answer { kind: finding.kind, basis: finding.basis, reply })
+  @answers.push(Answer { kind: finding.kind, basis: finding.basis, reach: finding.reach, reply })
   true
 }
 
 pub fn Review.reopen(edit self, finding: Finding) {
-  claim @answers == (old @answers).filter(answer => not answer.stands_for(finding))
+  claim @answers == (old @answers).filter(answer => not answer.is_about(finding))
   claim @routes == old @routes
 
-  @answers.retain(answer => not answer.stands_for(finding))
+  @answers.retain(answer => not answer.is_about(finding))
 }
 
 // Replaces one route. An answer lapses just when something that it rests on is no longer there, and

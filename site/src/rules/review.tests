@@ -54,6 +54,14 @@ test "an answer about two sites lapses if one is moved or renamed" {
   expect not is_cleared(review)
 }
 
+test "a clearance holds for a smaller accident, but not for a larger one" {
+  var review = cleared(main_route(), backup_route())
+  (smaller, larger) = (find_risks(review.routes, 19)[0], find_risks(review.routes, 21)[0])
+  expect review.reply_to(smaller) is not none and review.reply_to(larger) is none
+  expect review.answer(larger, reply(:confirmed))
+  expect review.reply_to(smaller)?.verdict == :confirmed
+}
+
 test "a clearance survives a swap" {
   var review = cleared(main_route(), backup_route())
   review.swap()

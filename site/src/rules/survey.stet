@@ -73,6 +73,7 @@ fn same_places(routes: Both<Path>, reach: Int) -> List<Finding> {
         kind: :same_place,
         basis: Both { main: main.basis, backup: backup.basis },
         spans: Both { main: [main.span], backup: [backup.span] },
+        reach,
       })
     }
   }
@@ -98,6 +99,7 @@ fn undisclosed(routes: Both<Path>, reach: Int) -> List<Finding> {
       main: [leg.span],
       backup: inside(routes.backup.legs(), circle_of_doubt(leg.segment, reach)),
     },
+    reach,
   })
 }
 
