@@ -58,9 +58,15 @@ pub view Sites(camera: Camera, route: Path, side: Side) {
     at = camera.pixel(stop.at)
     <g class="site side-{side.name}" transform="translate({at.x} {at.y})">
       <rect x="-5.5" y="-5.5" width="11" height="11" rx="2.5"/>
-      <text y={if side == :main { -15.0 } else { 24.0 }}>
+      <text x={nudge(site.name, at.x, camera.width)} y={if side == :main { -15.0 } else { 24.0 }}>
         {site.name}
       </text>
     </g>
   }
+}
+
+// How far to move a name sideways, so that the map's edge doesn't cut it while its site is in view.
+fn nudge(name: Str, x: F64, width: F64) -> F64 {
+  half = F64(name.char_count()) * 3.4 + 4.0
+  (max(0.0, half - x) - max(0.0, x + half - width)).clamp(-half, half)
 }

@@ -18,8 +18,8 @@ pub fn arrange(risks: [Risk], routes: Both<Path>, camera: Camera) -> List<Pin> {
   for risk in risks {
     foot = camera.pixel(anchor(risk.finding, routes))
 
-    // A site's pin has to clear its name.
-    stalk = if risk.finding.kind == :same_place { 56.0 } else { 34.0 }
+    // A pin has to clear the name of any site that's there.
+    stalk = if risk.finding.kind is :same_place | :stretch { 56.0 } else { 34.0 }
     heads = [-stalk, stalk, -stalk - pin_size, stalk + pin_size].map(dy => Pixel {
       x: foot.x + lean,
       y: foot.y + dy,

@@ -2,6 +2,7 @@
 .risk { margin: 0; border-bottom: 1px solid var(--border) }
 .risk.open { background: var(--card); box-shadow: inset 3px 0 var(--tone) }
 .empty { margin: 20px }
+.welcome { margin: 16px 20px; color: var(--muted-foreground) }
 
 .head {
   display: grid;

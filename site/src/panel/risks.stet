@@ -2,6 +2,7 @@
 import icons { Icon }
 import ../attention
 import ../desk
+import ../files
 import ../map/viewport
 import ../rules/assessment { Risk }
 import ../rules/describe
@@ -23,6 +24,13 @@ pub view Risks() {
   <ol class="risks">
     for risk in desk.assessment.risks { <RiskCard risk={risk}/> }
   </ol>
+  if desk.study.shows_town {
+    <p class="welcome">
+      "This is a made-up example. Open a risk to confirm or clear it, drag a point, or "
+      <button class="link" on.click={files.start_blank()}>"start your own study"</button>
+      "."
+    </p>
+  }
 }
 
 view RiskCard(risk: Risk) {

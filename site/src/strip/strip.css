@@ -25,5 +25,5 @@ path:hover, path.selected { fill-opacity: 0.45; stroke-opacity: 1 }
 
 @media (width < 600px) {
   .strip { padding-inline: 16px }
-  .tally ul { gap: 0 9px; font-size: 11px }
+  .tally ul { display: grid; grid-template-columns: 1fr 1fr; width: 100%; font-size: 12px }
 }
