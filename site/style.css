@@ -41,7 +41,7 @@
   line-height: 1;
 }
 
-/* Toasts go over the map, where they cover no fields. */
+/* Toasts go over the strip, where they cover neither a field nor the map. */
 @media (width >= 860px) {
-  .toasts { --toasts-inset: auto auto 220px 14px }
+  .toasts { --toasts-inset: auto auto 14px 14px }
 }

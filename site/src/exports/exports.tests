@@ -36,7 +36,7 @@ test "the report gives the study's totals, and not those of a detour that's bein
   expect text.contains("<h1>Shared risks: &lt;b&gt;Quay&lt;/b&gt;</h1>")
   expect text.contains("160 m confirmed, 612 m suspected, 408 m unknown, 2,200 m separate")
   expect text.contains("5 risks remain, of 6 found")
-  expect text.contains("Victoria Bridge / Vic Br") and not text.contains("High St 14")
+  expect text.contains("Victoria Bridge / Vic Br") and not text.contains("/ High St 14")
 }
 
 test "there's nothing to export until both routes are drawn" {

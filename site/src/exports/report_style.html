@@ -22,6 +22,9 @@
   polyline.main { stroke-width: 4 }
   polyline.undisclosed { stroke-dasharray: 1 7 }
   polyline.glow { stroke: color-mix(in srgb, var(--tone) 40%, #f5f2ea); stroke-width: 18; stroke-linecap: butt }
+  .doubt { fill: #8557cf14; stroke: #8557cf; stroke-dasharray: 4 5 }
+  .site { fill: var(--tone); font-size: 11px; font-weight: 600; text-anchor: middle }
+  .site text { stroke: #f5f2ea; stroke-width: 3; paint-order: stroke }
   .pin { fill: var(--tone); stroke: var(--tone) }
   .pin text { fill: #fff; stroke: none; font-size: 12px; font-weight: 700; text-anchor: middle }
 </style>

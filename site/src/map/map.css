@@ -10,6 +10,7 @@
   user-select: none;
   outline-offset: -2px;
 }
+#map:focus:not(:focus-visible) { outline: none }
 
 .drawing #map { cursor: crosshair }
 .drawing :global(.pin) { opacity: 0.6; pointer-events: none }

@@ -101,6 +101,9 @@ view NextSegment() {
   side = drawing.side else return
   from = drawing.loose_end else return
   to = pointer.aim else return
+
+  if to == from { return }
+
   end = viewport.camera.pixel(to)
 
   <g class="next side-{side.name}" class.undisclosed={drawing.is_undisclosed}>

@@ -47,7 +47,7 @@ fn instruction(side: Side) -> Text {
   match (drawing.tool, drawing.loose_end) {
     (:detour(_), none) => "Click where the detour leaves {name}'s route."
     (:detour(_), _) => "Click each bend, then where it rejoins."
-    (_, none) => "Click where {name}'s route starts."
-    else => "Click to extend {name}'s route."
+    (_, none) => "Click where the {side.name} route starts."
+    else => "Click to extend the {side.name} route."
   }
 }
