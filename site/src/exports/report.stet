@@ -6,7 +6,7 @@ import ../rules/describe
 import ../rules/exposure { Exposure }
 import ../rules/sides { Side }
 import ../rules/study { Study }
-import ../rules/wording { carrier, headline, metres, shortfall_warning }
+import ../rules/wording { carrier, headline, metres, warnings }
 import ./picture
 
 const style: Html = embed "report_style.html"
@@ -25,7 +25,7 @@ pub fn write(study: Study, day: time.Date) -> Html {
     {style}
     <h1>{title}</h1>
     <p class="muted">{terms}</p>
-    <p class="verdict">{headline(assessment)}. {shortfall_warning(study) else ""}</p>
+    <p class="verdict">{headline(assessment)}. {warnings(study, assessment).join(" ")}</p>
     {picture.draw(study, assessment)}
     <ul class="totals">{Side.all.map(side => total(study, assessment, side))}</ul>
     <h2>{remaining.size.with_noun("risk remains", "risks remain")}, of {assessment.risks.size} found</h2>

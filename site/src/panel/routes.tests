@@ -61,7 +61,20 @@ test "a list that's left as it is lapses nothing" {
 
 test "routes that don't end at the same place get a warning" {
   tab = open_tab("/")
-  expect tab.count(css(".summary .short")) == 0
+  expect tab.count(css(".summary .caveat")) == 0
   paste_route(tab, "backup", "200,300\n2750,50")
-  expect tab.has_text(css(".summary .short"), "1,000 m apart")
+  expect tab.has_text(css(".summary .caveat"), "1,000 m apart")
+}
+
+test "narrowing what's close can't make a confirmed duct look separate" {
+  tab = open_tab("/")
+  paste_route(tab, "main", "0,0\n500,0")
+  paste_route(tab, "backup", "0,12\n500,12")
+  tab.click("Risk 1")
+  tab.click("Confirm as shared")
+  tab.click("Routes")
+  enter(tab, "Close means within", "10")
+  expect tab.texts(css(".summary h2")) == ["One accident might cut both lines"]
+  expect tab.texts(css(".summary .caveat"))
+    == ["1 confirmed risk is left out, since close now means within 10 m."]
 }

@@ -17,4 +17,4 @@ dl { display: grid; grid-template-columns: repeat(3, auto); gap: 12px; margin: 0
 dl div { display: block }
 dt { color: var(--muted-foreground); font-size: 12px }
 dd { margin: 0; font-size: 24px; font-weight: 650; font-variant-numeric: tabular-nums; letter-spacing: -0.02em; line-height: 1.2 }
-.short { margin: 0; font-size: 12.5px }
+.caveat { margin: 0; font-size: 12.5px }

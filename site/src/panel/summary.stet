@@ -1,7 +1,7 @@
 // The answer at a glance.
 import ../attention
 import ../desk
-import ../rules/wording { headline, line_name, metres, shortfall_warning }
+import ../rules/wording { headline, line_name, metres, warnings }
 
 pub view Summary() {
   assessment = desk.assessment
@@ -27,6 +27,6 @@ pub view Summary() {
         </div>
       </dl>
     }
-    if shortfall_warning(desk.shown) is some(warning) { <p class="short">{warning}</p> }
+    for warning in warnings(desk.shown, assessment) { <p class="caveat">{warning}</p> }
   </header>
 }

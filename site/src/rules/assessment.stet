@@ -32,7 +32,9 @@ pub fn Risk.label(self) -> Str {
 // `unproven` means that nothing is known to be shared, but some path is undisclosed.
 pub type Outlook = incomplete | at_risk | unproven | separate
 
-pub data Assessment { risks: List<Risk>, profiles: Both<Profile>, outlook: Outlook }
+// `unlisted` counts the confirmed risks that the search no longer finds, as when the reach is
+// narrowed.
+pub data Assessment { risks: List<Risk>, unlisted: Int, profiles: Both<Profile>, outlook: Outlook }
 
 // The two routes seldom share quite the same length, so the headline figures take the greater.
 pub fn Assessment.shared(self) -> Int { max(@profiles.main.shared(), @profiles.backup.shared()) }
@@ -51,7 +53,7 @@ pub fn assess(review: Review, reach: Int) -> Assessment {
 
   // The routes are called separate just when they're drawn and disclosed, and all is cleared.
   claim (result.outlook == :separate)
-    == (result.risks.all(risk => risk.is_cleared()) and every side: Side {
+    == (result.risks.all(risk => risk.is_cleared()) and result.unlisted == 0 and every side: Side {
       review.routes.on(side).is_drawn() and is_disclosed(review.routes.on(side))
     })
 
@@ -73,7 +75,8 @@ pub fn assess(review: Review, reach: Int) -> Assessment {
     backup: profile(review.routes.backup, :backup, risks),
   }
 
-  Assessment { outlook: outlook(review.routes, risks), risks, profiles }
+  unlisted = count_unlisted(review, risks)
+  Assessment { outlook: outlook(review.routes, risks, unlisted), risks, unlisted, profiles }
 }
 
 spec fn keeps_doubt(route: Path, profile: Profile) -> Bool {
@@ -111,10 +114,18 @@ fn list_risks(review: Review, reach: Int) -> List<Risk> {
   risks
 }
 
-fn outlook(routes: Both<Path>, risks: [Risk]) -> Outlook {
+fn count_unlisted(review: Review, risks: [Risk]) -> Int {
+  review.answers.count(answer => {
+    answer.reply.verdict == :confirmed
+      and not answer.has_lapsed
+      and not risks.any(risk => answer.resembles(risk.finding))
+  })
+}
+
+fn outlook(routes: Both<Path>, risks: [Risk], unlisted: Int) -> Outlook {
   if not routes.main.is_drawn() or not routes.backup.is_drawn() { return :incomplete }
   open = risks.filter(risk => not risk.is_cleared())
-  if open.any(risk => risk.finding.kind != :undisclosed) { return :at_risk }
+  if unlisted != 0 or open.any(risk => risk.finding.kind != :undisclosed) { return :at_risk }
   if open.is_empty() and is_disclosed(routes.main) and is_disclosed(routes.backup) {
     return :separate
   }

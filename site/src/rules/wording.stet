@@ -29,9 +29,21 @@ pub fn headline(assessment: Assessment) -> Text {
   }
 }
 
-pub fn shortfall_warning(study: Study) -> Text? {
-  gap = try shortfall(study.review.routes)
-  "The routes end {metres(gap)} apart. If part of one isn't known, draw it as undisclosed."
+// Reasons not to take the figures at face value.
+pub fn warnings(study: Study, assessment: Assessment) -> List<Text> {
+  var found = List<Text>()
+  if shortfall(study.review.routes) is some(gap) {
+    found.push(
+      "The routes end {metres(gap)} apart. If part of one isn't known, draw it as undisclosed."
+    )
+  }
+
+  if assessment.unlisted > 0 {
+    count = assessment.unlisted.with_noun("confirmed risk is", "confirmed risks are")
+    found.push("{count} left out, since close now means within {metres(study.reach)}.")
+  }
+
+  found
 }
 
 pub fn file_stem(study: Study) -> Text {
