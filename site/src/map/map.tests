@@ -1,4 +1,4 @@
-import test_tabs { css, open_tab }
+import test_tabs { BrowserTab, css, open_tab }
 import ../driving { clear_risk, click_at, enter, figures, point_at, states }
 
 with test_tabs
@@ -95,4 +95,28 @@ test "a double click on a segment adds a bend" {
   click_at(tab, 520, 460)
   expect tab.count(css(".handles.side-backup circle")) == 16
     and tab.has_text(css(".inspector h2"), "Point 3")
+}
+
+// The ground's position under the middle of an element, to the nearest 10 m.
+fn ground_under(tab: BrowserTab, target: Str) -> (Int, Int) {
+  upper = tab.bounding_boxes(css(".handles.side-main circle"))[0]
+  lower = tab.bounding_boxes(css(".handles.side-backup circle"))[0]
+  box = tab.bounding_box(target)
+  tens = 100.0 / (lower.y - upper.y)
+  east = (box.x + box.width / 2.0 - upper.x - upper.width / 2.0) * tens
+  south = (box.y + box.height / 2.0 - upper.y - upper.height / 2.0) * tens
+  (
+    200 + 10 * east.round().to_int_clamped(-999, 999),
+    1300 - 10 * south.round().to_int_clamped(-999, 999),
+  )
+}
+
+test "the crossing, the circle of doubt and the bridge's glow are drawn where they are" {
+  tab = open_tab("/")
+  tab.click("Zoom out")
+  expect ground_under(tab, css(".stalk circle")) == (2450, 1250)
+  expect ground_under(tab, css(".doubt")) == (2150, 710)
+  expect ground_under(tab, css(".route .undisclosed")) == (2150, 710)
+  expect tab.count(css(".glow.is-confirmed")) == 2
+  expect ground_under(tab, css(".glow.is-confirmed:not(.glow.is-confirmed ~ *)")) == (1500, 900)
 }

@@ -52,10 +52,9 @@ pub fn assess(review: Review, reach: Int) -> Assessment {
   }
 
   // The routes are called separate just when they're drawn and disclosed, and all is cleared.
-  claim (result.outlook == :separate)
-    == (result.risks.all(risk => risk.is_cleared()) and result.unlisted == 0 and every side: Side {
-      review.routes.on(side).is_drawn() and is_disclosed(review.routes.on(side))
-    })
+  spec is_all_cleared = every risk in result.risks { risk.reply?.verdict == :cleared }
+  spec is_all_known = every side: Side { is_fully_known(review.routes.on(side)) }
+  claim (result.outlook == :separate) == (is_all_cleared and is_all_known and result.unlisted == 0)
 
   // The shared length is the number of metres that are in at least one shared risk.
   claim every side: Side {
@@ -87,6 +86,10 @@ spec fn keeps_doubt(route: Path, profile: Profile) -> Bool {
         or max(leg.span.from, band.span.from) >= min(leg.span.to, band.span.to)
     }
   }
+}
+
+spec fn is_fully_known(route: Path) -> Bool {
+  route.stops.size >= 2 and every segment in route.segments() { segment.is_disclosed }
 }
 
 spec fn is_shared(risks: [Risk], side: Side, metre: Int) -> Bool {

@@ -1,4 +1,4 @@
-import ./helpers { hiding, segment, span, through }
+import ./helpers { Sketch, hiding, segment, sketched, span, through }
 
 fn road() -> Path { through([(0, 0), (1000, 0)]) }
 
@@ -54,4 +54,27 @@ test "an undisclosed segment's straight line isn't measured" {
   expect found(road(), hiding(road(), 0)).is_empty()
   expect find(Both { main: road(), backup: road() }, 20)[0].basis.backup.segments
     == [segment(0, 0, 1000, 0)]
+}
+
+test "no close point is missed, and its segments are in the finding" (
+  ours: [Sketch],
+  theirs: [Sketch],
+) {
+  routes = Both { main: sketched(ours), backup: sketched(theirs) }
+  findings = find(routes, 20)
+  for leg in routes.main.legs().filter(it => it.segment.is_disclosed) {
+    for other in routes.backup.segments().filter(it => it.is_disclosed) {
+      for metre in 0..leg.span.length() by 7 {
+        point = leg.segment.point_at((F64(metre) + 0.5) / F64(leg.span.length()))
+
+        // Both points are rounded to the grid, so keep two metres inside the reach.
+        if other.nearest_to(point).distance_to(point) > 18 { continue }
+        expect findings.any(it => {
+          it.spans.main[0].has(leg.span.from + metre)
+            and it.basis.main.segments.has(leg.segment)
+            and it.basis.backup.segments.has(other)
+        })
+      }
+    }
+  }
 }

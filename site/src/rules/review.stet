@@ -39,6 +39,12 @@ fn Answer.is_about(self, finding: Finding) -> Bool {
 
 // Whether every segment and site of `basis` is on `route` as it's drawn now.
 pub fn is_on(basis: Basis, route: Path) -> Bool {
+  claim if result {
+    every segment in basis.segments {
+      any drawn in route.segments() { drawn == segment }
+    }
+  }
+
   segments = route.segments()
   basis.segments.all(segment => segments.has(segment))
     and (basis.site is none or route.stops.any(stop => stop.site == basis.site))
@@ -68,6 +74,13 @@ pub fn Review.reply_to(self, finding: Finding) -> Reply? {
   }
 
   claim if finding.kind == :undisclosed { result is none }
+
+  // Nobody is told that a risk is cleared on the strength of a segment that's no longer there.
+  claim if result is not none {
+    every side: Side {
+      every segment in finding.basis.on(side).segments { @routes.on(side).segments().has(segment) }
+    }
+  }
 
   @answers.first_where(answer => answer.stands_for(finding))?.reply
 }
