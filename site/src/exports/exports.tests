@@ -10,9 +10,11 @@ fn export(tab: BrowserTab, item: Str) -> (Text, Text) {
   (file.name, file.body.utf8_lossy())
 }
 
-test "the spreadsheet has every risk that isn't cleared, and no other" {
+test "the spreadsheet has every risk that isn't cleared, even while a detour is being tried" {
   tab = open_tab("/")
   clear_risk(tab, 1)
+  tab.click("Detours")
+  tab.click("Swing Bridge")
   (name, text) = export(tab, "Remaining risks as CSV")
   rows = csv.rows(text, ',')[1..]
   expect name == "aldermouth-high-street-risks.csv"
@@ -36,6 +38,7 @@ test "the report gives the study's totals, and not those of a detour that's bein
   expect text.contains("<h1>Shared risks: &lt;b&gt;Quay&lt;/b&gt;</h1>")
   expect text.contains("160 m confirmed, 612 m suspected, 408 m unknown, 2,200 m separate")
   expect text.contains("5 risks remain, of 6 found")
+  expect text.contains(">5</text>") and not text.contains(">6</text>")
   expect text.contains("Victoria Bridge / Vic Br") and not text.contains("/ High St 14")
 }
 

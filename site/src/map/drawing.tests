@@ -57,6 +57,14 @@ test "routes far apart are separate only if nothing was drawn as undisclosed" {
     and states(tab) == ["Unknown"]
 }
 
+test "drawing as undisclosed doesn't carry over to the other route" {
+  tab = blank_study()
+  tab.click("Draw as undisclosed")
+  expect tab.is_checked("Draw as undisclosed")
+  tab.click("Draw backup")
+  expect not tab.is_checked("Draw as undisclosed")
+}
+
 test "a double click adds one point and ends the drawing" {
   tab = blank_study()
   draw(tab, [(100.0, 250.0), (500.0, 250.0), (500.0, 250.0), (300.0, 350.0)])

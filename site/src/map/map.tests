@@ -120,3 +120,11 @@ test "the crossing, the circle of doubt and the bridge's glow are drawn where th
   expect tab.count(css(".glow.is-confirmed")) == 2
   expect ground_under(tab, css(".glow.is-confirmed:not(.glow.is-confirmed ~ *)")) == (1500, 900)
 }
+
+test "the scale bar is as long as it says" {
+  tab = open_tab("/")
+  upper = tab.bounding_boxes(css(".handles.side-main circle"))[0]
+  lower = tab.bounding_boxes(css(".handles.side-backup circle"))[0]
+  expect tab.texts(css(".scale-bar")) == ["200 m"]
+  expect (tab.bounding_box(css(".scale-bar")).width - (lower.y - upper.y) / 5.0).abs() < 0.5
+}

@@ -31,6 +31,8 @@ test "trying an offer changes what's shown, but not the study" {
     "Segment 10 of Corvid Fibre",
     "Crossing near High Street Branch",
   ]
+  tab.click("Partner network")
+  expect tab.has_text(css(".effect"), "route 433 m shorter")
   tab.click(role(:tab, "Risks"))
   expect figures(tab) == ["772 m", "616 m", "5 of 6"] and tab.is_disabled("Undo")
 }

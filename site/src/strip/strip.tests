@@ -21,6 +21,14 @@ test "the bridge is drawn where it is along the main route" {
   expect (bridge.width / bar.width * 3380.0 - 160.0).abs() < 2.0
 }
 
+test "the undisclosed segment is drawn where it is along the backup" {
+  tab = open_tab("/")
+  bar = tab.bounding_box(css(".bar.side-backup"))
+  hidden = tab.bounding_box(css(".bar.side-backup .is-unknown"))
+  expect ((hidden.x - bar.x) / bar.width * 4903.0 - 2512.0).abs() < 2.0
+  expect (hidden.width / bar.width * 4903.0 - 616.0).abs() < 2.0
+}
+
 test "a number on the strip opens its risk" {
   tab = open_tab("/")
   tab.click(css(".ribbons span", text: "5"))
