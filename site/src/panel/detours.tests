@@ -1,5 +1,11 @@
+import json
 import test_tabs { BrowserTab, css, open_tab, role }
 import ../driving { clear_risk, click_at, enter, figures, states }
+import ../rules/helpers { hiding, through }
+import ../rules/path { Path }
+import ../rules/review { Review }
+import ../rules/sides { Both }
+import ../rules/study { Study }
 
 with test_tabs
 
@@ -17,6 +23,78 @@ test "each offer's row says what it would leave" {
   expect column(tab, 4) == ["5", "3", "4", "2"]
   expect tab.has_text(css("td:has(.badge)"), "Swing Bridge")
     and tab.count(css(".offers .badge")) == 1
+}
+
+// The names of the offers whose rows say this.
+fn offers_saying(tab: BrowserTab, words: Str) -> List<Text> {
+  tab.texts(css(".offers .row-link"))
+    .filter(name => tab.has_text(css(".offers td", showing: name), words))
+}
+
+// Both routes go upriver to one bridge and back. Detour 1 joins the banks by `first_offer`, and
+// Detour 2 is drawn across the river 400 m up.
+fn open_upriver(first_offer: Path) -> BrowserTab {
+  main = through([(-500, 0), (0, 0), (0, 1000), (400, 1000), (400, 0), (900, 0)])
+  backup = through([(0, -500), (0, 0), (0, 1000), (400, 1000), (400, 0), (400, -500)])
+  var study = Study { ..Study.blank(), review: Review(Both { main, backup }) }
+  study.add_detour(:backup, first_offer)
+  study.add_detour(:backup, through([(0, 400), (400, 400)]))
+  tab = open_tab("/")
+  tab.store(:local, "study", json.encode(study))
+  tab.reload()
+  tab.click("Detours")
+  tab
+}
+
+fn hidden_crossing() -> Path { hiding(through([(0, 0), (400, 0)]), 0) }
+
+test "an undisclosed offer keeps its figures, but isn't best, even when it's the only one" {
+  tab = open_upriver(hidden_crossing())
+  expect column(tab, 2) == ["2,440 m", "0 m", "880 m"]
+  expect column(tab, 3) == ["0 m", "400 m", "0 m"]
+  expect column(tab, 4) == ["1", "3", "2"]
+  expect offers_saying(tab, "Best") == ["Detour 2"]
+  expect offers_saying(tab, "Path undisclosed") == ["Detour 1"]
+  tab.click("Detour 2")
+  tab.click("Discard it")
+  expect offers_saying(tab, "Best").is_empty()
+}
+
+test "an offer that's only partly undisclosed isn't best either" {
+  tab = open_upriver(hiding(through([(0, 0), (200, 0), (400, 0)]), 1))
+  expect [2, 3, 4].map(number => column(tab, number)[1]) == ["0 m", "200 m", "3"]
+  expect offers_saying(tab, "Best") == ["Detour 2"]
+  expect offers_saying(tab, "Path undisclosed") == ["Detour 1"]
+}
+
+test "an offer can be best once its path is disclosed" {
+  tab = open_upriver(hidden_crossing())
+  tab.click("Detour 1")
+  tab.click("Its points and segments")
+  tab.click(css(".offer .segment button"))
+  tab.click("Path undisclosed")
+  expect [2, 3, 4].map(number => column(tab, number)[1]) == ["0 m", "0 m", "2"]
+  expect offers_saying(tab, "Best") == ["Detour 1"]
+  expect offers_saying(tab, "Path undisclosed").is_empty()
+}
+
+test "an undisclosed offer can be tried and taken" {
+  tab = open_upriver(hidden_crossing())
+  tab.click("Detour 1")
+  expect tab.is_visible("If you take Detour 1") and figures(tab) == ["0 m", "400 m", "3 of 3"]
+  tab.click("Take this detour")
+  expect not tab.is_visible("If you take Detour 1") and figures(tab) == ["0 m", "400 m", "3 of 3"]
+}
+
+test "an undisclosed segment elsewhere on a route doesn't count against an offer" {
+  tab = open_tab("/")
+  tab.click("Detours")
+  expect offers_saying(tab, "Best") == ["Swing Bridge"]
+  expect offers_saying(tab, "Path undisclosed") == ["Partner network"]
+  expect tab.has_text(css(".more p"), "undisclosed segment of its own is never best")
+  tab.click("Swing Bridge")
+  tab.click("Discard it")
+  expect offers_saying(tab, "Best") == ["Ferry Tunnel"]
 }
 
 test "trying an offer changes what's shown, but not the study" {
