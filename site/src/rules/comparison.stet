@@ -27,6 +27,26 @@ pub data Offer { detour: Detour, outcome: Outcome?, is_best: Bool }
 // The best offers leave the fewest metres exposed, and then the fewest risks. None is best unless
 // it beats doing nothing.
 pub fn compare(study: Study) -> List<Offer> {
+  // Every offer is listed, with what it would leave.
+  claim result.size == study.detours.size
+  claim every i, offer in result {
+    offer.detour == study.detours[i]
+      and offer.outcome == study.with_detour(offer.detour.id).map(taken => outcome(taken.assess()))
+  }
+
+  // The bank is never steered to a cable that nobody can trace.
+  claim every offer in result {
+    if offer.is_best { is_traceable(offer) }
+  }
+
+  // Only an offer that can be traced keeps another from being best.
+  claim every offer in result {
+    offer.is_best
+      == (is_traceable(offer)
+        and beats(offer.outcome, outcome(study.assess()))
+        and not any rival in result { is_traceable(rival) and beats(rival.outcome, offer.outcome) })
+  }
+
   outcomes =
     study.detours.map(detour => study.with_detour(detour.id).map(taken => outcome(taken.assess())))
   now = outcome(study.assess()).rank()
@@ -36,4 +56,14 @@ pub fn compare(study: Study) -> List<Offer> {
     outcome: outcomes[i],
     is_best: best is not none and outcomes[i]?.rank() == best,
   })
+}
+
+spec fn is_traceable(offer: Offer) -> Bool {
+  every segment in offer.detour.path.segments() { segment.is_disclosed }
+}
+
+spec fn beats(first: Outcome?, second: Outcome?) -> Bool {
+  ours = first else return false
+  theirs = second else return false
+  ours.exposed < theirs.exposed or (ours.exposed == theirs.exposed and ours.risks < theirs.risks)
 }

@@ -1,5 +1,6 @@
 import ./example
-import ./helpers { hiding, through }
+import ./helpers { Cell, Sketch, hiding, sketched, through }
+import ./path { Stop }
 import ./review { Review }
 import ./sides { Both }
 
@@ -20,4 +21,25 @@ test "an offer that only hides the cable isn't best, though less is known to be 
   study.add_detour(:backup, hiding(road, 0))
   expect compare(study)[0].outcome == Outcome { shared: 0, unknown: 1000, exposed: 1000, risks: 1 }
   expect best(study).is_empty()
+}
+
+// An offer leaves the backup at one of its stops, goes by way of `bends`, and rejoins at another.
+data Bid { leaves: Cell, bends: List<Sketch>, rejoins: Cell, is_hidden: Bool }
+
+test "undisclosed offers could be discarded without changing which is best" (
+  shared: [Sketch; 5],
+  bids: [Bid; 3],
+) {
+  road = sketched(shared)
+  var study = Study { ..Study.blank(), review: Review(Both { main: road, backup: road }) }
+  for bid in bids {
+    var way = sketched(bid.bends)
+    way.stops.insert(0, Stop { at: road.stops[bid.leaves % 5].at })
+    way.stops.push(Stop { at: road.stops[bid.rejoins % 5].at, is_disclosed: not bid.is_hidden })
+    study.add_detour(:backup, way)
+  }
+
+  before = best(study)
+  study.detours.retain(detour => detour.path.stops[1..].all(stop => stop.is_disclosed))
+  expect best(study) == before
 }
