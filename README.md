@@ -35,10 +35,13 @@ These are proved, in site/src/rules, for every call that returns.
 - **A clearance lapses if a segment that it's about is redrawn,** and drawing the segment back
   doesn't restore it. Answers about other segments stay (review.stet). Undo does restore it, by
   going back to the whole earlier study.
+- **An offer with any undisclosed segment of its own is never "Best",** and has no bearing on which
+  other offer is. The rest are ranked against each other and against doing nothing
+  (comparison.stet).
 
 Finding the risks is only tested: which metres are close, which segments a risk is about, telling a
 stretch from a crossing, and pairing sites. The geometry is checked against a walk along generated
-routes. Detours, pasted lists, exports and all that the page shows are only tested too.
+routes. A detour's figures, pasted lists, exports and all that the page shows are only tested too.
 
 ## What it decides where the brief is silent
 
@@ -54,8 +57,10 @@ routes. Detours, pasted lists, exports and all that the page shows are only test
   circle round that line. Outside the circle it counts as separate, though the hidden cable could
   be anywhere.
 - **The headline's shared and unknown lengths** are each for whichever route has more.
-- **The best detour** leaves the fewest metres shared or unknown, so hiding a cable doesn't win.
-  Prices are shown, but not weighed.
+- **The best detour** leaves the fewest metres shared or unknown, and then the fewest risks, and has
+  to beat doing nothing. Prices are shown, but not weighed. An undisclosed offer isn't ranked. Its
+  row keeps its figures and says "Path undisclosed", and it can still be tried and taken. An
+  undisclosed segment elsewhere on a route doesn't bar an offer.
 
 ## The code
 

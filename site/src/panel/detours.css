@@ -6,6 +6,7 @@
 .row-link { display: inline; font-weight: 600; text-align: start; overflow-wrap: anywhere }
 .badge { margin-inline-start: 6px; padding-block: 0 }
 .terms { display: block; color: var(--muted-foreground); font-size: 12px }
+.terms.undisclosed { color: var(--unknown); font-weight: 600 }
 .more { display: grid; gap: 12px; padding: 14px 20px }
 .more p { margin: 0 }
 .more button { white-space: normal }

@@ -16,6 +16,7 @@ data Row {
   name: Text,
   terms: Text,
   is_best: Bool,
+  is_disclosed: Bool,
   shared: Int?,
   unknown: Int?,
   risks: Int?,
@@ -38,7 +39,8 @@ pub view Detours() {
         if desk.study.detours.is_empty() {
           "When a carrier offers another way, draw it to see what it would leave shared."
         } else {
-          "Choose an offer to try it on the map. The best leaves the fewest metres shared or unknown."
+          "Choose an offer to try it on the map. The best leaves the fewest metres shared or unknown. "
+          "An offer with an undisclosed segment of its own is never best, and has no bearing on which other is."
         }
       </p>
       for side in Side.all {
@@ -92,6 +94,7 @@ view OfferName(row: Row) {
   </button>
   if row.is_best { <span class="badge success">"Best"</span> }
   <small class="terms">{row.terms}</small>
+  if not row.is_disclosed { <small class="terms undisclosed">"Path undisclosed"</small> }
 }
 
 fn row_for_now() -> Row {
@@ -101,6 +104,7 @@ fn row_for_now() -> Row {
     name: "As it is now",
     terms: "No detour",
     is_best: false,
+    is_disclosed: true,
     shared: now.shared,
     unknown: now.unknown,
     risks: now.risks,
@@ -119,6 +123,7 @@ fn row_for(offer: Offer) -> Row {
       carrier(desk.study, detour.side) + price
     },
     is_best: offer.is_best,
+    is_disclosed: detour.path.is_disclosed(),
     shared: outcome?.shared,
     unknown: outcome?.unknown,
     risks: outcome?.risks,

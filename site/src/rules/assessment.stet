@@ -100,8 +100,6 @@ spec fn is_shared(risks: [Risk], side: Side, metre: Int) -> Bool {
   }
 }
 
-fn is_disclosed(route: Path) -> Bool { route.segments().all(segment => segment.is_disclosed) }
-
 fn list_risks(review: Review, reach: Int) -> List<Risk> {
   claim result.map(risk => risk.finding) == survey.find_risks(review.routes, reach)
   claim every risk in result { risk.reply == review.reply_to(risk.finding) }
@@ -129,7 +127,7 @@ fn outlook(routes: Both<Path>, risks: [Risk], unlisted: Int) -> Outlook {
   if not routes.main.is_drawn() or not routes.backup.is_drawn() { return :incomplete }
   open = risks.filter(risk => not risk.is_cleared())
   if unlisted != 0 or open.any(risk => risk.finding.kind != :undisclosed) { return :at_risk }
-  if open.is_empty() and is_disclosed(routes.main) and is_disclosed(routes.backup) {
+  if open.is_empty() and routes.main.is_disclosed() and routes.backup.is_disclosed() {
     return :separate
   }
 

@@ -16,7 +16,7 @@ pub fn outcome(assessment: Assessment) -> Outcome {
   }
 }
 
-// Unknown metres weigh as much as shared ones, or a carrier could win by saying less.
+// Unknown metres weigh as much as shared ones, since they may be shared.
 fn exposed(profile: Profile) -> Int { profile.length() - profile.metres(:separate) }
 
 fn Outcome.rank(self) -> (Int, Int) { (@exposed, @risks) }
@@ -25,7 +25,8 @@ fn Outcome.rank(self) -> (Int, Int) { (@exposed, @risks) }
 pub data Offer { detour: Detour, outcome: Outcome?, is_best: Bool }
 
 // The best offers leave the fewest metres exposed, and then the fewest risks. None is best unless
-// it beats doing nothing.
+// it beats doing nothing. An offer with an undisclosed segment isn't ranked at all: its figures
+// take that for a straight line, and the cable may really be in the same trench as today.
 pub fn compare(study: Study) -> List<Offer> {
   // Every offer is listed, with what it would leave.
   claim result.size == study.detours.size
@@ -49,13 +50,33 @@ pub fn compare(study: Study) -> List<Offer> {
 
   outcomes =
     study.detours.map(detour => study.with_detour(detour.id).map(taken => outcome(taken.assess())))
+  ranks = List.filled_by(outcomes.size, i => if study.detours[i].path.is_disclosed() {
+    outcomes[i]?.rank()
+  } else {
+    none
+  })
+
   now = outcome(study.assess()).rank()
-  best = outcomes.filter_map(it => it?.rank()).filter(rank => rank < now).min()
-  List.filled_by(outcomes.size, i => Offer {
+  best = best_rank(ranks, now)
+  offers = List.filled_by(outcomes.size, i => Offer {
     detour: study.detours[i],
     outcome: outcomes[i],
-    is_best: best is not none and outcomes[i]?.rank() == best,
+    is_best: best is not none and ranks[i] == best,
   })
+
+  // The best rank is some offer's, and that's the rival that beats the rest.
+  prove best is none
+    or any rival in offers { is_traceable(rival) and rival.outcome?.rank() == best }
+  offers
+}
+
+fn best_rank(ranks: [(Int, Int)?], to_beat: (Int, Int)) -> (Int, Int)? {
+  claim if result is some(best) { best < to_beat and ranks.has(best) }
+  claim every entry in ranks {
+    if entry is some(rank) { (result else to_beat) <= rank }
+  }
+
+  ranks.filter_map(rank => rank).filter(rank => rank < to_beat).min()
 }
 
 spec fn is_traceable(offer: Offer) -> Bool {

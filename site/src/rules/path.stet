@@ -46,6 +46,8 @@ pub data Leg { segment: Segment, span: Span }
 
 pub fn Path.is_drawn(self) -> Bool { @stops.size >= 2 }
 
+pub fn Path.is_disclosed(self) -> Bool { @segments().all(segment => segment.is_disclosed) }
+
 pub fn Path.points(self) -> List<Point> { @stops.map(stop => stop.at) }
 
 pub fn Path.is_end(self, index: Size) -> Bool { index == 0 or index + 1 == @stops.size }
