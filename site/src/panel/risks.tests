@@ -1,5 +1,5 @@
 import test_tabs { css, open_tab }
-import ../driving { figures, states }
+import ../driving { figures, paste_route, states }
 
 with test_tabs
 
@@ -68,4 +68,21 @@ test "a second tab follows the first, and can't undo over its work" {
   first.click("Risk 2")
   first.click("Confirm as shared")
   expect states(second)[..2] == ["Confirmed", "Confirmed"] and second.is_disabled("Undo")
+}
+
+// The title and the subtitle of each risk, once these two routes are pasted.
+fn risks_of(main: Str, backup: Str) -> List<Text> {
+  tab = open_tab("/")
+  paste_route(tab, "main", main)
+  paste_route(tab, "backup", backup)
+  tab.click("Risks")
+  tab.texts(css(".risk strong, .risk small"))
+}
+
+const over_victoria_bridge = "0,0\n500,0,Victoria Bridge\n1000,0"
+
+test "one name is paired up to 250 m, though the carriers give it different kinds" {
+  expect risks_of(over_victoria_bridge, "0,250\n500,250,Vic Br,building\n1000,250")
+    == ["Victoria Bridge / Vic Br", "Site on both routes, 100 m"]
+  expect risks_of(over_victoria_bridge, "0,251\n500,251,Vic Br,building\n1000,251").is_empty()
 }
