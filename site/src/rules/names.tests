@@ -28,3 +28,16 @@ test "filler alone, or a number that's nearly the same, doesn't" {
 test "it doesn't matter which name comes first" (first: Text, second: Text) {
   expect likeness(first, second) == likeness(second, first)
 }
+
+// Random text is seldom alike, so these names are made of words that nearly agree.
+const vocabulary: List<Text> = [
+  "Victoria", "Vic", "VCTR", "Viktoria", "Mill", "Mills", "Street", "Exchange", "MS", "VM", "04",
+]
+
+fn made_of(picks: [u8]) -> Text {
+  picks[..min(3, picks.size)].map(pick => vocabulary[Int(pick) % vocabulary.size]).join(" ")
+}
+
+test "nor does it for names that nearly agree" (first: [u8], second: [u8]) {
+  expect likeness(made_of(first), made_of(second)) == likeness(made_of(second), made_of(first))
+}

@@ -2,9 +2,10 @@
 import ./encounters
 import ./finding { Basis, Finding }
 import ./geometry { Point, Segment, Span }
+import ./names
 import ./nearness { part_around }
 import ./pairing
-import ./path { Leg, Path, Site }
+import ./path { Leg, Path, Site, Stop }
 import ./sides { Both }
 
 // `reach` is how far one accident can reach, in metres.
@@ -12,8 +13,36 @@ import ./sides { Both }
 // The routes are always searched in an order that comes from their contents. So no rounding, tie or
 // guess in the search can depend on which of them is called the main one.
 pub fn find_risks(routes: Both<Path>, reach: Int) -> List<Finding> {
+  claim lists_namesakes(routes, result)
+
   if not routes.backup.precedes(routes.main) { return search(routes, reach) }
   search(routes.swapped(), reach).map(finding => finding.swapped())
+}
+
+// Two sites within 250 m whose names match or are alike are a finding, whatever their kinds.
+spec fn lists_namesakes(routes: Both<Path>, findings: [Finding]) -> Bool {
+  every i, ours in routes.main.stops {
+    every j, theirs in routes.backup.stops {
+      if are_namesakes(ours, theirs) {
+        any finding in findings {
+          finding.kind == :same_place
+            and finding.basis.main
+              == Basis { segments: routes.main.segments_at(i), site: ours.site }
+            and finding.basis.backup
+              == Basis { segments: routes.backup.segments_at(j), site: theirs.site }
+        }
+      }
+    }
+  }
+}
+
+// The search may take either route first, and that `likeness` doesn't mind is only tested.
+spec fn are_namesakes(first: Stop, second: Stop) -> Bool {
+  ours = first.site else return false
+  theirs = second.site else return false
+  first.at.distance_to(second.at) <= 250
+    and names.likeness(ours.name, theirs.name) != :unlike
+    and names.likeness(theirs.name, ours.name) != :unlike
 }
 
 // Swapping the routes finds the same places, in the same order and with the same metres. If the two
@@ -28,6 +57,8 @@ pub proof fn swapping_finds_the_same(routes: Both<Path>, reach: Int) {
 }
 
 fn search(routes: Both<Path>, reach: Int) -> List<Finding> {
+  claim lists_namesakes(routes, result)
+
   on_backup = undisclosed(routes.swapped(), reach).map(finding => finding.swapped())
   all = same_places(routes, reach)
     + encounters.find(routes, reach)
@@ -43,6 +74,16 @@ fn position(finding: Finding) -> Int { (finding.spans.main + finding.spans.backu
 data Visit { site: Site, at: Point, basis: Basis, span: Span }
 
 fn visits(route: Path) -> List<Visit> {
+  claim every i, stop in route.stops {
+    if stop.site is some(site) {
+      any visit in result {
+        visit.site == site
+          and visit.at == stop.at
+          and visit.basis == Basis { segments: route.segments_at(i), site }
+      }
+    }
+  }
+
   var found = List<Visit>()
   for i, stop in route.stops {
     site = stop.site else continue
@@ -61,10 +102,17 @@ fn visits(route: Path) -> List<Visit> {
 
 // A site may pair with several others. Picking the best would hide the risk if it picked wrongly.
 fn same_places(routes: Both<Path>, reach: Int) -> List<Finding> {
-  on_backup = visits(routes.backup)
+  claim lists_namesakes(routes, result)
+
+  (on_main, on_backup) = (visits(routes.main), visits(routes.backup))
   var found = List<Finding>()
-  for main in visits(routes.main) {
-    for backup in on_backup {
+  for i, main in on_main {
+    invariant every done in on_main[..i] { lists_pairs(done, on_backup, reach, found) }
+
+    for j, backup in on_backup {
+      invariant every done in on_main[..i] { lists_pairs(done, on_backup, reach, found) }
+      invariant lists_pairs(main, on_backup[..j], reach, found)
+
       if not pairing.are_paired(main.site, backup.site, main.at.distance_to(backup.at), reach) {
         continue
       }
@@ -79,6 +127,18 @@ fn same_places(routes: Both<Path>, reach: Int) -> List<Finding> {
   }
 
   found
+}
+
+spec fn lists_pairs(main: Visit, on_backup: [Visit], reach: Int, findings: [Finding]) -> Bool {
+  every backup in on_backup {
+    if pairing.are_paired(main.site, backup.site, main.at.distance_to(backup.at), reach) {
+      any finding in findings {
+        finding.kind == :same_place
+          and finding.basis.main == main.basis
+          and finding.basis.backup == backup.basis
+      }
+    }
+  }
 }
 
 pub data Circle { centre: Point, radius: Int }
