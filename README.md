@@ -38,10 +38,13 @@ These are proved, in site/src/rules, for every call that returns.
 - **An offer with any undisclosed segment of its own is never "Best",** and has no bearing on which
   other offer is. The rest are ranked against each other and against doing nothing
   (comparison.stet).
+- **Two sites within 250 m whose names match or are alike are always listed as a risk,** whatever
+  their kinds (survey.stet). Telling whether names match or are alike is only tested.
 
-Finding the risks is only tested: which metres are close, which segments a risk is about, telling a
-stretch from a crossing, and pairing sites. The geometry is checked against a walk along generated
-routes. A detour's figures, pasted lists, exports and all that the page shows are only tested too.
+The rest of finding the risks is only tested: which metres are close, which segments a risk is
+about, telling a stretch from a crossing, and the other ways that sites pair. The geometry is
+checked against a walk along generated routes. A detour's figures, pasted lists, exports and all
+that the page shows are only tested too.
 
 ## What it decides where the brief is silent
 
@@ -52,7 +55,8 @@ routes. A detour's figures, pasted lists, exports and all that the page shows ar
   A stretch is answered as a whole, and lapses if any of its segments is redrawn.
 - **Sites are paired** if they're close, whatever they're called. Sites of one kind are also paired
   within 60 m, within 250 m if their names are alike, and within 1 km if their names match. Sites of
-  different kinds with such names are paired within 60 m. This is a guess, with English filler words.
+  different kinds are paired within 250 m if their names match or are alike. This is a guess, with
+  English filler words.
 - **An undisclosed segment** counts as a straight line. The other route is unknown too, inside a
   circle round that line. Outside the circle it counts as separate, though the hidden cable could
   be anywhere.

@@ -17,8 +17,9 @@ pub fn are_paired(first: Site, second: Site, distance: Int, reach: Int) -> Bool 
   if distance <= reach { return true }
   if distance > allowed_distance(:same) { return false }
 
-  // Names count for less if the carriers don't agree on what sort of place it is.
+  // A kind may be a guess, and carriers disagree about kinds too. So where the kinds differ, names
+  // that match still count, though only as much as names that are alike.
   likeness = names.likeness(first.name, second.name)
   if first.kind == second.kind { return distance <= allowed_distance(likeness) }
-  likeness != :unlike and distance <= allowed_distance(:unlike)
+  likeness != :unlike and distance <= allowed_distance(:alike)
 }

@@ -14,6 +14,7 @@ test "the better two sites agree, the farther apart their pins may be" {
   expect limit(mill, site("Mill St TE", :building)) == 1000
   expect limit(mill, site("Old Mill PoP", :building)) == 250
   expect limit(mill, site("Node 7", :building)) == 60
-  expect limit(mill, site("Mill Street Bridge", :bridge)) == 60
+  expect limit(mill, site("Mill Street Bridge", :bridge)) == 250
+  expect limit(mill, site("Old Mill Tunnel", :tunnel)) == 250
   expect limit(mill, site("Chamber 7", :chamber)) == 20
 }
