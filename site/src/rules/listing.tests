@@ -34,3 +34,8 @@ test "a mistake is refused, with its line" {
 }
 
 test "any text is either read or refused" (text: Text) { _ = complaint(text) }
+
+test "a length that comes before the kind is kept" {
+  expect read("0,0,Old Tunnel,200,building").stops[0].site
+    == Site { name: "Old Tunnel", kind: :building, length: 200 }
+}
