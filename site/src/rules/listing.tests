@@ -35,7 +35,18 @@ test "a mistake is refused, with its line" {
 
 test "any text is either read or refused" (text: Text) { _ = complaint(text) }
 
+fn site_in(cells: Str) -> Site? { read("0,0,{cells}").stops[0].site }
+
 test "a length that comes before the kind is kept" {
-  expect read("0,0,Old Tunnel,200,building").stops[0].site
+  expect site_in("Old Tunnel,200,building")
     == Site { name: "Old Tunnel", kind: :building, length: 200 }
+}
+
+test "a kind and a length that are given are kept, whatever the name suggests" {
+  (suggested, kind) = (each(SiteKind.all), each(SiteKind.all))
+  (name, length) = ("Old {suggested.label}", each(SiteKind.all.map(it => it.usual_length) + [75]))
+  expect site_in("{name},{kind.name}") == Site { name, kind, length: kind.usual_length }
+  expect site_in("{name},{length}") == Site { name, kind: suggested, length }
+  expect site_in("{name},{kind.name},{length}") == Site { name, kind, length }
+  expect site_in("{name},{length},{kind.name}") == Site { name, kind, length }
 }
