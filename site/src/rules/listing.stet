@@ -80,15 +80,16 @@ fn read_coordinate(cell: Str) -> Coordinate {
 // A cell that isn't understood is refused, since it may be a misspelling of "undisclosed".
 fn read_site(cells: [Text]) -> Site? {
   var site = Site.called(cells.first() else return none)
+  var given_length: SiteLength? = none
   for cell in cells[1..] {
     if SiteKind.from_name(cell.lower_ascii()) is some(kind) {
       site = site.with_kind(kind)
     } else if cell.to_int() is some(number) and SiteLength.of(number) is some(length) {
-      site.length = length
+      given_length = length
     } else {
       fail Unreadable { why: "has “{cell}”, which isn't a kind of site, a length or “undisclosed”" }
     }
   }
 
-  site
+  Site { ..site, length: given_length else site.length }
 }
