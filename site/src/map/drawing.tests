@@ -80,6 +80,16 @@ test "a name that's half typed is kept by the next click" {
   expect tab.texts(css(".site text")) == ["Depot"] and tab.value("Site name") == ""
 }
 
+test "a new site's kind is guessed from its name, and stays once it's been chosen" {
+  tab = blank_study()
+  draw(tab, [(100.0, 250.0)])
+  enter(tab, "Site name", "Vic Br")
+  expect tab.value("Kind") == "bridge" and tab.value("Length (m)") == "100"
+  tab.type("Kind", "Tunnel")
+  enter(tab, "Site name", "Vic MH")
+  expect tab.value("Kind") == "tunnel" and tab.value("Length (m)") == "200"
+}
+
 test "Undo brings back the study that a new one replaced" {
   tab = blank_study()
   tab.click("Undo")

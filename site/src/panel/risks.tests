@@ -86,3 +86,13 @@ test "one name is paired up to 250 m, though the carriers give it different kind
     == ["Victoria Bridge / Vic Br", "Site on both routes, 100 m"]
   expect risks_of(over_victoria_bridge, "0,251\n500,251,Vic Br,building\n1000,251").is_empty()
 }
+
+test "an exchange with \"bridge\" in its name is paired as the building that it is" {
+  expect risks_of("0,0,Uxbridge Exchange\n0,1000", "100,0,UXB TE\n100,1000")
+    == ["Uxbridge Exchange / UXB TE", "Building on both routes, 15 m"]
+}
+
+test "a bridge that one carrier abbreviates is paired as a bridge" {
+  expect risks_of(over_victoria_bridge, "0,70\n500,70,Vic Br\n1000,70")
+    == ["Victoria Bridge / Vic Br", "Bridge on both routes, 100 m"]
+}

@@ -27,6 +27,18 @@ test "a site's kind and length are guessed until they're set" {
   expect Site { ..bridge, length: 75 }.with_kind(:tunnel).length == 75
 }
 
+fn guess(name: Str) -> (SiteKind, Int) { (Site.called(name).kind, Site.called(name).length) }
+
+test guess {
+  "Bridge Street Exchange" => (:building, 30)
+  "Chamberlain House"      => (:building, 30)
+  "Tonbridge"              => (:building, 30)
+  "Exchange Street Bridge" => (:bridge, 100)
+  "VIC BR."                => (:bridge, 100)
+  "MH-1204"                => (:chamber, 2)
+  "Ferry Tunnel (north)"   => (:tunnel, 200)
+}
+
 fn disclosures(path: Path) -> List<Bool> { path.segments().map(it => it.is_disclosed) }
 
 test "editing a path never discloses a segment by accident" {

@@ -1,4 +1,5 @@
 import ./example
+import ./path { Site }
 
 test "the example has one of nearly everything" {
   found = example.study().assess()
@@ -34,4 +35,11 @@ test "a detour stays joined to a stop that's moved" {
 test "a study reads back as it was saved" {
   expect Study.read(json.encode(example.study())) == example.study()
   expect Study.read(json.encode(example.study()).replace(`"id":2`, `"id":1`)) is none
+}
+
+test "a saved site keeps its kind and length, whatever its name suggests" {
+  saved = json.encode(example.study()).replace("Victoria Bridge", "Uxbridge Exchange")
+  study = Study.read(saved) else panic("it's a study")
+  expect study.route(:main).stops[4].site
+    == Site { name: "Uxbridge Exchange", kind: :bridge, length: 160 }
 }
