@@ -39,6 +39,37 @@ test guess {
   "Ferry Tunnel (north)"   => (:tunnel, 200)
 }
 
+const deciding_words: List<(Text, SiteKind)> = [
+  ("bridge", :bridge), ("Br", :bridge), ("brg", :bridge), ("Bdg", :bridge),
+  ("tunnel", :tunnel),
+  ("Chamber", :chamber), ("manhole", :chamber), ("MH", :chamber),
+  ("building", :building), ("Exchange", :building), ("TE", :building), ("PoP", :building),
+  ("branch", :building),
+]
+
+// Most of these have a deciding word inside them.
+const other_words: List<Text> = [
+  "Uxbridge", "Bridges", "Chamberlain", "Tunnelling", "Poplar", "MH1204", "Côte", "Brü", "Té", "14",
+]
+
+const gaps: List<Text> = [" ", "  ", "\u{a0}", "-", "—", ". ", ",", "/", "_", " (", ")", "'", "’"]
+
+data Word { decides: Bool, choice: u8, gap: u8, is_in_capitals: Bool }
+
+test "the last whole word that names a kind decides it" (words: [Word]) {
+  var name = "", expected = SiteKind.building
+  for word in words {
+    var text = other_words[Int(word.choice) % other_words.size]
+    if word.decides {
+      (text, expected) = deciding_words[Int(word.choice) % deciding_words.size]
+    }
+
+    name.add(gaps[Int(word.gap) % gaps.size])
+    name.add(if word.is_in_capitals { text.upper_ascii() } else { text })
+    expect Site.called(name) == Site { name, kind: expected, length: expected.usual_length }
+  }
+}
+
 fn disclosures(path: Path) -> List<Bool> { path.segments().map(it => it.is_disclosed) }
 
 test "editing a path never discloses a segment by accident" {
