@@ -43,8 +43,8 @@ These are proved, in site/src/rules, for every call that returns.
 
 The rest of finding the risks is only tested: which metres are close, which segments a risk is
 about, telling a stretch from a crossing, and the other ways that sites pair. The geometry is
-checked against a walk along generated routes. A detour's figures, pasted lists, exports and all
-that the page shows are only tested too.
+checked against a walk along generated routes. A detour's figures, guessing a site's kind, pasted
+lists, exports and all that the page shows are only tested too.
 
 ## What it decides where the brief is silent
 
@@ -53,6 +53,14 @@ that the page shows are only tested too.
 - **A stretch** is where the routes are close and run abreast within 30°, or stay close for over four
   times that distance. Anything else is a crossing or a pinch point, which is a risk with no length.
   A stretch is answered as a whole, and lapses if any of its segments is redrawn.
+- **A site's kind is guessed** from its name if none is given, whether the name is pasted or typed
+  for a new site. The last whole word that's in this list decides, in capitals or not. Spaces and
+  punctuation separate words, and a name with none of these is a building. A kind or a length that
+  you give always wins, and saved or renamed sites keep theirs.
+  - Bridge, 100 m: bridge, br, brg, bdg
+  - Tunnel, 200 m: tunnel
+  - Chamber, 2 m: chamber, manhole, MH
+  - Building, 30 m: building, exchange, TE, PoP, branch
 - **Sites are paired** if they're close, whatever they're called. Sites of one kind are also paired
   within 60 m, within 250 m if their names are alike, and within 1 km if their names match. Sites of
   different kinds are paired within 250 m if their names match or are alike. This is a guess, with

@@ -1,6 +1,7 @@
 // The way that a cable goes: a chain of stops, with a straight segment from each to the next.
 // A chain can't have a hole in it, so a part that isn't known has to be an undisclosed segment.
 import json { Json }
+import unicode
 import ./geometry { Point, Segment, Span }
 
 pub table SiteKind | label: Str | usual_length: SiteLength {
@@ -18,10 +19,19 @@ pub type SiteLength = Int where 1 <= it <= 100_000, "Enter from 1 to 100,000 met
 pub data Site { name: Text, kind: SiteKind, length: SiteLength }
 pub Site is Json
 
-// A site whose kind is guessed from its name.
+table kind_named(word: Str) -> SiteKind? {
+  "bridge" or "br" or "brg" or "bdg" => :bridge
+  "tunnel"                           => :tunnel
+  "chamber" or "manhole" or "mh"     => :chamber
+  "building" or "exchange" or "te" or "pop" or "branch" => :building
+  else                               => none
+}
+
+// A site whose kind is guessed from its name. The last whole word that names a kind decides, since
+// "Bridge Street Exchange" is a building and "Exchange Street Bridge" is a bridge.
 pub fn Site.called(name: Str) -> Site {
-  words = name.lower_ascii()
-  kind = SiteKind.all.first_where(kind => words.contains(kind.name)) else :building
+  words = unicode.split_where(name, char => not unicode.is_word_char(char))
+  kind = words.filter_map(word => kind_named(word.lower_ascii())).last() else :building
   Site { name, kind, length: kind.usual_length }
 }
 
