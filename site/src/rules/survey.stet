@@ -53,6 +53,7 @@ pub proof fn swapping_finds_the_same(routes: Both<Path>, reach: Int) {
   claim after.size == before.size
   claim routes.swapped() == routes or every i, finding in before { after[i] == finding.swapped() }
 
+  // Of two different routes, the same one is searched first either way.
   path.one_precedes(routes.main, routes.backup)
 }
 
@@ -107,8 +108,6 @@ fn same_places(routes: Both<Path>, reach: Int) -> List<Finding> {
   (on_main, on_backup) = (visits(routes.main), visits(routes.backup))
   var found = List<Finding>()
   for i, main in on_main {
-    invariant every done in on_main[..i] { lists_pairs(done, on_backup, reach, found) }
-
     for j, backup in on_backup {
       invariant every done in on_main[..i] { lists_pairs(done, on_backup, reach, found) }
       invariant lists_pairs(main, on_backup[..j], reach, found)
