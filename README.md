@@ -55,8 +55,8 @@ lists, exports and all that the page shows are only tested too.
   A stretch is answered as a whole, and lapses if any of its segments is redrawn.
 - **A site's kind is guessed** from its name if none is given, whether the name is pasted or typed
   for a new site. The last whole word that's in this list decides, in capitals or not. Spaces and
-  punctuation separate words, and a name with none of these is a building. A kind or a length that
-  you give always wins, and saved or renamed sites keep theirs.
+  punctuation separate words, and a name with none of these is a building. A kind that you give always
+  wins, as does a pasted length. Saved or renamed sites keep their kinds and lengths.
   - Bridge, 100 m: bridge, br, brg, bdg
   - Tunnel, 200 m: tunnel
   - Chamber, 2 m: chamber, manhole, MH
