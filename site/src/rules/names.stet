@@ -12,14 +12,49 @@ const filler = """
 
 // Names are the same if every telling word of each is in the other, and alike if any is.
 pub fn likeness(first: Str, second: Str) -> Likeness {
+  claim never panics
+  claim terminates
+
   (ours, theirs) = (telling_words(first), telling_words(second))
   if ours.is_empty() or theirs.is_empty() { return :unlike }
   if ours.join("") == theirs.join("") { return :same }
 
-  found = ours.count(word => has_match(theirs, word))
-  if found == ours.size and theirs.all(word => has_match(ours, word)) { return :same }
-  if found > 0 or ours.has(initials(second)) or theirs.has(initials(first)) { return :alike }
-  :unlike
+  if are_all_in(ours, theirs) and are_all_in(theirs, ours) { return :same }
+  if share_a_word(ours, theirs) { return :alike }
+  if ours.has(initials(second)) or theirs.has(initials(first)) { :alike } else { :unlike }
+}
+
+// Names only count as unlike in a claim once `likeness` has answered so.
+pub spec fn are_unlike(first: Str, second: Str) -> Bool {
+  likeness(first, second) returns _ and likeness(first, second) == :unlike
+}
+
+// It doesn't matter which name comes first.
+pub proof fn order_is_ignored(first: Str, second: Str) {
+  claim likeness(first, second) == likeness(second, first)
+  claim are_unlike(first, second) == are_unlike(second, first)
+
+  sharing_is_mutual(telling_words(first), telling_words(second))
+}
+
+proof fn sharing_is_mutual(ours: [Text], theirs: [Text]) {
+  claim share_a_word(ours, theirs) == share_a_word(theirs, ours)
+
+  prove every one in ours {
+    every other in theirs { are_one_word(one, other) == are_one_word(other, one) }
+  } by {
+    words_are_mutual(one, other)
+  }
+}
+
+proof fn words_are_mutual(first: Str, second: Str) {
+  claim are_one_word(first, second) == are_one_word(second, first)
+
+  typos_are_mutual(first, second)
+}
+
+proof fn typos_are_mutual(first: [u8], second: [u8]) {
+  claim are_a_typo_apart(first, second) == are_a_typo_apart(second, first)
 }
 
 fn words(name: Str) -> List<Text> {
@@ -45,6 +80,10 @@ fn initials(name: Str) -> Text {
   all = words(name)
   if all.size < 2 { "" } else { all.map(word => word.first_bytes(1)).join("") }
 }
+
+fn are_all_in(ours: [Text], theirs: [Text]) -> Bool { ours.all(word => has_match(theirs, word)) }
+
+fn share_a_word(ours: [Text], theirs: [Text]) -> Bool { ours.any(word => has_match(theirs, word)) }
 
 fn has_match(others: [Text], word: Str) -> Bool { others.any(other => are_one_word(word, other)) }
 

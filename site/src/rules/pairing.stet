@@ -12,7 +12,7 @@ table allowed_distance(names: Likeness) -> Int {
 // Sites within `reach` are paired whatever they are, since one accident could hit both.
 pub fn are_paired(first: Site, second: Site, distance: Int, reach: Int) -> Bool {
   claim if distance <= reach { result }
-  claim if distance <= 250 and names.likeness(first.name, second.name) != :unlike { result }
+  claim if distance <= 250 and not names.are_unlike(first.name, second.name) { result }
 
   if distance <= reach { return true }
   if distance > allowed_distance(:same) { return false }

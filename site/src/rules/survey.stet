@@ -13,17 +13,26 @@ import ./sides { Both }
 // The routes are always searched in an order that comes from their contents. So no rounding, tie or
 // guess in the search can depend on which of them is called the main one.
 pub fn find_risks(routes: Both<Path>, reach: Int) -> List<Finding> {
-  claim lists_namesakes(routes, result)
+  claim lists_same_places(routes, reach, result)
 
   if not routes.backup.precedes(routes.main) { return search(routes, reach) }
+  prove every ours in routes.main.stops {
+    every theirs in routes.backup.stops {
+      if must_pair(ours, theirs, reach) { must_pair(theirs, ours, reach) }
+    }
+  } by {
+    pairing_is_mutual(ours, theirs, reach)
+  }
+
   search(routes.swapped(), reach).map(finding => finding.swapped())
 }
 
-// Two sites within 250 m whose names match or are alike are a finding, whatever their kinds.
-spec fn lists_namesakes(routes: Both<Path>, findings: [Finding]) -> Bool {
+// Two sites are a finding, whatever their kinds, if they're within reach, or are within 250 m and
+// have names that match or are alike.
+spec fn lists_same_places(routes: Both<Path>, reach: Int, findings: [Finding]) -> Bool {
   every i, ours in routes.main.stops {
     every j, theirs in routes.backup.stops {
-      if are_namesakes(ours, theirs) {
+      if must_pair(ours, theirs, reach) {
         any finding in findings {
           finding.kind == :same_place
             and finding.basis.main
@@ -36,13 +45,19 @@ spec fn lists_namesakes(routes: Both<Path>, findings: [Finding]) -> Bool {
   }
 }
 
-// The search may take either route first, and that `likeness` doesn't mind is only tested.
-spec fn are_namesakes(first: Stop, second: Stop) -> Bool {
+spec fn must_pair(first: Stop, second: Stop, reach: Int) -> Bool {
   ours = first.site else return false
   theirs = second.site else return false
-  first.at.distance_to(second.at) <= 250
-    and names.likeness(ours.name, theirs.name) != :unlike
-    and names.likeness(theirs.name, ours.name) != :unlike
+  distance = first.at.distance_to(second.at)
+  distance <= reach or (distance <= 250 and not names.are_unlike(ours.name, theirs.name))
+}
+
+proof fn pairing_is_mutual(first: Stop, second: Stop, reach: Int) {
+  claim must_pair(first, second, reach) == must_pair(second, first, reach)
+
+  if first.site is some(ours) and second.site is some(theirs) {
+    names.order_is_ignored(ours.name, theirs.name)
+  }
 }
 
 // Swapping the routes finds the same places, in the same order and with the same metres. If the two
@@ -58,7 +73,7 @@ pub proof fn swapping_finds_the_same(routes: Both<Path>, reach: Int) {
 }
 
 fn search(routes: Both<Path>, reach: Int) -> List<Finding> {
-  claim lists_namesakes(routes, result)
+  claim lists_same_places(routes, reach, result)
 
   on_backup = undisclosed(routes.swapped(), reach).map(finding => finding.swapped())
   all = same_places(routes, reach)
@@ -103,7 +118,7 @@ fn visits(route: Path) -> List<Visit> {
 
 // A site may pair with several others. Picking the best would hide the risk if it picked wrongly.
 fn same_places(routes: Both<Path>, reach: Int) -> List<Finding> {
-  claim lists_namesakes(routes, result)
+  claim lists_same_places(routes, reach, result)
 
   (on_main, on_backup) = (visits(routes.main), visits(routes.backup))
   var found = List<Finding>()
@@ -130,7 +145,11 @@ fn same_places(routes: Both<Path>, reach: Int) -> List<Finding> {
 
 spec fn lists_pairs(main: Visit, on_backup: [Visit], reach: Int, findings: [Finding]) -> Bool {
   every backup in on_backup {
-    if pairing.are_paired(main.site, backup.site, main.at.distance_to(backup.at), reach) {
+    if must_pair(
+      Stop { at: main.at, site: main.site },
+      Stop { at: backup.at, site: backup.site },
+      reach,
+    ) {
       any finding in findings {
         finding.kind == :same_place
           and finding.basis.main == main.basis
