@@ -169,13 +169,41 @@ pub proof fn one_precedes(first: Path, second: Path) {
 
 // Puts a bend in a segment. Both halves are as disclosed as the whole was.
 pub fn Path.bend(edit self, segment: Size, at: Point) {
+  spec before = old @segments()
+  claim @segments()
+    == before[..segment]
+      + [Segment { ..before[segment], to: at }, Segment { ..before[segment], from: at }]
+      + before[segment + 1..]
+
   @stops.insert(segment + 1, Stop { at, is_disclosed: @stops[segment + 1].is_disclosed })
 }
 
 // The segment that takes the place of two is undisclosed if either of them was.
 pub fn Path.remove_stop(edit self, index: Size) {
+  spec before = old @segments()
+  claim @segments()
+    == if before.is_empty() {
+      []
+    } else if index == 0 {
+      before[1..]
+    } else if index == before.size {
+      before[..index - 1]
+    } else {
+      before[..index - 1] + [merged(before[index - 1], before[index])] + before[index + 1..]
+    }
+
+  // Unless an undisclosed segment went with the path's end, what's now in its place is undisclosed.
+  claim every i, hidden in before {
+    spec now = if i < index { i } else { i - 1 }
+    if not hidden.is_disclosed and 0 <= now < @segments().size { not @segments()[now].is_disclosed }
+  }
+
   removed = @stops.remove(index)
   if index == @stops.size { return }
   edit next = @stops[index]
   next.is_disclosed = index == 0 or (next.is_disclosed and removed.is_disclosed)
+}
+
+spec fn merged(first: Segment, second: Segment) -> Segment {
+  Segment { ..first, to: second.to, is_disclosed: first.is_disclosed and second.is_disclosed }
 }

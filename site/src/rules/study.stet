@@ -74,6 +74,12 @@ pub fn Study.is_junction(self, line: Line, index: Size) -> Bool {
 
 // A detour that leaves or rejoins a route at the stop goes along with it.
 pub fn Study.move_stop(edit self, line: Line, index: Size, to: Point) {
+  // Moving a stop changes no segment's disclosure, on either route.
+  claim every side: Side {
+    @route(side).stops.map(stop => stop.is_disclosed)
+      == (old self).route(side).stops.map(stop => stop.is_disclosed)
+  }
+
   var path = @path(line) else return
   from = replace(edit path.stops[index].at, to)
   @redraw(line, path)
