@@ -1,4 +1,4 @@
-import ./helpers { hiding, naming, through }
+import ./helpers { Cell, hiding, naming, through }
 
 fn route() -> Path {
   naming(hiding(through([(0, 0), (100, 0), (200, 0), (300, 0), (400, 0)]), 2), 3, "Mill", :building)
@@ -35,4 +35,21 @@ test "any two points that are snapped to a slanting segment are on it" (to: [i8;
   ends = [a, b].map(share => slant.segments()[0].point_at(F64(share) / 255.0))
   spliced = splice(slant, through(ends.map(end => (end.east, end.north))))
   expect (spliced is none) == (ends[0] == ends[1])
+}
+
+test "on a straight road, each metre outside the detour is as disclosed as it was" (
+  disclosures: [Bool; 4],
+  leaves: Cell,
+  rejoins: Cell,
+) {
+  var road = through([(0, 0), (30, 0), (60, 0), (90, 0), (120, 0)])
+  for i, is_disclosed in disclosures { road.stops[i + 1].is_disclosed = is_disclosed }
+  spliced = splice(road, through([(leaves * 10, 0), (55, 90), (rejoins * 10, 0)]))
+  expect (spliced is none) == (leaves == rejoins)
+  on_road = (spliced else return).segments().filter(it => it.from.north == 0 and it.to.north == 0)
+  for metre in 0..120 {
+    is_bypassed = min(leaves, rejoins) * 10 <= metre < max(leaves, rejoins) * 10
+    found = on_road.filter(it => it.from.east <= metre < it.to.east).map(it => it.is_disclosed)
+    expect found == if is_bypassed { [] } else { [disclosures[metre / 30]] }
+  }
 }

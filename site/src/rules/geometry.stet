@@ -47,6 +47,8 @@ pub fn Point.distance_to(self, other: Point) -> Int {
 
 pub fn Segment.length(self) -> Int { @from.distance_to(@to) }
 
+pub spec fn Segment.reversed(self) -> Segment { Segment { ..self, from: @to, to: @from } }
+
 // The point that's `fraction` of the way along.
 pub fn Segment.point_at(self, fraction: F64) -> Point {
   Point.nearest(

@@ -1,7 +1,7 @@
 // Everything that's saved about one branch.
 import json { Json }
 import ./assessment { Assessment, assess }
-import ./detour { Detour, splice }
+import ./detour { Detour, discloses_nothing, splice }
 import ./geometry { Point }
 import ./path { Path }
 import ./review { Review }
@@ -115,6 +115,13 @@ pub fn Study.remove_detour(edit self, id: Int) { @detours.retain(detour => detou
 // The study as it would be once a detour is taken, or none if that doesn't join its route. It goes
 // through `redraw`, so a detour gets no credit for clearances of the segments that it replaces.
 pub fn Study.with_detour(self, id: Int) -> Study? {
+  // What remains of an undisclosed segment stays undisclosed, and the other route is left alone.
+  claim if result is some(changed) {
+    @detour(id) is some(taken)
+      and discloses_nothing(@route(taken.side), taken.path, changed.route(taken.side))
+      and changed.route(taken.side.other()) == @route(taken.side.other())
+  }
+
   detour = try @detour(id)
   var changed = copy self
   changed.review.redraw(detour.side, try splice(@route(detour.side), detour.path))
