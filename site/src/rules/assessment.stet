@@ -2,9 +2,11 @@
 import ./exposure { Band, Exposure, Profile, count_metres, exposure_at }
 import ./finding { Finding }
 import ./path { Path }
-import ./review { Reply, Review }
+import ./review { Answer, Reply, Review }
 import ./sides { Both, Side }
 import ./survey
+
+part proofs/swapping
 
 // `reply` is the one that holds now. `earlier` is one that has lapsed, kept as a reminder.
 pub data Risk { key number: Int, finding: Finding, reply: Reply?, earlier: Reply? }
@@ -78,6 +80,19 @@ pub fn assess(review: Review, reach: Int) -> Assessment {
   Assessment { outlook: outlook(review.routes, risks, unlisted), risks, unlisted, profiles }
 }
 
+// The same risks in the same order, with the same answers, and each route's metres as they were.
+pub spec fn Assessment.is_swap_of(self, before: Assessment) -> Bool {
+  are_swapped(@risks, before.risks)
+    and @profiles == before.profiles.swapped()
+    and @unlisted == before.unlisted
+    and @outlook == before.outlook
+}
+
+spec fn are_swapped(after: [Risk], before: [Risk]) -> Bool {
+  after.size == before.size
+    and every i, risk in before { after[i] == Risk { ..risk, finding: risk.finding.swapped() } }
+}
+
 spec fn keeps_doubt(route: Path, profile: Profile) -> Bool {
   every leg in route.legs() {
     every band in profile.bands {
@@ -103,16 +118,29 @@ spec fn is_shared(risks: [Risk], side: Side, metre: Int) -> Bool {
 fn list_risks(review: Review, reach: Int) -> List<Risk> {
   claim result.map(risk => risk.finding) == survey.find_risks(review.routes, reach)
   claim every risk in result { risk.reply == review.reply_to(risk.finding) }
+  claim every i, risk in result {
+    risk.number == i + 1
+      and risk.earlier
+        == reminder(spent_answers(review, survey.find_risks(review.routes, reach)), risk.finding)
+  }
 
   findings = survey.find_risks(review.routes, reach)
-  spent = review.answers.filter(answer => not findings.any(finding => answer.stands_for(finding)))
+  spent = spent_answers(review, findings)
   var risks = List<Risk>()
   for i, finding in findings {
-    earlier = spent.last_where(answer => answer.resembles(finding))?.reply
+    earlier = reminder(spent, finding)
     risks.push(Risk { number: i + 1, finding, reply: review.reply_to(finding), earlier })
   }
 
   risks
+}
+
+fn spent_answers(review: Review, findings: [Finding]) -> List<Answer> {
+  review.answers.filter(answer => not findings.any(finding => answer.stands_for(finding)))
+}
+
+fn reminder(spent: [Answer], finding: Finding) -> Reply? {
+  spent.last_where(answer => answer.resembles(finding))?.reply
 }
 
 fn count_unlisted(review: Review, risks: [Risk]) -> Int {
@@ -168,6 +196,9 @@ proof fn shared_adds_up(marked: [Band], risks: [Risk], side: Side, length: Int) 
 fn marks(route: Path, side: Side, risks: [Risk]) -> List<Band> {
   hidden = route.legs().filter(leg => not leg.segment.is_disclosed)
   hidden.map(leg => Band { span: leg.span, exposure: :unknown })
-    + risks.flat_map(risk => risk.finding.spans.on(side)
-      .map(span => Band { span, exposure: risk.exposure() }))
+    + risks.flat_map(risk => risk.marks(side))
+}
+
+fn Risk.marks(self, side: Side) -> List<Band> {
+  @finding.spans.on(side).map(span => Band { span, exposure: @exposure() })
 }

@@ -77,3 +77,21 @@ test "swapping keeps every figure and every answer" (
   expect after.profiles == before.profiles.swapped() and after.outlook == before.outlook
   expect after.remaining().size == before.remaining().size
 }
+
+// The proof leaves this case out. A route that meets itself has risks that are each other's mirror
+// images, and the two may have different answers.
+test "so does swapping two identical routes" (route: [Sketch; 6], verdicts: [Verdict?; 16]) {
+  var review = Review(Both { main: sketched(route), backup: sketched(route) })
+  for i, risk in assess(review, 20).risks {
+    if verdicts[i % 16] is some(verdict) { _ = review.answer(risk.finding, reply(verdict)) }
+  }
+
+  before = assess(review, 20)
+  review.swap()
+  after = assess(review, 20)
+  expect after.profiles == before.profiles.swapped() and after.outlook == before.outlook
+  expect after.remaining().size == before.remaining().size and after.unlisted == before.unlisted
+  for risk in before.risks {
+    expect after.risks.any(it => it.finding == risk.finding.swapped() and it.reply == risk.reply)
+  }
+}

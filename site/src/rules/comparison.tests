@@ -23,6 +23,13 @@ test "an offer that only hides the cable isn't best, though less is known to be 
   expect best(study).is_empty()
 }
 
+test "swapping the routes changes no offer's figures, nor which is best" {
+  var study = example.study()
+  before = compare(study).map(it => (it.outcome, it.is_best))
+  study.swap()
+  expect compare(study).map(it => (it.outcome, it.is_best)) == before
+}
+
 // An offer leaves the backup at one of its stops, goes by way of `bends`, and rejoins at another.
 data Bid { leaves: Cell, bends: List<Sketch>, rejoins: Cell, is_hidden: Bool }
 

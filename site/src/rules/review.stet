@@ -126,13 +126,22 @@ pub fn Review.redraw(edit self, side: Side, take route: Path) {
 
 // Makes the backup the main route, and the main the backup. Every answer goes with its routes.
 pub fn Review.swap(edit self) {
-  claim @routes == (old @routes).swapped()
-  claim @answers == (old @answers).map(answer => Answer { ..answer, basis: answer.basis.swapped() })
+  claim @is_swap_of(old self)
 
-  self = Review {
-    routes: @routes.swapped(),
-    answers: @answers.map(answer => Answer { ..answer, basis: answer.basis.swapped() }),
-  }
+  self = Review { routes: @routes.swapped(), answers: @answers.map(answer => answer.swapped()) }
+}
+
+pub fn Answer.swapped(self) -> Answer { Answer { ..self, basis: @basis.swapped() } }
+
+pub spec fn Review.is_swap_of(self, before: Review) -> Bool {
+  @routes == before.routes.swapped()
+    and @answers == before.answers.map(answer => Answer { ..answer, basis: answer.basis.swapped() })
+}
+
+// After a swap, each place has the reply that it had before.
+pub proof fn swapping_keeps_replies(before: Review, after: Review, finding: Finding) {
+  require after.is_swap_of(before)
+  claim after.reply_to(finding.swapped()) == before.reply_to(finding)
 }
 
 // Whether an answer seems to be about an earlier drawing of this finding. That only decides whether

@@ -74,6 +74,8 @@ pub fn Study.is_junction(self, line: Line, index: Size) -> Bool {
 
 // A detour that leaves or rejoins a route at the stop goes along with it.
 pub fn Study.move_stop(edit self, line: Line, index: Size, to: Point) {
+  claim if line is :route(side) { @route(side).stops[index].at == to }
+
   // Moving a stop changes no segment's disclosure, on either route.
   claim every side: Side {
     @route(side).stops.map(stop => stop.is_disclosed)
@@ -130,6 +132,13 @@ pub fn Study.with_detour(self, id: Int) -> Study? {
 }
 
 pub fn Study.swap(edit self) {
+  // With the same reach, `swapping_keeps_the_totals` applies to the two assessments.
+  claim @review.is_swap_of(old @review) and @reach == old @reach
+
+  // Each carrier and each offer stays with its own route.
+  claim @carriers == (old @carriers).swapped()
+  claim @detours == (old @detours).map(detour => Detour { ..detour, side: detour.side.other() })
+
   @review.swap()
   @carriers = @carriers.swapped()
   for edit detour in @detours { detour.side = detour.side.other() }
