@@ -22,6 +22,9 @@ pub fn Span.has(self, metre: Int) -> Bool { @from <= metre < @to }
 
 pub fn Span.touches(self, other: Span) -> Bool { @from <= other.to and other.from <= @to }
 
+// Whether the two have a metre in common.
+pub fn Span.overlaps(self, other: Span) -> Bool { max(@from, other.from) < min(@to, other.to) }
+
 // The shortest span that holds both.
 pub fn Span.joined(self, other: Span) -> Span {
   Span { from: min(@from, other.from), to: max(@to, other.to) }

@@ -118,10 +118,31 @@ pub fn Path.distance_to_stop(self, index: Size) -> Int {
   @segments()[..index].sum(segment => segment.length())
 }
 
-// The one or two segments that end at a stop.
-pub fn Path.segments_at(self, index: Size) -> List<Segment> {
-  segments = @segments()
-  segments[max(0, index - 1)..min(index + 1, segments.size)]
+// The metres that a site takes up, and every segment that it lies on.
+pub data Footprint { span: Span, segments: List<Segment> }
+
+// A site lies on the one or two segments at its stop, and on any more that its length reaches.
+pub fn Path.footprint(self, index: Size, site: Site) -> Footprint {
+  claim @has_all_under(result.span, result.segments)
+  claim every i, segment in @segments() {
+    if i + 1 == index or i == index { result.segments.has(segment) }
+  }
+
+  from = @distance_to_stop(index) - site.length / 2
+  span = Span { from: max(0, from), to: min(from + site.length, @length()) }
+  var segments = List<Segment>()
+  for i, leg in @legs() {
+    if i + 1 == index or i == index or leg.span.overlaps(span) { segments.push(leg.segment) }
+  }
+
+  Footprint { span, segments }
+}
+
+// Whether `segments` includes each segment of the path that has a metre in `span`.
+pub spec fn Path.has_all_under(self, span: Span, segments: [Segment]) -> Bool {
+  every leg in @legs() {
+    if max(leg.span.from, span.from) < min(leg.span.to, span.to) { segments.has(leg.segment) }
+  }
 }
 
 // The corners of the part of the path that's in `span`, with its two ends.

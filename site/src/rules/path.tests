@@ -15,10 +15,19 @@ test "a trace follows the corners" {
   expect corner().point_at(201) is none
 }
 
+fn under(stop: Size, length: SiteLength) -> List<Segment> {
+  corner().footprint(stop, Site { name: "Tunnel", kind: :tunnel, length }).segments
+}
+
 test "an end has one segment, and a corner has two" {
-  expect corner().segments_at(0) == [segment(0, 0, 100, 0)]
-  expect corner().segments_at(1) == [segment(0, 0, 100, 0), segment(100, 0, 100, 50)]
-  expect corner().segments_at(3) == [segment(100, 50, 130, 90)]
+  expect under(0, 1) == [segment(0, 0, 100, 0)]
+  expect under(1, 1) == [segment(0, 0, 100, 0), segment(100, 0, 100, 50)]
+  expect under(3, 1) == [segment(100, 50, 130, 90)]
+}
+
+test "a long site also lies on each segment that it has a metre of" {
+  expect under(1, 100) == corner().segments()[..2] and under(1, 101) == corner().segments()
+  expect under(2, 101) == corner().segments()[1..] and under(2, 102) == corner().segments()
 }
 
 test "a site's kind and length are guessed until they're set" {

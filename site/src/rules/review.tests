@@ -54,6 +54,31 @@ test "an answer about two sites lapses if one is moved or renamed" {
   expect not is_cleared(review)
 }
 
+// The tunnel takes up 300 m to 500 m of the main route, which bends at 380 m and at 420 m.
+fn tunnel_routes() -> Both<Path> {
+  main = through([(0, 0), (300, 0), (380, 0), (400, 0), (420, 0), (600, 0), (900, 0)])
+  backup = through([(400, 100), (400, 500)])
+  Both {
+    main: naming(main, 3, "Ferry Tunnel", :tunnel),
+    backup: naming(backup, 0, "Ferry Tnl", :tunnel),
+  }
+}
+
+test "a site's clearance lapses if any segment in it is redrawn, and not only those at its point" {
+  (stop, lapses) = each((0, false), (1, true), (2, true), (4, true), (5, true), (6, false))
+  routes = tunnel_routes()
+  var review = cleared(routes.main, routes.backup)
+  review.redraw(:main, moving(routes.main, stop))
+  expect review.answers[0].has_lapsed == lapses and is_cleared(review) == not lapses
+}
+
+test "a saved answer that only knew the segments at a site's point is just a reminder" {
+  routes = tunnel_routes()
+  var review = cleared(routes.main, routes.backup)
+  review.answers[0].basis.main.segments = routes.main.segments()[2..4]
+  expect not is_cleared(review) and review.answers[0].resembles(only_finding(review))
+}
+
 test "a clearance holds for a smaller accident, but not for a larger one" {
   var review = cleared(main_route(), backup_route())
   (smaller, larger) = (find_risks(review.routes, 19)[0], find_risks(review.routes, 21)[0])

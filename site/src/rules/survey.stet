@@ -5,7 +5,7 @@ import ./geometry { Point, Segment, Span }
 import ./names
 import ./nearness { part_around }
 import ./pairing
-import ./path { Leg, Path, Site, Stop }
+import ./path { Footprint, Leg, Path, Site, Stop }
 import ./sides { Both }
 
 // `reach` is how far one accident can reach, in metres.
@@ -35,14 +35,17 @@ spec fn lists_same_places(routes: Both<Path>, reach: Int, findings: [Finding]) -
       if must_pair(ours, theirs, reach) {
         any finding in findings {
           finding.kind == :same_place
-            and finding.basis.main
-              == Basis { segments: routes.main.segments_at(i), site: ours.site }
-            and finding.basis.backup
-              == Basis { segments: routes.backup.segments_at(j), site: theirs.site }
+            and is_site(finding.basis.main, routes.main, i)
+            and is_site(finding.basis.backup, routes.backup, j)
         }
       }
     }
   }
+}
+
+spec fn is_site(basis: Basis, route: Path, index: Size) -> Bool {
+  site = route.stops.get(index)?.site else return false
+  basis == Basis { segments: route.footprint(index, site).segments, site }
 }
 
 spec fn must_pair(first: Stop, second: Stop, reach: Int) -> Bool {
@@ -93,9 +96,7 @@ fn visits(route: Path) -> List<Visit> {
   claim every i, stop in route.stops {
     if stop.site is some(site) {
       any visit in result {
-        visit.site == site
-          and visit.at == stop.at
-          and visit.basis == Basis { segments: route.segments_at(i), site }
+        visit.site == site and visit.at == stop.at and is_site(visit.basis, route, i)
       }
     }
   }
@@ -103,14 +104,8 @@ fn visits(route: Path) -> List<Visit> {
   var found = List<Visit>()
   for i, stop in route.stops {
     site = stop.site else continue
-    from = route.distance_to_stop(i) - site.length / 2
-    span = Span { from: max(0, from), to: min(from + site.length, route.length()) }
-    found.push(Visit {
-      site,
-      at: stop.at,
-      basis: Basis { segments: route.segments_at(i), site },
-      span,
-    })
+    Footprint { span, segments } = route.footprint(i, site)
+    found.push(Visit { site, at: stop.at, basis: Basis { segments, site }, span })
   }
 
   found

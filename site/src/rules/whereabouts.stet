@@ -43,9 +43,8 @@ pub fn anchor(finding: Finding, routes: Both<Path>) -> Point {
 pub fn spot(finding: Finding, routes: Both<Path>, side: Side) -> Point {
   (route, basis) = (routes.on(side), finding.basis.on(side))
   for i, stop in route.stops {
-    if stop.site is not none
-        and stop.site == basis.site
-        and route.segments_at(i) == basis.segments {
+    site = stop.site else continue
+    if basis.site == site and route.footprint(i, site).segments == basis.segments {
       return stop.at
     }
   }
