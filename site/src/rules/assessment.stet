@@ -70,6 +70,17 @@ pub fn assess(review: Review, reach: Int) -> Assessment {
   // A risk is only cleared by an answer about these very segments, which hasn't lapsed.
   claim every risk in result.risks { risk.reply == review.reply_to(risk.finding) }
 
+  // Each segment that an answered risk covers was drawn just so when the answer was given.
+  claim every risk in result.risks {
+    if risk.reply is some(reply) {
+      any answer in review.answers {
+        answer.reply == reply
+          and not answer.has_lapsed
+          and knows_all_of(answer, risk.finding, review.routes)
+      }
+    }
+  }
+
   risks = list_risks(review, reach)
   profiles = Both {
     main: profile(review.routes.main, :main, risks),
@@ -91,6 +102,11 @@ pub spec fn Assessment.is_swap_of(self, before: Assessment) -> Bool {
 spec fn are_swapped(after: [Risk], before: [Risk]) -> Bool {
   after.size == before.size
     and every i, risk in before { after[i] == Risk { ..risk, finding: risk.finding.swapped() } }
+}
+
+spec fn knows_all_of(answer: Answer, finding: Finding, routes: Both<Path>) -> Bool {
+  answer.basis.main.has_all_under(finding.spans.main, routes.main)
+    and answer.basis.backup.has_all_under(finding.spans.backup, routes.backup)
 }
 
 spec fn keeps_doubt(route: Path, profile: Profile) -> Bool {

@@ -15,13 +15,16 @@ data Contact { legs: Both<Leg>, spans: Both<Span> }
 
 // Contacts that run into each other make one finding, however many segments they're drawn with.
 pub fn find(routes: Both<Path>, reach: Int) -> List<Finding> {
-  join_up(contacts(routes, reach)).map(run => describe(run, routes, reach))
+  claim every finding in result { finding.rests_on_all_it_covers(routes) }
+
+  legs = Both { main: routes.main.legs(), backup: routes.backup.legs() }
+  join_up(contacts(legs, reach)).map(run => describe(run, routes, legs, reach))
 }
 
 // The straight line of an undisclosed segment is only a placeholder, so it isn't measured.
-fn contacts(routes: Both<Path>, reach: Int) -> List<Contact> {
-  backup_legs = routes.backup.legs().filter(leg => leg.segment.is_disclosed)
-  routes.main.legs().filter(leg => leg.segment.is_disclosed).flat_map(main => {
+fn contacts(legs: Both<List<Leg>>, reach: Int) -> List<Contact> {
+  backup_legs = legs.backup.filter(leg => leg.segment.is_disclosed)
+  legs.main.filter(leg => leg.segment.is_disclosed).flat_map(main => {
     backup_legs.filter_map(backup => contact(main, backup, reach))
   })
 }
@@ -54,10 +57,10 @@ fn join_up(all: [Contact]) -> List<List<Contact>> {
   runs.values()
 }
 
-fn describe(run: [Contact], routes: Both<Path>, reach: Int) -> Finding {
+fn describe(run: [Contact], routes: Both<Path>, legs: Both<List<Leg>>, reach: Int) -> Finding {
   Finding {
     kind: classify(run, routes, reach),
-    basis: Both { main: basis(run, :main), backup: basis(run, :backup) },
+    basis: Both { main: basis(run, :main, legs.main), backup: basis(run, :backup, legs.backup) },
     spans: Both { main: [extent(run, :main)], backup: [extent(run, :backup)] },
     reach,
   }
@@ -84,12 +87,19 @@ fn extent(run: [Contact], side: Side) -> Span {
   whole
 }
 
-// The segments that take part, each once, in the route's order.
-fn basis(run: [Contact], side: Side) -> Basis {
-  legs = run.map(it => it.legs.on(side)).sorted_by(leg => (leg.span.from, leg.span.to))
+// The segments that it covers or that take part, each once, in the route's order.
+fn basis(run: [Contact], side: Side, legs: [Leg]) -> Basis {
+  claim every leg in legs {
+    if leg.span.overlaps(extent(run, side)) or any one in run { one.legs.on(side) == leg } {
+      result.segments.has(leg.segment)
+    }
+  }
+
+  covered = extent(run, side)
   var segments = List<Segment>()
   for leg in legs {
-    if not segments.has(leg.segment) { segments.push(leg.segment) }
+    is_in = leg.span.overlaps(covered) or run.any(one => one.legs.on(side) == leg)
+    if is_in and not segments.has(leg.segment) { segments.push(leg.segment) }
   }
 
   Basis { segments }

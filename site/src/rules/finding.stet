@@ -1,7 +1,7 @@
 // A place where one accident might cut both routes.
 import json { Json }
 import ./geometry { Segment, Span }
-import ./path { Site }
+import ./path { Path, Site }
 import ./sides { Both, Side }
 
 // Only a kind that `has_length` adds to the shared length. A crossing is a risk at one point.
@@ -21,6 +21,18 @@ pub Basis is Json
 
 // `spans` are the metres of each route that it covers, in order. `reach` is what counted as close.
 pub data Finding { kind: Kind, basis: Both<Basis>, spans: Both<List<Span>>, reach: Int }
+
+// Every segment that has a metre in this finding is in its basis. An undisclosed segment's finding
+// is let off, since it can't be answered.
+pub spec fn Finding.rests_on_all_it_covers(self, routes: Both<Path>) -> Bool {
+  @kind == :undisclosed
+    or (@basis.main.has_all_under(@spans.main, routes.main)
+      and @basis.backup.has_all_under(@spans.backup, routes.backup))
+}
+
+pub spec fn Basis.has_all_under(self, spans: [Span], route: Path) -> Bool {
+  every span in spans { route.has_all_under(span, @segments) }
+}
 
 // The route whose own segment is undisclosed. Any other finding is about both.
 pub fn Finding.owner(self) -> Side {

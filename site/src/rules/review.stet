@@ -3,8 +3,11 @@
 import json { Json }
 import time
 import ./finding { Basis, Finding, Kind }
-import ./path { Path }
+import ./path { Leg, Path }
 import ./sides { Both, Side }
+import ./survey
+
+part proofs/lapsing
 
 pub table Verdict | label: Str {
   confirmed       | "Confirmed"

@@ -1,4 +1,4 @@
-import ./helpers { hiding, naming, point, reply, through }
+import ./helpers { Sketch, hiding, naming, point, reply, sketched, through }
 import ./survey { find_risks }
 
 // The main route's first segment crosses the backup's second.
@@ -104,4 +104,26 @@ test "a file whose route was changed under a standing answer isn't read" {
   tampered =
     saved.replace(`"at":` + json.encode(point(400, 0)), `"at":` + json.encode(point(400, 9)))
   expect json.try_decode<Review>(tampered) is none
+}
+
+test "no answer outlasts a move of the ground that its risk covered" (
+  main: [Sketch; 6],
+  backup: [Sketch; 4],
+  side: Side,
+  choice: u8,
+) {
+  var review = Review(Both { main: sketched(main), backup: sketched(backup) })
+  findings = find_risks(review.routes, 20)
+  for finding in findings { _ = review.answer(finding, reply(:cleared)) }
+
+  route = copy review.routes.on(side)
+  stop = Int(choice) % route.stops.size
+  redrawn = moving(route, stop)
+  review.redraw(side, redrawn)
+  for leg in route.legs().filter(it => not redrawn.segments().has(it.segment)) {
+    for metre in leg.span.from..leg.span.to {
+      covering = findings.filter(finding => finding.spans.on(side).any(span => span.has(metre)))
+      expect covering.all(finding => review.reply_to(finding) is none)
+    }
+  }
 }

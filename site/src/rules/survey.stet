@@ -14,6 +14,7 @@ import ./sides { Both }
 // guess in the search can depend on which of them is called the main one.
 pub fn find_risks(routes: Both<Path>, reach: Int) -> List<Finding> {
   claim lists_same_places(routes, reach, result)
+  claim every finding in result { finding.rests_on_all_it_covers(routes) }
 
   if not routes.backup.precedes(routes.main) { return search(routes, reach) }
   prove every ours in routes.main.stops {
@@ -77,6 +78,7 @@ pub proof fn swapping_finds_the_same(routes: Both<Path>, reach: Int) {
 
 fn search(routes: Both<Path>, reach: Int) -> List<Finding> {
   claim lists_same_places(routes, reach, result)
+  claim every finding in result { finding.rests_on_all_it_covers(routes) }
 
   on_backup = undisclosed(routes.swapped(), reach).map(finding => finding.swapped())
   all = same_places(routes, reach)
@@ -93,6 +95,7 @@ fn position(finding: Finding) -> Int { (finding.spans.main + finding.spans.backu
 data Visit { site: Site, at: Point, basis: Basis, span: Span }
 
 fn visits(route: Path) -> List<Visit> {
+  claim every visit in result { route.has_all_under(visit.span, visit.basis.segments) }
   claim every i, stop in route.stops {
     if stop.site is some(site) {
       any visit in result {
@@ -114,6 +117,7 @@ fn visits(route: Path) -> List<Visit> {
 // A site may pair with several others. Picking the best would hide the risk if it picked wrongly.
 fn same_places(routes: Both<Path>, reach: Int) -> List<Finding> {
   claim lists_same_places(routes, reach, result)
+  claim every finding in result { finding.rests_on_all_it_covers(routes) }
 
   (on_main, on_backup) = (visits(routes.main), visits(routes.backup))
   var found = List<Finding>()
