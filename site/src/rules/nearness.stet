@@ -1,21 +1,28 @@
-// Which part of a segment lies within a given distance of something else.
+// Which part of a segment lies within a given distance of something else. It's worked out in whole
+// numbers, and whatever has to be rounded is rounded outward, so that nothing close is left out.
 import ./geometry { Point, Segment, Span }
 
-// This makes a distance that's exactly at the limit count as within it, despite rounding.
-const slack = 0.000001
+// A segment is measured in this many steps. Even on the longest, a step is under a micrometre.
+const steps = 1 << 50
 
-// A part of a segment's line, where 0 is the segment's start and 1 is its end.
-data Fractions { from: F64, to: F64 }
+// Square roots are taken to four decimal places, which is all that an i128 has room for.
+const root_scale = 10_000
+
+type Step = Int where 0 <= it <= steps
+
+// A part of a segment, where 0 is the segment's start and `steps` is its end.
+data Piece { from: Step, to: Step }
+
+const whole_segment = Piece { from: 0, to: steps }
 
 // The metres of `segment` that are within `reach` of `other`. They're all in one piece, since the
 // ground within reach is convex: a strip along `other`, with a disc at each end.
 pub fn part_near(segment: Segment, other: Segment, reach: Int) -> Span? {
-  if are_far_apart(segment, other, reach) { return none }
-  radius = F64(reach) + slack
+  if are_far_apart(segment, other, reach) or is_to_one_side(segment, other, reach) { return none }
   pieces = [
-    in_disc(segment, other.from, radius),
-    in_disc(segment, other.to, radius),
-    in_strip(segment, other, radius),
+    in_disc(segment, other.from, reach),
+    in_disc(segment, other.to, reach),
+    in_strip(segment, other, reach),
   ].filter_map(piece => to_span(segment, try piece))
 
   var whole = try pieces.first()
@@ -25,10 +32,10 @@ pub fn part_near(segment: Segment, other: Segment, reach: Int) -> Span? {
 
 // The metres of `segment` that are within `radius` of `centre`.
 pub fn part_around(segment: Segment, centre: Point, radius: Int) -> Span? {
-  to_span(segment, try in_disc(segment, centre, F64(radius) + slack))
+  to_span(segment, try in_disc(segment, centre, radius))
 }
 
-// A quick test, which spares most pairs of segments the rest of the work.
+// Two quick tests, which spare most pairs of segments the rest of the work.
 fn are_far_apart(a: Segment, b: Segment, reach: Int) -> Bool {
   min(a.from.east, a.to.east) - max(b.from.east, b.to.east) > reach
     or min(b.from.east, b.to.east) - max(a.from.east, a.to.east) > reach
@@ -36,50 +43,78 @@ fn are_far_apart(a: Segment, b: Segment, reach: Int) -> Bool {
     or min(b.from.north, b.to.north) - max(a.from.north, a.to.north) > reach
 }
 
-fn in_disc(segment: Segment, centre: Point, radius: F64) -> Fractions? {
+fn is_to_one_side(segment: Segment, other: Segment, reach: Int) -> Bool {
+  width =
+    reach * ((other.to.east - other.from.east).abs() + (other.to.north - other.from.north).abs())
+  (first, last) = (other.left(segment.from), other.left(segment.to))
+  min(first, last) > width or max(first, last) < -width
+}
+
+fn in_disc(segment: Segment, centre: Point, radius: Int) -> Piece? {
   if segment.from == segment.to {
-    distance = exact_length(Segment { from: segment.from, to: centre })
-    return if distance <= radius { Fractions { from: 0.0, to: 1.0 } } else { none }
+    is_in = Segment { from: segment.from, to: centre }.length_squared() <= square(radius)
+    return if is_in { whole_segment } else { none }
   }
 
-  length = exact_length(segment)
-  offset = F64(segment.left(centre)) / length
-  if offset.abs() > radius { return none }
-
-  middle = F64(segment.ahead(centre)) / length
-  half_chord = (radius * radius - offset * offset).sqrt()
-  Fractions { from: (middle - half_chord) / length, to: (middle + half_chord) / length }
+  // By Pythagoras, this is the square of half the chord, times that of the segment's length.
+  limit = square(radius) * segment.length_squared() - square(segment.left(centre))
+  ahead = segment.ahead(centre)
+  while_square_is_within(-ahead, segment.length_squared() - ahead, limit)
 }
 
-fn in_strip(segment: Segment, other: Segment, radius: F64) -> Fractions? {
+fn in_strip(segment: Segment, other: Segment, radius: Int) -> Piece? {
   if other.from == other.to { return none }
-  width = radius * exact_length(other)
-  end = F64(other.length_squared())
-  abreast = try while_between(other.ahead(segment.from), other.ahead(segment.to), 0.0, end)
-  beside = try while_between(other.left(segment.from), other.left(segment.to), -width, width)
-  Fractions { from: max(abreast.from, beside.from), to: min(abreast.to, beside.to) }
+  end = other.length_squared()
+  abreast = try while_between(other.ahead(segment.from), other.ahead(segment.to), 0, end)
+  limit = square(radius) * end
+  beside = try while_square_is_within(other.left(segment.from), other.left(segment.to), limit)
+  common(abreast, beside)
 }
 
-// Where a quantity that goes steadily from `first` to `last` is between `low` and `high`.
-fn while_between(first: Int, last: Int, low: F64, high: F64) -> Fractions? {
-  if first == last {
-    return if low <= F64(first) <= high { Fractions { from: 0.0, to: 1.0 } } else { none }
+// Each of these three finds where a quantity that goes steadily from `first` to `last` is in range.
+fn while_square_is_within(first: i128, last: i128, limit: i128) -> Piece? {
+  if limit < 0 { return none }
+  root = root_above(limit * root_scale * root_scale)
+  while_between(first * root_scale, last * root_scale, -root, root)
+}
+
+fn while_between(first: i128, last: i128, low: i128, high: i128) -> Piece? {
+  rising = try while_not_negative(first - low, last - low)
+  common(rising, try while_not_negative(high - first, high - last))
+}
+
+fn while_not_negative(first: i128, last: i128) -> Piece? {
+  if first < 0 and last < 0 { return none }
+  if first < 0 {
+    return Piece { from: Int(-first * steps / (last - first)), to: steps }
   }
 
-  at_low = (low - F64(first)) / F64(last - first)
-  at_high = (high - F64(first)) / F64(last - first)
-  Fractions { from: min(at_low, at_high), to: max(at_low, at_high) }
+  if last < 0 {
+    return Piece { from: 0, to: Int(first * steps / (first - last)) + 1 }
+  }
+
+  whole_segment
 }
 
-// Returns none if no part of `part` is on the segment itself.
-fn to_span(segment: Segment, part: Fractions) -> Span? {
-  (from, to) = (max(part.from, 0.0), min(part.to, 1.0))
-  if from > to { return none }
-  length = segment.length()
+fn common(first: Piece, second: Piece) -> Piece? {
+  (from, to) = (max(first.from, second.from), min(first.to, second.to))
+  if from <= to { Piece { from, to } } else { none }
+}
+
+// The metres whose middles are in `piece`. A short piece may have none, and still marks a place.
+fn to_span(segment: Segment, piece: Piece) -> Span {
+  length = i128(segment.length())
   Span {
-    from: (from * F64(length)).round().to_int_clamped(0, length),
-    to: (to * F64(length)).round().to_int_clamped(0, length),
+    from: Int((piece.from * length + steps / 2 - 1) / steps),
+    to: Int((piece.to * length + steps / 2) / steps),
   }
 }
 
-fn exact_length(segment: Segment) -> F64 { F64(segment.length_squared()).sqrt() }
+fn square(n: Int) -> i128 { i128(n) * n }
+
+// The square root, or a hair more. The float is only a first guess.
+fn root_above(n: i128) -> i128 {
+  var root = i128(F64(n).sqrt().to_int_clamped(0, Int.max_value()))
+  while root * root < n { root += 1 + root / steps }
+  root
+}

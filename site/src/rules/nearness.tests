@@ -46,3 +46,19 @@ test "the near part agrees with walking the segment a metre at a time" (ends: [i
     if gap.abs() > 0.001 { expect (gap < 0.0) == (part?.has(metre) else false) }
   }
 }
+
+test "the longest segments and the widest circle are measured to the metre" {
+  diagonal = segment(-10_000_000, -10_000_000, 10_000_000, 10_000_000)
+  across = segment(-10_000_000, 10_000_000, 10_000_000, -10_000_000)
+  expect part_near(diagonal, across, 500) == span(14_141_636, 14_142_635)
+  expect part_near(diagonal, diagonal, 500) == span(0, 28_284_271)
+  expect part_around(diagonal, point(0, 0), 14_142_637) == span(0, 28_284_271)
+  expect part_around(diagonal, across.from, 14_142_637) == span(14_023_050, 14_261_221)
+}
+
+// The widest is round the grid's diagonal, at the greatest reach.
+type Radius = Int where 0 <= it <= 14_142_637
+
+test "any circle of doubt can be laid on any segment" (a: Segment, centre: Point, radius: Radius) {
+  if part_around(a, centre, radius) is some(part) { expect 0 <= part.from <= part.to <= a.length() }
+}
