@@ -1,11 +1,14 @@
 // What the findings and the answers add up to: how much is shared, unknown and separate.
+import ./closeness { Share, are_close }
+import ./encounters { lists_close_points, lists_close_points_of }
 import ./exposure { Band, Exposure, Profile, count_metres, exposure_at }
 import ./finding { Finding }
-import ./path { Path }
+import ./path { Leg, Path }
 import ./review { Answer, Reply, Review }
 import ./sides { Both, Side }
 import ./survey
 
+part proofs/separate
 part proofs/swapping
 
 // `reply` is the one that holds now. `earlier` is one that has lapsed, kept as a reminder.
@@ -58,6 +61,14 @@ pub fn assess(review: Review, reach: Int) -> Assessment {
   spec is_all_known = every side: Side { is_fully_known(review.routes.on(side)) }
   claim (result.outlook == :separate) == (is_all_cleared and is_all_known and result.unlisted == 0)
 
+  // And then, wherever the cables come within reach, a carrier has cleared those very segments.
+  claim if result.outlook == :separate { is_cleared_wherever_close(review, reach) }
+
+  // A metre of a risk only counts as separate if that's cleared, or is a risk at one point.
+  claim every side: Side {
+    spares_only_cleared(result.risks, side, result.profiles.on(side))
+  }
+
   // The shared length is the number of metres that are in at least one shared risk.
   claim every side: Side {
     result.profiles.on(side).shared() == range_list(0, review.routes.on(side).length())
@@ -81,14 +92,17 @@ pub fn assess(review: Review, reach: Int) -> Assessment {
     }
   }
 
-  risks = list_risks(review, reach)
+  findings = survey.find_risks(review.routes, reach)
+  risks = list_risks(review, findings)
   profiles = Both {
     main: profile(review.routes.main, :main, risks),
     backup: profile(review.routes.backup, :backup, risks),
   }
 
   unlisted = count_unlisted(review, risks)
-  Assessment { outlook: outlook(review.routes, risks, unlisted), risks, unlisted, profiles }
+  overall = outlook(review.routes, risks, unlisted)
+  proof if overall == :separate { close_points_are_cleared(review, reach, findings) }
+  Assessment { outlook: overall, risks, unlisted, profiles }
 }
 
 // The same risks in the same order, with the same answers, and each route's metres as they were.
@@ -102,6 +116,42 @@ pub spec fn Assessment.is_swap_of(self, before: Assessment) -> Bool {
 spec fn are_swapped(after: [Risk], before: [Risk]) -> Bool {
   after.size == before.size
     and every i, risk in before { after[i] == Risk { ..risk, finding: risk.finding.swapped() } }
+}
+
+spec fn is_cleared_wherever_close(review: Review, reach: Int) -> Bool {
+  opaque
+
+  every main in review.routes.main.legs() {
+    every backup in review.routes.backup.legs() { is_cleared_if_close(main, backup, review, reach) }
+  }
+}
+
+spec fn is_cleared_if_close(main: Leg, backup: Leg, review: Review, reach: Int) -> Bool {
+  every here: Share {
+    every there: Share {
+      if are_close(main.segment, here, backup.segment, there, reach) {
+        any answer in review.answers {
+          answer.reply.verdict == :cleared
+            and not answer.has_lapsed
+            and answer.reach >= reach
+            and answer.basis.main.segments.has(main.segment)
+            and answer.basis.backup.segments.has(backup.segment)
+        }
+      }
+    }
+  }
+}
+
+spec fn spares_only_cleared(risks: [Risk], side: Side, profile: Profile) -> Bool {
+  every band in profile.bands {
+    every risk in risks {
+      every metre in band.span.from..band.span.to {
+        if band.exposure == :separate and risk.finding.covers(side, metre) {
+          risk.reply?.verdict == :cleared or risk.finding.kind is :crossing | :pinch
+        }
+      }
+    }
+  }
 }
 
 spec fn knows_all_of(answer: Answer, finding: Finding, routes: Both<Path>) -> Bool {
@@ -131,16 +181,13 @@ spec fn is_shared(risks: [Risk], side: Side, metre: Int) -> Bool {
   }
 }
 
-fn list_risks(review: Review, reach: Int) -> List<Risk> {
-  claim result.map(risk => risk.finding) == survey.find_risks(review.routes, reach)
+fn list_risks(review: Review, findings: [Finding]) -> List<Risk> {
+  claim result.map(risk => risk.finding) == findings
   claim every risk in result { risk.reply == review.reply_to(risk.finding) }
   claim every i, risk in result {
-    risk.number == i + 1
-      and risk.earlier
-        == reminder(spent_answers(review, survey.find_risks(review.routes, reach)), risk.finding)
+    risk.number == i + 1 and risk.earlier == reminder(spent_answers(review, findings), risk.finding)
   }
 
-  findings = survey.find_risks(review.routes, reach)
   spent = spent_answers(review, findings)
   var risks = List<Risk>()
   for i, finding in findings {
@@ -187,6 +234,7 @@ fn Risk.exposure(self) -> Exposure {
 
 fn profile(route: Path, side: Side, risks: [Risk]) -> Profile {
   claim keeps_doubt(route, result)
+  claim spares_only_cleared(risks, side, result)
   claim result.shared()
     == range_list(0, route.length()).count(metre => is_shared(risks, side, metre))
 

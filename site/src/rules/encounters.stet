@@ -1,10 +1,13 @@
 // Finding where the drawn parts of two routes come close, and telling stretches from crossings.
 import graph
+import ./closeness { Share, are_close, closeness_is_mutual, middle_of }
 import ./finding { Basis, Finding, Kind }
 import ./geometry { Segment, Span }
 import ./nearness { part_near }
 import ./path { Leg, Path }
 import ./sides { Both, Side }
+
+part proofs/encounters
 
 // A straight crossing at 30° stays within reach for four times the reach. Routes that stay close
 // for longer than that are running together, however they zigzag.
@@ -16,13 +19,54 @@ data Contact { legs: Both<Leg>, spans: Both<Span> }
 // Contacts that run into each other make one finding, however many segments they're drawn with.
 pub fn find(routes: Both<Path>, reach: Int) -> List<Finding> {
   claim every finding in result { finding.rests_on_all_it_covers(routes) }
+  claim every finding in result { finding.reach == reach }
+  claim lists_close_points(routes, reach, result)
 
   legs = Both { main: routes.main.legs(), backup: routes.backup.legs() }
-  join_up(contacts(legs, reach)).map(run => describe(run, routes, legs, reach))
+  all = contacts(legs, reach)
+  findings = join_up(all).map(run => describe(run, routes, legs, reach))
+  prove every one in all {
+    any finding in findings { includes(finding, one) }
+  }
+
+  proof contacts_are_enough(routes, reach, all, findings)
+  findings
+}
+
+// Whenever a point of one route is within reach of a point of the other, and both are on disclosed
+// segments, one finding takes in both.
+pub spec fn lists_close_points(routes: Both<Path>, reach: Int, findings: [Finding]) -> Bool {
+  every main in routes.main.legs() {
+    every backup in routes.backup.legs() { lists_close_points_of(main, backup, reach, findings) }
+  }
+}
+
+pub spec fn lists_close_points_of(main: Leg, backup: Leg, reach: Int, findings: [Finding]) -> Bool {
+  every here: Share {
+    every there: Share {
+      if main.segment.is_disclosed
+          and backup.segment.is_disclosed
+          and are_close(main.segment, here, backup.segment, there, reach) {
+        any finding in findings {
+          finding.kind is :stretch | :crossing | :pinch
+            and finding.takes_in(:main, main, here)
+            and finding.takes_in(:backup, backup, there)
+        }
+      }
+    }
+  }
 }
 
 // The straight line of an undisclosed segment is only a placeholder, so it isn't measured.
 fn contacts(legs: Both<List<Leg>>, reach: Int) -> List<Contact> {
+  claim every one in result {
+    legs.main.has(one.legs.main) and legs.backup.has(one.legs.backup)
+  }
+
+  claim every main in legs.main {
+    every backup in legs.backup { has_contact(result, main, backup, reach) }
+  }
+
   backup_legs = legs.backup.filter(leg => leg.segment.is_disclosed)
   legs.main.filter(leg => leg.segment.is_disclosed).flat_map(main => {
     backup_legs.filter_map(backup => contact(main, backup, reach))
@@ -30,6 +74,17 @@ fn contacts(legs: Both<List<Leg>>, reach: Int) -> List<Contact> {
 }
 
 fn contact(main: Leg, backup: Leg, reach: Int) -> Contact? {
+  claim if result is some(one) { one.legs == Both { main, backup } }
+  claim every here: Share {
+    every there: Share {
+      if are_close(main.segment, here, backup.segment, there, reach) {
+        result is some(one) and one.takes_in(:main, here) and one.takes_in(:backup, there)
+      }
+    }
+  } by {
+    closeness_is_mutual(main.segment, here, backup.segment, there, reach)
+  }
+
   on_main = try part_near(main.segment, backup.segment, reach)
   on_backup = try part_near(backup.segment, main.segment, reach)
   Contact {
@@ -42,6 +97,10 @@ fn contact(main: Leg, backup: Leg, reach: Int) -> Contact? {
 }
 
 fn join_up(all: [Contact]) -> List<List<Contact>> {
+  claim every one in all {
+    any run in result { run.has(one) }
+  }
+
   var sets = graph.UnionFind.new()
   for i, later in all {
     for j, earlier in all[..i] {
@@ -58,6 +117,10 @@ fn join_up(all: [Contact]) -> List<List<Contact>> {
 }
 
 fn describe(run: [Contact], routes: Both<Path>, legs: Both<List<Leg>>, reach: Int) -> Finding {
+  claim every one in run {
+    if legs.main.has(one.legs.main) and legs.backup.has(one.legs.backup) { includes(result, one) }
+  }
+
   Finding {
     kind: classify(run, routes, reach),
     basis: Both { main: basis(run, :main, legs.main), backup: basis(run, :backup, legs.backup) },
@@ -82,6 +145,10 @@ fn cross(main: Segment, backup: Segment, routes: Both<Path>) -> Bool {
 }
 
 fn extent(run: [Contact], side: Side) -> Span {
+  claim every one in run {
+    result.from <= one.spans.on(side).from and one.spans.on(side).to <= result.to
+  }
+
   var whole = run[0].spans.on(side)
   for one in run { whole = whole.joined(one.spans.on(side)) }
   whole

@@ -1,7 +1,8 @@
 // A place where one accident might cut both routes.
 import json { Json }
+import ./closeness { Share, middle_of }
 import ./geometry { Segment, Span }
-import ./path { Path, Site }
+import ./path { Leg, Path, Site }
 import ./sides { Both, Side }
 
 // Only a kind that `has_length` adds to the shared length. A crossing is a risk at one point.
@@ -32,6 +33,18 @@ pub spec fn Finding.rests_on_all_it_covers(self, routes: Both<Path>) -> Bool {
 
 pub spec fn Basis.has_all_under(self, spans: [Span], route: Path) -> Bool {
   every span in spans { route.has_all_under(span, @segments) }
+}
+
+// It rests on this segment, and if `here` is the middle of a metre, it covers that metre.
+pub spec fn Finding.takes_in(self, side: Side, leg: Leg, here: Share) -> Bool {
+  @basis.on(side).segments.has(leg.segment)
+    and every metre in 0..leg.segment.length() {
+      if here == middle_of(metre, leg.segment.length()) { @covers(side, leg.span.from + metre) }
+    }
+}
+
+pub spec fn Finding.covers(self, side: Side, metre: Int) -> Bool {
+  any span in @spans.on(side) { span.from <= metre < span.to }
 }
 
 // The route whose own segment is undisclosed. Any other finding is about both.

@@ -1,5 +1,6 @@
 // Comparing two routes, to list every place where one accident might cut both.
-import ./encounters
+import ./closeness { Share, are_close, closeness_is_mutual }
+import ./encounters { lists_close_points, lists_close_points_of }
 import ./finding { Basis, Finding }
 import ./geometry { Point, Segment, Span }
 import ./names
@@ -8,24 +9,26 @@ import ./pairing
 import ./path { Footprint, Leg, Path, Site, Stop }
 import ./sides { Both }
 
+part proofs/survey
+
 // `reach` is how far one accident can reach, in metres.
 //
 // The routes are always searched in an order that comes from their contents. So no rounding, tie or
 // guess in the search can depend on which of them is called the main one.
 pub fn find_risks(routes: Both<Path>, reach: Int) -> List<Finding> {
   claim lists_same_places(routes, reach, result)
-  claim every finding in result { finding.rests_on_all_it_covers(routes) }
-
-  if not routes.backup.precedes(routes.main) { return search(routes, reach) }
-  prove every ours in routes.main.stops {
-    every theirs in routes.backup.stops {
-      if must_pair(ours, theirs, reach) { must_pair(theirs, ours, reach) }
-    }
-  } by {
-    pairing_is_mutual(ours, theirs, reach)
+  claim every finding in result {
+    finding.rests_on_all_it_covers(routes) and finding.reach == reach
   }
 
-  search(routes.swapped(), reach).map(finding => finding.swapped())
+  claim lists_close_points(routes, reach, result)
+
+  if not routes.backup.precedes(routes.main) { return search(routes, reach) }
+  found = search(routes.swapped(), reach)
+  findings = found.map(finding => finding.swapped())
+  proof same_places_swap_back(routes, reach, found, findings)
+  proof close_points_swap_back(routes, reach, found, findings)
+  findings
 }
 
 // Two sites are a finding, whatever their kinds, if they're within reach, or are within 250 m and
@@ -56,14 +59,6 @@ spec fn must_pair(first: Stop, second: Stop, reach: Int) -> Bool {
   distance <= reach or (distance <= 250 and not names.are_unlike(ours.name, theirs.name))
 }
 
-proof fn pairing_is_mutual(first: Stop, second: Stop, reach: Int) {
-  claim must_pair(first, second, reach) == must_pair(second, first, reach)
-
-  if first.site is some(ours) and second.site is some(theirs) {
-    names.order_is_ignored(ours.name, theirs.name)
-  }
-}
-
 // Swapping the routes finds the same places, in the same order and with the same metres. If the two
 // are identical, swapping them changes nothing at all.
 pub proof fn swapping_finds_the_same(routes: Both<Path>, reach: Int) {
@@ -78,14 +73,20 @@ pub proof fn swapping_finds_the_same(routes: Both<Path>, reach: Int) {
 
 fn search(routes: Both<Path>, reach: Int) -> List<Finding> {
   claim lists_same_places(routes, reach, result)
-  claim every finding in result { finding.rests_on_all_it_covers(routes) }
+  claim every finding in result {
+    finding.rests_on_all_it_covers(routes) and finding.reach == reach
+  }
+
+  claim lists_close_points(routes, reach, result)
 
   on_backup = undisclosed(routes.swapped(), reach).map(finding => finding.swapped())
   all = same_places(routes, reach)
     + encounters.find(routes, reach)
     + undisclosed(routes, reach)
     + on_backup
-  all.sorted_by(position)
+  sorted = all.sorted_by(position)
+  proof close_points_stay_listed(routes, reach, encounters.find(routes, reach), sorted)
+  sorted
 }
 
 // Findings are listed by where they begin, so a stretch comes before a bridge that's in it.
@@ -117,7 +118,9 @@ fn visits(route: Path) -> List<Visit> {
 // A site may pair with several others. Picking the best would hide the risk if it picked wrongly.
 fn same_places(routes: Both<Path>, reach: Int) -> List<Finding> {
   claim lists_same_places(routes, reach, result)
-  claim every finding in result { finding.rests_on_all_it_covers(routes) }
+  claim every finding in result {
+    finding.rests_on_all_it_covers(routes) and finding.reach == reach
+  }
 
   (on_main, on_backup) = (visits(routes.main), visits(routes.backup))
   var found = List<Finding>()

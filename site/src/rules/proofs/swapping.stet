@@ -14,7 +14,13 @@ pub proof fn swapping_keeps_the_totals(before: Review, after: Review, reach: Int
 
   if assess(before, reach) returns was and assess(after, reach) returns now {
     unfold assess
-    risks_are_swapped(before, after, reach)
+    survey.swapping_finds_the_same(before.routes, reach)
+    risks_are_swapped(
+      before,
+      after,
+      survey.find_risks(before.routes, reach),
+      survey.find_risks(after.routes, reach),
+    )
     prove are_swapped(now.risks, was.risks)
     profile_is_kept(before.routes.main, :main, was.risks, now.risks)
     profile_is_kept(before.routes.backup, :backup, was.risks, now.risks)
@@ -24,30 +30,23 @@ pub proof fn swapping_keeps_the_totals(before: Review, after: Review, reach: Int
   }
 }
 
-proof fn risks_are_swapped(before: Review, after: Review, reach: Int) {
-  require after.is_swap_of(before), before.routes.main != before.routes.backup
-  claim if list_risks(before, reach) returns was and list_risks(after, reach) returns now {
-    are_swapped(now, was)
+proof fn risks_are_swapped(before: Review, after: Review, was: [Finding], now: [Finding]) {
+  require after.is_swap_of(before), now == was.map(finding => finding.swapped())
+  claim are_swapped(list_risks(after, now), list_risks(before, was))
+
+  prove every finding in was {
+    after.reply_to(finding.swapped()) == before.reply_to(finding)
+  } by {
+    review.swapping_keeps_replies(before, after, finding)
   }
 
-  if list_risks(before, reach) returns was and list_risks(after, reach) returns now {
-    survey.swapping_finds_the_same(before.routes, reach)
-    prove now.size == was.size
-    prove every i, risk in was { now[i].finding == risk.finding.swapped() }
-    prove every risk in was {
-      after.reply_to(risk.finding.swapped()) == before.reply_to(risk.finding)
-    } by {
-      review.swapping_keeps_replies(before, after, risk.finding)
-    }
-
-    spec findings = survey.find_risks(before.routes, reach)
-    spec swapped = survey.find_risks(after.routes, reach)
-    spent_answers_are_swapped(before, after, findings, swapped)
-    prove every risk in was {
-      reminder(spent_answers(after, swapped), risk.finding.swapped()) == risk.earlier
-    } by {
-      reminder_is_kept(spent_answers(before, findings), spent_answers(after, swapped), risk.finding)
-    }
+  spent_answers_are_swapped(before, after, was, now)
+  spent = spent_answers(before, was)
+  swapped = spent_answers(after, now)
+  prove every finding in was {
+    reminder(swapped, finding.swapped()) == reminder(spent, finding)
+  } by {
+    reminder_is_kept(spent, swapped, finding)
   }
 }
 
