@@ -1,5 +1,5 @@
 // Comparing two routes, to list every place where one accident might cut both.
-import ./closeness { Share, are_close, closeness_is_mutual }
+import ./closeness { Share, are_close, closeness_is_mutual, is_in_circle, middle_of }
 import ./encounters { lists_close_points, lists_close_points_of }
 import ./finding { Basis, Finding }
 import ./geometry { Point, Segment, Span }
@@ -7,7 +7,7 @@ import ./names
 import ./nearness { part_around }
 import ./pairing
 import ./path { Footprint, Leg, Path, Site, Stop }
-import ./sides { Both }
+import ./sides { Both, Side }
 
 part proofs/survey
 
@@ -22,6 +22,7 @@ pub fn find_risks(routes: Both<Path>, reach: Int) -> List<Finding> {
   }
 
   claim lists_close_points(routes, reach, result)
+  claim lists_doubts(routes, :main, reach, result) and lists_doubts(routes, :backup, reach, result)
 
   if not routes.backup.precedes(routes.main) { return search(routes, reach) }
   found = search(routes.swapped(), reach)
@@ -59,6 +60,37 @@ spec fn must_pair(first: Stop, second: Stop, reach: Int) -> Bool {
   distance <= reach or (distance <= 250 and not names.are_unlike(ours.name, theirs.name))
 }
 
+// Each undisclosed segment is a finding, which covers it and the other route's metres in its
+// circle.
+spec fn lists_doubts(routes: Both<Path>, side: Side, reach: Int, findings: [Finding]) -> Bool {
+  every leg in routes.on(side).legs() {
+    leg.segment.is_disclosed or any finding in findings {
+      finding.kind == :undisclosed
+        and finding.spans.on(side) == [leg.span]
+        and has_all_inside(
+          finding.spans.on(side.other()),
+          routes.on(side.other()).legs(),
+          circle_of_doubt(leg.segment, reach),
+        )
+    }
+  }
+}
+
+spec fn has_all_inside(spans: [Span], legs: [Leg], circle: Circle) -> Bool {
+  every leg in legs {
+    every metre in 0..leg.segment.length() {
+      if is_in_circle(
+        leg.segment,
+        middle_of(metre, leg.segment.length()),
+        circle.centre,
+        circle.radius,
+      ) {
+        any span in spans { span.from <= leg.span.from + metre < span.to }
+      }
+    }
+  }
+}
+
 // Swapping the routes finds the same places, in the same order and with the same metres. If the two
 // are identical, swapping them changes nothing at all.
 pub proof fn swapping_finds_the_same(routes: Both<Path>, reach: Int) {
@@ -78,14 +110,19 @@ fn search(routes: Both<Path>, reach: Int) -> List<Finding> {
   }
 
   claim lists_close_points(routes, reach, result)
+  claim lists_doubts(routes, :main, reach, result) and lists_doubts(routes, :backup, reach, result)
 
   on_backup = undisclosed(routes.swapped(), reach).map(finding => finding.swapped())
+  prove lists_doubts(routes, :backup, reach, on_backup)
+  spec hidden = on_backup
   all = same_places(routes, reach)
     + encounters.find(routes, reach)
     + undisclosed(routes, reach)
     + on_backup
   sorted = all.sorted_by(position)
   proof close_points_stay_listed(routes, reach, encounters.find(routes, reach), sorted)
+  proof doubts_stay_listed(routes, :main, reach, undisclosed(routes, reach), sorted)
+  proof doubts_stay_listed(routes, :backup, reach, hidden, sorted)
   sorted
 }
 
@@ -172,6 +209,8 @@ pub fn circle_of_doubt(segment: Segment, reach: Int) -> Circle {
 
 // A finding for each undisclosed segment of the main route.
 fn undisclosed(routes: Both<Path>, reach: Int) -> List<Finding> {
+  claim lists_doubts(routes, :main, reach, result)
+
   routes.main.legs().filter(leg => not leg.segment.is_disclosed).map(leg => Finding {
     kind: :undisclosed,
     basis: Both { main: Basis { segments: [leg.segment] }, backup: Basis {} },
@@ -184,8 +223,12 @@ fn undisclosed(routes: Both<Path>, reach: Int) -> List<Finding> {
 }
 
 fn inside(legs: [Leg], circle: Circle) -> List<Span> {
+  claim has_all_inside(result, legs, circle)
+
   var spans = List<Span>()
-  for leg in legs {
+  for i, leg in legs {
+    invariant has_all_inside(spans, legs[..i], circle)
+
     part = part_around(leg.segment, circle.centre, circle.radius) else continue
     var span = part.shifted(leg.span.from)
     if spans.last() is some(last) and last.touches(span) {

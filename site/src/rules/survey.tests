@@ -31,3 +31,14 @@ test "the search itself finds the same places either way" (main: [Sketch], backu
   expect forward.size == backward.size
   for finding in forward { expect backward.has(finding) }
 }
+
+test "the circle of doubt holds both ends of its segment, with the reach to spare" (
+  segment: Segment,
+  reach: u8,
+) {
+  circle = circle_of_doubt(segment, reach)
+  room = circle.radius - reach
+  for end in [segment.from, segment.to] {
+    expect Segment { from: circle.centre, to: end }.length_squared() <= room * room
+  }
+}

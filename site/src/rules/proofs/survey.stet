@@ -12,6 +12,18 @@ proof fn close_points_stay_listed(
   claim lists_close_points(routes, reach, all)
 }
 
+proof fn doubts_stay_listed(
+  routes: Both<Path>,
+  side: Side,
+  reach: Int,
+  some_found: [Finding],
+  all: [Finding],
+) {
+  require lists_doubts(routes, side, reach, some_found),
+    every finding in some_found { all.has(finding) }
+  claim lists_doubts(routes, side, reach, all)
+}
+
 proof fn close_points_swap_back(
   routes: Both<Path>,
   reach: Int,
