@@ -43,6 +43,10 @@ pub fn Point.nearest(east: F64, north: F64) -> Point {
 // The distance, to the nearest metre.
 pub fn Point.distance_to(self, other: Point) -> Int {
   claim result >= 0
+  spec squared =
+    (other.east - @east) * (other.east - @east) + (other.north - @north) * (other.north - @north)
+  claim result == 0 or (2 * result - 1) * (2 * result - 1) <= 4 * squared
+  claim 4 * squared < (2 * result + 1) * (2 * result + 1)
 
   (east, north) = (other.east - @east, other.north - @north)
   ((4 * (east * east + north * north)).isqrt() + 1) / 2

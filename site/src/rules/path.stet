@@ -112,7 +112,15 @@ pub fn Path.legs(self) -> List<Leg> {
 }
 
 // An undisclosed segment counts as a straight line, which is the least that it can be.
-pub fn Path.length(self) -> Int { @distance_to_stop(@segments().size) }
+pub fn Path.length(self) -> Int {
+  claim result == (@legs().last()?.span.to else 0)
+
+  prove every i, leg in @legs() {
+    leg.span.to == @segments()[..i + 1].sum(segment => segment.length())
+  }
+
+  @distance_to_stop(@segments().size)
+}
 
 pub fn Path.distance_to_stop(self, index: Size) -> Int {
   @segments()[..index].sum(segment => segment.length())

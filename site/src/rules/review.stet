@@ -93,6 +93,8 @@ pub fn Review.reply_to(self, finding: Finding) -> Reply? {
 pub fn Review.answer(edit self, finding: Finding, take reply: Reply) -> Bool {
   claim result == (finding.kind != :undisclosed and are_on(finding.basis, @routes))
   claim if result { @reply_to(finding) == reply } else { identical(self, old self) }
+  claim every other in old @answers { other.is_about(finding) or @answers.has(other) }
+  claim every kept in @answers { kept.is_about(finding) or (old @answers).has(kept) }
   claim @routes == old @routes
 
   if finding.kind == :undisclosed or not are_on(finding.basis, @routes) { return false }
