@@ -1,5 +1,5 @@
 import test_tabs { css, open_tab }
-import ../driving { figures, paste_route, states }
+import ../driving { clear_risk, figures, paste_route, states }
 
 with test_tabs
 
@@ -95,4 +95,16 @@ test "an exchange with \"bridge\" in its name is paired as the building that it 
 test "a bridge that one carrier abbreviates is paired as a bridge" {
   expect risks_of(over_victoria_bridge, "0,70\n500,70,Vic Br\n1000,70")
     == ["Victoria Bridge / Vic Br", "Bridge on both routes, 100 m"]
+}
+
+test "a cleared tunnel is shared again once a segment inside it is redrawn" {
+  tab = open_tab("/")
+  paste_route(tab, "main", "0,0\n380,0\n400,0,Ferry Tunnel\n420,0\n900,0")
+  paste_route(tab, "backup", "400,100,Ferry Tunnel\n400,500")
+  tab.click("Risks")
+  clear_risk(tab, 1)
+  expect figures(tab) == ["0 m", "0 m", "0 of 1"]
+  paste_route(tab, "main", "0,0\n380,0\n400,0,Ferry Tunnel\n420,0\n900,60")
+  tab.click("Risks")
+  expect figures(tab) == ["200 m", "0 m", "1 of 1"] and states(tab) == ["Lapsed"]
 }

@@ -43,6 +43,17 @@ test "pasted routes are listed and compared" {
   expect tab.is_checked("Path undisclosed")
 }
 
+test "removing the point at either end of an undisclosed segment leaves it undisclosed" {
+  tab = open_tab("/")
+  paste_route(tab, "main", "0,0\n100,0\n300,0,undisclosed\n700,0")
+  (point, expected) =
+    each(("Point 2", "Undisclosed, 300 m or more"), ("Point 3", "Undisclosed, 600 m or more"))
+  tab.click(css(".side-main .stop span", text: point))
+  tab.click("Remove point")
+  expect tab.count(css(".side-main .segment")) == 2
+  expect tab.has_text(css(".side-main .segment.undisclosed"), expected)
+}
+
 test "a list with a mistake changes nothing, and stays open to be mended" {
   tab = open_tab("/")
   paste_route(tab, "main", "0,0\n5,x")

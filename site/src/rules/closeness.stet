@@ -1,4 +1,5 @@
-// What "close" means in the claims. It's said in exact fractions, and uses none of the search's code.
+// What "close" means in the claims. It's said in exact fractions, and uses none of the search's
+// code.
 import ./geometry { Point, Segment }
 
 // The point that's `part / whole` of the way along a segment.
@@ -24,7 +25,8 @@ pub spec fn are_close(a: Segment, here: Share, b: Segment, there: Share, reach: 
 
   is_within(
     here.of(a.from.east, a.to.east) * there.whole - there.of(b.from.east, b.to.east) * here.whole,
-    here.of(a.from.north, a.to.north) * there.whole - there.of(b.from.north, b.to.north) * here.whole,
+    here.of(a.from.north, a.to.north) * there.whole
+      - there.of(b.from.north, b.to.north) * here.whole,
     reach * here.whole * there.whole,
   )
 }

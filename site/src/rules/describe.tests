@@ -1,5 +1,5 @@
 import ./example
-import ./helpers { Sketch, sketched, through }
+import ./helpers { Sketch, naming, sketched, through }
 import ./review { Review }
 import ./sides { Both }
 
@@ -19,6 +19,13 @@ test "one that's far from any site is named by its position" {
   routes = Both { main: through([(0, 7), (100, 7)]), backup: through([(50, -50), (50, 50)]) }
   study = Study { ..Study.blank(), review: Review(routes) }
   expect title(study.assess().risks[0].finding, study) == "Crossing at 50 E, 7 N"
+}
+
+test "two sites are as far apart as their points, however many segments they lie on" {
+  main = naming(through([(0, 0), (20, 0), (40, 0), (500, 0)]), 0, "Ferry Tunnel", :tunnel)
+  backup = naming(through([(0, 90), (0, 500)]), 0, "Ferry Tnl", :tunnel)
+  study = Study { ..Study.blank(), review: Review(Both { main, backup }) }
+  expect reason(study.assess().risks[0].finding, study).contains("drawn 90 m apart")
 }
 
 test "any finding can be described" (main: [Sketch], backup: [Sketch]) {

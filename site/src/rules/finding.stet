@@ -37,10 +37,9 @@ pub spec fn Basis.has_all_under(self, spans: [Span], route: Path) -> Bool {
 
 // It rests on this segment, and if `here` is the middle of a metre, it covers that metre.
 pub spec fn Finding.takes_in(self, side: Side, leg: Leg, here: Share) -> Bool {
-  @basis.on(side).segments.has(leg.segment)
-    and every metre in 0..leg.segment.length() {
-      if here == middle_of(metre, leg.segment.length()) { @covers(side, leg.span.from + metre) }
-    }
+  @basis.on(side).segments.has(leg.segment) and every metre in 0..leg.segment.length() {
+    if here == middle_of(metre, leg.segment.length()) { @covers(side, leg.span.from + metre) }
+  }
 }
 
 pub spec fn Finding.covers(self, side: Side, metre: Int) -> Bool {

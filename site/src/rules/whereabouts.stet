@@ -44,9 +44,7 @@ pub fn spot(finding: Finding, routes: Both<Path>, side: Side) -> Point {
   (route, basis) = (routes.on(side), finding.basis.on(side))
   for i, stop in route.stops {
     site = stop.site else continue
-    if basis.site == site and route.footprint(i, site).segments == basis.segments {
-      return stop.at
-    }
+    if basis.site == site and route.footprint(i, site).segments == basis.segments { return stop.at }
   }
 
   span = finding.spans.on(side)[0]
