@@ -241,7 +241,32 @@ fn profile(route: Path, side: Side, risks: [Risk]) -> Profile {
   marked = marks(route, side, risks)
   length = route.length()
   proof shared_adds_up(marked, risks, side, length)
-  exposure.flatten(marked, length)
+  flat = exposure.flatten(marked, length)
+  proof doubt_is_kept(route, marked, flat)
+  flat
+}
+
+// If a band and an undisclosed segment overlapped, their first common metre would be marked
+// unknown.
+proof fn doubt_is_kept(route: Path, marked: [Band], flat: Profile) {
+  require every leg in route.legs() {
+    leg.segment.is_disclosed or marked.has(Band { span: leg.span, exposure: :unknown })
+  }
+
+  require every band in flat.bands {
+    every metre in band.span.from..band.span.to { exposure_at(marked, metre) == band.exposure }
+  }
+
+  claim keeps_doubt(route, flat)
+
+  prove every leg in route.legs() {
+    every band in flat.bands {
+      spec first = max(leg.span.from, band.span.from)
+      if not leg.segment.is_disclosed and first < min(leg.span.to, band.span.to) {
+        exposure_at(marked, first) != :separate and exposure_at(marked, first) == band.exposure
+      }
+    }
+  }
 }
 
 proof fn shared_adds_up(marked: [Band], risks: [Risk], side: Side, length: Int) {
