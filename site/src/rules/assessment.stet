@@ -283,6 +283,10 @@ proof fn shared_adds_up(marked: [Band], risks: [Risk], side: Side, length: Int) 
 
 // Undisclosed segments are marked straight from the route, so that it doesn't rest on the search.
 fn marks(route: Path, side: Side, risks: [Risk]) -> List<Band> {
+  claim every leg in route.legs() {
+    leg.segment.is_disclosed or result.has(Band { span: leg.span, exposure: :unknown })
+  }
+
   hidden = route.legs().filter(leg => not leg.segment.is_disclosed)
   hidden.map(leg => Band { span: leg.span, exposure: :unknown })
     + risks.flat_map(risk => risk.marks(side))

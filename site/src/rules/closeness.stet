@@ -33,9 +33,6 @@ pub spec fn are_close(a: Segment, here: Share, b: Segment, there: Share, reach: 
 
 pub proof fn closeness_is_mutual(a: Segment, here: Share, b: Segment, there: Share, reach: Int) {
   claim are_close(a, here, b, there, reach) == are_close(b, there, a, here, reach)
-
-  unfold are_close(a, here, b, there, reach)
-  unfold are_close(b, there, a, here, reach)
 }
 
 // Whether the point that's `here` on `segment` is in a circle.

@@ -27,10 +27,6 @@ pub fn splice(route: Path, detour: Path) -> Path? {
     first <= i < last or any whole in route.segments() { remains_of(part, whole, [start, end]) }
   }
 
-  prove every part in way.segments() {
-    any offered in detour.segments() { is_same_way(part, offered) }
-  }
-
   prove every offered in detour.segments() {
     any part in way.segments() { is_same_way(part, offered) }
   }

@@ -81,8 +81,6 @@ fn contact(main: Leg, backup: Leg, reach: Int) -> Contact? {
         result is some(one) and one.takes_in(:main, here) and one.takes_in(:backup, there)
       }
     }
-  } by {
-    closeness_is_mutual(main.segment, here, backup.segment, there, reach)
   }
 
   on_main = try part_near(main.segment, backup.segment, reach)

@@ -49,12 +49,6 @@ proof fn sharing_is_mutual(ours: [Text], theirs: [Text]) {
 
 proof fn words_are_mutual(first: Str, second: Str) {
   claim are_one_word(first, second) == are_one_word(second, first)
-
-  typos_are_mutual(first, second)
-}
-
-proof fn typos_are_mutual(first: [u8], second: [u8]) {
-  claim are_a_typo_apart(first, second) == are_a_typo_apart(second, first)
 }
 
 fn words(name: Str) -> List<Text> {

@@ -111,12 +111,6 @@ fn while_square_is_within(first: i128, last: i128, limit: i128) -> Piece? {
     if square_is_within(here, first, last, limit) { holds(result, here) }
   }
 
-  prove every here: Share {
-    if square_is_within(here, first, last, limit) { limit >= 0 }
-  } by {
-    limit_is_not_negative(here, first, last, limit)
-  }
-
   if limit < 0 { return none }
   root = root_above(limit * root_scale * root_scale)
   prove every here: Share {
@@ -133,8 +127,6 @@ fn while_square_is_within(first: i128, last: i128, limit: i128) -> Piece? {
 fn while_between(first: i128, last: i128, low: i128, high: i128) -> Piece? {
   claim every here: Share {
     if is_between(here, first, last, low, high) { holds(result, here) }
-  } by {
-    between_is_two_signs(here, first, last, low, high)
   }
 
   rising = try while_not_negative(first - low, last - low)

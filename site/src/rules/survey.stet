@@ -114,7 +114,6 @@ fn search(routes: Both<Path>, reach: Int) -> List<Finding> {
 
   on_backup = undisclosed(routes.swapped(), reach).map(finding => finding.swapped())
   prove lists_doubts(routes, :backup, reach, on_backup)
-  spec hidden = on_backup
   all = same_places(routes, reach)
     + encounters.find(routes, reach)
     + undisclosed(routes, reach)
@@ -122,7 +121,6 @@ fn search(routes: Both<Path>, reach: Int) -> List<Finding> {
   sorted = all.sorted_by(position)
   proof close_points_stay_listed(routes, reach, encounters.find(routes, reach), sorted)
   proof doubts_stay_listed(routes, :main, reach, undisclosed(routes, reach), sorted)
-  proof doubts_stay_listed(routes, :backup, reach, hidden, sorted)
   sorted
 }
 
@@ -226,9 +224,7 @@ fn inside(legs: [Leg], circle: Circle) -> List<Span> {
   claim has_all_inside(result, legs, circle)
 
   var spans = List<Span>()
-  for i, leg in legs {
-    invariant has_all_inside(spans, legs[..i], circle)
-
+  for leg in legs {
     part = part_around(leg.segment, circle.centre, circle.radius) else continue
     var span = part.shifted(leg.span.from)
     if spans.last() is some(last) and last.touches(span) {

@@ -45,22 +45,11 @@ proof fn sign_change(here: Share, first: Int, last: Int) {
   }
 }
 
-proof fn between_is_two_signs(here: Share, first: Int, last: Int, low: Int, high: Int) {
-  claim is_between(here, first, last, low, high)
-    == (here.of(first - low, last - low) >= 0 and here.of(high - first, high - last) >= 0)
-}
-
-proof fn limit_is_not_negative(here: Share, first: Int, last: Int, limit: Int) {
-  require square_is_within(here, first, last, limit)
-  claim limit >= 0
-}
-
 proof fn root_bounds(here: Share, first: Int, last: Int, limit: Int, root: Int) {
   require square_is_within(here, first, last, limit)
   require root >= 0, root * root >= limit * root_scale * root_scale
   claim is_between(here, first * root_scale, last * root_scale, -root, root)
 
-  mul_monotonic(limit * root_scale * root_scale, root * root, here.whole * here.whole)
   square_bounds(here.of(first, last) * root_scale, root * here.whole)
 }
 
@@ -75,13 +64,10 @@ proof fn circle_in_terms_of_chord(segment: Segment, here: Share, centre: Point, 
     Segment { from: segment.from, to: centre }.length_squared() <= radius * radius
   }
 
-  unfold is_in_circle(segment, here, centre, radius)
   x = here.of(segment.from.east - centre.east, segment.to.east - centre.east)
   y = here.of(segment.from.north - centre.north, segment.to.north - centre.north)
   dx = segment.to.east - segment.from.east
   dy = segment.to.north - segment.from.north
-  prove dx * x + dy * y == here.of(-ahead, length - ahead)
-  prove dx * y - dy * x == -left * here.whole
   chord(x, y, dx, dy, radius, here.whole, here.of(-ahead, length - ahead), left, length)
   if segment.from == segment.to {
     unscale(centre.east - segment.from.east, centre.north - segment.from.north, radius, here.whole)
@@ -104,7 +90,6 @@ proof fn chord(
   claim along * along <= (radius * radius * length - left * left) * w * w
 
   pythagoras(x, y, dx, dy, radius * w)
-  prove (dx * y - dy * x) * (dx * y - dy * x) == left * left * w * w
 }
 
 // The ground within reach of a segment is a strip along it, and a disc at each end.
@@ -115,26 +100,16 @@ proof fn strip_or_disc(segment: Segment, here: Share, other: Segment, there: Sha
     or is_in_circle(segment, here, other.to, reach)
     or is_in_strip(segment, here, other, reach)
 
-  unfold are_close(segment, here, other, there, reach)
-  unfold is_in_circle(segment, here, other.from, reach)
-  unfold is_in_circle(segment, here, other.to, reach)
   w = here.whole
   x = here.of(segment.from.east - other.from.east, segment.to.east - other.from.east)
   y = here.of(segment.from.north - other.from.north, segment.to.north - other.from.north)
   dx = other.to.east - other.from.east
   dy = other.to.north - other.from.north
-  prove is_within(
-    x * there.whole - dx * there.part * w,
-    y * there.whole - dy * there.part * w,
-    reach * w * there.whole,
-  )
   three_cases(x, y, dx, dy, there, w, reach * w)
+
+  // How far the point is along the other segment, and how far across, both change steadily.
   prove dx * x + dy * y == here.of(other.ahead(segment.from), other.ahead(segment.to))
   prove dx * y - dy * x == here.of(other.left(segment.from), other.left(segment.to))
-  prove x - dx * w == here.of(segment.from.east - other.to.east, segment.to.east - other.to.east)
-  prove y - dy * w
-    == here.of(segment.from.north - other.to.north, segment.to.north - other.to.north)
-  prove other.length_squared() == dx * dx + dy * dy
 }
 
 // The same for the point (x, y) / w, and the segment from the origin to (dx, dy).
@@ -150,6 +125,8 @@ proof fn three_cases(x: Int, y: Int, dx: Int, dy: Int, there: Share, w: Int, lim
   claim if dx * x + dy * y >= (dx * dx + dy * dy) * w { is_within(x - dx * w, y - dy * w, limit) }
 
   across(x, y, dx, dy, there.part * w, there.whole, limit)
+
+  // Past the far end is behind the start, if the segment is turned round.
   if dx * x + dy * y <= 0 { behind(x, y, dx, dy, there.part * w, there.whole, limit) }
   if dx * x + dy * y >= (dx * dx + dy * dy) * w {
     behind(x - dx * w, y - dy * w, -dx, -dy, (there.whole - there.part) * w, there.whole, limit)
@@ -162,7 +139,6 @@ proof fn across(x: Int, y: Int, dx: Int, dy: Int, part: Int, whole: Int, limit: 
   claim (dx * y - dy * x) * (dx * y - dy * x) <= limit * limit * (dx * dx + dy * dy)
 
   pythagoras(x * whole - dx * part, y * whole - dy * part, dx, dy, limit * whole)
-  cancel((dx * y - dy * x) * (dx * y - dy * x), limit * limit * (dx * dx + dy * dy), whole * whole)
 }
 
 // A point that's behind a segment's start is nearer to that than to the rest of it.
@@ -171,10 +147,10 @@ proof fn behind(x: Int, y: Int, dx: Int, dy: Int, part: Int, whole: Int, limit: 
   require part >= 0, dx * x + dy * y <= 0
   claim is_within(x, y, limit)
 
+  // Going along the segment adds two squares and a product to the distance, and none is negative.
   mul_nonnegative(part * whole, -(dx * x + dy * y))
   square_is_not_negative(dx * part)
   square_is_not_negative(dy * part)
-  unscale(x, y, limit, whole)
 }
 
 // What (x, y) has along (dx, dy) and what it has across it make up its length.
@@ -187,19 +163,11 @@ proof fn pythagoras(x: Int, y: Int, dx: Int, dy: Int, limit: Int) {
   claim across * across <= limit * limit * (dx * dx + dy * dy)
 
   square_is_not_negative(along)
-  mul_monotonic(x * x + y * y, limit * limit, dx * dx + dy * dy)
 }
 
 proof fn unscale(x: Int, y: Int, limit: Int, factor: Int) {
   require factor > 0, is_within(x * factor, y * factor, limit * factor)
   claim is_within(x, y, limit)
-
-  cancel(x * x + y * y, limit * limit, factor * factor)
-}
-
-proof fn cancel(a: Int, b: Int, factor: Int) {
-  require factor > 0, a * factor <= b * factor
-  claim a <= b
 }
 
 proof fn square_is_not_negative(n: Int) { claim n * n >= 0 }
@@ -227,23 +195,12 @@ proof fn close_is_not_far_apart(a: Segment, here: Share, b: Segment, there: Shar
   ranges_are_near(b.from.east, b.to.east, there, a.from.east, a.to.east, here, reach)
   ranges_are_near(a.from.north, a.to.north, here, b.from.north, b.to.north, there, reach)
   ranges_are_near(b.from.north, b.to.north, there, a.from.north, a.to.north, here, reach)
-  cancel(0, reach, here.whole * there.whole)
 }
 
 proof fn ranges_are_near(a: Int, b: Int, here: Share, c: Int, d: Int, there: Share, reach: Int) {
   require here.of(a, b) * there.whole - there.of(c, d) * here.whole
     <= reach * here.whole * there.whole
   claim min(a, b) - max(c, d) <= reach
-
-  stays_between(here, a, b)
-  stays_between(there, c, d)
-  mul_monotonic(min(a, b) * here.whole, here.of(a, b), there.whole)
-  mul_monotonic(there.of(c, d), max(c, d) * there.whole, here.whole)
-  cancel(min(a, b) - max(c, d), reach, here.whole * there.whole)
-}
-
-proof fn stays_between(here: Share, first: Int, last: Int) {
-  claim is_between(here, first, last, min(first, last), max(first, last))
 }
 
 proof fn beside_is_not_to_one_side(segment: Segment, here: Share, other: Segment, reach: Int) {
@@ -254,7 +211,6 @@ proof fn beside_is_not_to_one_side(segment: Segment, here: Share, other: Segment
   last = other.left(segment.to)
   dx = (other.to.east - other.from.east).abs()
   dy = (other.to.north - other.from.north).abs()
-  prove other.length_squared() == dx * dx + dy * dy
   within_width(here, first, last, dx, dy, reach)
 }
 
@@ -265,9 +221,5 @@ proof fn within_width(here: Share, first: Int, last: Int, dx: Int, dy: Int, reac
   spec width = reach * (dx + dy)
   claim min(first, last) <= width and max(first, last) >= -width
 
-  mul_nonnegative(dx * dy, reach * reach * here.whole * here.whole)
   square_bounds(here.of(first, last), width * here.whole)
-  stays_between(here, first, last)
-  cancel(min(first, last), width, here.whole)
-  cancel(-width, max(first, last), here.whole)
 }

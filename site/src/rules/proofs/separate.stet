@@ -7,7 +7,6 @@ proof fn close_points_are_cleared(review: Review, reach: Int, findings: [Finding
   require are_all_cleared(findings, review, reach)
   claim is_cleared_wherever_close(review, reach)
 
-  unfold is_cleared_wherever_close(review, reach)
   prove every main in review.routes.main.legs() {
     every backup in review.routes.backup.legs() { is_cleared_if_close(main, backup, review, reach) }
   } by {

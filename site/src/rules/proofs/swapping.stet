@@ -21,7 +21,8 @@ pub proof fn swapping_keeps_the_totals(before: Review, after: Review, reach: Int
       survey.find_risks(before.routes, reach),
       survey.find_risks(after.routes, reach),
     )
-    prove are_swapped(now.risks, was.risks)
+
+    // All the rest is worked out from the risks.
     profile_is_kept(before.routes.main, :main, was.risks, now.risks)
     profile_is_kept(before.routes.backup, :backup, was.risks, now.risks)
     unlisted_is_kept(before, after, was.risks, now.risks)
@@ -65,7 +66,6 @@ proof fn profile_is_kept(route: Path, side: Side, was: [Risk], now: [Risk]) {
   claim profile(route, side.other(), now) == profile(route, side, was)
 
   flat_map_same(now, risk => risk.marks(side.other()), was, risk => risk.marks(side))
-  prove marks(route, side.other(), now) == marks(route, side, was)
 }
 
 proof fn unlisted_is_kept(before: Review, after: Review, was: [Risk], now: [Risk]) {
