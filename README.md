@@ -24,27 +24,43 @@ there's no street map behind your own routes.
 
 ## The rules that it keeps
 
-These are proved, in site/src/rules, for every call that returns.
+These are proved, in site/src/rules, for every call that returns. Each says where its proof stops.
 
+- **Nothing close is missed.** If any point of a disclosed segment is within reach of one on the
+  other route, a risk names both segments. It covers each metre whose middle is that close
+  (closeness.stet, nearness.stet, survey.stet). So the routes are only called separate if a clearance
+  for at least that reach stands wherever they come close, and no metre of a stretch or shared site
+  is separate until it's cleared (assessment.stet). That nothing far off is listed is only tested.
+  So is telling a stretch from a crossing or a pinch point, whose metres do count as separate.
 - **An undisclosed segment is never counted as separate.** None of its metres is, it can't be
   cleared, and the routes aren't called separate while there is one (assessment.stet, review.stet).
+  It's always listed, with the other route's metres inside its circle (survey.stet). The circle's
+  centre and size are only tested.
+- **What remains of an undisclosed segment stays undisclosed** when a point is added to it, moved or
+  removed, or a detour is taken. A detour's own segments are as disclosed as they were offered
+  (path.stet, detour.stet, study.stet). Where a detour joins its route is only tested.
 - **Overlapping risks count once.** Each route's shared length is the number of its metres that are
   in at least one stretch or shared site that isn't cleared (assessment.stet, exposure.stet).
 - **Swapping the routes finds the same places,** in the same order and with the same metres. That's
   because the search always takes the two in an order that comes from their contents (survey.stet).
-- **A clearance lapses if a segment that it's about is redrawn,** and drawing the segment back
-  doesn't restore it. Answers about other segments stay (review.stet). Undo does restore it, by
-  going back to the whole earlier study.
+  Each place keeps its answer, each route its totals, and the headline is the same
+  (proofs/swapping.stet). If the routes are identical in every point and name, the totals and the
+  headline are only tested. So are the offers' figures after a swap.
+- **A clearance lapses if any segment that its risk covers is redrawn,** which means that the route
+  no longer has that segment. Drawing it back doesn't restore the clearance. Answers that don't rest
+  on it stay (review.stet, proofs/lapsing.stet). Undo does restore it, by going back to the whole
+  earlier study. Which metres a site covers is only tested.
 - **An offer with any undisclosed segment of its own is never "Best",** and has no bearing on which
   other offer is. The rest are ranked against each other and against doing nothing
   (comparison.stet).
-- **Two sites within 250 m whose names match or are alike are always listed as a risk,** whatever
-  their kinds (survey.stet). Telling whether names match or are alike is only tested.
+- **Two sites are always listed as a risk if they're within reach, or within 250 m with names that
+  match or are alike,** whatever their kinds (survey.stet). It doesn't matter which name comes first
+  (names.stet). Which names are alike is only tested, as are the other ways that sites pair.
 
-The rest of finding the risks is only tested: which metres are close, which segments a risk is
-about, telling a stretch from a crossing, and the other ways that sites pair. The geometry is
-checked against a walk along generated routes. A detour's figures, guessing a site's kind, pasted
-lists, exports and all that the page shows are only tested too.
+The geometry is also checked against a walk along generated routes. How close parts join into one
+risk, a detour's figures, guessing a site's kind, pasted lists, exports and all that the page shows
+are only tested. A saved study is checked as it's read, and is refused if an answer that hasn't
+lapsed rests on a segment that isn't there.
 
 ## What it decides where the brief is silent
 
@@ -53,6 +69,9 @@ lists, exports and all that the page shows are only tested too.
 - **A stretch** is where the routes are close and run abreast within 30°, or stay close for over four
   times that distance. Anything else is a crossing or a pinch point, which is a risk with no length.
   A stretch is answered as a whole, and lapses if any of its segments is redrawn.
+- **A site** covers half its length on each side of its point. Its answer rests on the segments at
+  that point, and on any others that it covers. A saved answer that doesn't name all of them shows
+  as lapsed.
 - **A site's kind is guessed** from its name if none is given, whether the name is pasted or typed
   for a new site. The last whole word that's in this list decides, in capitals or not. Spaces and
   punctuation separate words, and a name with none of these is a building. A kind that you give always
@@ -76,8 +95,8 @@ lists, exports and all that the page shows are only tested too.
 
 ## The code
 
-In site/src, rules/ has no vars or views. desk.stet holds the study and its history, and map/,
-strip/, panel/ and exports/ show it.
+In site/src, rules/ has no vars or views, and rules/proofs/ has its longer proofs. desk.stet holds
+the study and its history, and map/, strip/, panel/ and exports/ show it.
 
 It uses Stet's look, data table, gestures, undo, uploads, icons, dialogs, menus, tabs, toasts,
 tooltips and shortcuts. It leaves two parts that might have fitted. extra/zoomable is for a picture
