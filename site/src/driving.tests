@@ -1,5 +1,5 @@
 // Steps and questions that the page tests share.
-import test_tabs { BrowserTab, css }
+import test_tabs { BrowserTab, css, open_tab }
 
 // The metres shared, the metres unknown and the risks left.
 pub fn figures(tab: BrowserTab) -> List<Text> { tab.texts(css(".summary dd")) }
@@ -45,4 +45,13 @@ pub fn paste_route(tab: BrowserTab, side: Str, rows: Str) {
   tab.click("Type or paste the {side} route")
   tab.type("Points", rows)
   tab.click("Use these points")
+}
+
+// A tab that shows the risks of these two routes.
+pub fn open_routes(main: Str, backup: Str) -> BrowserTab {
+  tab = open_tab("/")
+  paste_route(tab, "main", main)
+  paste_route(tab, "backup", backup)
+  tab.click("Risks")
+  tab
 }

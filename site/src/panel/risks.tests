@@ -1,5 +1,5 @@
 import test_tabs { css, open_tab }
-import ../driving { clear_risk, figures, paste_route, states }
+import ../driving { clear_risk, figures, open_routes, paste_route, states }
 
 with test_tabs
 
@@ -72,11 +72,7 @@ test "a second tab follows the first, and can't undo over its work" {
 
 // The title and the subtitle of each risk, once these two routes are pasted.
 fn risks_of(main: Str, backup: Str) -> List<Text> {
-  tab = open_tab("/")
-  paste_route(tab, "main", main)
-  paste_route(tab, "backup", backup)
-  tab.click("Risks")
-  tab.texts(css(".risk strong, .risk small"))
+  open_routes(main, backup).texts(css(".risk strong, .risk small"))
 }
 
 const over_victoria_bridge = "0,0\n500,0,Victoria Bridge\n1000,0"
@@ -107,4 +103,12 @@ test "a cleared tunnel is shared again once a segment inside it is redrawn" {
   paste_route(tab, "main", "0,0\n380,0\n400,0,Ferry Tunnel\n420,0\n900,60")
   tab.click("Risks")
   expect figures(tab) == ["200 m", "0 m", "1 of 1"] and states(tab) == ["Lapsed"]
+}
+
+test "clearing one building leaves another that has the same name" {
+  tab = open_routes("0,0,Exchange\n3000,0,Exchange", "0,40,PoP\n3000,50,PoP")
+  clear_risk(tab, 1)
+  expect states(tab) == ["Cleared", "To ask"]
+  tab.click("Risk 2")
+  expect tab.has_text(css(".reason"), "drawn 50 m apart")
 }
