@@ -1,4 +1,5 @@
-import ./helpers { Sketch, hiding, naming, point, reply, sketched, through }
+import ./helpers { Cell, Sketch, hiding, naming, point, reply, sketched, through }
+import ./path { SiteKind }
 import ./survey { find_risks }
 
 // The main route's first segment crosses the backup's second.
@@ -126,4 +127,36 @@ test "no answer outlasts a move of the ground that its risk covered" (
       expect covering.all(finding => review.reply_to(finding) is none)
     }
   }
+}
+
+// Every stop has the same name, and pairs only with the one across the road.
+fn namesakes(gaps: [Cell], kind: SiteKind) -> Both<Path> {
+  var routes = Both { main: Path {}, backup: Path {} }, east = 0
+  for gap in gaps {
+    east += 61 + gap * 10
+    routes.main.stops += naming(through([(east, 0)]), 0, "North", kind).stops
+    routes.backup.stops += naming(through([(east, 30)]), 0, "Corvid", kind).stops
+  }
+
+  routes
+}
+
+test "an answer about a site goes with that site alone, however many have its name" (
+  gaps: [Cell; 4],
+  kind: SiteKind,
+  side: Side,
+  choice: u8,
+) {
+  count = each(2..=4)
+  routes = namesakes(gaps[..count], kind)
+  (findings, chosen) = (find_risks(routes, 20), Int(choice) % count)
+  just_chosen = List.filled_by(count, i => i == chosen)
+  var review = Review(routes)
+  expect review.answer(findings[chosen], reply(:cleared))
+  expect findings.map(finding => review.reply_to(finding) is not none) == just_chosen
+
+  review.redraw(side, naming(routes.on(side), chosen, "Renamed", kind))
+  review.redraw(side, routes.on(side))
+  expect review.answers[0].has_lapsed
+  expect findings.map(finding => review.answers[0].resembles(finding)) == just_chosen
 }

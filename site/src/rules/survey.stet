@@ -140,6 +140,13 @@ fn visits(route: Path) -> List<Visit> {
     }
   }
 
+  // An answer names a site by its basis, so it can't be taken for one about a site elsewhere.
+  claim every one in result {
+    every other in result {
+      if one.basis == other.basis { one.at == other.at }
+    }
+  }
+
   var found = List<Visit>()
   for i, stop in route.stops {
     site = stop.site else continue
