@@ -70,8 +70,8 @@ lapsed rests on a segment that isn't there.
   times that distance. Anything else is a crossing or a pinch point, which is a risk with no length.
   A stretch is answered as a whole, and lapses if any of its segments is redrawn.
 - **A site** covers half its length on each side of its point. Its answer rests on the segments at
-  that point, and on any others that it covers. A saved answer that doesn't name all of them shows
-  as lapsed.
+  that point, and on any others that it covers, and isn't shared with another site of the same name.
+  A saved answer shows as lapsed if it doesn't name all those segments, or fits more than one site.
 - **A site's kind is guessed** from its name if none is given, whether the name is pasted or typed
   for a new site. The last whole word that's in this list decides, in capitals or not. Spaces and
   punctuation separate words, and a name with none of these is a building. A kind that you give always

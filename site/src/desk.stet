@@ -8,7 +8,12 @@ import ./rules/geometry { Point }
 import ./rules/path { Path }
 import ./rules/study { Line, Study }
 
-live saved = storage.slot("study", example.study(), on.outside_change: follow_other_tab())
+live saved = storage.slot(
+  "study",
+  example.study(),
+  from_text: Study.read,
+  on.outside_change: follow_other_tab(),
+)
 
 pub live is_unreadable = @saved.is_unreadable
 

@@ -1,5 +1,5 @@
 import test_tabs { css, open_tab }
-import ./driving { choose_from, clear_risk, figures }
+import ./driving { choose_from, clear_risk, figures, states }
 
 with test_tabs
 
@@ -30,4 +30,14 @@ test "if what the browser kept can't be read, the page says so" {
   tab.store(:local, "study", "\{")
   tab.reload()
   expect tab.count(css(".unreadable")) == 1
+}
+
+test "a study that was kept before answers had their sites' points keeps its answers" {
+  tab = open_tab("/")
+  clear_risk(tab, 1)
+  kept = tab.stored(:local, "study") else panic("it was saved")
+  expect kept.contains("site_at")
+  tab.store(:local, "study", kept.replace("site_at", "unknown_field"))
+  tab.reload()
+  expect states(tab) == ["Cleared", "To ask", "Confirmed", "Unknown", "To ask", "Cleared"]
 }

@@ -1,7 +1,7 @@
 // A place where one accident might cut both routes.
 import json { Json }
 import ./closeness { Share, middle_of }
-import ./geometry { Segment, Span }
+import ./geometry { Point, Segment, Span }
 import ./path { Leg, Path, Site }
 import ./sides { Both, Side }
 
@@ -17,7 +17,8 @@ pub table Kind | label: Str    | has_length: Bool {
 pub Kind is Json
 
 // The parts of one route that a finding is about. If they change, it's another finding.
-pub data Basis { segments: List<Segment> = [], site: Site? = none }
+// `site_at` tells a site from others that have its name.
+pub data Basis { segments: List<Segment> = [], site: Site? = none, site_at: Point? = none }
 pub Basis is Json
 
 // `spans` are the metres of each route that it covers, in order. `reach` is what counted as close.

@@ -3,7 +3,7 @@
 import json { Json }
 import time
 import ./finding { Basis, Finding, Kind }
-import ./path { Leg, Path }
+import ./path { Leg, Path, Stop }
 import ./sides { Both, Side }
 import ./survey
 
@@ -50,7 +50,12 @@ pub fn is_on(basis: Basis, route: Path) -> Bool {
 
   segments = route.segments()
   basis.segments.all(segment => segments.has(segment))
-    and (basis.site is none or route.stops.any(stop => stop.site == basis.site))
+    and (basis.site is none or route.stops.any(stop => names_stop(basis, stop)))
+}
+
+// An answer in an older study has no point for its site, until `locate_sites` has found it.
+fn names_stop(basis: Basis, stop: Stop) -> Bool {
+  stop.site == basis.site and stop.at == (basis.site_at else stop.at)
 }
 
 fn are_on(basis: Both<Basis>, routes: Both<Path>) -> Bool {
@@ -129,6 +134,32 @@ pub fn Review.redraw(edit self, side: Side, take route: Path) {
   @routes.on(side) = route
 }
 
+// Gives the answers in an older study the points of their sites. One that can't be placed lapses.
+pub fn Review.locate_sites(edit self) { @answers = @answers.map(answer => answer.located(@routes)) }
+
+fn Answer.located(self, routes: Both<Path>) -> Answer {
+  main = locate(@basis.main, routes.main) else return Answer { ..self, has_lapsed: true }
+  backup = locate(@basis.backup, routes.backup) else return Answer { ..self, has_lapsed: true }
+  Answer { ..self, basis: Both { main, backup } }
+}
+
+// The basis with its site's point, or none unless just one stop fits it.
+fn locate(basis: Basis, route: Path) -> Basis? {
+  claim if is_on(basis, route) and result is some(located) { is_on(located, route) }
+
+  if basis.site_at is not none { return basis }
+  site = basis.site else return basis
+  var fitting = List<Stop>()
+  for i, stop in route.stops {
+    if stop.site == site and route.footprint(i, site).segments == basis.segments {
+      fitting.push(stop)
+    }
+  }
+
+  [only] = fitting else return none
+  Basis { ..basis, site_at: only.at }
+}
+
 // Makes the backup the main route, and the main the backup. Every answer goes with its routes.
 pub fn Review.swap(edit self) {
   claim @is_swap_of(old self)
@@ -157,6 +188,16 @@ pub fn Answer.resembles(self, finding: Finding) -> Bool {
   }
 
   Side.all.all(side => overlap(@basis.on(side), finding.basis.on(side)))
+    and not Side.all.all(side => is_elsewhere(@basis.on(side), finding.basis.on(side)))
+}
+
+// If both sites are further than this from where they were, they're only namesakes.
+const largest_move = 50
+
+fn is_elsewhere(before: Basis, now: Basis) -> Bool {
+  before.site_at is some(was)
+    and now.site_at is some(point)
+    and was.distance_to(point) > largest_move
 }
 
 fn overlap(before: Basis, now: Basis) -> Bool {

@@ -160,3 +160,14 @@ test "an answer about a site goes with that site alone, however many have its na
   expect review.answers[0].has_lapsed
   expect findings.map(finding => review.answers[0].resembles(finding)) == just_chosen
 }
+
+test "an older answer with no points stands if only one site fits it, and otherwise lapses" {
+  (count, stands) = each((3, true), (2, false))
+  var review = Review(namesakes(List.filled(count, 0), :building))
+  findings = find_risks(review.routes, 20)
+  expect review.answer(findings[0], reply(:cleared))
+  for side in Side.all { review.answers[0].basis.on(side).site_at = none }
+  review.locate_sites()
+  expect (review.reply_to(findings[0]) is not none) == stands
+  expect review.reply_to(findings[1]) is none and review.answers[0].resembles(findings[0])
+}

@@ -42,7 +42,8 @@ pub fn Study.blank() -> Study {
 
 // Reads a saved study. Decoding it checks that no answer stands for a segment that isn't there.
 pub fn Study.read(text: Str) -> Study? {
-  study = try json.try_decode<Study>(text)
+  var study = try json.try_decode<Study>(text)
+  study.review.locate_sites()
   ids = study.detours.map(detour => detour.id)
   if Set.of(ids).size == ids.size and ids.all(id => id > 0) { study } else { none }
 }

@@ -50,7 +50,11 @@ spec fn lists_same_places(routes: Both<Path>, reach: Int, findings: [Finding]) -
 
 spec fn is_site(basis: Basis, route: Path, index: Size) -> Bool {
   site = route.stops.get(index)?.site else return false
-  basis == Basis { segments: route.footprint(index, site).segments, site }
+  basis == Basis {
+    segments: route.footprint(index, site).segments,
+    site,
+    site_at: route.stops[index].at,
+  }
 }
 
 spec fn must_pair(first: Stop, second: Stop, reach: Int) -> Bool {
@@ -151,7 +155,7 @@ fn visits(route: Path) -> List<Visit> {
   for i, stop in route.stops {
     site = stop.site else continue
     Footprint { span, segments } = route.footprint(i, site)
-    found.push(Visit { site, at: stop.at, basis: Basis { segments, site }, span })
+    found.push(Visit { site, at: stop.at, basis: Basis { segments, site, site_at: stop.at }, span })
   }
 
   found

@@ -41,15 +41,11 @@ pub fn anchor(finding: Finding, routes: Both<Path>) -> Point {
 
 // Where a finding is on one route. That's early in a stretch, whose middle often has a bridge.
 pub fn spot(finding: Finding, routes: Both<Path>, side: Side) -> Point {
-  (route, basis) = (routes.on(side), finding.basis.on(side))
-  for i, stop in route.stops {
-    site = stop.site else continue
-    if basis.site == site and route.footprint(i, site).segments == basis.segments { return stop.at }
-  }
-
+  if finding.basis.on(side).site_at is some(point) { return point }
   span = finding.spans.on(side)[0]
   share = if finding.kind == :stretch { 6 } else { 2 }
-  route.point_at(span.from + span.length() / share) else panic("a finding is on its route")
+  routes.on(side).point_at(span.from + span.length() / share)
+    else panic("a finding is on its route")
 }
 
 // The name of the site that's nearest to a finding, if any is near.
