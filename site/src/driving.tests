@@ -55,3 +55,13 @@ pub fn open_routes(main: Str, backup: Str) -> BrowserTab {
   tab.click("Risks")
   tab
 }
+
+pub fn set_reach(tab: BrowserTab, reach: Int) {
+  tab.click("Routes")
+  enter(tab, "Close means within", "{reach}")
+}
+
+pub fn confirm_risk(tab: BrowserTab, number: Int) {
+  tab.click("Risk {number}")
+  tab.click("Confirm as shared")
+}

@@ -1,5 +1,7 @@
 import test_tabs { css, open_tab, role }
-import ../driving { enter, figures, paste_route, states }
+import ../driving {
+  clear_risk, confirm_risk, enter, figures, open_routes, paste_route, set_reach, states,
+}
 
 with test_tabs
 
@@ -88,4 +90,16 @@ test "narrowing what's close can't make a confirmed duct look separate" {
   expect tab.texts(css(".summary h2")) == ["One accident might cut both lines"]
   expect tab.texts(css(".summary .caveat"))
     == ["1 confirmed risk is left out, since close now means within 10 m."]
+}
+
+test "nor can it if the duct begins at a crossing that was cleared before" {
+  tab = open_routes("0,0\n1000,0", "100,-100\n100,30\n1000,30")
+  clear_risk(tab, 1)
+  set_reach(tab, 40)
+  confirm_risk(tab, 1)
+  expect figures(tab) == ["970 m", "0 m", "1 of 1"]
+  set_reach(tab, 20)
+  expect tab.texts(css(".summary h2")) == ["One accident might cut both lines"]
+  expect tab.texts(css(".summary .caveat"))
+    == ["1 confirmed risk is left out, since close now means within 20 m."]
 }
