@@ -2,7 +2,7 @@
 import ./closeness { Share, are_close }
 import ./encounters { lists_close_points, lists_close_points_of }
 import ./exposure { Band, Exposure, Profile, count_metres, exposure_at }
-import ./finding { Finding }
+import ./finding { Basis, Finding }
 import ./path { Leg, Path }
 import ./review { Answer, Reply, Review }
 import ./sides { Both, Side }
@@ -63,6 +63,9 @@ pub fn assess(review: Review, reach: Int) -> Assessment {
 
   // And then, wherever the cables come within reach, a carrier has cleared those very segments.
   claim if result.outlook == :separate { is_cleared_wherever_close(review, reach) }
+
+  // A confirmed risk never drops out of sight without a warning, whatever the reach is now.
+  claim result.unlisted != 0 or keeps_confirmations(review.answers, result.risks)
 
   // A metre of a risk only counts as separate if that's cleared, or is a risk at one point.
   claim every side: Side {
@@ -139,6 +142,32 @@ spec fn is_cleared_if_close(main: Leg, backup: Leg, review: Review, reach: Int) 
         }
       }
     }
+  }
+}
+
+// Each confirmation that hasn't lapsed is part of a risk that remains, unless all of it was cleared
+// afterward, for at least the same reach.
+spec fn keeps_confirmations(answers: [Answer], risks: [Risk]) -> Bool {
+  every i, answer in answers {
+    answer.has_lapsed
+      or answer.reply.verdict == :cleared
+      or (any risk in risks {
+        not risk.is_cleared() and has_all_of(risk.finding.basis, answer)
+      })
+      or any j, later in answers {
+        j > i
+          and later.reply.verdict == :cleared
+          and not later.has_lapsed
+          and later.reach >= answer.reach
+          and has_all_of(later.basis, answer)
+      }
+  }
+}
+
+spec fn has_all_of(basis: Both<Basis>, answer: Answer) -> Bool {
+  every side: Side {
+    basis.on(side).site_at == answer.basis.on(side).site_at
+      and every segment in answer.basis.on(side).segments { basis.on(side).segments.has(segment) }
   }
 }
 

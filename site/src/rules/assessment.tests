@@ -95,3 +95,23 @@ test "so does swapping two identical routes" (route: [Sketch; 6], verdicts: [Ver
     expect after.risks.any(it => it.finding == risk.finding.swapped() and it.reply == risk.reply)
   }
 }
+
+test "a confirmation outweighs earlier clearances at any reach, until it's cleared itself" (
+  main: [Sketch; 4],
+  backup: [Sketch; 4],
+  choice: u8,
+) {
+  (first, second) = each((5, 30), (30, 5))
+  var review = Review(Both { main: sketched(main), backup: sketched(backup) })
+  clear_all(edit review, first)
+  risks = assess(review, second).risks.filter(risk => risk.finding.kind != :undisclosed)
+  if risks.is_empty() { return }
+  expect review.answer(risks[Int(choice) % risks.size].finding, reply(:confirmed))
+  expect assess(review, first).outlook == :at_risk
+  clear_all(edit review, 30)
+  expect assess(review, 30).outlook != :at_risk
+}
+
+fn clear_all(edit review: Review, reach: Int) {
+  for risk in assess(review, reach).risks { _ = review.answer(risk.finding, reply(:cleared)) }
+}
