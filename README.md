@@ -50,6 +50,10 @@ These are proved, in site/src/rules, for every call that returns. Each says wher
   no longer has that segment. Drawing it back doesn't restore the clearance. Answers that don't rest
   on it stay (review.stet, proofs/lapsing.stet). Undo does restore it, by going back to the whole
   earlier study. Which metres a site covers is only tested.
+- **A confirmed risk never drops out of sight without a warning.** Until it lapses, is reopened or
+  is answered again, its segments are all in a risk that remains, or were all cleared afterward for at
+  least the same reach. Otherwise it's counted as left out, and the routes aren't called separate
+  (assessment.stet). That the count isn't too high is only tested.
 - **An offer with any undisclosed segment of its own is never "Best",** and has no bearing on which
   other offer is. The rest are ranked against each other and against doing nothing
   (comparison.stet).
@@ -65,7 +69,8 @@ lapsed rests on a segment that isn't there.
 ## What it decides where the brief is silent
 
 - **Close** means within 20 m, which you can change. Widening it reopens clearances that were given
-  for less. If narrowing it hides a confirmed risk, the page says so.
+  for less. If changing it hides a confirmed risk, or one of its segments, the page says so. Set it
+  back to see that risk, or to answer it again.
 - **A stretch** is where the routes are close and run abreast within 30°, or stay close for over four
   times that distance. Anything else is a crossing or a pinch point, which is a risk with no length.
   A stretch is answered as a whole, and lapses if any of its segments is redrawn.

@@ -37,8 +37,7 @@ pub fn Risk.label(self) -> Str {
 // `unproven` means that nothing is known to be shared, but some path is undisclosed.
 pub type Outlook = incomplete | at_risk | unproven | separate
 
-// `unlisted` counts the confirmed risks that the search no longer finds, as when the reach is
-// narrowed.
+// `unlisted` counts the confirmed risks that the list no longer shows, since the reach has changed.
 pub data Assessment { risks: List<Risk>, unlisted: Int, profiles: Both<Profile>, outlook: Outlook }
 
 // The two routes seldom share quite the same length, so the headline figures take the greater.
@@ -236,11 +235,23 @@ fn reminder(spent: [Answer], finding: Finding) -> Reply? {
 }
 
 fn count_unlisted(review: Review, risks: [Risk]) -> Int {
-  review.answers.count(answer => {
-    answer.reply.verdict == :confirmed
-      and not answer.has_lapsed
-      and not risks.any(risk => answer.resembles(risk.finding))
-  })
+  spec are_current = every risk in risks { risk.reply == review.reply_to(risk.finding) }
+  claim if are_current and result == 0 { keeps_confirmations(review.answers, risks) }
+
+  List.filled_by(review.answers.size, i => is_unlisted(review.answers, i, risks)).count(it => it)
+}
+
+fn is_unlisted(answers: [Answer], index: Size, risks: [Risk]) -> Bool {
+  answer = answers[index]
+  answer.reply.verdict == :confirmed
+    and not answer.has_lapsed
+    and not risks.any(risk => lists(risk.finding, answer, answers[..index]))
+}
+
+// A finding that shows an earlier clearance doesn't count as listing a confirmation.
+fn lists(finding: Finding, confirmation: Answer, earlier: [Answer]) -> Bool {
+  (confirmation.stands_for(finding) or confirmation.is_part_of(finding))
+    and not earlier.any(answer => answer.reply.verdict == :cleared and answer.stands_for(finding))
 }
 
 fn outlook(routes: Both<Path>, risks: [Risk], unlisted: Int) -> Outlook {

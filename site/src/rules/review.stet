@@ -36,6 +36,17 @@ pub fn Answer.stands_for(self, finding: Finding) -> Bool {
   @is_about(finding) and (@reply.verdict == :confirmed or @reach >= finding.reach)
 }
 
+// Whether a finding takes in all that this was about, as when a wider reach has made it grow.
+pub fn Answer.is_part_of(self, finding: Finding) -> Bool {
+  @reach <= finding.reach
+    and is_within(@basis.main, finding.basis.main)
+    and is_within(@basis.backup, finding.basis.backup)
+}
+
+fn is_within(part: Basis, whole: Basis) -> Bool {
+  part.site_at == whole.site_at and part.segments.all(segment => whole.segments.has(segment))
+}
+
 fn Answer.is_about(self, finding: Finding) -> Bool {
   not @has_lapsed and @kind == finding.kind and @basis == finding.basis
 }
@@ -62,6 +73,7 @@ fn are_on(basis: Both<Basis>, routes: Both<Path>) -> Bool {
   is_on(basis.main, routes.main) and is_on(basis.backup, routes.backup)
 }
 
+// The answers are in the order that they were given.
 pub type Review { pub readonly routes: Both<Path>, pub readonly answers: List<Answer> }
   // No answer outlives the drawing that it was given for.
   claim every answer in @answers { answer.has_lapsed or are_on(answer.basis, @routes) }

@@ -71,6 +71,20 @@ proof fn profile_is_kept(route: Path, side: Side, was: [Risk], now: [Risk]) {
 proof fn unlisted_is_kept(before: Review, after: Review, was: [Risk], now: [Risk]) {
   require after.is_swap_of(before), are_swapped(now, was)
   claim count_unlisted(after, now) == count_unlisted(before, was)
+
+  prove every i, answer in before.answers {
+    every k, risk in was {
+      lists(now[k].finding, after.answers[i], after.answers[..i])
+        == lists(risk.finding, answer, before.answers[..i])
+    }
+  } by {
+    listing_is_kept(risk.finding, answer, before.answers[..i], after.answers[..i])
+  }
+}
+
+proof fn listing_is_kept(finding: Finding, answer: Answer, was: [Answer], now: [Answer]) {
+  require now == was.map(earlier => earlier.swapped())
+  claim lists(finding.swapped(), answer.swapped(), now) == lists(finding, answer, was)
 }
 
 proof fn outlook_is_kept(routes: Both<Path>, was: [Risk], now: [Risk], unlisted: Int) {
