@@ -1,6 +1,6 @@
 import csv
 import test_tabs { BrowserTab, open_tab }
-import ../driving { choose_from, clear_risk, enter }
+import ../driving { choose_from, clear_risk, confirm_risk, enter, open_routes, set_reach }
 
 with test_tabs
 
@@ -46,4 +46,13 @@ test "there's nothing to export until both routes are drawn" {
   tab = open_tab("/")
   choose_from(tab, "Study", "New study")
   expect tab.is_disabled("Export")
+}
+
+test "the spreadsheet says so if a confirmed risk is left out" {
+  tab = open_routes("0,0\n500,0", "0,12\n500,12")
+  confirm_risk(tab, 1)
+  set_reach(tab, 10)
+  (_, text) = export(tab, "Remaining risks as CSV")
+  expect csv.rows(text, ',')[1..].map(row => row.join("|"))
+    == ["|Warning|1 confirmed risk is left out, since close now means within 10 m.|||||||||"]
 }
