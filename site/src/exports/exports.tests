@@ -1,5 +1,5 @@
 import csv
-import test_tabs { BrowserTab, open_tab }
+import test_tabs { BrowserTab, css, open_tab }
 import ../driving { choose_from, clear_risk, confirm_risk, enter, open_routes, set_reach }
 
 with test_tabs
@@ -55,4 +55,17 @@ test "the spreadsheet says so if a confirmed risk is left out" {
   (_, text) = export(tab, "Remaining risks as CSV")
   expect csv.rows(text, ',')[1..].map(row => row.join("|"))
     == ["|Warning|1 confirmed risk is left out, since close now means within 10 m.|||||||||"]
+}
+
+test "each export has every warning and every open risk that the page shows" {
+  tab = open_routes("0,0\n2000,0", "400,900\n400,12\n900,12\n900,300\n1500,300\n1500,-900")
+  confirm_risk(tab, 1)
+  set_reach(tab, 10)
+  tab.click("Risks")
+  shown = tab.texts(css(".caveat, .risk strong"))
+  expect shown.size == 3
+  for item in ["Remaining risks as a report", "Remaining risks as CSV"] {
+    (_, text) = export(tab, item)
+    expect shown.filter(words => not text.replace("&#39;", "'").contains(words)) == []
+  }
 }
