@@ -17,7 +17,8 @@ It opens on a made-up example. Study → New study starts your own.
 2. **Work through the risks.** Each has a question for the carriers. Confirm it, or clear it with a
    note of what they said.
 3. **Compare detours.** Draw each offer, see what it would leave, and take one.
-4. **Export** the risks that remain, as a report with a map or as CSV.
+4. **Export** the risks that remain, as a report with a map or as CSV. Both carry the page's
+   warnings, which in the CSV are rows of the kind "Warning".
 
 The study is kept in the browser, and can be saved as a file. Coordinates are on a flat grid, and
 there's no street map behind your own routes.

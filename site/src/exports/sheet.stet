@@ -4,11 +4,11 @@ import ../rules/assessment { Risk }
 import ../rules/describe
 import ../rules/study { Study }
 import ../rules/whereabouts { anchor }
-import ../rules/wording { carrier }
+import ../rules/wording { carrier, warnings }
 
 pub fn write(study: Study) -> Text {
   var writer = csv.Writer.for_people(',')
-  writer.write_row([
+  headings: List<Text> = [
     "Risk",
     "Kind",
     "Place",
@@ -21,8 +21,16 @@ pub fn write(study: Study) -> Text {
     "Question",
     "Answer",
     "Answered on",
-  ])
-  for risk in study.assess().remaining() { writer.write_row(row(risk, study)) }
+  ]
+  writer.write_row(headings)
+  assessment = study.assess()
+  for warning in warnings(study, assessment) {
+    var cells: List<Text> = ["", "Warning", warning]
+    cells.grow_by(headings.size - cells.size, "")
+    writer.write_row(cells)
+  }
+
+  for risk in assessment.remaining() { writer.write_row(row(risk, study)) }
 
   // Excel needs this mark to read the file as UTF-8.
   "\u{feff}{writer.take_text()}"
