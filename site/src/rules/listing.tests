@@ -50,3 +50,7 @@ test "a kind and a length that are given are kept, whatever the name suggests" {
   expect site_in("{name},{kind.name},{length}") == Site { name, kind, length }
   expect site_in("{name},{length},{kind.name}") == Site { name, kind, length }
 }
+
+test "a misspelt “undisclosed” isn't taken for a site's name" {
+  expect complaint("0,0\n900,0,undisclosd").starts_with("Line 2 has “undisclosd”")
+}
