@@ -54,3 +54,36 @@ test "a kind and a length that are given are kept, whatever the name suggests" {
 test "a misspelt “undisclosed” isn't taken for a site's name" {
   expect complaint("0,0\n900,0,undisclosd").starts_with("Line 2 has “undisclosd”")
 }
+
+// The word with a letter dropped, added, changed or exchanged, and as carriers might phrase it.
+fn ways_to_say(word: Str) -> List<Text> {
+  var ways: List<Text> = [
+    "Path {word}",
+    "{word} route",
+    "({word})",
+    "{word}\u{a0}",
+    "NOT DISCLOSED",
+  ]
+  for i in 0..word.size {
+    (before, letter, after) = (word[..i], word[i..i + 1], word[i + 1..])
+    ways += ["{before}{after}", "{before}x{letter}{after}", "{before}x{after}"]
+    if not after.is_empty() { ways.push("{before}{after[..1]}{letter}{after[1..]}") }
+  }
+
+  ways
+}
+
+test "a row that tries to say “undisclosed” is never read as disclosed" {
+  for words in ways_to_say("undisclosed") + ["undisclosed"] {
+    for cells in [words, "{words},600", "Depot,{words}", "{words},Depot", "Depot,bridge,{words}"] {
+      path = read("0,0\n900,0,{cells}") catch _ { continue }
+      expect (cells, path.is_disclosed()) == (cells, false)
+    }
+  }
+}
+
+test "a site that really has such a name reads back as it was written" {
+  road = through([(0, 0), (900, 0)])
+  path = naming(each(road, hiding(road, 0)), 1, each("undisclosed", "Undisclosed PoP"), :building)
+  expect read(write(path)) == path
+}
