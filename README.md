@@ -86,6 +86,7 @@ lapsed rests on a segment that isn't there.
   - Tunnel, 200 m: tunnel
   - Chamber, 2 m: chamber, manhole, MH
   - Building, 30 m: building, exchange, TE, PoP, branch
+- **A pasted name that looks like "undisclosed"** is refused, unless its row gives a kind.
 - **Sites are paired** if they're close, whatever they're called. Sites of one kind are also paired
   within 60 m, within 250 m if their names are alike, and within 1 km if their names match. Sites of
   different kinds are paired within 250 m if their names match or are alike. This is a guess, with

@@ -2,6 +2,7 @@
 //     east, north, site name, kind, length, undisclosed
 // Only the first two are needed.
 import csv
+import unicode
 import ./geometry { Coordinate, Point, max_coordinate }
 import ./path { Path, Site, SiteKind, SiteLength, Stop }
 
@@ -60,7 +61,8 @@ fn looks_like_degrees(cell: Text) -> Bool {
 
 fn read_stop(cells: [Text]) -> Stop {
   [east, north, ..] = cells else fail Unreadable { why: "needs two numbers, east and north" }
-  is_disclosed = cells.size == 2 or cells[cells.size - 1].lower_ascii() != "undisclosed"
+  is_disclosed =
+    cells.size == 2 or unicode.trim(cells[cells.size - 1]).lower_ascii() != "undisclosed"
   Stop {
     at: Point { east: read_coordinate(east), north: read_coordinate(north) },
     site: read_site(cells[2..if is_disclosed { cells.size } else { cells.size - 1 }]),
@@ -80,10 +82,11 @@ fn read_coordinate(cell: Str) -> Coordinate {
 // A cell that isn't understood is refused, since it may be a misspelling of "undisclosed".
 fn read_site(cells: [Text]) -> Site? {
   var site = Site.called(cells.first() else return none)
-  var given_length: SiteLength? = none
+  var given_length: SiteLength? = none, has_kind = false
   for cell in cells[1..] {
     if SiteKind.from_name(cell.lower_ascii()) is some(kind) {
       site = site.with_kind(kind)
+      has_kind = true
     } else if cell.to_int() is some(number) and SiteLength.of(number) is some(length) {
       given_length = length
     } else {
@@ -91,5 +94,20 @@ fn read_site(cells: [Text]) -> Site? {
     }
   }
 
+  if not has_kind and may_mean_undisclosed(site.name) {
+    fail Unreadable {
+      why: "has “{site.name}”. End the row with just “undisclosed”, or if that's a site, give its kind",
+    }
+  }
+
   Site { ..site, length: given_length else site.length }
+}
+
+// One slip of the pen leaves the word's start, its end, or some of both.
+fn may_mean_undisclosed(name: Str) -> Bool {
+  name.lower_ascii().words().any(word => {
+    word.starts_with("undis")
+      or word.contains("sclosed")
+      or (word.starts_with("und") and word.ends_with("sed"))
+  })
 }
