@@ -87,3 +87,12 @@ test "a site that really has such a name reads back as it was written" {
   path = naming(each(road, hiding(road, 0)), 1, each("undisclosed", "Undisclosed PoP"), :building)
   expect read(write(path)) == path
 }
+
+test "degrees are refused though one of them is a whole number" {
+  expect complaint("51.5072,-0.1276\n51.4779,0").starts_with("These look like degrees")
+}
+
+test "a first row that starts with a name isn't dropped as a heading" {
+  expect complaint("Eastgate PoP,0,0\n0,100\n900,100")
+    == "Line 1 has “Eastgate PoP” where a number should be."
+}
