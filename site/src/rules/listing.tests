@@ -96,3 +96,17 @@ test "a first row that starts with a name isn't dropped as a heading" {
   expect complaint("Eastgate PoP,0,0\n0,100\n900,100")
     == "Line 1 has “Eastgate PoP” where a number should be."
 }
+
+test "any route in degrees is refused, wherever its decimals are" (tenths: [i8; 6]) {
+  if tenths.all(it => it % 10 == 0) { return }
+  cells = tenths.map(it => (F64(it) / 10.0).to_fixed(1).replace(".0", ""))
+  expect complaint(cells.chunks(2).map(row => row.join(",")).join("\n"))
+    .starts_with("These look like degrees")
+}
+
+test "a row with a number in it is a stop or a mistake, and is never skipped" {
+  (first, second) = (each("x", "East", "Eastgate PoP", "7"), each("y", "North", "0", "-2.5"))
+  path = read("{first},{second}\n0,500\n900,500") catch _ { return }
+  has_number = first == "7" or second.to_float() is not none
+  expect path.stops.size == if has_number { 3 } else { 2 }
+}
