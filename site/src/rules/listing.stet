@@ -21,7 +21,7 @@ pub fn write(path: Path) -> Text {
 }
 
 pub fn read(text: Str) -> Path {
-  var stops = List<Stop>(), is_in_degrees = true
+  var stops = List<Stop>(), coordinates = List<Text>()
   for i, line in text.lines() {
     cells = split(line) else fail problem(i, "has a quotation mark that isn't closed")
     if cells.is_empty() or (stops.is_empty() and is_heading(cells)) { continue }
@@ -30,13 +30,15 @@ pub fn read(text: Str) -> Path {
       fail problem(i, "is the start, so put “undisclosed” on the row where that segment ends")
     }
 
-    is_in_degrees = is_in_degrees and cells[..2].all(looks_like_degrees)
+    coordinates.extend(cells[..2])
     stops.push(stop)
   }
 
   // Rounded to metres, a route in degrees would shrink to a dot, and seem to share nothing.
-  if is_in_degrees and not stops.is_empty() {
-    fail Unreadable { why: "These look like degrees. Use metres, as on a national grid or UTM." }
+  if look_like_degrees(coordinates) {
+    fail Unreadable {
+      why: "These look like degrees. Use metres, as on a national grid or UTM. If they are metres, round them.",
+    }
   }
 
   Path { stops }
@@ -52,11 +54,12 @@ fn split(line: Str) -> List<Text>? {
 
 fn is_heading(cells: [Text]) -> Bool {
   first = cells[0].lower_ascii()
-  first == "x" or first.starts_with("east")
+  (first == "x" or first.starts_with("east")) and cells.all(cell => cell.to_float() is none)
 }
 
-fn looks_like_degrees(cell: Text) -> Bool {
-  cell.has('.') and (cell.to_float() else 0.0).abs() <= 180.0
+fn look_like_degrees(cells: [Text]) -> Bool {
+  cells.any(cell => cell.has('.'))
+    and cells.all(cell => cell.to_float() is some(number) and number.abs() <= 180.0)
 }
 
 fn read_stop(cells: [Text]) -> Stop {
