@@ -42,3 +42,11 @@ test "any finding can be described" (main: [Sketch], backup: [Sketch]) {
     expect words.all(text => not text.is_blank())
   }
 }
+
+test "a stretch keeps its name when the routes are swapped" {
+  routes = Both { main: through([(0, 0), (1200, 0)]), backup: through([(1200, 12), (0, 12)]) }
+  var study = Study { ..Study.blank(), review: Review(routes) }
+  expect title(study.assess().risks[0].finding, study) == "Stretch at 200 E, 0 N"
+  study.swap()
+  expect title(study.assess().risks[0].finding, study) == "Stretch at 200 E, 0 N"
+}
