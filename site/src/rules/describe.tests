@@ -50,3 +50,23 @@ test "a stretch keeps its name when the routes are swapped" {
   study.swap()
   expect title(study.assess().risks[0].finding, study) == "Stretch at 200 E, 0 N"
 }
+
+test "a swap changes no finding's title, size or position" (main: [Sketch], backup: [Sketch]) {
+  routes = Both { main: sketched(main), backup: sketched(backup) }
+  study = Study {
+    title: "",
+    carriers: Both { main: "North", backup: "Corvid" },
+    review: Review(routes),
+  }
+
+  var swapped = copy study
+  swapped.swap()
+  for risk in study.assess().risks {
+    (was, now) = (risk.finding, risk.finding.swapped())
+    expect anchor(now, swapped.review.routes) == anchor(was, routes)
+    expect subtitle(now) == subtitle(was)
+
+    // A pair of sites gives the main route's name first.
+    expect was.kind == :same_place or title(now, swapped) == title(was, study)
+  }
+}
