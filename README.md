@@ -46,7 +46,8 @@ These are proved, in site/src/rules, for every call that returns. Each says wher
   because the search always takes the two in an order that comes from their contents (survey.stet).
   Each place keeps its answer, each route its totals, and the headline is the same
   (proofs/swapping.stet). If the routes are identical in every point and name, the totals and the
-  headline are only tested. So are the offers' figures after a swap.
+  headline are only tested. So are the offers' figures after a swap, and each risk's name and
+  position.
 - **A clearance lapses if any segment that its risk covers is redrawn,** which means that the route
   no longer has that segment. Drawing it back doesn't restore the clearance. Answers that don't rest
   on it stay (review.stet, proofs/lapsing.stet). Undo does restore it, by going back to the whole

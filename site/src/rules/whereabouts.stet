@@ -31,12 +31,14 @@ pub fn segment_index(finding: Finding, routes: Both<Path>) -> Size {
   routes.on(side).legs().find(leg) else panic("a finding is on its route")
 }
 
-// The one point that stands for a finding.
+// The one point that stands for a finding, whichever route is the main one.
 pub fn anchor(finding: Finding, routes: Both<Path>) -> Point {
   if finding.kind == :undisclosed { return spot(finding, routes, finding.owner()) }
-  if finding.kind == :stretch { return spot(finding, routes, :main) }
-  between = Segment { from: spot(finding, routes, :main), to: spot(finding, routes, :backup) }
-  between.point_at(0.5)
+  (main, backup) = (spot(finding, routes, :main), spot(finding, routes, :backup))
+  if finding.kind != :stretch { return Segment { from: main, to: backup }.point_at(0.5) }
+
+  // A stretch's two spots may be at its opposite ends, with nothing between them but fields.
+  if (main.east, main.north) < (backup.east, backup.north) { main } else { backup }
 }
 
 // Where a finding is on one route. That's early in a stretch, whose middle often has a bridge.
