@@ -69,3 +69,10 @@ test "each export has every warning and every open risk that the page shows" {
     expect shown.filter(words => not text.replace("&#39;", "'").contains(words)) == []
   }
 }
+
+test "the report's map has a pin for each risk, though they crowd at its edge" {
+  tab = open_routes("0,0\n0,1000,Branch", "500,0\n10,1000,Yard\n5,1000,Lobby\n2,1000,Riser")
+  (_, text) = export(tab, "Remaining risks as a report")
+  expect text.contains("4 risks remain")
+  expect [1, 2, 3, 4].filter(number => not text.contains(">{number}</text>")) == []
+}
