@@ -78,3 +78,9 @@ test "no close point is missed, and its segments are in the finding" (
     }
   }
 }
+
+test "closely surveyed routes are compared in good time, even at the widest reach" {
+  main = through(List.filled_by(3000, i => (i * 10, 0)))
+  backup = through(List.filled_by(3000, i => (i * 10, 10)))
+  expect find(Both { main, backup }, 500).map(it => it.spans.main) == [[span(0, 29_990)]]
+}
