@@ -99,19 +99,32 @@ fn join_up(all: [Contact]) -> List<List<Contact>> {
     any run in result { run.has(one) }
   }
 
-  var sets = graph.UnionFind.new()
+  // Contacts can only touch if their legs do, on both routes. So they're looked up by the metres at
+  // which their legs end, which spares comparing each with every other.
+  var sets = graph.UnionFind.new(), by_ends = Map<(Int, Int), List<Size>>()
   for i, later in all {
-    for j, earlier in all[..i] {
-      if later.spans.main.touches(earlier.spans.main)
-          and later.spans.backup.touches(earlier.spans.backup) {
-        _ = sets.union(i, j)
+    for ends in later.leg_ends() {
+      edit neighbours = by_ends.get_or_insert(ends, [])
+      for j in neighbours {
+        if later.touches(all[j]) { _ = sets.union(i, j) }
       }
+
+      neighbours.push(i)
     }
   }
 
   var runs = Map<Int, List<Contact>>()
   for i, one in all { runs.get_or_insert(sets.find(i), []).push(one) }
   runs.values()
+}
+
+fn Contact.leg_ends(self) -> [(Int, Int); 4] {
+  (main, backup) = (@legs.main.span, @legs.backup.span)
+  [(main.from, backup.from), (main.from, backup.to), (main.to, backup.from), (main.to, backup.to)]
+}
+
+fn Contact.touches(self, other: Contact) -> Bool {
+  @spans.main.touches(other.spans.main) and @spans.backup.touches(other.spans.backup)
 }
 
 fn describe(run: [Contact], routes: Both<Path>, legs: Both<List<Leg>>, reach: Int) -> Finding {
