@@ -41,3 +41,11 @@ test "a study that was kept before answers had their sites' points keeps its ans
   tab.reload()
   expect states(tab) == ["Cleared", "To ask", "Confirmed", "Unknown", "To ask", "Cleared"]
 }
+
+test "one click on “New study” doesn't lose the study for good" {
+  tab = open_tab("/")
+  clear_risk(tab, 2)
+  choose_from(tab, "Study", "New study")
+  tab.reload()
+  expect figures(tab) == ["200 m", "616 m", "4 of 6"]
+}
