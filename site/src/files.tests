@@ -1,4 +1,5 @@
-import test_tabs { css, open_tab }
+import json
+import test_tabs { BrowserTab, css, open_tab }
 import ./driving { choose_from, clear_risk, figures, states }
 
 with test_tabs
@@ -48,4 +49,30 @@ test "one click on “New study” doesn't lose the study for good" {
   choose_from(tab, "Study", "New study")
   tab.reload()
   expect figures(tab) == ["200 m", "616 m", "4 of 6"]
+}
+
+type Replacement = blank | example | link | file
+
+fn ask_for(tab: BrowserTab, replacement: Replacement) {
+  match replacement {
+    :blank => choose_from(tab, "Study", "New study")
+    :example => choose_from(tab, "Study", "Load the example")
+    :link => tab.click("start your own study")
+    :file => {
+      tab.add_file("study.json", "application/json", json.encode(Study.blank()).bytes)
+      choose_from(tab, "Study", "Open a file…")
+      tab.drop_files(css(".drop-zone"), ["study.json"])
+    }
+  }
+}
+
+test "whatever replaces someone's work asks first, and abides by the answer" {
+  tab = open_tab("/")
+  clear_risk(tab, 2)
+  work = tab.stored(:local, "study")
+  ask_for(tab, each(Replacement.all))
+  expect tab.stored(:local, "study") == work
+  button = each("Keep it", "Replace it")
+  tab.click(button)
+  expect (tab.stored(:local, "study") == work) == (button == "Keep it")
 }
