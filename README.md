@@ -20,8 +20,8 @@ It opens on a made-up example. Study → New study starts your own.
 4. **Export** the risks that remain, as a report with a map or as CSV. Both carry the page's
    warnings, which in the CSV are rows of the kind "Warning".
 
-The study is kept in the browser, and can be saved as a file. Coordinates are on a flat grid, and
-there's no street map behind your own routes.
+The browser keeps one study, and the page asks before it replaces your work. Save it as a file to
+keep more. Coordinates are on a flat grid, and there's no street map behind your own routes.
 
 ## The rules that it keeps
 

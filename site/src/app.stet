@@ -1,3 +1,4 @@
+import widgets/dialog
 import widgets/shortcuts
 import widgets/toasts
 import widgets/tooltips
@@ -23,6 +24,7 @@ view Page() {
       <Panel/>
     </main>
     if commands.shows_help { <Help on.close={commands.close_help()}/> }
+    <dialog.ConfirmDialog/>
     <toasts.ToastList/>
     <tooltips.Tooltips/>
   </div>

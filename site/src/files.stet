@@ -13,24 +13,45 @@ import ./rules/example
 import ./rules/study { Study }
 import ./rules/wording { file_stem }
 
-pub fn start_blank() {
-  open(Study.blank(), "Started a new study.")
+pub action start_blank() {
+  skip if running
+
+  if not await open(Study.blank(), "Started a new study.") { return }
   attention.show(:routes)
   drawing.begin(:route(:main))
 }
 
-pub fn load_example() { open(example.study(), "Loaded the example.") }
+pub action load_example() {
+  skip if running
+
+  _ = await open(example.study(), "Loaded the example.")
+}
 
 pub fn save() {
   Files.download(File([json.encode(desk.study)], "{file_stem(desk.study)}.json"))
 }
 
-fn open(study: Study, notice: Str) {
+// Returns false if she'd rather keep the study that's open.
+fn open(study: Study, notice: Str) -> Bool {
+  if not await may_replace() { return false }
   desk.replace_study(study)
   attention.preview(none)
   drawing.finish()
   viewport.fit()
   toasts.show("{notice} Undo brings back the one before.")
+  true
+}
+
+// Undo doesn't outlast a reload, so work is only replaced with her consent.
+fn may_replace() -> Bool {
+  if desk.study == example.study() or desk.study == Study.blank() { return true }
+  await dialog.confirm(
+    "Replace the study that's open?",
+    detail: "This browser keeps one study. To come back to this one, first choose Study → Save as a file.",
+    accept: "Replace it",
+    decline: "Keep it",
+    is_destructive: true,
+  )
 }
 
 pub view OpenDialog(on.close) {
@@ -41,7 +62,7 @@ pub view OpenDialog(on.close) {
 
     text = await Files.read_text(files.first() else return)
     if Study.read(text else "") is some(study) {
-      open(study, "Opened the study.")
+      _ = await open(study, "Opened the study.")
       await on.close()
     } else {
       @was_refused = true
