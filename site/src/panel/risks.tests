@@ -112,3 +112,12 @@ test "clearing one building leaves another that has the same name" {
   tab.click("Risk 2")
   expect tab.has_text(css(".reason"), "drawn 50 m apart")
 }
+
+test "the note of a reopened risk lasts through a reload" {
+  tab = open_tab("/")
+  tab.click("Risk 6")
+  tab.click("Reopen")
+  tab.reload()
+  tab.click("Risk 6")
+  expect tab.value("What the carriers said") == "Separate entries and risers, front and rear."
+}
