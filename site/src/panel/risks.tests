@@ -1,5 +1,5 @@
 import test_tabs { css, open_tab }
-import ../driving { clear_risk, figures, open_routes, paste_route, states }
+import ../driving { clear_risk, figures, open_routes, paste_route, set_reach, states }
 
 with test_tabs
 
@@ -120,4 +120,27 @@ test "the note of a reopened risk lasts through a reload" {
   tab.reload()
   tab.click("Risk 6")
   expect tab.value("What the carriers said") == "Separate entries and risers, front and rear."
+}
+
+type Interruption = reload | swap | wider_reach | new_tab | note_in_another_tab
+
+test "a note with no verdict outlasts whatever leaves its risk as it is" {
+  var tab = open_tab("/")
+  tab.click("Risk 1")
+  tab.type("What the carriers said", "Waiting for")
+  tab.click("Routes")
+  match each(Interruption.all) {
+    :reload => tab.reload()
+    :swap => tab.click("Swap routes")
+    :wider_reach => set_reach(tab, 25)
+    :new_tab => tab = open_tab("/")
+    :note_in_another_tab => {
+      other = open_tab("/")
+      other.click("Risk 2")
+      other.type("What the carriers said", "Asked")
+    }
+  }
+
+  tab.click("Risk 1")
+  expect tab.value("What the carriers said") == "Waiting for"
 }
