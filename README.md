@@ -21,7 +21,8 @@ It opens on a made-up example. Study → New study starts your own.
    warnings, which in the CSV are rows of the kind "Warning".
 
 The browser keeps one study, and the page asks before it replaces your work. Save it as a file to
-keep more. Coordinates are on a flat grid, and there's no street map behind your own routes.
+keep more. A note that has no verdict yet stays in the browser, and shows while its risk's segments
+are the same. Coordinates are on a flat grid, and there's no street map behind your own routes.
 
 ## The rules that it keeps
 

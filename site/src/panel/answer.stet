@@ -1,17 +1,29 @@
 // Confirming or clearing one risk.
+import codec
 import icons { Icon }
 import json
 import locale
+import sha256
+import storage
 import ../desk
 import ../rules/assessment { Risk }
 import ../rules/describe
 import ../rules/finding { Finding }
 import ../rules/review { Reply, Verdict }
 
-// Notes that haven't been saved, by what they're about. They outlast a look at another risk.
-var drafts = Map<Text, Text>()
+// Notes that have no verdict yet, by their subjects. They're kept in the browser, beside the study.
+live drafts = storage.slot("drafts", Map<Text, Text>())
 
-fn subject(finding: Finding) -> Text { "{finding.kind.name} {json.encode(finding.basis)}" }
+// It's the same after a swap, and is hashed since a stretch may have hundreds of segments.
+fn subject(finding: Finding) -> Text {
+  sides = [json.encode(finding.basis.main), json.encode(finding.basis.backup)].sorted()
+  codec.hex(sha256.sha256(sides.join(" ")))
+}
+
+fn keep_draft(finding: Finding, note: Str) {
+  key = subject(finding)
+  @drafts.change(notes => if note.is_empty() { _ = notes.swap_remove(key) } else { notes[key] = note })
+}
 
 pub view AnswerForm(risk: Risk) {
   if risk.reply is some(reply) {
@@ -34,7 +46,7 @@ pub view AnswerForm(risk: Risk) {
 
 // The note goes back in the field, so that it can be corrected.
 fn reopen(finding: Finding, reply: Reply) {
-  @drafts[subject(finding)] = reply.note
+  keep_draft(finding, reply.note)
   desk.change(study => study.review.reopen(finding))
   Window.focus("note")
 }
@@ -48,7 +60,7 @@ view Quotation(reply: Reply) {
 
 view Question(finding: Finding) {
   var was_refused = false
-  live note = @drafts.get(subject(finding)) else ""
+  live note = @drafts.value.get(subject(finding)) else ""
 
   fn decide(verdict: Verdict) {
     // A clearance takes a risk out of the export, so it has to say why.
@@ -60,7 +72,7 @@ view Question(finding: Finding) {
     day = locale.local_date(Clock.now()) else panic("today is a date")
     reply = Reply { verdict, note: @note.trim(), day }
     desk.change(study => _ = study.review.answer(finding, reply))
-    _ = @drafts.swap_remove(subject(finding))
+    keep_draft(finding, "")
     Window.focus("reopen")
   }
 
@@ -70,7 +82,7 @@ view Question(finding: Finding) {
     aria-label="What the carriers said"
     placeholder="What the carriers said"
     value={@note}
-    on.input={@drafts[subject(finding)] = value}
+    on.input={keep_draft(finding, value)}
   ></textarea>
   if @was_refused and @note.is_blank() {
     <p class="danger" role="alert">"To clear a risk, note what the carriers said."</p>
