@@ -1,4 +1,4 @@
-import test_tabs { BrowserTab, css, open_tab }
+import test_tabs { BrowserTab, css, open_blank_tab, open_tab }
 import ../driving { choose_from, enter, figures, states }
 
 with test_tabs
@@ -94,4 +94,26 @@ test "Undo brings back the study that a new one replaced" {
   tab = blank_study()
   tab.click("Undo")
   expect figures(tab) == ["772 m", "616 m", "5 of 6"]
+}
+
+// A touch screen, with the first point of a new route selected.
+fn begin_by_touch() -> BrowserTab {
+  tab = open_blank_tab()
+  tab.add_touch_screen()
+  tab.visit("/")
+  choose_from(tab, "Study", "New study")
+  touch(tab, 100.0, 250.0)
+  tab
+}
+
+fn touch(tab: BrowserTab, x: F64, y: F64) {
+  tab.finger_down(css("#map"), x, y)
+  tab.finger_up()
+}
+
+test "a name that's half typed is kept by the next touch" {
+  tab = begin_by_touch()
+  tab.type("Site name", "Depot")
+  touch(tab, 500.0, 250.0)
+  expect tab.texts(css(".stop span")) == ["Depot", "Point 2"]
 }
