@@ -117,3 +117,15 @@ test "a name that's half typed is kept by the next touch" {
   touch(tab, 500.0, 250.0)
   expect tab.texts(css(".stop span")) == ["Depot", "Point 2"]
 }
+
+test "a touch on the map keeps what's typed in any field, with either tool" {
+  set_time_limit(120s)
+  tab = begin_by_touch()
+  enter(tab, "Site name", "Depot")
+  if each(false, true) { tab.click("Select") }
+  field = each("Site name", "Length (m)", "East (m)", "North (m)")
+  tab.type(field, "77")
+  touch(tab, 500.0, 150.0)
+  tab.click(css(".stop:first-child button"))
+  expect tab.value(field) == "77"
+}
