@@ -1,4 +1,5 @@
 // What presses and drags on the map do.
+import browser
 import extra/gestures
 import ../attention
 import ../desk
@@ -29,6 +30,9 @@ pub live editable: List<Line> = match (attention.previewed, attention.part?.line
 pub fn press(event: PointerEvent) {
   if event.button != 0 { return }
   @pointers.press(event)
+
+  // A field is saved as it loses the focus. A finger would only take that after closing the field.
+  if event.touch and document.active_element is some(field) { field.blur() }
 
   // A second finger turns a drag into a pinch.
   desk.cancel_drag()
