@@ -182,3 +182,16 @@ fn drag(tab: BrowserTab, x: F64, from_y: F64, to_y: F64) {
   tab.point_at(css("#map"), x, to_y)
   tab.pointer_up()
 }
+
+test "an offer can be entered with the keyboard alone" {
+  (name, rows) = each(
+    ("Northline", "1000,900\n1000,1100\n2150,1100"),
+    ("Corvid Fibre", "1150,700\n1150,450\n1850,450\n1850,640"),
+  )
+  tab = open_tab("/")
+  tab.press_in(role(:tab, "Risks"), "end")
+  tab.press_in("Type or paste a detour for {name}", "enter")
+  tab.type("Points", rows)
+  tab.press_in("Use these points", "enter")
+  expect tab.is_visible("If you take Detour 4") and figures(tab) == ["40 m", "616 m", "3 of 4"]
+}
