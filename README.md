@@ -16,7 +16,7 @@ It opens on a made-up example. Study → New study starts your own.
    Name a point to make it a site, and tick any segment whose path is undisclosed.
 2. **Work through the risks.** Each has a question for the carriers. Confirm it, or clear it with a
    note of what they said.
-3. **Compare detours.** Draw each offer, see what it would leave, and take one.
+3. **Compare detours.** Draw or paste each offer, see what it would leave, and take one.
 4. **Export** the risks that remain, as a report with a map or as CSV. Both carry the page's
    warnings, which in the CSV are rows of the kind "Warning".
 

@@ -59,9 +59,11 @@ pub fn extend_detour(drawn: Side, at: Point) {
   if at == start or at == @loose_end or (start is none and not is_on_route) { return }
   stop = next_stop(at)
   @unfinished.stops.push(stop)
-  if start is none or not is_on_route { return }
+  if start is not none and is_on_route { add_detour(drawn, copy @unfinished) }
+}
 
-  path = copy @unfinished
+// The new offer is tried out at once.
+pub fn add_detour(drawn: Side, path: Path) {
   finish()
   desk.change(study => study.add_detour(drawn, path))
   attention.show(:detours)

@@ -8,6 +8,7 @@ import ../map/drawing
 import ../rules/comparison { Offer }
 import ../rules/sides { Side }
 import ../rules/wording { carrier }
+import ./listing_dialog { ListingDialog }
 import ./offer { OfferDetails }
 
 // The row for the routes as they are has no detour. One that doesn't join has no figures.
@@ -43,13 +44,30 @@ pub view Detours() {
           "An offer with an undisclosed segment of its own is never best, and has no bearing on which other is."
         }
       </p>
-      for side in Side.all {
-        <button on.click={drawing.begin(:detour(side))}>
-          <Icon name={icons.route} class="side-{side.name}"/>
-          "Draw a detour for {carrier(desk.study, side)}"
-        </button>
-      }
+      for side in Side.all { <NewOffer side={side}/> }
     </div>
+  }
+}
+
+view NewOffer(side: Side) {
+  var is_listing = false
+  name = carrier(desk.study, side)
+
+  <div class="new-offer">
+    <button on.click={drawing.begin(:detour(side))}>
+      <Icon name={icons.route} class="side-{side.name}"/>"Draw a detour for {name}"
+    </button>
+    <button
+      class="icon"
+      aria-label="Type or paste a detour for {name}"
+      data-tip="Type or paste"
+      on.click={@is_listing = true}
+    >
+      <Icon name={icons.clipboard_paste}/>
+    </button>
+  </div>
+  if @is_listing {
+    <ListingDialog subject={:detour} side={side} on.close={@is_listing = false}/>
   }
 }
 

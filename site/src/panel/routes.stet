@@ -55,7 +55,7 @@ view Route(side: Side) {
     if route.stops.is_empty() { <p class="muted">"Nothing is drawn yet."</p> }
     <StopList line={:route(side)} path={route}/>
     if @is_listing {
-      <ListingDialog side={side} on.close={@is_listing = false}/>
+      <ListingDialog subject={:route} side={side} on.close={@is_listing = false}/>
     }
   </section>
 }

@@ -3,6 +3,7 @@
 // Only the first two are needed.
 import csv
 import unicode
+import ./detour { splice }
 import ./geometry { Coordinate, Point, max_coordinate }
 import ./path { Path, Site, SiteKind, SiteLength, Stop }
 
@@ -42,6 +43,20 @@ pub fn read(text: Str) -> Path {
   }
 
   Path { stops }
+}
+
+pub fn read_detour(text: Str, route: Path) -> Path {
+  path = read(text)
+  if splice(route, path) is none {
+    fail Unreadable { why: "The first and last rows have to be two different points on the route." }
+  }
+
+  // Taking a detour keeps the route's own stops at its ends, so a site given there would be lost.
+  if path.stops[0].site is not none or path.stops[path.stops.size - 1].site is not none {
+    fail Unreadable { why: "The first and last rows belong to the route, so name any site there on the route." }
+  }
+
+  path
 }
 
 fn problem(index: Int, why: Str) -> Unreadable { Unreadable { why: "Line {index + 1} {why}." } }

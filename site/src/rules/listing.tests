@@ -110,3 +110,11 @@ test "a row with a number in it is a stop or a mistake, and is never skipped" {
   has_number = first == "7" or second.to_float() is not none
   expect path.stops.size == if has_number { 3 } else { 2 }
 }
+
+test "a detour is refused if it doesn't join its route, or has a site that would be lost" {
+  road = through([(0, 0), (900, 0)])
+  expect read_detour("100,0\n400,300,Old Bridge\n800,0,undisclosed", road)
+    == naming(hiding(through([(100, 0), (400, 300), (800, 0)]), 1), 1, "Old Bridge", :bridge)
+  rows = each("", "100,0", "100,0\n800,5", "100,0,Depot\n800,0", "100,0\n800,0,Depot")
+  expect read_detour(rows, road) fails Unreadable { .. }
+}
