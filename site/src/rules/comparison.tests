@@ -50,3 +50,14 @@ test "undisclosed offers could be discarded without changing which is best" (
   study.detours.retain(detour => detour.path.stops[1..].all(stop => stop.is_disclosed))
   expect best(study) == before
 }
+
+test "an offer that leaves from the foot of a shared spur gets no credit for the spur" {
+  spur = through([(0, 0), (500, 0), (500, 900), (500, 0), (1000, 0)])
+  var study = Study {
+    ..Study.blank(),
+    review: Review(Both { main: through([(510, 200), (510, 900)]), backup: spur }),
+  }
+
+  study.add_detour(:backup, through([(500, 0), (750, -100), (1000, 0)]))
+  expect compare(study)[0].outcome?.shared == 1434 and best(study).is_empty()
+}
