@@ -53,3 +53,26 @@ test "on a straight road, each metre outside the detour is as disclosed as it wa
     expect found == if is_bypassed { [] } else { [disclosures[metre / 30]] }
   }
 }
+
+test "a detour takes away just the spurs between its ends, whichever way the route runs" (
+  has_spur: [Bool; 13],
+  leaves: Cell,
+  rejoins: Cell,
+  is_reversed: Bool,
+) {
+  if leaves == rejoins { return }
+  var road = Path {}
+  for cell in 0..13 {
+    east = cell * 10
+    road.stops += through([(east, 0)]).stops
+    if has_spur[cell] { road.stops += through([(east, 50), (east, 0)]).stops }
+  }
+
+  if is_reversed { road.stops.reverse() }
+  offer = through([(leaves * 10, 0), (55, -90), (rejoins * 10, 0)])
+  left = (splice(road, offer) else panic("it fits")).points()
+  for cell in 0..13 {
+    is_bypassed = min(leaves, rejoins) < cell < max(leaves, rejoins)
+    expect left.has(Point { east: cell * 10, north: 50 }) == (has_spur[cell] and not is_bypassed)
+  }
+}
