@@ -97,6 +97,8 @@ lapsed rests on a segment that isn't there.
   circle round that line. Outside the circle it counts as separate, though the hidden cable could
   be anywhere.
 - **The headline's shared and unknown lengths** are each for whichever route has more.
+- **A detour keeps a spur at either of its ends,** if the route has a point there on the way out and
+  on the way back. Otherwise it joins at the one point that's there, or where the route first passes.
 - **The best detour** leaves the fewest metres shared or unknown, and then the fewest risks, and has
   to beat doing nothing. Prices are shown, but not weighed. An undisclosed offer isn't ranked. Its
   row keeps its figures and says "Path undisclosed", and it can still be tried and taken. An

@@ -22,7 +22,8 @@ pub fn splice(route: Path, detour: Path) -> Path? {
   if leaves == rejoins { return none }
 
   way = if leaves < rejoins { detour } else { backwards(detour) }
-  (first, last) = (min(leaves, rejoins), max(leaves, rejoins))
+  last = max(leaves, rejoins)
+  first = last_visit(joined, min(leaves, rejoins), last)
   prove every i, part in joined.segments() {
     first <= i < last or any whole in route.segments() { remains_of(part, whole, [start, end]) }
   }
@@ -32,6 +33,20 @@ pub fn splice(route: Path, detour: Path) -> Path? {
   }
 
   replace_between(joined, first, last, way)
+}
+
+// A route may come back to a stop, as it does from a spur. A detour leaves at the last visit before
+// `limit`, so that it gets no credit for the spur.
+fn last_visit(route: Path, stop: Size, limit: Size) -> Size {
+  proved require stop < limit < route.stops.size
+  claim stop <= result < limit and route.stops[result].at == route.stops[stop].at
+
+  var visit = stop
+  for i in stop..limit {
+    if route.stops[i].at == route.stops[stop].at { visit = i }
+  }
+
+  visit
 }
 
 // Each segment is either one of the detour's or what remains of one of the route's, and is just as
