@@ -1,7 +1,7 @@
 // Confirming or clearing one risk.
 import codec
 import icons { Icon }
-import json
+import json { Json }
 import locale
 import sha256
 import storage
@@ -12,7 +12,10 @@ import ../rules/finding { Finding }
 import ../rules/review { Reply, Verdict }
 
 // Notes that have no verdict yet, by their subjects. They're kept in the browser, beside the study.
-live drafts = storage.slot("drafts", Map<Text, Text>())
+data Drafts { notes: Map<Text, Text> = Map() }
+Drafts is Json
+
+live drafts = storage.slot("drafts", Drafts {})
 
 // It's the same after a swap, and is hashed since a stretch may have hundreds of segments.
 fn subject(finding: Finding) -> Text {
@@ -22,7 +25,7 @@ fn subject(finding: Finding) -> Text {
 
 fn keep_draft(finding: Finding, note: Str) {
   key = subject(finding)
-  @drafts.change(notes => if note.is_empty() { _ = notes.swap_remove(key) } else { notes[key] = note })
+  @drafts.change(it => if note.is_empty() { _ = it.notes.swap_remove(key) } else { it.notes[key] = note })
 }
 
 pub view AnswerForm(risk: Risk) {
@@ -60,7 +63,7 @@ view Quotation(reply: Reply) {
 
 view Question(finding: Finding) {
   var was_refused = false
-  live note = @drafts.value.get(subject(finding)) else ""
+  live note = @drafts.value.notes.get(subject(finding)) else ""
 
   fn decide(verdict: Verdict) {
     // A clearance takes a risk out of the export, so it has to say why.
