@@ -54,9 +54,9 @@ These are proved, in site/src/rules, for every call that returns. Each says wher
   on it stay (review.stet, proofs/lapsing.stet). Undo does restore it, by going back to the whole
   earlier study. Which metres a site covers is only tested.
 - **A confirmed risk never drops out of sight without a warning.** Until it lapses, is reopened or
-  is answered again, its segments are all in a risk that remains, or were all cleared afterward for at
-  least the same reach. Otherwise it's counted as left out, and the routes aren't called separate
-  (assessment.stet). That the count isn't too high is only tested.
+  is answered again, its segments are all in a risk that remains, or were all cleared afterward for
+  at least the same reach. Otherwise it's counted as left out, and the routes aren't called separate
+  (assessment.stet). The warning's words, and that the count isn't too high, are only tested.
 - **An offer with any undisclosed segment of its own is never "Best",** and has no bearing on which
   other offer is. The rest are ranked against each other and against doing nothing
   (comparison.stet).
@@ -82,12 +82,10 @@ lapsed rests on a segment that isn't there.
   A saved answer shows as lapsed if it doesn't name all those segments, or fits more than one site.
 - **A site's kind is guessed** from its name if none is given, whether the name is pasted or typed
   for a new site. The last whole word that's in this list decides, in capitals or not. Spaces and
-  punctuation separate words, and a name with none of these is a building. A kind that you give always
-  wins, as does a pasted length. Saved or renamed sites keep their kinds and lengths.
-  - Bridge, 100 m: bridge, br, brg, bdg
-  - Tunnel, 200 m: tunnel
-  - Chamber, 2 m: chamber, manhole, MH
-  - Building, 30 m: building, exchange, TE, PoP, branch
+  punctuation separate words, and a name with none of these is a building. A kind that you give
+  always wins, as does a pasted length. Saved or renamed sites keep their kinds and lengths. -
+  Bridge, 100 m: bridge, br, brg, bdg - Tunnel, 200 m: tunnel - Chamber, 2 m: chamber, manhole, MH -
+  Building, 30 m: building, exchange, TE, PoP, branch
 - **A pasted name that looks like "undisclosed"** is refused, unless its row gives a kind.
 - **Sites are paired** if they're close, whatever they're called. Sites of one kind are also paired
   within 60 m, within 250 m if their names are alike, and within 1 km if their names match. Sites of
@@ -95,7 +93,7 @@ lapsed rests on a segment that isn't there.
   English filler words.
 - **An undisclosed segment** counts as a straight line. The other route is unknown too, inside a
   circle round that line. Outside the circle it counts as separate, though the hidden cable could
-  be anywhere.
+  be anywhere. Adding a bend to it, or a detour's junction, makes two smaller circles.
 - **The headline's shared and unknown lengths** are each for whichever route has more.
 - **A detour keeps a spur at either of its ends,** if the route has a point there on the way out and
   on the way back. Otherwise it joins at the one point that's there, or where the route first passes.

@@ -25,7 +25,11 @@ fn subject(finding: Finding) -> Text {
 
 fn keep_draft(finding: Finding, note: Str) {
   key = subject(finding)
-  @drafts.change(it => if note.is_empty() { _ = it.notes.swap_remove(key) } else { it.notes[key] = note })
+  @drafts.change(it => if note.is_empty() {
+    _ = it.notes.swap_remove(key)
+  } else {
+    it.notes[key] = note
+  })
 }
 
 pub view AnswerForm(risk: Risk) {

@@ -30,7 +30,9 @@ pub view ListingDialog(subject: Subject, side: Side, on.close) {
       <p>
         "Give each point a row: metres east, metres north, and if it's a site, its name, kind and length. "
         "End a row with " <code>"undisclosed"</code> " if the way to that point isn't known."
-        if subject == :detour { " Start where it leaves the route, and end where it rejoins." }
+        if subject == :detour {
+          " Start where it leaves the route, and end where it rejoins."
+        }
       </p>
       <textarea
         aria-label="Points"

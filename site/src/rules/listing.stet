@@ -53,7 +53,9 @@ pub fn read_detour(text: Str, route: Path) -> Path {
 
   // Taking a detour keeps the route's own stops at its ends, so a site given there would be lost.
   if path.stops[0].site is not none or path.stops[path.stops.size - 1].site is not none {
-    fail Unreadable { why: "The first and last rows belong to the route, so name any site there on the route." }
+    fail Unreadable {
+      why: "The first and last rows belong to the route, so name any site there on the route.",
+    }
   }
 
   path

@@ -114,6 +114,13 @@ pub fn Review.answer(edit self, finding: Finding, take reply: Reply) -> Bool {
   claim every kept in @answers { kept.is_about(finding) or (old @answers).has(kept) }
   claim @routes == old @routes
 
+  // The new answer comes last, and the others keep their order.
+  claim if result {
+    @answers
+      == (old @answers).filter(other => not other.is_about(finding))
+        + [Answer { kind: finding.kind, basis: finding.basis, reach: finding.reach, reply }]
+  }
+
   if finding.kind == :undisclosed or not are_on(finding.basis, @routes) { return false }
   @reopen(finding)
   @answers.push(Answer { kind: finding.kind, basis: finding.basis, reach: finding.reach, reply })
