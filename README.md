@@ -83,9 +83,11 @@ lapsed rests on a segment that isn't there.
 - **A site's kind is guessed** from its name if none is given, whether the name is pasted or typed
   for a new site. The last whole word that's in this list decides, in capitals or not. Spaces and
   punctuation separate words, and a name with none of these is a building. A kind that you give
-  always wins, as does a pasted length. Saved or renamed sites keep their kinds and lengths. -
-  Bridge, 100 m: bridge, br, brg, bdg - Tunnel, 200 m: tunnel - Chamber, 2 m: chamber, manhole, MH -
-  Building, 30 m: building, exchange, TE, PoP, branch
+  always wins, as does a pasted length. Saved or renamed sites keep their kinds and lengths.
+  - Bridge, 100 m: bridge, br, brg, bdg
+  - Tunnel, 200 m: tunnel
+  - Chamber, 2 m: chamber, manhole, MH
+  - Building, 30 m: building, exchange, TE, PoP, branch
 - **A pasted name that looks like "undisclosed"** is refused, unless its row gives a kind.
 - **Sites are paired** if they're close, whatever they're called. Sites of one kind are also paired
   within 60 m, within 250 m if their names are alike, and within 1 km if their names match. Sites of
