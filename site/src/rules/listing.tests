@@ -118,3 +118,9 @@ test "a detour is refused if it doesn't join its route, or has a site that would
   rows = each("", "100,0", "100,0\n800,5", "100,0,Depot\n800,0", "100,0\n800,0,Depot")
   expect read_detour(rows, road) fails Unreadable { .. }
 }
+
+test "thousands commas and heights are refused" {
+  rows = each("530,100,180,200\n531,100,180,200", "530100,180200,35\n531100,180200,36")
+  expect complaint(rows).starts_with("Line 1 ")
+  expect complaint(rows).contains("Leave out thousands commas and heights")
+}
