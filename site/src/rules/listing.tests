@@ -124,3 +124,61 @@ test "thousands commas and heights are refused" {
   expect complaint(rows).starts_with("Line 1 ")
   expect complaint(rows).contains("Leave out thousands commas and heights")
 }
+
+// What a row might have after its coordinates.
+type Wording = number | unlisted | listed
+
+table Name | text: Str          | wording: Wording {
+  height   | "35"               | :number
+  depth    | "-1.5"             | :number
+  grouped  | `"1,204"`          | :number
+  padded   | "180\u{a0}"        | :number
+  withheld | "unknown"          | :unlisted
+  query    | "?"                | :unlisted
+  houses   | "12-14"            | :unlisted
+  joined   | "MH1204"           | :unlisted
+  town     | "Cambridge Road"   | :unlisted
+  chamber  | "MH-1204"          | :listed
+  exchange | "mill EXCHANGE no" | :listed
+}
+
+data Entry { name: Name?, kind: SiteKind?, has_length: Bool, is_hidden: Bool, follows_gap: Bool }
+
+fn Entry.is_bare(self, wording: Wording) -> Bool { @name?.wording == wording and @kind is none }
+
+// The lines of a list that goes east from 0,0, with a row for each entry.
+fn lines_of(entries: [Entry]) -> List<Text> {
+  var lines: List<Text> = ["East,North", "0,0"]
+  for i, entry in entries {
+    var row = "{1000 * (i + 1)},0"
+    if entry.name is some(name) {
+      row += ",{name.text}"
+      if entry.kind is some(kind) { row += ",{kind.name}" }
+      if entry.has_length { row += ",200" }
+    }
+
+    if entry.follows_gap { lines.push("") }
+    lines.push(if entry.is_hidden { "{row},undisclosed" } else { row })
+  }
+
+  lines
+}
+
+test "a list is taken as it stands just when each name's kind can be told" (entries: [Entry; 3]) {
+  text = lines_of(entries).join("\n")
+  if entries.any(entry => entry.is_bare(:number) or entry.is_bare(:unlisted)) {
+    expect read(text) fails _
+  } else {
+    expect read(text).stops.count(it => it.site is not none)
+      == entries.count(it => it.name is not none)
+  }
+}
+
+test "coordinates with thousands commas are refused, and the message says so" (
+  east: Coordinate,
+  north: Coordinate,
+) {
+  if east.abs() < 1000 and north.abs() < 1000 { return }
+  why = complaint("500,500\n{east.with_commas()},{north.with_commas()}")
+  expect why.starts_with("Line 2 ") and why.contains("thousands commas")
+}
