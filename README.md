@@ -63,9 +63,12 @@ These are proved, in site/src/rules, for every call that returns. Each says wher
 - **Two sites are always listed as a risk if they're within reach, or within 250 m with names that
   match or are alike,** whatever their kinds (survey.stet). It doesn't matter which name comes first
   (names.stet). Which names are alike is only tested, as are the other ways that sites pair.
+- **A pasted name whose kind the page can't tell never becomes a site unless you agree** to that
+  name on that line (listing.stet). Reading the rows, finding a listed word and the dialog that asks
+  are only tested.
 
 The geometry is also checked against a walk along generated routes. How close parts join into one
-risk, a detour's figures, guessing a site's kind, pasted lists, exports and all that the page shows
+risk, a detour's figures, guessing a site's kind, reading lists, exports and all that the page shows
 are only tested. A saved study is checked as it's read, and is refused if an answer that hasn't
 lapsed rests on a segment that isn't there.
 
@@ -88,7 +91,11 @@ lapsed rests on a segment that isn't there.
   - Tunnel, 200 m: tunnel
   - Chamber, 2 m: chamber, manhole, MH
   - Building, 30 m: building, exchange, TE, PoP, branch
-- **A pasted name that looks like "undisclosed"** is refused, unless its row gives a kind.
+- **A pasted name that looks like "undisclosed", or is only a number,** is refused, unless its row
+  gives a kind. A number there is usually a height, or comes from a thousands comma.
+- **A pasted name with no kind in its row, and no word from the list,** only becomes a building if
+  you agree. The page asks once for the whole route or detour, after any refusal. A name that has a
+  listed word is taken as a site with no question, even "unknown beyond bridge".
 - **Sites are paired** if they're close, whatever they're called. Sites of one kind are also paired
   within 60 m, within 250 m if their names are alike, and within 1 km if their names match. Sites of
   different kinds are paired within 250 m if their names match or are alike. This is a guess, with

@@ -47,6 +47,9 @@ pub fn paste_route(tab: BrowserTab, side: Str, rows: Str) {
   tab.click("Use these points")
 }
 
+// Answers the question about a pasted list's names.
+pub fn agree(tab: BrowserTab) { tab.click("Make them buildings") }
+
 // A tab that shows the risks of these two routes.
 pub fn open_routes(main: Str, backup: Str) -> BrowserTab {
   tab = open_tab("/")

@@ -71,7 +71,10 @@ test "each export has every warning and every open risk that the page shows" {
 }
 
 test "the report's map has a pin for each risk, though they crowd at its edge" {
-  tab = open_routes("0,0\n0,1000,Branch", "500,0\n10,1000,Yard\n5,1000,Lobby\n2,1000,Riser")
+  tab = open_routes(
+    "0,0\n0,1000,Branch",
+    "500,0\n10,1000,Yard,building\n5,1000,Lobby,building\n2,1000,Riser,building",
+  )
   (_, text) = export(tab, "Remaining risks as a report")
   expect text.contains("4 risks remain")
   expect [1, 2, 3, 4].filter(number => not text.contains(">{number}</text>")) == []

@@ -4,7 +4,7 @@ import ../attention
 import ../desk
 import ../map/drawing
 import ../map/viewport
-import ../rules/listing
+import ../rules/listing { Unagreed, Unclear, Unreadable }
 import ../rules/sides { Side }
 
 pub type Subject = route | detour
@@ -12,10 +12,15 @@ pub type Subject = route | detour
 pub view ListingDialog(subject: Subject, side: Side, on.close) {
   var text = if subject == :route { listing.write(desk.study.route(side)) } else { "" }
   var problem = ""
+  var unclear: List<Unclear> = []
 
-  fn apply() {
-    enter(subject, side, @text) catch e {
-      @problem = e.why
+  fn apply(agreed: [Unclear]) {
+    enter(subject, side, @text, agreed) catch e {
+      match e {
+        Unreadable(mistake) => @problem = mistake.why
+        Unagreed(question) => @unclear = question.names
+      }
+
       return
     }
 
@@ -25,7 +30,7 @@ pub view ListingDialog(subject: Subject, side: Side, on.close) {
 
   // A stray click outside mustn't throw away what has been typed.
   <dialog.AlertDialog aria-label="{side.label} {subject.name} as a list" on.close={on.close()}>
-    <form on.submit={apply()}>
+    <form on.submit={apply([])}>
       <h2>"{side.label} {subject.name}"</h2>
       <p>
         "Give each point a row: metres east, metres north, and if it's a site, its name, kind and length. "
@@ -48,16 +53,47 @@ pub view ListingDialog(subject: Subject, side: Side, on.close) {
         <button class="primary">"Use these points"</button>
       </footer>
     </form>
+    if not @unclear.is_empty() {
+      <Question
+        names={@unclear}
+        on.agree={apply(replace(edit @unclear, []))}
+        on.back={@unclear = []}
+      />
+    }
   </dialog.AlertDialog>
 }
 
-fn enter(subject: Subject, side: Side, text: Str) {
+// Going back takes the focus and the place of “Use these points”, so a second press doesn't agree.
+view Question(names: [Unclear], on.agree, on.back) {
+  <dialog.AlertDialog aria-label="Are these buildings?" on.close={on.back()}>
+    <form class="question" on.submit={on.back()}>
+      <h2>"Are these buildings?"</h2>
+      <p>
+        "The page can't tell the kind of {names.size.with_noun("name", "names")} in this list. These will become buildings:"
+      </p>
+      <ul tabindex="0" aria-label="Names with no kind">
+        for unclear in names { <li>"Line {unclear.line}: “{unclear.name}”"</li> }
+      </ul>
+      <p>
+        "If one means that the way to its point isn't known, go back and end that row with "
+        <code>"undisclosed"</code>
+        " instead. For another kind of site, put bridge, tunnel or chamber after its name and a comma."
+      </p>
+      <footer>
+        <button type="button" on.click={on.agree()}>"Make them buildings"</button>
+        <button class="primary" autofocus>"Go back"</button>
+      </footer>
+    </form>
+  </dialog.AlertDialog>
+}
+
+fn enter(subject: Subject, side: Side, text: Str, agreed: [Unclear]) {
   match subject {
     :route => {
-      path = listing.read(text)
+      path = listing.read(text, agreed)
       desk.change(study => study.redraw(:route(side), path))
       attention.clear()
     }
-    :detour => drawing.add_detour(side, listing.read_detour(text, desk.study.route(side)))
+    :detour => drawing.add_detour(side, listing.read_detour(text, desk.study.route(side), agreed))
   }
 }

@@ -1,5 +1,5 @@
-import test_tabs { css, open_tab }
-import ../driving { figures, paste_route }
+import test_tabs { BrowserTab, css, open_tab }
+import ../driving { agree, figures, paste_route }
 
 with test_tabs
 
@@ -9,4 +9,54 @@ test "a withheld path that's pasted as “unknown” doesn't become a building u
   before = tab.texts(css(".side-main .stop"))
   paste_route(tab, "main", "0,0\n2000,0,unknown")
   expect tab.texts(css(".side-main .stop")) == before
+}
+
+fn asked(tab: BrowserTab) -> List<Text> { tab.texts(css(".question li")) }
+
+test "the page asks once for the whole list, and again after it's edited" {
+  tab = open_tab("/")
+  paste_route(tab, "backup", "0,600\n2000,600")
+  before = tab.texts(css(".stop"))
+  paste_route(tab, "main", "0,0\n1000,0,Dock Road\n2000,0,unknown")
+  expect asked(tab) == ["Line 2: “Dock Road”", "Line 3: “unknown”"]
+  expect tab.has_text(css(".question"), "will become buildings")
+  expect tab.has_text(css(".question"), "end that row with undisclosed")
+  tab.click("Go back")
+  expect tab.value("Points") == "0,0\n1000,0,Dock Road\n2000,0,unknown"
+  expect tab.texts(css(".stop")) == before
+
+  tab.type("Points", "0,0\n1000,0,Dock Road\n2000,0,undisclosed")
+  tab.click("Use these points")
+  expect asked(tab) == ["Line 2: “Dock Road”"]
+  agree(tab)
+  expect tab.count(css("dialog")) == 0 and figures(tab) == ["0 m", "1,000 m", "1 of 1"]
+  expect tab.is_focused("Type or paste the main route")
+
+  tab.click("Type or paste the main route")
+  expect tab.value("Points") == "0,0\n1000,0,Dock Road,building,30\n2000,0,undisclosed\n"
+  tab.click("Use these points")
+  expect tab.count(css("dialog")) == 0
+}
+
+test "Enter and Escape both go back from the question, and nothing counts as agreed" {
+  tab = open_tab("/")
+  paste_route(tab, "main", "0,0\n2000,0,unknown")
+  tab.press(each("enter", "escape"))
+  expect asked(tab) == [] and tab.value("Points") == "0,0\n2000,0,unknown"
+  tab.click("Use these points")
+  expect asked(tab) == ["Line 2: “unknown”"]
+  tab.click("Go back")
+  tab.click("Cancel")
+  expect tab.is_disabled("Undo")
+}
+
+test "a detour's names are asked about too" {
+  tab = open_tab("/")
+  tab.click("Detours")
+  tab.click("Type or paste a detour for Northline")
+  tab.type("Points", "1000,900\n1000,1100,withheld\n2150,1100")
+  tab.click("Use these points")
+  expect asked(tab) == ["Line 2: “withheld”"] and tab.count(css(".offers .row-link")) == 4
+  agree(tab)
+  expect tab.is_visible("If you take Detour 4") and tab.count(css("dialog")) == 0
 }

@@ -1,6 +1,6 @@
 import test_tabs { css, open_tab, role }
 import ../driving {
-  clear_risk, confirm_risk, enter, figures, open_routes, paste_route, set_reach, states,
+  agree, clear_risk, confirm_risk, enter, figures, open_routes, paste_route, set_reach, states,
 }
 
 with test_tabs
@@ -36,6 +36,7 @@ test "widening what's close reopens a clearance, and keeps a confirmation" {
 test "pasted routes are listed and compared" {
   tab = open_tab("/")
   paste_route(tab, "main", "0,0,Depot\n300,400\n900,400,undisclosed")
+  agree(tab)
   paste_route(tab, "backup", "0,0\n300,400\n300,2000")
   expect tab.texts(css(".side-main .stop span")) == ["Depot", "Point 2", "Point 3"]
   expect tab.texts(css(".side-main .stop small")) == ["0 E, 0 N", "300 E, 400 N", "900 E, 400 N"]

@@ -5,9 +5,17 @@ import csv
 import unicode
 import ./detour { splice }
 import ./geometry { Coordinate, Point, max_coordinate }
-import ./path { Path, Site, SiteKind, SiteLength, Stop }
+import ./path { Path, Site, SiteKind, SiteLength, Stop, kind_in }
 
 pub data Unreadable { why: Text }
+
+// A name whose kind can't be told. It may not be a site at all, but a remark such as "unknown".
+pub data Unclear { key line: Int, name: Text }
+
+// The list has no mistakes, but these names only become buildings if she agrees.
+pub data Unagreed { names: List<Unclear> }
+
+data Row { line: Int, stop: Stop, gives_kind: Bool }
 
 pub fn write(path: Path) -> Text {
   var writer = csv.Writer.for_programs(',', line_ending: :lf)
@@ -21,18 +29,56 @@ pub fn write(path: Path) -> Text {
   writer.take_text()
 }
 
-pub fn read(text: Str) -> Path {
-  var stops = List<Stop>(), coordinates = List<Text>()
+pub fn read(text: Str, agreed: [Unclear] = []) -> Path { agreed_path(read_rows(text), agreed) }
+
+pub fn read_detour(text: Str, route: Path, agreed: [Unclear] = []) -> Path {
+  rows = read_rows(text)
+  if splice(route, Path { stops: rows.map(row => row.stop) }) is none {
+    fail Unreadable { why: "The first and last rows have to be two different points on the route." }
+  }
+
+  // Taking a detour keeps the route's own stops at its ends, so a site given there would be lost.
+  if rows[0].stop.site is not none or rows[rows.size - 1].stop.site is not none {
+    fail Unreadable {
+      why: "The first and last rows belong to the route, so name any site there on the route.",
+    }
+  }
+
+  agreed_path(rows, agreed)
+}
+
+fn agreed_path(rows: [Row], agreed: [Unclear]) -> Path {
+  // A name whose kind can't be told never becomes a site unless she agreed to it, on that line.
+  claim succeeds == every row in rows {
+    if row.stop.site is some(site) and not row.gives_kind and kind_in(site.name) is none {
+      agreed.has(Unclear { line: row.line, name: site.name })
+    }
+  }
+
+  claim if succeeds { result.stops == rows.map(row => row.stop) }
+
+  names = rows.filter_map(row => row.unclear())
+  if not names.all(name => agreed.has(name)) { fail Unagreed { names } }
+  Path { stops: rows.map(row => row.stop) }
+}
+
+fn Row.unclear(self) -> Unclear? {
+  name = (try @stop.site).name
+  if @gives_kind or kind_in(name) is not none { none } else { Unclear { line: @line, name } }
+}
+
+fn read_rows(text: Str) -> List<Row> {
+  var rows = List<Row>(), coordinates = List<Text>()
   for i, line in text.lines() {
     cells = split(line) else fail problem(i, "has a quotation mark that isn't closed")
-    if cells.is_empty() or (stops.is_empty() and is_heading(cells)) { continue }
-    stop = read_stop(cells) catch e { fail problem(i, e.why) }
-    if stops.is_empty() and not stop.is_disclosed {
+    if cells.is_empty() or (rows.is_empty() and is_heading(cells)) { continue }
+    row = read_row(i + 1, cells) catch e { fail problem(i, e.why) }
+    if rows.is_empty() and not row.stop.is_disclosed {
       fail problem(i, "is the start, so put “undisclosed” on the row where that segment ends")
     }
 
     coordinates.extend(cells[..2])
-    stops.push(stop)
+    rows.push(row)
   }
 
   // Rounded to metres, a route in degrees would shrink to a dot, and seem to share nothing.
@@ -42,23 +88,7 @@ pub fn read(text: Str) -> Path {
     }
   }
 
-  Path { stops }
-}
-
-pub fn read_detour(text: Str, route: Path) -> Path {
-  path = read(text)
-  if splice(route, path) is none {
-    fail Unreadable { why: "The first and last rows have to be two different points on the route." }
-  }
-
-  // Taking a detour keeps the route's own stops at its ends, so a site given there would be lost.
-  if path.stops[0].site is not none or path.stops[path.stops.size - 1].site is not none {
-    fail Unreadable {
-      why: "The first and last rows belong to the route, so name any site there on the route.",
-    }
-  }
-
-  path
+  rows
 }
 
 fn problem(index: Int, why: Str) -> Unreadable { Unreadable { why: "Line {index + 1} {why}." } }
@@ -79,15 +109,13 @@ fn look_like_degrees(cells: [Text]) -> Bool {
     and cells.all(cell => cell.to_float() is some(number) and number.abs() <= 180.0)
 }
 
-fn read_stop(cells: [Text]) -> Stop {
+fn read_row(line: Int, cells: [Text]) -> Row {
   [east, north, ..] = cells else fail Unreadable { why: "needs two numbers, east and north" }
   is_disclosed =
     cells.size == 2 or unicode.trim(cells[cells.size - 1]).lower_ascii() != "undisclosed"
-  Stop {
-    at: Point { east: read_coordinate(east), north: read_coordinate(north) },
-    site: read_site(cells[2..if is_disclosed { cells.size } else { cells.size - 1 }]),
-    is_disclosed,
-  }
+  at = Point { east: read_coordinate(east), north: read_coordinate(north) }
+  (site, gives_kind) = read_site(cells[2..if is_disclosed { cells.size } else { cells.size - 1 }])
+  Row { line, stop: Stop { at, site, is_disclosed }, gives_kind }
 }
 
 fn read_coordinate(cell: Str) -> Coordinate {
@@ -99,9 +127,17 @@ fn read_coordinate(cell: Str) -> Coordinate {
   number.round().to_int_clamped(-max_coordinate, max_coordinate)
 }
 
-// A cell that isn't understood is refused, since it may be a misspelling of "undisclosed".
-fn read_site(cells: [Text]) -> Site? {
-  var site = Site.called(cells.first() else return none)
+// The site, and whether its kind was given. A cell that isn't understood is refused, since it may
+// be a misspelling of "undisclosed".
+fn read_site(cells: [Text]) -> (Site?, Bool) {
+  name = cells.first() else return (none, false)
+  if cells.all(cell => is_number(cell)) {
+    fail Unreadable {
+      why: "has the number “{name}” for a name. Leave out thousands commas and heights, or if that's a site, give its kind",
+    }
+  }
+
+  var site = Site.called(name)
   var given_length: SiteLength? = none, has_kind = false
   for cell in cells[1..] {
     if SiteKind.from_name(cell.lower_ascii()) is some(kind) {
@@ -120,8 +156,10 @@ fn read_site(cells: [Text]) -> Site? {
     }
   }
 
-  Site { ..site, length: given_length else site.length }
+  (Site { ..site, length: given_length else site.length }, has_kind)
 }
+
+fn is_number(cell: Str) -> Bool { unicode.trim(cell).replace(",", "").to_float() is not none }
 
 // One slip of the pen leaves the word's start, its end, or some of both.
 fn may_mean_undisclosed(name: Str) -> Bool {

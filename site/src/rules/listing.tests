@@ -19,8 +19,13 @@ test "a route that's written and read back has the same segments and sites" (sto
   expect again.stops.map(stop => stop.site) == path.stops.map(stop => stop.site)
 }
 
+// Reads a list, and agrees to whatever is asked.
+fn read_agreeing(text: Str) -> Path {
+  read(text) catch Unagreed(question) { read(text, question.names) }
+}
+
 fn complaint(text: Str) -> Text {
-  _ = read(text) catch e { return e.why }
+  _ = read_agreeing(text) catch Unreadable(e) { return e.why }
   "none"
 }
 
@@ -76,7 +81,7 @@ fn ways_to_say(word: Str) -> List<Text> {
 test "a row that tries to say “undisclosed” is never read as disclosed" {
   for words in ways_to_say("undisclosed") + ["undisclosed"] {
     for cells in [words, "{words},600", "Depot,{words}", "{words},Depot", "Depot,bridge,{words}"] {
-      path = read("0,0\n900,0,{cells}") catch _ { continue }
+      path = read_agreeing("0,0\n900,0,{cells}") catch Unreadable(_) { continue }
       expect (cells, path.is_disclosed()) == (cells, false)
     }
   }
@@ -172,6 +177,48 @@ test "a list is taken as it stands just when each name's kind can be told" (entr
     expect read(text).stops.count(it => it.site is not none)
       == entries.count(it => it.name is not none)
   }
+}
+
+test "numbers are refused first, and then each unclear name is asked about, with its line" (
+  entries: [Entry; 3],
+) {
+  lines = lines_of(entries)
+  text = lines.join("\n")
+  var numbers = List<Int>(), names = List<Unclear>()
+  for i, entry in entries {
+    name = entry.name else continue
+    line =
+      (lines.find_where(it => it.starts_with("{1000 * (i + 1)},")) else panic("it's there")) + 1
+    if entry.is_bare(:number) { numbers.push(line) }
+    if entry.is_bare(:unlisted) { names.push(Unclear { line, name: name.text }) }
+  }
+
+  if numbers.first() is some(line) {
+    expect complaint(text).starts_with("Line {line} has the number")
+  } else if not names.is_empty() {
+    expect read(text) fails Unagreed { names }
+    expect read(text, names[1..]) fails Unagreed { names }
+    sites = read(text, names).stops.filter_map(stop => stop.site)
+    expect names.all(it => sites.any(site => site.name == it.name and site.kind == :building))
+  }
+}
+
+test "every refusal comes before the question" {
+  road = through([(0, 0), (900, 0)])
+  expect read("0,0,Depot\n5,x") fails Unreadable { .. }
+  expect read("51.5072,-0.1276,Depot\n51.5080,-0.1281") fails Unreadable { .. }
+  rows = each(
+    "100,0\n400,300,Depot\n800,5",
+    "100,0\n400,300,Depot\n800,0,Yard",
+    "100,0\n400,300,35\n800,0",
+  )
+  expect read_detour(rows, road) fails Unreadable { .. }
+}
+
+test "a number is a name if its row gives a kind" {
+  road = naming(through([(0, 0), (500, 0), (1000, 0)]), 1, "1204", :chamber)
+  expect read("0,0\n500,0,1204,chamber\n1000,0,Mill Exchange")
+    == naming(road, 2, "Mill Exchange", :building)
 }
 
 test "coordinates with thousands commas are refused, and the message says so" (

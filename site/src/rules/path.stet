@@ -27,11 +27,16 @@ table kind_named(word: Str) -> SiteKind? {
   else                               => none
 }
 
-// A site whose kind is guessed from its name. The last whole word that names a kind decides, since
-// "Bridge Street Exchange" is a building and "Exchange Street Bridge" is a bridge.
-pub fn Site.called(name: Str) -> Site {
+// The last whole word that names a kind decides, since "Bridge Street Exchange" is a building and
+// "Exchange Street Bridge" is a bridge.
+pub fn kind_in(name: Str) -> SiteKind? {
   words = unicode.split_where(name, char => not unicode.is_word_char(char))
-  kind = words.filter_map(word => kind_named(word.lower_ascii())).last() else :building
+  words.filter_map(word => kind_named(word.lower_ascii())).last()
+}
+
+// A site whose kind is guessed from its name.
+pub fn Site.called(name: Str) -> Site {
+  kind = kind_in(name) else :building
   Site { name, kind, length: kind.usual_length }
 }
 
