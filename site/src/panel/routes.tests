@@ -104,3 +104,15 @@ test "nor can it if the duct begins at a crossing that was cleared before" {
   expect tab.texts(css(".summary .caveat"))
     == ["1 confirmed risk is left out, since close now means within 20 m."]
 }
+
+test "a bend in an undisclosed segment leaves the other route as unknown as it was" {
+  tab = open_tab("/")
+  paste_route(tab, "main", "0,0\n2000,0,undisclosed")
+  paste_route(tab, "backup", "0,600\n2000,600")
+  before = tab.texts(css(".tally li"))
+  expect before[6..] == ["1,652 m unknown", "348 m separate"]
+  tab.click(css(".segment.undisclosed button"))
+  tab.click("Add a bend")
+  expect tab.texts(css(".tally li")) == before
+  expect figures(tab) == ["0 m", "2,000 m", "2 of 2"]
+}
