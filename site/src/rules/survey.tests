@@ -1,4 +1,4 @@
-import ./helpers { Sketch, hiding, naming, sketched, span, through }
+import ./helpers { Cell, Sketch, hiding, naming, sketched, span, through }
 
 test "a bridge with two names is one place, with its length on each route" {
   main = naming(through([(0, 0), (300, 0), (600, 0)]), 1, "Victoria Bridge", :bridge)
@@ -40,5 +40,63 @@ test "the circle of doubt holds both ends of its segment, with the reach to spar
   room = circle.radius - reach
   for end in [segment.from, segment.to] {
     expect Segment { from: circle.centre, to: end }.length_squared() <= room * room
+  }
+}
+
+// Half of a sketch's segments are undisclosed here, so that they often follow one another.
+fn doubtful(sketches: [Sketch]) -> Path {
+  var route = sketched(sketches)
+  for i, edit stop in route.stops { stop.is_disclosed = sketches[i].doubt % 2 == 1 }
+  route
+}
+
+// The backup's metres that each undisclosed segment of the main route puts in doubt.
+fn doubts(main: Path, backup: Path, reach: Int) -> List<List<Span>> {
+  find_risks(Both { main, backup }, reach)
+    .filter(it => it.kind == :undisclosed)
+    .map(it => it.spans.backup)
+}
+
+fn across(north: Cell) -> Path { through([(-400, north * 30 - 100), (600, north * 30 - 100)]) }
+
+test "wherever a bend is put in an undisclosed segment, all that was in doubt stays so" (
+  sketches: [Sketch; 5],
+  bend: Sketch,
+  north: Cell,
+) {
+  (main, index) = (doubtful(sketches), bend.doubt % 4)
+  if main.segments()[index].is_disclosed { return }
+  var bent = copy main
+  bent.bend(index, sketched([bend]).stops[0].at)
+
+  // The extra metre of reach makes up for rounding the two halves.
+  after = doubts(bent, across(north), 21).flat_map(spans => spans)
+  for was in doubts(main, across(north), 20).flat_map(spans => spans) {
+    expect after.any(now => now.from <= was.from and was.to <= now.to)
+  }
+}
+
+test "each undisclosed segment puts in doubt just what's in its run's circle" (
+  sketches: [Sketch; 6],
+  north: Cell,
+) {
+  (main, backup) = (doubtful(sketches), across(north))
+  hidden = [0, 1, 2, 3, 4].filter(i => not main.stops[i + 1].is_disclosed)
+  found = doubts(main, backup, 20)
+  expect found.size == hidden.size
+  for n, index in hidden {
+    var first = index, last = index + 1
+    while hidden.has(first - 1) and main.stops[first].site is none { first -= 1 }
+    while hidden.has(last) and main.stops[last].site is none { last += 1 }
+    (from, to) = (main.stops[first].at, main.stops[last].at)
+    radius = F64(Path { stops: main.stops[first..last + 1] }.length()) / 2.0 + 21.0
+    for metre in 0..1000 by 3 {
+      along = F64(metre - 400) + 0.5 - F64(from.east + to.east) / 2.0
+      up = F64(backup.stops[0].at.north) - F64(from.north + to.north) / 2.0
+      beyond = (along * along + up * up).sqrt() - radius
+
+      // The centre and the radius are rounded, so the very edge may go either way.
+      if beyond.abs() > 2.0 { expect found[n].any(it => it.has(metre)) == (beyond < 0.0) }
+    }
   }
 }
