@@ -36,8 +36,10 @@ These are proved, in site/src/rules, for every call that returns. Each says wher
   So is telling a stretch from a crossing or a pinch point, whose metres do count as separate.
 - **An undisclosed segment is never counted as separate.** None of its metres is, it can't be
   cleared, and the routes aren't called separate while there is one (assessment.stet, review.stet).
-  It's always listed, with the other route's metres inside its circle (survey.stet). The circle's
-  centre and size are only tested.
+  It's always listed, with the other route's metres inside the circle of its whole run (survey.stet,
+  doubt.stet). The circle's centre and size are only tested.
+- **Adding a bend to an undisclosed segment never shrinks its circle,** apart from at most a metre
+  of radius that's lost to rounding, and doesn't move it (proofs/bending.stet).
 - **What remains of an undisclosed segment stays undisclosed** when a point is added to it, moved or
   removed, or a detour is taken. A detour's own segments are as disclosed as they were offered
   (path.stet, detour.stet, study.stet). Where a detour joins its route is only tested.
@@ -102,7 +104,11 @@ lapsed rests on a segment that isn't there.
   English filler words.
 - **An undisclosed segment** counts as a straight line. The other route is unknown too, inside a
   circle round that line. Outside the circle it counts as separate, though the hidden cable could
-  be anywhere. Adding a bend to it, or a detour's junction, makes two smaller circles.
+  be anywhere.
+- **Undisclosed segments that follow one another are a run,** unless there's a site between them.
+  Each is a risk of its own, but they share one circle, which is centred midway between the run's
+  ends. Its diameter is the run's length along its segments, and never less than the straight line.
+  Its radius then has the reach and one more metre added.
 - **The headline's shared and unknown lengths** are each for whichever route has more.
 - **A detour keeps a spur at either of its ends,** if the route has a point there on the way out and
   on the way back. Otherwise it joins at the one point that's there, or where the route first passes.

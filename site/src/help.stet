@@ -27,7 +27,7 @@ pub view Help(on.close) {
       </li>
       <li>"The shared and unknown figures are each for whichever route has more."</li>
       <li>
-        "An undisclosed segment is never separate, and nor is the other route inside the circle round it."
+        "An undisclosed segment is never separate, and nor is the other route inside the circle round it. Undisclosed segments that follow one another share one circle, unless there's a site between them."
       </li>
       <li>
         "An answer lapses if a segment or a site that it's about is changed. Only Undo brings it back. A clearance also stops counting while “close” is wider than it was."

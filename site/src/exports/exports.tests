@@ -1,6 +1,8 @@
 import csv
 import test_tabs { BrowserTab, css, open_tab }
-import ../driving { choose_from, clear_risk, confirm_risk, enter, open_routes, set_reach }
+import ../driving {
+  choose_from, clear_risk, confirm_risk, enter, open_routes, paste_route, set_reach,
+}
 
 with test_tabs
 
@@ -78,4 +80,19 @@ test "the report's map has a pin for each risk, though they crowd at its edge" {
   (_, text) = export(tab, "Remaining risks as a report")
   expect text.contains("4 risks remain")
   expect [1, 2, 3, 4].filter(number => not text.contains(">{number}</text>")) == []
+}
+
+fn doubt_circles(tab: BrowserTab) -> List<Text> {
+  (_, text) = export(tab, "Remaining risks as a report")
+  text.split('<')
+    .list()
+    .filter(tag => tag.starts_with("circle class='doubt'"))
+    .map(tag => Text(tag))
+}
+
+test "the report draws one circle for a run, the same as if it had no bend" {
+  tab = open_routes("0,0\n2000,0,undisclosed", "0,600\n2000,600")
+  lone = doubt_circles(tab)
+  paste_route(tab, "main", "0,0\n1000,0,undisclosed\n2000,0,undisclosed")
+  expect lone.size == 1 and doubt_circles(tab) == lone
 }

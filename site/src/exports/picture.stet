@@ -3,9 +3,9 @@ import markup
 import ../map/camera { Camera, Pixel }
 import ../map/pin_layout { Pin, arrange }
 import ../rules/assessment { Assessment }
+import ../rules/doubt
 import ../rules/sides { Side }
 import ../rules/study { Study }
-import ../rules/survey { circle_of_doubt }
 
 pub fn draw(study: Study, assessment: Assessment) -> Html {
   var camera = Camera { width: 800.0, height: 420.0 }
@@ -47,10 +47,8 @@ fn pin(placed: Pin) -> Html {
 }
 
 fn circles(study: Study, side: Side, camera: Camera) -> List<Html> {
-  study.route(side).segments().filter(segment => not segment.is_disclosed).map(segment => {
-    doubt = circle_of_doubt(segment, study.reach)
-    circle(camera.pixel(doubt.centre), F64(doubt.radius) * camera.scale())
-  })
+  doubt.circles(study.route(side), study.reach)
+    .map(it => circle(camera.pixel(it.centre), F64(it.radius) * camera.scale()))
 }
 
 fn circle(centre: Pixel, radius: F64) -> Html {

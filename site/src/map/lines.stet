@@ -1,9 +1,9 @@
 // The routes on the map, and the glow under the parts that aren't separate.
+import ../rules/doubt
 import ../rules/exposure { Profile }
 import ../rules/path { Path }
 import ../rules/sides { Side }
 import ../rules/study { Study }
-import ../rules/survey { circle_of_doubt }
 import ./camera { Camera }
 
 pub view RouteLine(camera: Camera, route: Path, side: Side) {
@@ -43,9 +43,7 @@ pub view Glow(camera: Camera, route: Path, profile: Profile) {
 }
 
 pub view Doubts(camera: Camera, route: Path, reach: Int) {
-  for i, segment in route.segments() key i {
-    if segment.is_disclosed { continue }
-    circle = circle_of_doubt(segment, reach)
+  for i, circle in doubt.circles(route, reach) key i {
     centre = camera.pixel(circle.centre)
     <circle class="doubt" cx={centre.x} cy={centre.y} r={F64(circle.radius) * camera.scale()}/>
   }

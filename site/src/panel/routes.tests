@@ -116,3 +116,29 @@ test "a bend in an undisclosed segment leaves the other route as unknown as it w
   expect tab.texts(css(".tally li")) == before
   expect figures(tab) == ["0 m", "2,000 m", "2 of 2"]
 }
+
+test "undisclosed segments share a circle unless a site is between them, before and after a swap" {
+  (middle, backup, circles, metres) = each(
+    ("1000,0", "0,600\n2000,600", 1, ["2,000 m", "0 m", "1,652 m", "348 m"]),
+    ("1000,0,Mill Exchange", "0,600\n2000,600", 2, ["2,000 m", "0 m", "0 m", "2,000 m"]),
+    ("1000,-750", "-1000,600\n3000,600", 1, ["2,500 m", "0 m", "2,240 m", "1,760 m"]),
+  )
+  tab = open_routes("0,0\n{middle},undisclosed\n2000,0,undisclosed", backup)
+  expect states(tab) == ["Unknown", "Unknown"] and tab.count(css(".doubt")) == circles
+  totals = tab.texts(css(".tally li"))
+  expect totals[2..4] == ["{metres[0]} unknown", "{metres[1]} separate"]
+  expect totals[6..] == ["{metres[2]} unknown", "{metres[3]} separate"]
+  tab.click("Routes")
+  tab.click("Swap routes")
+  expect tab.texts(css(".tally li")) == totals[4..] + totals[..4]
+}
+
+test "the map draws a run's circle at its true place and size" {
+  tab = open_routes("0,0\n1000,-750,undisclosed\n2000,0,undisclosed", "-1000,0\n-1000,600")
+  ends = tab.bounding_boxes(css(".handles.side-main circle"))
+  scale = (ends[2].x - ends[0].x) / 2000.0
+  circle = tab.bounding_box(css(".doubt"))
+  expect (circle.width - 2542.0 * scale).abs() < 2.0
+  expect (circle.x + circle.width / 2.0 - ends[1].x - ends[1].width / 2.0).abs() < 1.0
+  expect (circle.y + circle.height / 2.0 - ends[0].y - ends[0].height / 2.0).abs() < 1.0
+}

@@ -203,13 +203,23 @@ pub proof fn one_precedes(first: Path, second: Path) {
 
 // Puts a bend in a segment. Both halves are as disclosed as the whole was.
 pub fn Path.bend(edit self, segment: Size, at: Point) {
-  spec before = old @segments()
-  claim @segments()
-    == before[..segment]
-      + [Segment { ..before[segment], to: at }, Segment { ..before[segment], from: at }]
-      + before[segment + 1..]
+  claim @is_bend_of(old self, segment, at)
 
   @stops.insert(segment + 1, Stop { at, is_disclosed: @stops[segment + 1].is_disclosed })
+}
+
+// The segment is cut in two at a stop that has no site, and all else is as it was.
+pub spec fn Path.is_bend_of(self, route: Path, segment: Size, at: Point) -> Bool {
+  before = route.segments()
+  segment < before.size
+    and @segments()
+      == before[..segment]
+        + [Segment { ..before[segment], to: at }, Segment { ..before[segment], from: at }]
+        + before[segment + 1..]
+    and @stops
+      == route.stops[..segment + 1]
+        + [Stop { at, is_disclosed: before[segment].is_disclosed }]
+        + route.stops[segment + 1..]
 }
 
 // The segment that takes the place of two is undisclosed if either of them was.

@@ -1,5 +1,6 @@
 // Comparing two routes, to list every place where one accident might cut both.
 import ./closeness { Share, are_close, closeness_is_mutual, is_in_circle, middle_of }
+import ./doubt { Circle, circle_of_doubt }
 import ./encounters { lists_close_points, lists_close_points_of }
 import ./finding { Basis, Finding }
 import ./geometry { Point, Segment, Span }
@@ -64,19 +65,40 @@ spec fn must_pair(first: Stop, second: Stop, reach: Int) -> Bool {
   distance <= reach or (distance <= 250 and not names.are_unlike(ours.name, theirs.name))
 }
 
-// Each undisclosed segment is a finding, which covers it and the other route's metres in its
+// Each undisclosed segment is a finding, which covers it and the other route's metres in its run's
 // circle.
 spec fn lists_doubts(routes: Both<Path>, side: Side, reach: Int, findings: [Finding]) -> Bool {
-  every leg in routes.on(side).legs() {
-    leg.segment.is_disclosed or any finding in findings {
-      finding.kind == :undisclosed
-        and finding.spans.on(side) == [leg.span]
-        and has_all_inside(
-          finding.spans.on(side.other()),
-          routes.on(side.other()).legs(),
-          circle_of_doubt(leg.segment, reach),
-        )
-    }
+  every i, leg in routes.on(side).legs() {
+    leg.segment.is_disclosed or lists_doubt(routes, side, i, reach, findings)
+  }
+}
+
+spec fn lists_doubt(
+  routes: Both<Path>,
+  side: Side,
+  index: Int,
+  reach: Int,
+  findings: [Finding],
+) -> Bool {
+  (route, other) = (routes.on(side), routes.on(side.other()))
+  any finding in findings {
+    finding.kind == :undisclosed
+      and finding.spans.on(side) == [route.legs()[index].span]
+      and has_its_circle(finding.spans.on(side.other()), other, route, index, reach)
+  }
+}
+
+// Whether `spans` have all of `other` that's in the circle of the run that has this segment.
+spec fn has_its_circle(spans: [Span], other: Path, route: Path, index: Int, reach: Int) -> Bool {
+  opaque
+
+  any run in doubt.runs(route) {
+    run.first <= index < run.last
+      and has_all_inside(
+        spans,
+        other.legs(),
+        circle_of_doubt(route.segments()[run.first..run.last], reach),
+      )
   }
 }
 
@@ -207,28 +229,34 @@ spec fn lists_pairs(main: Visit, on_backup: [Visit], reach: Int, findings: [Find
   }
 }
 
-pub data Circle { centre: Point, radius: Int }
-
-// An undisclosed cable could be anywhere, but it's likeliest in the circle between its two ends.
-// Whatever the other route has in there can't be called separate either.
-pub fn circle_of_doubt(segment: Segment, reach: Int) -> Circle {
-  // The extra metre covers the rounding of the centre and the length.
-  Circle { centre: segment.point_at(0.5), radius: segment.length().ceil_div(2) + reach + 1 }
-}
-
 // A finding for each undisclosed segment of the main route.
 fn undisclosed(routes: Both<Path>, reach: Int) -> List<Finding> {
   claim lists_doubts(routes, :main, reach, result)
+  claim every finding in result { finding.kind == :undisclosed and finding.reach == reach }
 
-  routes.main.legs().filter(leg => not leg.segment.is_disclosed).map(leg => Finding {
-    kind: :undisclosed,
-    basis: Both { main: Basis { segments: [leg.segment] }, backup: Basis {} },
-    spans: Both {
-      main: [leg.span],
-      backup: inside(routes.backup.legs(), circle_of_doubt(leg.segment, reach)),
-    },
-    reach,
-  })
+  (segments, legs, others) = (routes.main.segments(), routes.main.legs(), routes.backup.legs())
+  runs = doubt.runs(routes.main)
+  var found = List<Finding>()
+  for n, run in runs {
+    invariant every done in runs[..n] {
+      every i in done.first..done.last { lists_doubt(routes, :main, i, reach, found) }
+    }
+
+    in_circle = inside(others, circle_of_doubt(segments[run.first..run.last], reach))
+    for index in run.first..run.last {
+      invariant every i in run.first..index { lists_doubt(routes, :main, i, reach, found) }
+
+      prove has_its_circle(in_circle, routes.backup, routes.main, index, reach)
+      found.push(Finding {
+        kind: :undisclosed,
+        basis: Both { main: Basis { segments: [legs[index].segment] }, backup: Basis {} },
+        spans: Both { main: [legs[index].span], backup: in_circle },
+        reach,
+      })
+    }
+  }
+
+  found
 }
 
 fn inside(legs: [Leg], circle: Circle) -> List<Span> {

@@ -12,8 +12,8 @@ test "a bridge with two names is one place, with its length on each route" {
 test "an undisclosed segment puts the other route in doubt where it passes" {
   main = through([(-500, 0), (0, 0), (500, 0)])
   backup = hiding(through([(-500, 300), (-100, 0), (100, 0)]), 1)
-  doubt = find_risks(Both { main, backup }, 20).filter(it => it.kind == :undisclosed)
-  expect doubt.map(it => it.spans) == [Both { main: [span(379, 621)], backup: [span(500, 700)] }]
+  hidden = find_risks(Both { main, backup }, 20).filter(it => it.kind == :undisclosed)
+  expect hidden.map(it => it.spans) == [Both { main: [span(379, 621)], backup: [span(500, 700)] }]
 }
 
 test "an undisclosed segment is a finding however far it is from the other route" {
@@ -36,7 +36,7 @@ test "the circle of doubt holds both ends of its segment, with the reach to spar
   segment: Segment,
   reach: u8,
 ) {
-  circle = circle_of_doubt(segment, reach)
+  circle = circle_of_doubt([segment], reach)
   room = circle.radius - reach
   for end in [segment.from, segment.to] {
     expect Segment { from: circle.centre, to: end }.length_squared() <= room * room
@@ -51,8 +51,9 @@ fn doubtful(sketches: [Sketch]) -> Path {
 }
 
 // The backup's metres that each undisclosed segment of the main route puts in doubt.
+// Unlike `find_risks`, the search always lists them in the main route's order.
 fn doubts(main: Path, backup: Path, reach: Int) -> List<List<Span>> {
-  find_risks(Both { main, backup }, reach)
+  search(Both { main, backup }, reach)
     .filter(it => it.kind == :undisclosed)
     .map(it => it.spans.backup)
 }
