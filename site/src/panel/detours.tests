@@ -1,6 +1,6 @@
 import json
 import test_tabs { BrowserTab, css, open_tab, role }
-import ../driving { clear_risk, click_at, enter, figures, states }
+import ../driving { clear_risk, click_at, enter, figures, open_routes, states }
 import ../rules/helpers { hiding, through }
 import ../rules/path { Path }
 import ../rules/review { Review }
@@ -194,4 +194,40 @@ test "an offer can be entered with the keyboard alone" {
   tab.type("Points", rows)
   tab.press_in("Use these points", "enter")
   expect tab.is_visible("If you take Detour 4") and figures(tab) == ["40 m", "616 m", "3 of 4"]
+}
+
+// The backup goes up a spur to the main route's exchange and back, and has one offer.
+fn open_spur(offer: Str) -> BrowserTab {
+  tab = open_routes(
+    "0,300\n500,300,Mill Exchange\n1000,300",
+    "0,0\n500,0\n500,300,Mill Exchange\n500,0\n1000,0",
+  )
+  tab.click("Detours")
+  tab.click("Type or paste a detour for Corvid Fibre")
+  tab.type("Points", offer)
+  tab.click("Use these points")
+  tab
+}
+
+// The metres shared and the risks left, as it is now and with the offer that was added last.
+fn now_and_offered(tab: BrowserTab) -> List<Text> {
+  (shared, risks) = (column(tab, 2), column(tab, 4))
+  [shared[0], risks[0], shared[shared.size - 1], risks[risks.size - 1]]
+}
+
+test "an offer that starts partway up a spur keeps the exchange at its end" {
+  tab = open_spur(each("500,100\n1000,0", "1000,0\n500,100"))
+  expect now_and_offered(tab) == ["30 m", "2", "30 m", "2"]
+  expect offers_saying(tab, "Best").is_empty()
+  tab.click("Take this detour")
+  tab.click("Routes")
+  expect tab.texts(css(".side-backup h3 small")) == ["1,510 m"]
+  tab.click("Type or paste the backup route")
+  expect tab.value("Points") == "0,0\n500,0\n500,300,Mill Exchange,building,30\n500,100\n1000,0\n"
+}
+
+test "an offer that starts before a spur drops it, and is best" {
+  tab = open_spur("400,0\n1000,0")
+  expect now_and_offered(tab) == ["30 m", "2", "0 m", "0"]
+  expect offers_saying(tab, "Best") == ["Detour 4"]
 }
