@@ -1,4 +1,5 @@
-import ./helpers { Cell, hiding, naming, through }
+import ./helpers { Cell, hiding, naming, point, through }
+import ./path { Site }
 
 fn route() -> Path {
   naming(hiding(through([(0, 0), (100, 0), (200, 0), (300, 0), (400, 0)]), 2), 3, "Mill", :building)
@@ -75,4 +76,85 @@ test "a detour takes away just the spurs between its ends, whichever way the rou
     is_bypassed = min(leaves, rejoins) < cell < max(leaves, rejoins)
     expect left.has(Point { east: cell * 10, north: 50 }) == (has_spur[cell] and not is_bypassed)
   }
+}
+
+table Heading | east: Int | north: Int {
+  right       | 10        | 0
+  up          | 0         | 10
+  left        | -10       | 0
+  down        | 0         | -10
+}
+
+type Paces = Int where 1 <= it <= 3
+
+data Move { heading: Heading, paces: Paces, is_disclosed: Bool }
+
+// A route that wanders over a few streets, so that it often turns back or crosses itself. Each of
+// its stops is a site with a name of its own.
+fn wandering(moves: [Move]) -> Path {
+  var path = through([(0, 0)]), at = point(0, 0)
+  for move in moves {
+    at = point(at.east + move.heading.east * move.paces, at.north + move.heading.north * move.paces)
+    path.stops.push(Stop { at, is_disclosed: move.is_disclosed })
+  }
+
+  for i, edit stop in path.stops { stop.site = Site.called("Site {i}") }
+  path
+}
+
+// The same path, with a stop every 10 m along its streets.
+fn paced(path: Path) -> List<Stop> {
+  var stops: List<Stop> = [path.stops[0]]
+  for i, segment in path.segments() {
+    is_street = segment.from.east == segment.to.east or segment.from.north == segment.to.north
+    paces = if is_street { segment.length() / 10 } else { 1 }
+    for pace in 1..paces {
+      at = segment.point_at(F64(pace) / F64(paces))
+      stops.push(Stop { at, is_disclosed: segment.is_disclosed })
+    }
+
+    stops.push(path.stops[i + 1])
+  }
+
+  stops
+}
+
+test "on any route, a detour replaces the shortest part between its ends, and the earliest of equals" (
+  moves: [Move; 8],
+  picks: [u8; 2],
+) {
+  road = wandering(moves)
+  walk = paced(road)
+  ends = picks.map(pick => walk[Int(pick) % walk.size].at)
+  if ends[0] == ends[1] { return }
+  far = Stop { at: point(555, 777) }
+  spliced = splice(road, Path { stops: [Stop { at: ends[0] }, far, Stop { at: ends[1] }] })
+  for gap in 1..walk.size {
+    for i in 0..walk.size - gap {
+      (leaves, rejoins) = (walk[i], walk[i + gap])
+      if leaves.at == rejoins.at or not ends.has(leaves.at) or not ends.has(rejoins.at) { continue }
+      expected = walk[..i + 1] + [far, Stop { ..rejoins, is_disclosed: true }] + walk[i + gap + 1..]
+      expect paced(spliced else panic("it fits")) == expected
+      return
+    }
+  }
+
+  panic("both ends are on the walk")
+}
+
+test "on a slanting spur, an offer from any point keeps the site at its tip" (
+  to: [i8; 2],
+  share: u8,
+  is_reversed: Bool,
+) {
+  var road = naming(
+    through([(-500, 0), (0, 0), (Int(to[0]) * 7, Int(to[1]).abs() * 11 + 50), (0, 0), (500, 0)]),
+    2,
+    "Mill",
+    :building,
+  )
+  start = road.segments()[1].point_at(F64(share) / 255.0)
+  if is_reversed { road.stops.reverse() }
+  spliced = splice(road, through([(start.east, start.north), (each(-500, 500), 0)]))
+  expect (spliced else panic("it fits")).stops.any(stop => stop.site is not none)
 }
