@@ -42,7 +42,11 @@ These are proved, in site/src/rules, for every call that returns. Each says wher
   of radius that's lost to rounding, and doesn't move it (proofs/bending.stet).
 - **What remains of an undisclosed segment stays undisclosed** when a point is added to it, moved or
   removed, or a detour is taken. A detour's own segments are as disclosed as they were offered
-  (path.stet, detour.stet, study.stet). Where a detour joins its route is only tested.
+  (path.stet, detour.stet, study.stet).
+- **A detour never replaces more of its route than it has to.** Of the parts between a pass of one
+  end and a pass of the other, it takes the shortest, and the earliest of equals. Every segment
+  before and after that part stays (detour.stet). Finding the passes and measuring the parts are only
+  tested.
 - **Overlapping risks count once.** Each route's shared length is the number of its metres that are
   in at least one stretch or shared site that isn't cleared (assessment.stet, exposure.stet).
 - **Swapping the routes finds the same places,** in the same order and with the same metres. That's
@@ -110,8 +114,9 @@ lapsed rests on a segment that isn't there.
   ends. Its diameter is the run's length along its segments, and never less than the straight line.
   Its radius then has the reach and one more metre added.
 - **The headline's shared and unknown lengths** are each for whichever route has more.
-- **A detour keeps a spur at either of its ends,** if the route has a point there on the way out and
-  on the way back. Otherwise it joins at the one point that's there, or where the route first passes.
+- **A route passes a detour's end** each time that it comes within 2 m, with or without a point
+  there. So a detour keeps a spur that it starts on, or at the foot of. An offer that's meant to drop
+  a spur starts more than 2 m before it.
 - **The best detour** leaves the fewest metres shared or unknown, and then the fewest risks, and has
   to beat doing nothing. Prices are shown, but not weighed. An undisclosed offer isn't ranked. Its
   row keeps its figures and says "Path undisclosed", and it can still be tried and taken. An

@@ -1,7 +1,7 @@
 // A carrier's offer to take part of its route another way.
 import json { Json }
 import ./geometry { Point, Segment }
-import ./path { Path, Stop }
+import ./path { Leg, Pass, Path, Stop }
 import ./sides { Side }
 
 pub type Price = Int where 0 <= it <= 1_000_000_000, "Enter a whole amount, with no currency sign."
@@ -15,38 +15,74 @@ pub fn splice(route: Path, detour: Path) -> Path? {
   claim if result is some(spliced) { discloses_nothing(route, detour, spliced) }
   claim if result is some(spliced) { spliced.ends() == route.ends() }
 
+  // It never replaces more than it has to, however often the route passes its ends.
+  claim if result is some(spliced) { keeps_all_it_can(route, detour, spliced) }
+
   [start, end] = detour.ends() else return none
-  joined = try with_junctions(route, start, end)
-  leaves = try joined.stop_at(start)
-  rejoins = try joined.stop_at(end)
-  if leaves == rejoins { return none }
-
-  way = if leaves < rejoins { detour } else { backwards(detour) }
-  last = max(leaves, rejoins)
-  first = last_visit(joined, min(leaves, rejoins), last)
-  prove every i, part in joined.segments() {
-    first <= i < last or any whole in route.segments() { remains_of(part, whole, [start, end]) }
-  }
-
+  if start == end { return none }
+  cut = try shortest_cut(route, start, end)
+  way = if cut.leaves.point == start { detour } else { backwards(detour) }
   prove every offered in detour.segments() {
     any part in way.segments() { is_same_way(part, offered) }
   }
 
-  replace_between(joined, first, last, way)
+  join(up_to(route, cut.leaves), way, onward_from(route, cut.rejoins))
 }
 
-// A route may come back to a stop, as it does from a spur. A detour leaves at the last visit before
-// `limit`, so that it gets no credit for the spur.
-fn last_visit(route: Path, stop: Size, limit: Size) -> Size {
-  proved require stop < limit < route.stops.size
-  claim stop <= result < limit and route.stops[result].at == route.stops[stop].at
+// The part of a route between two passes. It begins `from` metres along the route.
+data Cut { leaves: Pass, rejoins: Pass, from: Int, length: Int }
 
-  var visit = stop
-  for i in stop..limit {
-    if route.stops[i].at == route.stops[stop].at { visit = i }
+fn shortest_cut(route: Path, start: Point, end: Point) -> Cut? {
+  claim if result is some(cut) { is_shortest(cut, route, start, end) }
+
+  (legs, at_end) = (route.legs(), route.passes_of(end))
+  cuts = route.passes_of(start).flat_map(one => at_end.map(other => between(legs, one, other)))
+
+  // A stop is passed by two segments. The cut that has fewer segments leaves the stop on the route.
+  cuts.min_by(cut => (cut.length, cut.from, cut.rejoins.segment - cut.leaves.segment))
+}
+
+// A cut is measured in pieces, so that rounding makes it the same length in either direction.
+fn between(legs: [Leg], one: Pass, other: Pass) -> Cut {
+  is_in_order = place(legs, one) <= place(legs, other)
+  (leaves, rejoins) = if is_in_order { (one, other) } else { (other, one) }
+  (first, last) = (legs[leaves.segment], legs[rejoins.segment])
+  length = if leaves.segment == rejoins.segment {
+    leaves.at.distance_to(rejoins.at)
+  } else {
+    leaves.at.distance_to(first.segment.to)
+      + (last.span.from - first.span.to)
+      + last.segment.from.distance_to(rejoins.at)
   }
 
-  visit
+  Cut { leaves, rejoins, from: first.span.from + first.segment.from.distance_to(leaves.at), length }
+}
+
+fn place(legs: [Leg], pass: Pass) -> (Int, Int) {
+  (pass.segment, legs[pass.segment].segment.ahead(pass.point))
+}
+
+// Every segment before and after the shortest cut is still there, in its place.
+spec fn keeps_all_it_can(route: Path, detour: Path, spliced: Path) -> Bool {
+  (was, now) = (route.segments(), spliced.segments())
+  any cut: Cut {
+    is_shortest(cut, route, detour.ends()[0], detour.ends()[1])
+      and now.starts_with(was[..cut.leaves.segment])
+      and now.ends_with(was[cut.rejoins.segment + 1..])
+  }
+}
+
+// It's between a pass of each point. No other such cut is shorter, or as short and earlier.
+spec fn is_shortest(cut: Cut, route: Path, start: Point, end: Point) -> Bool {
+  (any one in route.passes_of(start) {
+    any other in route.passes_of(end) { cut == between(route.legs(), one, other) }
+  })
+    and every one in route.passes_of(start) {
+      every other in route.passes_of(end) {
+        spec rival = between(route.legs(), one, other)
+        (cut.length, cut.from) <= (rival.length, rival.from)
+      }
+    }
 }
 
 // Each segment is either one of the detour's or what remains of one of the route's, and is just as
@@ -74,59 +110,44 @@ spec fn is_cut_from(part: Segment, whole: Segment, junction: Point) -> Bool {
   part == Segment { ..whole, to: junction } or part == Segment { ..whole, from: junction }
 }
 
-// If both junctions fall in one segment, the piece between them is the one that's replaced.
-fn with_junctions(route: Path, start: Point, end: Point) -> Path? {
-  claim if result is some(joined) { joined.ends() == route.ends() }
-  claim if result is some(joined) {
-    every i, part in joined.segments() {
-      (any whole in route.segments() { remains_of(part, whole, [start, end]) })
-        or (joined.stop_at(start) == i and joined.stop_at(end) == i + 1)
-        or (joined.stop_at(end) == i and joined.stop_at(start) == i + 1)
-    }
-  }
+// The route as far as a junction, which is given a stop if it has none.
+fn up_to(route: Path, pass: Pass) -> Path {
+  proved require pass.segment + 1 < route.stops.size
+  spec whole = route.segments()[pass.segment]
+  claim result.segments()
+    == route.segments()[..pass.segment]
+      + if whole.from == pass.point { [] } else { [Segment { ..whole, to: pass.point }] }
+  claim result.stops.first()?.at == route.stops[0].at and result.stops.last()?.at == pass.point
 
-  with_junction(try with_junction(route, start), end)
+  kept = route.stops[..pass.segment + 1]
+  if route.stops[pass.segment].at == pass.point { return Path { stops: kept } }
+  junction = Stop { at: pass.point, is_disclosed: route.stops[pass.segment + 1].is_disclosed }
+  Path { stops: kept + [junction] }
 }
 
-// The route with a stop at `point`, or none if it doesn't pass there.
-fn with_junction(take route: Path, point: Point) -> Path? {
-  claim if result is some(joined) { joined.ends() == (old route).ends() }
-  claim if result is some(joined) {
-    every part in joined.segments() {
-      any whole in (old route).segments() { part == whole or is_cut_from(part, whole, point) }
-    }
-  }
+fn onward_from(route: Path, pass: Pass) -> Path {
+  proved require pass.segment + 1 < route.stops.size
+  spec whole = route.segments()[pass.segment]
+  claim result.segments()
+    == (if whole.to == pass.point { [] } else { [Segment { ..whole, from: pass.point }] })
+      + route.segments()[pass.segment + 1..]
+  claim result.stops.first()?.at == pass.point and result.stops.last()?.at == route.stops.last()?.at
 
-  claim if result is some(joined) {
-    if (old route).stop_at(point) is none {
-      stops_once_at(joined, point) and every other: Point {
-        if other != point and stops_once_at(old route, other) { stops_once_at(joined, other) }
-      }
-    } else {
-      joined == old route
-    }
-  }
-
-  if route.stop_at(point) is none { route.bend(try route.segment_through(point), point) }
-  route
-}
-
-spec fn stops_once_at(path: Path, point: Point) -> Bool {
-  every j, later in path.stops {
-    every i in 0..j { path.stops[i].at != point or later.at != point }
-  }
+  kept = route.stops[pass.segment + 1..]
+  Path { stops: if kept[0].at == pass.point { kept } else { [Stop { at: pass.point }] + kept } }
 }
 
 // The route keeps its own stops at the two ends, since they may be named sites.
-fn replace_between(route: Path, first: Size, last: Size, way: Path) -> Path {
-  proved require first < last < route.stops.size and way.is_drawn()
-  proved require way.ends() == [route.stops[first].at, route.stops[last].at]
-  claim result.segments() == route.segments()[..first] + way.segments() + route.segments()[last..]
-  claim result.ends() == route.ends()
+fn join(before: Path, way: Path, after: Path) -> Path {
+  proved require way.is_drawn()
+  proved require before.stops.last()?.at == way.ends()[0]
+    and after.stops.first()?.at == way.ends()[1]
+  claim result.segments() == before.segments() + way.segments() + after.segments()
+  claim result.ends() == [before.stops[0].at, after.stops[after.stops.size - 1].at]
 
   end = way.stops.size - 1
-  arrival = Stop { ..route.stops[last], is_disclosed: way.stops[end].is_disclosed }
-  Path { stops: route.stops[..first + 1] + way.stops[1..end] + [arrival] + route.stops[last + 1..] }
+  arrival = Stop { ..after.stops[0], is_disclosed: way.stops[end].is_disclosed }
+  Path { stops: before.stops + way.stops[1..end] + [arrival] + after.stops[1..] }
 }
 
 // Each stop speaks for the segment that arrives at it, so that moves along by one.

@@ -158,3 +158,28 @@ test "on a slanting spur, an offer from any point keeps the site at its tip" (
   spliced = splice(road, through([(start.east, start.north), (each(-500, 500), 0)]))
   expect (spliced else panic("it fits")).stops.any(stop => stop.site is not none)
 }
+
+test "a junction that's a metre or two from a stop makes no kink, and takes no stop beyond it" {
+  road = through([(0, 0), (500, 0), (502, 0), (1000, 0)])
+  (east, kept) =
+    each((499, [0, 499]), (500, [0, 500]), (501, [0, 500, 501]), (503, [0, 500, 502, 503]))
+  offer = through([(east, 0), (700, 90), (1000, 0)])
+  spliced = splice(road, offer) else panic("it fits")
+  expect spliced.points().map(it => it.east) == kept + [700, 1000]
+  expect splice(backwards(road), offer) == backwards(spliced)
+}
+
+test "a junction that's a metre off the route still finds the pass that keeps the spur" {
+  road = through([(0, 0), (500, 0), (500, 300), (502, 0), (1000, 0)])
+  start = each((500, 100), (501, 100), (500, 299), (500, 301), (500, 0))
+  spliced = splice(road, through([start, (1000, 0)])) else panic("it fits")
+  expect spliced.points().has(point(500, 300))
+}
+
+test "an offer with both ends on a slanting spur replaces the way out" (to: [i8; 2], a: u8, b: u8) {
+  tip = (Int(to[0]) * 7, Int(to[1]) * 11)
+  road = through([(0, 0), tip, (0, 0)])
+  ends = [a, b].map(share => road.segments()[0].point_at(F64(share) / 255.0))
+  spliced = splice(road, through(ends.map(end => (end.east, end.north)))) else return
+  expect spliced.segments().last() == road.segments()[1]
+}
