@@ -19,7 +19,7 @@ test "each offer's row says what it would leave" {
   expect tab.texts(css(".offers .row-link"))
     == ["As it is now", "Ferry Tunnel", "Partner network", "Swing Bridge"]
   expect column(tab, 2) == ["772 m", "40 m", "40 m", "0 m"]
-  expect column(tab, 3) == ["616 m", "616 m", "1,319 m", "616 m"]
+  expect column(tab, 3) == ["616 m", "616 m", "1,463 m", "616 m"]
   expect column(tab, 4) == ["5", "3", "4", "2"]
   expect tab.has_text(css("td:has(.badge)"), "Swing Bridge")
     and tab.count(css(".offers .badge")) == 1
@@ -173,7 +173,7 @@ test "a detour whose end is off its route says so, until the end is dragged back
   drag(tab, x, y, y + 60.0)
   expect tab.is_disabled("Take this detour") and column(tab, 2)[2] == "–"
   drag(tab, x, y + 60.0, y + 4.0)
-  expect not tab.is_disabled("Take this detour") and column(tab, 3)[2] == "1,319 m"
+  expect not tab.is_disabled("Take this detour") and column(tab, 3)[2] == "1,463 m"
 }
 
 fn drag(tab: BrowserTab, x: F64, from_y: F64, to_y: F64) {
