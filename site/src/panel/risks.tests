@@ -1,5 +1,5 @@
 import test_tabs { css, open_tab }
-import ../driving { clear_risk, figures, open_routes, paste_route, set_reach, states }
+import ../driving { agree, clear_risk, figures, open_routes, paste_route, set_reach, states }
 
 with test_tabs
 
@@ -143,4 +143,19 @@ test "a note with no verdict outlasts whatever leaves its risk as it is" {
 
   tab.click("Risk 1")
   expect tab.value("What the carriers said") == "Waiting for"
+}
+
+test "one name that's written two ways is paired, and the next number isn't" {
+  tab = open_tab("/")
+  paste_route(tab, "main", "0,0\n500,0,MH-1204\n1000,0")
+  paste_route(tab, "backup", "0,40\n500,40,MH1204\n1000,40")
+  agree(tab)
+  tab.click("Risks")
+  expect tab.texts(css(".risk strong")) == ["MH-1204 / MH1204"]
+  totals = tab.texts(css(".tally li"))
+  expect (totals[1], totals[5]) == ("2 m suspected", "30 m suspected")
+  paste_route(tab, "backup", "0,40\n500,40,MH1205\n1000,40")
+  agree(tab)
+  tab.click("Risks")
+  expect states(tab) == []
 }
