@@ -41,3 +41,56 @@ fn made_of(picks: [u8]) -> Text {
 test "nor does it for names that nearly agree" (first: [u8], second: [u8]) {
   expect likeness(made_of(first), made_of(second)) == likeness(made_of(second), made_of(first))
 }
+
+// Pieces of names, in small letters and in capitals. Many are filler if they stand alone.
+table Piece | small: Str | capital: Str {
+  manhole   | "mh"       | "MH"
+  saint     | "st"       | "ST"
+  the       | "the"      | "THE"
+  bridge    | "bridge"   | "BRIDGE"
+  mill      | "mill"     | "MILL"
+  twelve    | "12"       | "12"
+  four      | "04"       | "04"
+  street    | "straße"   | "STRASSE"
+  russian   | "мост"     | "МОСТ"
+  gas       | "ガス"     | "ガス"
+  adlam     | "𞤢"        | "𞤀"
+}
+
+const dividers: List<Text> = [
+  "",
+  "",
+  " ",
+  "-",
+  ". ",
+  "/",
+  "_",
+  "'",
+  "#",
+  "\u{a0}",
+  "–",
+  "・",
+  "「",
+  "।",
+]
+
+data Writing { is_capital: Bool, divider: u8 }
+
+fn written(pieces: [Piece], ways: [Writing]) -> Text {
+  var name = ""
+  for i, piece in pieces {
+    name.add(if ways[i].is_capital { piece.capital } else { piece.small })
+    name.add(dividers[Int(ways[i].divider) % dividers.size])
+  }
+
+  name
+}
+
+test "the same letters and digits match, whatever their capitals, spaces and punctuation" (
+  pieces: [Piece; 4],
+  first: [Writing; 4],
+  second: [Writing; 4],
+) {
+  some_pieces = pieces[..each(1..=4)]
+  expect likeness(written(some_pieces, first), written(some_pieces, second)) == :same
+}
