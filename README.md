@@ -68,7 +68,7 @@ These are proved, in site/src/rules, for every call that returns. Each says wher
   (comparison.stet).
 - **Two sites are always listed as a risk if they're within reach, or within 250 m with names that
   match or are alike,** whatever their kinds (survey.stet). It doesn't matter which name comes first
-  (names.stet). Which names are alike is only tested, as are the other ways that sites pair.
+  (names.stet). Which names match or are alike is only tested, as are the other ways that sites pair.
 - **A pasted name whose kind the page can't tell never becomes a site unless you agree** to that
   name on that line (listing.stet). Reading the rows, finding a listed word and the dialog that asks
   are only tested.
@@ -105,7 +105,8 @@ lapsed rests on a segment that isn't there.
 - **Sites are paired** if they're close, whatever they're called. Sites of one kind are also paired
   within 60 m, within 250 m if their names are alike, and within 1 km if their names match. Sites of
   different kinds are paired within 250 m if their names match or are alike. This is a guess, with
-  English filler words.
+  English filler words. Names with the same letters and digits in the same order always match,
+  whatever their capitals, spaces and punctuation, though "MH1204" is still guessed to be a building.
 - **An undisclosed segment** counts as a straight line. The other route is unknown too, inside a
   circle round that line. Outside the circle it counts as separate, though the hidden cable could
   be anywhere.

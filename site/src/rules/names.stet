@@ -1,5 +1,6 @@
 // Whether two carriers' names might be for the same place. This is a guess, for a person to check.
 import text_search
+import unicode
 
 pub type Likeness = unlike | alike | same
 
@@ -10,10 +11,14 @@ const filler = """
   bridge br brg bdg crossing xing tunnel chamber manhole mh jb cabinet cab
   """
 
-// Names are the same if every telling word of each is in the other, and alike if any is.
+// Names are the same if they're spelt the same, or every telling word of each is in the other.
+// They're alike if any such word is.
 pub fn likeness(first: Str, second: Str) -> Likeness {
   claim never panics
   claim terminates
+
+  // This comes first, since what's filler depends on where a name is divided into words.
+  if spelling(first) == spelling(second) and not spelling(first).is_empty() { return :same }
 
   (ours, theirs) = (telling_words(first), telling_words(second))
   if ours.is_empty() or theirs.is_empty() { return :unlike }
@@ -49,6 +54,16 @@ proof fn sharing_is_mutual(ours: [Text], theirs: [Text]) {
 
 proof fn words_are_mutual(first: Str, second: Str) {
   claim are_one_word(first, second) == are_one_word(second, first)
+}
+
+// Just a name's letters and digits, in any script, without capitals or accents.
+fn spelling(name: Str) -> Text {
+  var letters = ""
+  for char in text_search.fold(name).chars {
+    if unicode.is_word_char(char) { letters.push_char(char) }
+  }
+
+  letters
 }
 
 fn words(name: Str) -> List<Text> {

@@ -21,6 +21,7 @@ test "one shared word, or the initials, make names alike" {
 test "filler alone, or a number that's nearly the same, doesn't" {
   expect likeness("Mill Street Exchange", "King Street Exchange") == :unlike
   expect likeness("Chamber 12045", "Chamber 12046") == :unlike
+  expect likeness("MH-1204", "MH1205") == :unlike and likeness("MH-1204", "MH1240") == :unlike
   expect likeness("Mill Road", "Hill Road") == :unlike
   expect likeness("", "—") == :unlike
 }
