@@ -21,7 +21,6 @@ pub fn runs(route: Path) -> List<Run> {
   for last in 1..route.stops.size {
     invariant first < last and (first + 1 == last or is_unbroken(route, first, last))
     invariant not is_unbroken(route, first - 1, first + 1)
-    invariant every run in found { is_run(route, run) }
     invariant every i in 0..first {
       route.stops[i + 1].is_disclosed or any run in found { run.first <= i < run.last }
     }

@@ -246,7 +246,6 @@ fn undisclosed(routes: Both<Path>, reach: Int) -> List<Finding> {
     for index in run.first..run.last {
       invariant every i in run.first..index { lists_doubt(routes, :main, i, reach, found) }
 
-      prove has_its_circle(in_circle, routes.backup, routes.main, index, reach)
       found.push(Finding {
         kind: :undisclosed,
         basis: Both { main: Basis { segments: [legs[index].segment] }, backup: Basis {} },

@@ -47,6 +47,7 @@ proof fn sum_is_within(a: Int, b: Int, p: Int, c: Int, d: Int, q: Int) {
   require p > 0 and q > 0 and a * a + b * b < p * p and c * c + d * d < q * q
   claim (a + c) * (a + c) + (b + d) * (b + d) < (p + q) * (p + q)
 
+  // These steps bound the product of the two sides, as Cauchy and Schwarz did.
   prove (a * q - c * p) * (a * q - c * p) + (b * q - d * p) * (b * q - d * p) >= 0
   prove (a * a + b * b) * q * q <= p * p * q * q
   prove (c * c + d * d) * p * p <= p * p * q * q
