@@ -43,10 +43,10 @@ These are proved, in site/src/rules, for every call that returns. Each says wher
 - **What remains of an undisclosed segment stays undisclosed** when a point is added to it, moved or
   removed, or a detour is taken. A detour's own segments are as disclosed as they were offered
   (path.stet, detour.stet, study.stet).
-- **A detour never replaces more of its route than it has to.** Of the parts between a pass of one
-  end and a pass of the other, it takes the shortest, and the earliest of equals. Every segment
-  before and after that part stays (detour.stet). Finding the passes and measuring the parts are only
-  tested.
+- **A detour never replaces more of its route than it has to.** Every segment stays that's before
+  or after the shortest part between a pass of one end and a pass of the other, or the earliest of
+  equals (detour.stet). Finding the passes and measuring the parts are only tested, as are the sites
+  that stay.
 - **Overlapping risks count once.** Each route's shared length is the number of its metres that are
   in at least one stretch or shared site that isn't cleared (assessment.stet, exposure.stet).
 - **Swapping the routes finds the same places,** in the same order and with the same metres. That's
@@ -68,7 +68,7 @@ These are proved, in site/src/rules, for every call that returns. Each says wher
   (comparison.stet).
 - **Two sites are always listed as a risk if they're within reach, or within 250 m with names that
   match or are alike,** whatever their kinds (survey.stet). It doesn't matter which name comes first
-  (names.stet). Which names match or are alike is only tested, as are the other ways that sites pair.
+  (names.stet). Which names match or are alike is only tested, as are other ways that sites pair.
 - **A pasted name whose kind the page can't tell never becomes a site unless you agree** to that
   name on that line (listing.stet). Reading the rows, finding a listed word and the dialog that asks
   are only tested.
@@ -106,7 +106,7 @@ lapsed rests on a segment that isn't there.
   within 60 m, within 250 m if their names are alike, and within 1 km if their names match. Sites of
   different kinds are paired within 250 m if their names match or are alike. This is a guess, with
   English filler words. Names with the same letters and digits in the same order always match,
-  whatever their capitals, spaces and punctuation, though "MH1204" is still guessed to be a building.
+  whatever their capitals, spaces and punctuation, though "MH1204" is guessed to be a building.
 - **An undisclosed segment** counts as a straight line. The other route is unknown too, inside a
   circle round that line. Outside the circle it counts as separate, though the hidden cable could
   be anywhere.
@@ -116,8 +116,8 @@ lapsed rests on a segment that isn't there.
   Its radius then has the reach and one more metre added.
 - **The headline's shared and unknown lengths** are each for whichever route has more.
 - **A route passes a detour's end** each time that it comes within 2 m, with or without a point
-  there. So a detour keeps a spur that it starts on, or at the foot of. An offer that's meant to drop
-  a spur starts more than 2 m before it.
+  there. So a detour keeps a spur that it starts on, or at the foot of. An offer that's meant to
+  drop a spur starts more than 2 m before it.
 - **The best detour** leaves the fewest metres shared or unknown, and then the fewest risks, and has
   to beat doing nothing. Prices are shown, but not weighed. An undisclosed offer isn't ranked. Its
   row keeps its figures and says "Path undisclosed", and it can still be tried and taken. An
