@@ -123,6 +123,34 @@ lapsed rests on a segment that isn't there.
   row keeps its figures and says "Path undisclosed", and it can still be tried and taken. An
   undisclosed segment elsewhere on a route doesn't bar an offer.
 
+## Degrees and map files
+
+- **A study is on a flat grid, or in degrees.** One with no point of a route or an offer goes into
+  degrees by its first file, or by pasted rows that look like degrees: all within 180, with a decimal
+  point somewhere, or else under the heading "Latitude". Only Undo takes it back. A study with any
+  point on the flat grid refuses both.
+- **Positions are WGS 84, latitude first.** Each is kept to the nearest metre, so the last of its six
+  decimals may not be as you gave it. Rows in degrees under a heading that puts east or x first are
+  refused.
+- **The limit is 200 km** from the first position that the study was given, which for a file is the
+  start of the first line that's used. Within that, distances are true to 0.1%, plus the rounding of
+  each point and each segment to whole metres. That rounding adds up on a line whose points are only
+  a few metres apart. North is straight up at the first position. 200 km east or west of it, north
+  leans by about 2° in Britain, and by more toward the poles.
+- **A gap of over 2 m between a file's lines, or a line that's marked undisclosed, never arrives as
+  disclosed.** Gaps, and a point's 25 m, are measured before anything is rounded to metres. Gaps that
+  are the same to the centimetre are equals. Ends within 2 m meet at the one that's further west.
+- **Every line and point in a file is either used, or shown as left out** before you agree. That
+  includes a point with no name, a line with one point, a site on the end of a detour, and KML's
+  rings, tracks, overlays and links. A gap isn't a line, so it takes no sites. A line that goes
+  beyond 200 km stops the file from being used, until you leave it out.
+- **A shape's name** is its placemark's, or its feature's property "name", in any capitals. A
+  folder's name doesn't count.
+- **A position always means the same place,** whatever is opened or redrawn later.
+- **A route runs the way that its file's first line does,** unless fewer answers would lapse if it
+  ran the other way. So a revised file can have its lines in another order or direction. A new site
+  between two points redraws that segment, as a bend does.
+
 ## The code
 
 In site/src, rules/ has no vars or views, and rules/proofs/ has its longer proofs. desk.stet holds
