@@ -1,4 +1,4 @@
-import test_tabs { BrowserTab, css, open_tab }
+import test_tabs { BrowserTab, css, open_tab, wait }
 import ../driving { agree, figures, paste_route }
 
 with test_tabs
@@ -59,4 +59,15 @@ test "a detour's names are asked about too" {
   expect asked(tab) == ["Line 2: “withheld”"] and tab.count(css(".offers .row-link")) == 4
   agree(tab)
   expect tab.is_visible("If you take Detour 4") and tab.count(css("dialog")) == 0
+}
+
+test "the question is in the middle of the window" {
+  tab = open_tab("/")
+  (width, height) = each((1280, 800), (390, 740))
+  tab.resize(width, height)
+  paste_route(tab, "main", "0,0\n2000,0,unknown")
+  wait(1s)
+  box = tab.bounding_boxes(css("dialog"))[1]
+  expect (box.x + box.width / 2.0 - F64(width) / 2.0).abs() < 1.0
+  expect (box.y + box.height / 2.0 - F64(height) / 2.0).abs() < 1.0
 }
