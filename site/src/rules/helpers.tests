@@ -1,10 +1,13 @@
 // Short ways to write the rules' values in tests.
 import time
 import ./geometry { Coordinate, Point, Segment, Span }
+import ./globe { Latitude, Longitude, Position }
 import ./review { Reply, Verdict }
 import ./path { Path, Site, SiteKind, Stop }
 
 pub fn point(east: Coordinate, north: Coordinate) -> Point { Point { east, north } }
+
+pub fn position(latitude: Latitude, longitude: Longitude) -> Position { Position { latitude, longitude } }
 
 pub fn segment(
   east: Coordinate,
