@@ -5,6 +5,7 @@ import widgets/toasts
 import ./attention
 import ./rules/example
 import ./rules/geometry { Point }
+import ./rules/globe { too_far }
 import ./rules/path { Path }
 import ./rules/study { Line, Study }
 
@@ -43,10 +44,17 @@ pub fn change(make_change: fn(edit Study)) {
   var changed = copy @saved.value
   make_change(edit changed)
   if changed == @saved.value { return }
+  if @saved.value.origin is some(origin) and changed.origin != origin {
+    panic("a study keeps its origin")
+  }
+
+  if not changed.is_within_range() { return refuse_far_point() }
   announce_lapses(@saved.value, changed)
   @history.record(@saved.value)
   @saved.set(changed)
 }
+
+pub fn refuse_far_point() { toasts.show("That's {too_far}.", kind: :warning) }
 
 pub fn replace_study(other: Study) {
   if other != @saved.value { @history.record(@saved.value) }
@@ -95,7 +103,10 @@ pub fn drop() {
 pub fn cancel_drag() { @drag = none }
 
 fn dragged(take shown: Study, drag: Drag?) -> Study {
-  if drag is some(held) and held.to is some(to) { shown.move_stop(held.line, held.index, to) }
+  if drag is some(held) and held.to is some(to) and shown.has_room_for(to) {
+    shown.move_stop(held.line, held.index, to)
+  }
+
   shown
 }
 

@@ -59,6 +59,43 @@ pub fn open_routes(main: Str, backup: Str) -> BrowserTab {
   tab
 }
 
+pub fn new_study() -> BrowserTab {
+  tab = open_tab("/")
+  choose_from(tab, "Study", "New study")
+  tab
+}
+
+// Two routes in degrees, which share one stretch.
+pub const main_rows = "51.49,-0.11\n51.5,-0.11\n51.5,-0.08"
+pub const backup_rows = "51.505,-0.1\n51.5001,-0.1\n51.5001,-0.09\n51.505,-0.09"
+
+pub fn open_degrees() -> BrowserTab {
+  tab = new_study()
+  paste_route(tab, "main", main_rows)
+  paste_route(tab, "backup", backup_rows)
+  tab.click("Select")
+  tab
+}
+
+// Whether each text ends with its length. That may be 3 m off, or 0.1% if that's more.
+pub fn are_lengths(texts: [Text], expected: [Int]) -> Bool {
+  lengths = texts.filter_map(
+    text => text.replace(",", "").words().list().filter_map(it => it.to_int()).last()
+  )
+  lengths.size == expected.size
+    and List
+      .filled_by(lengths.size, i => (lengths[i] - expected[i]).abs() <= max(3, expected[i] / 1000))
+      .all(it => it)
+}
+
+// Whether a position has six decimals, and is within so many metres of one in London.
+pub fn is_near(shown: Str, latitude: F64, longitude: F64, metres: F64 = 1.0) -> Bool {
+  cells = shown.split(',').list().map(cell => cell.trim())
+  [north, east] = cells.filter_map(cell => cell.to_float()) else return false
+  cells.all(cell => cell.cut('.').1?.size == 6)
+    and ((north - latitude) * 111_260.0).hypot((east - longitude) * 69_440.0) <= metres
+}
+
 pub fn set_reach(tab: BrowserTab, reach: Int) {
   tab.click("Routes")
   enter(tab, "Close means within", "{reach}")

@@ -15,7 +15,7 @@ fn large() -> Study {
       i => (500_000 + (i - i / 10) * 110, 5_000_000 + if i / 10 % 2 == 0 { 200 } else { -200 }),
     )
   )
-  Study { ..Study.blank(), review: Review(Both { main, backup }) }
+  Study.of(Both { main, backup })
 }
 
 test "routes of 400 points are compared, panned and dragged" with test_tabs {

@@ -47,6 +47,7 @@ pub fn set_undisclosed(is_on: Bool) { @is_undisclosed = is_on }
 // The new stop is selected, so that it can be named before the next click.
 pub fn extend_route(drawn: Side, at: Point) {
   if @loose_end == at { return }
+  if not desk.study.has_room_for(at) { return desk.refuse_far_point() }
   stop = next_stop(at)
   desk.change_path(:route(drawn), path => path.stops.push(stop))
   attention.select(:stop(:route(drawn), desk.study.route(drawn).stops.size - 1))
@@ -57,6 +58,7 @@ pub fn extend_detour(drawn: Side, at: Point) {
   is_on_route = desk.study.route(drawn).passes(at)
   start = @unfinished.stops.first()?.at
   if at == start or at == @loose_end or (start is none and not is_on_route) { return }
+  if not desk.study.has_room_for(at) { return desk.refuse_far_point() }
   stop = next_stop(at)
   @unfinished.stops.push(stop)
   if start is not none and is_on_route { add_detour(drawn, copy @unfinished) }

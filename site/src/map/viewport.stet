@@ -15,9 +15,7 @@ pub fn resize(width: F64, height: F64) {
 }
 
 pub fn fit() {
-  study = desk.study
-  paths = [study.route(:main), study.route(:backup)] + study.detours.map(detour => detour.path)
-  @camera.frame(paths.flat_map(path => path.points()))
+  @camera.frame(desk.study.points())
   @is_fitted = true
 }
 

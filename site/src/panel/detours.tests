@@ -3,7 +3,6 @@ import test_tabs { BrowserTab, css, open_tab, role }
 import ../driving { clear_risk, click_at, enter, figures, open_routes, states }
 import ../rules/helpers { hiding, through }
 import ../rules/path { Path }
-import ../rules/review { Review }
 import ../rules/sides { Both }
 import ../rules/study { Study }
 
@@ -36,7 +35,7 @@ fn offers_saying(tab: BrowserTab, words: Str) -> List<Text> {
 fn open_upriver(first_offer: Path) -> BrowserTab {
   main = through([(-500, 0), (0, 0), (0, 1000), (400, 1000), (400, 0), (900, 0)])
   backup = through([(0, -500), (0, 0), (0, 1000), (400, 1000), (400, 0), (400, -500)])
-  var study = Study { ..Study.blank(), review: Review(Both { main, backup }) }
+  var study = Study.of(Both { main, backup })
   study.add_detour(:backup, first_offer)
   study.add_detour(:backup, through([(0, 400), (400, 400)]))
   tab = open_tab("/")

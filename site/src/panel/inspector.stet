@@ -1,8 +1,11 @@
 // The card that edits the selected point or segment.
 import icons { Icon }
+import widgets/toasts
 import ../attention
 import ../desk
 import ../rules/geometry { Point, Segment }
+import ../rules/globe { Position, coordinates }
+import ../rules/listing { read_point }
 import ../rules/path { Site, SiteKind, Stop }
 import ../rules/study { Line, Part }
 import ../rules/wording { line_name, metres }
@@ -48,18 +51,38 @@ view StopFields(line: Line, index: Size, stop: Stop) {
     />
   }
   <div class="pair">
-    <label>
-      "East (m)" <input value={stop.at.east} on.change={move(Point { ..stop.at, east: value })}/>
-    </label>
-    <label>
-      "North (m)" <input value={stop.at.north} on.change={move(Point { ..stop.at, north: value })}/>
-    </label>
+    if desk.study.origin is some(origin) {
+      <DegreeFields at={stop.at} origin={origin} on.move={move(value)}/>
+    } else {
+      <label>
+        "East (m)" <input value={stop.at.east} on.change={move(Point { ..stop.at, east: value })}/>
+      </label>
+      <label>
+        "North (m)"
+        <input value={stop.at.north} on.change={move(Point { ..stop.at, north: value })}/>
+      </label>
+    }
   </div>
   if not is_junction {
     <button class="small" on.click={desk.remove_stop(line, index)}>
       <Icon name={icons.trash_2}/>"Remove point"
     </button>
   }
+}
+
+view DegreeFields(at: Point, origin: Position, on.move: Point) {
+  (latitude, longitude) = coordinates(at, origin)
+
+  fn move(first: Str, second: Str) {
+    to = read_point(first.trim(), second.trim(), origin) catch e {
+      return toasts.show("That position {e.why}.", kind: :warning)
+    }
+
+    on.move(to)
+  }
+
+  <label>"Latitude" <input value={latitude} on.change={move(value, longitude)}/></label>
+  <label>"Longitude" <input value={longitude} on.change={move(latitude, value)}/></label>
 }
 
 // A point is a site for as long as it has a name.

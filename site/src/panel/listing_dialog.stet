@@ -9,10 +9,21 @@ import ../rules/sides { Side }
 
 pub type Subject = route | detour
 
+const sample_in_metres =
+  "200, 300, Dock Road PoP\n520, 300\n900, 640, Old Bridge, bridge, 80\n1400, 700, undisclosed"
+
+const sample_in_degrees = "51.5, -0.1, Dock Road PoP\n51.5, -0.095\n51.503, -0.09, Old Bridge, bridge, 80\n51.504, -0.083, undisclosed"
+
 pub view ListingDialog(subject: Subject, side: Side, on.close) {
-  var text = if subject == :route { listing.write(desk.study.route(side)) } else { "" }
+  var text = if subject == :route {
+    listing.write(desk.study.route(side), desk.study.origin)
+  } else {
+    ""
+  }
+
   var problem = ""
   var unclear: List<Unclear> = []
+  is_flat = desk.study.origin is none
 
   fn apply(agreed: [Unclear]) {
     enter(subject, side, @text, agreed) catch e {
@@ -33,17 +44,21 @@ pub view ListingDialog(subject: Subject, side: Side, on.close) {
     <form on.submit={apply([])}>
       <h2>"{side.label} {subject.name}"</h2>
       <p>
-        "Give each point a row: metres east, metres north, and if it's a site, its name, kind and length. "
+        "Give each point a row: "
+        if is_flat { "metres east, metres north" } else { "latitude, longitude" }
+        ", and if it's a site, its name, kind and length. "
         "End a row with " <code>"undisclosed"</code> " if the way to that point isn't known."
         if subject == :detour {
           " Start where it leaves the route, and end where it rejoins."
+        } else if is_flat and desk.study.takes_degrees() {
+          " As nothing is drawn yet, you can give latitude and longitude in place of metres."
         }
       </p>
       <textarea
         aria-label="Points"
         rows="12"
         spellcheck="false"
-        placeholder="200, 300, Dock Road PoP\n520, 300\n900, 640, Old Bridge, bridge, 80\n1400, 700, undisclosed"
+        placeholder={if is_flat { sample_in_metres } else { sample_in_degrees }}
         value={edit @text}
         on.input={@problem = ""}
       ></textarea>
@@ -88,12 +103,19 @@ view Question(names: [Unclear], on.agree, on.back) {
 }
 
 fn enter(subject: Subject, side: Side, text: Str, agreed: [Unclear]) {
+  var origin = desk.study.origin
+  if origin is none and desk.study.takes_degrees() { origin = listing.first_position(text) }
   match subject {
     :route => {
-      path = listing.read(text, agreed)
-      desk.change(study => study.redraw(:route(side), path))
+      path = listing.read(text, agreed, origin)
+      desk.change(study => {
+        if origin is some(first) { study.set_origin(first) }
+        study.redraw(:route(side), path)
+      })
+
       attention.clear()
     }
-    :detour => drawing.add_detour(side, listing.read_detour(text, desk.study.route(side), agreed))
+    :detour =>
+      drawing.add_detour(side, listing.read_detour(text, desk.study.route(side), agreed, origin))
   }
 }

@@ -1,5 +1,6 @@
 // A path as a list, like a line on a metro map. It's also how to select things without a pointer.
 import ../attention
+import ../desk
 import ../rules/describe { position }
 import ../rules/path { Path }
 import ../rules/study { Line, Part }
@@ -13,7 +14,7 @@ pub view StopList(line: Line, path: Path) {
       <li class="stop" class.site={stop.site is not none}>
         <Choice part={:stop(line, i)}>
           <span>{stop.site?.name else "Point {i + 1}"}</span>
-          <small>{position(stop.at)}</small>
+          <small>{position(stop.at, desk.study)}</small>
         </Choice>
       </li>
       segment = segments.get(i) else continue

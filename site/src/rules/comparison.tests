@@ -1,7 +1,6 @@
 import ./example
 import ./helpers { Cell, Sketch, hiding, sketched, through }
 import ./path { Stop }
-import ./review { Review }
 import ./sides { Both }
 
 fn best(study: Study) -> List<Text> {
@@ -17,7 +16,7 @@ test "the offer that leaves the fewest metres exposed is best" {
 
 test "an offer that only hides the cable isn't best, though less is known to be shared" {
   road = through([(0, 0), (1000, 0)])
-  var study = Study { ..Study.blank(), review: Review(Both { main: road, backup: road }) }
+  var study = Study.of(Both { main: road, backup: road })
   study.add_detour(:backup, hiding(road, 0))
   expect compare(study)[0].outcome == Outcome { shared: 0, unknown: 1000, exposed: 1000, risks: 1 }
   expect best(study).is_empty()
@@ -38,7 +37,7 @@ test "undisclosed offers could be discarded without changing which is best" (
   bids: [Bid; 3],
 ) {
   road = sketched(shared)
-  var study = Study { ..Study.blank(), review: Review(Both { main: road, backup: road }) }
+  var study = Study.of(Both { main: road, backup: road })
   for bid in bids {
     var way = sketched(bid.bends)
     way.stops.insert(0, Stop { at: road.stops[bid.leaves % 5].at })
@@ -53,11 +52,7 @@ test "undisclosed offers could be discarded without changing which is best" (
 
 test "an offer that leaves from the foot of a shared spur gets no credit for the spur" {
   spur = through([(0, 0), (500, 0), (500, 900), (500, 0), (1000, 0)])
-  var study = Study {
-    ..Study.blank(),
-    review: Review(Both { main: through([(510, 200), (510, 900)]), backup: spur }),
-  }
-
+  var study = Study.of(Both { main: through([(510, 200), (510, 900)]), backup: spur })
   study.add_detour(:backup, through([(500, 0), (750, -100), (1000, 0)]))
   expect compare(study)[0].outcome?.shared == 1434 and best(study).is_empty()
 }

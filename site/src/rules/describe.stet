@@ -1,6 +1,7 @@
 // A finding in words, for the page and its exports.
 import ./finding { Finding }
 import ./geometry { Point }
+import ./globe { coordinates }
 import ./names
 import ./path { Site }
 import ./sides { Side }
@@ -20,10 +21,13 @@ pub fn title(finding: Finding, study: Study) -> Text {
 
   routes = study.review.routes
   if landmark(finding, routes) is some(name) { return "{finding.kind.label} near {name}" }
-  "{finding.kind.label} at {position(anchor(finding, routes))}"
+  "{finding.kind.label} at {position(anchor(finding, routes), study)}"
 }
 
-pub fn position(point: Point) -> Text { "{point.east} E, {point.north} N" }
+pub fn position(point: Point, study: Study) -> Text {
+  (first, second) = coordinates(point, study.origin)
+  if study.origin is none { "{first} E, {second} N" } else { "{first}, {second}" }
+}
 
 // The metres that a finding covers, on whichever route it covers more of. A crossing has none.
 pub fn length(finding: Finding) -> Int {

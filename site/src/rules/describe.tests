@@ -1,6 +1,5 @@
 import ./example
 import ./helpers { Sketch, naming, sketched, through }
-import ./review { Review }
 import ./sides { Both }
 
 test "the example's risks are named by their sites" {
@@ -17,20 +16,20 @@ test "the example's risks are named by their sites" {
 
 test "one that's far from any site is named by its position" {
   routes = Both { main: through([(0, 7), (100, 7)]), backup: through([(50, -50), (50, 50)]) }
-  study = Study { ..Study.blank(), review: Review(routes) }
+  study = Study.of(routes)
   expect title(study.assess().risks[0].finding, study) == "Crossing at 50 E, 7 N"
 }
 
 test "two sites are as far apart as their points, however many segments they lie on" {
   main = naming(through([(0, 0), (20, 0), (40, 0), (500, 0)]), 0, "Ferry Tunnel", :tunnel)
   backup = naming(through([(0, 90), (0, 500)]), 0, "Ferry Tnl", :tunnel)
-  study = Study { ..Study.blank(), review: Review(Both { main, backup }) }
+  study = Study.of(Both { main, backup })
   expect reason(study.assess().risks[0].finding, study).contains("drawn 90 m apart")
 }
 
 test "any finding can be described" (main: [Sketch], backup: [Sketch]) {
   routes = Both { main: sketched(main), backup: sketched(backup) }
-  study = Study { ..Study.blank(), review: Review(routes) }
+  study = Study.of(routes)
   for risk in study.assess().risks {
     finding = risk.finding
     words = [
@@ -45,7 +44,7 @@ test "any finding can be described" (main: [Sketch], backup: [Sketch]) {
 
 test "a stretch keeps its name when the routes are swapped" {
   routes = Both { main: through([(0, 0), (1200, 0)]), backup: through([(1200, 12), (0, 12)]) }
-  var study = Study { ..Study.blank(), review: Review(routes) }
+  var study = Study.of(routes)
   expect title(study.assess().risks[0].finding, study) == "Stretch at 200 E, 0 N"
   study.swap()
   expect title(study.assess().risks[0].finding, study) == "Stretch at 200 E, 0 N"
@@ -53,12 +52,8 @@ test "a stretch keeps its name when the routes are swapped" {
 
 test "a swap changes no finding's title, size or position" (main: [Sketch], backup: [Sketch]) {
   routes = Both { main: sketched(main), backup: sketched(backup) }
-  study = Study {
-    title: "",
-    carriers: Both { main: "North", backup: "Corvid" },
-    review: Review(routes),
-  }
-
+  var study = Study.of(routes)
+  study.carriers = Both { main: "North", backup: "Corvid" }
   var swapped = copy study
   swapped.swap()
   for risk in study.assess().risks {

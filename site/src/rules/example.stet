@@ -8,13 +8,11 @@ import ./sides { Both }
 import ./study { Study }
 
 pub fn study() -> Study {
-  var example = Study {
-    title: "Aldermouth High Street",
-    carriers: Both { main: "Northline", backup: "Corvid Fibre" },
-    review: Review(Both { main: northline(), backup: corvid() }),
-    detours: detours(),
-    shows_town: true,
-  }
+  var example = Study.of(Both { main: northline(), backup: corvid() })
+  example.title = "Aldermouth High Street"
+  example.carriers = Both { main: "Northline", backup: "Corvid Fibre" }
+  example.detours = detours()
+  example.shows_town = true
 
   answer(
     edit example,

@@ -6,6 +6,8 @@ import ./geometry { Point }
 // How many metres from its origin a study may reach.
 pub const max_distance = 200_000
 
+pub const too_far = "more than 200 km from the study's first point"
+
 pub type Latitude = F64 where -90.0 <= it <= 90.0
 pub type Longitude = F64 where -180.0 <= it <= 180.0
 
@@ -19,6 +21,12 @@ pub fn Position.of(latitude: F64, longitude: F64) -> Position? {
 
 // Six decimals are about 10 cm, so a point that's written this way is read back as the same point.
 pub fn degrees(angle: F64) -> Text { angle.round_to(6).to_fixed(6) }
+
+// A point as it's written: latitude and longitude, or east and north if there's no origin.
+pub fn coordinates(point: Point, origin: Position?) -> (Text, Text) {
+  position = Position.at(point, origin else return ("{point.east}", "{point.north}"))
+  (degrees(position.latitude), degrees(position.longitude))
+}
 
 pub type Millimetres = Int where -201_000_000 <= it <= 201_000_000
 

@@ -7,7 +7,9 @@ import ./path { Path, Site, SiteKind, Stop }
 
 pub fn point(east: Coordinate, north: Coordinate) -> Point { Point { east, north } }
 
-pub fn position(latitude: Latitude, longitude: Longitude) -> Position { Position { latitude, longitude } }
+pub fn position(latitude: Latitude, longitude: Longitude) -> Position {
+  Position { latitude, longitude }
+}
 
 pub fn segment(
   east: Coordinate,

@@ -1,13 +1,16 @@
 // A route as rows of text, to type or to paste from a spreadsheet. Each row is a stop:
 //     east, north, site name, kind, length, undisclosed
-// Only the first two are needed.
+// Only the first two are needed. Where there's an origin, they're latitude and longitude instead.
 import csv
 import unicode
 import ./detour { splice }
 import ./geometry { Coordinate, Point, max_coordinate }
+import ./globe { Position, coordinates, too_far }
 import ./path { Path, Site, SiteKind, SiteLength, Stop, kind_in }
 
 pub data Unreadable { why: Text }
+
+pub const start_afresh = "This study is drawn in metres on a flat grid, so start a new study to use latitude and longitude."
 
 // A name whose kind can't be told. It may not be a site at all, but a remark such as "unknown".
 pub data Unclear { key line: Int, name: Text }
@@ -17,10 +20,11 @@ pub data Unagreed { names: List<Unclear> }
 
 data Row { line: Int, stop: Stop, gives_kind: Bool }
 
-pub fn write(path: Path) -> Text {
+pub fn write(path: Path, origin: Position? = none) -> Text {
   var writer = csv.Writer.for_programs(',', line_ending: :lf)
   for i, stop in path.stops {
-    var cells: List<Text> = ["{stop.at.east}", "{stop.at.north}"]
+    (first, second) = coordinates(stop.at, origin)
+    var cells: List<Text> = [first, second]
     if stop.site is some(site) { cells += [site.name, site.kind.name, "{site.length}"] }
     if i > 0 and not stop.is_disclosed { cells.push("undisclosed") }
     writer.write_row(cells)
@@ -29,10 +33,35 @@ pub fn write(path: Path) -> Text {
   writer.take_text()
 }
 
-pub fn read(text: Str, agreed: [Unclear] = []) -> Path { agreed_path(read_rows(text), agreed) }
+// The first position of a list that looks like degrees, for a study that has no origin yet.
+pub fn first_position(text: Str) -> Position? {
+  var rows = List<(Int, List<Text>)>(), is_headed = false
+  for i, line in text.lines() {
+    cells = try split(line)
+    if cells.size < 2 { continue }
+    if rows.is_empty() and heading(cells) is some(column) {
+      is_headed = column == :latitude
+    } else {
+      rows.push((i, cells[..2]))
+    }
+  }
 
-pub fn read_detour(text: Str, route: Path, agreed: [Unclear] = []) -> Path {
-  rows = read_rows(text)
+  if not is_headed and not look_like_degrees(rows.flat_map(row => row.1)) { return none }
+  (index, pair) = try rows.first()
+  read_position(pair[0], pair[1]) catch e { fail problem(index, e.why) }
+}
+
+pub fn read(text: Str, agreed: [Unclear] = [], origin: Position? = none) -> Path {
+  agreed_path(read_rows(text, origin), agreed)
+}
+
+pub fn read_detour(
+  text: Str,
+  route: Path,
+  agreed: [Unclear] = [],
+  origin: Position? = none,
+) -> Path {
+  rows = read_rows(text, origin)
   if splice(route, Path { stops: rows.map(row => row.stop) }) is none {
     fail Unreadable { why: "The first and last rows have to be two different points on the route." }
   }
@@ -67,28 +96,36 @@ fn Row.unclear(self) -> Unclear? {
   if @gives_kind or kind_in(name) is not none { none } else { Unclear { line: @line, name } }
 }
 
-fn read_rows(text: Str) -> List<Row> {
-  var rows = List<Row>(), coordinates = List<Text>()
+fn read_rows(text: Str, origin: Position?) -> List<Row> {
+  var rows = List<Row>(), numbers = List<Text>()
   for i, line in text.lines() {
     cells = split(line) else fail problem(i, "has a quotation mark that isn't closed")
-    if cells.is_empty() or (rows.is_empty() and is_heading(cells)) { continue }
-    row = read_row(i + 1, cells) catch e { fail problem(i, e.why) }
+    if cells.is_empty() { continue }
+    if rows.is_empty() and heading(cells) is some(column) {
+      if column == :latitude and origin is none { fail in_degrees() }
+      if column == :east and origin is not none {
+        fail problem(i, "puts east first. In degrees, give latitude and then longitude")
+      }
+
+      continue
+    }
+
+    row = read_row(i + 1, cells, origin) catch e { fail problem(i, e.why) }
     if rows.is_empty() and not row.stop.is_disclosed {
       fail problem(i, "is the start, so put “undisclosed” on the row where that segment ends")
     }
 
-    coordinates.extend(cells[..2])
+    numbers.extend(cells[..2])
     rows.push(row)
   }
 
   // Rounded to metres, a route in degrees would shrink to a dot, and seem to share nothing.
-  if look_like_degrees(coordinates) {
-    fail Unreadable {
-      why: "These look like degrees. Use metres, as on a national grid or UTM. If they are metres, round them.",
-    }
-  }
-
+  if origin is none and look_like_degrees(numbers) { fail in_degrees() }
   rows
+}
+
+fn in_degrees() -> Unreadable {
+  Unreadable { why: "These look like degrees. {start_afresh} If they are metres, round them." }
 }
 
 fn problem(index: Int, why: Str) -> Unreadable { Unreadable { why: "Line {index + 1} {why}." } }
@@ -99,9 +136,14 @@ fn split(line: Str) -> List<Text>? {
   rows.flat_map(row => row.map(cell => Text(cell.trim()))).filter(cell => not cell.is_empty())
 }
 
-fn is_heading(cells: [Text]) -> Bool {
+type Column = east | latitude
+
+// If the row is a heading, what it says the first column is.
+fn heading(cells: [Text]) -> Column? {
+  if cells.any(cell => cell.to_float() is not none) { return none }
   first = cells[0].lower_ascii()
-  (first == "x" or first.starts_with("east")) and cells.all(cell => cell.to_float() is none)
+  if first == "x" or first.starts_with("east") { return :east }
+  if first == "lat" or first.starts_with("latitude") { :latitude } else { none }
 }
 
 fn look_like_degrees(cells: [Text]) -> Bool {
@@ -109,17 +151,35 @@ fn look_like_degrees(cells: [Text]) -> Bool {
     and cells.all(cell => cell.to_float() is some(number) and number.abs() <= 180.0)
 }
 
-fn read_row(line: Int, cells: [Text]) -> Row {
-  [east, north, ..] = cells else fail Unreadable { why: "needs two numbers, east and north" }
+fn read_row(line: Int, cells: [Text], origin: Position?) -> Row {
+  columns = if origin is none { "east and north" } else { "latitude and longitude" }
+  [first, second, ..] = cells else fail Unreadable { why: "needs two numbers, {columns}" }
   is_disclosed =
     cells.size == 2 or unicode.trim(cells[cells.size - 1]).lower_ascii() != "undisclosed"
-  at = Point { east: read_coordinate(east), north: read_coordinate(north) }
+  at = read_point(first, second, origin)
   (site, gives_kind) = read_site(cells[2..if is_disclosed { cells.size } else { cells.size - 1 }])
   Row { line, stop: Stop { at, site, is_disclosed }, gives_kind }
 }
 
+// Reads a point as `coordinates` writes it.
+pub fn read_point(first: Str, second: Str, origin: Position?) -> Point {
+  centre = origin else return Point { east: read_coordinate(first), north: read_coordinate(second) }
+  read_position(first, second).spot(centre)?.point()
+    else fail Unreadable { why: "is {too_far}. Check that latitude comes first" }
+}
+
+fn read_position(latitude: Str, longitude: Str) -> Position {
+  Position.of(read_number(latitude), read_number(longitude)) else fail Unreadable {
+    why: "isn't in degrees, with a latitude within 90 and then a longitude within 180",
+  }
+}
+
+fn read_number(cell: Str) -> F64 {
+  cell.to_float() else fail Unreadable { why: "has “{cell}” where a number should be" }
+}
+
 fn read_coordinate(cell: Str) -> Coordinate {
-  number = cell.to_float() else fail Unreadable { why: "has “{cell}” where a number should be" }
+  number = read_number(cell)
   if not number.abs() <= F64(max_coordinate) {
     fail Unreadable { why: "is more than 10,000 km out" }
   }

@@ -1,4 +1,4 @@
-import ./helpers { Sketch, hiding, naming, sketched, through }
+import ./helpers { Sketch, hiding, naming, position, sketched, through }
 
 test "rows from a spreadsheet are read, with a heading, blank cells and decimals" {
   pasted =
@@ -228,4 +228,38 @@ test "coordinates with thousands commas are refused, and the message says so" (
   if east.abs() < 1000 and north.abs() < 1000 { return }
   why = complaint("500,500\n{east.with_commas()},{north.with_commas()}")
   expect why.starts_with("Line 2 ") and why.contains("thousands commas")
+}
+
+test "a list in degrees that's written and read back is the same route" (stops: [Sketch]) {
+  origin = each(position(51.49, -0.11), position(-16.8, 179.9995), position(90.0, 0.0))
+  path = sketched(stops)
+  again = read(write(path, origin), origin: origin)
+  expect again.segments() == path.segments()
+  expect again.stops.map(stop => stop.site) == path.stops.map(stop => stop.site)
+}
+
+test "a list has a first position only if it looks like degrees, or is headed so" {
+  expect first_position("\n60,10,Depot\n61.5,10") == position(60.0, 10.0)
+  expect first_position("Latitude\tLongitude\n60\t10\n61\t10") == position(60.0, 10.0)
+  expect first_position(each("", "Lat,Lon", "60,10\n61,10", "60.5,10\n181,10")) is none
+  expect first_position("\n100.5,10") fails Unreadable {
+    why: "Line 2 isn't in degrees, with a latitude within 90 and then a longitude within 180.",
+  }
+}
+
+fn complaint_in_degrees(text: Str) -> Text {
+  _ = read(text, origin: position(51.5, -0.1)) catch Unreadable(e) { return e.why }
+  "none"
+}
+
+test "a mistake in degrees is refused, with its line" {
+  expect complaint_in_degrees("Latitude,Longitude\n52,0\n51,0") == "none"
+  expect complaint_in_degrees("51.5") == "Line 1 needs two numbers, latitude and longitude."
+  expect complaint_in_degrees("52,0\n530100,180200").starts_with("Line 2 isn't in degrees")
+  expect complaint_in_degrees("-0.1,51.5").starts_with("Line 1 is more than 200 km")
+  expect complaint_in_degrees("x,y\n51.5,-0.1").starts_with("Line 1 puts east first")
+}
+
+test "whole degrees under their heading aren't taken for metres" {
+  expect complaint("Latitude,Longitude\n60,10\n61,10").starts_with("These look like degrees")
 }

@@ -3,6 +3,7 @@ import json { Json }
 import ./assessment { Assessment, assess }
 import ./detour { Detour, discloses_nothing, splice }
 import ./geometry { Point }
+import ./globe { Position, is_in_range }
 import ./path { Path }
 import ./review { Review }
 import ./sides { Both, Side }
@@ -21,31 +22,67 @@ pub fn Part.line(self) -> Line {
   }
 }
 
-pub data Study {
-  title: Text,
-  carriers: Both<Text>,
-  reach: Reach = 20,  // How far one accident can reach, in metres.
-  review: Review,
-  detours: List<Detour> = [],
-  shows_town: Bool = false,  // The example is drawn on a made-up town.
+pub type Study {
+  pub title: Text,
+  pub carriers: Both<Text>,
+  pub reach: Reach = 20,  // How far one accident can reach, in metres.
+  pub review: Review,
+  pub detours: List<Detour> = [],
+  pub shows_town: Bool = false,  // The example is drawn on a made-up town.
+  // In a study in degrees, the position of the grid's point 0, 0.
+  pub readonly origin: Position? = none,
 }
+  // A point always means the same place.
+  claim every method { old @origin is none or @origin == old @origin }
 
 pub Study is Json
 
-pub fn Study.blank() -> Study {
-  Study {
-    title: "",
-    carriers: Both { main: "", backup: "" },
-    review: Review(Both { main: Path {}, backup: Path {} }),
-  }
+pub fn Study.of(take routes: Both<Path>) -> Study {
+  Study { title: "", carriers: Both { main: "", backup: "" }, review: Review(routes) }
 }
+
+pub fn Study.blank() -> Study { Study.of(Both { main: Path {}, backup: Path {} }) }
 
 // Reads a saved study. Decoding it checks that no answer stands for a segment that isn't there.
 pub fn Study.read(text: Str) -> Study? {
   var study = try json.try_decode<Study>(text)
   study.review.locate_sites()
   ids = study.detours.map(detour => detour.id)
-  if Set.of(ids).size == ids.size and ids.all(id => id > 0) { study } else { none }
+  has_sound_ids = Set.of(ids).size == ids.size and ids.all(id => id > 0)
+  if has_sound_ids and study.is_within_range() { study } else { none }
+}
+
+// The points of both routes, and of every offer.
+pub fn Study.points(self) -> List<Point> {
+  paths = [@route(:main), @route(:backup)] + @detours.map(detour => detour.path)
+  paths.flat_map(path => path.points())
+}
+
+// Whether it's in degrees, or has nothing drawn and so still could be.
+pub fn Study.takes_degrees(self) -> Bool { @origin is not none or @points().is_empty() }
+
+// Puts the study in degrees by the first position that it's given, unless it's too late for that.
+pub fn Study.set_origin(edit self, first: Position) {
+  spec is_undrawn = (every side: Side { (old self).route(side).stops.is_empty() })
+    and every detour in old @detours { detour.path.stops.is_empty() }
+  claim if old @origin is none and is_undrawn {
+    @origin == first
+  } else {
+    identical(self, old self)
+  }
+
+  if @origin is not none or not @points().is_empty() { return }
+  @origin = first
+
+  // The example's town, and any answers that have lapsed, were on the flat grid.
+  @shows_town = false
+  @review = Review(@review.routes)
+}
+
+pub fn Study.has_room_for(self, point: Point) -> Bool { @origin is none or is_in_range(point) }
+
+pub fn Study.is_within_range(self) -> Bool {
+  @origin is none or @points().all(point => is_in_range(point))
 }
 
 pub fn Study.assess(self) -> Assessment { assess(@review, @reach) }
@@ -124,6 +161,8 @@ pub fn Study.with_detour(self, id: Int) -> Study? {
       and discloses_nothing(@route(taken.side), taken.path, changed.route(taken.side))
       and changed.route(taken.side.other()) == @route(taken.side.other())
   }
+
+  claim if result is some(changed) { changed.origin == @origin }
 
   detour = try @detour(id)
   var changed = copy self

@@ -1,4 +1,5 @@
 import ./example
+import ./helpers { position, through }
 import ./path { Site }
 
 test "the example has one of nearly everything" {
@@ -42,4 +43,28 @@ test "a saved site keeps its kind and length, whatever its name suggests" {
   study = Study.read(saved) else panic("it's a study")
   expect study.route(:main).stops[4].site
     == Site { name: "Uxbridge Exchange", kind: :bridge, length: 160 }
+}
+
+test "only a study with nothing drawn goes into degrees, and only once" {
+  var study = example.study()
+  study.redraw(:route(:main), Path {})
+  study.redraw(:route(:backup), Path {})
+  study.set_origin(position(51.5, -0.1))
+  expect study.origin is none and not study.takes_degrees()
+
+  study.detours.clear()
+  study.set_origin(position(51.5, -0.1))
+  study.set_origin(position(60.0, 10.0))
+  expect study.origin == position(51.5, -0.1)
+  expect not study.shows_town and study.review.answers.is_empty()
+}
+
+test "a saved study keeps its origin, and is refused if a point is out of range" {
+  var study = Study.blank()
+  study.set_origin(position(-16.812345678901234, 179.99))
+  study.redraw(:route(:main), through([(0, 0), (120_000, 160_000)]))
+  saved = json.encode(study)
+  expect Study.read(saved) == study
+  expect Study.read(saved.replace("160000", "160001")) is none
+  expect Study.read(saved.replace("179.99", "180.01")) is none
 }
