@@ -4,7 +4,9 @@ import icons { Icon }
 import locale
 import widgets/menus
 import ../desk
+import ../rules/globe { Position }
 import ../rules/wording { file_stem }
+import ./overlay
 import ./report
 import ./sheet
 
@@ -17,6 +19,11 @@ pub view ExportMenu() {
     <menus.MenuItem on.click={download_sheet()}>
       <Icon name={icons.sheet}/>"Remaining risks as CSV"
     </menus.MenuItem>
+    if desk.study.origin is some(origin) {
+      <menus.MenuItem on.click={download_overlay(origin)}>
+        <Icon name={icons.map_pin}/>"Remaining risks as KML"
+      </menus.MenuItem>
+    }
   </menus.Menu>
 }
 
@@ -29,4 +36,8 @@ fn download_report() {
 
 fn download_sheet() {
   Files.download(File([sheet.write(desk.study)], "{file_stem(desk.study)}-risks.csv"))
+}
+
+fn download_overlay(origin: Position) {
+  Files.download(File([overlay.write(desk.study, origin)], "{file_stem(desk.study)}-risks.kml"))
 }

@@ -1,7 +1,9 @@
 import csv
 import test_tabs { BrowserTab, css, open_tab }
+import xml
 import ../driving {
-  choose_from, clear_risk, confirm_risk, enter, open_routes, paste_route, set_reach,
+  choose_from, clear_risk, confirm_risk, enter, is_near, open_degrees, open_routes, paste_route,
+  set_reach,
 }
 
 with test_tabs
@@ -95,4 +97,81 @@ test "the report draws one circle for a run, the same as if it had no bend" {
   lone = doubt_circles(tab)
   paste_route(tab, "main", "0,0\n1000,0,undisclosed\n2000,0,undisclosed")
   expect lone.size == 1 and doubt_circles(tab) == lone
+}
+
+// The texts in each element at the end of this path, such as "Point/coordinates". It fails unless
+// the KML is well-formed.
+fn kml_texts(tab: BrowserTab, path: Str) -> List<Text> {
+  (_, text) = export(tab, "Remaining risks as KML")
+  var open = List<Text>(), found = List<Text>()
+  for event in xml.read_all(text, xml.Limits {}) {
+    match event {
+      :open(tag) => open.push(tag.name)
+      :close => _ = open.pop()
+      :text(words) => if open.join("/").ends_with(path) { found.push(words) }
+    }
+  }
+
+  found
+}
+
+test "all three exports of a study in degrees put its risk at one position" {
+  tab = open_degrees()
+  enter(tab, "Main carrier", "A&B <Fibre>")
+  [headings, _, risk] = csv.rows(export(tab, "Remaining risks as CSV").1, ',')
+    else panic("there's one warning and one risk")
+  expect headings[7..9].join("|") == "Latitude|Longitude" and headings.size == 12
+  expect is_near("{risk[7]}, {risk[8]}", 51.5, -0.0985, metres: 15.0)
+  expect export(tab, "Remaining risks as a report").1
+    .contains("Latitude and longitude: {risk[7]}, {risk[8]}.")
+  expect export(tab, "Remaining risks as KML").0 == "branch-risks.kml"
+  expect kml_texts(tab, "Point/coordinates") == ["{risk[8]},{risk[7]}"]
+  expect kml_texts(tab, "Placemark/name")
+    == ["A&B <Fibre> (main)", "Backup carrier (backup)", "1. {risk[2]}"]
+  expect kml_texts(tab, "Data/value") == ["1", risk[2], "To ask", risk[9]]
+  expect kml_texts(tab, "Document/description")[0].contains("The routes end ")
+
+  clear_risk(tab, 1)
+  expect kml_texts(tab, "Point/coordinates") == [] and kml_texts(tab, "coordinates").size == 2
+}
+
+test "the KML has each undisclosed part as a line of its own, and a pin has its answer" {
+  tab = open_degrees()
+  paste_route(
+    tab,
+    "main",
+    "51.49,-0.11\n51.5,-0.11\n51.5,-0.08\n51.5,-0.07,undisclosed\n51.5,-0.06,undisclosed\n51.49,-0.06",
+  )
+  tab.click("Risks")
+  tab.click(
+    css(
+      ".risk small",
+      text: tab.texts(css(".risk small")).first_where(it => it.starts_with("Close")) else "",
+    )
+  )
+  tab.type("What the carriers said", "<2 m & ]]> apart")
+  tab.click("Confirm as shared")
+  expect kml_texts(tab, "Placemark/name")[..4] == [
+    "Main carrier (main)",
+    "Main carrier (main), undisclosed",
+    "Main carrier (main)",
+    "Backup carrier (backup)",
+  ]
+
+  lines =
+    kml_texts(tab, "LineString/coordinates").map(line => line.words().list().map(it => Text(it)))
+  expect lines.map(line => line.size) == [3, 3, 2, 4] and lines[0][0] == "-0.110000,51.490000"
+  expect lines[1][0] == lines[0][2] and lines[1][2] == lines[2][0]
+  expect kml_texts(tab, "Point/coordinates").size == 3
+  expect kml_texts(tab, "Data/value").has("<2 m & ]]> apart")
+  expect kml_texts(tab, "Placemark/description")
+    .any(it => it.contains("Status: Confirmed") and it.contains("Answer: &lt;2 m &amp; ]]> apart"))
+}
+
+test "a study on the flat grid exports east and north, and offers no KML" {
+  tab = open_tab("/")
+  expect csv.rows(export(tab, "Remaining risks as CSV").1, ',')[0][7..9].join("|") == "East|North"
+  expect not export(tab, "Remaining risks as a report").1.contains("Latitude")
+  tab.click("Export")
+  expect tab.is_visible("Remaining risks as CSV") and not tab.is_visible("Remaining risks as KML")
 }

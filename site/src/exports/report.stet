@@ -6,7 +6,8 @@ import ../rules/describe
 import ../rules/exposure { Exposure }
 import ../rules/sides { Side }
 import ../rules/study { Study }
-import ../rules/wording { carrier, headline, metres, warnings }
+import ../rules/whereabouts { anchor }
+import ../rules/wording { carrier, export_title, headline, metres, warnings }
 import ./picture
 
 const style: Html = embed "report_style.html"
@@ -14,7 +15,7 @@ const style: Html = embed "report_style.html"
 pub fn write(study: Study, day: time.Date) -> Html {
   assessment = study.assess()
   remaining = assessment.remaining()
-  title = if study.title.is_blank() { "Shared risks" } else { "Shared risks: {study.title}" }
+  title = export_title(study)
   terms = "As of {day}. Close means within {metres(study.reach)}."
   """
     <!doctype html>
@@ -43,7 +44,12 @@ fn total(study: Study, assessment: Assessment, side: Side) -> Html {
 
 fn entry(risk: Risk, study: Study) -> Html {
   finding = risk.finding
-  extents = Side.all.map(side => "Along {carrier(study, side)}: {describe.extent(finding, side)}.")
+  var places = Side.all.map(side => "Along {carrier(study, side)}: {describe.extent(finding, side)}.")
+  if study.origin is not none {
+    at = anchor(finding, study.review.routes)
+    places.push("Latitude and longitude: {describe.position(at, study)}.")
+  }
+
   reason = if risk.is_confirmed() { "" } else { describe.reason(finding, study) }
   next_step = match risk.reply {
     some(reply) => "Confirmed on {reply.day}. {reply.note}"
@@ -54,7 +60,7 @@ fn entry(risk: Risk, study: Study) -> Html {
     <section class="{risk.status().name}">
       <h3><span>{risk.number}</span> {describe.title(finding, study)} <small>{risk.label()}</small></h3>
       <p>{describe.subtitle(finding)}. {reason}</p>
-      <p class="muted">{extents.join(" ")}</p>
+      <p class="muted">{places.join(" ")}</p>
       <p>{next_step}</p>
     </section>
     """

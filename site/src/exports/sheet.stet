@@ -2,6 +2,7 @@
 import csv
 import ../rules/assessment { Risk }
 import ../rules/describe
+import ../rules/globe { coordinates }
 import ../rules/study { Study }
 import ../rules/whereabouts { anchor }
 import ../rules/wording { carrier, warnings }
@@ -16,8 +17,8 @@ pub fn write(study: Study) -> Text {
     "Length (m), may overlap others",
     "Along {carrier(study, :main)} (main)",
     "Along {carrier(study, :backup)} (backup)",
-    "East",
-    "North",
+    if study.origin is none { "East" } else { "Latitude" },
+    if study.origin is none { "North" } else { "Longitude" },
     "Question",
     "Answer",
     "Answered on",
@@ -38,7 +39,7 @@ pub fn write(study: Study) -> Text {
 
 fn row(risk: Risk, study: Study) -> List<Text> {
   finding = risk.finding
-  at = anchor(finding, study.review.routes)
+  (first, second) = coordinates(anchor(finding, study.review.routes), study.origin)
   [
     "{risk.number}",
     finding.kind.label,
@@ -47,8 +48,8 @@ fn row(risk: Risk, study: Study) -> List<Text> {
     "{describe.length(finding)}",
     describe.extent(finding, :main),
     describe.extent(finding, :backup),
-    "{at.east}",
-    "{at.north}",
+    first,
+    second,
     describe.question(finding, study),
     risk.reply?.note else "",
     risk.reply.map(reply => "{reply.day}") else "",

@@ -46,6 +46,10 @@ pub fn warnings(study: Study, assessment: Assessment) -> List<Text> {
   found
 }
 
+pub fn export_title(study: Study) -> Text {
+  if study.title.is_blank() { "Shared risks" } else { "Shared risks: {study.title}" }
+}
+
 pub fn file_stem(study: Study) -> Text {
   if study.title.is_blank() { "branch" } else { study.title.lower_ascii().replace(" ", "-") }
 }
