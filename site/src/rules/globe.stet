@@ -37,6 +37,11 @@ pub fn Spot.point(self) -> Point {
   Point { east: (@east + 500).floor_div(1000), north: (@north + 500).floor_div(1000) }
 }
 
+pub fn Spot.millimetres_to(self, other: Spot) -> F64 {
+  (east, north) = (F64(other.east - @east), F64(other.north - @north))
+  (east * east + north * north).sqrt()
+}
+
 pub fn is_in_range(point: Point) -> Bool {
   point.distance_to(Point { east: 0, north: 0 }) <= max_distance
 }
