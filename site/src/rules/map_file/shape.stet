@@ -26,3 +26,27 @@ pub fn position_in_file(longitude: F64, latitude: F64) -> Position {
     why: "This file has the position {longitude}, {latitude}, which isn't in degrees. Ask for it in latitude and longitude, on WGS 84.",
   }
 }
+
+pub fn Shape.wanted_line(self) -> read Positions? {
+  if @is_wanted and @form is :line(positions) { positions } else { none }
+}
+
+// What to call each shape. Those that would be called the same are numbered.
+pub fn labels(shapes: [Shape]) -> List<Text> {
+  names = shapes.map(shape => if shape.name.is_empty() { "Unnamed {shape.form.noun()}" } else { shape.name })
+  var totals = Map<Text, Int>(), seen = Map<Text, Int>()
+  for name in names { totals.get_or_insert(name, 0) += 1 }
+  names.map(name => {
+    edit number = seen.get_or_insert(name, 0)
+    number += 1
+    if totals.get(name) == 1 { name } else { "{name} ({number})" }
+  })
+}
+
+fn Form.noun(self) -> Str {
+  match self {
+    :line(_) => "line"
+    :point(_) => "point"
+    :other(_) => "shape"
+  }
+}
