@@ -12,7 +12,7 @@ pub view Help(on.close) {
     <ol>
       <li>
         <strong>"Enter both routes."</strong>
-        " Draw them or paste their points, and name the sites as each carrier does."
+        " Draw them, paste their points or open the carriers' KML or GeoJSON files, and name the sites as each carrier does."
       </li>
       <li>
         <strong>"Ask about each risk."</strong>

@@ -44,7 +44,8 @@ fn total(study: Study, assessment: Assessment, side: Side) -> Html {
 
 fn entry(risk: Risk, study: Study) -> Html {
   finding = risk.finding
-  var places = Side.all.map(side => "Along {carrier(study, side)}: {describe.extent(finding, side)}.")
+  var places =
+    Side.all.map(side => "Along {carrier(study, side)}: {describe.extent(finding, side)}.")
   if study.origin is not none {
     at = anchor(finding, study.review.routes)
     places.push("Latitude and longitude: {describe.position(at, study)}.")

@@ -11,4 +11,4 @@
 .more p { margin: 0 }
 .more button { white-space: normal }
 .more :global(svg) { color: var(--tone) }
-.new-offer { display: grid; grid-template-columns: 1fr auto; gap: 8px }
+.new-offer { display: grid; grid-template-columns: 1fr auto auto; gap: 8px }

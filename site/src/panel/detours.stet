@@ -9,6 +9,7 @@ import ../rules/comparison { Offer }
 import ../rules/sides { Side }
 import ../rules/wording { carrier }
 import ./listing_dialog { ListingDialog }
+import ./map_file_dialog { MapFileDialog }
 import ./offer { OfferDetails }
 
 // The row for the routes as they are has no detour. One that doesn't join has no figures.
@@ -51,6 +52,7 @@ pub view Detours() {
 
 view NewOffer(side: Side) {
   var is_listing = false
+  var is_opening = false
   name = carrier(desk.study, side)
 
   <div class="new-offer">
@@ -65,9 +67,20 @@ view NewOffer(side: Side) {
     >
       <Icon name={icons.clipboard_paste}/>
     </button>
+    <button
+      class="icon"
+      aria-label="Open a file of a detour for {name}"
+      data-tip="Open a KML or GeoJSON file"
+      on.click={@is_opening = true}
+    >
+      <Icon name={icons.folder_open}/>
+    </button>
   </div>
   if @is_listing {
     <ListingDialog subject={:detour} side={side} on.close={@is_listing = false}/>
+  }
+  if @is_opening {
+    <MapFileDialog subject={:detour} side={side} on.close={@is_opening = false}/>
   }
 }
 

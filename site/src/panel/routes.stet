@@ -5,6 +5,7 @@ import ../desk
 import ../rules/sides { Side }
 import ../rules/wording { metres }
 import ./listing_dialog { ListingDialog }
+import ./map_file_dialog { MapFileDialog }
 import ./stops { StopList }
 
 pub view Routes() {
@@ -33,19 +34,27 @@ fn swap() {
 
 view Route(side: Side) {
   var is_listing = false
+  var is_opening = false
   route = desk.study.route(side)
 
   <section class="side-{side.name}">
-    <header>
-      <h3>"{side.label} route " <small>{metres(route.length())}</small></h3>
+    <h3>"{side.label} route " <small>{metres(route.length())}</small></h3>
+    <div class="row">
       <button
-        class="small ghost"
+        class="small"
         aria-label="Type or paste the {side.name} route"
         on.click={@is_listing = true}
       >
         <Icon name={icons.clipboard_paste}/>"Type or paste"
       </button>
-    </header>
+      <button
+        class="small"
+        aria-label="Open a file for the {side.name} route"
+        on.click={@is_opening = true}
+      >
+        <Icon name={icons.folder_open}/>"Open a file"
+      </button>
+    </div>
     <input
       aria-label="{side.label} carrier"
       placeholder="Name the carrier"
@@ -56,6 +65,9 @@ view Route(side: Side) {
     <StopList line={:route(side)} path={route}/>
     if @is_listing {
       <ListingDialog subject={:route} side={side} on.close={@is_listing = false}/>
+    }
+    if @is_opening {
+      <MapFileDialog subject={:route} side={side} on.close={@is_opening = false}/>
     }
   </section>
 }

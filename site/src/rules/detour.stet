@@ -151,7 +151,7 @@ fn join(before: Path, way: Path, after: Path) -> Path {
 }
 
 // Each stop speaks for the segment that arrives at it, so that moves along by one.
-fn backwards(path: Path) -> Path {
+pub fn backwards(path: Path) -> Path {
   claim result.points() == path.points().reversed()
   claim result.segments() == path.segments().reversed().map(segment => segment.reversed())
 

@@ -1,11 +1,11 @@
 // Everything that's saved about one branch.
 import json { Json }
 import ./assessment { Assessment, assess }
-import ./detour { Detour, discloses_nothing, splice }
+import ./detour { Detour, backwards, discloses_nothing, splice }
 import ./geometry { Point }
 import ./globe { Position, is_in_range }
 import ./path { Path }
-import ./review { Review }
+import ./review { Review, is_on }
 import ./sides { Both, Side }
 
 pub type Reach = Int where 1 <= it <= 500, "Enter from 1 to 500 metres."
@@ -136,6 +136,20 @@ pub fn Study.redraw(edit self, line: Line, take path: Path) {
     :route(side) => @review.redraw(side, path)
     :detour(id) => @change_detour(id, detour => detour.path = copy path)
   }
+}
+
+// A file's lines may run either way, but an answer rests on segments that run one way. So the route
+// is turned round if fewer answers lapse that way.
+pub fn Study.redraw_either_way(edit self, side: Side, path: Path) {
+  claim @route(side) == path or @route(side) == backwards(path)
+
+  turned = backwards(path)
+  is_turned = @answers_kept(side, turned) > @answers_kept(side, path)
+  @review.redraw(side, if is_turned { turned } else { path })
+}
+
+fn Study.answers_kept(self, side: Side, route: Path) -> Int {
+  @review.answers.count(answer => not answer.has_lapsed and is_on(answer.basis.on(side), route))
 }
 
 pub fn Study.change_detour(edit self, id: Int, change: fn(edit Detour)) {

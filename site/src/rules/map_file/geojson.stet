@@ -30,7 +30,9 @@ fn shapes_in(root: Node) -> List<Shape> {
       } else {
         shapes.push(Shape.named(name_of(node), :other("a feature with no shape")))
       }
-      kind => for form in forms(kind, node.at("coordinates")) { shapes.push(Shape.named(name, form)) }
+      kind => for form in forms(kind, node.at("coordinates")) {
+        shapes.push(Shape.named(name, form))
+      }
     }
   }
 

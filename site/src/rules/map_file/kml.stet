@@ -4,39 +4,44 @@ import ../globe { Position }
 import ../listing { Unreadable }
 import ./shape { Form, Shape, position_in_file }
 
-// An element that's still open. It holds the text and the shapes that have come since it began.
+// An element that's still open. It holds the texts and the shapes that have come since it began.
 data Element {
   tag: Text,
-  text_from: Size,
+  texts_from: Size,
   shapes_from: Size,
   name: Text = "",
   positions: List<Position>? = none,
 }
 
 table other_shape(tag: Str) -> Str? {
-  "Polygon" => "a polygon"
-  "LinearRing" => "a ring"
+  "Polygon"               => "a polygon"
+  "LinearRing"            => "a ring"
   "Track" or "MultiTrack" => "a track"
-  "Model" => "a 3D model"
+  "Model"                 => "a 3D model"
   "GroundOverlay" or "PhotoOverlay" or "ScreenOverlay" => "a picture"
-  "NetworkLink" => "a link to another file"
-  else => none
+  "NetworkLink"           => "a link to another file"
+  else                    => none
 }
 
 pub fn read(source: Str) -> List<Shape> {
   events = xml.read_all(source, xml.Limits { max_depth: source.size }) catch e {
-    fail if e.kind == :truncated { Unreadable { why: "This file is cut short." } } else { malformed("{e}") }
+    fail if e.kind == :truncated {
+      Unreadable { why: "This file is cut short." }
+    } else {
+      malformed("{e}")
+    }
   }
 
-  var shapes = List<Shape>(), text = ""
-  var open: List<Element> = [Element { tag: "", text_from: 0, shapes_from: 0 }]
+  var shapes = List<Shape>(), texts = List<Text>()
+  var open: List<Element> = [Element { tag: "", texts_from: 0, shapes_from: 0 }]
   for event in events {
     match event {
-      :open(tag) => open.push(Element { tag: tag.name, text_from: text.size, shapes_from: shapes.size })
-      :text(words) => text.add(words)
+      :open(tag) =>
+        open.push(Element { tag: tag.name, texts_from: texts.size, shapes_from: shapes.size })
+      :text(words) => texts.push(words)
       :close => {
         element = open.pop() else panic("an element is opened before it's closed")
-        close(element, text[element.text_from..], edit open[open.size - 1], edit shapes)
+        close(element, texts[element.texts_from..], edit open[open.size - 1], edit shapes)
       }
     }
   }
@@ -44,12 +49,12 @@ pub fn read(source: Str) -> List<Shape> {
   shapes
 }
 
-fn close(element: Element, text: Str, edit parent: Element, edit shapes: List<Shape>) {
+fn close(element: Element, texts: [Text], edit parent: Element, edit shapes: List<Shape>) {
   match element.tag {
-    "name" => parent.name = text
+    "name" => parent.name = texts.join("")
     "coordinates" => {
       if parent.positions is not none { fail malformed("a shape has two lists of coordinates") }
-      parent.positions = positions(text)
+      parent.positions = positions(texts.join(""))
     }
     "LineString" => shapes.push(Shape.named("", Form.through(element.positions else [])))
     "Point" => shapes.push(Shape.named("", point(element.positions else [])))

@@ -33,7 +33,12 @@ pub fn Shape.wanted_line(self) -> read Positions? {
 
 // What to call each shape. Those that would be called the same are numbered.
 pub fn labels(shapes: [Shape]) -> List<Text> {
-  names = shapes.map(shape => if shape.name.is_empty() { "Unnamed {shape.form.noun()}" } else { shape.name })
+  names = shapes.map(shape => if shape.name.is_empty() {
+    "Unnamed {shape.form.noun()}"
+  } else {
+    shape.name
+  })
+
   var totals = Map<Text, Int>(), seen = Map<Text, Int>()
   for name in names { totals.get_or_insert(name, 0) += 1 }
   names.map(name => {

@@ -18,7 +18,11 @@ pub fn nearest_place(corners: [Corner], point: Spot) -> Place? {
     spot = nearest_between(from, corners[corner].spot, point)
     offset = spot.millimetres_to(point)
     if best is some(rival) and rival.offset <= offset { continue }
-    best = Place { corner: if spot.point() == from.point() { corner - 1 } else { corner }, spot, offset }
+    best = Place {
+      corner: if spot.point() == from.point() { corner - 1 } else { corner },
+      spot,
+      offset,
+    }
   }
 
   best
@@ -56,5 +60,6 @@ fn cut(corner: Corner, landings: [Landing]) -> List<Corner> {
     .filter(it => it.place.spot.point() != at)
     .sorted_by(it => -it.place.spot.millimetres_to(corner.spot))
     .map(it => Corner { ..corner, spot: it.place.spot, site: it.site })
-  before + [Corner { ..corner, site: landings.first_where(it => it.place.spot.point() == at)?.site }]
+  before
+    + [Corner { ..corner, site: landings.first_where(it => it.place.spot.point() == at)?.site }]
 }
