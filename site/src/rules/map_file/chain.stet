@@ -30,6 +30,16 @@ pub fn arrange(strands: [Strand]) -> List<Strand> {
 
   var chain: List<Strand> = [strands.first() else return []], unused: List<Strand> = strands[1..]
   while not unused.is_empty() {
+    invariant chain.size + unused.size == strands.size
+    invariant every strand in unused { strands.has(strand) }
+    invariant every strand in strands {
+      unused.has(strand) or any placed in chain { is_either_way(placed, strand) }
+    }
+
+    invariant every placed in chain {
+      any strand in strands { is_either_way(placed, strand) }
+    }
+
     step = nearest(unused, chain[0].start(), chain[chain.size - 1].end())
     strand = unused.remove(step.index)
     placed = if step.is_turned { strand.turned() } else { strand }
@@ -65,6 +75,8 @@ fn nearest(unused: [Strand], start: Spot, end: Spot) -> Step {
 }
 
 pub fn is_gap(from: Spot, to: Spot) -> Bool {
+  claim result == are_apart(from, to)
+
   (east, north) = (to.east - from.east, to.north - from.north)
   east * east + north * north > widest_joint * widest_joint
 }
@@ -74,24 +86,102 @@ pub data Corner { spot: Spot, shape: Size?, is_disclosed: Bool, site: Site? = no
 
 // The corners of the way along lines that are in order.
 pub fn lay(chain: [Strand]) -> List<Corner> {
+  claim hides_gaps(result, chain)
+  claim every strand in chain { has_all_of(result, strand) }
+
+  // Nothing is disclosed that the carrier didn't draw, and disclose.
+  claim invents_nothing(result, chain)
+
   var corners = List<Corner>()
   for n, strand in chain {
+    invariant if n == 0 { corners.is_empty() } else { corners.last()?.spot == end_of(chain, n - 1) }
+    invariant hides_gaps(corners, chain[..n])
+    invariant every done in chain[..n] { has_all_of(corners, done) }
+    invariant invents_nothing(corners, chain)
+
     if n == 0 or is_gap(chain[n - 1].end(), strand.start()) {
       corners.push(Corner { spot: strand.start(), shape: none, is_disclosed: n == 0 })
     }
 
-    for i in 1..strand.spots.size {
-      is_joint = i + 1 == strand.spots.size and n + 1 < chain.size
-      spot = if is_joint { meet(strand.end(), chain[n + 1].start()) } else { strand.spots[i] }
-      corners.push(Corner { spot, shape: strand.shape, is_disclosed: strand.is_disclosed })
-    }
+    prove hides_gaps(corners, chain[..n + 1])
+    follow(edit corners, strand, end_of(chain, n))
   }
 
   corners
 }
 
-// Where a line ends, given the next one's start. A joint doesn't depend on which of the two comes
-// first, so a file that's only in another order has the same points.
-fn meet(end: Spot, start: Spot) -> Spot {
-  if is_gap(end, start) or (end.east, end.north) <= (start.east, start.north) { end } else { start }
+// Goes on along a line, from the last corner as far as `end`.
+fn follow(edit corners: List<Corner>, strand: Strand, end: Spot) {
+  proved require corners.last() is some(last) and not are_apart(last.spot, strand.start())
+  proved require not are_apart(end, strand.end())
+  spec first = old corners.size - 1
+  claim corners.size == first + strand.spots.size and corners[..first + 1] == old corners
+  claim corners.last()?.spot == end
+  claim every i in first + 1..corners.size {
+    follows(corners[i - 1], corners[i], strand, i - first)
+  }
+
+  claim has_all_of(corners, strand)
+
+  for j in 1..strand.spots.size {
+    spot = if j + 1 == strand.spots.size { end } else { strand.spots[j] }
+    corners.push(Corner { spot, shape: strand.shape, is_disclosed: strand.is_disclosed })
+  }
+
+  prove every j in 1..strand.spots.size {
+    follows(corners[first + j - 1], corners[first + j], strand, j)
+  }
+}
+
+// Where line `n` ends. A joint doesn't depend on which of its lines comes first, so a file that's
+// only in another order has the same points.
+fn end_of(chain: [Strand], n: Size) -> Spot {
+  end = chain[n].end()
+  next = chain.get(n + 1)?.start() else return end
+  if is_gap(end, next) or (end.east, end.north) <= (next.east, next.north) { end } else { next }
+}
+
+// Each gap is a segment of its own, from end to end, and is undisclosed.
+pub spec fn hides_gaps(corners: [Corner], chain: [Strand]) -> Bool {
+  every n in 1..chain.size {
+    if are_apart(chain[n - 1].end(), chain[n].start()) {
+      any i in 1..corners.size {
+        corners[i - 1].spot == chain[n - 1].end()
+          and corners[i].spot == chain[n].start()
+          and not corners[i].is_disclosed
+      }
+    }
+  }
+}
+
+pub spec fn has_all_of(corners: [Corner], strand: Strand) -> Bool {
+  every j in 1..strand.spots.size {
+    any i in 1..corners.size { follows(corners[i - 1], corners[i], strand, j) }
+  }
+}
+
+spec fn invents_nothing(corners: [Corner], chain: [Strand]) -> Bool {
+  every i in 1..corners.size {
+    if corners[i].is_disclosed {
+      any strand in chain {
+        any j in 1..strand.spots.size { follows(corners[i - 1], corners[i], strand, j) }
+      }
+    }
+  }
+}
+
+// The ticket's rule, in millimetres.
+pub spec fn are_apart(one: Spot, other: Spot) -> Bool {
+  (one.east - other.east) * (one.east - other.east)
+      + (one.north - other.north) * (one.north - other.north)
+    > 4_000_000
+}
+
+// The segment between two corners is the one that arrives at a line's point `j`, give or take a
+// joint.
+pub spec fn follows(from: Corner, to: Corner, strand: Strand, j: Int) -> Bool {
+  1 <= j < strand.spots.size
+    and not are_apart(from.spot, strand.spots[j - 1])
+    and not are_apart(to.spot, strand.spots[j])
+    and to.is_disclosed == strand.is_disclosed
 }
