@@ -17,8 +17,8 @@ pub view Contents(edit shapes: List<Shape>, plan: Plan?) {
         if shape.form is not :line(_) { continue }
         <li>
           <label><input type="checkbox" checked={edit @shapes[i].is_wanted}/>{@names[i]}</label>
-          if plan is some(made) and made.fates[i] is :line(length) {
-            <small>{metres(length)}</small>
+          if plan is some(made) and made.fates[i] is :line {
+            <small>{metres(made.lengths[i])}</small>
           }
           <label class="mark">
             <input

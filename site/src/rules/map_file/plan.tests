@@ -6,8 +6,8 @@ import ./samples { kml_file, kml_line, kml_point }
 fn shapes_of(placemarks: [Text]) -> List<Shape> { reading.read("route.kml", kml_file(placemarks)) }
 
 fn told(plan: Plan) -> List<Text> {
-  plan.fates.map(fate => match fate {
-    :line(length) => "{length} m"
+  List.filled_by(plan.fates.size, i => match plan.fates[i] {
+    :line => "{plan.lengths[i]} m"
     :site(site) => site.kind.name
     :left_out(why) => why
   })
@@ -139,9 +139,10 @@ test "any file's route has just the lines and sites that its preview tells of" (
   plan = Plan.of(shapes, greenwich, false)
   var disclosed = 0, hidden = plan.gaps.sum(gap => gap.length), sites = List<Text>()
   for i, doodle in doodles {
-    expect (plan.fates[i] is :line(_)) == (doodle.is_wanted and doodle.to is not none)
+    expect (plan.fates[i] == :line) == (doodle.is_wanted and doodle.to is not none)
     if plan.fates[i] is :site(site) { sites.push(site.name) }
-    :line(length) = plan.fates[i] else continue
+    if plan.fates[i] != :line { continue }
+    length = plan.lengths[i]
     straight = cell_point(doodle.from).distance_to(cell_point(doodle.to else panic("it's a line")))
     expect (length - straight).abs() <= 3
     if doodle.is_undisclosed { hidden += length } else { disclosed += length }
