@@ -37,7 +37,7 @@ pub fn write(path: Path, origin: Position? = none) -> Text {
 pub fn first_position(text: Str) -> Position? {
   var rows = List<(Int, List<Text>)>(), is_headed = false
   for i, line in text.lines() {
-    cells = try split(line)
+    cells = split(line) else continue
     if cells.size < 2 { continue }
     if rows.is_empty() and heading(cells) is some(column) {
       is_headed = column == :latitude

@@ -263,3 +263,7 @@ test "a mistake in degrees is refused, with its line" {
 test "whole degrees under their heading aren't taken for metres" {
   expect complaint("Latitude,Longitude\n60,10\n61,10").starts_with("These look like degrees")
 }
+
+test "a mistake further down doesn't stop a list from being taken for degrees" {
+  expect first_position("Lat,Lon\n60,10\n61,10,\"Depot") == position(60.0, 10.0)
+}
