@@ -1,7 +1,8 @@
 import json
 import test_tabs { css, open_tab }
-import ./driving { figures }
+import ./driving { figures, new_study }
 import ./rules/helpers { through }
+import ./rules/map_file/samples { kml_file, kml_line, kml_point }
 import ./rules/review { Review }
 import ./rules/sides { Both }
 import ./rules/study { Study }
@@ -34,4 +35,31 @@ test "routes of 400 points are compared, panned and dragged" with test_tabs {
 
   tab.pointer_up()
   expect not tab.is_disabled("Undo")
+}
+
+// A road along the equator, in 200 lines of 10 segments. They're shuffled, and half are backwards.
+fn large_file() -> Text {
+  lines = List.filled_by(200, n => {
+    positions = List.filled_by(11, i => "0,{F64(n * 37 % 200 * 10 + i) * 0.0003}")
+    kml_line("", (if n % 2 == 0 { positions } else { positions.reversed() }).join(" / "))
+  })
+
+  kml_file(lines + List.filled_by(40, n => kml_point("MH {n}", "0.0001,{F64(n) * 0.015}")))
+}
+
+test "a file of 2,000 segments in 200 lines becomes one route with no gap" with test_tabs {
+  set_time_limit(120s)
+  tab = new_study()
+  tab.click("Open a file for the main route")
+  tab.add_file("road.kml", "text/xml", large_file().bytes)
+  tab.drop_files(css(".drop-zone"), ["road.kml"])
+  expect tab.count(css(".lines li")) == 200 and tab.count(css(".sites li")) == 40
+  tab.click(css("dialog .primary"))
+  study = Study.read(tab.stored(:local, "study") else "") else panic("it was saved")
+  route = study.route(:main)
+  expect route.stops.size == 2001 and route.is_disclosed()
+  expect route.stops.count(stop => stop.site is not none) == 40
+
+  // The equator has 111,319.5 m to the degree.
+  expect (route.length() - 66_792).abs() <= 3
 }

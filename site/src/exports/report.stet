@@ -48,7 +48,7 @@ fn entry(risk: Risk, study: Study) -> Html {
     Side.all.map(side => "Along {carrier(study, side)}: {describe.extent(finding, side)}.")
   if study.origin is not none {
     at = anchor(finding, study.review.routes)
-    places.push("Latitude and longitude: {describe.position(at, study)}.")
+    places.push("Latitude and longitude: {describe.position(at, study.origin)}.")
   }
 
   reason = if risk.is_confirmed() { "" } else { describe.reason(finding, study) }

@@ -7,6 +7,7 @@ import ../rules/study { Line, Part }
 import ../rules/wording { metres }
 
 pub view StopList(line: Line, path: Path) {
+  live origin = desk.study.origin
   segments = path.segments()
 
   <ol class="stops">
@@ -14,7 +15,7 @@ pub view StopList(line: Line, path: Path) {
       <li class="stop" class.site={stop.site is not none}>
         <Choice part={:stop(line, i)}>
           <span>{stop.site?.name else "Point {i + 1}"}</span>
-          <small>{position(stop.at, desk.study)}</small>
+          <small>{position(stop.at, @origin)}</small>
         </Choice>
       </li>
       segment = segments.get(i) else continue

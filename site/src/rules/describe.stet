@@ -1,7 +1,7 @@
 // A finding in words, for the page and its exports.
 import ./finding { Finding }
 import ./geometry { Point }
-import ./globe { coordinates }
+import ./globe { Position, coordinates }
 import ./names
 import ./path { Site }
 import ./sides { Side }
@@ -21,12 +21,12 @@ pub fn title(finding: Finding, study: Study) -> Text {
 
   routes = study.review.routes
   if landmark(finding, routes) is some(name) { return "{finding.kind.label} near {name}" }
-  "{finding.kind.label} at {position(anchor(finding, routes), study)}"
+  "{finding.kind.label} at {position(anchor(finding, routes), study.origin)}"
 }
 
-pub fn position(point: Point, study: Study) -> Text {
-  (first, second) = coordinates(point, study.origin)
-  if study.origin is none { "{first} E, {second} N" } else { "{first}, {second}" }
+pub fn position(point: Point, origin: Position?) -> Text {
+  (first, second) = coordinates(point, origin)
+  if origin is none { "{first} E, {second} N" } else { "{first}, {second}" }
 }
 
 // The metres that a finding covers, on whichever route it covers more of. A crossing has none.
