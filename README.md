@@ -12,17 +12,19 @@ in the browser with no server, and is written in Stet, whose pages are experimen
 
 It opens on a made-up example. Study → New study starts your own.
 
-1. **Enter both routes.** Draw them on the map, or paste rows of coordinates in metres under Routes.
-   Name a point to make it a site, and tick any segment whose path is undisclosed.
+1. **Enter both routes.** Draw them on the map. Or under Routes, open a carrier's KML or GeoJSON
+   file, or paste rows of metres, or of latitude and longitude. Name a point to make it a site, and
+   tick any segment whose path is undisclosed.
 2. **Work through the risks.** Each has a question for the carriers. Confirm it, or clear it with a
    note of what they said.
-3. **Compare detours.** Draw or paste each offer, see what it would leave, and take one.
-4. **Export** the risks that remain, as a report with a map or as CSV. Both carry the page's
+3. **Compare detours.** Draw, paste or open each offer, see what it would leave, and take one.
+4. **Export** the risks that remain, as a report with a map or as CSV. A study in degrees gives
+   each risk's latitude and longitude, and can be exported as KML too. All carry the page's
    warnings, which in the CSV are rows of the kind "Warning".
 
 The browser keeps one study, and the page asks before it replaces your work. Save it as a file to
 keep more. A note that has no verdict yet stays in the browser, and shows while its risk's segments
-are the same. Coordinates are on a flat grid, and there's no street map behind your own routes.
+are the same. There's no street map behind your own routes.
 
 ## The rules that it keeps
 
@@ -72,6 +74,18 @@ These are proved, in site/src/rules, for every call that returns. Each says wher
 - **A pasted name whose kind the page can't tell never becomes a site unless you agree** to that
   name on that line (listing.stet). Reading the rows, finding a listed word and the dialog that asks
   are only tested.
+- **A gap of over 2 m between a file's lines, or a line that's marked undisclosed, never arrives as
+  disclosed.** The route is undisclosed from one end of it to the other, whatever sites are put on it
+  (map_file/plan.stet). Which line is added next, turning degrees into millimetres, dropping repeated
+  points and marking a line by its name are only tested.
+- **Every line and point that's read from a file is either used, or given a reason for being left
+  out.** Each line that's ticked is on the route, and each point that's called a site is one
+  (map_file/plan.stet). Finding the shapes in KML and GeoJSON, which points become sites and where,
+  and what the preview shows are only tested.
+- **In a study in degrees, a position always means the same place.** Positions are worked out from
+  the study's origin, which no other module can set and none of its own changes can move
+  (study.stet). The origin and the 200 km limit are also checked on every change (desk.stet). Going
+  between degrees and metres is only tested, against Vincenty's formula.
 
 The geometry is also checked against a walk along generated routes. How close parts join into one
 risk, a detour's figures, guessing a site's kind, reading lists, exports and all that the page shows
@@ -137,26 +151,33 @@ lapsed rests on a segment that isn't there.
   each point and each segment to whole metres. That rounding adds up on a line whose points are only
   a few metres apart. North is straight up at the first position. 200 km east or west of it, north
   leans by about 2° in Britain, and by more toward the poles.
-- **A gap of over 2 m between a file's lines, or a line that's marked undisclosed, never arrives as
-  disclosed.** Gaps, and a point's 25 m, are measured before anything is rounded to metres. Gaps that
-  are the same to the centimetre are equals. Ends within 2 m meet at the one that's further west.
-- **Every line and point in a file is either used, or shown as left out** before you agree. That
-  includes a point with no name, a line with one point, a site on the end of a detour, and KML's
-  rings, tracks, overlays and links. A gap isn't a line, so it takes no sites. A line that goes
-  beyond 200 km stops the file from being used, until you leave it out.
+- **A file's lines are joined** from its first, by adding the one that has an end nearest to either
+  end so far. Gaps that are the same to the centimetre are equals, and the earlier line wins. Ends
+  within 2 m meet at the one that's further west, and a wider gap is an undisclosed segment.
+- **A named point within 25 m of a line** becomes a site at the nearest place on it, unless an
+  earlier site has that place. A gap isn't a line, so it takes no sites. The 2 m and the 25 m are
+  measured before anything is rounded to metres.
+- **The preview lists all that's left out.** That includes polygons, a point with no name, a line
+  with one point, a site on the end of a detour, and KML's rings, tracks, overlays and links. A line
+  that goes beyond 200 km stops the file from being used, until you leave it out.
+- **A file is refused** if it's malformed or cut short, has no line, or has a position that isn't in
+  degrees, even in a shape that would be left out. Save a KMZ as KML first. There's no limit on size,
+  but two routes of 2,000 points take a few seconds to open and compare, and two of 5,000 about 15.
 - **A shape's name** is its placemark's, or its feature's property "name", in any capitals. A
-  folder's name doesn't count.
-- **A position always means the same place,** whatever is opened or redrawn later.
+  folder's name doesn't count. A line with "undisclosed" in its name starts marked.
 - **A route runs the way that its file's first line does,** unless fewer answers would lapse if it
   ran the other way. So a revised file can have its lines in another order or direction. A new site
   between two points redraws that segment, as a bend does.
 
 ## The code
 
-In site/src, rules/ has no vars or views, and rules/proofs/ has its longer proofs. desk.stet holds
-the study and its history, and map/, strip/, panel/ and exports/ show it.
+In site/src, rules/ has no vars or views, and rules/proofs/ has its longer proofs. Every rule works
+in whole metres on a flat grid, and rules/globe.stet goes between that and degrees. rules/map_file/
+turns a file into a route. desk.stet holds the study and its history, and map/, strip/, panel/ and
+exports/ show it.
 
 It uses Stet's look, data table, gestures, undo, uploads, icons, dialogs, menus, tabs, toasts,
 tooltips and shortcuts. It leaves two parts that might have fitted. extra/zoomable is for a picture
 with edges, and the map has none, so only its buttons are used. extra/panes scrolls when its panes
-don't fit, and this layout has to stack on a phone.
+don't fit, and this layout has to stack on a phone. A file's preview is short lists of tick boxes,
+with no columns to sort or filter, so it isn't a data table.
