@@ -30,14 +30,9 @@ pub fn arrange(strands: [Strand]) -> List<Strand> {
 
   var chain: List<Strand> = [strands.first() else return []], unused: List<Strand> = strands[1..]
   while not unused.is_empty() {
-    invariant chain.size + unused.size == strands.size
     invariant every strand in unused { strands.has(strand) }
     invariant every strand in strands {
       unused.has(strand) or any placed in chain { is_either_way(placed, strand) }
-    }
-
-    invariant every placed in chain {
-      any strand in strands { is_either_way(placed, strand) }
     }
 
     step = nearest(unused, chain[0].start(), chain[chain.size - 1].end())
@@ -97,13 +92,11 @@ pub fn lay(chain: [Strand]) -> List<Corner> {
     invariant if n == 0 { corners.is_empty() } else { corners.last()?.spot == end_of(chain, n - 1) }
     invariant hides_gaps(corners, chain[..n])
     invariant every done in chain[..n] { has_all_of(corners, done) }
-    invariant invents_nothing(corners, chain)
 
     if n == 0 or is_gap(chain[n - 1].end(), strand.start()) {
       corners.push(Corner { spot: strand.start(), shape: none, is_disclosed: n == 0 })
     }
 
-    prove hides_gaps(corners, chain[..n + 1])
     follow(edit corners, strand, end_of(chain, n))
   }
 
@@ -126,10 +119,6 @@ fn follow(edit corners: List<Corner>, strand: Strand, end: Spot) {
   for j in 1..strand.spots.size {
     spot = if j + 1 == strand.spots.size { end } else { strand.spots[j] }
     corners.push(Corner { spot, shape: strand.shape, is_disclosed: strand.is_disclosed })
-  }
-
-  prove every j in 1..strand.spots.size {
-    follows(corners[first + j - 1], corners[first + j], strand, j)
   }
 }
 

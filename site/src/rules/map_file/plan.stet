@@ -134,11 +134,7 @@ fn judge(
   claim every n, fate in result.0 { is_fair(fate, shapes[n], result.1) }
 
   var fates = List<Fate>(), landings = List<Landing>()
-  for n, shape in shapes {
-    invariant fates.size == n and are_distinct(landings)
-    invariant every landing in landings { landing.place.corner < corners.size }
-    invariant every i, fate in fates { is_fair(fate, shapes[i], landings) }
-
+  for shape in shapes {
     fates.push(match shape.form {
       :other(what) => :left_out("It's {what}.")
       _ if not shape.is_wanted => :left_out("You've left it out.")

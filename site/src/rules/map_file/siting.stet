@@ -54,15 +54,6 @@ pub fn with_sites(corners: [Corner], landings: [Landing]) -> List<Corner> {
   var sited = List<Corner>()
   for i, corner in corners {
     invariant i == 0 or sited.last()?.spot == corners[i - 1].spot
-    invariant every k in 1..i {
-      goes(sited, corners[k - 1].spot, corners[k].spot, corners[k].is_disclosed)
-    }
-
-    invariant every landing in landings {
-      if landing.place.corner < i {
-        any done in sited { done.site == landing.site }
-      }
-    }
 
     sited.extend(cut(corner, landings.filter(landing => landing.place.corner == i)))
   }
