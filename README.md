@@ -163,6 +163,8 @@ lapsed rests on a segment that isn't there.
 - **A file is refused** if it's malformed or cut short, has no line, or has a position that isn't in
   degrees, even in a shape that would be left out. Save a KMZ as KML first. There's no limit on size,
   but two routes of 2,000 points take a few seconds to open and compare, and two of 5,000 about 15.
+- **A file's contents say which kind it is,** whatever it's called. It's read as UTF-8, or as UTF-16
+  if it's marked so, or else as Latin-1. KML that defines entities of its own can't use them.
 - **A shape's name** is its placemark's, or its feature's property "name", in any capitals. A
   folder's name doesn't count. A line with "undisclosed" in its name starts marked.
 - **A route runs the way that its file's first line does,** unless fewer answers would lapse if it

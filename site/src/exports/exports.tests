@@ -1,10 +1,10 @@
 import csv
 import test_tabs { BrowserTab, css, open_tab }
-import xml
 import ../driving {
   choose_from, clear_risk, confirm_risk, enter, is_near, open_degrees, open_routes, paste_route,
   set_reach,
 }
+import ../rules/map_file/tags
 
 with test_tabs
 
@@ -104,11 +104,14 @@ test "the report draws one circle for a run, the same as if it had no bend" {
 fn kml_texts(tab: BrowserTab, path: Str) -> List<Text> {
   (_, text) = export(tab, "Remaining risks as KML")
   var open = List<Text>(), found = List<Text>()
-  for event in xml.read_all(text, xml.Limits {}) {
+  for event in tags.read(text) {
     match event {
-      :open(tag) => open.push(tag.name)
+      :open(tag) => {
+        open.push(tag)
+        if open.join("/").ends_with(path) { found.push("") }
+      }
       :close => _ = open.pop()
-      :text(words) => if open.join("/").ends_with(path) { found.push(words) }
+      :text(words) => if open.join("/").ends_with(path) { found[found.size - 1].add(words) }
     }
   }
 
@@ -149,7 +152,7 @@ test "the KML has each undisclosed part as a line of its own, and a pin has its 
       text: tab.texts(css(".risk small")).first_where(it => it.starts_with("Close")) else "",
     )
   )
-  tab.type("What the carriers said", "<2 m & ]]> apart")
+  tab.type("What the carriers said", "<2\u{a0}m & ]]> apart")
   tab.click("Confirm as shared")
   expect kml_texts(tab, "Placemark/name")[..4] == [
     "Main carrier (main)",
@@ -163,9 +166,10 @@ test "the KML has each undisclosed part as a line of its own, and a pin has its 
   expect lines.map(line => line.size) == [3, 3, 2, 4] and lines[0][0] == "-0.110000,51.490000"
   expect lines[1][0] == lines[0][2] and lines[1][2] == lines[2][0]
   expect kml_texts(tab, "Point/coordinates").size == 3
-  expect kml_texts(tab, "Data/value").has("<2 m & ]]> apart")
-  expect kml_texts(tab, "Placemark/description")
-    .any(it => it.contains("Status: Confirmed") and it.contains("Answer: &lt;2 m &amp; ]]> apart"))
+  expect kml_texts(tab, "Data/value").has("<2\u{a0}m & ]]> apart")
+  expect kml_texts(tab, "Placemark/description").any(
+    it => it.contains("Status: Confirmed") and it.contains("Answer: &lt;2\u{a0}m &amp; ]]> apart")
+  )
 }
 
 test "a study on the flat grid exports east and north, and offers no KML" {

@@ -1,5 +1,5 @@
 // The routes and the risks that remain, as KML to lay over a map.
-import xml
+import markup
 import ../rules/assessment { Risk }
 import ../rules/describe
 import ../rules/geometry { Point }
@@ -107,4 +107,7 @@ fn positions(points: [Point], origin: Position) -> Text {
   element("coordinates", pairs.join(" "))
 }
 
-fn element(name: Str, text: Str) -> Text { "<{name}>{xml.escape_lossy(text)}</{name}>" }
+fn element(name: Str, text: Str) -> Text {
+  escaped: Html = "{text}"
+  "<{name}>{escaped.xml()}</{name}>"
+}

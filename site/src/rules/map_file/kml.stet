@@ -1,8 +1,8 @@
 // The shapes in a KML file, in its order.
-import xml
 import ../globe { Position }
 import ../listing { Unreadable }
 import ./shape { Form, Shape, position_in_file }
+import ./tags
 
 // An element that's still open. It holds the texts and the shapes that have come since it began.
 data Element {
@@ -24,20 +24,19 @@ table other_shape(tag: Str) -> Str? {
 }
 
 pub fn read(source: Str) -> List<Shape> {
-  events = xml.read_all(source, xml.Limits { max_depth: source.size }) catch e {
-    fail if e.kind == :truncated {
-      Unreadable { why: "This file is cut short." }
-    } else {
-      malformed("{e}")
+  events = tags.read(source) catch e {
+    if e.offset > (source.bytes.find_last('>') else 0) {
+      fail Unreadable { why: "This file is cut short." }
     }
+
+    fail malformed("on line {e.line}, {e.message}")
   }
 
   var shapes = List<Shape>(), texts = List<Text>()
   var open: List<Element> = [Element { tag: "", texts_from: 0, shapes_from: 0 }]
   for event in events {
     match event {
-      :open(tag) =>
-        open.push(Element { tag: tag.name, texts_from: texts.size, shapes_from: shapes.size })
+      :open(tag) => open.push(Element { tag, texts_from: texts.size, shapes_from: shapes.size })
       :text(words) => texts.push(words)
       :close => {
         element = open.pop() else panic("an element is opened before it's closed")

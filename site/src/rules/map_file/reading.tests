@@ -94,13 +94,14 @@ test "a line starts marked if “undisclosed” is in its name, in any capitals"
 
 test "a name is put on one line, and is read in the usual encodings" {
   text = kml_file([kml_line("\n Café\t\u{a0}Royal ", "2,1 / 4,3")])
-  var latin = List<u8>(), wide: List<u8> = [0xff, 0xfe]
+  var latin = List<u8>(), little: List<u8> = [0xff, 0xfe], big: List<u8> = [0xfe, 0xff]
   for char in text.chars {
     latin.push(u8(Int(char)))
-    wide.extend([u8(Int(char)), 0])
+    little.put_le16(u16(Int(char)))
+    big.put_be16(u16(Int(char)))
   }
 
-  expect read("route", each(concat(["\u{feff}", text]), latin, wide))[0].name == "Café Royal"
+  expect read("route", each(concat(["\u{feff}", text]), latin, little, big))[0].name == "Café Royal"
 }
 
 test "a file that's cut short anywhere is refused" {
