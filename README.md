@@ -171,6 +171,30 @@ lapsed rests on a segment that isn't there.
   ran the other way. So a revised file can have its lines in another order or direction. A new site
   between two points redraws that segment, as a bend does.
 
+## Thinning out
+
+"Thin out", under Routes, removes a route's points that are nearly in line. A point only goes if
+it's within 2 m of the segment that takes its place. Nothing else is thinned, and no point is moved.
+These points stay:
+
+- **The route's two ends, and its sites.**
+- **Both ends of each undisclosed segment,** so what's unknown and its circle stay as they were.
+- **Both ends of each segment that an answer rests on,** unless that answer has already lapsed for
+  good. A clearance lapses if its segment is redrawn, so a confirmed or cleared stretch keeps all its
+  points, however straight it is. Thin a route before you answer, if you want those gone too.
+- **A point where the route turns back** along itself for over 4 m, so that no cable is lost from
+  its length.
+- **Points near a risk that would otherwise change.** Moving a route by 2 m can take it into reach
+  or out of it. So enough points stay that no risk appears, goes, splits, merges or changes its kind,
+  and each keeps its answer, its note with no verdict, and its reminder of a lapsed answer. That goes
+  for what "close" means now, and for what it meant when each answer was given. A risk that has no
+  answer or note may get longer or shorter, and the risks may be numbered in another order.
+- **Points near an offer's end,** if the route would otherwise pass that end anywhere else, or not
+  at all. On a street that's dead straight, an offer needs no point of its own.
+
+Each press measures from the points that are there then. A second press seldom finds more, unless
+the study has changed in between.
+
 ## The code
 
 In site/src, rules/ has no vars or views, and rules/proofs/ has its longer proofs. Every rule works
