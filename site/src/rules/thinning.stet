@@ -1,0 +1,95 @@
+// Choosing which of a route's stops to keep, so that the rest are nearly in line between them.
+import ./geometry { Point, Segment }
+import ./path { Path }
+
+// How far a stop may be from the segment that takes its place, in metres.
+const tolerance = 2
+
+// The indexes of the stops that stay, in order. They include any that are `pinned`.
+//
+// This is Douglas and Peucker's method: try a shortcut, and if a stop is in the way, go there
+// first.
+pub fn stops_to_keep(route: Path, pinned: Set<Size>) -> List<Size> {
+  if route.stops.is_empty() { return [] }
+  var kept: List<Size> = [0]
+  var goals: List<Size> = if route.is_drawn() { [route.stops.size - 1] } else { [] }
+  while goals.last() is some(goal) {
+    if obstacle(route, pinned, kept[kept.size - 1], goal) is some(index) {
+      goals.push(index)
+      continue
+    }
+
+    while is_last_needless(route, pinned, kept, goal) { _ = kept.pop() }
+    kept.push(goal)
+    _ = goals.pop()
+  }
+
+  kept
+}
+
+pub fn keeping(route: Path, kept: [Size]) -> Path { Path { stops: kept.map(i => route.stops[i]) } }
+
+// A stop that was in the way of a long shortcut may turn out to be in the middle of a straight
+// street. If both its neighbours are staying, the route may have been thinned already. Then it has
+// to be within 1 m, so that thinning again and again doesn't wear a curve away.
+fn is_last_needless(route: Path, pinned: Set<Size>, kept: [Size], goal: Size) -> Bool {
+  if kept.size < 2 { return false }
+  before = kept[kept.size - 2]
+  shortcut = Segment { from: route.stops[before].at, to: route.stops[goal].at }
+  (goal - before > 2 or is_near(shortcut, route.stops[before + 1].at, 1))
+    and obstacle(route, pinned, before, goal) is none
+}
+
+// A stop between these two that rules out going straight from one to the other.
+fn obstacle(route: Path, pinned: Set<Size>, first: Size, last: Size) -> Size? {
+  for i in first + 1..last {
+    if pinned.has(i) or is_fixed(route, i) { return i }
+  }
+
+  shortcut = Segment { from: route.stops[first].at, to: route.stops[last].at }
+  var strays = List<Size>()
+  for i in first + 1..last {
+    if not is_near(shortcut, route.stops[i].at, tolerance) { strays.push(i) }
+  }
+
+  // The longest way round is by a corner, even where a street runs parallel to the shortcut.
+  strays.max_by(i => way_round(shortcut, route.stops[i].at))
+    else turning_point(route, shortcut, first, last)
+}
+
+// A site stays, and so does each end of an undisclosed segment.
+fn is_fixed(route: Path, index: Size) -> Bool {
+  stop = route.stops[index]
+  stop.site is not none or not stop.is_disclosed or not route.stops[index + 1].is_disclosed
+}
+
+// It's worked out exactly, since a rounded distance would let 2.4 m pass for 2.
+fn is_near(segment: Segment, point: Point, limit: Int) -> Bool {
+  (ahead, end) = (segment.ahead(point), segment.length_squared())
+  if 0 < ahead < end {
+    left = i128(segment.left(point))
+    return left * left <= limit * limit * end
+  }
+
+  nearest = if ahead <= 0 { segment.from } else { segment.to }
+  Segment { from: nearest, to: point }.length_squared() <= limit * limit
+}
+
+// How far it is from one end of the shortcut to the other, by way of `point`.
+fn way_round(shortcut: Segment, point: Point) -> F64 {
+  F64(Segment { ..shortcut, to: point }.length_squared()).sqrt()
+    + F64(Segment { ..shortcut, from: point }.length_squared()).sqrt()
+}
+
+// Where the route turns back along the shortcut, by more than two stops' errors could explain.
+fn turning_point(route: Path, shortcut: Segment, first: Size, last: Size) -> Size? {
+  slack = (4 * tolerance * tolerance * shortcut.length_squared()).isqrt()
+  var furthest: Size = first + 1
+  for i in first + 2..last {
+    behind = shortcut.ahead(route.stops[furthest].at) - shortcut.ahead(route.stops[i].at)
+    if behind > slack { return furthest }
+    if behind < 0 { furthest = i }
+  }
+
+  none
+}
