@@ -1,0 +1,177 @@
+import ./geometry { Coordinate }
+import ./helpers { hiding, naming, reply, through }
+import ./review { Verdict }
+import ./thinning { keeping, stops_to_keep }
+
+fn study_of(main: Path, backup: Path) -> Study { Study.of(Both { main, backup }) }
+
+// A street that runs east, with a stop every 100 m, at these distances north.
+fn street(norths: [Coordinate]) -> Path {
+  through(List.filled_by(norths.size, i => (i * 100, norths[i])))
+}
+
+fn answer(edit study: Study, index: Size, verdict: Verdict) {
+  if not study.review.answer(study.assess().risks[index].finding, reply(verdict)) {
+    panic("it can be answered")
+  }
+}
+
+fn easts(study: Study) -> List<Int> { study.route(:main).points().map(point => point.east) }
+
+fn listed(study: Study) -> List<Text> {
+  study.assess().risks.map(risk => "{risk.finding.kind.label}: {risk.label()}")
+}
+
+// What thinning the main route would do if it only minded the geometry and the answers' segments.
+fn careless(take study: Study) -> Study {
+  route = study.route(:main)
+  study.redraw(
+    :route(:main),
+    keeping(route, stops_to_keep(route, answered_stops(study.review, :main))),
+  )
+  study
+}
+
+// The backup runs 10 m from the main route, from 330 m to 470 m along it.
+fn side_by_side() -> Study {
+  study_of(street([0; 9]), through([(330, 300), (330, 10), (470, 10), (470, 300)]))
+}
+
+test "a stretch with no answer is thinned, and is still a stretch" {
+  after = thinned(side_by_side(), :main, [])
+  expect easts(after) == [0, 800] and listed(after) == ["Stretch: To ask"]
+  expect after.route(:backup) == side_by_side().route(:backup)
+}
+
+test "an answered stretch keeps its segments, whichever route is the main one" {
+  var study = side_by_side()
+  answer(edit study, 0, each(Verdict.confirmed, Verdict.cleared))
+  var after = thinned(study, :main, [])
+  expect easts(after) == [0, 300, 400, 500, 800]
+  expect after.review.answers == study.review.answers and listed(after) == listed(study)
+  study.swap()
+  after.swap()
+  expect thinned(study, :backup, []) == after
+}
+
+test "a stretch with a note but no verdict keeps its segments" {
+  basis = side_by_side().assess().risks[0].finding.basis
+  after = thinned(side_by_side(), :main, [basis])
+  expect after.assess().risks[0].finding.basis == basis and after.route(:main).stops.size < 9
+}
+
+test "a cleared site keeps every segment that it covers" {
+  main = naming(through(List.filled_by(11, i => (i * 40, 0))), 5, "Vic Br", :bridge)
+  var study = study_of(main, naming(through([(200, 50), (200, 500)]), 0, "Vic Br", :bridge))
+  answer(edit study, 0, :cleared)
+  after = thinned(study, :main, [])
+  expect easts(after) == [0, 120, 160, 200, 240, 280, 400]
+  expect listed(after) == ["Same place: Cleared"]
+}
+
+test "an answer that's hidden by today's reach is there when that's set back" {
+  var study = side_by_side()
+  answer(edit study, 0, each(Verdict.confirmed, Verdict.cleared))
+  study.reach = each(5, 200)
+  var after = thinned(study, :main, [])
+  expect after.assess().unlisted == study.assess().unlisted
+  (study.reach, after.reach) = (20, 20)
+  expect listed(after) == listed(study) and after.review.answers == study.review.answers
+}
+
+test "routes that were cleared as separate still are, at the reach that they were cleared for" {
+  backup = through([(50, -300), (50, 300), (300, 300), (400, 19), (500, 300)])
+  var study = study_of(street([0, 0, 0, 0, -2, 0, 0, 0]), backup)
+  answer(edit study, 0, :cleared)
+  study.reach = each(20, 15)
+  var after = thinned(study, :main, [])
+  (study.reach, after.reach) = (20, 20)
+  expect careless(study).assess().outlook == :at_risk
+  expect after.assess().outlook == :separate and easts(after) == [0, 100, 400, 700]
+}
+
+test "thinning raises no new risk, and keeps only the points that it needs for that" {
+  study = study_of(street([0, 0, 0, -2, 0, 0, 0]), through([(200, 300), (300, 19), (400, 300)]))
+  expect listed(study) == [] and listed(careless(study)) == ["Pinch point: To ask"]
+  after = thinned(study, :main, [])
+  expect listed(after) == [] and easts(after) == [0, 300, 600]
+}
+
+test "thinning hides no risk that hasn't been answered" {
+  study = study_of(street([0, 0, 0, 2, 0, 0, 0]), through([(200, 300), (300, 21), (400, 300)]))
+  expect listed(careless(study)) == []
+  expect listed(thinned(study, :main, [])) == ["Pinch point: To ask"]
+}
+
+test "thinning doesn't merge two risks, or make a crossing a pinch point" {
+  merging = study_of(street([0, 0, -2, 0, 0]), street([19; 5]))
+  crossing = study_of(street([0, 0, 2, 0, 0]), through([(200, 300), (200, 1), (300, 300)]))
+  for study in [merging, crossing] {
+    expect listed(careless(study)) != listed(study)
+    expect listed(thinned(study, :main, [])) == listed(study)
+  }
+}
+
+test "a lapsed answer's reminder stays with its risk" {
+  var study = side_by_side(), bent = copy study.route(:main)
+  answer(edit study, 0, :cleared)
+  bent.bend(3, Point { east: 350, north: 0 })
+  study.redraw(:route(:main), bent)
+  expect listed(careless(study)) == ["Stretch: To ask"]
+  after = thinned(study, :main, [])
+  expect listed(after) == ["Stretch: Lapsed"] and after.route(:main).stops.size < 6
+}
+
+test "an undisclosed run is as unknown as it was" {
+  study = study_of(hiding(hiding(street([0, 0, 0, 2, 0, 0, 0]), 2), 3), street([60; 7]))
+  after = thinned(study, :main, [])
+  expect easts(after) == [0, 200, 300, 400, 600]
+  expect after.assess().profiles == study.assess().profiles
+}
+
+// Two routes that wobble at about the reach from each other, so that most shortcuts matter.
+type Wobble = Int where -2 <= it <= 2
+type Gap = Int where 16 <= it <= 24
+type Extra = Int where 0 <= it <= 15
+data Station { main: Wobble, backup: Gap, extra: Extra }
+data Session { reach: Gap, risk: Extra, verdict: Verdict }
+
+fn wobbling(stations: [Station]) -> Study {
+  var main = through(List.filled_by(stations.size, i => (i * 30, stations[i].main)))
+  var backup = through(
+    List.filled_by(
+      stations.size,
+      i => (i * 30 + 7, stations[i].backup + if stations[i].extra > 11 { 60 } else { 0 }),
+    )
+  )
+  for i, station in stations {
+    if station.extra == 1 and i > 0 { main = hiding(main, i - 1) }
+    if station.extra == 2 { main = naming(main, i, "Vic Br", :bridge) }
+    if station.extra == 3 { backup = naming(backup, i, "Victoria Bridge", :bridge) }
+  }
+
+  study_of(main, backup)
+}
+
+test "the same risks are listed after thinning, with the same answers" (
+  stations: List<Station>,
+  sessions: List<Session>,
+  side: Side,
+) {
+  var study = wobbling(stations[..min(24, stations.size)])
+  for session in sessions[..min(4, sessions.size)] {
+    study.reach = session.reach
+    risk = study.assess().risks.get(session.risk % 4) else continue
+    _ = study.review.answer(risk.finding, reply(session.verdict))
+  }
+
+  var after = thinned(study, side, [])
+  expect after.review.answers == study.review.answers
+  for reach in [Int(study.reach)] + study.review.answers.map(it => it.reach) {
+    (study.reach, after.reach) = (reach, reach)
+    (was, now) = (study.assess(), after.assess())
+    expect was.risks.map(it => "{it.finding.kind.name} {it.status().name}").sorted()
+      == now.risks.map(it => "{it.finding.kind.name} {it.status().name}").sorted()
+    expect (now.outlook, now.unlisted) == (was.outlook, was.unlisted)
+  }
+}
