@@ -25,8 +25,8 @@ pub fn thinned(study: Study, side: Side, noted: [Both<Basis>]) -> Study {
     if kept.size == route.stops.size { return study }
     var trial = copy study
     trial.review.redraw(side, keeping(route, kept))
-    spots =
-      baselines.flat_map(baseline => changed_spots(baseline, route, trial.review, side, noted))
+    spots = moved_junctions(study, side, kept)
+      + baselines.flat_map(baseline => changed_spots(baseline, route, trial.review, side, noted))
     if spots.is_empty() { return trial }
     pin_near(spots, route, kept, spread, edit pinned)
     spread = 2 * spread + 1
@@ -56,6 +56,21 @@ fn answered_stops(review: Review, side: Side) -> Set<Size> {
   }
 
   stops
+}
+
+// The offers' ends that the route would no longer pass just as it does. Losing a pass could keep an
+// offer from being taken, and losing or gaining one could change what it replaces.
+fn moved_junctions(study: Study, side: Side, kept: [Size]) -> List<Point> {
+  junctions =
+    study.detours.filter(detour => detour.side == side).flat_map(detour => detour.path.ends())
+  junctions.filter(junction => not is_passed_alike(junction, study.route(side), kept))
+}
+
+fn is_passed_alike(junction: Point, route: Path, kept: [Size]) -> Bool {
+  // Each earlier pass is put on the segment that takes the place of its own.
+  before = route.passes_of(junction).map(pass => (kept.count(i => i <= pass.segment) - 1, pass.at))
+  after = keeping(route, kept).passes_of(junction).map(pass => (Int(pass.segment), pass.at))
+  before.all(pass => after.has(pass)) and after.all(pass => before.has(pass))
 }
 
 // The ends of each risk that's in only one of the two lists, or has lost its reminder.

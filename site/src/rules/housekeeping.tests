@@ -129,6 +129,51 @@ test "an undisclosed run is as unknown as it was" {
   expect after.assess().profiles == study.assess().profiles
 }
 
+// The main route has this offer, and there's no backup.
+fn offering(main: Path, offer: [(Coordinate, Coordinate)]) -> Study {
+  var study = study_of(main, Path {})
+  study.add_detour(:main, through(offer))
+  study
+}
+
+fn taken(study: Study) -> Path? { study.with_detour(1)?.route(:main) }
+
+test "an offer on a straight street needs no points, and keeps its own" {
+  study = offering(street([0; 5]), [(100, 0), (150, -50), (200, -100), (300, 0)])
+  after = thinned(study, :main, [])
+  expect easts(after) == [0, 400] and after.detours == study.detours
+  expect taken(after) == through([(0, 0), (100, 0), (150, -50), (200, -100), (300, 0), (400, 0)])
+}
+
+test "an offer whose end is 2 m from a point that's 2 m off the line can still be taken" {
+  study = offering(street([0, 0, 2, 0, 0, 0, 0]), [(200, 4), (300, 100), (600, 0)])
+  expect taken(careless(study)) is none
+  expect taken(thinned(study, :main, []))
+    == through([(0, 0), (200, 2), (200, 4), (300, 100), (600, 0)])
+}
+
+test "an offer that drops a spur still drops it" {
+  // The way back is 4 m from the offer's start, and a shortcut would bring it to 2 m.
+  spur = through([(0, 0), (500, 0), (500, 50), (450, 2), (300, 4), (100, 2), (100, 300)])
+  study = offering(spur, [(300, 0), (300, 200), (100, 200)])
+  dropped = through([(0, 0), (300, 0), (300, 200), (100, 200), (100, 300)])
+  expect taken(study) == dropped and taken(careless(study)) != dropped
+  expect taken(thinned(study, :main, [])) == dropped
+}
+
+type Along = Int where 0 <= it <= 60
+type Aside = Int where -4 <= it <= 4
+
+test "an offer can be taken after thinning just if it could before" (
+  norths: [Wobble; 7],
+  start: (Along, Aside),
+  end: (Along, Aside),
+) {
+  route = through(List.filled_by(7, i => (i * 10, norths[i])))
+  study = offering(route, [(start.0, start.1), (30, 50), (end.0, end.1)])
+  expect (taken(thinned(study, :main, [])) is none) == (taken(study) is none)
+}
+
 // Two routes that wobble at about the reach from each other, so that most shortcuts matter.
 type Wobble = Int where -2 <= it <= 2
 type Gap = Int where 16 <= it <= 24
