@@ -32,6 +32,9 @@ pub view Help(on.close) {
       <li>
         "An answer lapses if a segment or a site that it's about is changed. Only Undo brings it back. A clearance also stops counting while “close” is wider than it was."
       </li>
+      <li>
+        "“Thin out” removes points that are within 2 m of a straight line. It keeps sites, undisclosed segments and the segments that an answer rests on, so no answer lapses."
+      </li>
     </ul>
     <h3>"Keys"</h3>
     <shortcuts.Sheet commands={commands.all}/>

@@ -23,6 +23,8 @@ fn subject(finding: Finding) -> Text {
   codec.hex(sha256.sha256(sides.join(" ")))
 }
 
+pub fn has_draft(finding: Finding) -> Bool { @drafts.value.notes.has(subject(finding)) }
+
 fn keep_draft(finding: Finding, note: Str) {
   key = subject(finding)
   @drafts.change(it => if note.is_empty() {

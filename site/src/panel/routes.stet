@@ -1,9 +1,12 @@
 // The two routes as lists, and the settings of the comparison.
 import icons { Icon }
+import widgets/toasts
 import ../attention
 import ../desk
+import ../rules/housekeeping { thinned }
 import ../rules/sides { Side }
 import ../rules/wording { metres }
+import ./answer { has_draft }
 import ./listing_dialog { ListingDialog }
 import ./map_file_dialog { MapFileDialog }
 import ./stops { StopList }
@@ -32,6 +35,19 @@ fn swap() {
   attention.clear()
 }
 
+fn thin_out(side: Side) {
+  noted =
+    desk.assessment.risks.filter(risk => has_draft(risk.finding)).map(risk => risk.finding.basis)
+  count = desk.study.route(side).stops.size
+  desk.change(study => study = thinned(study, side, noted))
+  removed = count - desk.study.route(side).stops.size
+  if removed == 0 { return toasts.show("There's nothing to remove.") }
+
+  // The selected point's number may now be another's.
+  attention.clear()
+  toasts.show("Removed {removed.with_commas()} of {count.with_commas()} points", kind: :success)
+}
+
 view Route(side: Side) {
   var is_listing = false
   var is_opening = false
@@ -53,6 +69,9 @@ view Route(side: Side) {
         on.click={@is_opening = true}
       >
         <Icon name={icons.folder_open}/>"Open a file"
+      </button>
+      <button class="small" aria-label="Thin out the {side.name} route" on.click={thin_out(side)}>
+        <Icon name={icons.eraser}/>"Thin out"
       </button>
     </div>
     <input

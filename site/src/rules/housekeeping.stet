@@ -19,7 +19,7 @@ pub fn thinned(study: Study, side: Side, noted: [Both<Basis>]) -> Study {
   route = study.route(side)
   baselines =
     reaches(study).map(reach => Baseline { reach, risks: assess(study.review, reach).risks })
-  var pinned = answered_stops(study.review, side), spread = 0
+  var pinned = stops_with_work(study.review, side, noted), spread = 0
   loop {
     kept = stops_to_keep(route, pinned)
     if kept.size == route.stops.size { return study }
@@ -43,16 +43,16 @@ fn reaches(study: Study) -> List<Int> {
   found
 }
 
-// Both ends of each segment that an answer rests on. Redrawing one would make that answer lapse.
-fn answered_stops(review: Review, side: Side) -> Set<Size> {
+// Both ends of each segment that an answer or a note rests on. Redrawing one would make that answer
+// lapse, or hide that note.
+fn stops_with_work(review: Review, side: Side, noted: [Both<Basis>]) -> Set<Size> {
+  answered = review.answers.filter(answer => not answer.has_lapsed).map(answer => answer.basis)
+  held = Set.of((answered + noted).flat_map(basis => basis.on(side).segments))
   var stops = Set<Size>()
   for i, segment in review.routes.on(side).segments() {
-    if review.answers.any(
-      answer => not answer.has_lapsed and answer.basis.on(side).segments.has(segment)
-    ) {
-      stops.add(i)
-      stops.add(i + 1)
-    }
+    if not held.has(segment) { continue }
+    stops.add(i)
+    stops.add(i + 1)
   }
 
   stops

@@ -27,7 +27,7 @@ fn careless(take study: Study) -> Study {
   route = study.route(:main)
   study.redraw(
     :route(:main),
-    keeping(route, stops_to_keep(route, answered_stops(study.review, :main))),
+    keeping(route, stops_to_keep(route, stops_with_work(study.review, :main, []))),
   )
   study
 }
@@ -57,7 +57,7 @@ test "an answered stretch keeps its segments, whichever route is the main one" {
 test "a stretch with a note but no verdict keeps its segments" {
   basis = side_by_side().assess().risks[0].finding.basis
   after = thinned(side_by_side(), :main, [basis])
-  expect after.assess().risks[0].finding.basis == basis and after.route(:main).stops.size < 9
+  expect after.assess().risks[0].finding.basis == basis and easts(after) == [0, 300, 400, 500, 800]
 }
 
 test "a cleared site keeps every segment that it covers" {

@@ -1,0 +1,140 @@
+import test_tabs { BrowserTab, css, open_tab }
+import ./driving { new_study, paste_route, states }
+import ./rules/map_file/samples { geojson_line }
+
+with test_tabs
+
+fn rows(text: Str) -> Text { text.replace(" / ", "\n") }
+
+fn open_main(main: Str) -> BrowserTab {
+  tab = new_study()
+  paste_route(tab, "main", rows(main))
+  tab.click("Select")
+  tab
+}
+
+// A route's points, written as the ticket's rows are.
+fn points(tab: BrowserTab, side: Str = "main") -> Text {
+  tab.texts(css(".side-{side} .stop small")).join(" / ").replace(" E, ", ",").replace(" N", "")
+}
+
+fn thin_out(tab: BrowserTab, side: Str = "main") { tab.click("Thin out the {side} route") }
+
+const wobbly = "0,0 / 100,1 / 200,-1 / 300,0 / 400,1 / 500,0 / 500,100 / 501,200 / 500,300"
+
+test "thinning says what it removed, and one Undo brings it all back, even after a second press" {
+  tab = open_main(wobbly)
+  thin_out(tab)
+  expect points(tab) == "0,0 / 500,0 / 500,300" and tab.is_visible("Removed 6 of 9 points")
+  expect tab.texts(css("section.side-main h3 small")) == ["800 m"]
+  thin_out(tab)
+  expect tab.is_visible("There's nothing to remove.")
+  tab.click("Undo")
+  expect points(tab) == wobbly
+}
+
+test "a press that removes nothing leaves Redo and the selection alone" {
+  tab = open_main(wobbly)
+  thin_out(tab)
+  tab.click("Undo")
+  tab.click(css(".side-main .stop span", text: "Point 2"))
+  thin_out(tab, "backup")
+  expect tab.is_visible("There's nothing to remove.") and tab.is_visible("Remove point")
+  tab.click("Redo")
+  expect points(tab) == "0,0 / 500,0 / 500,300"
+}
+
+test "a point that was selected isn't mistaken for the one that now has its number" {
+  tab = open_main(wobbly)
+  tab.click(css(".side-main .stop span", text: "Point 2"))
+  thin_out(tab)
+  expect not tab.is_visible("Remove point")
+}
+
+test "a point goes only if it's within 2 m of the segment in its place" {
+  (before, after) = each(
+    ("0,0 / 100,2 / 200,0", "0,0 / 200,0"),
+    ("0,0 / 100,3 / 200,0", "0,0 / 100,3 / 200,0"),
+    ("0,0 / 300,0 / 100,0 / 100,200", "0,0 / 300,0 / 100,0 / 100,200"),
+  )
+  tab = open_main(before)
+  thin_out(tab)
+  expect points(tab) == after
+}
+
+test "a site stays" {
+  tab = open_main("0,0 / 100,0 / 200,0,Mill Exchange / 300,0 / 400,0")
+  thin_out(tab)
+  expect points(tab) == "0,0 / 200,0 / 400,0"
+  expect tab.texts(css(".side-main .stop span")) == ["Point 1", "Mill Exchange", "Point 3"]
+}
+
+test "an undisclosed segment stays as it is" {
+  tab = open_main("0,0 / 100,0 / 200,0 / 300,0,undisclosed / 400,0 / 500,0")
+  thin_out(tab)
+  expect points(tab) == "0,0 / 200,0 / 300,0 / 500,0"
+  expect tab.texts(css(".side-main .segment")).map(it => it.contains("Undisclosed"))
+    == [false, true, false]
+}
+
+test "a file opens with all its points, and its straight line is thinned to its ends" {
+  line = List.filled_by(101, i => "51.5,{(-0.1 + F64(i) * 0.0001).to_fixed(4)}").join(" / ")
+  tab = new_study()
+  tab.click("Open a file for the main route")
+  tab.add_file("street.geojson", "application/json", geojson_line("", line).bytes)
+  tab.drop_files(css(".drop-zone"), ["street.geojson"])
+  tab.click("Use this route")
+  opened = tab.texts(css(".side-main .stop small"))
+  expect opened.size == 101
+  thin_out(tab)
+  expect tab.texts(css(".side-main .stop small")) == [opened[0], opened[100]]
+  expect tab.texts(css("section.side-main h3 small")) == ["694 m"]
+}
+
+test "a cleared stretch is still cleared with its note, also after a reload" {
+  backup = "300,600 / 300,310 / 500,310 / 500,600"
+  tab = open_main("0,0 / 100,0 / 200,0 / 200,300 / 600,300 / 600,0 / 700,0 / 800,0")
+  paste_route(tab, "backup", rows(backup))
+  tab.click("Risk 1")
+  tab.type("What the carriers said", "Opposite kerbs")
+  tab.click("Clear as separate")
+  tab.click("Routes")
+  thin_out(tab)
+  if each(false, true) { tab.reload() }
+  tab.click("Routes")
+  expect points(tab) == "0,0 / 200,0 / 200,300 / 600,300 / 600,0 / 800,0"
+  expect points(tab, "backup") == backup
+  tab.click("Risk 1")
+  expect states(tab) == ["Cleared"] and tab.texts(css("blockquote p")) == ["Opposite kerbs"]
+}
+
+test "a note with no verdict is still there" {
+  tab = open_main("0,0 / 100,0 / 200,0 / 300,0 / 400,0 / 500,0 / 600,0 / 700,0 / 800,0")
+  paste_route(tab, "backup", rows("330,300 / 330,10 / 470,10 / 470,300"))
+  tab.click("Risk 1")
+  tab.type("What the carriers said", "Waiting for a plan")
+  tab.click("Routes")
+  thin_out(tab)
+  expect points(tab) == "0,0 / 300,0 / 400,0 / 500,0 / 800,0"
+  tab.click("Risk 1")
+  expect tab.value("What the carriers said") == "Waiting for a plan"
+}
+
+test "an offer keeps its points, and can be taken after its route is thinned" {
+  tab = open_main("0,500 / 400,500")
+  paste_route(tab, "backup", rows("0,0 / 100,0 / 200,0 / 300,0 / 400,0"))
+  tab.click("Detours")
+  tab.click("Type or paste a detour for Backup carrier")
+  tab.type("Points", rows("100,0 / 150,-50 / 200,-100 / 300,0"))
+  tab.click("Use these points")
+  tab.click("Routes")
+  thin_out(tab, "backup")
+  expect points(tab, "backup") == "0,0 / 400,0"
+  tab.click("Detours")
+  tab.click("Detour 1")
+  tab.click("Its points and segments")
+  expect points(tab, "backup") == "100,0 / 150,-50 / 200,-100 / 300,0"
+  tab.click("Take this detour")
+  tab.click("Routes")
+  expect points(tab, "backup") == "0,0 / 100,0 / 150,-50 / 200,-100 / 300,0 / 400,0"
+}
