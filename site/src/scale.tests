@@ -3,6 +3,7 @@ import test_tabs { css, open_tab }
 import ./driving { figures, new_study }
 import ./rules/helpers { through }
 import ./rules/map_file/samples { kml_file, kml_line, kml_point }
+import ./rules/path { Path }
 import ./rules/review { Review }
 import ./rules/sides { Both }
 import ./rules/study { Study }
@@ -62,4 +63,31 @@ test "a file of 2,000 segments in 200 lines becomes one route with no gap" with 
 
   // The equator has 111,319.5 m to the degree.
   expect (route.length() - 66_792).abs() <= 3
+}
+
+// Ten streets of 200 points, which go east and north in turn and wobble by a metre.
+fn staircase(offset: Int) -> Path {
+  through(List.filled_by(2001, i => {
+    (street, along) = (i / 200, i % 200 * 5)
+    (east, north) = ((street + 1) / 2 * 1000 + offset, street / 2 * 1000 - offset)
+    wobble = (i % 200 * 7 + 1) % 3 - 1
+    if street % 2 == 0 { (east + along, north + wobble) } else { (east + wobble, north + along) }
+  }))
+}
+
+test "two routes of 2,000 points in one trench are thinned to their corners" with test_tabs {
+  set_time_limit(120s)
+  tab = open_tab("/")
+  tab.store(:local, "study", json.encode(Study.of(Both {
+    main: staircase(0),
+    backup: staircase(10),
+  })))
+
+  tab.reload()
+  tab.click("Routes")
+  tab.click("Thin out the main route")
+  expect tab.is_visible("Removed 1,990 of 2,001 points")
+  tab.click("Thin out the backup route")
+  expect tab.texts(css("section h3 small")) == ["10,000 m", "10,000 m"]
+  expect tab.count(css(".stops .stop")) == 22 and figures(tab)[2] == "1 of 1"
 }
