@@ -1,6 +1,9 @@
 // Choosing which of a route's stops to keep, so that the rest are nearly in line between them.
+import ./closeness { Share, is_in_circle, is_within }
 import ./geometry { Point, Segment }
 import ./path { Path }
+
+part proofs/thinning
 
 // How far a stop may be from the segment that takes its place, in metres.
 const tolerance = 2
@@ -10,21 +13,69 @@ const tolerance = 2
 // This is Douglas and Peucker's method: try a shortcut, and if a stop is in the way, go there
 // first.
 pub fn stops_to_keep(route: Path, pinned: Set<Size>) -> List<Size> {
+  claim is_fair_choice(route, result)
+  claim every i in 0..route.stops.size {
+    if pinned.has(i) or must_stay(route, i) { result.has(i) }
+  }
+
   if route.stops.is_empty() { return [] }
   var kept: List<Size> = [0]
   var goals: List<Size> = if route.is_drawn() { [route.stops.size - 1] } else { [] }
   while goals.last() is some(goal) {
+    invariant is_on_its_way(route, pinned, kept, goals)
+
     if obstacle(route, pinned, kept[kept.size - 1], goal) is some(index) {
       goals.push(index)
       continue
     }
 
-    while is_last_needless(route, pinned, kept, goal) { _ = kept.pop() }
+    while is_last_needless(route, pinned, kept, goal) {
+      invariant is_on_its_way(route, pinned, kept, goals)
+      invariant can_skip(route, pinned, kept[kept.size - 1], goal)
+
+      _ = kept.pop()
+    }
+
     kept.push(goal)
     _ = goals.pop()
   }
 
   kept
+}
+
+// The route's ends stay, its stops keep their order, and each that goes is within 2 m of the
+// segment in its place.
+pub spec fn is_fair_choice(route: Path, kept: [Size]) -> Bool {
+  if route.stops.is_empty() { return kept.is_empty() }
+  kept.first() == 0
+    and kept.last() == route.stops.size - 1
+    and (every i in kept { i < route.stops.size })
+    and every k in 1..kept.size {
+      kept[k - 1] < kept[k] and is_shortcut(route, kept[k - 1], kept[k])
+    }
+}
+
+spec fn is_shortcut(route: Path, first: Size, last: Size) -> Bool {
+  every i in first + 1..last {
+    is_within_of(
+      Segment { from: route.stops[first].at, to: route.stops[last].at },
+      route.stops[i].at,
+      2,
+    )
+  }
+}
+
+spec fn is_within_of(segment: Segment, point: Point, limit: Int) -> Bool {
+  opaque
+
+  any here: Share { is_in_circle(segment, here, point, limit) }
+}
+
+pub spec fn must_stay(route: Path, index: Size) -> Bool {
+  route.is_end(index)
+    or route.stops[index].site is not none
+    or not route.segments()[index - 1].is_disclosed
+    or not route.segments()[index].is_disclosed
 }
 
 pub fn keeping(route: Path, kept: [Size]) -> Path { Path { stops: kept.map(i => route.stops[i]) } }
@@ -42,6 +93,9 @@ fn is_last_needless(route: Path, pinned: Set<Size>, kept: [Size], goal: Size) ->
 
 // A stop between these two that rules out going straight from one to the other.
 fn obstacle(route: Path, pinned: Set<Size>, first: Size, last: Size) -> Size? {
+  claim if result is some(index) { first < index < last }
+  claim if result is none { can_skip(route, pinned, first, last) }
+
   for i in first + 1..last {
     if pinned.has(i) or is_fixed(route, i) { return i }
   }
@@ -65,6 +119,9 @@ fn is_fixed(route: Path, index: Size) -> Bool {
 
 // It's worked out exactly, since a rounded distance would let 2.4 m pass for 2.
 fn is_near(segment: Segment, point: Point, limit: Int) -> Bool {
+  claim if result and limit >= 0 { is_within_of(segment, point, limit) }
+
+  proof nearest_place_is_within(segment, point, limit)
   (ahead, end) = (segment.ahead(point), segment.length_squared())
   if 0 < ahead < end {
     left = i128(segment.left(point))
