@@ -12,6 +12,7 @@ pub Detour is Json
 
 // The route as it would be with this detour, or none if that doesn't leave it and rejoin it.
 pub fn splice(route: Path, detour: Path) -> Path? {
+  claim (result is not none) == joins(route, detour)
   claim if result is some(spliced) { discloses_nothing(route, detour, spliced) }
   claim if result is some(spliced) { spliced.ends() == route.ends() }
 
@@ -27,6 +28,12 @@ pub fn splice(route: Path, detour: Path) -> Path? {
   }
 
   join(up_to(route, cut.leaves), way, onward_from(route, cut.rejoins))
+}
+
+// Whether the detour has two different ends, and the route passes both.
+pub spec fn joins(route: Path, detour: Path) -> Bool {
+  [start, end] = detour.ends() else return false
+  start != end and route.passes(start) and route.passes(end)
 }
 
 // The part of a route between two passes. It begins `from` metres along the route.

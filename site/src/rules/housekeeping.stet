@@ -1,12 +1,15 @@
 // Thinning one of a study's routes without disturbing the work that rests on it.
 import ./assessment { Risk, assess }
+import ./detour { joins }
 import ./finding { Basis }
 import ./geometry { Point, Segment }
 import ./path { Path }
-import ./review { Review }
+import ./review { Review, is_on }
 import ./sides { Both, Side }
 import ./study { Study }
-import ./thinning { keeping, stops_to_keep }
+import ./thinning { is_fair_choice, keeping, must_stay, segment_stays, stops_to_keep }
+
+part proofs/housekeeping
 
 // The risks as they were before thinning, at one reach.
 data Baseline { reach: Int, risks: List<Risk> }
@@ -16,40 +19,130 @@ data Baseline { reach: Int, risks: List<Risk> }
 // A shortcut can move the route into reach of the other one, or out of it. So each result is tried
 // out, and wherever it changes something, more of the stops there are pinned for the next try.
 pub fn thinned(study: Study, side: Side, noted: [Both<Basis>]) -> Study {
+  spec was = study.route(side)
+  spec now = result.route(side)
+
+  // No point is moved or added, and each that goes is within 2 m of the segment in its place.
+  claim any kept: List<Size> { is_fair_choice(was, kept) and now == keeping(was, kept) }
+
+  // No end, site or undisclosed segment is lost.
+  claim now.ends() == was.ends()
+  claim every stop in was.stops { stop.site is none or now.stops.has(stop) }
+  claim every segment in was.segments() { segment.is_disclosed or now.segments().has(segment) }
+
+  // No answer lapses, and nothing else is touched.
+  claim result.review.answers == study.review.answers
+  claim result.route(side.other()) == study.route(side.other())
+  claim result.detours == study.detours and result.reach == study.reach
+
+  // Nobody is sent back to the carriers, at today's reach or at one that an answer was given for.
+  claim has_same_risks(study.review, result.review, study.reach, side)
+  claim every answer in study.review.answers {
+    answer.has_lapsed or has_same_risks(study.review, result.review, answer.reach, side)
+  }
+
+  // An offer that could be taken still can.
+  claim keeps_offers(study, side, now)
+
   route = study.route(side)
-  baselines =
-    reaches(study).map(reach => Baseline { reach, risks: assess(study.review, reach).risks })
+  baselines = baselines_of(study)
   var pinned = stops_with_work(study.review, side, noted), spread = 0
   loop {
+    invariant pins_answers(study.review, side, pinned)
+
     kept = stops_to_keep(route, pinned)
-    if kept.size == route.stops.size { return study }
+    proof nothing_is_lost(study.review, side, pinned, kept)
+    if keeping(route, kept) == route { return study }
     var trial = copy study
     trial.review.redraw(side, keeping(route, kept))
-    spots = moved_junctions(study, side, kept)
-      + baselines.flat_map(baseline => changed_spots(baseline, route, trial.review, side, noted))
+    var spots = moved_junctions(study, side, kept)
+    for i, baseline in baselines {
+      invariant if spots.is_empty() {
+        keeps_offers(study, side, keeping(route, kept)) and every done in baselines[..i] {
+          has_same_risks(study.review, trial.review, done.reach, side)
+        }
+      }
+
+      spots += changed_spots(baseline, route, trial.review, side, noted)
+    }
+
     if spots.is_empty() { return trial }
     pin_near(spots, route, kept, spread, edit pinned)
     spread = 2 * spread + 1
   }
 }
 
+spec fn keeps_offers(study: Study, side: Side, route: Path) -> Bool {
+  every offer in study.detours {
+    if offer.side == side and joins(study.route(side), offer.path) { joins(route, offer.path) }
+  }
+}
+
+// Each risk in either list is in the other.
+spec fn has_same_risks(before: Review, after: Review, reach: Int, side: Side) -> Bool {
+  are_same_risks(assess(before, reach).risks, assess(after, reach).risks, side)
+}
+
+spec fn are_same_risks(before: [Risk], after: [Risk], side: Side) -> Bool {
+  opaque
+
+  (every risk in before { is_listed(risk, after, side) })
+    and every risk in after { is_listed(risk, before, side) }
+}
+
+// One of `risks` has its kind and its reply. It rests on the same segments, or else has no reply
+// and is at the same place on the other route.
+spec fn is_listed(risk: Risk, risks: [Risk], side: Side) -> Bool {
+  any other in risks {
+    other.finding.kind == risk.finding.kind
+      and other.reply == risk.reply
+      and (other.finding.basis == risk.finding.basis
+        or (risk.reply is none and any ours in risk.finding.spans.on(side.other()) {
+          any theirs in other.finding.spans.on(side.other()) {
+            ours.from <= theirs.to and theirs.from <= ours.to
+          }
+        }))
+  }
+}
+
 // An answer that doesn't count at today's reach counts again once that's set back.
-fn reaches(study: Study) -> List<Int> {
-  var found: List<Int> = [study.reach]
-  for answer in study.review.answers {
-    if not answer.has_lapsed and not found.has(answer.reach) { found.push(answer.reach) }
+fn baselines_of(study: Study) -> List<Baseline> {
+  claim every baseline in result { baseline.risks == assess(study.review, baseline.reach).risks }
+  claim any baseline in result { baseline.reach == study.reach }
+  claim every answer in study.review.answers {
+    answer.has_lapsed or any baseline in result { baseline.reach == answer.reach }
   }
 
-  found
+  var baselines: List<Baseline> = [baseline_at(study.review, study.reach)]
+  for i, answer in study.review.answers {
+    invariant every done in study.review.answers[..i] {
+      done.has_lapsed or any baseline in baselines { baseline.reach == done.reach }
+    }
+
+    if answer.has_lapsed or baselines.any(baseline => baseline.reach == answer.reach) { continue }
+    baselines.push(baseline_at(study.review, answer.reach))
+  }
+
+  baselines
+}
+
+fn baseline_at(review: Review, reach: Int) -> Baseline {
+  Baseline { reach, risks: assess(review, reach).risks }
 }
 
 // Both ends of each segment that an answer or a note rests on. Redrawing one would make that answer
 // lapse, or hide that note.
 fn stops_with_work(review: Review, side: Side, noted: [Both<Basis>]) -> Set<Size> {
+  claim pins_answers(review, side, result)
+
   answered = review.answers.filter(answer => not answer.has_lapsed).map(answer => answer.basis)
   held = Set.of((answered + noted).flat_map(basis => basis.on(side).segments))
   var stops = Set<Size>()
   for i, segment in review.routes.on(side).segments() {
+    invariant every j, done in review.routes.on(side).segments()[..i] {
+      if held.has(done) { stops.has(j) and stops.has(j + 1) }
+    }
+
     if not held.has(segment) { continue }
     stops.add(i)
     stops.add(i + 1)
@@ -61,12 +154,30 @@ fn stops_with_work(review: Review, side: Side, noted: [Both<Basis>]) -> Set<Size
 // The offers' ends that the route would no longer pass just as it does. Losing a pass could keep an
 // offer from being taken, and losing or gaining one could change what it replaces.
 fn moved_junctions(study: Study, side: Side, kept: [Size]) -> List<Point> {
-  junctions =
-    study.detours.filter(detour => detour.side == side).flat_map(detour => detour.path.ends())
-  junctions.filter(junction => not is_passed_alike(junction, study.route(side), kept))
+  proved require is_fair_choice(study.route(side), kept)
+  claim if result.is_empty() { keeps_offers(study, side, keeping(study.route(side), kept)) }
+
+  route = study.route(side)
+  var moved = List<Point>()
+  for i, offer in study.detours {
+    invariant every done in study.detours[..i] {
+      if moved.is_empty() and done.side == side and joins(route, done.path) {
+        joins(keeping(route, kept), done.path)
+      }
+    }
+
+    if offer.side != side { continue }
+    [start, end] = offer.path.ends() else continue
+    if not is_passed_alike(start, route, kept) { moved.push(start) }
+    if not is_passed_alike(end, route, kept) { moved.push(end) }
+  }
+
+  moved
 }
 
 fn is_passed_alike(junction: Point, route: Path, kept: [Size]) -> Bool {
+  claim if result and route.passes(junction) { keeping(route, kept).passes(junction) }
+
   // Each earlier pass is put on the segment that takes the place of its own.
   before = route.passes_of(junction).map(pass => (kept.count(i => i <= pass.segment) - 1, pass.at))
   after = keeping(route, kept).passes_of(junction).map(pass => (Int(pass.segment), pass.at))
@@ -81,6 +192,10 @@ fn changed_spots(
   side: Side,
   noted: [Both<Basis>],
 ) -> List<Point> {
+  claim if result.is_empty() {
+    are_same_risks(baseline.risks, assess(trial, baseline.reach).risks, side)
+  }
+
   (before, after) = (baseline.risks, assess(trial, baseline.reach).risks)
   lost = before.filter(risk => {
     not is_in_both(risk, before, after, side, noted) or loses_reminder(risk, after, side, noted)
@@ -93,6 +208,10 @@ fn changed_spots(
 
 // Counting also shows up a risk that has split in two, or two that have merged.
 fn is_in_both(risk: Risk, before: [Risk], after: [Risk], side: Side, noted: [Both<Basis>]) -> Bool {
+  claim if result and (before.has(risk) or after.has(risk)) {
+    is_listed(risk, before, side) and is_listed(risk, after, side)
+  }
+
   before.count(other => is_same(risk, other, side, noted))
     == after.count(other => is_same(risk, other, side, noted))
 }
@@ -116,12 +235,16 @@ fn is_same(risk: Risk, other: Risk, side: Side, noted: [Both<Basis>]) -> Bool {
 }
 
 fn ends(risk: Risk, route: Path, side: Side) -> List<Point> {
+  claim result.size == 2
+
   line = route.trace(risk.finding.spans.on(side)[0])
   [line[0], line[line.size - 1]]
 }
 
 // Pins the removed stop that's nearest to each spot, and `spread` more on each side of it.
 fn pin_near(spots: [Point], route: Path, kept: [Size], spread: Int, edit pinned: Set<Size>) {
+  claim every i in old pinned { pinned.has(i) }
+
   staying = Set.of(kept)
   removed = List.filled_by(route.stops.size, i => i).filter(i => not staying.has(i))
   for spot in spots {

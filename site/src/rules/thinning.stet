@@ -78,7 +78,22 @@ pub spec fn must_stay(route: Path, index: Size) -> Bool {
     or not route.segments()[index].is_disclosed
 }
 
-pub fn keeping(route: Path, kept: [Size]) -> Path { Path { stops: kept.map(i => route.stops[i]) } }
+pub fn keeping(route: Path, kept: [Size]) -> Path {
+  require kept.all(i => i < route.stops.size)
+  claim never panics
+
+  Path { stops: kept.map(i => route.stops[i]) }
+}
+
+// A segment whose two stops are kept is still a segment.
+pub proof fn segment_stays(route: Path, kept: [Size], index: Size) {
+  require is_fair_choice(route, kept), kept.has(index), kept.has(index + 1)
+  claim keeping(route, kept).segments().has(route.segments()[index])
+
+  prove every later in 0..kept.size {
+    every earlier in 0..later { kept[earlier] < kept[later] }
+  }
+}
 
 // A stop that was in the way of a long shortcut may turn out to be in the middle of a straight
 // street. If both its neighbours are staying, the route may have been thinned already. Then it has
