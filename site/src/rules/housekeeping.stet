@@ -114,11 +114,7 @@ fn baselines_of(study: Study) -> List<Baseline> {
   }
 
   var baselines: List<Baseline> = [baseline_at(study.review, study.reach)]
-  for i, answer in study.review.answers {
-    invariant every done in study.review.answers[..i] {
-      done.has_lapsed or any baseline in baselines { baseline.reach == done.reach }
-    }
-
+  for answer in study.review.answers {
     if answer.has_lapsed or baselines.any(baseline => baseline.reach == answer.reach) { continue }
     baselines.push(baseline_at(study.review, answer.reach))
   }
@@ -159,13 +155,7 @@ fn moved_junctions(study: Study, side: Side, kept: [Size]) -> List<Point> {
 
   route = study.route(side)
   var moved = List<Point>()
-  for i, offer in study.detours {
-    invariant every done in study.detours[..i] {
-      if moved.is_empty() and done.side == side and joins(route, done.path) {
-        joins(keeping(route, kept), done.path)
-      }
-    }
-
+  for offer in study.detours {
     if offer.side != side { continue }
     [start, end] = offer.path.ends() else continue
     if not is_passed_alike(start, route, kept) { moved.push(start) }

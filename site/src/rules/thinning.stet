@@ -22,6 +22,7 @@ pub fn stops_to_keep(route: Path, pinned: Set<Size>) -> List<Size> {
   var kept: List<Size> = [0]
   var goals: List<Size> = if route.is_drawn() { [route.stops.size - 1] } else { [] }
   while goals.last() is some(goal) {
+    // Every shortcut so far is sound, and the goals are all still ahead.
     invariant is_on_its_way(route, pinned, kept, goals)
 
     if obstacle(route, pinned, kept[kept.size - 1], goal) is some(index) {

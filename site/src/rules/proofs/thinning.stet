@@ -70,6 +70,7 @@ proof fn foot_is_within(
   require limit >= 0, end > 0, left * left <= limit * limit * end
   claim is_within(dx * ahead - x * end, dy * ahead - y * end, limit * end)
 
+  // The way from the point to its foot is square to the segment, and `left` gives its length.
   prove dx * ahead - x * end == dy * left and dy * ahead - y * end == -dx * left
   prove (dy * left) * (dy * left) + (dx * left) * (dx * left) == left * left * end
 }
