@@ -14,7 +14,7 @@ It opens on a made-up example. Study → New study starts your own.
 
 1. **Enter both routes.** Draw them on the map. Or under Routes, open a carrier's KML or GeoJSON
    file, or paste rows of metres, or of latitude and longitude. Name a point to make it a site, and
-   tick any segment whose path is undisclosed.
+   tick any segment whose path is undisclosed. "Thin out" removes the points that add nothing.
 2. **Work through the risks.** Each has a question for the carriers. Confirm it, or clear it with a
    note of what they said.
 3. **Compare detours.** Draw, paste or open each offer, see what it would leave, and take one.
@@ -86,6 +86,15 @@ These are proved, in site/src/rules, for every call that returns. Each says wher
   the study's origin, which no other module can set and none of its own changes can move
   (study.stet). The origin and the 200 km limit are also checked on every change (desk.stet). Going
   between degrees and metres is only tested, against Vincenty's formula.
+- **Every point that thinning removes is within 2 m of the segment that took its place,** and no
+  end, site or undisclosed segment is lost. No point is moved or added, and the other route and the
+  offers are left alone (thinning.stet, housekeeping.stet). That it removes all that it should, as on
+  a straight street, is only tested.
+- **Thinning makes no answer lapse** (housekeeping.stet). Each result is also checked before it's
+  used, and more points are kept until it passes. It's proved that one which passes has every
+  confirmed or cleared risk as it was, with its note, has no new risk and has lost none, and that an
+  offer which could be taken still can. That no risk splits or merges, that reminders and notes with
+  no verdict stay, and that an offer replaces the same part are only tested.
 
 The geometry is also checked against a walk along generated routes. How close parts join into one
 risk, a detour's figures, guessing a site's kind, reading lists, exports and all that the page shows
@@ -182,7 +191,7 @@ These points stay:
 - **Both ends of each segment that an answer rests on,** unless that answer has already lapsed for
   good. A clearance lapses if its segment is redrawn, so a confirmed or cleared stretch keeps all its
   points, however straight it is. Thin a route before you answer, if you want those gone too.
-- **A point where the route turns back** along itself for over 4 m, so that no cable is lost from
+- **A point where the route turns back** along itself for over 4 m, since that cable counts toward
   its length.
 - **Points near a risk that would otherwise change.** Moving a route by 2 m can take it into reach
   or out of it. So enough points stay that no risk appears, goes, splits, merges or changes its kind,
@@ -193,14 +202,16 @@ These points stay:
   at all. On a street that's dead straight, an offer needs no point of its own.
 
 Each press measures from the points that are there then. A second press seldom finds more, unless
-the study has changed in between.
+the study has changed in between. Thinning takes a second or two at 5,000 points, but can take 30 if
+the routes graze each other in a thousand places.
 
 ## The code
 
 In site/src, rules/ has no vars or views, and rules/proofs/ has its longer proofs. Every rule works
 in whole metres on a flat grid, and rules/globe.stet goes between that and degrees. rules/map_file/
-turns a file into a route. desk.stet holds the study and its history, and map/, strip/, panel/ and
-exports/ show it.
+turns a file into a route. rules/thinning.stet picks the points to keep, and rules/housekeeping.stet
+sees that the study's work survives. desk.stet holds the study and its history, and map/, strip/,
+panel/ and exports/ show it.
 
 It uses Stet's look, data table, gestures, undo, uploads, icons, dialogs, menus, tabs, toasts,
 tooltips and shortcuts. It leaves two parts that might have fitted. extra/zoomable is for a picture
