@@ -28,78 +28,97 @@ are the same. There's no street map behind your own routes.
 
 ## The rules that it keeps
 
-These are proved, in site/src/rules, for every call that returns. Each says where its proof stops.
+These are proved, in site/src/rules, except where they say "only tested". "Close" means within the
+reach of one accident, which is a distance that you set. Three limits apply to all the rules:
 
-- **Nothing close is missed.** If any point of a disclosed segment is within reach of one on the
-  other route, a risk names both segments. It covers each metre whose middle is that close
-  (closeness.stet, nearness.stet, survey.stet). So the routes are only called separate if a clearance
-  for at least that reach stands wherever they come close, and no metre of a stretch or shared site
-  is separate until it's cleared (assessment.stet). That nothing far off is listed is only tested.
-  So is telling a stretch from a crossing or a pinch point, whose metres do count as separate.
-- **An undisclosed segment is never counted as separate.** None of its metres is, it can't be
-  cleared, and the routes aren't called separate while there is one (assessment.stet, review.stet).
-  It's always listed, with the other route's metres inside the circle of its whole run (survey.stet,
-  doubt.stet). The circle's centre and size are only tested.
-- **Adding a bend to an undisclosed segment never shrinks its circle,** apart from at most a metre
-  of radius that's lost to rounding, and doesn't move it (proofs/bending.stet).
+- They're about the routes as the study keeps them, with each point and each segment's length
+  rounded to whole metres. With points 5 m apart, that can put a length out by 8%.
+- They hold for every result that the page reaches. It isn't proved that it always reaches one.
+- Reading the text of lists and files, the exports and all that the page shows are only tested.
+
+### Finding and counting risks
+
+- **Nothing close is missed.** Wherever disclosed segments of the two routes come close, a risk names
+  both, and covers each metre whose middle is close. The routes are only called separate once every
+  such place is cleared, for that distance or a wider one. No metre of a stretch or a shared site is
+  separate until it's cleared (survey.stet, assessment.stet). It's only tested that nothing far off
+  is listed, and how close parts join into one risk. So is telling a stretch from a crossing or a
+  pinch point, whose metres do count as separate.
+- **Two sites are always listed as a risk if they're close, or within 250 m with names that match or
+  are alike,** whatever their kinds and whichever comes first (survey.stet, names.stet). Which names
+  match or are alike is only tested, as are the other ways that sites pair.
+- **Overlapping risks count once.** Each route's shared length is the number of its metres that are
+  in at least one stretch or shared site that isn't cleared (assessment.stet, exposure.stet). Which
+  metres a site covers is only tested.
+- **Swapping the routes finds the same places,** in the same order and with the same metres. Each
+  place keeps its answer, each route its totals, and the headline is the same (survey.stet,
+  proofs/swapping.stet). Each risk's name and position, and the offers' figures, are only tested
+  after a swap. So are the totals and the headline, if the two routes are identical.
+
+### Undisclosed paths
+
+- **An undisclosed segment is never counted as separate.** It's always listed, it can't be cleared,
+  and the routes aren't called separate while there is one. Nor are the other route's metres separate
+  inside the circle that the map draws round it (assessment.stet, review.stet, survey.stet). The
+  circle's centre and size are only tested.
+- **Adding a bend to an undisclosed segment never moves or shrinks its circle,** apart from a metre
+  of radius that can be lost to rounding (proofs/bending.stet).
 - **What remains of an undisclosed segment stays undisclosed** when a point is added to it, moved or
   removed, or a detour is taken. A detour's own segments are as disclosed as they were offered
   (path.stet, detour.stet, study.stet).
-- **A detour never replaces more of its route than it has to.** Every segment stays that's before
-  or after the shortest part between a pass of one end and a pass of the other, or the earliest of
-  equals (detour.stet). Finding the passes and measuring the parts are only tested, as are the sites
-  that stay.
-- **Overlapping risks count once.** Each route's shared length is the number of its metres that are
-  in at least one stretch or shared site that isn't cleared (assessment.stet, exposure.stet).
-- **Swapping the routes finds the same places,** in the same order and with the same metres. That's
-  because the search always takes the two in an order that comes from their contents (survey.stet).
-  Each place keeps its answer, each route its totals, and the headline is the same
-  (proofs/swapping.stet). If the routes are identical in every point and name, the totals and the
-  headline are only tested. So are the offers' figures after a swap, and each risk's name and
-  position.
-- **A clearance lapses if any segment that its risk covers is redrawn,** which means that the route
-  no longer has that segment. Drawing it back doesn't restore the clearance. Answers that don't rest
-  on it stay (review.stet, proofs/lapsing.stet). Undo does restore it, by going back to the whole
-  earlier study. Which metres a site covers is only tested.
-- **A confirmed risk never drops out of sight without a warning.** Until it lapses, is reopened or
-  is answered again, its segments are all in a risk that remains, or were all cleared afterward for
-  at least the same reach. Otherwise it's counted as left out, and the routes aren't called separate
-  (assessment.stet). The warning's words, and that the count isn't too high, are only tested.
+
+### Answers
+
+- **A clearance lapses if any segment that its risk covers is redrawn.** Drawing the segment back
+  doesn't restore it, though Undo does. Answers that don't rest on that segment stay (review.stet,
+  proofs/lapsing.stet). A saved study is checked as it's opened, and is refused if an answer that
+  hasn't lapsed rests on a segment that isn't there.
+- **Changing "close" never hides a confirmed risk without a warning.** Its segments are all in a risk
+  that remains, or you've since cleared them all for at least the same distance. Otherwise it's
+  counted as left out, and the routes aren't called separate (assessment.stet). That holds until the
+  answer lapses, is reopened or is replaced. That the count isn't too high is only tested.
+
+### Detours
+
+- **A detour never replaces more of its route than it has to.** If the route passes the detour's ends
+  more than once, the shortest part between them goes, or the earliest of equals. Every segment
+  before or after it stays (detour.stet). Finding where the route passes and measuring the parts are
+  only tested, as are the sites that stay.
 - **An offer with any undisclosed segment of its own is never "Best",** and has no bearing on which
   other offer is. The rest are ranked against each other and against doing nothing
-  (comparison.stet).
-- **Two sites are always listed as a risk if they're within reach, or within 250 m with names that
-  match or are alike,** whatever their kinds (survey.stet). It doesn't matter which name comes first
-  (names.stet). Which names match or are alike is only tested, as are other ways that sites pair.
+  (comparison.stet). The figures that they're ranked by are only tested.
+
+### Lists and map files
+
 - **A pasted name whose kind the page can't tell never becomes a site unless you agree** to that
-  name on that line (listing.stet). Reading the rows, finding a listed word and the dialog that asks
-  are only tested.
+  name on that line (listing.stet). Telling a kind from a name is only tested.
 - **A gap of over 2 m between a file's lines, or a line that's marked undisclosed, never arrives as
-  disclosed.** The route is undisclosed from one end of it to the other, whatever sites are put on it
-  (map_file/plan.stet). Which line is added next, turning degrees into millimetres, dropping repeated
-  points and marking a line by its name are only tested.
+  disclosed.** It's undisclosed from end to end, whatever sites are put on it (map_file/plan.stet).
+  The order of the lines, dropping repeated points and marking a line by its name are only tested.
 - **Every line and point that's read from a file is either used, or given a reason for being left
   out.** Each line that's ticked is on the route, and each point that's called a site is one
-  (map_file/plan.stet). Finding the shapes in KML and GeoJSON, which points become sites and where,
-  and what the preview shows are only tested.
-- **In a study in degrees, a position always means the same place.** Positions are worked out from
-  the study's origin, which no other module can set and none of its own changes can move
-  (study.stet). The origin and the 200 km limit are also checked on every change (desk.stet). Going
-  between degrees and metres is only tested, against Vincenty's formula.
-- **Every point that thinning removes is within 2 m of the segment that took its place,** and no
-  end, site or undisclosed segment is lost. No point is moved or added, and the other route and the
-  offers are left alone (thinning.stet, housekeeping.stet). That it removes all that it should, as on
-  a straight street, is only tested.
-- **Thinning makes no answer lapse** (housekeeping.stet). Each result is also checked before it's
-  used, and more points are kept until it passes. It's proved that one which passes has every
-  confirmed or cleared risk as it was, with its note, has no new risk and has lost none, and that an
-  offer which could be taken still can. That no risk splits or merges, that reminders and notes with
-  no verdict stay, and that an offer replaces the same part are only tested.
+  (map_file/plan.stet). Which points become sites, and where, is only tested.
+- **In a study in degrees, a position always means the same place.** Positions are measured from the
+  study's first, and no change can move that (study.stet). The 200 km limit is checked on every change
+  (desk.stet). Going between degrees and metres is only tested.
 
-The geometry is also checked against a walk along generated routes. How close parts join into one
-risk, a detour's figures, guessing a site's kind, reading lists, exports and all that the page shows
-are only tested. A saved study is checked as it's read, and is refused if an answer that hasn't
-lapsed rests on a segment that isn't there.
+### Thinning
+
+- **Each point that a press of "Thin out" removes is within 2 m of the segment that took its place.**
+  After a second press, a point that went in the first may be further off. No end, site or
+  undisclosed segment is lost, no point is moved or added, and the other route and the offers keep
+  all their points (thinning.stet, housekeeping.stet). That it removes all that it should, as on a
+  straight street, is only tested.
+- **Thinning makes no answer lapse.** Every confirmed or cleared risk keeps its verdict and its note,
+  and an offer that could be taken still can. Each place that had a risk still has one of that kind,
+  and no other place gains one. The page checks this on every press, and keeps more points until it's
+  so (housekeeping.stet). Thinning can still change an unanswered stretch's length by hundreds of
+  metres, an offer's figures, and which offer is "Best". It's only tested that no risk splits or
+  merges, that notes with no verdict and reminders of lapsed answers stay, and that an offer replaces
+  the same part.
+
+The tests also check the geometry against a walk along generated routes, and degrees against
+Vincenty's formula. REVIEWS.md has cases where something that's only tested goes wrong.
 
 ## What it decides where the brief is silent
 
