@@ -82,3 +82,91 @@ the bank look safer than it is.
    stretch, every point stays, and the page only says "There's nothing to remove."
 10. **Should a note with no verdict be part of the saved study?** "Reopen" moves the carrier's words
     out of the study, so a file that's saved before the next verdict doesn't have them.
+
+## 2027-01-09, a second review (cbc58fb)
+
+I left thinning alone, and drove the built page in Chromium: answers that overrule one another,
+names, offers, double clicks, two tabs, invalid fields, a saved study that's cut short, and lists
+used unchanged near a pole and across 180°. About 5,500 random clicks, drags and keys gave no panic
+or unreadable study. I loaded 476 generated studies, with repeated points and coordinates near the
+limit. Those with two routes agreed with my own metre-by-metre walk and totals, and kept their
+figures after a swap. The rest found bug 4. With routes of 2,000 points, and 2,000 undisclosed
+segments, 200 sites on each or five offers, no step took over 9 s.
+
+Each case begins with a new study, and "close" is 20 m. A slash separates rows.
+
+### Bugs
+
+**1. A clearance that she has since overruled comes back, and the routes are called separate.**
+
+- Input: the main route is `0,0 / 1000,0`, and the backup is `0,10 / 900,10 / 900,22 / 1000,22`.
+  Clear the stretch with "Opposite kerbs". Set "close" to 25 m, and the page says that this answer
+  has lapsed. Confirm the stretch with "One duct", and set "close" back to 20 m. The page warns that
+  a confirmed risk is left out. Now change the backup's last row to `1000,23`.
+- Right answer: the 917 m still has to be asked about, or is confirmed. Her last word on those very
+  segments is that they're shared, and none of them has moved. README.md lets the confirmation
+  lapse, but the page's help says of a lapsed answer that "Only Undo brings it back".
+- What happened: "Separate, as far as they're drawn", and "Cleared" with "Opposite kerbs". A passing
+  notice says that one answer has lapsed. Then the warning has gone, and the risk doesn't show
+  "One duct".
+- It needs no change of "close". With that main route and the backup `0,10 / 500,10`, clear the
+  stretch. Add the row `1000,10`, confirm the longer stretch, and remove that row. It's "Separate".
+
+**2. "Bridge Street Exchange" and "BT Bridge Street Exchange" aren't paired.**
+
+- Input: the main route is `0,0 / 500,0,Bridge Street Exchange / 1000,0`, and the backup is
+  `0,70 / 500,70,BT Bridge Street Exchange / 1000,70`.
+- Right answer: one risk, a building on both routes, as there is with "Mill" in place of "Bridge".
+  README.md says that sites within 250 m whose names are alike are always listed. It calls likeness
+  a guess, but here one name is the whole of the other.
+- What happened: no risk, and "Separate". So it is with "Bridge Street Exchange 2" on the backup, and
+  for "Tunnel Road Exchange" and "Tunnel Road Exchange (North)".
+
+**3. A double click on "Use these points" adds a point to the main route.**
+
+- Input: straight after New study, paste `0,0 / 1000,0` as the main route. Paste `0,100 / 1000,100`
+  as the backup, and double-click "Use these points".
+- Right answer: two routes of 1,000 m. Entering the backup shouldn't change the main route.
+- What happened: in a window of 1366 by 800, the main route gained the point `928,-249`, and was
+  saved as 1,259 m long. The new segment shows on the map, and counts as disclosed.
+
+**4. Opening a risk panics while a route has just one point.** This is minor.
+
+- Input: the main route is `0,0,High Street Branch / 1000,0`. Choose "Draw backup", click the branch,
+  and name the new point "High St Branch". Under Risks, open risk 1.
+- Right answer: the risk opens, or isn't listed until there are two routes, as that tab says.
+- What happened: "Something went wrong", from "range out of bounds". No work was lost.
+
+### For the owner to decide
+
+I saw each of these. README.md allows them or is silent. The first six can make the bank look safer
+than it is.
+
+1. **Should an offer be Best for leaving out a site's name?** The main route is
+   `0,0 / 500,0,Victoria Bridge / 1000,0`, and the backup is `0,30 / 500,30,Vic Br / 1000,30`.
+   Confirm the bridge. The backup's offer `300,30 / 500,30 / 700,30` moves no cable, yet it leaves
+   0 m and no risks, and is Best. Taking it gives "Separate".
+2. **Should a file replace what she has marked by hand without saying so?** Open a route's file, tick
+   one segment as undisclosed, and open the file again. The tick goes, and "Not shown to be separate"
+   becomes "Separate". Neither the preview nor a notice mentions it.
+3. **Should a GeoJSON file that names another datum be refused?** One whose `crs` is EPSG:4277
+   (OSGB 36) is read as WGS 84, which in London is about 125 m out. `51.49949,-0.0984 /
+   51.50949,-0.0984` in such a file is the same street as a main route of `51.5,-0.1 / 51.51,-0.1`.
+   They're "Separate", with no warning.
+4. **Should long sites be paired by all of their length?** `0,0 / 1000,0,Mersey Tunnel,tunnel,2000 /
+   2000,0` and `0,25 / 1100,25,Queensway,tunnel,1800 / 2000,25` are in tunnels 25 m apart for
+   1,800 m. They're "Separate", since the two points are over 60 m apart.
+5. **Should a route that stops short of the branch get a warning?** `0,0,Dock PoP / 3000,0,High St
+   Branch` and `0,100 / 500,500` are "Separate". There's none, since their other ends are near.
+6. **Should 2 m of disclosed cable end an undisclosed run?** With `0,0 / 2000,0,undisclosed` and the
+   backup `0,600 / 2000,600`, the main route's offer `999,0 / 1001,0` is Best. All of the backup
+   becomes separate, as it once did after a bend.
+7. **Should widening "close" take a confirmation out of the exports?** Confirm the stretch of bug 1's
+   routes, and set 25 m. The CSV and the report say "Lapsed", with neither the verdict nor its note,
+   and the report has 0 m confirmed. Neither has a warning. Narrowing can lapse a clearance too, as
+   from 20 m to 15 m with the backup `0,10 / 900,10 / 900,18 / 1000,18`.
+8. **Should Undo put a note back in its field?** Type a note, press the wrong verdict, and Undo. The
+   field is empty, where "Reopen" would fill it. Only Redo has the note, until a reload.
+9. **Should a list that was left open overwrite another tab's work?** Open a route's list, and add an
+   undisclosed segment to that route in a second tab. Using the first list unchanged removes it,
+   with no warning.
