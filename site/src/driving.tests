@@ -40,10 +40,10 @@ pub fn choose_from(tab: BrowserTab, menu: Str, item: Str) {
   tab.click(item)
 }
 
-pub fn paste_route(tab: BrowserTab, side: Str, rows: Str) {
+pub fn paste_route(tab: BrowserTab, side: Str, list: Str) {
   tab.click("Routes")
   tab.click("Type or paste the {side} route")
-  tab.type("Points", rows)
+  tab.type("Points", list)
   tab.click("Use these points")
 }
 
@@ -104,4 +104,16 @@ pub fn set_reach(tab: BrowserTab, reach: Int) {
 pub fn confirm_risk(tab: BrowserTab, number: Int) {
   tab.click("Risk {number}")
   tab.click("Confirm as shared")
+}
+
+// A list as the tickets write it, with a slash between its rows.
+pub fn rows(text: Str) -> Text { text.replace(" / ", "\n") }
+
+// A new study with these two routes, which are written as the tickets write them.
+pub fn open_study(main: Str, backup: Str) -> BrowserTab {
+  tab = new_study()
+  paste_route(tab, "main", rows(main))
+  paste_route(tab, "backup", rows(backup))
+  tab.click("Select")
+  tab
 }

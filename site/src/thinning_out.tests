@@ -1,10 +1,8 @@
 import test_tabs { BrowserTab, css, open_tab }
-import ./driving { new_study, paste_route, states }
+import ./driving { new_study, paste_route, rows, states }
 import ./rules/map_file/samples { geojson_line }
 
 with test_tabs
-
-fn rows(text: Str) -> Text { text.replace(" / ", "\n") }
 
 fn open_main(main: Str) -> BrowserTab {
   tab = new_study()
