@@ -79,6 +79,10 @@ pub type Review { pub readonly routes: Both<Path>, pub readonly answers: List<An
   claim every answer in @answers { answer.has_lapsed or are_on(answer.basis, @routes) }
   // Nobody can answer for a path that hasn't been disclosed.
   claim every answer in @answers { answer.kind != :undisclosed }
+  // An answer that has lapsed never counts again.
+  claim every method except [answer, swap, locate_sites] {
+    every answer in @answers { answer.has_lapsed or (old @answers).has(answer) }
+  }
 
 pub Review is Json
 

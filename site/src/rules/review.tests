@@ -1,5 +1,6 @@
 import ./helpers { Cell, Sketch, hiding, naming, point, reply, sketched, through }
 import ./path { SiteKind }
+import ./study { Study }
 import ./survey { find_risks }
 
 // The main route's first segment crosses the backup's second.
@@ -170,4 +171,18 @@ test "an older answer with no points stands if only one site fits it, and otherw
   review.locate_sites()
   expect (review.reply_to(findings[0]) is not none) == stands
   expect review.reply_to(findings[1]) is none and review.answers[0].resembles(findings[0])
+}
+
+test "a clearance that an older study has overruled is ended as that's opened" {
+  (short, long) = (through([(0, 10), (500, 10)]), through([(0, 10), (500, 10), (800, 10)]))
+  var review = cleared(main_route(), short)
+  review.redraw(:backup, long)
+  basis = only_finding(review).basis
+  review.answers.push(Answer { kind: :stretch, basis, reach: 20, reply: reply(:confirmed) })
+  if each(false, true) { review.redraw(:backup, short) }
+  var saved = Study.of(review.routes)
+  saved.review = review
+  var opened = Study.read(json.encode(saved))?.review else panic("it's a study")
+  opened.redraw(:backup, short)
+  expect not is_cleared(opened)
 }
