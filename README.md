@@ -73,6 +73,11 @@ reach of one accident, which is a distance that you set. Three limits apply to a
   doesn't restore it, though Undo does. Answers that don't rest on that segment stay (review.stet,
   proofs/lapsing.stet). A saved study is checked as it's opened, and is refused if an answer that
   hasn't lapsed rests on a segment that isn't there.
+- **A clearance that you've overruled never counts again,** except by Undo. Confirming a risk makes
+  each earlier clearance of any part of it lapse, whatever "close" was then, and so does opening a
+  study that was saved with both. No confirmation lapses by this, and a site and the stretch that
+  it's on keep their own answers (review.stet). Finding the clearances that are of a part of the
+  risk is only tested, as is opening such a study.
 - **Changing "close" never hides a confirmed risk without a warning.** Its segments are all in a risk
   that remains, or you've since cleared them all for at least the same distance. Otherwise it's
   counted as left out, and the routes aren't called separate (assessment.stet). That holds until the

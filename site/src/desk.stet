@@ -61,9 +61,10 @@ pub fn replace_study(other: Study) {
   restore(other)
 }
 
+// A clearance that she overrules lapses too, but that's no news to her.
 fn announce_lapses(before: Study, after: Study) {
   count = after.review.lapsed_count() - before.review.lapsed_count()
-  if count <= 0 { return }
+  if count <= 0 or after.review.routes == before.review.routes { return }
   toasts.show(
     "{count.with_noun("answer has", "answers have")} lapsed, since the route was redrawn.",
     kind: :warning,

@@ -30,7 +30,7 @@ pub view Help(on.close) {
         "An undisclosed segment is never separate, and nor is the other route inside the circle round it. Undisclosed segments that follow one another share one circle, unless there's a site between them."
       </li>
       <li>
-        "An answer lapses if a segment or a site that it's about is changed. Only Undo brings it back. A clearance also stops counting while “close” is wider than it was."
+        "An answer lapses if a segment or a site that it's about is changed, and a clearance lapses if you later confirm any of its place. Only Undo brings it back. A clearance also stops counting while “close” is wider than it was."
       </li>
       <li>
         "“Thin out” removes points that are within 2 m of a straight line. It keeps sites, undisclosed segments and the segments that an answer rests on, so no answer lapses."

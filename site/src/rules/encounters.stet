@@ -4,7 +4,7 @@ import ./closeness { Share, are_close, closeness_is_mutual, middle_of }
 import ./finding { Basis, Finding, Kind }
 import ./geometry { Segment, Span }
 import ./nearness { part_near }
-import ./path { Leg, Path }
+import ./path { Leg, Path, end_to_end }
 import ./sides { Both, Side }
 
 part proofs/encounters
@@ -55,6 +55,28 @@ pub spec fn lists_close_points_of(main: Leg, backup: Leg, reach: Int, findings: 
       }
     }
   }
+}
+
+// The pairs of close segments that made up the finding with this basis. It needs no routes, since
+// they may have been redrawn since.
+pub fn close_pairs(basis: Both<Basis>, reach: Int) -> List<Both<Segment>> {
+  legs = Both { main: end_to_end(basis.main.segments), backup: end_to_end(basis.backup.segments) }
+  all = contacts(legs, reach)
+
+  // Where the routes loop, some of these segments meet again in a finding of their own. So this one
+  // is the run that has them all, if that can be told: a segment that's gone over twice is only
+  // listed once.
+  for run in join_up(all) {
+    if Side.all.all(side => Set.of(run.map(one => one.legs.on(side))).size == legs.on(side).size) {
+      return run.map(one => one.segments())
+    }
+  }
+
+  all.map(one => one.segments())
+}
+
+fn Contact.segments(self) -> Both<Segment> {
+  Both { main: @legs.main.segment, backup: @legs.backup.segment }
 }
 
 // The straight line of an undisclosed segment is only a placeholder, so it isn't measured.

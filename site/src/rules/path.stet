@@ -123,8 +123,12 @@ pub fn Path.legs(self) -> List<Leg> {
       and leg.span.length() == leg.segment.length()
   }
 
+  end_to_end(@segments())
+}
+
+pub fn end_to_end(segments: [Segment]) -> List<Leg> {
   var legs = List<Leg>()
-  for segment in @segments() {
+  for segment in segments {
     from = legs.last()?.span.to else 0
     legs.push(Leg { segment, span: Span { from, to: from + segment.length() } })
   }

@@ -2,6 +2,7 @@
 // change without the answers that rest on it lapsing.
 import json { Json }
 import time
+import ./encounters { close_pairs }
 import ./finding { Basis, Finding, Kind }
 import ./path { Leg, Path, Stop }
 import ./sides { Both, Side }
@@ -112,23 +113,74 @@ pub fn Review.reply_to(self, finding: Finding) -> Reply? {
 // Records a reply in place of any that the finding had. It's refused for an undisclosed segment,
 // and for a finding from a drawing that has since changed.
 pub fn Review.answer(edit self, finding: Finding, take reply: Reply) -> Bool {
+  spec given = Answer {
+    kind: finding.kind,
+    basis: finding.basis,
+    reach: finding.reach,
+    reply: old reply,
+  }
+
+  spec others = (old @answers).filter(other => not other.is_about(finding))
   claim result == (finding.kind != :undisclosed and are_on(finding.basis, @routes))
   claim if result { @reply_to(finding) == reply } else { identical(self, old self) }
-  claim every other in old @answers { other.is_about(finding) or @answers.has(other) }
-  claim every kept in @answers { kept.is_about(finding) or (old @answers).has(kept) }
   claim @routes == old @routes
 
-  // The new answer comes last, and the others keep their order.
+  // The new answer comes last. The others keep their order, and lapse just if it overrules them.
   claim if result {
-    @answers
-      == (old @answers).filter(other => not other.is_about(finding))
-        + [Answer { kind: finding.kind, basis: finding.basis, reach: finding.reach, reply }]
+    @answers.size == others.size + 1 and @answers.last() == given and every i, other in others {
+      @answers[i]
+        == Answer { ..other, has_lapsed: other.has_lapsed or overruled(others, given).has(other) }
+    }
   }
 
   if finding.kind == :undisclosed or not are_on(finding.basis, @routes) { return false }
   @reopen(finding)
-  @answers.push(Answer { kind: finding.kind, basis: finding.basis, reach: finding.reach, reply })
+  answer = Answer { kind: finding.kind, basis: finding.basis, reach: finding.reach, reply }
+  @answers = followed_by(@answers, answer)
   true
+}
+
+// An older study may still hold clearances that have been overruled.
+pub fn Review.end_overruled(edit self) {
+  var settled = List<Answer>()
+  for answer in @answers { settled = followed_by(settled, answer) }
+  @answers = settled
+}
+
+fn followed_by(earlier: [Answer], latest: Answer) -> List<Answer> {
+  ended = overruled(earlier, latest)
+  earlier.map(answer => Answer { ..answer, has_lapsed: answer.has_lapsed or ended.has(answer) })
+    + [latest]
+}
+
+// A confirmation overrules each earlier clearance of any part of its risk, whatever the reach was
+// and however long the routes were.
+fn overruled(earlier: [Answer], latest: Answer) -> List<Answer> {
+  // A site and the stretch that it's on are two risks, and only a clearance is ever overruled.
+  claim every answer in result {
+    latest.reply.verdict == :confirmed and answer.reply.verdict == :cleared and every side: Side {
+      answer.basis.on(side).site_at == latest.basis.on(side).site_at
+    }
+  }
+
+  if latest.reply.verdict != :confirmed { return [] }
+  nearby = earlier.filter(answer => {
+    answer.reply.verdict == :cleared
+      and not answer.has_lapsed
+      and coincide(answer.basis.main, latest.basis.main)
+      and coincide(answer.basis.backup, latest.basis.backup)
+  })
+
+  if nearby.is_empty() or latest.kind == :same_place { return nearby }
+  confirmed = Set.of(close_pairs(latest.basis, latest.reach))
+  nearby.filter(answer => close_pairs(answer.basis, answer.reach).any(pair => confirmed.has(pair)))
+}
+
+// They have the same site, or neither has one, and some segment is in both.
+fn coincide(one: Basis, other: Basis) -> Bool {
+  one.site == other.site
+    and one.site_at == other.site_at
+    and one.segments.any(segment => other.segments.has(segment))
 }
 
 pub fn Review.reopen(edit self, finding: Finding) {

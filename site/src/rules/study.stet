@@ -47,6 +47,7 @@ pub fn Study.blank() -> Study { Study.of(Both { main: Path {}, backup: Path {} }
 pub fn Study.read(text: Str) -> Study? {
   var study = try json.try_decode<Study>(text)
   study.review.locate_sites()
+  study.review.end_overruled()
   ids = study.detours.map(detour => detour.id)
   has_sound_ids = Set.of(ids).size == ids.size and ids.all(id => id > 0)
   if has_sound_ids and study.is_within_range() { study } else { none }
