@@ -117,3 +117,11 @@ pub fn open_study(main: Str, backup: Str) -> BrowserTab {
   tab.click("Select")
   tab
 }
+
+// Gives a new study's backup an offer, which is then being tried out.
+pub fn paste_offer(tab: BrowserTab, offer: Str) {
+  tab.click("Detours")
+  tab.click("Type or paste a detour for Backup carrier")
+  tab.type("Points", rows(offer))
+  tab.click("Use these points")
+}

@@ -1,6 +1,8 @@
 import json
 import test_tabs { BrowserTab, css, open_tab, role }
-import ../driving { clear_risk, click_at, enter, figures, open_routes, states }
+import ../driving {
+  clear_risk, click_at, confirm_risk, enter, figures, open_routes, open_study, paste_offer, states,
+}
 import ../rules/helpers { hiding, through }
 import ../rules/path { Path }
 import ../rules/sides { Both }
@@ -229,4 +231,44 @@ test "an offer that starts before a spur drops it, and is best" {
   tab = open_spur("400,0\n1000,0")
   expect now_and_offered(tab) == ["30 m", "2", "0 m", "0"]
   expect offers_saying(tab, "Best") == ["Detour 4"]
+}
+
+// Both routes cross one bridge, which is confirmed, and the backup has one offer.
+fn open_bridge(offer: Str) -> BrowserTab {
+  tab = open_study("0,0 / 500,0,Victoria Bridge / 1000,0", "0,30 / 500,30,Vic Br / 1000,30")
+  confirm_risk(tab, 1)
+  paste_offer(tab, offer)
+  tab
+}
+
+// Takes the offer, and gives the backup's rows.
+fn take_offer(tab: BrowserTab) -> Text {
+  tab.click("Take this detour")
+  tab.click("Routes")
+  tab.click("Type or paste the backup route")
+  list = tab.value("Points").lines().join(" / ")
+  tab.click("Cancel")
+  tab.click("Risks")
+  list
+}
+
+test "an offer that still crosses a bridge gets no credit for leaving out its name" {
+  (offer, site) = each(
+    ("300,30 / 700,30", "500,30,Vic Br"),
+    ("300,30 / 500,32 / 700,30", "500,32,Vic Br"),
+    ("300,30 / 500,30,Victoria Br / 700,30", "500,30,Victoria Br"),
+  )
+  tab = open_bridge(offer)
+  expect now_and_offered(tab) == ["100 m", "1", "100 m", "1"]
+  expect offers_saying(tab, "Best").is_empty()
+  expect take_offer(tab) == "0,30 / 300,30 / {site},bridge,100 / 700,30 / 1000,30"
+  expect figures(tab) == ["100 m", "0 m", "1 of 1"]
+  expect states(tab) == [if site.ends_with("Vic Br") { "Lapsed" } else { "To ask" }]
+}
+
+test "an offer that goes round the bridge leaves it behind, and is best" {
+  tab = open_bridge("300,30 / 500,200 / 700,30")
+  expect now_and_offered(tab) == ["100 m", "1", "0 m", "0"]
+  expect offers_saying(tab, "Best") == ["Detour 1"]
+  expect take_offer(tab) == "0,30 / 300,30 / 500,200 / 700,30 / 1000,30"
 }
