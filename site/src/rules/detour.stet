@@ -1,5 +1,6 @@
 // A carrier's offer to take part of its route another way.
 import json { Json }
+import ./closeness { Share, is_in_circle }
 import ./geometry { Point, Segment }
 import ./path { Leg, Pass, Path, Stop }
 import ./sides { Side }
@@ -18,6 +19,11 @@ pub fn splice(route: Path, detour: Path) -> Path? {
 
   // It never replaces more than it has to, however often the route passes its ends.
   claim if result is some(spliced) { keeps_all_it_can(route, detour, spliced) }
+
+  // A detour gets no credit for leaving out the name of a site that it still goes through.
+  claim if result is some(spliced) {
+    every stop in route.stops { keeps_site(stop, detour, spliced) }
+  }
 
   [start, end] = detour.ends() else return none
   if start == end { return none }
@@ -90,6 +96,25 @@ spec fn is_shortest(cut: Cut, route: Path, start: Point, end: Point) -> Bool {
         (cut.length, cut.from) <= (rival.length, rival.from)
       }
     }
+}
+
+// If a disclosed segment of the detour comes within 2 m of a site, that site stays, or there's one
+// at the nearest place on such a segment.
+spec fn keeps_site(stop: Stop, detour: Path, spliced: Path) -> Bool {
+  if stop.site is not none and any offered in detour.segments() { goes_by(offered, stop.at) } {
+    (any kept in spliced.stops { kept.at == stop.at and kept.site == stop.site })
+      or any offered in detour.segments() {
+        offered.is_disclosed and has_site_at(spliced, offered.nearest_to(stop.at))
+      }
+  }
+}
+
+spec fn goes_by(segment: Segment, point: Point) -> Bool {
+  segment.is_disclosed and any here: Share { is_in_circle(segment, here, point, 2) }
+}
+
+spec fn has_site_at(path: Path, point: Point) -> Bool {
+  any stop in path.stops { stop.at == point and stop.site is not none }
 }
 
 // Each segment is either one of the detour's or what remains of one of the route's, and is just as

@@ -183,3 +183,84 @@ test "an offer with both ends on a slanting spur replaces the way out" (to: [i8;
   spliced = splice(road, through(ends.map(end => (end.east, end.north)))) else return
   expect spliced.segments().last() == road.segments()[1]
 }
+
+type Aside = Int where -3 <= it <= 3
+type Stride = Int where 1 <= it <= 9
+type Odds = Int where 0 <= it <= 3
+data Post { stride: Stride, aside: Aside, site: Odds, doubt: Odds }
+
+// A path that heads east from 0, 0 and wobbles. About half its stops are sites, each with its own
+// name and length.
+fn wobbling(posts: [Post], stretch: Int, name: Str) -> Path {
+  var path = through([(0, 0)]), east = 0
+  for i, post in posts {
+    east += post.stride * stretch
+    site = if post.site < 2 {
+      Site { name: "{name} {i}", kind: :tunnel, length: 7 + i }
+    } else {
+      none
+    }
+
+    path.stops.push(Stop { at: point(east, post.aside), site, is_disclosed: post.doubt < 3 })
+  }
+
+  path.stops.push(Stop { at: point(200, 0) })
+  path
+}
+
+// How far a point is from a segment, and where on that it's nearest, with nothing rounded.
+fn foot(segment: Segment, from: Point) -> (F64, F64, F64) {
+  (east, north) = (F64(segment.from.east), F64(segment.from.north))
+  (dx, dy) = (F64(segment.to.east) - east, F64(segment.to.north) - north)
+  (x, y) = (F64(from.east) - east, F64(from.north) - north)
+  share = ((x * dx + y * dy) / (dx * dx + dy * dy)).clamp(0.0, 1.0)
+  ((x - share * dx).hypot(y - share * dy), east + share * dx, north + share * dy)
+}
+
+test "a site stays just if the detour's disclosed path comes within 2 m, at the nearest place" (
+  ours: [Post; 10],
+  theirs: [Post; 4],
+  is_reversed: Bool,
+) {
+  (road, offer) = (wobbling(ours, 1, "Old"), wobbling(theirs, 3, "New"))
+  spliced = splice(road, if is_reversed { backwards(offer) } else { offer }) else panic("it fits")
+  disclosed = offer.segments().filter(it => it.is_disclosed)
+  for stop in road.stops.filter(it => it.site is not none) {
+    feet = disclosed.map(segment => foot(segment, stop.at))
+    gap = feet.min_by(it => it.0)?.0 else panic("the last segment is disclosed")
+    places = spliced.stops.filter(kept => feet.any(((distance, east, north)) => {
+      distance < gap + 0.000001
+        and (F64(kept.at.east) - east).abs() < 0.500001
+        and (F64(kept.at.north) - north).abs() < 0.500001
+    }))
+
+    same = spliced.stops.filter(kept => kept.site == stop.site)
+    if gap > 2.000001 {
+      expect same.is_empty()
+    } else {
+      expect places.any(kept => kept.site is not none)
+      expect same.size <= 1 and same.all(kept => places.has(kept))
+    }
+  }
+
+  // The detour keeps its own points and sites, in order, and gains only sites.
+  expect spliced.stops.filter(it => offer.points().has(it.at)).map(it => it.at) == offer.points()
+  expect offer.stops.all(it => it.site is none or spliced.stops.has(it))
+  expect spliced.stops.all(
+    it => offer.points().has(it.at)
+      or road.stops.any(was => { was.site is not none and was.site == it.site })
+  )
+
+  expect spliced.segments().all(it => it.from.east <= it.to.east)
+  expect spliced.segments().filter(it => not it.is_disclosed)
+    == offer.segments().filter(it => not it.is_disclosed)
+}
+
+test "a site that's just past a junction moves to it, unless the route has a site there" {
+  bare = naming(through([(0, 0), (100, 0), (102, 0), (400, 0)]), 2, "Vic Br", :bridge)
+  (road, name) = each((bare, "Vic Br"), (naming(bare, 1, "Old Br", :bridge), "Old Br"))
+  offer = through([(100, 0), (100, 90), (400, 0)])
+  expected = naming(through([(0, 0), (100, 0), (100, 90), (400, 0)]), 1, name, :bridge)
+  expect splice(road, each(offer, backwards(offer))) == expected
+  expect splice(backwards(road), offer) == backwards(expected)
+}
