@@ -88,7 +88,11 @@ reach of one accident, which is a distance that you set. Three limits apply to a
 - **A detour never replaces more of its route than it has to.** If the route passes the detour's ends
   more than once, the shortest part between them goes, or the earliest of equals. Every segment
   before or after it stays (detour.stet). Finding where the route passes and measuring the parts are
-  only tested, as are the sites that stay.
+  only tested.
+- **A site that a detour's disclosed path still passes is never lost,** unless another site has its
+  place. If a disclosed segment of the offer comes within 2 m of it, it stays where it is, or there's
+  a site at its place on the offer (detour.stet, passing.stet). Which place is nearest is only
+  tested, as is that a site further off goes.
 - **An offer with any undisclosed segment of its own is never "Best",** and has no bearing on which
   other offer is. The rest are ranked against each other and against doing nothing
   (comparison.stet). The figures that they're ranked by are only tested.
@@ -165,6 +169,10 @@ Vincenty's formula. REVIEWS.md has cases where something that's only tested goes
 - **A route passes a detour's end** each time that it comes within 2 m, with or without a point
   there. So a detour keeps a spur that it starts on, or at the foot of. An offer that's meant to
   drop a spur starts more than 2 m before it.
+- **An offer needn't name its sites.** A site on the part that it replaces stays, with its name,
+  kind and length, if a disclosed segment of the offer comes within 2 m. It goes at the nearest place
+  on such a segment, unless that has a site already, and the offer's figures count it. Of two sites
+  that would have one place, the nearer stays. Answers lapse if their segments change, as ever.
 - **The best detour** leaves the fewest metres shared or unknown, and then the fewest risks, and has
   to beat doing nothing. Prices are shown, but not weighed. An undisclosed offer isn't ranked. Its
   row keeps its figures and says "Path undisclosed", and it can still be tried and taken. An

@@ -1,7 +1,7 @@
 // A carrier's offer to take part of its route another way.
 import json { Json }
-import ./closeness { Share, is_in_circle }
 import ./geometry { Point, Segment }
+import ./passing { Landing, bent_at, goes_by, has_site_at, is_piece_of, landings_of, settle }
 import ./path { Leg, Pass, Path, Stop }
 import ./sides { Side }
 
@@ -28,12 +28,40 @@ pub fn splice(route: Path, detour: Path) -> Path? {
   [start, end] = detour.ends() else return none
   if start == end { return none }
   cut = try shortest_cut(route, start, end)
-  way = if cut.leaves.point == start { detour } else { backwards(detour) }
-  prove every offered in detour.segments() {
-    any part in way.segments() { is_same_way(part, offered) }
+  replaced(route, cut, detour)
+}
+
+fn replaced(route: Path, cut: Cut, detour: Path) -> Path {
+  spec was = route.segments()
+  proved require cut.leaves.segment <= cut.rejoins.segment < was.size
+  proved require detour.ends() == [cut.leaves.point, cut.rejoins.point]
+    or detour.ends() == [cut.rejoins.point, cut.leaves.point]
+  claim discloses_nothing(route, detour, result) and result.ends() == route.ends()
+  claim result.segments().starts_with(was[..cut.leaves.segment])
+  claim result.segments().ends_with(was[cut.rejoins.segment + 1..])
+  claim every stop in route.stops { keeps_site(stop, detour, result) }
+
+  landings = landings_of(route.stops[cut.leaves.segment + 1..cut.rejoins.segment + 1], detour)
+  way = way_from(cut.leaves.point, detour, landings)
+  join(up_to(route, cut.leaves), way, onward_from(route, cut.rejoins), landings)
+}
+
+// The detour as the route will run along it, with a stop at each landing.
+fn way_from(junction: Point, detour: Path, landings: [Landing]) -> Path {
+  proved require detour.is_drawn()
+  proved require every landing in landings { landing.is_on(detour.segments()) }
+  claim result.ends()
+    == if detour.stops[0].at == junction { detour.ends() } else { detour.ends().reversed() }
+  claim every segment in result.segments() {
+    any offered in detour.segments() { comes_from(segment, offered) }
   }
 
-  join(up_to(route, cut.leaves), way, onward_from(route, cut.rejoins))
+  claim every offered in detour.segments() {
+    any segment in result.segments() { comes_from(segment, offered) }
+  }
+
+  bent = bent_at(detour, landings)
+  if detour.stops[0].at == junction { bent } else { backwards(bent) }
 }
 
 // Whether the detour has two different ends, and the route passes both.
@@ -102,35 +130,30 @@ spec fn is_shortest(cut: Cut, route: Path, start: Point, end: Point) -> Bool {
 // at the nearest place on such a segment.
 spec fn keeps_site(stop: Stop, detour: Path, spliced: Path) -> Bool {
   if stop.site is not none and any offered in detour.segments() { goes_by(offered, stop.at) } {
-    (any kept in spliced.stops { kept.at == stop.at and kept.site == stop.site })
-      or any offered in detour.segments() {
-        offered.is_disclosed and has_site_at(spliced, offered.nearest_to(stop.at))
-      }
+    has_site(spliced, stop) or any offered in detour.segments() {
+      offered.is_disclosed and has_site_at(spliced.stops, offered.nearest_to(stop.at))
+    }
   }
 }
 
-spec fn goes_by(segment: Segment, point: Point) -> Bool {
-  segment.is_disclosed and any here: Share { is_in_circle(segment, here, point, 2) }
+spec fn has_site(path: Path, stop: Stop) -> Bool {
+  any kept in path.stops { kept.at == stop.at and kept.site == stop.site }
 }
 
-spec fn has_site_at(path: Path, point: Point) -> Bool {
-  any stop in path.stops { stop.at == point and stop.site is not none }
-}
-
-// Each segment is either one of the detour's or what remains of one of the route's, and is just as
-// disclosed as that was. All of the detour's are there.
+// Each segment either comes from one of the detour's or is what remains of one of the route's, and
+// is just as disclosed as that was. All of the detour's are there.
 pub spec fn discloses_nothing(route: Path, detour: Path, spliced: Path) -> Bool {
   (every segment in spliced.segments() {
-    (any offered in detour.segments() { is_same_way(segment, offered) })
+    (any offered in detour.segments() { comes_from(segment, offered) })
       or any whole in route.segments() { remains_of(segment, whole, detour.ends()) }
   })
     and every offered in detour.segments() {
-      any segment in spliced.segments() { is_same_way(segment, offered) }
+      any segment in spliced.segments() { comes_from(segment, offered) }
     }
 }
 
-spec fn is_same_way(segment: Segment, offered: Segment) -> Bool {
-  segment == offered or segment == offered.reversed()
+spec fn comes_from(segment: Segment, offered: Segment) -> Bool {
+  is_piece_of(segment, offered) or is_piece_of(segment.reversed(), offered)
 }
 
 // Whether `part` is all of a segment, or goes between one of its ends and a junction.
@@ -150,6 +173,7 @@ fn up_to(route: Path, pass: Pass) -> Path {
     == route.segments()[..pass.segment]
       + if whole.from == pass.point { [] } else { [Segment { ..whole, to: pass.point }] }
   claim result.stops.first()?.at == route.stops[0].at and result.stops.last()?.at == pass.point
+  claim result.stops.starts_with(route.stops[..pass.segment + 1])
 
   kept = route.stops[..pass.segment + 1]
   if route.stops[pass.segment].at == pass.point { return Path { stops: kept } }
@@ -164,22 +188,28 @@ fn onward_from(route: Path, pass: Pass) -> Path {
     == (if whole.to == pass.point { [] } else { [Segment { ..whole, from: pass.point }] })
       + route.segments()[pass.segment + 1..]
   claim result.stops.first()?.at == pass.point and result.stops.last()?.at == route.stops.last()?.at
+  claim result.stops.ends_with(route.stops[pass.segment + 1..])
 
   kept = route.stops[pass.segment + 1..]
   Path { stops: if kept[0].at == pass.point { kept } else { [Stop { at: pass.point }] + kept } }
 }
 
 // The route keeps its own stops at the two ends, since they may be named sites.
-fn join(before: Path, way: Path, after: Path) -> Path {
+fn join(before: Path, way: Path, after: Path, landings: [Landing]) -> Path {
   proved require way.is_drawn()
   proved require before.stops.last()?.at == way.ends()[0]
     and after.stops.first()?.at == way.ends()[1]
   claim result.segments() == before.segments() + way.segments() + after.segments()
   claim result.ends() == [before.stops[0].at, after.stops[after.stops.size - 1].at]
+  claim every stop in before.stops + after.stops { stop.site is none or has_site(result, stop) }
+  claim every landing in landings { has_site_at(result.stops, landing.at) }
 
   end = way.stops.size - 1
   arrival = Stop { ..after.stops[0], is_disclosed: way.stops[end].is_disclosed }
-  Path { stops: before.stops + way.stops[1..end] + [arrival] + after.stops[1..] }
+  junction = before.stops.size - 1
+  var middle = before.stops[junction..] + way.stops[1..end] + [arrival]
+  settle(edit middle, landings)
+  Path { stops: before.stops[..junction] + middle + after.stops[1..] }
 }
 
 // Each stop speaks for the segment that arrives at it, so that moves along by one.

@@ -134,7 +134,14 @@ test "on any route, a detour replaces the shortest part between its ends, and th
       (leaves, rejoins) = (walk[i], walk[i + gap])
       if leaves.at == rejoins.at or not ends.has(leaves.at) or not ends.has(rejoins.at) { continue }
       expected = walk[..i + 1] + [far, Stop { ..rejoins, is_disclosed: true }] + walk[i + gap + 1..]
-      expect paced(spliced else panic("it fits")) == expected
+
+      // The way to `far` may go through a site of the part that's replaced, which then stays.
+      bypassed = walk[i + 1..i + gap].filter(it => it.site is not none)
+      stops = (spliced else panic("it fits")).stops.filter(stop => {
+        not bypassed.any(was => was.site == stop.site and was.at.distance_to(stop.at) <= 3)
+      })
+
+      expect paced(Path { stops }) == expected
       return
     }
   }
@@ -189,10 +196,10 @@ type Stride = Int where 1 <= it <= 9
 type Odds = Int where 0 <= it <= 3
 data Post { stride: Stride, aside: Aside, site: Odds, doubt: Odds }
 
-// A path that heads east from 0, 0 and wobbles. About half its stops are sites, each with its own
-// name and length.
+// A path that heads east from 0, 0 and wobbles, but doesn't pass there again. About half its stops
+// are sites, each with its own name and length.
 fn wobbling(posts: [Post], stretch: Int, name: Str) -> Path {
-  var path = through([(0, 0)]), east = 0
+  var path = through([(0, 0)]), east = 2
   for i, post in posts {
     east += post.stride * stretch
     site = if post.site < 2 {
@@ -263,4 +270,11 @@ test "a site that's just past a junction moves to it, unless the route has a sit
   expected = naming(through([(0, 0), (100, 0), (100, 90), (400, 0)]), 1, name, :bridge)
   expect splice(road, each(offer, backwards(offer))) == expected
   expect splice(backwards(road), offer) == backwards(expected)
+}
+
+test "of two sites that are nearest to one place, the one that's there already keeps it" {
+  road = through([(0, 0), (200, 2), (200, 0), (400, 0)])
+  sited = naming(naming(road, 1, "MH 1", :chamber), 2, "Vic Br", :bridge)
+  expect splice(sited, through([(0, 0), (400, 0)]))
+    == naming(through([(0, 0), (200, 0), (400, 0)]), 1, "Vic Br", :bridge)
 }

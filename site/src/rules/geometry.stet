@@ -84,6 +84,13 @@ pub fn Segment.nearest_to(self, point: Point) -> Point {
   @point_at((F64(@ahead(point)) / F64(@length_squared())).clamp(0.0, 1.0))
 }
 
+// How far `point` is from the segment, with nothing rounded to the grid.
+pub fn Segment.gap_to(self, point: Point) -> F64 {
+  (ahead, end) = (@ahead(point), @length_squared())
+  if 0 < ahead < end { return F64(@left(point).abs()) / F64(end).sqrt() }
+  F64(Segment { from: if ahead <= 0 { @from } else { @to }, to: point }.length_squared()).sqrt()
+}
+
 pub fn Segment.has(self, point: Point) -> Bool {
   if @from == @to { return point == @from }
   @left(point) == 0 and 0 <= @ahead(point) <= @length_squared()
