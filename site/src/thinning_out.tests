@@ -1,5 +1,5 @@
 import test_tabs { BrowserTab, css, open_tab }
-import ./driving { new_study, paste_route, rows, states }
+import ./driving { figures, new_study, open_study, paste_offer, paste_route, rows, states }
 import ./rules/map_file/samples { geojson_line }
 
 with test_tabs
@@ -135,4 +135,35 @@ test "an offer keeps its points, and can be taken after its route is thinned" {
   tab.click("Take this detour")
   tab.click("Routes")
   expect points(tab, "backup") == "0,0 / 100,0 / 150,-50 / 200,-100 / 300,0 / 400,0"
+}
+
+// Its middle is 2 m north of the line between its ends.
+const bowed = "0,0 / 100,2 / 500,2 / 900,2 / 1000,0"
+
+fn is_between(figure: Str, least: Int, most: Int) -> Bool {
+  figure.strip_suffix(" m")?.to_int() is some(metres) and least <= metres <= most
+}
+
+test "thinning doesn't hide most of a stretch" {
+  tab = open_study(bowed, "60,300 / 60,10 / 100,10 / 110,21 / 900,21 / 1000,100")
+  expect figures(tab)[0] == "864 m"
+  thin_out(tab)
+  expect is_between(figures(tab)[0], 844, 884) and tab.is_visible("Removed 1 of 5 points")
+}
+
+test "nor what an offer would leave, so that it becomes the best" {
+  tab = open_study(bowed, "0,100 / 400,100 / 400,10 / 600,10 / 600,100 / 1000,100")
+  paste_offer(tab, "0,100 / 100,21 / 900,21 / 1000,100")
+  expect figures(tab)[0] == "812 m"
+  tab.click("Routes")
+  thin_out(tab)
+  tab.click("Detours")
+  expect is_between(tab.texts(css(".offers td:nth-child(2)"))[1], 792, 832)
+  expect not tab.is_visible("Best")
+}
+
+test "a straight street beside the other route still becomes one segment" {
+  tab = open_study(List.filled_by(9, i => "{i * 100},0").join(" / "), "0,10 / 800,10")
+  thin_out(tab)
+  expect points(tab) == "0,0 / 800,0" and figures(tab)[0] == "800 m"
 }
