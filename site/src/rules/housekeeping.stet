@@ -1,7 +1,9 @@
 // Thinning one of a study's routes without disturbing the work that rests on it.
 import ./assessment { Risk, assess }
+import ./closeness { is_within }
+import ./comparison { compare }
 import ./detour { joins }
-import ./finding { Basis }
+import ./finding { Basis, Finding }
 import ./geometry { Point, Segment }
 import ./path { Path }
 import ./review { Review, is_on }
@@ -44,6 +46,15 @@ pub fn thinned(study: Study, side: Side, noted: [Both<Basis>]) -> Study {
   // An offer that could be taken still can.
   claim keeps_offers(study, side, now)
 
+  // No stretch's end moves over 10 m, with or without an offer, and the same offers are best.
+  claim has_same_stretches(study.review, result.review, study.reach)
+  claim every answer in study.review.answers {
+    answer.has_lapsed or has_same_stretches(study.review, result.review, answer.reach)
+  }
+
+  claim leaves_same_stretches(study, result)
+  claim compare(result).map(offer => offer.is_best) == compare(study).map(offer => offer.is_best)
+
   route = study.route(side)
   baselines = baselines_of(study)
   var pinned = stops_with_work(study.review, side, noted), spread = 0
@@ -75,6 +86,40 @@ pub fn thinned(study: Study, side: Side, noted: [Both<Basis>]) -> Study {
 spec fn keeps_offers(study: Study, side: Side, route: Path) -> Bool {
   every offer in study.detours {
     if offer.side == side and joins(study.route(side), offer.path) { joins(route, offer.path) }
+  }
+}
+
+spec fn leaves_same_stretches(before: Study, after: Study) -> Bool {
+  every offer in before.detours {
+    if before.with_detour(offer.id) is some(was) {
+      after.with_detour(offer.id) is some(now)
+        and has_same_stretches(was.review, now.review, before.reach)
+    }
+  }
+}
+
+spec fn has_same_stretches(before: Review, after: Review, reach: Int) -> Bool {
+  has_stretches_of(before, after, reach) and has_stretches_of(after, before, reach)
+}
+
+spec fn has_stretches_of(ours: Review, theirs: Review, reach: Int) -> Bool {
+  every risk in assess(theirs, reach).risks {
+    risk.finding.kind != :stretch or any other in assess(ours, reach).risks {
+      other.finding.kind == :stretch
+        and are_near(ends_of(risk.finding, theirs.routes), ends_of(other.finding, ours.routes))
+    }
+  }
+}
+
+spec fn ends_of(finding: Finding, routes: Both<Path>) -> [Point] {
+  Side.all.flat_map(side => finding.spans.on(side).flat_map(span => {
+    [span.from, span.to].filter_map(metre => routes.on(side).point_at(metre))
+  }))
+}
+
+spec fn are_near(ours: [Point], theirs: [Point]) -> Bool {
+  ours.size == theirs.size and every i, end in ours {
+    is_within(end.east - theirs[i].east, end.north - theirs[i].north, 10)
   }
 }
 

@@ -1,5 +1,6 @@
 import ./geometry { Coordinate }
 import ./helpers { hiding, naming, reply, through }
+import ./path { Stop }
 import ./review { Verdict }
 import ./thinning { keeping, stops_to_keep }
 
@@ -218,5 +219,53 @@ test "the same risks are listed after thinning, with the same answers" (
     expect was.risks.map(it => "{it.finding.kind.name} {it.status().name}").sorted()
       == now.risks.map(it => "{it.finding.kind.name} {it.status().name}").sorted()
     expect (now.outlook, now.unlisted) == (was.outlook, was.unlisted)
+  }
+}
+
+// Each stretch's two ends on the main route, and then on the backup, from west to east.
+fn stretch_ends(study: Study) -> List<List<Point>> {
+  stretches = study.assess().risks.filter(risk => risk.finding.kind == :stretch)
+  stretches
+    .map(risk => Side.all.flat_map(side => {
+      line = study.route(side).trace(risk.finding.spans.on(side)[0])
+      line[..1] + line[line.size - 1..]
+    }))
+    .sorted_by(ends => ends[0].east)
+}
+
+// An offer leaves one route at a station, and keeps about the reach from the other until it
+// rejoins.
+data Bid { side: Side, leaves: Extra, gaps: [Gap; 3] }
+
+fn offer_for(bid: Bid, study: Study) -> Path {
+  stops = study.route(bid.side).points()
+  (start, end) = (stops[bid.leaves % 8], stops[bid.leaves % 8 + 4])
+  var offer = Path { stops: [Stop { at: start }, Stop { at: end }] }
+  for i, gap in bid.gaps {
+    north = if bid.side == :main { 20 - gap } else { Int(gap) }
+    offer.bend(i, Point { east: start.east + 30 * (i + 1), north })
+  }
+
+  offer
+}
+
+test "no stretch's end moves over 10 m, with or without an offer, and the same offers are best" (
+  stations: [Station; 12],
+  bids: [Bid; 2],
+  side: Side,
+) {
+  var study = wobbling(stations)
+  for bid in bids { study.add_detour(bid.side, offer_for(bid, study)) }
+  after = thinned(study, side, [])
+  expect compare(after).map(it => it.is_best) == compare(study).map(it => it.is_best)
+  for id in 0..=2 {
+    was = stretch_ends(study.with_detour(id) else study)
+    now = stretch_ends(after.with_detour(id) else after)
+    expect now.size == was.size
+    for i, ends in was {
+      for k, end in ends {
+        expect Segment { from: end, to: now[i][k] }.length_squared() <= 100
+      }
+    }
   }
 }
