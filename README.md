@@ -121,10 +121,12 @@ reach of one accident, which is a distance that you set. Three limits apply to a
 - **Thinning makes no answer lapse.** Every confirmed or cleared risk keeps its verdict and its note,
   and an offer that could be taken still can. Each place that had a risk still has one of that kind,
   and no other place gains one. The page checks this on every press, and keeps more points until it's
-  so (housekeeping.stet). Thinning can still change an unanswered stretch's length by hundreds of
-  metres, an offer's figures, and which offer is "Best". It's only tested that no risk splits or
-  merges, that notes with no verdict and reminders of lapsed answers stay, and that an offer replaces
-  the same part.
+  so (housekeeping.stet). It's only tested that no risk splits or merges, and that reminders of
+  lapsed answers stay, as do the notes with no verdict on the risks that are listed at the time.
+- **A press of "Thin out" never moves a stretch's end over 10 m, on either route, or changes which
+  offers are "Best".** That goes for the stretches that each offer would leave too, and none comes or
+  goes. This is checked on every press as well (housekeeping.stet, extents.stet). Finding where an end
+  is on the ground is only tested.
 
 The tests also check the geometry against a walk along generated routes, and degrees against
 Vincenty's formula. REVIEWS.md has cases where something that's only tested goes wrong.
@@ -230,6 +232,9 @@ These points stay:
   and each keeps its answer, its note with no verdict, and its reminder of a lapsed answer. That goes
   for what "close" means now, and for what it meant when each answer was given. A risk that has no
   answer or note may get longer or shorter, and the risks may be numbered in another order.
+- **Points near a stretch's end,** if that would otherwise move over 8 m, which leaves 2 m of the 10
+  for rounding. So do points near a stretch that an offer would leave, at what "close" means now.
+- **Points near the risks and the offers' ends,** if another offer would otherwise be "Best", or none.
 - **Points near an offer's end,** if the route would otherwise pass that end anywhere else, or not
   at all. On a street that's dead straight, an offer needs no point of its own.
 

@@ -33,7 +33,7 @@ pub view Help(on.close) {
         "An answer lapses if a segment or a site that it's about is changed, and a clearance lapses if you later confirm any of its place. Only Undo brings it back. A clearance also stops counting while “close” is wider than it was."
       </li>
       <li>
-        "“Thin out” removes points that are within 2 m of a straight line. It keeps sites, undisclosed segments and the segments that an answer rests on, so no answer lapses."
+        "“Thin out” removes points that are within 2 m of a straight line. It keeps sites, undisclosed segments and the segments that an answer rests on, so no answer lapses. It moves no stretch's end over 10 m, and the best offer stays the best."
       </li>
     </ul>
     <h3>"Keys"</h3>

@@ -1,9 +1,9 @@
 // Thinning one of a study's routes without disturbing the work that rests on it.
 import ./assessment { Risk, assess }
-import ./closeness { is_within }
 import ./comparison { compare }
 import ./detour { joins }
-import ./finding { Basis, Finding }
+import ./extents { Extent, are_same_stretches, changed_risks, extents_of, moved_stretches }
+import ./finding { Basis }
 import ./geometry { Point, Segment }
 import ./path { Path }
 import ./review { Review, is_on }
@@ -14,7 +14,7 @@ import ./thinning { is_fair_choice, keeping, must_stay, segment_stays, stops_to_
 part proofs/housekeeping
 
 // The risks as they were before thinning, at one reach.
-data Baseline { reach: Int, risks: List<Risk> }
+data Baseline { reach: Int, risks: List<Risk>, extents: List<Extent> }
 
 // The study with one route thinned. `noted` are the risks that have a note but no verdict.
 //
@@ -52,11 +52,15 @@ pub fn thinned(study: Study, side: Side, noted: [Both<Basis>]) -> Study {
     answer.has_lapsed or has_same_stretches(study.review, result.review, answer.reach)
   }
 
-  claim leaves_same_stretches(study, result)
+  claim every offer in study.detours {
+    are_same_stretches(left_by(study, offer.id), left_by(result, offer.id))
+  }
+
   claim compare(result).map(offer => offer.is_best) == compare(study).map(offer => offer.is_best)
 
   route = study.route(side)
   baselines = baselines_of(study)
+  (prospects, best) = (prospects_of(study), best_of(study))
   var pinned = stops_with_work(study.review, side, noted), spread = 0
   loop {
     invariant pins_answers(study.review, side, pinned)
@@ -71,13 +75,19 @@ pub fn thinned(study: Study, side: Side, noted: [Both<Basis>]) -> Study {
       invariant if spots.is_empty() {
         keeps_offers(study, side, keeping(route, kept)) and every done in baselines[..i] {
           has_same_risks(study.review, trial.review, done.reach, side)
+            and has_same_stretches(study.review, trial.review, done.reach)
         }
       }
 
       spots += changed_spots(baseline, route, trial.review, side, noted)
     }
 
-    if spots.is_empty() { return trial }
+    spots += moved_prospects(prospects, prospects_of(trial))
+    if spots.is_empty() {
+      if best_of(trial) == best { return trial }
+      spots = changed_figures(study, trial)
+    }
+
     pin_near(spots, route, kept, spread, edit pinned)
     spread = 2 * spread + 1
   }
@@ -89,38 +99,11 @@ spec fn keeps_offers(study: Study, side: Side, route: Path) -> Bool {
   }
 }
 
-spec fn leaves_same_stretches(before: Study, after: Study) -> Bool {
-  every offer in before.detours {
-    if before.with_detour(offer.id) is some(was) {
-      after.with_detour(offer.id) is some(now)
-        and has_same_stretches(was.review, now.review, before.reach)
-    }
-  }
-}
-
 spec fn has_same_stretches(before: Review, after: Review, reach: Int) -> Bool {
-  has_stretches_of(before, after, reach) and has_stretches_of(after, before, reach)
-}
-
-spec fn has_stretches_of(ours: Review, theirs: Review, reach: Int) -> Bool {
-  every risk in assess(theirs, reach).risks {
-    risk.finding.kind != :stretch or any other in assess(ours, reach).risks {
-      other.finding.kind == :stretch
-        and are_near(ends_of(risk.finding, theirs.routes), ends_of(other.finding, ours.routes))
-    }
-  }
-}
-
-spec fn ends_of(finding: Finding, routes: Both<Path>) -> [Point] {
-  Side.all.flat_map(side => finding.spans.on(side).flat_map(span => {
-    [span.from, span.to].filter_map(metre => routes.on(side).point_at(metre))
-  }))
-}
-
-spec fn are_near(ours: [Point], theirs: [Point]) -> Bool {
-  ours.size == theirs.size and every i, end in ours {
-    is_within(end.east - theirs[i].east, end.north - theirs[i].north, 10)
-  }
+  are_same_stretches(
+    extents_of(assess(before, reach).risks, before.routes),
+    extents_of(assess(after, reach).risks, after.routes),
+  )
 }
 
 // Each risk in either list is in the other.
@@ -153,6 +136,10 @@ spec fn is_listed(risk: Risk, risks: [Risk], side: Side) -> Bool {
 // An answer that doesn't count at today's reach counts again once that's set back.
 fn baselines_of(study: Study) -> List<Baseline> {
   claim every baseline in result { baseline.risks == assess(study.review, baseline.reach).risks }
+  claim every baseline in result {
+    baseline.extents == extents_of(baseline.risks, study.review.routes)
+  }
+
   claim any baseline in result { baseline.reach == study.reach }
   claim every answer in study.review.answers {
     answer.has_lapsed or any baseline in result { baseline.reach == answer.reach }
@@ -168,7 +155,46 @@ fn baselines_of(study: Study) -> List<Baseline> {
 }
 
 fn baseline_at(review: Review, reach: Int) -> Baseline {
-  Baseline { reach, risks: assess(review, reach).risks }
+  risks = assess(review, reach).risks
+  Baseline { reach, extents: extents_of(risks, review.routes), risks }
+}
+
+// The risks that each offer would leave.
+fn prospects_of(study: Study) -> List<List<Extent>> {
+  study.detours.map(offer => left_by(study, offer.id))
+}
+
+fn left_by(study: Study, offer: Int) -> List<Extent> {
+  extents_in(study.with_detour(offer) else return [])
+}
+
+fn extents_in(study: Study) -> List<Extent> {
+  extents_of(study.assess().risks, study.review.routes)
+}
+
+fn moved_prospects(before: [List<Extent>], after: [List<Extent>]) -> List<Point> {
+  claim if result.is_empty() {
+    every i, was in before { are_same_stretches(was, after[i]) }
+  }
+
+  var spots = List<Point>()
+  for i, was in before { spots += moved_stretches(was, after[i]) }
+  spots
+}
+
+// Comparing costs a survey of the routes, even if there are no offers.
+fn best_of(study: Study) -> List<Bool> {
+  claim result == compare(study).map(offer => offer.is_best)
+
+  if study.detours.is_empty() { [] } else { compare(study).map(offer => offer.is_best) }
+}
+
+// One metre can decide which offer is best, and it may be in any risk that has changed at all, or
+// be lost to rounding where an offer joins its route.
+fn changed_figures(study: Study, trial: Study) -> List<Point> {
+  changed_risks(extents_in(study), extents_in(trial)) + study.detours.flat_map(offer => {
+    changed_risks(left_by(study, offer.id), left_by(trial, offer.id)) + offer.path.ends()
+  })
 }
 
 // Both ends of each segment that an answer or a note rests on. Redrawing one would make that answer
@@ -219,7 +245,7 @@ fn is_passed_alike(junction: Point, route: Path, kept: [Size]) -> Bool {
   before.all(pass => after.has(pass)) and after.all(pass => before.has(pass))
 }
 
-// The ends of each risk that's in only one of the two lists, or has lost its reminder.
+// The ends of each risk that's in only one of the two lists, has lost its reminder or has moved.
 fn changed_spots(
   baseline: Baseline,
   route: Path,
@@ -229,6 +255,10 @@ fn changed_spots(
 ) -> List<Point> {
   claim if result.is_empty() {
     are_same_risks(baseline.risks, assess(trial, baseline.reach).risks, side)
+      and are_same_stretches(
+        baseline.extents,
+        extents_of(assess(trial, baseline.reach).risks, trial.routes),
+      )
   }
 
   (before, after) = (baseline.risks, assess(trial, baseline.reach).risks)
@@ -239,6 +269,7 @@ fn changed_spots(
   gained = after.filter(risk => not is_in_both(risk, before, after, side, noted))
   lost.flat_map(risk => ends(risk, route, side))
     + gained.flat_map(risk => ends(risk, trial.routes.on(side), side))
+    + moved_stretches(baseline.extents, extents_of(after, trial.routes))
 }
 
 // Counting also shows up a risk that has split in two, or two that have merged.

@@ -269,3 +269,17 @@ test "no stretch's end moves over 10 m, with or without an offer, and the same o
     }
   }
 }
+
+test "the offer that's best by a metre or two still is, and points that don't bear on that go" {
+  main = through(List.filled_by(21, i => (i * 100, if i == 6 { 2 } else { 0 })))
+  var study = study_of(main, through([(0, 300), (0, 10), (800, 10), (800, 300)]))
+  study.add_detour(:backup, through([
+    (0, 300), (570, 300), (570, 15), (630, 15), (630, 300), (800, 300),
+  ]))
+  study.add_detour(:backup, through([
+    (0, 300), (170, 300), (170, 15), (231, 15), (231, 300), (800, 300),
+  ]))
+  after = thinned(study, :main, [])
+  expect best_of(study) == [false, true] and best_of(careless(study)) == [true, false]
+  expect best_of(after) == [false, true] and easts(after).count(east => east > 900) == 1
+}

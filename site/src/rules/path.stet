@@ -184,7 +184,7 @@ pub fn Path.trace(self, span: Span) -> List<Point> {
   for leg in @legs() {
     if not leg.span.touches(span) { continue }
     for metre in [max(span.from, leg.span.from), min(span.to, leg.span.to)] {
-      point = leg.segment.point_at(F64(metre - leg.span.from) / F64(max(1, leg.span.length())))
+      point = leg.point_at(metre)
       if points.last() != point { points.push(point) }
     }
   }
@@ -192,7 +192,15 @@ pub fn Path.trace(self, span: Span) -> List<Point> {
   points
 }
 
-pub fn Path.point_at(self, metre: Int) -> Point? { @trace(Span { from: metre, to: metre }).first() }
+pub fn Path.point_at(self, metre: Int) -> Point? { point_along(@legs(), metre) }
+
+pub fn point_along(legs: [Leg], metre: Int) -> Point? {
+  legs.get(legs.partition_point(leg => leg.span.to < metre))?.point_at(metre)
+}
+
+fn Leg.point_at(self, metre: Int) -> Point {
+  @segment.point_at(F64(metre - @span.from) / F64(max(1, @span.length())))
+}
 
 // An arbitrary order, which depends on nothing but the two paths.
 pub fn Path.precedes(self, other: Path) -> Bool {
