@@ -1,4 +1,6 @@
+import ./geometry { Point }
 import ./helpers { Cell, Sketch, hiding, segment, sketched, span, through }
+import ./path { Stop }
 
 fn road() -> Path { through([(0, 0), (1000, 0)]) }
 
@@ -118,4 +120,89 @@ test "contacts are joined just when they run into each other" (
     1 + reach * 3,
   )
   expect join_up(all) == join_slowly(all)
+}
+
+table Spacing | metres: F64 {
+  finest      | 0.4
+  finer       | 1.0
+  fine        | 1.7
+  usual       | 3.0
+  coarse      | 7.0
+  corners     | 10_000.0
+}
+
+table Accident | reach: Int {
+  least        | 4
+  small        | 7
+  usual        | 20
+  large        | 60
+}
+
+// How a shape lies on the grid, and how closely each carrier has surveyed it.
+data Survey { turn: u8, shift: (u8, u8), spacings: (Spacing, Spacing), accident: Accident }
+
+fn Survey.path(self, corners: [(F64, F64)], spacing: Spacing) -> Path {
+  angle = F64(@turn) * 0.0247
+  var spots: List<(F64, F64)> = [corners[0]]
+  for i in 1..corners.size {
+    ((x, y), (to_x, to_y)) = (corners[i - 1], corners[i])
+    steps = ((to_x - x).hypot(to_y - y) / spacing.metres).ceil().to_int_clamped(1, 10_000)
+    for step in 1..=steps {
+      share = F64(step) / F64(steps)
+      spots.push((x + (to_x - x) * share, y + (to_y - y) * share))
+    }
+  }
+
+  stops = spots.map(((x, y)) => Stop {
+    at: Point.nearest(
+      x * angle.cos() - y * angle.sin() + F64(@shift.0) / 256.0,
+      x * angle.sin() + y * angle.cos() + F64(@shift.1) / 256.0,
+    ),
+  })
+
+  Path { stops }
+}
+
+fn Survey.kinds(self, main: [(F64, F64)], backup: [(F64, F64)]) -> List<Kind> {
+  routes = Both { main: @path(main, @spacings.0), backup: @path(backup, @spacings.1) }
+  find(routes, @accident.reach).map(finding => finding.kind)
+}
+
+const street: List<(F64, F64)> = [(-100.0, 0.0), (100.0, 0.0)]
+
+type Steep = Int where 45 <= it <= 135
+
+test "straight lines that cross at 45° or more are a crossing, however they're surveyed" (
+  survey: Survey,
+  degrees: Steep,
+) {
+  angle = F64(degrees) * 0.0174533
+  (x, y) = (100.0 * angle.cos(), 100.0 * angle.sin())
+  expect survey.kinds(street, [(-x, -y), (x, y)]) == [:crossing]
+}
+
+test "so is a square crossing with a jog of 2 m" (survey: Survey, along: Cell) {
+  y = F64(along * survey.accident.reach) / 12.0
+  expect survey.kinds(street, [(0.0, -100.0), (0.0, y), (2.0, y), (2.0, 100.0)]) == [:crossing]
+}
+
+test "routes that are close and abreast for 20 m are a stretch, however they're surveyed" (
+  survey: Survey,
+  apart: Cell,
+  crosses: Bool,
+) {
+  // Rounding may put the routes 2 m further apart.
+  y = F64(apart * (survey.accident.reach - 2)) / 12.0
+  backup = [(0.0, 100.0), (0.0, y), (20.0, y), (20.0, if crosses { -100.0 } else { 100.0 })]
+  expect survey.kinds(street, backup).has(:stretch)
+}
+
+test "so are routes whose 20 m go round a corner" {
+  main = through([(0, 0), (100, 0), (100, 100)])
+  backup = through([(90, -300), (90, -5), (105, -5), (105, 10), (300, 10)])
+  expect found(main, backup).map(it => it.0) == [:stretch]
+}
+
+test "a route that comes up to the other and turns away, with neither arm abreast, is a pinch" {
+  expect found(road(), through([(200, 100), (300, 5), (400, 100)])).map(it => it.0) == [:pinch]
 }
