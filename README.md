@@ -136,9 +136,13 @@ Vincenty's formula. REVIEWS.md has cases where something that's only tested goes
 - **Close** means within 20 m, which you can change. Widening it reopens clearances that were given
   for less. If changing it hides a confirmed risk, or one of its segments, the page says so. Set it
   back to see that risk, or to answer it again.
-- **A stretch** is where the routes are close and run abreast within 30°, or stay close for over four
-  times that distance. Anything else is a crossing or a pinch point, which is a risk with no length.
-  A stretch is answered as a whole, and lapses if any of its segments is redrawn.
+- **A stretch** is where the routes are close and run abreast, within 30°, for 10 m or more in all,
+  or stay close for over four times "close". Both are measured as if the close parts were thinned,
+  so kinks of up to 2 m and the spacing of the points don't count. Anything else is a crossing or a
+  pinch point, which is a risk with no length. A stretch is answered as a whole, and lapses if any
+  of its segments is redrawn. A saved answer holds if only its risk's kind has changed.
+- **A scrap at a crossing's edge is part of that crossing.** That's a pinch point within 4 m of it on
+  both routes, and at most 4 m long on one, as rounding leaves where points are a metre apart.
 - **A site** covers half its length on each side of its point. Its answer rests on the segments at
   that point, and on any others that it covers, and isn't shared with another site of the same name.
   A saved answer shows as lapsed if it doesn't name all those segments, or fits more than one site.

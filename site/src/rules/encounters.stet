@@ -2,16 +2,23 @@
 import graph
 import ./closeness { Share, are_close, closeness_is_mutual, middle_of }
 import ./finding { Basis, Finding, Kind }
-import ./geometry { Segment, Span }
+import ./geometry { Point, Segment, Span }
 import ./nearness { part_near }
-import ./path { Leg, Path, end_to_end }
+import ./path { Leg, Path, Stop, end_to_end, trace_along }
 import ./sides { Both, Side }
+import ./thinning { keeping, stops_to_keep }
 
 part proofs/encounters
 
 // A straight crossing at 30° stays within reach for four times the reach. Routes that stay close
 // for longer than that are running together, however they zigzag.
 const longest_crossing_in_reaches = 4
+
+// Routes that run beside each other for fewer metres than this only have a jog in them.
+const shortest_stretch = 10.0
+
+// How long a scrap that rounding leaves can be, and how far from its crossing, in metres.
+const largest_scrap = 4
 
 // Two segments that come within reach of each other, and the metres of each that do.
 data Contact { legs: Both<Leg>, spans: Both<Span> }
@@ -24,7 +31,9 @@ pub fn find(routes: Both<Path>, reach: Int) -> List<Finding> {
 
   legs = Both { main: routes.main.legs(), backup: routes.backup.legs() }
   all = contacts(legs, reach)
-  findings = join_up(all).map(run => describe(run, routes, legs, reach))
+  joined = join_up(all)
+  runs = gather_scraps(joined, joined.map(run => classify(run, routes, legs, reach)))
+  findings = runs.map(run => describe(run, routes, legs, reach))
   prove every one in all {
     any finding in findings { includes(finding, one) }
   }
@@ -64,8 +73,7 @@ pub fn close_pairs(basis: Both<Basis>, reach: Int) -> List<Both<Segment>> {
   all = contacts(legs, reach)
 
   // Where the routes loop, some of these segments meet again in a finding of their own. So this one
-  // is the run that has them all, if that can be told: a segment that's gone over twice is only
-  // listed once.
+  // is the run that has them all. If none has, as when a crossing has scraps, all the pairs count.
   for run in join_up(all) {
     if Side.all.all(side => Set.of(run.map(one => one.legs.on(side))).size == legs.on(side).size) {
       return run.map(one => one.segments())
@@ -140,6 +148,38 @@ fn join_up(all: [Contact]) -> List<List<Contact>> {
   runs.values()
 }
 
+// Where points are about a metre apart, rounding leaves scraps of closeness at a crossing's edge.
+// They're part of that crossing, and not pinch points beside it.
+fn gather_scraps(runs: [List<Contact>], kinds: [Kind]) -> List<List<Contact>> {
+  claim every run in runs {
+    every one in run {
+      any whole in result { whole.has(one) }
+    }
+  }
+
+  extents = runs.map(run => Both { main: extent(run, :main), backup: extent(run, :backup) })
+  var gathered = Map<Int, List<Contact>>()
+  for i, run in runs {
+    var owner = i
+    for j, kind in kinds {
+      if kinds[i] == :pinch and kind == :crossing and is_scrap_of(extents[i], extents[j]) {
+        owner = j
+      }
+    }
+
+    gathered.get_or_insert(owner, []).extend(run)
+  }
+
+  gathered.values()
+}
+
+fn is_scrap_of(scrap: Both<Span>, whole: Both<Span>) -> Bool {
+  min(scrap.main.length(), scrap.backup.length()) <= largest_scrap and Side.all.all(side => {
+    (part, beside) = (scrap.on(side), whole.on(side))
+    max(part.from - beside.to, beside.from - part.to) <= largest_scrap
+  })
+}
+
 fn Contact.leg_ends(self) -> [(Int, Int); 4] {
   (main, backup) = (@legs.main.span, @legs.backup.span)
   [(main.from, backup.from), (main.from, backup.to), (main.to, backup.from), (main.to, backup.to)]
@@ -155,19 +195,37 @@ fn describe(run: [Contact], routes: Both<Path>, legs: Both<List<Leg>>, reach: In
   }
 
   Finding {
-    kind: classify(run, routes, reach),
+    kind: classify(run, routes, legs, reach),
     basis: Both { main: basis(run, :main, legs.main), backup: basis(run, :backup, legs.backup) },
     spans: Both { main: [extent(run, :main)], backup: [extent(run, :backup)] },
     reach,
   }
 }
 
-fn classify(run: [Contact], routes: Both<Path>, reach: Int) -> Kind {
-  length = max(extent(run, :main).length(), extent(run, :backup).length())
-  if length > longest_crossing_in_reaches * reach { return :stretch }
-  if run.any(it => it.legs.main.segment.runs_beside(it.legs.backup.segment)) { return :stretch }
+fn classify(run: [Contact], routes: Both<Path>, legs: Both<List<Leg>>, reach: Int) -> Kind {
+  lines = Side.all.map(side => trace_along(legs.on(side), extent(run, side)))
+  if run_together(lines[0], lines[1], reach) { return :stretch }
   if run.any(it => cross(it.legs.main.segment, it.legs.backup.segment, routes)) { return :crossing }
   :pinch
+}
+
+// Whether the close parts of two routes make a stretch.
+fn run_together(main: [Point], backup: [Point], reach: Int) -> Bool {
+  longest = longest_crossing_in_reaches * reach
+
+  // This spares straightening most long stretches.
+  if main[0].distance_to(main[main.size - 1]) > longest { return true }
+  (ours, theirs) = (straightened(main), straightened(backup))
+  if max(ours.length(), theirs.length()) > longest { return true }
+  others = theirs.segments()
+  ours.segments().sum(one => others.sum(other => one.metres_beside(other))) >= shortest_stretch
+}
+
+// Rounding to the grid turns and lengthens short segments, so a line is judged as if it were
+// thinned.
+fn straightened(line: [Point]) -> Path {
+  path = Path { stops: line.map(at => Stop { at }) }
+  keeping(path, stops_to_keep(path, Set()))
 }
 
 // A route that ends on the other, as both do at the branch, doesn't cross it.

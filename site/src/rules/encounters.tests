@@ -132,7 +132,7 @@ table Spacing | metres: F64 {
 }
 
 table Accident | reach: Int {
-  least        | 4
+  least        | 2
   small        | 7
   usual        | 20
   large        | 60
@@ -186,6 +186,14 @@ test "so is a square crossing with a jog of 2 m" (survey: Survey, along: Cell) {
   expect survey.kinds(street, [(0.0, -100.0), (0.0, y), (2.0, y), (2.0, 100.0)]) == [:crossing]
 }
 
+test "a scrap that rounding leaves at a crossing's edge is part of the crossing" {
+  close = Survey { turn: 4, shift: (0, 3), spacings: (:finest, :finest), accident: :large }
+  expect close.kinds(street, [(-70.71, -70.71), (70.71, 70.71)]) == [:crossing]
+  jogging = Survey { turn: 24, shift: (164, 147), spacings: (:coarse, :finer), accident: :usual }
+  expect jogging.kinds(street, [(0.0, -100.0), (0.0, 20.0), (2.0, 20.0), (2.0, 100.0)])
+    == [:crossing]
+}
+
 test "routes that are close and abreast for 20 m are a stretch, however they're surveyed" (
   survey: Survey,
   apart: Cell,
@@ -205,4 +213,10 @@ test "so are routes whose 20 m go round a corner" {
 
 test "a route that comes up to the other and turns away, with neither arm abreast, is a pinch" {
   expect found(road(), through([(200, 100), (300, 5), (400, 100)])).map(it => it.0) == [:pinch]
+}
+
+test "10 m abreast is the least that makes a stretch" {
+  (length, kind) = each((9, Kind.pinch), (10, Kind.stretch))
+  backup = through([(500, 300), (500, 10), (500 + length, 10), (500 + length, 300)])
+  expect found(road(), backup).map(it => it.0) == [kind]
 }

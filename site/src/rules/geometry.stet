@@ -115,6 +115,21 @@ pub fn Segment.runs_beside(self, other: Segment) -> Bool {
   across * 1000 <= along * 577 and @is_abreast_of(other) and other.is_abreast_of(self)
 }
 
+// The metres for which the two run beside each other, on whichever has fewer.
+pub fn Segment.metres_beside(self, other: Segment) -> F64 {
+  if @runs_beside(other) {
+    min(@metres_abreast_of(other), other.metres_abreast_of(self))
+  } else {
+    0.0
+  }
+}
+
+fn Segment.metres_abreast_of(self, other: Segment) -> F64 {
+  end = @length_squared()
+  (first, second) = (@ahead(other.from).clamp(0, end), @ahead(other.to).clamp(0, end))
+  F64((second - first).abs()) / F64(end).sqrt()
+}
+
 fn Segment.is_abreast_of(self, other: Segment) -> Bool {
   (first, second) = (@ahead(other.from), @ahead(other.to))
   max(first, second) > 0 and min(first, second) < @length_squared()

@@ -179,9 +179,11 @@ pub spec fn Path.has_all_under(self, span: Span, segments: [Segment]) -> Bool {
 }
 
 // The corners of the part of the path that's in `span`, with its two ends.
-pub fn Path.trace(self, span: Span) -> List<Point> {
+pub fn Path.trace(self, span: Span) -> List<Point> { trace_along(@legs(), span) }
+
+pub fn trace_along(legs: [Leg], span: Span) -> List<Point> {
   var points = List<Point>()
-  for leg in @legs() {
+  for leg in legs {
     if not leg.span.touches(span) { continue }
     for metre in [max(span.from, leg.span.from), min(span.to, leg.span.to)] {
       point = leg.point_at(metre)

@@ -48,8 +48,13 @@ fn is_within(part: Basis, whole: Basis) -> Bool {
   part.site_at == whole.site_at and part.segments.all(segment => whole.segments.has(segment))
 }
 
+// An older study may have told stretches from crossings another way, so the kind can differ. But an
+// answer about one point says nothing of a stretch that only shows at another reach.
 fn Answer.is_about(self, finding: Finding) -> Bool {
-  not @has_lapsed and @kind == finding.kind and @basis == finding.basis
+  not @has_lapsed
+    and finding.kind != :undisclosed
+    and (@kind == finding.kind or @kind == :stretch or @reach == finding.reach)
+    and @basis == finding.basis
 }
 
 // Whether every segment and site of `basis` is on `route` as it's drawn now.

@@ -186,3 +186,18 @@ test "a clearance that an older study has overruled is ended as that's opened" {
   opened.redraw(:backup, short)
   expect not is_cleared(opened)
 }
+
+test "a saved answer holds where only its risk's kind has changed" {
+  backup = each(backup_route(), through([(200, 10), (200, 200)]), through([(0, 10), (300, 10)]))
+  var review = cleared(main_route(), backup)
+  review.answers[0].kind = each(Kind.stretch, Kind.crossing, Kind.pinch)
+  expect is_cleared(review)
+}
+
+test "clearing a crossing doesn't clear the stretch that its segments make at another reach" {
+  zigzag = through([(100, -5), (110, 5), (120, -5), (130, 5), (140, -5)])
+  review = cleared(main_route(), zigzag)
+  (wide, narrow) = (only_finding(review), find_risks(review.routes, 10)[0])
+  expect (wide.kind, narrow.kind) == (:crossing, :stretch) and wide.basis == narrow.basis
+  expect review.reply_to(narrow) is none
+}
