@@ -1,5 +1,5 @@
 import test_tabs { BrowserTab, css, open_blank_tab, open_tab }
-import ../driving { choose_from, enter, figures, states }
+import ../driving { choose_from, enter, figures, paste_route, states }
 
 with test_tabs
 
@@ -128,4 +128,19 @@ test "a touch on the map keeps what's typed in any field, with either tool" {
   touch(tab, 500.0, 150.0)
   tab.click(css(".stop:first-child button"))
   expect tab.value(field) == "77"
+}
+
+test "a double click on “Use these points” draws nothing, and nor does a click after it" {
+  tab = blank_study()
+  tab.resize(1366, 800)
+  paste_route(tab, "main", "0,0\n1000,0")
+  tab.click("Type or paste the backup route")
+  tab.type("Points", "0,100\n1000,100")
+  tab.double_click("Use these points")
+  draw(tab, [(300.0, 120.0)])
+  expect tab.texts(css("section h3 small")) == ["1,000 m", "1,000 m"]
+  expect tab.count(css(".stops .stop")) == 4
+  tab.click("Draw main")
+  draw(tab, [(500.0, 150.0)])
+  expect tab.count(css(".side-main .stop")) == 3
 }
