@@ -1,5 +1,6 @@
 import test_tabs { BrowserTab, css, open_blank_tab, open_tab }
-import ../driving { choose_from, enter, figures, paste_route, states }
+import ../driving { choose_from, enter, figures, paste_offer, paste_route, states }
+import ../rules/map_file/samples { geojson_line }
 
 with test_tabs
 
@@ -143,4 +144,62 @@ test "a double click on “Use these points” draws nothing, and nor does a cli
   tab.click("Draw main")
   draw(tab, [(500.0, 150.0)])
   expect tab.count(css(".side-main .stop")) == 3
+}
+
+type Entry =
+  | main_list
+  | backup_list
+  | same_list
+  | agreed_list
+  | offer_list
+  | route_file
+  | offer_file
+  | study_file
+
+fn drop_file(tab: BrowserTab, text: Str) {
+  tab.add_file("file.json", "application/json", text.bytes)
+  tab.drop_files(css(".drop-zone"), ["file.json"])
+}
+
+const road = "51.5,-0.1\n51.5,-0.09"
+const bypass = "51.5,-0.1 / 51.501,-0.095 / 51.5,-0.09"
+
+fn use_entry(tab: BrowserTab, entry: Entry) {
+  match entry {
+    :main_list => paste_route(tab, "main", road)
+    :backup_list => paste_route(tab, "backup", "{road}\n51.5,-0.08")
+    :same_list => paste_route(tab, "backup", road)
+    :agreed_list => {
+      paste_route(tab, "main", "{road},Depot")
+      tab.click("Make them buildings")
+    }
+    :offer_list => paste_offer(tab, bypass)
+    :route_file => {
+      tab.click("Open a file for the main route")
+      drop_file(tab, geojson_line("", bypass))
+      tab.click("Use this route")
+    }
+    :offer_file => {
+      tab.click("Detours")
+      tab.click("Open a file of a detour for Backup carrier")
+      drop_file(tab, geojson_line("", bypass))
+      tab.click("Use this detour")
+    }
+    :study_file => {
+      choose_from(tab, "Study", "Open a file…")
+      drop_file(tab, tab.stored(:local, "study") else panic("it was saved"))
+      tab.click("Replace it")
+    }
+  }
+}
+
+test "once any list or file has been used, the map is in Select" {
+  set_time_limit(120s)
+  tab = blank_study()
+  paste_route(tab, "main", "51.501,-0.1\n51.501,-0.09")
+  paste_route(tab, "backup", road)
+  entry = each(Entry.all)
+  tab.click(if Int(entry) % 2 == 0 { "Draw backup" } else { "Draw main" })
+  use_entry(tab, entry)
+  expect tab.count(css("dialog")) == 0 and tab.attribute("Select", "aria-pressed") == "true"
 }
