@@ -14,7 +14,8 @@ It opens on a made-up example. Study → New study starts your own.
 
 1. **Enter both routes.** Draw them on the map. Or under Routes, open a carrier's KML or GeoJSON
    file, or paste rows of metres, or of latitude and longitude. Name a point to make it a site, and
-   tick any segment whose path is undisclosed. "Thin out" removes the points that add nothing.
+   tick any segment whose path is undisclosed. "Thin out" removes the points that add nothing. Once a
+   list or a file has been used, the map is in Select until you choose to draw.
 2. **Work through the risks.** Each has a question for the carriers. Confirm it, or clear it with a
    note of what they said.
 3. **Compare detours.** Draw, paste or open each offer, see what it would leave, and take one.

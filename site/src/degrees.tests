@@ -114,7 +114,7 @@ test "a point can be drawn or dragged up to 200 km away, and no further" {
   (share, is_allowed) = each((0.04, true), (0.08, false))
   before = (tab.stored(:local, "study"), positions(tab))
   is_dragged = each(false, true)
-  if is_dragged { tab.click("Select") }
+  if not is_dragged { tab.click("Draw main") }
   tab.point_at(css("#map"), x, end)
   if is_dragged { tab.pointer_down() }
   tab.point_at(css("#map"), x + 20.0, end - (south.y - north.y) * share)

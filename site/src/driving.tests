@@ -73,7 +73,6 @@ pub fn open_degrees() -> BrowserTab {
   tab = new_study()
   paste_route(tab, "main", main_rows)
   paste_route(tab, "backup", backup_rows)
-  tab.click("Select")
   tab
 }
 
@@ -114,7 +113,6 @@ pub fn open_study(main: Str, backup: Str) -> BrowserTab {
   tab = new_study()
   paste_route(tab, "main", rows(main))
   paste_route(tab, "backup", rows(backup))
-  tab.click("Select")
   tab
 }
 

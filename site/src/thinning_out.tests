@@ -7,7 +7,6 @@ with test_tabs
 fn open_main(main: Str) -> BrowserTab {
   tab = new_study()
   paste_route(tab, "main", rows(main))
-  tab.click("Select")
   tab
 }
 

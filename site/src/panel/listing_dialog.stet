@@ -113,6 +113,7 @@ fn enter(subject: Subject, side: Side, text: Str, agreed: [Unclear]) {
         study.redraw(:route(side), path)
       })
 
+      drawing.finish()
       attention.clear()
     }
     :detour =>
