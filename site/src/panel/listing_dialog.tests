@@ -71,3 +71,22 @@ test "the question is in the middle of the window" {
   expect (box.x + box.width / 2.0 - F64(width) / 2.0).abs() < 1.0
   expect (box.y + box.height / 2.0 - F64(height) / 2.0).abs() < 1.0
 }
+
+test "a list with a blank east or north is refused at that line, and the route is unchanged" {
+  tab = open_tab("/")
+  paste_route(tab, "main", "0,0\n,,\n500,0,,undisclosed\n1000,0,,")
+  before = tab.texts(css(".side-main .stop small"))
+  expect before == ["0 E, 0 N", "500 E, 0 N", "1000 E, 0 N"]
+  expect tab.texts(css(".side-main .segment")).map(it => it.contains("Undisclosed"))
+    == [true, false]
+  tab.click("Type or paste the main route")
+  for row in ["500,,1204", ",500,12"] {
+    for separator in [",", "\t"] {
+      tab.type("Points", "0,0\n{row}\n1000,0".replace(",", separator))
+      tab.click("Use these points")
+      expect tab.texts(css("dialog .alert")).map(it => it.starts_with("Line 2 has a blank"))
+        == [true]
+      expect tab.texts(css(".side-main .stop small")) == before
+    }
+  }
+}
