@@ -1,4 +1,4 @@
-import ./helpers { Sketch, hiding, naming, position, sketched, through }
+import ./helpers { Cell, Sketch, hiding, naming, position, sketched, through }
 
 test "rows from a spreadsheet are read, with a heading, blank cells and decimals" {
   pasted =
@@ -266,4 +266,36 @@ test "whole degrees under their heading aren't taken for metres" {
 
 test "a mistake further down doesn't stop a list from being taken for degrees" {
   expect first_position("Lat,Lon\n60,10\n61,10,\"Depot") == position(60.0, 10.0)
+}
+
+table Blank | text: Str {
+  empty     | ""
+  spaces    | "  "
+  quoted    | `""`
+}
+
+// The list as the page reads it into a new study, or why it's refused.
+fn outcome_of(text: Str) -> Text {
+  write(read(text, origin: first_position(text))) catch Unreadable(e) { e.why }
+}
+
+test "a cell never takes the place of a blank one before it" (
+  blanks: [Blank?; 3],
+  line: Cell,
+  has_tabs: Bool,
+  in_degrees: Bool,
+  has_heading: Bool,
+) {
+  (heading, good) = if in_degrees { ("Lat,Lon", "51.5,0.1") } else { ("East,North", "500,20") }
+  cells = (good.split(',').list() + ["0.2"])
+  row = List.filled_by(3, i => blanks[i]?.text else cells[i]).join(",")
+  var lines = List.filled(line % 3, Text(good))
+  if has_heading { lines.insert(0, heading) }
+  outcome =
+    outcome_of((lines + [row, good]).join("\n").replace(",", if has_tabs { "\t" } else { "," }))
+  match blanks {
+    [some(_), some(_), some(_)] => expect outcome == outcome_of((lines + [good]).join("\n"))
+    [none, none, some(_)] => expect outcome == outcome_of((lines + [good, good]).join("\n"))
+    else => expect outcome.starts_with("Line {lines.size + 1} ")
+  }
 }
