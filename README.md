@@ -155,6 +155,8 @@ Vincenty's formula. REVIEWS.md has cases where something that's only tested goes
   - Tunnel, 200 m: tunnel
   - Chamber, 2 m: chamber, manhole, MH
   - Building, 30 m: building, exchange, TE, PoP, branch
+- **A list is refused if a row's first or second cell is blank,** and the page names the line. Rows
+  that are wholly blank are skipped, and so are blank cells further on.
 - **A pasted name that looks like "undisclosed", or is only a number,** is refused, unless its row
   gives a kind. A number there is usually a height, or comes from a thousands comma.
 - **A pasted name with no kind in its row, and no word from the list,** only becomes a building if

@@ -37,7 +37,7 @@ pub fn write(path: Path, origin: Position? = none) -> Text {
 pub fn first_position(text: Str) -> Position? {
   var rows = List<(Int, List<Text>)>(), is_headed = false
   for i, line in text.lines() {
-    cells = split(line) else continue
+    cells = split(i, line) else continue
     if cells.size < 2 { continue }
     if rows.is_empty() and heading(cells) is some(column) {
       is_headed = column == :latitude
@@ -99,7 +99,7 @@ fn Row.unclear(self) -> Unclear? {
 fn read_rows(text: Str, origin: Position?) -> List<Row> {
   var rows = List<Row>(), numbers = List<Text>()
   for i, line in text.lines() {
-    cells = split(line) else fail problem(i, "has a quotation mark that isn't closed")
+    cells = split(i, line) else fail problem(i, "has a quotation mark that isn't closed")
     if cells.is_empty() { continue }
     if rows.is_empty() and heading(cells) is some(column) {
       if column == :latitude and origin is none { fail in_degrees() }
@@ -131,9 +131,19 @@ fn in_degrees() -> Unreadable {
 fn problem(index: Int, why: Str) -> Unreadable { Unreadable { why: "Line {index + 1} {why}." } }
 
 // The cells of a line that aren't blank. A spreadsheet puts tabs between them.
-fn split(line: Str) -> List<Text>? {
+fn split(index: Int, line: Str) -> List<Text>? {
   rows = csv.rows(line, if line.has('\t') { '\t' } else { ',' }) catch _ { return none }
-  rows.flat_map(row => row.map(cell => Text(cell.trim()))).filter(cell => not cell.is_empty())
+  cells = rows.flat_map(row => row.map(cell => Text(cell.trim())))
+  filled = cells.filter(cell => not cell.is_empty())
+
+  // The first two are only known by their places, so a later cell mustn't move up into one.
+  if not filled.is_empty()
+      and cells.find_where(cell => cell.is_empty()) is some(blank)
+      and blank < 2 {
+    fail problem(index, "has a blank {if blank == 0 { "first" } else { "second" }} cell")
+  }
+
+  filled
 }
 
 type Column = east | latitude
