@@ -85,7 +85,7 @@ pub type Review { pub readonly routes: Both<Path>, pub readonly answers: List<An
   claim every answer in @answers { answer.has_lapsed or are_on(answer.basis, @routes) }
   // Nobody can answer for a path that hasn't been disclosed.
   claim every answer in @answers { answer.kind != :undisclosed }
-  // An answer that has lapsed never counts again.
+  // An answer that has lapsed never counts again. The three exceptions claim that for themselves.
   claim every method except [answer, swap, locate_sites] {
     every answer in @answers { answer.has_lapsed or (old @answers).has(answer) }
   }
@@ -215,7 +215,11 @@ pub fn Review.redraw(edit self, side: Side, take route: Path) {
 }
 
 // Gives the answers in an older study the points of their sites. One that can't be placed lapses.
-pub fn Review.locate_sites(edit self) { @answers = @answers.map(answer => answer.located(@routes)) }
+pub fn Review.locate_sites(edit self) {
+  claim every i, before in old @answers { @answers[i].has_lapsed or not before.has_lapsed }
+
+  @answers = @answers.map(answer => answer.located(@routes))
+}
 
 fn Answer.located(self, routes: Both<Path>) -> Answer {
   main = locate(@basis.main, routes.main) else return Answer { ..self, has_lapsed: true }
