@@ -23,9 +23,44 @@ It opens on a made-up example. Study → New study starts your own.
    each risk's latitude and longitude, and can be exported as KML too. All carry the page's
    warnings, which in the CSV are rows of the kind "Warning".
 
-The browser keeps one study, and the page asks before it replaces your work. Save it as a file to
-keep more. A note that has no verdict yet stays in the browser, and shows while its risk's segments
-are the same. There's no street map behind your own routes.
+The browser keeps one study, and the page asks before it replaces that with another. Save it as a
+file to keep more. A note that has no verdict yet stays in the browser, and shows while its risk's
+segments are the same. There's no street map behind your own routes.
+
+## Limits to know
+
+REVIEWS.md has inputs for these, among others that have since been fixed.
+
+**Routes can look more separate than they are,** with no warning:
+
+- Like names are a guess. "Bridge Street Exchange" and "BT Bridge Street Exchange", 70 m apart,
+  aren't paired.
+- Sites are paired by their points, so two long tunnels side by side can be missed.
+- A route that stops short of the branch isn't noticed if the routes' other ends are near.
+- Even 2 m of disclosed cable, as in an offer, splits an undisclosed run and shrinks its circle. Such
+  an offer can be "Best".
+- Opening a route's file again drops an "undisclosed" tick that you set by hand. A KML folder called
+  "Undisclosed" doesn't mark its lines.
+- A list that was left open overwrites what another tab has done to that route.
+- A file in another datum is read as WGS 84, which for OSGB 36 is about 125 m out. A study's first
+  rows in degrees are taken as latitude first, even if they aren't.
+- Rounding can shorten a dense line, by 8% with points 5 m apart and by 16% at 2 m.
+- On a route that goes out and back along one street, thinning can change which way an offer replaces.
+
+**A note can be lost:**
+
+- Thinning only keeps a note with no verdict if its risk is listed, on the same segments, at that
+  time. So set "close" back first.
+- Such a note isn't in a saved file, and Undo of a verdict doesn't put its note back in the field.
+- Answers that were given on a thinned route lapse if the carrier's file is opened again.
+- If changing "close" changes a risk's segments, its answer shows as "Lapsed" until that's set back.
+  The exports then have neither its verdict nor its note, even for a confirmation.
+
+**The page can show an error:**
+
+- Opening a risk while a route is a single named point says "Something went wrong". No work is lost.
+- After two presses of "Thin out", an offer that starts at one of the carrier's own points can be
+  refused, since the route may now be over 2 m from it.
 
 ## The rules that it keeps
 
@@ -33,7 +68,7 @@ These are proved, in site/src/rules, except where they say "only tested". "Close
 reach of one accident, which is a distance that you set. Three limits apply to all the rules:
 
 - They're about the routes as the study keeps them, with each point and each segment's length
-  rounded to whole metres. With points 5 m apart, that can put a length out by 8%.
+  rounded to whole metres. That can put a dense line's length out, as above.
 - They hold for every result that the page reaches. It isn't proved that it always reaches one.
 - Reading the text of lists and files, the exports and all that the page shows are only tested.
 
@@ -45,9 +80,9 @@ reach of one accident, which is a distance that you set. Three limits apply to a
   separate until it's cleared (survey.stet, assessment.stet). It's only tested that nothing far off
   is listed, and how close parts join into one risk. So is telling a stretch from a crossing or a
   pinch point, whose metres do count as separate.
-- **Two sites are always listed as a risk if they're close, or within 250 m with names that match or
-  are alike,** whatever their kinds and whichever comes first (survey.stet, names.stet). Which names
-  match or are alike is only tested, as are the other ways that sites pair.
+- **Two sites are always listed as a risk if they're close, or within 250 m with names that the
+  page takes to match or be alike,** whatever their kinds and whichever comes first (survey.stet,
+  names.stet). That's a guess, which is only tested, as are the other ways that sites pair.
 - **Overlapping risks count once.** Each route's shared length is the number of its metres that are
   in at least one stretch or shared site that isn't cleared (assessment.stet, exposure.stet). Which
   metres a site covers is only tested.
@@ -130,7 +165,7 @@ reach of one accident, which is a distance that you set. Three limits apply to a
   is on the ground is only tested.
 
 The tests also check the geometry against a walk along generated routes, and degrees against
-Vincenty's formula. REVIEWS.md has cases where something that's only tested goes wrong.
+Vincenty's formula.
 
 ## What it decides where the brief is silent
 
@@ -141,7 +176,9 @@ Vincenty's formula. REVIEWS.md has cases where something that's only tested goes
   or stay close for over four times "close". Both are measured as if the close parts were thinned,
   so kinks of up to 2 m and the spacing of the points don't count. Anything else is a crossing or a
   pinch point, which is a risk with no length. A stretch is answered as a whole, and lapses if any
-  of its segments is redrawn. A saved answer holds if only its risk's kind has changed.
+  of its segments is redrawn. With "close" at 1 m, rounding alone can make a crossing a stretch.
+- **An answer holds if only its risk's kind has changed,** as in a study that an earlier page saved.
+  But one about a crossing or a pinch point doesn't hold for a stretch at another "close".
 - **A scrap at a crossing's edge is part of that crossing.** That's a pinch point within 4 m of it on
   both routes, and at most 4 m long on one, as rounding leaves where points are a metre apart.
 - **A site** covers half its length on each side of its point. Its answer rests on the segments at
@@ -236,9 +273,10 @@ These points stay:
   its length.
 - **Points near a risk that would otherwise change.** Moving a route by 2 m can take it into reach
   or out of it. So enough points stay that no risk appears, goes, splits, merges or changes its kind,
-  and each keeps its answer, its note with no verdict, and its reminder of a lapsed answer. That goes
-  for what "close" means now, and for what it meant when each answer was given. A risk that has no
-  answer or note may get longer or shorter, and the risks may be numbered in another order.
+  and each keeps its answer and its reminder of a lapsed answer. That goes for what "close" means
+  now, and for what it meant when each answer was given. A risk that's listed now also keeps its note
+  with no verdict. One that has no answer or note may get a little longer or shorter, and the risks
+  may be numbered in another order.
 - **Points near a stretch's end,** if that would otherwise move over 8 m, which leaves 2 m of the 10
   for rounding. So do points near a stretch that an offer would leave, at what "close" means now.
 - **Points near the risks and the offers' ends,** if another offer would otherwise be "Best", or none.
@@ -246,16 +284,16 @@ These points stay:
   at all. On a street that's dead straight, an offer needs no point of its own.
 
 Each press measures from the points that are there then. A second press seldom finds more, unless
-the study has changed in between. Thinning takes a second or two at 5,000 points, but can take 30 if
-the routes graze each other in a thousand places.
+the study has changed in between. Thinning takes a second or two at 5,000 points, and about three more
+for each offer. It can take over 30 if the routes graze each other in a thousand places.
 
 ## The code
 
 In site/src, rules/ has no vars or views, and rules/proofs/ has its longer proofs. Every rule works
 in whole metres on a flat grid, and rules/globe.stet goes between that and degrees. rules/map_file/
 turns a file into a route. rules/thinning.stet picks the points to keep, and rules/housekeeping.stet
-sees that the study's work survives. desk.stet holds the study and its history, and map/, strip/,
-panel/ and exports/ show it.
+sees that the study's work and its figures survive. desk.stet holds the study and its history, and
+map/, strip/, panel/ and exports/ show it.
 
 It uses Stet's look, data table, gestures, undo, uploads, icons, dialogs, menus, tabs, toasts,
 tooltips and shortcuts. It leaves two parts that might have fitted. extra/zoomable is for a picture
