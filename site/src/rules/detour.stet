@@ -31,6 +31,7 @@ pub fn splice(route: Path, detour: Path) -> Path? {
   replaced(route, cut, detour)
 }
 
+// The route with the detour in the place of `cut`.
 fn replaced(route: Path, cut: Cut, detour: Path) -> Path {
   spec was = route.segments()
   proved require cut.leaves.segment <= cut.rejoins.segment < was.size
@@ -141,7 +142,7 @@ spec fn has_site(path: Path, stop: Stop) -> Bool {
 }
 
 // Each segment either comes from one of the detour's or is what remains of one of the route's, and
-// is just as disclosed as that was. All of the detour's are there.
+// is just as disclosed as that was. None of the detour's is left out, though a site may cut one up.
 pub spec fn discloses_nothing(route: Path, detour: Path, spliced: Path) -> Bool {
   (every segment in spliced.segments() {
     (any offered in detour.segments() { comes_from(segment, offered) })
@@ -194,7 +195,8 @@ fn onward_from(route: Path, pass: Pass) -> Path {
   Path { stops: if kept[0].at == pass.point { kept } else { [Stop { at: pass.point }] + kept } }
 }
 
-// The route keeps its own stops at the two ends, since they may be named sites.
+// The route keeps its own stops at the two ends, since they may be named sites. The landings' sites
+// go on those and on the way between them, and never on another pass of the route.
 fn join(before: Path, way: Path, after: Path, landings: [Landing]) -> Path {
   proved require way.is_drawn()
   proved require before.stops.last()?.at == way.ends()[0]

@@ -175,6 +175,8 @@ fn visits(route: Path) -> List<Visit> {
 
   var found = List<Visit>()
   for i, stop in route.stops {
+    invariant every visit in found { visit.basis.site_at == visit.at }
+
     site = stop.site else continue
     Footprint { span, segments } = route.footprint(i, site)
     found.push(Visit { site, at: stop.at, basis: Basis { segments, site, site_at: stop.at }, span })
