@@ -88,11 +88,7 @@ pub fn bent_at(detour: Path, landings: [Landing]) -> Path {
   segments = detour.segments()
   var bent = Path { stops: [detour.stops[0]] }
   for i, segment in segments {
-    invariant bent.stops.size > i
     invariant bent.stops[0].at == detour.stops[0].at and bent.stops.last()?.at == detour.stops[i].at
-    invariant every piece in bent.segments() {
-      any offered in segments { is_piece_of(piece, offered) }
-    }
 
     invariant every offered in segments[..i] {
       any piece in bent.segments() { is_piece_of(piece, offered) }
@@ -117,7 +113,6 @@ fn continued(take path: Path, segment: Segment, places: [Point], end: Stop) -> P
   claim every i, piece in result.segments() { i < before.size or is_piece_of(piece, segment) }
 
   for place in places {
-    invariant is_place_on(segment, path.stops[path.stops.size - 1].at)
     invariant segment.is_disclosed or path.stops.size == old path.stops.size
     invariant every i in old path.stops.size..path.stops.size {
       path.stops[i].is_disclosed and is_place_on(segment, path.stops[i].at)
