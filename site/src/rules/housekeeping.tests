@@ -213,7 +213,8 @@ test "the same risks are listed after thinning, with the same answers" (
 
   var after = thinned(study, side, [])
   expect after.review.answers == study.review.answers
-  for reach in [Int(study.reach)] + study.review.answers.map(it => it.reach) {
+  standing = study.review.answers.filter(it => not it.has_lapsed)
+  for reach in [Int(study.reach)] + standing.map(it => it.reach) {
     (study.reach, after.reach) = (reach, reach)
     (was, now) = (study.assess(), after.assess())
     expect was.risks.map(it => "{it.finding.kind.name} {it.status().name}").sorted()

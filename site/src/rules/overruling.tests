@@ -20,19 +20,20 @@ type Deed = clear | confirm | reopen
 // She sets what's close, leaves some points off each end of the backup, and sees to one risk.
 data Visit { reach: Few, dropped: (Few, Few), deed: Deed, risk: u8, swaps: Bool }
 
-// A clearance as she'd remember it: by its note, and its place on a road that's never redrawn.
-data Clearance { note: Text, is_site: Bool, along: Span }
+// A clearance as she'd remember it: by its note, and how far east its part of each cable goes.
+data Clearance { note: Text, is_site: Bool, easts: List<Span> }
 
-fn clearance(risk: Risk, road: Side, note: Str) -> Clearance {
-  Clearance {
-    note,
-    is_site: risk.finding.kind == :same_place,
-    along: risk.finding.spans.on(road)[0],
-  }
+fn clearance(risk: Risk, study: Study, road: Side, note: Str) -> Clearance {
+  easts = [road, road.other()].map(side => {
+    line = study.route(side).trace(risk.finding.spans.on(side)[0])
+    Span { from: line[0].east, to: line[line.size - 1].east }
+  })
+
+  Clearance { note, is_site: risk.finding.kind == :same_place, easts }
 }
 
 fn Clearance.overlaps(self, other: Clearance) -> Bool {
-  @is_site == other.is_site and @along.overlaps(other.along)
+  @is_site == other.is_site and [0, 1].all(i => @easts[i].overlaps(other.easts[i]))
 }
 
 test "a confirmation ends each earlier clearance of its place for good, and no other answer" (
@@ -56,7 +57,7 @@ test "a confirmation ends each earlier clearance of its place for good, and no o
     expect not risks.any(risk => risk.reply is some(held) and overruled.has(held.note))
 
     risk = risks[Int(visit.risk) % risks.size]
-    here = clearance(risk, road, "Letter {n}")
+    here = clearance(risk, study, road, "Letter {n}")
     match visit.deed {
       :reopen => study.review.reopen(risk.finding)
       :clear => {
