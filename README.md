@@ -45,7 +45,8 @@ REVIEWS.md has inputs for these, among others that have since been fixed.
 - A file in another datum is read as WGS 84, which for OSGB 36 is about 125 m out. A study's first
   rows in degrees are taken as latitude first, even if they aren't.
 - Rounding can shorten a dense line, by 8% with points 5 m apart and by 16% at 2 m.
-- On a route that goes out and back along one street, thinning can change which way an offer replaces.
+- On a route that goes out and back along one street, thinning can change which of the two ways an
+  offer replaces.
 
 **A note can be lost:**
 
@@ -161,8 +162,8 @@ reach of one accident, which is a distance that you set. Three limits apply to a
   lapsed answers stay, as do the notes with no verdict on the risks that are listed at the time.
 - **A press of "Thin out" never moves a stretch's end over 10 m, on either route, or changes which
   offers are "Best".** That goes for the stretches that each offer would leave too, and none comes or
-  goes. This is checked on every press as well (housekeeping.stet, extents.stet). Finding where an end
-  is on the ground is only tested.
+  goes. This is checked on every press as well (housekeeping.stet, extents.stet). Finding where an
+  end is on the ground is only tested.
 
 The tests also check the geometry against a walk along generated routes, and degrees against
 Vincenty's formula.
@@ -274,18 +275,19 @@ These points stay:
 - **Points near a risk that would otherwise change.** Moving a route by 2 m can take it into reach
   or out of it. So enough points stay that no risk appears, goes, splits, merges or changes its kind,
   and each keeps its answer and its reminder of a lapsed answer. That goes for what "close" means
-  now, and for what it meant when each answer was given. A risk that's listed now also keeps its note
-  with no verdict. One that has no answer or note may get a little longer or shorter, and the risks
-  may be numbered in another order.
+  now, and for what it meant when each answer was given, unless that has lapsed for good. A risk
+  that's listed now also keeps its note with no verdict. One that has no answer or note may get a
+  little longer or shorter, and the risks may be numbered in another order.
 - **Points near a stretch's end,** if that would otherwise move over 8 m, which leaves 2 m of the 10
   for rounding. So do points near a stretch that an offer would leave, at what "close" means now.
-- **Points near the risks and the offers' ends,** if another offer would otherwise be "Best", or none.
+- **Points near the risks and the offers' ends,** if another offer would otherwise be "Best", or
+  none would.
 - **Points near an offer's end,** if the route would otherwise pass that end anywhere else, or not
   at all. On a street that's dead straight, an offer needs no point of its own.
 
 Each press measures from the points that are there then. A second press seldom finds more, unless
-the study has changed in between. Thinning takes a second or two at 5,000 points, and about three more
-for each offer. It can take over 30 if the routes graze each other in a thousand places.
+the study has changed in between. Thinning takes a second or two at 5,000 points, and about three
+more for each offer. It can take over 30 if the routes graze each other in a thousand places.
 
 ## The code
 
