@@ -181,7 +181,8 @@ Vincenty's formula.
 - **An answer holds if only its risk's kind has changed,** as in a study that an earlier page saved.
   But one about a crossing or a pinch point doesn't hold for a stretch at another "close".
 - **A scrap at a crossing's edge is part of that crossing.** That's a pinch point within 4 m of it on
-  both routes, and at most 4 m long on one, as rounding leaves where points are a metre apart.
+  both routes, and at most 4 m long on one, as rounding leaves where points are a metre apart. If
+  that adds a segment to the crossing, an answer that an earlier page saved for it shows as lapsed.
 - **A site** covers half its length on each side of its point. Its answer rests on the segments at
   that point, and on any others that it covers, and isn't shared with another site of the same name.
   A saved answer shows as lapsed if it doesn't name all those segments, or fits more than one site.
