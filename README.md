@@ -29,12 +29,11 @@ segments are the same. There's no street map behind your own routes.
 
 ## Limits to know
 
-REVIEWS.md has inputs for these, among others that have since been fixed.
-
 **Routes can look more separate than they are,** with no warning:
 
 - Like names are a guess. "Bridge Street Exchange" and "BT Bridge Street Exchange", 70 m apart,
   aren't paired.
+- Routes that hover right at "close" can break into pinch points, which share no metres.
 - Sites are paired by their points, so two long tunnels side by side can be missed.
 - A route that stops short of the branch isn't noticed if the routes' other ends are near.
 - Even 2 m of disclosed cable, as in an offer, splits an undisclosed run and shrinks its circle. Such
