@@ -1,8 +1,8 @@
 // A study in degrees, as it's pasted, drawn and edited.
 import test_tabs { BrowserTab, css, open_tab }
 import ./driving {
-  are_lengths, backup_rows, choose_from, clear_risk, enter, figures, is_near, main_rows, new_study,
-  open_degrees, paste_route, states,
+  are_lengths, backup_rows, choose_from, clear_risk, enter, is_near, main_rows, new_study,
+  open_study, paste_route, states,
 }
 
 with test_tabs
@@ -25,44 +25,40 @@ test "rows in degrees are measured in metres, whichever route comes first" {
 
 test "long segments, and one across the 180th meridian, have their true lengths" {
   (rows, lengths) =
-    each(("60,10\n61.5,10\n61.5,11", [167_137, 53_254]), ("-16.8,179.99\n-16.8,-179.99", [2132]))
-  tab = new_study()
-  paste_route(tab, "main", rows)
+    each(("60,10 / 61.5,10 / 61.5,11", [167_137, 53_254]), ("-16.8,179.99 / -16.8,-179.99", [2132]))
+  tab = open_study(rows)
   expect are_lengths(tab.texts(css(".side-main .segment")), lengths)
 }
 
 test "a row that's too far is refused, as are rows with longitude first" {
-  tab = new_study()
-  paste_route(tab, "main", "51.5,-0.1\n53.5,-0.1")
+  tab = open_study("51.5,-0.1 / 53.5,-0.1")
   expect refusal(tab).starts_with("Line 2 is more than 200 km")
   tab.click("Cancel")
   paste_route(tab, "main", main_rows)
-  paste_route(tab, "backup", "-0.1,51.505\n-0.1,51.5001\n-0.09,51.5001\n-0.09,51.505")
+  paste_route(tab, "backup", "-0.1,51.505 / -0.1,51.5001 / -0.09,51.5001 / -0.09,51.505")
   expect refusal(tab).starts_with("Line 1 is more than 200 km")
 }
 
 test "a study with one point on the flat grid refuses degrees, and says to start a new one" {
-  tab = new_study()
-  paste_route(tab, "main", "0,0")
+  tab = open_study("0,0")
   paste_route(tab, each("main", "backup"), main_rows)
   expect refusal(tab).contains("start a new study")
 }
 
 test "a study stays in degrees when it's emptied, and only Undo takes it back" {
-  tab = new_study()
-  paste_route(tab, "main", main_rows)
+  tab = open_study(main_rows)
   paste_route(tab, "main", "")
-  paste_route(tab, "main", "60.5,10\n60.6,10")
+  paste_route(tab, "main", "60.5,10 / 60.6,10")
   expect refusal(tab).contains("more than 200 km")
   tab.click("Cancel")
   tab.click("Undo")
   tab.click("Undo")
-  paste_route(tab, "main", "0,0\n300,400")
+  paste_route(tab, "main", "0,0 / 300,400")
   expect positions(tab) == ["0 E, 0 N", "300 E, 400 N"]
 }
 
 test "a clearance outlasts an unchanged list, a swap, a saved file and a reload" {
-  tab = open_degrees()
+  tab = open_study(main_rows, backup_rows)
   before = positions(tab)
   clear_risk(tab, 1)
   tab.click("Routes")
@@ -82,7 +78,7 @@ test "a clearance outlasts an unchanged list, a swap, a saved file and a reload"
 }
 
 test "a point is edited by its latitude and longitude, and no other point moves" {
-  tab = open_degrees()
+  tab = open_study(main_rows, backup_rows)
   before = positions(tab)
   tab.click(css(".side-main .stop span", text: "Point 1"))
   expect "{tab.value("Latitude")}, {tab.value("Longitude")}" == "51.490000, -0.110000"
@@ -93,7 +89,7 @@ test "a point is edited by its latitude and longitude, and no other point moves"
 
 test "an edit that's too far, or isn't degrees, is refused" {
   (typed, why) = each(("53.5", "more than 200 km"), ("91", "isn't in degrees"), ("x", "a number"))
-  tab = open_degrees()
+  tab = open_study(main_rows, backup_rows)
   before = positions(tab)
   tab.click(css(".side-main .stop span", text: "Point 1"))
   enter(tab, "Latitude", typed)
@@ -102,9 +98,7 @@ test "an edit that's too far, or isn't degrees, is refused" {
 }
 
 test "a point can be drawn or dragged up to 200 km away, and no further" {
-  tab = new_study()
-  paste_route(tab, "main", "51.5,-0.1\n53.2,-0.1")
-  paste_route(tab, "backup", "51.5,0.5\n52,0.5")
+  tab = open_study("51.5,-0.1 / 53.2,-0.1", "51.5,0.5 / 52,0.5")
   map = tab.bounding_box(css("#map"))
   [south, north] = tab.bounding_boxes(css(".handles.side-main circle")) else panic("it has two")
   expect north.y < south.y

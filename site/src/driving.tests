@@ -1,4 +1,5 @@
-// Steps and questions that the page tests share.
+// Steps and questions that the page tests share. They all write a list on one line, with a slash
+// between its rows, as in "0,0 / 500,0,Victoria Bridge / 1000,0".
 import test_tabs { BrowserTab, css, open_tab }
 
 // The metres shared, the metres unknown and the risks left.
@@ -40,41 +41,48 @@ pub fn choose_from(tab: BrowserTab, menu: Str, item: Str) {
   tab.click(item)
 }
 
-pub fn paste_route(tab: BrowserTab, side: Str, list: Str) {
-  tab.click("Routes")
-  tab.click("Type or paste the {side} route")
-  tab.type("Points", list)
-  tab.click("Use these points")
-}
-
-// Answers the question about a pasted list's names.
-pub fn agree(tab: BrowserTab) { tab.click("Make them buildings") }
-
-// A tab that shows the risks of these two routes.
-pub fn open_routes(main: Str, backup: Str) -> BrowserTab {
-  tab = open_tab("/")
-  paste_route(tab, "main", main)
-  paste_route(tab, "backup", backup)
-  tab.click("Risks")
-  tab
-}
-
 pub fn new_study() -> BrowserTab {
   tab = open_tab("/")
   choose_from(tab, "Study", "New study")
   tab
 }
 
-// Two routes in degrees, which share one stretch.
-pub const main_rows = "51.49,-0.11\n51.5,-0.11\n51.5,-0.08"
-pub const backup_rows = "51.505,-0.1\n51.5001,-0.1\n51.5001,-0.09\n51.505,-0.09"
-
-pub fn open_degrees() -> BrowserTab {
+// A new study with one route or both. It's left showing Routes.
+pub fn open_study(main: Str, backup: Str = "") -> BrowserTab {
   tab = new_study()
-  paste_route(tab, "main", main_rows)
-  paste_route(tab, "backup", backup_rows)
+  paste_route(tab, "main", main)
+  if not backup.is_empty() { paste_route(tab, "backup", backup) }
   tab
 }
+
+// Two routes in degrees, which share one stretch.
+pub const main_rows = "51.49,-0.11 / 51.5,-0.11 / 51.5,-0.08"
+pub const backup_rows = "51.505,-0.1 / 51.5001,-0.1 / 51.5001,-0.09 / 51.505,-0.09"
+
+// A list as it's typed, with a line for each row.
+pub fn as_typed(rows: Str) -> Text { rows.replace(" / ", "\n") }
+
+// Fills in the list that's open, and uses it.
+pub fn use_rows(tab: BrowserTab, rows: Str) {
+  tab.type("Points", as_typed(rows))
+  tab.click("Use these points")
+}
+
+pub fn paste_route(tab: BrowserTab, side: Str, rows: Str) {
+  tab.click("Routes")
+  tab.click("Type or paste the {side} route")
+  use_rows(tab, rows)
+}
+
+// If the offer joins its route, it's then being tried out.
+pub fn paste_offer(tab: BrowserTab, rows: Str, carrier: Str = "Backup carrier") {
+  tab.click("Detours")
+  tab.click("Type or paste a detour for {carrier}")
+  use_rows(tab, rows)
+}
+
+// Answers the question about a pasted list's names.
+pub fn agree(tab: BrowserTab) { tab.click("Make them buildings") }
 
 // Whether each text ends with its length. That may be 3 m off, or 0.1% if that's more.
 pub fn are_lengths(texts: [Text], expected: [Int]) -> Bool {
@@ -103,23 +111,4 @@ pub fn set_reach(tab: BrowserTab, reach: Int) {
 pub fn confirm_risk(tab: BrowserTab, number: Int) {
   tab.click("Risk {number}")
   tab.click("Confirm as shared")
-}
-
-// A list as the tickets write it, with a slash between its rows.
-pub fn rows(text: Str) -> Text { text.replace(" / ", "\n") }
-
-// A new study with these two routes, which are written as the tickets write them.
-pub fn open_study(main: Str, backup: Str) -> BrowserTab {
-  tab = new_study()
-  paste_route(tab, "main", rows(main))
-  paste_route(tab, "backup", rows(backup))
-  tab
-}
-
-// Gives a new study's backup an offer, which is then being tried out.
-pub fn paste_offer(tab: BrowserTab, offer: Str) {
-  tab.click("Detours")
-  tab.click("Type or paste a detour for Backup carrier")
-  tab.type("Points", rows(offer))
-  tab.click("Use these points")
 }

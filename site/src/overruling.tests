@@ -1,5 +1,5 @@
 import test_tabs { BrowserTab, css }
-import ./driving { figures, open_study, paste_route, rows, set_reach, states }
+import ./driving { figures, open_study, paste_route, set_reach, states }
 
 with test_tabs
 
@@ -20,7 +20,7 @@ fn clear(tab: BrowserTab, number: Int) {
 fn confirm(tab: BrowserTab, number: Int) { answer(tab, number, "One duct", "Confirm as shared") }
 
 fn set_backup(tab: BrowserTab, backup: Str) {
-  paste_route(tab, "backup", rows(backup))
+  paste_route(tab, "backup", backup)
   tab.click("Risks")
 }
 

@@ -1,16 +1,10 @@
 import test_tabs { BrowserTab, css, open_tab }
-import ./driving { figures, new_study, open_study, paste_offer, paste_route, rows, states }
+import ./driving { figures, new_study, open_study, paste_offer, states }
 import ./rules/map_file/samples { geojson_line }
 
 with test_tabs
 
-fn open_main(main: Str) -> BrowserTab {
-  tab = new_study()
-  paste_route(tab, "main", rows(main))
-  tab
-}
-
-// A route's points, written as the ticket's rows are.
+// A route's points, as rows of east and north.
 fn points(tab: BrowserTab, side: Str = "main") -> Text {
   tab.texts(css(".side-{side} .stop small")).join(" / ").replace(" E, ", ",").replace(" N", "")
 }
@@ -20,7 +14,7 @@ fn thin_out(tab: BrowserTab, side: Str = "main") { tab.click("Thin out the {side
 const wobbly = "0,0 / 100,1 / 200,-1 / 300,0 / 400,1 / 500,0 / 500,100 / 501,200 / 500,300"
 
 test "thinning says what it removed, and one Undo brings it all back, even after a second press" {
-  tab = open_main(wobbly)
+  tab = open_study(wobbly)
   thin_out(tab)
   expect points(tab) == "0,0 / 500,0 / 500,300" and tab.is_visible("Removed 6 of 9 points")
   expect tab.texts(css("section.side-main h3 small")) == ["800 m"]
@@ -31,7 +25,7 @@ test "thinning says what it removed, and one Undo brings it all back, even after
 }
 
 test "a press that removes nothing leaves Redo and the selection alone" {
-  tab = open_main(wobbly)
+  tab = open_study(wobbly)
   thin_out(tab)
   tab.click("Undo")
   tab.click(css(".side-main .stop span", text: "Point 2"))
@@ -42,7 +36,7 @@ test "a press that removes nothing leaves Redo and the selection alone" {
 }
 
 test "a point that was selected isn't mistaken for the one that now has its number" {
-  tab = open_main(wobbly)
+  tab = open_study(wobbly)
   tab.click(css(".side-main .stop span", text: "Point 2"))
   thin_out(tab)
   expect not tab.is_visible("Remove point")
@@ -54,20 +48,20 @@ test "a point goes only if it's within 2 m of the segment in its place" {
     ("0,0 / 100,3 / 200,0", "0,0 / 100,3 / 200,0"),
     ("0,0 / 300,0 / 100,0 / 100,200", "0,0 / 300,0 / 100,0 / 100,200"),
   )
-  tab = open_main(before)
+  tab = open_study(before)
   thin_out(tab)
   expect points(tab) == after
 }
 
 test "a site stays" {
-  tab = open_main("0,0 / 100,0 / 200,0,Mill Exchange / 300,0 / 400,0")
+  tab = open_study("0,0 / 100,0 / 200,0,Mill Exchange / 300,0 / 400,0")
   thin_out(tab)
   expect points(tab) == "0,0 / 200,0 / 400,0"
   expect tab.texts(css(".side-main .stop span")) == ["Point 1", "Mill Exchange", "Point 3"]
 }
 
 test "an undisclosed segment stays as it is" {
-  tab = open_main("0,0 / 100,0 / 200,0 / 300,0,undisclosed / 400,0 / 500,0")
+  tab = open_study("0,0 / 100,0 / 200,0 / 300,0,undisclosed / 400,0 / 500,0")
   thin_out(tab)
   expect points(tab) == "0,0 / 200,0 / 300,0 / 500,0"
   expect tab.texts(css(".side-main .segment")).map(it => it.contains("Undisclosed"))
@@ -90,8 +84,7 @@ test "a file opens with all its points, and its straight line is thinned to its 
 
 test "a cleared stretch is still cleared with its note, also after a reload" {
   backup = "300,600 / 300,310 / 500,310 / 500,600"
-  tab = open_main("0,0 / 100,0 / 200,0 / 200,300 / 600,300 / 600,0 / 700,0 / 800,0")
-  paste_route(tab, "backup", rows(backup))
+  tab = open_study("0,0 / 100,0 / 200,0 / 200,300 / 600,300 / 600,0 / 700,0 / 800,0", backup)
   tab.click("Risk 1")
   tab.type("What the carriers said", "Opposite kerbs")
   tab.click("Clear as separate")
@@ -106,8 +99,10 @@ test "a cleared stretch is still cleared with its note, also after a reload" {
 }
 
 test "a note with no verdict is still there" {
-  tab = open_main("0,0 / 100,0 / 200,0 / 300,0 / 400,0 / 500,0 / 600,0 / 700,0 / 800,0")
-  paste_route(tab, "backup", rows("330,300 / 330,10 / 470,10 / 470,300"))
+  tab = open_study(
+    "0,0 / 100,0 / 200,0 / 300,0 / 400,0 / 500,0 / 600,0 / 700,0 / 800,0",
+    "330,300 / 330,10 / 470,10 / 470,300",
+  )
   tab.click("Risk 1")
   tab.type("What the carriers said", "Waiting for a plan")
   tab.click("Routes")
@@ -118,12 +113,8 @@ test "a note with no verdict is still there" {
 }
 
 test "an offer keeps its points, and can be taken after its route is thinned" {
-  tab = open_main("0,500 / 400,500")
-  paste_route(tab, "backup", rows("0,0 / 100,0 / 200,0 / 300,0 / 400,0"))
-  tab.click("Detours")
-  tab.click("Type or paste a detour for Backup carrier")
-  tab.type("Points", rows("100,0 / 150,-50 / 200,-100 / 300,0"))
-  tab.click("Use these points")
+  tab = open_study("0,500 / 400,500", "0,0 / 100,0 / 200,0 / 300,0 / 400,0")
+  paste_offer(tab, "100,0 / 150,-50 / 200,-100 / 300,0")
   tab.click("Routes")
   thin_out(tab, "backup")
   expect points(tab, "backup") == "0,0 / 400,0"

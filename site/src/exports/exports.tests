@@ -1,8 +1,8 @@
 import csv
 import test_tabs { BrowserTab, css, open_tab }
 import ../driving {
-  choose_from, clear_risk, confirm_risk, enter, is_near, open_degrees, open_routes, paste_route,
-  set_reach,
+  backup_rows, choose_from, clear_risk, confirm_risk, enter, is_near, main_rows, new_study,
+  open_study, paste_route, set_reach,
 }
 import ../rules/map_file/tags
 
@@ -47,13 +47,12 @@ test "the report gives the study's totals, and not those of a detour that's bein
 }
 
 test "there's nothing to export until both routes are drawn" {
-  tab = open_tab("/")
-  choose_from(tab, "Study", "New study")
+  tab = new_study()
   expect tab.is_disabled("Export")
 }
 
 test "the spreadsheet says so if a confirmed risk is left out" {
-  tab = open_routes("0,0\n500,0", "0,12\n500,12")
+  tab = open_study("0,0 / 500,0", "0,12 / 500,12")
   confirm_risk(tab, 1)
   set_reach(tab, 10)
   (_, text) = export(tab, "Remaining risks as CSV")
@@ -62,7 +61,7 @@ test "the spreadsheet says so if a confirmed risk is left out" {
 }
 
 test "each export has every warning and every open risk that the page shows" {
-  tab = open_routes("0,0\n2000,0", "400,900\n400,12\n900,12\n900,300\n1500,300\n1500,-900")
+  tab = open_study("0,0 / 2000,0", "400,900 / 400,12 / 900,12 / 900,300 / 1500,300 / 1500,-900")
   confirm_risk(tab, 1)
   set_reach(tab, 10)
   tab.click("Risks")
@@ -75,9 +74,9 @@ test "each export has every warning and every open risk that the page shows" {
 }
 
 test "the report's map has a pin for each risk, though they crowd at its edge" {
-  tab = open_routes(
-    "0,0\n0,1000,Branch",
-    "500,0\n10,1000,Yard,building\n5,1000,Lobby,building\n2,1000,Riser,building",
+  tab = open_study(
+    "0,0 / 0,1000,Branch",
+    "500,0 / 10,1000,Yard,building / 5,1000,Lobby,building / 2,1000,Riser,building",
   )
   (_, text) = export(tab, "Remaining risks as a report")
   expect text.contains("4 risks remain")
@@ -93,9 +92,9 @@ fn doubt_circles(tab: BrowserTab) -> List<Text> {
 }
 
 test "the report draws one circle for a run, the same as if it had no bend" {
-  tab = open_routes("0,0\n2000,0,undisclosed", "0,600\n2000,600")
+  tab = open_study("0,0 / 2000,0,undisclosed", "0,600 / 2000,600")
   lone = doubt_circles(tab)
-  paste_route(tab, "main", "0,0\n1000,0,undisclosed\n2000,0,undisclosed")
+  paste_route(tab, "main", "0,0 / 1000,0,undisclosed / 2000,0,undisclosed")
   expect lone.size == 1 and doubt_circles(tab) == lone
 }
 
@@ -119,7 +118,7 @@ fn kml_texts(tab: BrowserTab, path: Str) -> List<Text> {
 }
 
 test "all three exports of a study in degrees put its risk at one position" {
-  tab = open_degrees()
+  tab = open_study(main_rows, backup_rows)
   enter(tab, "Main carrier", "A&B <Fibre>")
   [headings, _, risk] = csv.rows(export(tab, "Remaining risks as CSV").1, ',')
     else panic("there's one warning and one risk")
@@ -139,11 +138,11 @@ test "all three exports of a study in degrees put its risk at one position" {
 }
 
 test "the KML has each undisclosed part as a line of its own, and a pin has its answer" {
-  tab = open_degrees()
+  tab = open_study(main_rows, backup_rows)
   paste_route(
     tab,
     "main",
-    "51.49,-0.11\n51.5,-0.11\n51.5,-0.08\n51.5,-0.07,undisclosed\n51.5,-0.06,undisclosed\n51.49,-0.06",
+    "51.49,-0.11 / 51.5,-0.11 / 51.5,-0.08 / 51.5,-0.07,undisclosed / 51.5,-0.06,undisclosed / 51.49,-0.06",
   )
   tab.click("Risks")
   tab.click(

@@ -1,14 +1,10 @@
 import test_tabs { BrowserTab, css, open_blank_tab, open_tab }
-import ../driving { choose_from, enter, figures, paste_offer, paste_route, states }
+import ../driving {
+  as_typed, choose_from, enter, figures, new_study, paste_offer, paste_route, states,
+}
 import ../rules/map_file/samples { geojson_line }
 
 with test_tabs
-
-fn blank_study() -> BrowserTab {
-  tab = open_tab("/")
-  choose_from(tab, "Study", "New study")
-  tab
-}
 
 // Clicks the map at each of these pixels.
 fn draw(tab: BrowserTab, pixels: [(F64, F64)]) {
@@ -20,7 +16,7 @@ fn draw(tab: BrowserTab, pixels: [(F64, F64)]) {
 }
 
 test "two routes that are drawn across each other have a crossing" {
-  tab = blank_study()
+  tab = new_study()
   expect tab.texts(css(".summary h2")) == ["Draw both routes to compare them"]
   draw(tab, [(100.0, 250.0), (500.0, 250.0)])
   expect figures(tab).is_empty() and tab.count(css(".tally")) == 0
@@ -32,7 +28,7 @@ test "two routes that are drawn across each other have a crossing" {
 }
 
 test "a click near the other route's point lands on it, so a shared duct is exact" {
-  tab = blank_study()
+  tab = new_study()
   draw(tab, [(100.0, 250.0)])
   enter(tab, "East (m)", "0")
   enter(tab, "North (m)", "600")
@@ -46,7 +42,7 @@ test "a click near the other route's point lands on it, so a shared duct is exac
 }
 
 test "routes far apart are separate only if nothing was drawn as undisclosed" {
-  tab = blank_study()
+  tab = new_study()
   draw(tab, [(100.0, 150.0), (300.0, 150.0)])
   tab.click("Draw backup")
   draw(tab, [(100.0, 350.0), (300.0, 350.0)])
@@ -59,7 +55,7 @@ test "routes far apart are separate only if nothing was drawn as undisclosed" {
 }
 
 test "drawing as undisclosed doesn't carry over to the other route" {
-  tab = blank_study()
+  tab = new_study()
   tab.click("Draw as undisclosed")
   expect tab.is_checked("Draw as undisclosed")
   tab.click("Draw backup")
@@ -67,14 +63,14 @@ test "drawing as undisclosed doesn't carry over to the other route" {
 }
 
 test "a double click adds one point and ends the drawing" {
-  tab = blank_study()
+  tab = new_study()
   draw(tab, [(100.0, 250.0), (500.0, 250.0), (500.0, 250.0), (300.0, 350.0)])
   expect tab.count(css(".handles circle")) == 2
     and tab.attribute("Select", "aria-pressed") == "true"
 }
 
 test "a name that's half typed is kept by the next click" {
-  tab = blank_study()
+  tab = new_study()
   draw(tab, [(100.0, 250.0)])
   tab.type("Site name", "Depot")
   draw(tab, [(500.0, 250.0)])
@@ -82,7 +78,7 @@ test "a name that's half typed is kept by the next click" {
 }
 
 test "a new site's kind is guessed from its name, and stays once it's been chosen" {
-  tab = blank_study()
+  tab = new_study()
   draw(tab, [(100.0, 250.0)])
   enter(tab, "Site name", "Vic Br")
   expect tab.value("Kind") == "bridge" and tab.value("Length (m)") == "100"
@@ -92,7 +88,7 @@ test "a new site's kind is guessed from its name, and stays once it's been chose
 }
 
 test "Undo brings back the study that a new one replaced" {
-  tab = blank_study()
+  tab = new_study()
   tab.click("Undo")
   expect figures(tab) == ["772 m", "616 m", "5 of 6"]
 }
@@ -132,11 +128,11 @@ test "a touch on the map keeps what's typed in any field, with either tool" {
 }
 
 test "a double click on “Use these points” draws nothing, and nor does a click after it" {
-  tab = blank_study()
+  tab = new_study()
   tab.resize(1366, 800)
-  paste_route(tab, "main", "0,0\n1000,0")
+  paste_route(tab, "main", "0,0 / 1000,0")
   tab.click("Type or paste the backup route")
-  tab.type("Points", "0,100\n1000,100")
+  tab.type("Points", as_typed("0,100 / 1000,100"))
   tab.double_click("Use these points")
   draw(tab, [(300.0, 120.0)])
   expect tab.texts(css("section h3 small")) == ["1,000 m", "1,000 m"]
@@ -161,13 +157,13 @@ fn drop_file(tab: BrowserTab, text: Str) {
   tab.drop_files(css(".drop-zone"), ["file.json"])
 }
 
-const road = "51.5,-0.1\n51.5,-0.09"
+const road = "51.5,-0.1 / 51.5,-0.09"
 const bypass = "51.5,-0.1 / 51.501,-0.095 / 51.5,-0.09"
 
 fn use_entry(tab: BrowserTab, entry: Entry) {
   match entry {
     :main_list => paste_route(tab, "main", road)
-    :backup_list => paste_route(tab, "backup", "{road}\n51.5,-0.08")
+    :backup_list => paste_route(tab, "backup", "{road} / 51.5,-0.08")
     :same_list => paste_route(tab, "backup", road)
     :agreed_list => {
       paste_route(tab, "main", "{road},Depot")
@@ -195,8 +191,8 @@ fn use_entry(tab: BrowserTab, entry: Entry) {
 
 test "once any list or file has been used, the map is in Select" {
   set_time_limit(120s)
-  tab = blank_study()
-  paste_route(tab, "main", "51.501,-0.1\n51.501,-0.09")
+  tab = new_study()
+  paste_route(tab, "main", "51.501,-0.1 / 51.501,-0.09")
   paste_route(tab, "backup", road)
   entry = each(Entry.all)
   tab.click(if Int(entry) % 2 == 0 { "Draw backup" } else { "Draw main" })

@@ -1,7 +1,8 @@
 import json
 import test_tabs { BrowserTab, css, open_tab, role }
 import ../driving {
-  clear_risk, click_at, confirm_risk, enter, figures, open_routes, open_study, paste_offer, states,
+  as_typed, clear_risk, click_at, confirm_risk, enter, figures, open_study, paste_offer,
+  paste_route, states,
 }
 import ../rules/helpers { hiding, through }
 import ../rules/path { Path }
@@ -186,27 +187,24 @@ fn drag(tab: BrowserTab, x: F64, from_y: F64, to_y: F64) {
 
 test "an offer can be entered with the keyboard alone" {
   (name, rows) = each(
-    ("Northline", "1000,900\n1000,1100\n2150,1100"),
-    ("Corvid Fibre", "1150,700\n1150,450\n1850,450\n1850,640"),
+    ("Northline", "1000,900 / 1000,1100 / 2150,1100"),
+    ("Corvid Fibre", "1150,700 / 1150,450 / 1850,450 / 1850,640"),
   )
   tab = open_tab("/")
   tab.press_in(role(:tab, "Risks"), "end")
   tab.press_in("Type or paste a detour for {name}", "enter")
-  tab.type("Points", rows)
+  tab.type("Points", as_typed(rows))
   tab.press_in("Use these points", "enter")
   expect tab.is_visible("If you take Detour 4") and figures(tab) == ["40 m", "616 m", "3 of 4"]
 }
 
-// The backup goes up a spur to the main route's exchange and back, and has one offer.
+// The backup goes up a spur to the main route's exchange and back. Its offer comes after the
+// example's three, which no longer join their routes.
 fn open_spur(offer: Str) -> BrowserTab {
-  tab = open_routes(
-    "0,300\n500,300,Mill Exchange\n1000,300",
-    "0,0\n500,0\n500,300,Mill Exchange\n500,0\n1000,0",
-  )
-  tab.click("Detours")
-  tab.click("Type or paste a detour for Corvid Fibre")
-  tab.type("Points", offer)
-  tab.click("Use these points")
+  tab = open_tab("/")
+  paste_route(tab, "main", "0,300 / 500,300,Mill Exchange / 1000,300")
+  paste_route(tab, "backup", "0,0 / 500,0 / 500,300,Mill Exchange / 500,0 / 1000,0")
+  paste_offer(tab, offer, carrier: "Corvid Fibre")
   tab
 }
 
@@ -217,18 +215,19 @@ fn now_and_offered(tab: BrowserTab) -> List<Text> {
 }
 
 test "an offer that starts partway up a spur keeps the exchange at its end" {
-  tab = open_spur(each("500,100\n1000,0", "1000,0\n500,100"))
+  tab = open_spur(each("500,100 / 1000,0", "1000,0 / 500,100"))
   expect now_and_offered(tab) == ["30 m", "2", "30 m", "2"]
   expect offers_saying(tab, "Best").is_empty()
   tab.click("Take this detour")
   tab.click("Routes")
   expect tab.texts(css(".side-backup h3 small")) == ["1,510 m"]
   tab.click("Type or paste the backup route")
-  expect tab.value("Points") == "0,0\n500,0\n500,300,Mill Exchange,building,30\n500,100\n1000,0\n"
+  expect tab.value("Points")
+    == as_typed("0,0 / 500,0 / 500,300,Mill Exchange,building,30 / 500,100 / 1000,0") + "\n"
 }
 
 test "an offer that starts before a spur drops it, and is best" {
-  tab = open_spur("400,0\n1000,0")
+  tab = open_spur("400,0 / 1000,0")
   expect now_and_offered(tab) == ["30 m", "2", "0 m", "0"]
   expect offers_saying(tab, "Best") == ["Detour 4"]
 }

@@ -8,9 +8,6 @@ import ../rules/map_file/samples {
 
 with test_tabs
 
-const main_line = "51.49,-0.11 / 51.5,-0.11 / 51.5,-0.08"
-const backup_line = "51.505,-0.1 / 51.5001,-0.1 / 51.5001,-0.09 / 51.505,-0.09"
-
 fn drop(tab: BrowserTab, text: Str, name: Str = "carrier.txt") {
   tab.add_file(name, "application/octet-stream", text.bytes)
   tab.drop_files(css(".drop-zone"), [name])
@@ -29,9 +26,9 @@ fn open_route(tab: BrowserTab, side: Str, text: Str) {
 
 fn open_both(is_backup_first: Bool = false) -> BrowserTab {
   tab = new_study()
-  backup = kml_file(["<Folder><Folder>{kml_line("", backup_line)}</Folder></Folder>"])
+  backup = kml_file(["<Folder><Folder>{kml_line("", backup_rows)}</Folder></Folder>"])
   if is_backup_first { open_route(tab, "backup", backup) }
-  open_route(tab, "main", geojson_line("", main_line))
+  open_route(tab, "main", geojson_line("", main_rows))
   if not is_backup_first { open_route(tab, "backup", backup) }
   tab
 }
@@ -81,7 +78,7 @@ test "three lines in any order make one route, whose gap is undisclosed" {
 
   // One Undo takes the study back to the flat grid.
   tab.click("Undo")
-  paste_route(tab, "main", "0,0\n300,400")
+  paste_route(tab, "main", "0,0 / 300,400")
   expect positions(tab) == ["0 E, 0 N", "300 E, 400 N"]
 }
 
@@ -93,13 +90,13 @@ test "a line that's marked, by its name or by hand, makes one run with the gap b
   expect tab.is_checked("{name} is undisclosed") and not tab.is_checked("West is undisclosed")
   tab.click("Use this route")
   expect hidden(tab) == [false, false, true, true] and tab.count(css(".doubt")) == 1
-  paste_route(tab, "backup", "51.6,-0.1\n51.6,-0.06")
+  paste_route(tab, "backup", "51.6,-0.1 / 51.6,-0.06")
   expect are_lengths(figures(tab)[1..2], [1389])
 }
 
 fn with_points() -> Text {
   geojson_file([
-    geojson_line("Main", main_line),
+    geojson_line("Main", main_rows),
     geojson_point("Mill Exchange", "51.5001,-0.095"),
     geojson_point("Dock Road", "51.5,-0.08"),
     geojson_point("Depot", "51.501,-0.095"),
@@ -117,7 +114,7 @@ test "the preview lists the sites and what's left out, and cancelling it changes
     == ["Depot", "It's 111 m from the nearest line.", "Campus", "It's a polygon."]
   if each(true, false) { tab.click("Cancel") } else { tab.press("escape") }
   expect tab.stored(:local, "study") == blank
-  paste_route(tab, "main", "0,0\n300,400")
+  paste_route(tab, "main", "0,0 / 300,400")
   expect positions(tab) == ["0 E, 0 N", "300 E, 400 N"]
 }
 
@@ -140,7 +137,7 @@ test "the sites that she agrees to are on the line" {
 
 test "a revised file lapses a clearance only if it changes what that rests on" {
   (lines, state) = each(
-    (main_line, "Cleared"),
+    (main_rows, "Cleared"),
     ("51.48,-0.11 / 51.5,-0.11 / 51.5,-0.08", "Cleared"),
     ("51.5,-0.08 / 51.5,-0.11; 51.49,-0.11 / 51.5,-0.11", "Cleared"),
     ("51.49,-0.11 / 51.5,-0.11 / 51.5,-0.07", "Lapsed"),
@@ -187,7 +184,7 @@ test "a line that goes too far is refused, until it's left out" {
   tab = new_study()
   preview(tab, "main", kml_file([
     kml_line("North", "51.5,-0.1 / 53.5,-0.1"),
-    kml_line("", main_line),
+    kml_line("", main_rows),
   ]))
   expect refusal(tab).contains("more than 200 km") and tab.is_disabled("Use this route")
   tab.click("North")
@@ -211,7 +208,7 @@ test "a file that can't be used is refused, and changes nothing" {
 
 test "a study on the flat grid refuses a file, and says to start a new one" {
   tab = open_tab("/")
-  preview(tab, "main", geojson_line("", main_line))
+  preview(tab, "main", geojson_line("", main_rows))
   expect refusal(tab).contains("start a new study") and not tab.is_visible("Use this route")
   tab.click("Cancel")
   expect tab.is_disabled("Undo")
@@ -219,10 +216,10 @@ test "a study on the flat grid refuses a file, and says to start a new one" {
 
 test "an open preview follows what another tab does to the study" {
   tab = new_study()
-  preview(tab, "main", geojson_line("", main_line))
+  preview(tab, "main", geojson_line("", main_rows))
   other = open_tab("/")
   is_flat = each(true, false)
-  paste_route(other, "backup", if is_flat { "0,0\n300,400" } else { backup_rows })
+  paste_route(other, "backup", if is_flat { "0,0 / 300,400" } else { backup_rows })
   expect tab.is_disabled("Use this route") == is_flat
   if is_flat { return }
   tab.click("Use this route")

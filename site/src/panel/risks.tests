@@ -1,5 +1,5 @@
 import test_tabs { css, open_tab }
-import ../driving { agree, clear_risk, figures, open_routes, paste_route, set_reach, states }
+import ../driving { agree, clear_risk, figures, open_study, paste_route, set_reach, states }
 
 with test_tabs
 
@@ -72,41 +72,43 @@ test "a second tab follows the first, and can't undo over its work" {
 
 // The title and the subtitle of each risk, once these two routes are pasted.
 fn risks_of(main: Str, backup: Str) -> List<Text> {
-  open_routes(main, backup).texts(css(".risk strong, .risk small"))
+  tab = open_study(main, backup)
+  tab.click("Risks")
+  tab.texts(css(".risk strong, .risk small"))
 }
 
-const over_victoria_bridge = "0,0\n500,0,Victoria Bridge\n1000,0"
+const over_victoria_bridge = "0,0 / 500,0,Victoria Bridge / 1000,0"
 
 test "one name is paired up to 250 m, though the carriers give it different kinds" {
-  expect risks_of(over_victoria_bridge, "0,250\n500,250,Vic Br,building\n1000,250")
-    == ["Victoria Bridge / Vic Br", "Site on both routes, 100 m"]
-  expect risks_of(over_victoria_bridge, "0,251\n500,251,Vic Br,building\n1000,251").is_empty()
+  (north, expected) = each((250, "Victoria Bridge / Vic Br; Site on both routes, 100 m"), (251, ""))
+  backup = "0,{north} / 500,{north},Vic Br,building / 1000,{north}"
+  expect risks_of(over_victoria_bridge, backup).join("; ") == expected
 }
 
 test "an exchange with \"bridge\" in its name is paired as the building that it is" {
-  expect risks_of("0,0,Uxbridge Exchange\n0,1000", "100,0,UXB TE\n100,1000")
+  expect risks_of("0,0,Uxbridge Exchange / 0,1000", "100,0,UXB TE / 100,1000")
     == ["Uxbridge Exchange / UXB TE", "Building on both routes, 15 m"]
 }
 
 test "a bridge that one carrier abbreviates is paired as a bridge" {
-  expect risks_of(over_victoria_bridge, "0,70\n500,70,Vic Br\n1000,70")
+  expect risks_of(over_victoria_bridge, "0,70 / 500,70,Vic Br / 1000,70")
     == ["Victoria Bridge / Vic Br", "Bridge on both routes, 100 m"]
 }
 
 test "a cleared tunnel is shared again once a segment inside it is redrawn" {
   tab = open_tab("/")
-  paste_route(tab, "main", "0,0\n380,0\n400,0,Ferry Tunnel\n420,0\n900,0")
-  paste_route(tab, "backup", "400,100,Ferry Tunnel\n400,500")
+  paste_route(tab, "main", "0,0 / 380,0 / 400,0,Ferry Tunnel / 420,0 / 900,0")
+  paste_route(tab, "backup", "400,100,Ferry Tunnel / 400,500")
   tab.click("Risks")
   clear_risk(tab, 1)
   expect figures(tab) == ["0 m", "0 m", "0 of 1"]
-  paste_route(tab, "main", "0,0\n380,0\n400,0,Ferry Tunnel\n420,0\n900,60")
+  paste_route(tab, "main", "0,0 / 380,0 / 400,0,Ferry Tunnel / 420,0 / 900,60")
   tab.click("Risks")
   expect figures(tab) == ["200 m", "0 m", "1 of 1"] and states(tab) == ["Lapsed"]
 }
 
 test "clearing one building leaves another that has the same name" {
-  tab = open_routes("0,0,Exchange\n3000,0,Exchange", "0,40,PoP\n3000,50,PoP")
+  tab = open_study("0,0,Exchange / 3000,0,Exchange", "0,40,PoP / 3000,50,PoP")
   clear_risk(tab, 1)
   expect states(tab) == ["Cleared", "To ask"]
   tab.click("Risk 2")
@@ -147,14 +149,14 @@ test "a note with no verdict outlasts whatever leaves its risk as it is" {
 
 test "one name that's written two ways is paired, and the next number isn't" {
   tab = open_tab("/")
-  paste_route(tab, "main", "0,0\n500,0,MH-1204\n1000,0")
-  paste_route(tab, "backup", "0,40\n500,40,MH1204\n1000,40")
+  paste_route(tab, "main", "0,0 / 500,0,MH-1204 / 1000,0")
+  paste_route(tab, "backup", "0,40 / 500,40,MH1204 / 1000,40")
   agree(tab)
   tab.click("Risks")
   expect tab.texts(css(".risk strong")) == ["MH-1204 / MH1204"]
   totals = tab.texts(css(".tally li"))
   expect (totals[1], totals[5]) == ("2 m suspected", "30 m suspected")
-  paste_route(tab, "backup", "0,40\n500,40,MH1205\n1000,40")
+  paste_route(tab, "backup", "0,40 / 500,40,MH1205 / 1000,40")
   agree(tab)
   tab.click("Risks")
   expect states(tab) == []

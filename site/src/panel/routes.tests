@@ -1,6 +1,6 @@
 import test_tabs { css, open_tab, role }
 import ../driving {
-  agree, clear_risk, confirm_risk, enter, figures, open_routes, paste_route, set_reach, states,
+  agree, clear_risk, confirm_risk, enter, figures, open_study, paste_route, set_reach, states,
 }
 
 with test_tabs
@@ -35,9 +35,9 @@ test "widening what's close reopens a clearance, and keeps a confirmation" {
 
 test "pasted routes are listed and compared" {
   tab = open_tab("/")
-  paste_route(tab, "main", "0,0,Depot\n300,400\n900,400,undisclosed")
+  paste_route(tab, "main", "0,0,Depot / 300,400 / 900,400,undisclosed")
   agree(tab)
-  paste_route(tab, "backup", "0,0\n300,400\n300,2000")
+  paste_route(tab, "backup", "0,0 / 300,400 / 300,2000")
   expect tab.texts(css(".side-main .stop span")) == ["Depot", "Point 2", "Point 3"]
   expect tab.texts(css(".side-main .stop small")) == ["0 E, 0 N", "300 E, 400 N", "900 E, 400 N"]
   expect tab.has_text(css(".segment.undisclosed"), "Undisclosed, 600 m or more")
@@ -48,7 +48,7 @@ test "pasted routes are listed and compared" {
 
 test "removing the point at either end of an undisclosed segment leaves it undisclosed" {
   tab = open_tab("/")
-  paste_route(tab, "main", "0,0\n100,0\n300,0,undisclosed\n700,0")
+  paste_route(tab, "main", "0,0 / 100,0 / 300,0,undisclosed / 700,0")
   (point, expected) =
     each(("Point 2", "Undisclosed, 300 m or more"), ("Point 3", "Undisclosed, 600 m or more"))
   tab.click(css(".side-main .stop span", text: point))
@@ -59,7 +59,7 @@ test "removing the point at either end of an undisclosed segment leaves it undis
 
 test "a list with a mistake changes nothing, and stays open to be mended" {
   tab = open_tab("/")
-  paste_route(tab, "main", "0,0\n5,x")
+  paste_route(tab, "main", "0,0 / 5,x")
   expect tab.texts(css("dialog .alert")) == ["Line 2 has “x” where a number should be."]
   tab.click("Cancel")
   expect figures(tab) == ["772 m", "616 m", "5 of 6"]
@@ -76,14 +76,14 @@ test "a list that's left as it is lapses nothing" {
 test "routes that don't end at the same place get a warning" {
   tab = open_tab("/")
   expect tab.count(css(".summary .caveat")) == 0
-  paste_route(tab, "backup", "200,300\n2750,50")
+  paste_route(tab, "backup", "200,300 / 2750,50")
   expect tab.has_text(css(".summary .caveat"), "1,000 m apart")
 }
 
 test "narrowing what's close can't make a confirmed duct look separate" {
   tab = open_tab("/")
-  paste_route(tab, "main", "0,0\n500,0")
-  paste_route(tab, "backup", "0,12\n500,12")
+  paste_route(tab, "main", "0,0 / 500,0")
+  paste_route(tab, "backup", "0,12 / 500,12")
   tab.click("Risk 1")
   tab.click("Confirm as shared")
   tab.click("Routes")
@@ -94,7 +94,7 @@ test "narrowing what's close can't make a confirmed duct look separate" {
 }
 
 test "nor can it if the duct begins at a crossing that was cleared before" {
-  tab = open_routes("0,0\n1000,0", "100,-100\n100,30\n1000,30")
+  tab = open_study("0,0 / 1000,0", "100,-100 / 100,30 / 1000,30")
   clear_risk(tab, 1)
   set_reach(tab, 40)
   confirm_risk(tab, 1)
@@ -107,8 +107,8 @@ test "nor can it if the duct begins at a crossing that was cleared before" {
 
 test "a bend in an undisclosed segment leaves the other route as unknown as it was" {
   tab = open_tab("/")
-  paste_route(tab, "main", "0,0\n2000,0,undisclosed")
-  paste_route(tab, "backup", "0,600\n2000,600")
+  paste_route(tab, "main", "0,0 / 2000,0,undisclosed")
+  paste_route(tab, "backup", "0,600 / 2000,600")
   before = tab.texts(css(".tally li"))
   expect before[6..] == ["1,652 m unknown", "348 m separate"]
   tab.click(css(".segment.undisclosed button"))
@@ -119,11 +119,12 @@ test "a bend in an undisclosed segment leaves the other route as unknown as it w
 
 test "undisclosed segments share a circle unless a site is between them, before and after a swap" {
   (middle, backup, circles, metres) = each(
-    ("1000,0", "0,600\n2000,600", 1, ["2,000 m", "0 m", "1,652 m", "348 m"]),
-    ("1000,0,Mill Exchange", "0,600\n2000,600", 2, ["2,000 m", "0 m", "0 m", "2,000 m"]),
-    ("1000,-750", "-1000,600\n3000,600", 1, ["2,500 m", "0 m", "2,240 m", "1,760 m"]),
+    ("1000,0", "0,600 / 2000,600", 1, ["2,000 m", "0 m", "1,652 m", "348 m"]),
+    ("1000,0,Mill Exchange", "0,600 / 2000,600", 2, ["2,000 m", "0 m", "0 m", "2,000 m"]),
+    ("1000,-750", "-1000,600 / 3000,600", 1, ["2,500 m", "0 m", "2,240 m", "1,760 m"]),
   )
-  tab = open_routes("0,0\n{middle},undisclosed\n2000,0,undisclosed", backup)
+  tab = open_study("0,0 / {middle},undisclosed / 2000,0,undisclosed", backup)
+  tab.click("Risks")
   expect states(tab) == ["Unknown", "Unknown"] and tab.count(css(".doubt")) == circles
   totals = tab.texts(css(".tally li"))
   expect totals[2..4] == ["{metres[0]} unknown", "{metres[1]} separate"]
@@ -134,7 +135,7 @@ test "undisclosed segments share a circle unless a site is between them, before 
 }
 
 test "the map draws a run's circle at its true place and size" {
-  tab = open_routes("0,0\n1000,-750,undisclosed\n2000,0,undisclosed", "-1000,0\n-1000,600")
+  tab = open_study("0,0 / 1000,-750,undisclosed / 2000,0,undisclosed", "-1000,0 / -1000,600")
   ends = tab.bounding_boxes(css(".handles.side-main circle"))
   scale = (ends[2].x - ends[0].x) / 2000.0
   circle = tab.bounding_box(css(".doubt"))
