@@ -1,5 +1,5 @@
 import test_tabs { BrowserTab, css }
-import ./driving { clear_risk, figures, new_study, open_study, states }
+import ./driving { clear_risk, figures, new_study, open_study, states, use_route_file }
 import ./rules/map_file/samples { geojson_line }
 
 with test_tabs
@@ -13,15 +13,12 @@ fn risks(tab: BrowserTab) -> List<Text> {
 
 // Opens a file that has one straight line of 101 points.
 fn open_line(tab: BrowserTab, side: Str, from: (F64, F64), to: (F64, F64)) {
-  positions = List.filled_by(101, i => {
+  line = List.filled_by(101, i => {
     share = F64(i) / 100.0
     "{from.0 + (to.0 - from.0) * share},{from.1 + (to.1 - from.1) * share}"
   })
 
-  tab.click("Open a file for the {side} route")
-  tab.add_file("{side}.geojson", "application/json", geojson_line("", positions.join(" / ")).bytes)
-  tab.drop_files(css(".drop-zone"), ["{side}.geojson"])
-  tab.click("Use this route")
+  use_route_file(tab, side, geojson_line("", line.join(" / ")), "{side}.geojson")
 }
 
 fn open_dense_crossing() -> BrowserTab {

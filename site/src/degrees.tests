@@ -2,14 +2,10 @@
 import test_tabs { BrowserTab, css, open_tab }
 import ./driving {
   are_lengths, backup_rows, choose_from, clear_risk, enter, is_near, main_rows, new_study,
-  open_study, paste_route, states,
+  open_study, open_study_file, paste_route, positions, refusal, states,
 }
 
 with test_tabs
-
-fn positions(tab: BrowserTab) -> List<Text> { tab.texts(css(".side-main .stop small")) }
-
-fn refusal(tab: BrowserTab) -> Text { tab.texts(css("dialog .alert")).join("") }
 
 test "rows in degrees are measured in metres, whichever route comes first" {
   tab = new_study()
@@ -68,9 +64,7 @@ test "a clearance outlasts an unchanged list, a swap, a saved file and a reload"
   tab.click("Swap routes")
   choose_from(tab, "Study", "Save as a file")
   other = open_tab("/", browser: "colleague")
-  other.add_file("study.json", "application/json", tab.downloads()[0].body)
-  choose_from(other, "Study", "Open a file…")
-  other.drop_files(css(".drop-zone"), ["study.json"])
+  open_study_file(other, tab.downloads()[0].body)
   other.reload()
   expect states(other) == ["Cleared"]
   other.click("Routes")

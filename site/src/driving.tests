@@ -1,11 +1,44 @@
 // Steps and questions that the page tests share. They all write a list on one line, with a slash
 // between its rows, as in "0,0 / 500,0,Victoria Bridge / 1000,0".
+import json
 import test_tabs { BrowserTab, css, open_tab }
+import ./rules/study { Study }
 
-// The metres shared, the metres unknown and the risks left.
-pub fn figures(tab: BrowserTab) -> List<Text> { tab.texts(css(".summary dd")) }
+// Two routes in degrees, which share one stretch.
+pub const main_rows = "51.49,-0.11 / 51.5,-0.11 / 51.5,-0.08"
+pub const backup_rows = "51.505,-0.1 / 51.5001,-0.1 / 51.5001,-0.09 / 51.505,-0.09"
 
-pub fn states(tab: BrowserTab) -> List<Text> { tab.texts(css(".risk .state")) }
+pub fn new_study() -> BrowserTab {
+  tab = open_tab("/")
+  choose_from(tab, "Study", "New study")
+  tab
+}
+
+// A new study with one route or both. It's left showing Routes.
+pub fn open_study(main: Str, backup: Str = "") -> BrowserTab {
+  tab = new_study()
+  paste_route(tab, "main", main)
+  if not backup.is_empty() { paste_route(tab, "backup", backup) }
+  tab
+}
+
+// A tab that has found this study in the browser's storage.
+pub fn open_stored(study: Study) -> BrowserTab {
+  tab = open_tab("/")
+  tab.store(:local, "study", json.encode(study))
+  tab.reload()
+  tab
+}
+
+pub fn enter(tab: BrowserTab, field: Str, text: Str) {
+  tab.type(field, text)
+  tab.press("enter")
+}
+
+pub fn choose_from(tab: BrowserTab, menu: Str, item: Str) {
+  tab.click(menu)
+  tab.click(item)
+}
 
 // Moves the pointer to a position on the ground. It finds the scale from two of the example's
 // points, which no test moves: the main route's first, and the backup's.
@@ -24,40 +57,6 @@ pub fn click_at(tab: BrowserTab, east: Int, north: Int) {
   tab.pointer_down()
   tab.pointer_up()
 }
-
-pub fn enter(tab: BrowserTab, field: Str, text: Str) {
-  tab.type(field, text)
-  tab.press("enter")
-}
-
-pub fn clear_risk(tab: BrowserTab, number: Int) {
-  tab.click("Risk {number}")
-  tab.type("What the carriers said", "Surveyed")
-  tab.click("Clear as separate")
-}
-
-pub fn choose_from(tab: BrowserTab, menu: Str, item: Str) {
-  tab.click(menu)
-  tab.click(item)
-}
-
-pub fn new_study() -> BrowserTab {
-  tab = open_tab("/")
-  choose_from(tab, "Study", "New study")
-  tab
-}
-
-// A new study with one route or both. It's left showing Routes.
-pub fn open_study(main: Str, backup: Str = "") -> BrowserTab {
-  tab = new_study()
-  paste_route(tab, "main", main)
-  if not backup.is_empty() { paste_route(tab, "backup", backup) }
-  tab
-}
-
-// Two routes in degrees, which share one stretch.
-pub const main_rows = "51.49,-0.11 / 51.5,-0.11 / 51.5,-0.08"
-pub const backup_rows = "51.505,-0.1 / 51.5001,-0.1 / 51.5001,-0.09 / 51.505,-0.09"
 
 // A list as it's typed, with a line for each row.
 pub fn as_typed(rows: Str) -> Text { rows.replace(" / ", "\n") }
@@ -84,6 +83,65 @@ pub fn paste_offer(tab: BrowserTab, rows: Str, carrier: Str = "Backup carrier") 
 // Answers the question about a pasted list's names.
 pub fn agree(tab: BrowserTab) { tab.click("Make them buildings") }
 
+// Drops a file on the dialog that's open.
+pub fn drop_file(tab: BrowserTab, contents: [u8], name: Str = "carrier.txt") {
+  tab.add_file(name, "application/octet-stream", contents)
+  tab.drop_files(css(".drop-zone"), [name])
+}
+
+pub fn preview_route_file(tab: BrowserTab, side: Str, text: Str, name: Str = "carrier.txt") {
+  tab.click("Routes")
+  tab.click("Open a file for the {side} route")
+  drop_file(tab, text, name)
+}
+
+pub fn use_route_file(tab: BrowserTab, side: Str, text: Str, name: Str = "carrier.txt") {
+  preview_route_file(tab, side, text, name)
+  tab.click("Use this route")
+}
+
+pub fn preview_offer_file(tab: BrowserTab, text: Str) {
+  tab.click("Detours")
+  tab.click("Open a file of a detour for Backup carrier")
+  drop_file(tab, text)
+}
+
+pub fn open_study_file(tab: BrowserTab, contents: [u8]) {
+  choose_from(tab, "Study", "Open a file…")
+  drop_file(tab, contents, "study.json")
+}
+
+pub fn set_reach(tab: BrowserTab, reach: Int) {
+  tab.click("Routes")
+  enter(tab, "Close means within", "{reach}")
+}
+
+pub fn clear_risk(tab: BrowserTab, number: Int, note: Str = "Surveyed") {
+  tab.click("Risk {number}")
+  tab.type("What the carriers said", note)
+  tab.click("Clear as separate")
+}
+
+// A confirmation needs no note.
+pub fn confirm_risk(tab: BrowserTab, number: Int, note: Str = "") {
+  tab.click("Risk {number}")
+  if not note.is_empty() { tab.type("What the carriers said", note) }
+  tab.click("Confirm as shared")
+}
+
+pub fn headline(tab: BrowserTab) -> Text { tab.texts(css(".summary h2")).join("") }
+
+// The metres shared, the metres unknown and the risks left.
+pub fn figures(tab: BrowserTab) -> List<Text> { tab.texts(css(".summary dd")) }
+
+pub fn states(tab: BrowserTab) -> List<Text> { tab.texts(css(".risk .state")) }
+
+// Where each of the main route's points is, as Routes shows it.
+pub fn positions(tab: BrowserTab) -> List<Text> { tab.texts(css(".side-main .stop small")) }
+
+// Why the dialog that's open won't take its list or file.
+pub fn refusal(tab: BrowserTab) -> Text { tab.texts(css("dialog .alert")).join("") }
+
 // Whether each text ends with its length. That may be 3 m off, or 0.1% if that's more.
 pub fn are_lengths(texts: [Text], expected: [Int]) -> Bool {
   lengths = texts.filter_map(
@@ -101,14 +159,4 @@ pub fn is_near(shown: Str, latitude: F64, longitude: F64, metres: F64 = 1.0) -> 
   [north, east] = cells.filter_map(cell => cell.to_float()) else return false
   cells.all(cell => cell.cut('.').1?.size == 6)
     and ((north - latitude) * 111_260.0).hypot((east - longitude) * 69_440.0) <= metres
-}
-
-pub fn set_reach(tab: BrowserTab, reach: Int) {
-  tab.click("Routes")
-  enter(tab, "Close means within", "{reach}")
-}
-
-pub fn confirm_risk(tab: BrowserTab, number: Int) {
-  tab.click("Risk {number}")
-  tab.click("Confirm as shared")
 }

@@ -1,6 +1,6 @@
 import json
 import test_tabs { BrowserTab, css, open_tab }
-import ./driving { choose_from, clear_risk, figures, states }
+import ./driving { choose_from, clear_risk, figures, open_study_file, states }
 
 with test_tabs
 
@@ -9,17 +9,13 @@ test "a saved study opens in another browser, with its answers" {
   clear_risk(tab, 2)
   choose_from(tab, "Study", "Save as a file")
   other = open_tab("/", browser: "colleague")
-  other.add_file("study.json", "application/json", tab.downloads()[0].body)
-  choose_from(other, "Study", "Open a file…")
-  other.drop_files(css(".drop-zone"), ["study.json"])
+  open_study_file(other, tab.downloads()[0].body)
   expect figures(other) == ["200 m", "616 m", "4 of 6"] and other.count(css("dialog")) == 0
 }
 
 test "a file that isn't a study is refused, and changes nothing" {
   tab = open_tab("/")
-  tab.add_file("notes.json", "application/json", `{"title": 3}`.bytes)
-  choose_from(tab, "Study", "Open a file…")
-  tab.drop_files(css(".drop-zone"), ["notes.json"])
+  open_study_file(tab, `{"title": 3}`)
   expect tab.count(css("dialog .alert")) == 1
   tab.click("Cancel")
   expect tab.is_disabled("Undo")
@@ -58,11 +54,7 @@ fn ask_for(tab: BrowserTab, replacement: Replacement) {
     :blank => choose_from(tab, "Study", "New study")
     :example => choose_from(tab, "Study", "Load the example")
     :link => tab.click("start your own study")
-    :file => {
-      tab.add_file("study.json", "application/json", json.encode(Study.blank()).bytes)
-      choose_from(tab, "Study", "Open a file…")
-      tab.drop_files(css(".drop-zone"), ["study.json"])
-    }
+    :file => open_study_file(tab, json.encode(Study.blank()))
   }
 }
 

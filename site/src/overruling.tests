@@ -1,23 +1,11 @@
 import test_tabs { BrowserTab, css }
-import ./driving { figures, open_study, paste_route, set_reach, states }
+import ./driving {
+  clear_risk, confirm_risk, figures, headline, open_study, paste_route, set_reach, states,
+}
 
 with test_tabs
 
 const separate = "Separate, as far as they're drawn"
-
-fn headline(tab: BrowserTab) -> Text { tab.texts(css(".summary h2"))[0] }
-
-fn answer(tab: BrowserTab, number: Int, note: Str, button: Str) {
-  tab.click("Risk {number}")
-  tab.type("What the carriers said", note)
-  tab.click(button)
-}
-
-fn clear(tab: BrowserTab, number: Int) {
-  answer(tab, number, "Opposite kerbs", "Clear as separate")
-}
-
-fn confirm(tab: BrowserTab, number: Int) { answer(tab, number, "One duct", "Confirm as shared") }
 
 fn set_backup(tab: BrowserTab, backup: Str) {
   paste_route(tab, "backup", backup)
@@ -26,25 +14,25 @@ fn set_backup(tab: BrowserTab, backup: Str) {
 
 test "a clearance that's overruled at a wider reach doesn't come back" {
   tab = open_study("0,0 / 1000,0", "0,10 / 900,10 / 900,22 / 1000,22")
-  clear(tab, 1)
+  clear_risk(tab, 1, "Opposite kerbs")
   set_reach(tab, 25)
-  confirm(tab, 1)
+  confirm_risk(tab, 1, "One duct")
   set_reach(tab, 20)
   tab.click("Risks")
   expect states(tab) == ["Lapsed"] and figures(tab)[0] == "917 m"
   set_backup(tab, "0,10 / 900,10 / 900,22 / 1000,23")
   if each(false, true) { tab.reload() }
   expect states(tab) == ["Lapsed"] and figures(tab)[0] == "917 m" and headline(tab) != separate
-  clear(tab, 1)
+  clear_risk(tab, 1, "Opposite kerbs")
   expect headline(tab) == separate
 }
 
 // The stretch is cleared, and then confirmed once the backup is longer.
 fn open_overruled() -> BrowserTab {
   tab = open_study("0,0 / 1000,0", "0,10 / 500,10")
-  clear(tab, 1)
+  clear_risk(tab, 1, "Opposite kerbs")
   set_backup(tab, "0,10 / 500,10 / 1000,10")
-  confirm(tab, 1)
+  confirm_risk(tab, 1, "One duct")
   tab
 }
 
@@ -68,7 +56,7 @@ test "Undo brings an overruled clearance back, and Reopen doesn't" {
 
 test "confirming a stretch leaves a bridge on it cleared" {
   tab = open_study("0,0 / 250,0,Victoria Bridge / 1000,0", "0,10 / 250,10,Vic Br / 500,10")
-  clear(tab, 2)
-  confirm(tab, 1)
+  clear_risk(tab, 2, "Opposite kerbs")
+  confirm_risk(tab, 1, "One duct")
   expect states(tab) == ["Confirmed", "Cleared"]
 }

@@ -1,6 +1,5 @@
-import json
-import test_tabs { css, open_tab }
-import ./driving { figures, new_study }
+import test_tabs { css }
+import ./driving { figures, new_study, open_stored, preview_route_file }
 import ./rules/helpers { through }
 import ./rules/map_file/samples { kml_file, kml_line, kml_point }
 import ./rules/path { Path }
@@ -22,9 +21,7 @@ fn large() -> Study {
 
 test "routes of 400 points are compared, panned and dragged" with test_tabs {
   set_time_limit(120s)
-  tab = open_tab("/")
-  tab.store(:local, "study", json.encode(large()))
-  tab.reload()
+  tab = open_stored(large())
   expect figures(tab) == ["0 m", "0 m", "39 of 39"]
   map = tab.bounding_box(css("#map"))
   start = tab.bounding_boxes(css(".handles.side-main circle"))[0]
@@ -51,9 +48,7 @@ fn large_file() -> Text {
 test "a file of 2,000 segments in 200 lines becomes one route with no gap" with test_tabs {
   set_time_limit(120s)
   tab = new_study()
-  tab.click("Open a file for the main route")
-  tab.add_file("road.kml", "text/xml", large_file().bytes)
-  tab.drop_files(css(".drop-zone"), ["road.kml"])
+  preview_route_file(tab, "main", large_file(), "road.kml")
   expect tab.count(css(".lines li")) == 200 and tab.count(css(".sites li")) == 40
   tab.click(css("dialog .primary"))
   study = Study.read(tab.stored(:local, "study") else "") else panic("it was saved")
@@ -77,13 +72,7 @@ fn staircase(offset: Int) -> Path {
 
 test "two routes of 2,000 points in one trench are thinned to their corners" with test_tabs {
   set_time_limit(120s)
-  tab = open_tab("/")
-  tab.store(:local, "study", json.encode(Study.of(Both {
-    main: staircase(0),
-    backup: staircase(10),
-  })))
-
-  tab.reload()
+  tab = open_stored(Study.of(Both { main: staircase(0), backup: staircase(10) }))
   tab.click("Routes")
   tab.click("Thin out the main route")
   expect tab.is_visible("Removed 1,990 of 2,001 points")

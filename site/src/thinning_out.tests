@@ -1,5 +1,7 @@
 import test_tabs { BrowserTab, css, open_tab }
-import ./driving { figures, new_study, open_study, paste_offer, states }
+import ./driving {
+  clear_risk, figures, new_study, open_study, paste_offer, positions, states, use_route_file,
+}
 import ./rules/map_file/samples { geojson_line }
 
 with test_tabs
@@ -71,23 +73,18 @@ test "an undisclosed segment stays as it is" {
 test "a file opens with all its points, and its straight line is thinned to its ends" {
   line = List.filled_by(101, i => "51.5,{(-0.1 + F64(i) * 0.0001).to_fixed(4)}").join(" / ")
   tab = new_study()
-  tab.click("Open a file for the main route")
-  tab.add_file("street.geojson", "application/json", geojson_line("", line).bytes)
-  tab.drop_files(css(".drop-zone"), ["street.geojson"])
-  tab.click("Use this route")
-  opened = tab.texts(css(".side-main .stop small"))
+  use_route_file(tab, "main", geojson_line("", line), "street.geojson")
+  opened = positions(tab)
   expect opened.size == 101
   thin_out(tab)
-  expect tab.texts(css(".side-main .stop small")) == [opened[0], opened[100]]
+  expect positions(tab) == [opened[0], opened[100]]
   expect tab.texts(css("section.side-main h3 small")) == ["694 m"]
 }
 
 test "a cleared stretch is still cleared with its note, also after a reload" {
   backup = "300,600 / 300,310 / 500,310 / 500,600"
   tab = open_study("0,0 / 100,0 / 200,0 / 200,300 / 600,300 / 600,0 / 700,0 / 800,0", backup)
-  tab.click("Risk 1")
-  tab.type("What the carriers said", "Opposite kerbs")
-  tab.click("Clear as separate")
+  clear_risk(tab, 1, "Opposite kerbs")
   tab.click("Routes")
   thin_out(tab)
   if each(false, true) { tab.reload() }

@@ -1,6 +1,7 @@
 import test_tabs { BrowserTab, css, open_blank_tab, open_tab }
 import ../driving {
-  as_typed, choose_from, enter, figures, new_study, paste_offer, paste_route, states,
+  agree, as_typed, choose_from, enter, figures, headline, new_study, open_study_file, paste_offer,
+  paste_route, preview_offer_file, states, use_route_file,
 }
 import ../rules/map_file/samples { geojson_line }
 
@@ -17,7 +18,7 @@ fn draw(tab: BrowserTab, pixels: [(F64, F64)]) {
 
 test "two routes that are drawn across each other have a crossing" {
   tab = new_study()
-  expect tab.texts(css(".summary h2")) == ["Draw both routes to compare them"]
+  expect headline(tab) == "Draw both routes to compare them"
   draw(tab, [(100.0, 250.0), (500.0, 250.0)])
   expect figures(tab).is_empty() and tab.count(css(".tally")) == 0
   tab.click("Draw backup")
@@ -46,12 +47,11 @@ test "routes far apart are separate only if nothing was drawn as undisclosed" {
   draw(tab, [(100.0, 150.0), (300.0, 150.0)])
   tab.click("Draw backup")
   draw(tab, [(100.0, 350.0), (300.0, 350.0)])
-  expect tab.texts(css(".summary h2")) == ["Separate, as far as they're drawn"]
+  expect headline(tab) == "Separate, as far as they're drawn"
   tab.click("Draw as undisclosed")
   draw(tab, [(400.0, 350.0)])
   tab.click("Risks")
-  expect tab.texts(css(".summary h2")) == ["Not shown to be separate"]
-    and states(tab) == ["Unknown"]
+  expect headline(tab) == "Not shown to be separate" and states(tab) == ["Unknown"]
 }
 
 test "drawing as undisclosed doesn't carry over to the other route" {
@@ -152,11 +152,6 @@ type Entry =
   | offer_file
   | study_file
 
-fn drop_file(tab: BrowserTab, text: Str) {
-  tab.add_file("file.json", "application/json", text.bytes)
-  tab.drop_files(css(".drop-zone"), ["file.json"])
-}
-
 const road = "51.5,-0.1 / 51.5,-0.09"
 const bypass = "51.5,-0.1 / 51.501,-0.095 / 51.5,-0.09"
 
@@ -167,23 +162,16 @@ fn use_entry(tab: BrowserTab, entry: Entry) {
     :same_list => paste_route(tab, "backup", road)
     :agreed_list => {
       paste_route(tab, "main", "{road},Depot")
-      tab.click("Make them buildings")
+      agree(tab)
     }
     :offer_list => paste_offer(tab, bypass)
-    :route_file => {
-      tab.click("Open a file for the main route")
-      drop_file(tab, geojson_line("", bypass))
-      tab.click("Use this route")
-    }
+    :route_file => use_route_file(tab, "main", geojson_line("", bypass))
     :offer_file => {
-      tab.click("Detours")
-      tab.click("Open a file of a detour for Backup carrier")
-      drop_file(tab, geojson_line("", bypass))
+      preview_offer_file(tab, geojson_line("", bypass))
       tab.click("Use this detour")
     }
     :study_file => {
-      choose_from(tab, "Study", "Open a file…")
-      drop_file(tab, tab.stored(:local, "study") else panic("it was saved"))
+      open_study_file(tab, tab.stored(:local, "study") else panic("it was saved"))
       tab.click("Replace it")
     }
   }

@@ -1,8 +1,7 @@
-import json
 import test_tabs { BrowserTab, css, open_tab, role }
 import ../driving {
-  as_typed, clear_risk, click_at, confirm_risk, enter, figures, open_study, paste_offer,
-  paste_route, states,
+  as_typed, clear_risk, click_at, confirm_risk, enter, figures, open_stored, open_study,
+  paste_offer, paste_route, states,
 }
 import ../rules/helpers { hiding, through }
 import ../rules/path { Path }
@@ -41,9 +40,7 @@ fn open_upriver(first_offer: Path) -> BrowserTab {
   var study = Study.of(Both { main, backup })
   study.add_detour(:backup, first_offer)
   study.add_detour(:backup, through([(0, 400), (400, 400)]))
-  tab = open_tab("/")
-  tab.store(:local, "study", json.encode(study))
-  tab.reload()
+  tab = open_stored(study)
   tab.click("Detours")
   tab
 }

@@ -1,5 +1,5 @@
 import test_tabs { BrowserTab, css, open_tab, wait }
-import ../driving { agree, as_typed, figures, paste_offer, paste_route, use_rows }
+import ../driving { agree, as_typed, figures, paste_offer, paste_route, positions, use_rows }
 
 with test_tabs
 
@@ -72,7 +72,7 @@ test "the question is in the middle of the window" {
 test "a list with a blank east or north is refused at that line, and the route is unchanged" {
   tab = open_tab("/")
   paste_route(tab, "main", "0,0 / ,, / 500,0,,undisclosed / 1000,0,,")
-  before = tab.texts(css(".side-main .stop small"))
+  before = positions(tab)
   expect before == ["0 E, 0 N", "500 E, 0 N", "1000 E, 0 N"]
   expect tab.texts(css(".side-main .segment")).map(it => it.contains("Undisclosed"))
     == [true, false]
@@ -82,7 +82,7 @@ test "a list with a blank east or north is refused at that line, and the route i
       use_rows(tab, "0,0 / {row} / 1000,0".replace(",", separator))
       expect tab.texts(css("dialog .alert")).map(it => it.starts_with("Line 2 has a blank"))
         == [true]
-      expect tab.texts(css(".side-main .stop small")) == before
+      expect positions(tab) == before
     }
   }
 }

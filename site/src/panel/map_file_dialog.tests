@@ -1,6 +1,7 @@
 import test_tabs { BrowserTab, css, open_tab }
 import ../driving {
-  are_lengths, backup_rows, clear_risk, figures, is_near, main_rows, new_study, paste_route, states,
+  are_lengths, backup_rows, clear_risk, drop_file, figures, headline, is_near, main_rows, new_study,
+  paste_route, positions, preview_offer_file, preview_route_file, refusal, states, use_route_file,
 }
 import ../rules/map_file/samples {
   geojson_file, geojson_line, geojson_point, geojson_polygon, kml_file, kml_line, kml_point,
@@ -8,28 +9,12 @@ import ../rules/map_file/samples {
 
 with test_tabs
 
-fn drop(tab: BrowserTab, text: Str, name: Str = "carrier.txt") {
-  tab.add_file(name, "application/octet-stream", text.bytes)
-  tab.drop_files(css(".drop-zone"), [name])
-}
-
-fn preview(tab: BrowserTab, side: Str, text: Str, name: Str = "carrier.txt") {
-  tab.click("Routes")
-  tab.click("Open a file for the {side} route")
-  drop(tab, text, name)
-}
-
-fn open_route(tab: BrowserTab, side: Str, text: Str) {
-  preview(tab, side, text)
-  tab.click("Use this route")
-}
-
 fn open_both(is_backup_first: Bool = false) -> BrowserTab {
   tab = new_study()
   backup = kml_file(["<Folder><Folder>{kml_line("", backup_rows)}</Folder></Folder>"])
-  if is_backup_first { open_route(tab, "backup", backup) }
-  open_route(tab, "main", geojson_line("", main_rows))
-  if not is_backup_first { open_route(tab, "backup", backup) }
+  if is_backup_first { use_route_file(tab, "backup", backup) }
+  use_route_file(tab, "main", geojson_line("", main_rows))
+  if not is_backup_first { use_route_file(tab, "backup", backup) }
   tab
 }
 
@@ -41,13 +26,9 @@ fn three_lines(east: Str = "East") -> Text {
   ])
 }
 
-fn positions(tab: BrowserTab) -> List<Text> { tab.texts(css(".side-main .stop small")) }
-
 fn hidden(tab: BrowserTab) -> List<Bool> {
   tab.texts(css(".side-main .segment")).map(it => it.contains("Undisclosed"))
 }
-
-fn refusal(tab: BrowserTab) -> Text { tab.texts(css("dialog .alert")).join("") }
 
 test "two files give one stretch, whichever is first, and pasting their rows changes nothing" {
   tab = open_both(is_backup_first: each(false, true))
@@ -63,7 +44,7 @@ test "two files give one stretch, whichever is first, and pasting their rows cha
 
 test "three lines in any order make one route, whose gap is undisclosed" {
   tab = new_study()
-  preview(tab, "main", three_lines())
+  preview_route_file(tab, "main", three_lines())
   expect are_lengths(tab.texts(css(".lines small, .gaps small")), [694, 694, 694, 694])
   expect tab.texts(css(".gaps span")) == ["Middle to East"] and positions(tab) == []
   tab.click("Middle")
@@ -85,7 +66,7 @@ test "three lines in any order make one route, whose gap is undisclosed" {
 test "a line that's marked, by its name or by hand, makes one run with the gap beside it" {
   name = each("East (UNDISCLOSED)", "East")
   tab = new_study()
-  preview(tab, "main", three_lines(name))
+  preview_route_file(tab, "main", three_lines(name))
   if name == "East" { tab.click("East is undisclosed") }
   expect tab.is_checked("{name} is undisclosed") and not tab.is_checked("West is undisclosed")
   tab.click("Use this route")
@@ -107,7 +88,7 @@ fn with_points() -> Text {
 test "the preview lists the sites and what's left out, and cancelling it changes nothing" {
   tab = new_study()
   blank = tab.stored(:local, "study")
-  preview(tab, "main", with_points())
+  preview_route_file(tab, "main", with_points())
   expect tab.texts(css(".sites li > *"))
     == ["Mill Exchange", "Building", "Dock Road", "Can't tell its kind", "Building"]
   expect tab.texts(css(".left-out li > *"))
@@ -120,15 +101,14 @@ test "the preview lists the sites and what's left out, and cancelling it changes
 
 test "the sites that she agrees to are on the line" {
   tab = new_study()
-  preview(tab, "main", with_points())
-  tab.click("Use this route")
+  use_route_file(tab, "main", with_points())
   expect tab.texts(css(".side-main .stop span"))
     == ["Point 1", "Point 2", "Mill Exchange", "Dock Road"]
   expect is_near(positions(tab)[2], 51.5, -0.095)
   expect are_lengths(tab.texts(css(".side-main .segment")), [1113, 2154 - 1113, 3196 - 2154])
   expect are_lengths(tab.texts(css(".side-main h3 small")), [3196])
 
-  preview(tab, "main", with_points())
+  preview_route_file(tab, "main", with_points())
   tab.click("Dock Road")
   expect tab.texts(css(".left-out span")) == ["Dock Road", "Depot", "Campus"]
   tab.click("Use this route")
@@ -145,44 +125,45 @@ test "a revised file lapses a clearance only if it changes what that rests on" {
   tab = open_both()
   clear_risk(tab, 1)
   tab.reload()
-  open_route(tab, "main", geojson_file(lines.split(';').list().map(line => geojson_line("", line))))
+  use_route_file(
+    tab,
+    "main",
+    geojson_file(lines.split(';').list().map(line => geojson_line("", line))),
+  )
   tab.click("Risks")
   expect states(tab) == [state]
 }
 
-fn preview_offer(tab: BrowserTab, placemarks: [Text]) {
-  tab.click("Detours")
-  tab.click("Open a file of a detour for Backup carrier")
-  drop(tab, kml_file(placemarks))
-}
-
 test "an offer in one line is best, and one with a gap isn't ranked" {
   tab = open_both()
-  preview_offer(tab, [
+  preview_offer_file(tab, kml_file([
     kml_line("", "51.503,-0.1 / 51.503,-0.096"),
     kml_line("", "51.503,-0.094 / 51.503,-0.09"),
-  ])
+  ]))
   tab.click("Use this detour")
   expect tab.is_visible("Path undisclosed") and not tab.is_visible("Best")
   tab.click("As it is now")
-  preview_offer(tab, [kml_line("", "51.503,-0.1 / 51.503,-0.09"), kml_point("MH 1", "51.503,-0.1")])
+  preview_offer_file(tab, kml_file([
+    kml_line("", "51.503,-0.1 / 51.503,-0.09"),
+    kml_point("MH 1", "51.503,-0.1"),
+  ]))
   expect tab.texts(css(".left-out span")) == ["MH 1"]
   tab.click("Use this detour")
   expect figures(tab) == ["0 m", "0 m", "0 of 0"]
   expect tab.texts(css(".offers tbody tr")).map(row => row.contains("Best")) == [false, false, true]
   tab.click("Take this detour")
-  expect tab.texts(css(".summary h2")) == ["Separate, as far as they're drawn"]
+  expect headline(tab) == "Separate, as far as they're drawn"
 }
 
 test "an offer that starts off its route is refused" {
   tab = open_both()
-  preview_offer(tab, [kml_line("", "51.503,-0.1002 / 51.503,-0.09")])
+  preview_offer_file(tab, kml_file([kml_line("", "51.503,-0.1002 / 51.503,-0.09")]))
   expect refusal(tab).contains("on its route") and tab.is_disabled("Use this detour")
 }
 
 test "a line that goes too far is refused, until it's left out" {
   tab = new_study()
-  preview(tab, "main", kml_file([
+  preview_route_file(tab, "main", kml_file([
     kml_line("North", "51.5,-0.1 / 53.5,-0.1"),
     kml_line("", main_rows),
   ]))
@@ -200,15 +181,15 @@ test "a file that can't be used is refused, and changes nothing" {
   )
   tab = new_study()
   blank = tab.stored(:local, "study")
-  preview(tab, "main", text, name)
+  preview_route_file(tab, "main", text, name)
   expect refusal(tab).contains(why) and tab.stored(:local, "study") == blank
-  drop(tab, three_lines())
+  drop_file(tab, three_lines())
   expect refusal(tab) == "" and tab.is_visible("Use this route")
 }
 
 test "a study on the flat grid refuses a file, and says to start a new one" {
   tab = open_tab("/")
-  preview(tab, "main", geojson_line("", main_rows))
+  preview_route_file(tab, "main", geojson_line("", main_rows))
   expect refusal(tab).contains("start a new study") and not tab.is_visible("Use this route")
   tab.click("Cancel")
   expect tab.is_disabled("Undo")
@@ -216,7 +197,7 @@ test "a study on the flat grid refuses a file, and says to start a new one" {
 
 test "an open preview follows what another tab does to the study" {
   tab = new_study()
-  preview(tab, "main", geojson_line("", main_rows))
+  preview_route_file(tab, "main", geojson_line("", main_rows))
   other = open_tab("/")
   is_flat = each(true, false)
   paste_route(other, "backup", if is_flat { "0,0 / 300,400" } else { backup_rows })
@@ -229,7 +210,7 @@ test "an open preview follows what another tab does to the study" {
 test "on a phone, what's left out can't be scrolled out of the way of agreeing" {
   tab = new_study()
   tab.resize(360, 480)
-  preview(tab, "main", with_points())
+  preview_route_file(tab, "main", with_points())
   expect not tab.overflows_horizontally(css("dialog"))
   left_out = tab.bounding_box(css(".left-out"))
   expect left_out.y + left_out.height <= tab.bounding_box("Use this route").y
@@ -239,7 +220,7 @@ test "the keys don't change the study behind a preview" {
   tab = open_both()
   before = tab.stored(:local, "study")
   tab.click(css(".side-main .stop span", text: "Point 1"))
-  preview(tab, "main", three_lines())
+  preview_route_file(tab, "main", three_lines())
   tab.press(each("delete", "ctrl+z", "enter"))
   expect tab.stored(:local, "study") == before
 }

@@ -1,5 +1,7 @@
 import test_tabs { css, open_tab }
-import ../driving { agree, clear_risk, figures, open_study, paste_route, set_reach, states }
+import ../driving {
+  agree, clear_risk, confirm_risk, figures, open_study, paste_route, set_reach, states,
+}
 
 with test_tabs
 
@@ -23,9 +25,7 @@ test "each risk is listed with its size and its state" {
 
 test "clearing the stretch leaves the bridge that was inside it, and lasts through a reload" {
   tab = open_tab("/")
-  tab.click("Risk 2")
-  tab.type("What the carriers said", "Opposite footways")
-  tab.click("Clear as separate")
+  clear_risk(tab, 2, "Opposite footways")
   expect figures(tab) == ["200 m", "616 m", "4 of 6"]
   tab.reload()
   tab.click("Risk 2")
@@ -63,10 +63,8 @@ test "a half-written note stays with its own risk, and an undisclosed one can't 
 
 test "a second tab follows the first, and can't undo over its work" {
   (first, second) = (open_tab("/"), open_tab("/"))
-  second.click("Risk 1")
-  second.click("Confirm as shared")
-  first.click("Risk 2")
-  first.click("Confirm as shared")
+  confirm_risk(second, 1)
+  confirm_risk(first, 2)
   expect states(second)[..2] == ["Confirmed", "Confirmed"] and second.is_disabled("Undo")
 }
 

@@ -1,6 +1,7 @@
 import test_tabs { css, open_tab, role }
 import ../driving {
-  agree, clear_risk, confirm_risk, enter, figures, open_study, paste_route, set_reach, states,
+  agree, clear_risk, confirm_risk, enter, figures, headline, open_study, paste_route, positions,
+  set_reach, states,
 }
 
 with test_tabs
@@ -39,7 +40,7 @@ test "pasted routes are listed and compared" {
   agree(tab)
   paste_route(tab, "backup", "0,0 / 300,400 / 300,2000")
   expect tab.texts(css(".side-main .stop span")) == ["Depot", "Point 2", "Point 3"]
-  expect tab.texts(css(".side-main .stop small")) == ["0 E, 0 N", "300 E, 400 N", "900 E, 400 N"]
+  expect positions(tab) == ["0 E, 0 N", "300 E, 400 N", "900 E, 400 N"]
   expect tab.has_text(css(".segment.undisclosed"), "Undisclosed, 600 m or more")
   expect figures(tab) == ["520 m", "600 m", "2 of 2"]
   tab.click(css(".segment.undisclosed button"))
@@ -84,11 +85,10 @@ test "narrowing what's close can't make a confirmed duct look separate" {
   tab = open_tab("/")
   paste_route(tab, "main", "0,0 / 500,0")
   paste_route(tab, "backup", "0,12 / 500,12")
-  tab.click("Risk 1")
-  tab.click("Confirm as shared")
+  confirm_risk(tab, 1)
   tab.click("Routes")
   enter(tab, "Close means within", "10")
-  expect tab.texts(css(".summary h2")) == ["One accident might cut both lines"]
+  expect headline(tab) == "One accident might cut both lines"
   expect tab.texts(css(".summary .caveat"))
     == ["1 confirmed risk is left out, since close now means within 10 m."]
 }
@@ -100,7 +100,7 @@ test "nor can it if the duct begins at a crossing that was cleared before" {
   confirm_risk(tab, 1)
   expect figures(tab) == ["970 m", "0 m", "1 of 1"]
   set_reach(tab, 20)
-  expect tab.texts(css(".summary h2")) == ["One accident might cut both lines"]
+  expect headline(tab) == "One accident might cut both lines"
   expect tab.texts(css(".summary .caveat"))
     == ["1 confirmed risk is left out, since close now means within 20 m."]
 }
