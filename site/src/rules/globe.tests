@@ -28,7 +28,7 @@ fn true_distance(from: Position, to: Position) -> F64 {
   distance
 }
 
-test "the check gives the ticket's distances" {
+test "Vincenty's formula, as it's written here, gives three known distances" {
   expect true_distance(position(60.0, 10.0), position(61.5, 10.0)).round() == 167_137.0
   expect true_distance(position(61.5, 10.0), position(61.5, 11.0)).round() == 53_254.0
   expect true_distance(position(-16.8, 179.99), position(-16.8, -179.99)).round() == 2132.0

@@ -159,7 +159,8 @@ spec fn invents_nothing(corners: [Corner], chain: [Strand]) -> Bool {
   }
 }
 
-// The ticket's rule, in millimetres.
+// Whether two spots are over 2 m apart, in millimetres. The claims use this and not `is_gap`, so
+// that a slip in one can't change both.
 pub spec fn are_apart(one: Spot, other: Spot) -> Bool {
   (one.east - other.east) * (one.east - other.east)
       + (one.north - other.north) * (one.north - other.north)
