@@ -4,6 +4,10 @@ import json
 import test_tabs { BrowserTab, css, open_tab }
 import ./rules/study { Study }
 
+// Two routes that are 30 m apart, so that all they share is a bridge.
+pub const bridge_main = "0,0 / 500,0,Victoria Bridge / 1000,0"
+pub const bridge_backup = "0,30 / 500,30,Vic Br / 1000,30"
+
 // Two routes in degrees, which share one stretch.
 pub const main_rows = "51.49,-0.11 / 51.5,-0.11 / 51.5,-0.08"
 pub const backup_rows = "51.505,-0.1 / 51.5001,-0.1 / 51.5001,-0.09 / 51.505,-0.09"
@@ -129,12 +133,24 @@ pub fn confirm_risk(tab: BrowserTab, number: Int, note: Str = "") {
   tab.click("Confirm as shared")
 }
 
+// The name and the text of the file that this item of the Export menu gives.
+pub fn export(tab: BrowserTab, item: Str) -> (Text, Text) {
+  choose_from(tab, "Export", item)
+  file = tab.downloads().last() else panic("nothing was downloaded")
+  (file.name, file.body.utf8_lossy())
+}
+
 pub fn headline(tab: BrowserTab) -> Text { tab.texts(css(".summary h2")).join("") }
 
 // The metres shared, the metres unknown and the risks left.
 pub fn figures(tab: BrowserTab) -> List<Text> { tab.texts(css(".summary dd")) }
 
 pub fn states(tab: BrowserTab) -> List<Text> { tab.texts(css(".risk .state")) }
+
+// One column of the table of offers. The first row is for the routes as they are.
+pub fn offer_column(tab: BrowserTab, number: Int) -> List<Text> {
+  tab.texts(css(".offers td:nth-child({number})"))
+}
 
 // Where each of the main route's points is, as Routes shows it.
 pub fn positions(tab: BrowserTab) -> List<Text> { tab.texts(css(".side-main .stop small")) }

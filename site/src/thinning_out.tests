@@ -1,6 +1,7 @@
 import test_tabs { BrowserTab, css, open_tab }
 import ./driving {
-  clear_risk, figures, new_study, open_study, paste_offer, positions, states, use_route_file,
+  clear_risk, figures, new_study, offer_column, open_study, paste_offer, positions, set_reach,
+  states, use_route_file,
 }
 import ./rules/map_file/samples { geojson_line }
 
@@ -13,6 +14,7 @@ fn points(tab: BrowserTab, side: Str = "main") -> Text {
 
 fn thin_out(tab: BrowserTab, side: Str = "main") { tab.click("Thin out the {side} route") }
 
+const street = "0,0 / 100,0 / 200,0 / 300,0 / 400,0 / 500,0 / 600,0 / 700,0 / 800,0"
 const wobbly = "0,0 / 100,1 / 200,-1 / 300,0 / 400,1 / 500,0 / 500,100 / 501,200 / 500,300"
 
 test "thinning says what it removed, and one Undo brings it all back, even after a second press" {
@@ -96,10 +98,7 @@ test "a cleared stretch is still cleared with its note, also after a reload" {
 }
 
 test "a note with no verdict is still there" {
-  tab = open_study(
-    "0,0 / 100,0 / 200,0 / 300,0 / 400,0 / 500,0 / 600,0 / 700,0 / 800,0",
-    "330,300 / 330,10 / 470,10 / 470,300",
-  )
+  tab = open_study(street, "330,300 / 330,10 / 470,10 / 470,300")
   tab.click("Risk 1")
   tab.type("What the carriers said", "Waiting for a plan")
   tab.click("Routes")
@@ -107,6 +106,19 @@ test "a note with no verdict is still there" {
   expect points(tab) == "0,0 / 300,0 / 400,0 / 500,0 / 800,0"
   tab.click("Risk 1")
   expect tab.value("What the carriers said") == "Waiting for a plan"
+}
+
+test "a clearance that today's reach hides is still there when that's set back" {
+  tab = open_study(street, "330,300 / 330,10 / 470,10 / 470,300")
+  clear_risk(tab, 1)
+  set_reach(tab, 5)
+  expect figures(tab)[2] == "0 of 0"
+  thin_out(tab)
+  expect points(tab) == "0,0 / 300,0 / 400,0 / 500,0 / 800,0"
+  set_reach(tab, 20)
+  tab.click("Risks")
+  expect states(tab) == ["Cleared"]
+  expect tab.texts(css(".risk .what small")) == ["Close together for 174 m"]
 }
 
 test "an offer keeps its points, and can be taken after its route is thinned" {
@@ -145,12 +157,12 @@ test "nor what an offer would leave, so that it becomes the best" {
   tab.click("Routes")
   thin_out(tab)
   tab.click("Detours")
-  expect is_between(tab.texts(css(".offers td:nth-child(2)"))[1], 792, 832)
+  expect is_between(offer_column(tab, 2)[1], 792, 832)
   expect not tab.is_visible("Best")
 }
 
 test "a straight street beside the other route still becomes one segment" {
-  tab = open_study(List.filled_by(9, i => "{i * 100},0").join(" / "), "0,10 / 800,10")
+  tab = open_study(street, "0,10 / 800,10")
   thin_out(tab)
   expect points(tab) == "0,0 / 800,0" and figures(tab)[0] == "800 m"
 }

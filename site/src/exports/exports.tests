@@ -1,18 +1,12 @@
 import csv
 import test_tabs { BrowserTab, css, open_tab }
 import ../driving {
-  backup_rows, choose_from, clear_risk, confirm_risk, enter, is_near, main_rows, new_study,
-  open_study, paste_route, set_reach,
+  backup_rows, clear_risk, confirm_risk, enter, export, is_near, main_rows, new_study, open_study,
+  paste_route, set_reach,
 }
 import ../rules/map_file/tags
 
 with test_tabs
-
-fn export(tab: BrowserTab, item: Str) -> (Text, Text) {
-  choose_from(tab, "Export", item)
-  file = tab.downloads().last() else panic("nothing was downloaded")
-  (file.name, file.body.utf8_lossy())
-}
 
 test "the spreadsheet has every risk that isn't cleared, even while a detour is being tried" {
   tab = open_tab("/")

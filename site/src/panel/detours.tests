@@ -1,7 +1,8 @@
 import test_tabs { BrowserTab, css, open_tab, role }
 import ../driving {
-  as_typed, clear_risk, click_at, confirm_risk, enter, figures, open_stored, open_study,
-  paste_offer, paste_route, states,
+  as_typed, bridge_backup, bridge_main, clear_risk, click_at, confirm_risk, enter, figures,
+  headline, offer_column, open_stored, open_study, paste_offer, paste_route, refusal, states,
+  use_rows,
 }
 import ../rules/helpers { hiding, through }
 import ../rules/path { Path }
@@ -10,18 +11,14 @@ import ../rules/study { Study }
 
 with test_tabs
 
-fn column(tab: BrowserTab, number: Int) -> List<Text> {
-  tab.texts(css(".offers td:nth-child({number})"))
-}
-
 test "each offer's row says what it would leave" {
   tab = open_tab("/")
   tab.click("Detours")
   expect tab.texts(css(".offers .row-link"))
     == ["As it is now", "Ferry Tunnel", "Partner network", "Swing Bridge"]
-  expect column(tab, 2) == ["772 m", "40 m", "40 m", "0 m"]
-  expect column(tab, 3) == ["616 m", "616 m", "1,463 m", "616 m"]
-  expect column(tab, 4) == ["5", "3", "4", "2"]
+  expect offer_column(tab, 2) == ["772 m", "40 m", "40 m", "0 m"]
+  expect offer_column(tab, 3) == ["616 m", "616 m", "1,463 m", "616 m"]
+  expect offer_column(tab, 4) == ["5", "3", "4", "2"]
   expect tab.has_text(css("td:has(.badge)"), "Swing Bridge")
     and tab.count(css(".offers .badge")) == 1
 }
@@ -49,9 +46,9 @@ fn hidden_crossing() -> Path { hiding(through([(0, 0), (400, 0)]), 0) }
 
 test "an undisclosed offer keeps its figures, but isn't best, even when it's the only one" {
   tab = open_upriver(hidden_crossing())
-  expect column(tab, 2) == ["2,440 m", "0 m", "880 m"]
-  expect column(tab, 3) == ["0 m", "400 m", "0 m"]
-  expect column(tab, 4) == ["1", "3", "2"]
+  expect offer_column(tab, 2) == ["2,440 m", "0 m", "880 m"]
+  expect offer_column(tab, 3) == ["0 m", "400 m", "0 m"]
+  expect offer_column(tab, 4) == ["1", "3", "2"]
   expect offers_saying(tab, "Best") == ["Detour 2"]
   expect offers_saying(tab, "Path undisclosed") == ["Detour 1"]
   tab.click("Detour 2")
@@ -61,7 +58,7 @@ test "an undisclosed offer keeps its figures, but isn't best, even when it's the
 
 test "an offer that's only partly undisclosed isn't best either" {
   tab = open_upriver(hiding(through([(0, 0), (200, 0), (400, 0)]), 1))
-  expect [2, 3, 4].map(number => column(tab, number)[1]) == ["0 m", "200 m", "3"]
+  expect [2, 3, 4].map(number => offer_column(tab, number)[1]) == ["0 m", "200 m", "3"]
   expect offers_saying(tab, "Best") == ["Detour 2"]
   expect offers_saying(tab, "Path undisclosed") == ["Detour 1"]
 }
@@ -72,7 +69,7 @@ test "an offer can be best once its path is disclosed" {
   tab.click("Its points and segments")
   tab.click(css(".offer .segment button"))
   tab.click("Path undisclosed")
-  expect [2, 3, 4].map(number => column(tab, number)[1]) == ["0 m", "0 m", "2"]
+  expect [2, 3, 4].map(number => offer_column(tab, number)[1]) == ["0 m", "0 m", "2"]
   expect offers_saying(tab, "Best") == ["Detour 1"]
   expect offers_saying(tab, "Path undisclosed").is_empty()
 }
@@ -170,9 +167,9 @@ test "a detour whose end is off its route says so, until the end is dragged back
   end = tab.bounding_boxes(css(".handles circle"))[0]
   (x, y) = (end.x - map.x + 3.0, end.y - map.y + 3.0)
   drag(tab, x, y, y + 60.0)
-  expect tab.is_disabled("Take this detour") and column(tab, 2)[2] == "–"
+  expect tab.is_disabled("Take this detour") and offer_column(tab, 2)[2] == "–"
   drag(tab, x, y + 60.0, y + 4.0)
-  expect not tab.is_disabled("Take this detour") and column(tab, 3)[2] == "1,463 m"
+  expect not tab.is_disabled("Take this detour") and offer_column(tab, 3)[2] == "1,463 m"
 }
 
 fn drag(tab: BrowserTab, x: F64, from_y: F64, to_y: F64) {
@@ -207,7 +204,7 @@ fn open_spur(offer: Str) -> BrowserTab {
 
 // The metres shared and the risks left, as it is now and with the offer that was added last.
 fn now_and_offered(tab: BrowserTab) -> List<Text> {
-  (shared, risks) = (column(tab, 2), column(tab, 4))
+  (shared, risks) = (offer_column(tab, 2), offer_column(tab, 4))
   [shared[0], risks[0], shared[shared.size - 1], risks[risks.size - 1]]
 }
 
@@ -231,7 +228,7 @@ test "an offer that starts before a spur drops it, and is best" {
 
 // Both routes cross one bridge, which is confirmed, and the backup has one offer.
 fn open_bridge(offer: Str) -> BrowserTab {
-  tab = open_study("0,0 / 500,0,Victoria Bridge / 1000,0", "0,30 / 500,30,Vic Br / 1000,30")
+  tab = open_study(bridge_main, bridge_backup)
   confirm_risk(tab, 1)
   paste_offer(tab, offer)
   tab
@@ -267,4 +264,37 @@ test "an offer that goes round the bridge leaves it behind, and is best" {
   expect now_and_offered(tab) == ["100 m", "1", "0 m", "0"]
   expect offers_saying(tab, "Best") == ["Detour 1"]
   expect take_offer(tab) == "0,30 / 300,30 / 500,200 / 700,30 / 1000,30"
+}
+
+test "an offer's end may be 2.2 m off its route, since that rounds to 2 m, but not 2.8 m" {
+  tab = open_study("0,500 / 1000,500", "0,0 / 1000,0")
+  paste_offer(tab, "500,0 / 700,-100 / 1002,2")
+  expect refusal(tab) == "The first and last rows have to be two different points on the route."
+  use_rows(tab, "500,0 / 700,-100 / 1002,1")
+  expect take_offer(tab) == "0,0 / 500,0 / 700,-100 / 1002,1 / 1000,0"
+}
+
+test "a site stays on an offer that passes it at 2 m, but not at 2.2 m" {
+  (east, site, left, best) =
+    each((501, "", "0 m", "Detour 1"), (500, ",Vic Br,bridge,100", "100 m", ""))
+  tab = open_study(bridge_main, bridge_backup)
+  paste_offer(tab, "300,30 / 300,200 / {east},32 / 700,200 / 700,30")
+  expect offer_column(tab, 2) == ["100 m", left] and offers_saying(tab, "Best").join("") == best
+  expect take_offer(tab) == "0,30 / 300,30 / 300,200 / {east},32{site} / 700,200 / 700,30 / 1000,30"
+}
+
+test "an offer that runs backwards keeps the site on its disclosed segment" {
+  tab = open_study(bridge_main, bridge_backup)
+  paste_offer(tab, "700,30 / 600,30,undisclosed / 300,30")
+  expect figures(tab) == ["100 m", "128 m", "2 of 2"] and offers_saying(tab, "Best").is_empty()
+  expect take_offer(tab)
+    == "0,30 / 300,30 / 500,30,Vic Br,bridge,100 / 600,30 / 700,30,undisclosed / 1000,30"
+}
+
+test "an undisclosed segment takes no site, but doesn't make the routes separate" {
+  tab = open_study(bridge_main, bridge_backup)
+  paste_offer(tab, "300,30 / 700,30,undisclosed")
+  expect figures(tab)[..2] == ["0 m", "438 m"] and offers_saying(tab, "Best").is_empty()
+  expect take_offer(tab) == "0,30 / 300,30 / 700,30,undisclosed / 1000,30"
+  expect headline(tab) == "Not shown to be separate"
 }

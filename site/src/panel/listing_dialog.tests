@@ -1,5 +1,7 @@
 import test_tabs { BrowserTab, css, open_tab, wait }
-import ../driving { agree, as_typed, figures, paste_offer, paste_route, positions, use_rows }
+import ../driving {
+  agree, as_typed, figures, open_study, paste_offer, paste_route, positions, refusal, use_rows,
+}
 
 with test_tabs
 
@@ -85,4 +87,13 @@ test "a list with a blank east or north is refused at that line, and the route i
       expect positions(tab) == before
     }
   }
+}
+
+test "a list in degrees that's refused leaves the study free to be in metres" {
+  tab = open_study("51.5,-0.1 / 51.5,,12")
+  expect refusal(tab) == "Line 2 has a blank second cell."
+  use_rows(tab, "East,North / 0,0 / 300,400")
+  expect tab.texts(css("section.side-main h3 small")) == ["500 m"]
+  paste_route(tab, "backup", "Latitude,Longitude / 51,0 / 52,0")
+  expect refusal(tab).contains("start a new study")
 }

@@ -1,6 +1,6 @@
 import test_tabs { css, open_tab }
 import ../driving {
-  agree, clear_risk, confirm_risk, figures, open_study, paste_route, set_reach, states,
+  agree, bridge_main, clear_risk, confirm_risk, figures, open_study, paste_route, set_reach, states,
 }
 
 with test_tabs
@@ -75,12 +75,10 @@ fn risks_of(main: Str, backup: Str) -> List<Text> {
   tab.texts(css(".risk strong, .risk small"))
 }
 
-const over_victoria_bridge = "0,0 / 500,0,Victoria Bridge / 1000,0"
-
 test "one name is paired up to 250 m, though the carriers give it different kinds" {
   (north, expected) = each((250, "Victoria Bridge / Vic Br; Site on both routes, 100 m"), (251, ""))
   backup = "0,{north} / 500,{north},Vic Br,building / 1000,{north}"
-  expect risks_of(over_victoria_bridge, backup).join("; ") == expected
+  expect risks_of(bridge_main, backup).join("; ") == expected
 }
 
 test "an exchange with \"bridge\" in its name is paired as the building that it is" {
@@ -89,7 +87,7 @@ test "an exchange with \"bridge\" in its name is paired as the building that it 
 }
 
 test "a bridge that one carrier abbreviates is paired as a bridge" {
-  expect risks_of(over_victoria_bridge, "0,70 / 500,70,Vic Br / 1000,70")
+  expect risks_of(bridge_main, "0,70 / 500,70,Vic Br / 1000,70")
     == ["Victoria Bridge / Vic Br", "Bridge on both routes, 100 m"]
 }
 

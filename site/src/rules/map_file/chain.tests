@@ -48,7 +48,9 @@ fn apart(one: Spot, other: Spot) -> Int {
   (one.east - other.east).pow(2) + (one.north - other.north).pow(2)
 }
 
-test "each line that's added has the nearest end, and is the earliest of equals" (strokes: [Stroke; 6]) {
+test "each line that's added has the nearest end, and is the earliest of equals" (
+  strokes: [Stroke; 6],
+) {
   strands = List.filled_by(6, i => {
     ends = [strokes[i].from, strokes[i].to].map(((east, north)) => (east * 1500, north * 1500))
     strand(i, ends, strokes[i].is_disclosed)
