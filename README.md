@@ -152,16 +152,16 @@ reach of one accident, which is a distance that you set. Three limits apply to a
 - **Each point that a press of "Thin out" removes is within 2 m of the segment that took its place.**
   After a second press, a point that went in the first may be further off. No end, site or
   undisclosed segment is lost, no point is moved or added, and the other route and the offers keep
-  all their points (thinning.stet, housekeeping.stet). That it removes all that it should, as on a
+  all their points (straightening.stet, thin_out.stet). That it removes all that it should, as on a
   straight street, is only tested.
 - **Thinning makes no answer lapse.** Every confirmed or cleared risk keeps its verdict and its note,
   and an offer that could be taken still can. Each place that had a risk still has one of that kind,
   and no other place gains one. The page checks this on every press, and keeps more points until it's
-  so (housekeeping.stet). It's only tested that no risk splits or merges, and that reminders of
+  so (thin_out.stet). It's only tested that no risk splits or merges, and that reminders of
   lapsed answers stay, as do the notes with no verdict on the risks that are listed at the time.
 - **A press of "Thin out" never moves a stretch's end over 10 m, on either route, or changes which
   offers are "Best".** That goes for the stretches that each offer would leave too, and none comes or
-  goes. This is checked on every press as well (housekeeping.stet, extents.stet). Finding where an
+  goes. This is checked on every press as well (thin_out.stet, extents.stet). Finding where an
   end is on the ground is only tested.
 
 The tests also check the geometry against a walk along generated routes, and degrees against
@@ -293,7 +293,7 @@ more for each offer. It can take over 30 if the routes graze each other in a tho
 
 In site/src, rules/ has no vars or views, and rules/proofs/ has its longer proofs. Every rule works
 in whole metres on a flat grid, and rules/globe.stet goes between that and degrees. rules/map_file/
-turns a file into a route. rules/thinning.stet picks the points to keep, and rules/housekeeping.stet
+turns a file into a route. rules/straightening.stet picks the points to keep, and rules/thinning/
 sees that the study's work and its figures survive. desk.stet holds the study and its history, and
 map/, strip/, panel/ and exports/ show it.
 

@@ -3,8 +3,8 @@ import icons { Icon }
 import widgets/toasts
 import ../attention
 import ../desk
-import ../rules/housekeeping { thinned }
 import ../rules/sides { Side }
+import ../rules/thinning/thin_out { thinned }
 import ../rules/wording { metres }
 import ./answer { has_draft }
 import ./listing_dialog { ListingDialog }

@@ -6,7 +6,7 @@ import ./geometry { Point, Segment, Span }
 import ./nearness { part_near }
 import ./path { Leg, Path, Stop, end_to_end, trace_along }
 import ./sides { Both, Side }
-import ./thinning { keeping, stops_to_keep }
+import ./straightening { keeping, stops_to_keep }
 
 part proofs/encounters
 

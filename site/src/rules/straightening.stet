@@ -1,9 +1,10 @@
-// Choosing which of a route's stops to keep, so that the rest are nearly in line between them.
+// Choosing which of a line's stops to keep, so that the rest are nearly in line between them. It
+// only knows geometry. thinning/ applies it to a study.
 import ./closeness { Share, is_in_circle, is_within }
 import ./geometry { Point, Segment }
 import ./path { Path }
 
-part proofs/thinning
+part proofs/straightening
 
 // How far a stop may be from the segment that takes its place, in metres.
 const tolerance = 2

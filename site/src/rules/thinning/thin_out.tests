@@ -1,8 +1,8 @@
-import ./geometry { Coordinate }
-import ./helpers { hiding, naming, reply, through }
-import ./path { Stop }
-import ./review { Verdict }
-import ./thinning { keeping, stops_to_keep }
+import ../geometry { Coordinate }
+import ../helpers { hiding, naming, reply, through }
+import ../path { Stop }
+import ../review { Verdict }
+import ../straightening { keeping, stops_to_keep }
 
 fn study_of(main: Path, backup: Path) -> Study { Study.of(Both { main, backup }) }
 

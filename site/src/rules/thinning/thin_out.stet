@@ -1,17 +1,17 @@
 // Thinning one of a study's routes without disturbing the work that rests on it.
-import ./assessment { Risk, assess }
-import ./comparison { compare }
-import ./detour { joins }
+import ../assessment { Risk, assess }
+import ../comparison { compare }
+import ../detour { joins }
+import ../finding { Basis }
+import ../geometry { Point, Segment }
+import ../path { Path }
+import ../review { Review, is_on }
+import ../sides { Both, Side }
+import ../straightening { is_fair_choice, keeping, must_stay, segment_stays, stops_to_keep }
+import ../study { Study }
 import ./extents { Extent, are_same_stretches, changed_risks, extents_of, moved_stretches }
-import ./finding { Basis }
-import ./geometry { Point, Segment }
-import ./path { Path }
-import ./review { Review, is_on }
-import ./sides { Both, Side }
-import ./study { Study }
-import ./thinning { is_fair_choice, keeping, must_stay, segment_stays, stops_to_keep }
 
-part proofs/housekeeping
+part proofs/thin_out
 
 // The risks as they were before thinning, at one reach.
 data Baseline { reach: Int, risks: List<Risk>, extents: List<Extent> }

@@ -1,10 +1,10 @@
 // Where risks begin and end on the ground, so that two drawings of a study can be compared.
-import ./assessment { Risk }
-import ./closeness { is_within }
-import ./finding { Kind }
-import ./geometry { Point, Segment }
-import ./path { Path, point_along }
-import ./sides { Both, Side }
+import ../assessment { Risk }
+import ../closeness { is_within }
+import ../finding { Kind }
+import ../geometry { Point, Segment }
+import ../path { Path, point_along }
+import ../sides { Both, Side }
 
 // How far a stretch's end may move, in metres. The rule is 10 m, and this leaves room for the two
 // places' being rounded to the grid.

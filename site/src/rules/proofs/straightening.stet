@@ -1,5 +1,5 @@
 // Why no stop goes that's far from its segment, or that has to stay.
-part of thinning
+part of straightening
 
 spec fn can_skip(route: Path, pinned: Set<Size>, first: Size, last: Size) -> Bool {
   is_shortcut(route, first, last)

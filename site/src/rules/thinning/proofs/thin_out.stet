@@ -1,5 +1,5 @@
 // Why thinning makes no answer lapse.
-part of housekeeping
+part of thin_out
 
 // Both ends of each segment are pinned if an answer that hasn't lapsed rests on it.
 spec fn pins_answers(review: Review, side: Side, pinned: Set<Size>) -> Bool {
