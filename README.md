@@ -127,7 +127,7 @@ reach of one accident, which is a distance that you set. Three limits apply to a
   only tested.
 - **A site that a detour's disclosed path still passes is never lost,** unless another site has its
   place. If a disclosed segment of the offer comes within 2 m of it, it stays where it is, or there's
-  a site at its place on the offer (detour.stet, passing.stet). Which place is nearest is only
+  a site at its place on the offer (detour.stet, kept_sites.stet). Which place is nearest is only
   tested, as is that a site further off goes.
 - **An offer with any undisclosed segment of its own is never "Best",** and has no bearing on which
   other offer is. The rest are ranked against each other and against doing nothing

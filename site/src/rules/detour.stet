@@ -1,7 +1,7 @@
 // A carrier's offer to take part of its route another way.
 import json { Json }
 import ./geometry { Point, Segment }
-import ./passing { Landing, bent_at, goes_by, has_site_at, is_piece_of, landings_of, settle }
+import ./kept_sites { KeptSite, bent_at, goes_by, has_site_at, is_piece_of, kept_sites_of, settle }
 import ./path { Leg, Pass, Path, Stop }
 import ./sides { Side }
 
@@ -42,15 +42,15 @@ fn replaced(route: Path, cut: Cut, detour: Path) -> Path {
   claim result.segments().ends_with(was[cut.rejoins.segment + 1..])
   claim every stop in route.stops { keeps_site(stop, detour, result) }
 
-  landings = landings_of(route.stops[cut.leaves.segment + 1..cut.rejoins.segment + 1], detour)
-  way = way_from(cut.leaves.point, detour, landings)
-  join(up_to(route, cut.leaves), way, onward_from(route, cut.rejoins), landings)
+  sites = kept_sites_of(route.stops[cut.leaves.segment + 1..cut.rejoins.segment + 1], detour)
+  way = way_from(cut.leaves.point, detour, sites)
+  join(up_to(route, cut.leaves), way, onward_from(route, cut.rejoins), sites)
 }
 
-// The detour as the route will run along it, with a stop at each landing.
-fn way_from(junction: Point, detour: Path, landings: [Landing]) -> Path {
+// The detour as the route will run along it, with a stop for each site that it keeps.
+fn way_from(junction: Point, detour: Path, sites: [KeptSite]) -> Path {
   proved require detour.is_drawn()
-  proved require every landing in landings { landing.is_on(detour.segments()) }
+  proved require every kept in sites { kept.is_on(detour.segments()) }
   claim result.ends()
     == if detour.stops[0].at == junction { detour.ends() } else { detour.ends().reversed() }
   claim every segment in result.segments() {
@@ -61,7 +61,7 @@ fn way_from(junction: Point, detour: Path, landings: [Landing]) -> Path {
     any segment in result.segments() { comes_from(segment, offered) }
   }
 
-  bent = bent_at(detour, landings)
+  bent = bent_at(detour, sites)
   if detour.stops[0].at == junction { bent } else { backwards(bent) }
 }
 
@@ -195,22 +195,22 @@ fn onward_from(route: Path, pass: Pass) -> Path {
   Path { stops: if kept[0].at == pass.point { kept } else { [Stop { at: pass.point }] + kept } }
 }
 
-// The route keeps its own stops at the two ends, since they may be named sites. The landings' sites
+// The route keeps its own stops at the two ends, since they may be named sites. The kept sites
 // go on those and on the way between them, and never on another pass of the route.
-fn join(before: Path, way: Path, after: Path, landings: [Landing]) -> Path {
+fn join(before: Path, way: Path, after: Path, sites: [KeptSite]) -> Path {
   proved require way.is_drawn()
   proved require before.stops.last()?.at == way.ends()[0]
     and after.stops.first()?.at == way.ends()[1]
   claim result.segments() == before.segments() + way.segments() + after.segments()
   claim result.ends() == [before.stops[0].at, after.stops[after.stops.size - 1].at]
   claim every stop in before.stops + after.stops { stop.site is none or has_site(result, stop) }
-  claim every landing in landings { has_site_at(result.stops, landing.at) }
+  claim every kept in sites { has_site_at(result.stops, kept.at) }
 
   end = way.stops.size - 1
   arrival = Stop { ..after.stops[0], is_disclosed: way.stops[end].is_disclosed }
   junction = before.stops.size - 1
   var middle = before.stops[junction..] + way.stops[1..end] + [arrival]
-  settle(edit middle, landings)
+  settle(edit middle, sites)
   Path { stops: before.stops[..junction] + middle + after.stops[1..] }
 }
 

@@ -8,9 +8,9 @@ import ./path { Path, Site, Stop }
 const tolerance = 2
 
 // A site that moves from where it `was` to the nearest place on this segment of the detour.
-pub data Landing { site: Site, was: Point, segment: Size, at: Point }
+pub data KeptSite { site: Site, was: Point, segment: Size, at: Point }
 
-pub spec fn Landing.is_on(self, segments: [Segment]) -> Bool {
+pub spec fn KeptSite.is_on(self, segments: [Segment]) -> Bool {
   @segment < segments.size
     and segments[@segment].is_disclosed
     and @at == segments[@segment].nearest_to(@was)
@@ -21,24 +21,24 @@ pub spec fn goes_by(segment: Segment, point: Point) -> Bool {
 }
 
 // Where these stops' sites go. The nearest come first, so a site keeps a place that it already had.
-pub fn landings_of(bypassed: [Stop], detour: Path) -> List<Landing> {
-  claim every landing in result { landing.is_on(detour.segments()) }
+pub fn kept_sites_of(bypassed: [Stop], detour: Path) -> List<KeptSite> {
+  claim every kept in result { kept.is_on(detour.segments()) }
   claim every stop in bypassed {
     if stop.site is not none and any offered in detour.segments() { goes_by(offered, stop.at) } {
-      any landing in result { landing.site == stop.site and landing.was == stop.at }
+      any kept in result { kept.site == stop.site and kept.was == stop.at }
     }
   }
 
   segments = detour.segments()
   bypassed
-    .filter_map(stop => landing_of(stop, segments))
-    .sorted_by(landing => segments[landing.segment].gap_to(landing.was))
+    .filter_map(stop => kept_site_of(stop, segments))
+    .sorted_by(kept => segments[kept.segment].gap_to(kept.was))
 }
 
 // An undisclosed segment takes no site, since its straight line is only a placeholder.
-fn landing_of(stop: Stop, segments: [Segment]) -> Landing? {
-  claim if result is some(landing) {
-    landing.is_on(segments) and landing.site == stop.site and landing.was == stop.at
+fn kept_site_of(stop: Stop, segments: [Segment]) -> KeptSite? {
+  claim if result is some(kept) {
+    kept.is_on(segments) and kept.site == stop.site and kept.was == stop.at
   }
 
   claim if result is none and stop.site is not none {
@@ -54,7 +54,7 @@ fn landing_of(stop: Stop, segments: [Segment]) -> Landing? {
   }
 
   nearest = try near.min_by(i => segments[i].gap_to(stop.at))
-  Landing { site, was: stop.at, segment: nearest, at: segments[nearest].nearest_to(stop.at) }
+  KeptSite { site, was: stop.at, segment: nearest, at: segments[nearest].nearest_to(stop.at) }
 }
 
 // It's all of `offered`, or both are disclosed and it goes between two places on that.
@@ -72,10 +72,10 @@ spec fn is_place_on(segment: Segment, place: Point) -> Bool {
     or any point: Point { place == segment.nearest_to(point) }
 }
 
-// The detour with a stop at each landing.
-pub fn bent_at(detour: Path, landings: [Landing]) -> Path {
+// The detour with a stop for each site that it keeps.
+pub fn bent_at(detour: Path, sites: [KeptSite]) -> Path {
   proved require detour.is_drawn()
-  proved require every landing in landings { landing.is_on(detour.segments()) }
+  proved require every kept in sites { kept.is_on(detour.segments()) }
   claim result.is_drawn() and result.ends() == detour.ends()
   claim every segment in result.segments() {
     any offered in detour.segments() { is_piece_of(segment, offered) }
@@ -94,7 +94,7 @@ pub fn bent_at(detour: Path, landings: [Landing]) -> Path {
       any piece in bent.segments() { is_piece_of(piece, offered) }
     }
 
-    places = landings.filter(it => it.segment == i).map(it => it.at)
+    places = sites.filter(it => it.segment == i).map(it => it.at)
     bent = continued(bent, segment, places.sorted_by(at => segment.ahead(at)), detour.stops[i + 1])
   }
 
@@ -130,20 +130,20 @@ pub spec fn has_site_at(stops: [Stop], point: Point) -> Bool {
 }
 
 // Puts each site on its stop, unless that place has a site already.
-pub fn settle(edit stops: [Stop], landings: [Landing]) {
-  claim every landing in landings { has_site_at(stops, landing.at) }
+pub fn settle(edit stops: [Stop], sites: [KeptSite]) {
+  claim every kept in sites { has_site_at(stops, kept.at) }
 
-  // All that changes is that a stop with no site gets one that has landed there.
+  // All that changes is that a stop with no site gets one that has moved there.
   claim every i, before in old stops {
     stops[i] == before
-      or (before.site is none and any landing in landings {
-        landing.at == before.at and stops[i] == Stop { ..before, site: landing.site }
+      or (before.site is none and any kept in sites {
+        kept.at == before.at and stops[i] == Stop { ..before, site: kept.site }
       })
   }
 
-  for landing in landings {
-    if stops.any(stop => stop.at == landing.at and stop.site is not none) { continue }
-    index = stops.find_where(stop => stop.at == landing.at) else panic("the detour was bent there")
-    stops[index].site = landing.site
+  for kept in sites {
+    if stops.any(stop => stop.at == kept.at and stop.site is not none) { continue }
+    index = stops.find_where(stop => stop.at == kept.at) else panic("the detour was bent there")
+    stops[index].site = kept.site
   }
 }
