@@ -2,6 +2,7 @@
 import ../attention
 import ../desk
 import ../rules/geometry { Point }
+import ../rules/passing { passes }
 import ../rules/path { Path, Stop }
 import ../rules/sides { Side }
 import ./viewport
@@ -55,7 +56,7 @@ pub fn extend_route(drawn: Side, at: Point) {
 
 // A detour begins with a click on its route, and ends with the next one there.
 pub fn extend_detour(drawn: Side, at: Point) {
-  is_on_route = desk.study.route(drawn).passes(at)
+  is_on_route = passes(desk.study.route(drawn), at)
   start = @unfinished.stops.first()?.at
   if at == start or at == @loose_end or (start is none and not is_on_route) { return }
   if not desk.study.has_room_for(at) { return desk.refuse_far_point() }

@@ -2,7 +2,8 @@
 import json { Json }
 import ./geometry { Point, Segment }
 import ./kept_sites { KeptSite, bent_at, goes_by, has_site_at, is_piece_of, kept_sites_of, settle }
-import ./path { Leg, Pass, Path, Stop }
+import ./passing { Pass, passes, passes_of }
+import ./path { Leg, Path, Stop }
 import ./sides { Side }
 
 pub type Price = Int where 0 <= it <= 1_000_000_000, "Enter a whole amount, with no currency sign."
@@ -68,7 +69,7 @@ fn way_from(junction: Point, detour: Path, sites: [KeptSite]) -> Path {
 // Whether the detour has two different ends, and the route passes both.
 pub spec fn joins(route: Path, detour: Path) -> Bool {
   [start, end] = detour.ends() else return false
-  start != end and route.passes(start) and route.passes(end)
+  start != end and passes(route, start) and passes(route, end)
 }
 
 // The part of a route between two passes. It begins `from` metres along the route.
@@ -77,8 +78,8 @@ data Cut { leaves: Pass, rejoins: Pass, from: Int, length: Int }
 fn shortest_cut(route: Path, start: Point, end: Point) -> Cut? {
   claim if result is some(cut) { is_shortest(cut, route, start, end) }
 
-  (legs, at_end) = (route.legs(), route.passes_of(end))
-  cuts = route.passes_of(start).flat_map(one => at_end.map(other => between(legs, one, other)))
+  (legs, at_end) = (route.legs(), passes_of(route, end))
+  cuts = passes_of(route, start).flat_map(one => at_end.map(other => between(legs, one, other)))
 
   // A stop is passed by two segments. The cut that has fewer segments leaves the stop on the route.
   cuts.min_by(cut => (cut.length, cut.from, cut.rejoins.segment - cut.leaves.segment))
@@ -116,11 +117,11 @@ spec fn keeps_all_it_can(route: Path, detour: Path, spliced: Path) -> Bool {
 
 // It's between a pass of each point. No other such cut is shorter, or as short and earlier.
 spec fn is_shortest(cut: Cut, route: Path, start: Point, end: Point) -> Bool {
-  (any one in route.passes_of(start) {
-    any other in route.passes_of(end) { cut == between(route.legs(), one, other) }
+  (any one in passes_of(route, start) {
+    any other in passes_of(route, end) { cut == between(route.legs(), one, other) }
   })
-    and every one in route.passes_of(start) {
-      every other in route.passes_of(end) {
+    and every one in passes_of(route, start) {
+      every other in passes_of(route, end) {
         spec rival = between(route.legs(), one, other)
         (cut.length, cut.from) <= (rival.length, rival.from)
       }

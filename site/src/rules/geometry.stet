@@ -84,7 +84,8 @@ pub fn Segment.nearest_to(self, point: Point) -> Point {
   @point_at((F64(@ahead(point)) / F64(@length_squared())).clamp(0.0, 1.0))
 }
 
-// How far `point` is from the segment, with nothing rounded to the grid.
+// How far `point` is from the segment, with nothing rounded to the grid. It's a float, so it's for
+// telling which is nearer. `passing.comes_within` tests a limit.
 pub fn Segment.gap_to(self, point: Point) -> F64 {
   (ahead, end) = (@ahead(point), @length_squared())
   if 0 < ahead < end { return F64(@left(point).abs()) / F64(end).sqrt() }

@@ -1,11 +1,11 @@
 // Keeping the sites that a detour still goes through, though its offer doesn't name them.
 import ./closeness { Share, is_in_circle }
 import ./geometry { Point, Segment }
-import ./nearness { part_around }
+import ./passing { comes_within }
 import ./path { Path, Site, Stop }
 
 // How near a detour has to come to a site for that to stay, in metres.
-const tolerance = 2
+const widest_miss = 2
 
 // A site that moves from where it `was` to the nearest place on this segment of the detour.
 pub data KeptSite { site: Site, was: Point, segment: Size, at: Point }
@@ -48,9 +48,7 @@ fn kept_site_of(stop: Stop, segments: [Segment]) -> KeptSite? {
   site = try stop.site
   var near = List<Size>()
   for i, segment in segments {
-    if segment.is_disclosed and part_around(segment, stop.at, tolerance) is not none {
-      near.push(i)
-    }
+    if segment.is_disclosed and comes_within(segment, stop.at, widest_miss) { near.push(i) }
   }
 
   nearest = try near.min_by(i => segments[i].gap_to(stop.at))

@@ -71,31 +71,6 @@ pub fn Path.ends(self) -> List<Point> {
   if @is_drawn() { [@stops[0].at, @stops[@stops.size - 1].at] } else { [] }
 }
 
-// A segment that goes by `point`, and where on it that is.
-pub data Pass { point: Point, segment: Size, at: Point }
-
-// Each time that the path goes by a point, with or without a stop there. At a stop, both of its
-// segments count. The slack allows for points' being rounded to the grid.
-pub fn Path.passes_of(self, point: Point) -> List<Pass> {
-  claim every pass in result { pass.point == point and pass.segment + 1 < @stops.size }
-
-  nearest = @segments().map(segment => segment.nearest_to(point))
-  gaps = nearest.map(at => Segment { from: point, to: at }.length_squared())
-  var found = List<Pass>()
-  for i, at in nearest {
-    if at.distance_to(point) > 2 { continue }
-
-    // A segment that only leads to or from a nearer one isn't another pass.
-    if i > 0 and at == @stops[i].at and gaps[i - 1] < gaps[i] { continue }
-    if i + 1 < gaps.size and at == @stops[i + 1].at and gaps[i + 1] < gaps[i] { continue }
-    found.push(Pass { point, segment: i, at })
-  }
-
-  found
-}
-
-pub fn Path.passes(self, point: Point) -> Bool { not @passes_of(point).is_empty() }
-
 // Segment `i` goes from stop `i` to stop `i + 1`.
 pub fn Path.segments(self) -> List<Segment> {
   claim result.size == max(0, @stops.size - 1)

@@ -1,7 +1,7 @@
 // Choosing which of a line's stops to keep, so that the rest are nearly in line between them. It
 // only knows geometry. thinning/ applies it to a study.
-import ./closeness { Share, is_in_circle, is_within }
 import ./geometry { Point, Segment }
+import ./passing { comes_within, is_within_of }
 import ./path { Path }
 
 part proofs/straightening
@@ -67,12 +67,6 @@ spec fn is_shortcut(route: Path, first: Size, last: Size) -> Bool {
   }
 }
 
-spec fn is_within_of(segment: Segment, point: Point, limit: Int) -> Bool {
-  opaque
-
-  any here: Share { is_in_circle(segment, here, point, limit) }
-}
-
 pub spec fn must_stay(route: Path, index: Size) -> Bool {
   route.is_end(index)
     or route.stops[index].site is not none
@@ -104,7 +98,7 @@ fn is_last_needless(route: Path, pinned: Set<Size>, kept: [Size], goal: Size) ->
   if kept.size < 2 { return false }
   before = kept[kept.size - 2]
   shortcut = Segment { from: route.stops[before].at, to: route.stops[goal].at }
-  (goal - before > 2 or is_near(shortcut, route.stops[before + 1].at, 1))
+  (goal - before > 2 or comes_within(shortcut, route.stops[before + 1].at, 1))
     and obstacle(route, pinned, before, goal) is none
 }
 
@@ -120,7 +114,7 @@ fn obstacle(route: Path, pinned: Set<Size>, first: Size, last: Size) -> Size? {
   shortcut = Segment { from: route.stops[first].at, to: route.stops[last].at }
   var strays = List<Size>()
   for i in first + 1..last {
-    if not is_near(shortcut, route.stops[i].at, tolerance) { strays.push(i) }
+    if not comes_within(shortcut, route.stops[i].at, tolerance) { strays.push(i) }
   }
 
   // The longest way round is by a corner, even where a street runs parallel to the shortcut.
@@ -132,21 +126,6 @@ fn obstacle(route: Path, pinned: Set<Size>, first: Size, last: Size) -> Size? {
 fn is_fixed(route: Path, index: Size) -> Bool {
   stop = route.stops[index]
   stop.site is not none or not stop.is_disclosed or not route.stops[index + 1].is_disclosed
-}
-
-// It's worked out exactly, since a rounded distance would let 2.4 m pass for 2.
-fn is_near(segment: Segment, point: Point, limit: Int) -> Bool {
-  claim if result and limit >= 0 { is_within_of(segment, point, limit) }
-
-  proof nearest_place_is_within(segment, point, limit)
-  (ahead, end) = (segment.ahead(point), segment.length_squared())
-  if 0 < ahead < end {
-    left = i128(segment.left(point))
-    return left * left <= limit * limit * end
-  }
-
-  nearest = if ahead <= 0 { segment.from } else { segment.to }
-  Segment { from: nearest, to: point }.length_squared() <= limit * limit
 }
 
 // How far it is from one end of the shortcut to the other, by way of `point`.

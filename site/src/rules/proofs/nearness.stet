@@ -113,7 +113,7 @@ proof fn strip_or_disc(segment: Segment, here: Share, other: Segment, there: Sha
 }
 
 // The same for the point (x, y) / w, and the segment from the origin to (dx, dy).
-proof fn three_cases(x: Int, y: Int, dx: Int, dy: Int, there: Share, w: Int, limit: Int) {
+pub proof fn three_cases(x: Int, y: Int, dx: Int, dy: Int, there: Share, w: Int, limit: Int) {
   require w > 0
   require is_within(
     x * there.whole - dx * there.part * w,

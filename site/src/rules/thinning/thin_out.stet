@@ -4,6 +4,7 @@ import ../comparison { compare }
 import ../detour { joins }
 import ../finding { Basis }
 import ../geometry { Point, Segment }
+import ../passing { passes, passes_of }
 import ../path { Path }
 import ../review { Review, is_on }
 import ../sides { Both, Side }
@@ -237,11 +238,11 @@ fn moved_junctions(study: Study, side: Side, kept: [Size]) -> List<Point> {
 }
 
 fn is_passed_alike(junction: Point, route: Path, kept: [Size]) -> Bool {
-  claim if result and route.passes(junction) { keeping(route, kept).passes(junction) }
+  claim if result and passes(route, junction) { passes(keeping(route, kept), junction) }
 
   // Each earlier pass is put on the segment that takes the place of its own.
-  before = route.passes_of(junction).map(pass => (kept.count(i => i <= pass.segment) - 1, pass.at))
-  after = keeping(route, kept).passes_of(junction).map(pass => (Int(pass.segment), pass.at))
+  before = passes_of(route, junction).map(pass => (kept.count(i => i <= pass.segment) - 1, pass.at))
+  after = passes_of(keeping(route, kept), junction).map(pass => (Int(pass.segment), pass.at))
   before.all(pass => after.has(pass)) and after.all(pass => before.has(pass))
 }
 
