@@ -17,6 +17,9 @@ const longest_crossing_in_reaches = 4
 // Routes that run beside each other for fewer metres than this only have a jog in them.
 const shortest_stretch = 10.0
 
+// Kinks of up to this many metres are ignored in telling a stretch from a crossing.
+const largest_kink = 2
+
 // How long a scrap that rounding leaves can be, and how far from its crossing, in metres.
 const largest_scrap = 4
 
@@ -221,11 +224,10 @@ fn run_together(main: [Point], backup: [Point], reach: Int) -> Bool {
   ours.segments().sum(one => others.sum(other => one.metres_beside(other))) >= shortest_stretch
 }
 
-// Rounding to the grid turns and lengthens short segments, so a line is judged as if it were
-// thinned.
+// Rounding to the grid turns and lengthens short segments, so a line is judged without its kinks.
 fn straightened(line: [Point]) -> Path {
   path = Path { stops: line.map(at => Stop { at }) }
-  keeping(path, stops_to_keep(path, Set()))
+  keeping(path, stops_to_keep(path, Set(), largest_kink))
 }
 
 // A route that ends on the other, as both do at the branch, doesn't cross it.

@@ -1,7 +1,7 @@
 import ./geometry { Coordinate }
 import ./helpers { hiding, naming, through }
 
-fn kept(route: Path) -> List<Size> { stops_to_keep(route, Set<Size>()) }
+fn kept(route: Path) -> List<Size> { stops_to_keep(route, Set<Size>(), 2) }
 
 fn kept_of(points: [(Coordinate, Coordinate)]) -> List<Size> { kept(through(points)) }
 
@@ -48,6 +48,11 @@ test "exactly 2 m is within, and anything more isn't" {
   expect kept_of([(0, 0), (202, 1), (200, 0)]) == [0, 1, 2]
 }
 
+test "another leeway moves that edge" {
+  bowed = through([(0, 0), (100, 3), (200, 0)])
+  expect stops_to_keep(bowed, Set<Size>(), 3) == [0, 2]
+}
+
 test "the longest segment on the grid is measured as exactly" {
   far = 10_000_000
   expect kept_of([(-far, -far), (1, -1), (far, far)]) == [0, 2]
@@ -71,7 +76,7 @@ test "a ring, a repeated point and a route with nothing between its ends" {
 test "sites, the ends of undisclosed segments and pinned stops stay" {
   expect kept(naming(street(), 2, "Mill Exchange", :building)) == [0, 2, 6]
   expect kept(hiding(hiding(street(), 2), 3)) == [0, 2, 3, 4, 6]
-  expect stops_to_keep(street(), Set.of([Size(4)])) == [0, 4, 6]
+  expect stops_to_keep(street(), Set.of([Size(4)]), 2) == [0, 4, 6]
 }
 
 test "a gentle curve isn't flattened, by one thinning or by two" {

@@ -14,6 +14,9 @@ import ./extents { Extent, are_same_stretches, changed_risks, extents_of, moved_
 
 part proofs/thin_out
 
+// How far a point may be from the segment that takes its place, in metres.
+const leeway = 2
+
 // The risks as they were before thinning, at one reach.
 data Baseline { reach: Int, risks: List<Risk>, extents: List<Extent> }
 
@@ -26,7 +29,7 @@ pub fn thinned(study: Study, side: Side, noted: [Both<Basis>]) -> Study {
   spec now = result.route(side)
 
   // No point is moved or added, and each that goes is within 2 m of the segment in its place.
-  claim any kept: List<Size> { is_fair_choice(was, kept) and now == keeping(was, kept) }
+  claim any kept: List<Size> { is_fair_choice(was, 2, kept) and now == keeping(was, kept) }
 
   // No end, site or undisclosed segment is lost.
   claim now.ends() == was.ends()
@@ -66,7 +69,7 @@ pub fn thinned(study: Study, side: Side, noted: [Both<Basis>]) -> Study {
   loop {
     invariant pins_answers(study.review, side, pinned)
 
-    kept = stops_to_keep(route, pinned)
+    kept = stops_to_keep(route, pinned, leeway)
     proof nothing_is_lost(study.review, side, pinned, kept)
     if keeping(route, kept) == route { return study }
     var trial = copy study
@@ -222,7 +225,7 @@ fn stops_with_work(review: Review, side: Side, noted: [Both<Basis>]) -> Set<Size
 // The offers' ends that the route would no longer pass just as it does. Losing a pass could keep an
 // offer from being taken, and losing or gaining one could change what it replaces.
 fn moved_junctions(study: Study, side: Side, kept: [Size]) -> List<Point> {
-  proved require is_fair_choice(study.route(side), kept)
+  proved require is_fair_choice(study.route(side), 2, kept)
   claim if result.is_empty() { keeps_offers(study, side, keeping(study.route(side), kept)) }
 
   route = study.route(side)

@@ -28,7 +28,7 @@ fn careless(take study: Study) -> Study {
   route = study.route(:main)
   study.redraw(
     :route(:main),
-    keeping(route, stops_to_keep(route, stops_with_work(study.review, :main, []))),
+    keeping(route, stops_to_keep(route, stops_with_work(study.review, :main, []), leeway)),
   )
   study
 }

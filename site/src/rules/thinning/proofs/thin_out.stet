@@ -15,7 +15,7 @@ spec fn pins_answers(review: Review, side: Side, pinned: Set<Size>) -> Bool {
 proof fn nothing_is_lost(review: Review, side: Side, pinned: Set<Size>, kept: [Size]) {
   spec was = review.routes.on(side)
 
-  require is_fair_choice(was, kept), pins_answers(review, side, pinned)
+  require is_fair_choice(was, leeway, kept), pins_answers(review, side, pinned)
   require every i in 0..was.stops.size {
     if pinned.has(i) or must_stay(was, i) { kept.has(i) }
   }
@@ -28,6 +28,6 @@ proof fn nothing_is_lost(review: Review, side: Side, pinned: Set<Size>, kept: [S
   prove every i, segment in was.segments() {
     if kept.has(i) and kept.has(i + 1) { now.segments().has(segment) }
   } by {
-    segment_stays(was, kept, i)
+    segment_stays(was, leeway, kept, i)
   }
 }
