@@ -107,31 +107,19 @@ fn Segment.separates(self, first: Point, second: Point) -> Bool {
   @left(first) < 0 < @left(second) or @left(second) < 0 < @left(first)
 }
 
-// Whether the two are abreast of each other, and within 30° of parallel, in either direction.
-pub fn Segment.runs_beside(self, other: Segment) -> Bool {
+// The metres for which the two are abreast of each other, on whichever has fewer. There are none
+// unless they're within 30° of parallel, in either direction.
+pub fn Segment.metres_beside(self, other: Segment) -> F64 {
   along = (@ahead(other.to) - @ahead(other.from)).abs()
   across = (@left(other.to) - @left(other.from)).abs()
 
-  // The tangent of 30° is 0.577.
-  across * 1000 <= along * 577 and @is_abreast_of(other) and other.is_abreast_of(self)
-}
-
-// The metres for which the two run beside each other, on whichever has fewer.
-pub fn Segment.metres_beside(self, other: Segment) -> F64 {
-  if @runs_beside(other) {
-    min(@metres_abreast_of(other), other.metres_abreast_of(self))
-  } else {
-    0.0
-  }
+  // The tangent of 30° is 0.577. `along` is also 0 if either has no length, and so no direction.
+  if along == 0 or across * 1000 > along * 577 { return 0.0 }
+  min(@metres_abreast_of(other), other.metres_abreast_of(self))
 }
 
 fn Segment.metres_abreast_of(self, other: Segment) -> F64 {
   end = @length_squared()
   (first, second) = (@ahead(other.from).clamp(0, end), @ahead(other.to).clamp(0, end))
   F64((second - first).abs()) / F64(end).sqrt()
-}
-
-fn Segment.is_abreast_of(self, other: Segment) -> Bool {
-  (first, second) = (@ahead(other.from), @ahead(other.to))
-  max(first, second) > 0 and min(first, second) < @length_squared()
 }

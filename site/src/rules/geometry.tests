@@ -19,16 +19,16 @@ test "segments meet if they cross, touch or overlap" {
 
 test "segments run beside each other if they're abreast and nearly parallel" {
   road = segment(0, 0, 100, 0)
-  expect road.runs_beside(segment(150, 5, 50, 5))
-  expect road.runs_beside(segment(0, 0, 100, 57))
-  expect not road.runs_beside(segment(0, 0, 100, 58))
-  expect not road.runs_beside(segment(100, 0, 200, 0))
-  expect not road.runs_beside(segment(50, 0, 50, 0))
+  expect road.metres_beside(segment(150, 5, 50, 5)) == 50.0
+  expect road.metres_beside(segment(0, 0, 100, 57)).round() == 87.0
+  expect road.metres_beside(segment(0, 0, 100, 58)) == 0.0
+  expect road.metres_beside(segment(100, 0, 200, 0)) == 0.0
+  expect road.metres_beside(segment(50, 0, 50, 0)) == 0.0
 }
 
 test "meeting and running beside don't depend on which is asked" (a: Segment, b: Segment) {
   expect a.meets(b) == b.meets(a)
-  expect a.runs_beside(b) == b.runs_beside(a)
+  expect a.metres_beside(b) == b.metres_beside(a)
 }
 
 test "the nearest point stays on the segment" {
