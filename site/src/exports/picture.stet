@@ -4,6 +4,7 @@ import ../map/camera { Camera, Pixel }
 import ../map/pin_layout { Pin, arrange }
 import ../rules/assessment { Assessment }
 import ../rules/doubt
+import ../rules/path { trace_along }
 import ../rules/sides { Side }
 import ../rules/study { Study }
 
@@ -22,7 +23,10 @@ pub fn draw(study: Study, assessment: Assessment) -> Html {
 
 fn glow(study: Study, assessment: Assessment, side: Side, camera: Camera) -> List<Html> {
   assessment.profiles.on(side).bands.filter(band => band.exposure != :separate).map(band => {
-    polyline("glow {band.exposure.name}", camera.polyline(study.route(side).trace(band.span)))
+    polyline(
+      "glow {band.exposure.name}",
+      camera.polyline(trace_along(study.route(side).legs(), band.span)),
+    )
   })
 }
 

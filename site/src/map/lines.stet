@@ -1,7 +1,7 @@
 // The routes on the map, and the glow under the parts that aren't separate.
 import ../rules/doubt
 import ../rules/exposure { Profile }
-import ../rules/path { Path }
+import ../rules/path { Path, trace_along }
 import ../rules/sides { Side }
 import ../rules/study { Study }
 import ./camera { Camera }
@@ -37,7 +37,7 @@ pub view Glow(camera: Camera, route: Path, profile: Profile) {
     if band.exposure == :separate { continue }
     <polyline
       class="glow is-{band.exposure.name}"
-      points={camera.polyline(route.trace(band.span))}
+      points={camera.polyline(trace_along(route.legs(), band.span))}
     />
   }
 }

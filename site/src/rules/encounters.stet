@@ -4,7 +4,7 @@ import ./closeness { Share, are_close, closeness_is_mutual, middle_of }
 import ./finding { Basis, Finding, Kind }
 import ./geometry { Point, Segment, Span }
 import ./nearness { part_near }
-import ./path { Leg, Path, Stop, end_to_end, trace_along }
+import ./path { Leg, Path, Stop, legs_of, trace_along }
 import ./sides { Both, Side }
 import ./straightening { keeping, stops_to_keep }
 
@@ -72,7 +72,7 @@ pub spec fn lists_close_points_of(main: Leg, backup: Leg, reach: Int, findings: 
 // The pairs of close segments that made up the finding with this basis. It needs no routes, since
 // they may have been redrawn since.
 pub fn close_pairs(basis: Both<Basis>, reach: Int) -> List<Both<Segment>> {
-  legs = Both { main: end_to_end(basis.main.segments), backup: end_to_end(basis.backup.segments) }
+  legs = Both { main: legs_of(basis.main.segments), backup: legs_of(basis.backup.segments) }
   all = contacts(legs, reach)
 
   // Where the routes loop, some of these segments meet again in a finding of their own. So this one

@@ -2,7 +2,7 @@ import json
 import ./assessment { Risk }
 import ./geometry { Span }
 import ./helpers { naming, reply, through }
-import ./path { Path }
+import ./path { Path, trace_along }
 import ./review { Reply, Verdict }
 import ./sides { Both, Side }
 import ./study { Study }
@@ -25,7 +25,7 @@ data Clearance { note: Text, is_site: Bool, easts: List<Span> }
 
 fn clearance(risk: Risk, study: Study, road: Side, note: Str) -> Clearance {
   easts = [road, road.other()].map(side => {
-    line = study.route(side).trace(risk.finding.spans.on(side)[0])
+    line = trace_along(study.route(side).legs(), risk.finding.spans.on(side)[0])
     Span { from: line[0].east, to: line[line.size - 1].east }
   })
 

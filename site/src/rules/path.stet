@@ -98,10 +98,11 @@ pub fn Path.legs(self) -> List<Leg> {
       and leg.span.length() == leg.segment.length()
   }
 
-  end_to_end(@segments())
+  legs_of(@segments())
 }
 
-pub fn end_to_end(segments: [Segment]) -> List<Leg> {
+// The legs of segments that needn't make a path, such as those that an answer rests on.
+pub fn legs_of(segments: [Segment]) -> List<Leg> {
   var legs = List<Leg>()
   for segment in segments {
     from = legs.last()?.span.to else 0
@@ -153,9 +154,8 @@ pub spec fn Path.has_all_under(self, span: Span, segments: [Segment]) -> Bool {
   }
 }
 
-// The corners of the part of the path that's in `span`, with its two ends.
-pub fn Path.trace(self, span: Span) -> List<Point> { trace_along(@legs(), span) }
-
+// The corners of the part of a path that's in `span`, with its two ends. This and `point_along`
+// take the path's legs, so that a caller with many places to find only lays them out once.
 pub fn trace_along(legs: [Leg], span: Span) -> List<Point> {
   var points = List<Point>()
   for leg in legs {
@@ -168,8 +168,6 @@ pub fn trace_along(legs: [Leg], span: Span) -> List<Point> {
 
   points
 }
-
-pub fn Path.point_at(self, metre: Int) -> Point? { point_along(@legs(), metre) }
 
 pub fn point_along(legs: [Leg], metre: Int) -> Point? {
   legs.get(legs.partition_point(leg => leg.span.to < metre))?.point_at(metre)

@@ -10,9 +10,10 @@ test "legs are laid end to end" {
 }
 
 test "a trace follows the corners" {
-  expect corner().trace(span(60, 120)) == [point(60, 0), point(100, 0), point(100, 20)]
-  expect corner().point_at(175) == point(115, 70)
-  expect corner().point_at(201) is none
+  expect trace_along(corner().legs(), span(60, 120))
+    == [point(60, 0), point(100, 0), point(100, 20)]
+  expect point_along(corner().legs(), 175) == point(115, 70)
+  expect point_along(corner().legs(), 201) is none
 }
 
 fn under(stop: Size, length: SiteLength) -> List<Segment> {

@@ -1,7 +1,7 @@
 // Where a finding is on the ground.
 import ./finding { Finding }
 import ./geometry { Point, Segment }
-import ./path { Leg, Path }
+import ./path { Leg, Path, point_along, trace_along }
 import ./sides { Both, Side }
 
 // How far from a site something can be, and still be described by it.
@@ -21,7 +21,9 @@ pub fn shortfall(routes: Both<Path>) -> Int? {
 
 // The parts of the routes that a finding covers, each as a line.
 pub fn traces(finding: Finding, routes: Both<Path>) -> List<List<Point>> {
-  Side.all.flat_map(side => finding.spans.on(side).map(span => routes.on(side).trace(span)))
+  Side.all.flat_map(side => {
+    finding.spans.on(side).map(span => trace_along(routes.on(side).legs(), span))
+  })
 }
 
 // Which of its route's segments an undisclosed finding is about.
@@ -46,7 +48,7 @@ pub fn spot(finding: Finding, routes: Both<Path>, side: Side) -> Point {
   if finding.basis.on(side).site_at is some(point) { return point }
   span = finding.spans.on(side)[0]
   share = if finding.kind == :stretch { 6 } else { 2 }
-  routes.on(side).point_at(span.from + span.length() / share)
+  point_along(routes.on(side).legs(), span.from + span.length() / share)
     else panic("a finding is on its route")
 }
 

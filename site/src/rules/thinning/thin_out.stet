@@ -5,7 +5,7 @@ import ../detour { joins }
 import ../finding { Basis }
 import ../geometry { Point, Segment }
 import ../passing { passes, passes_of }
-import ../path { Path }
+import ../path { Path, trace_along }
 import ../review { Review, is_on }
 import ../sides { Both, Side }
 import ../straightening { is_fair_choice, keeping, must_stay, segment_stays, stops_to_keep }
@@ -307,7 +307,7 @@ fn is_same(risk: Risk, other: Risk, side: Side, noted: [Both<Basis>]) -> Bool {
 fn ends(risk: Risk, route: Path, side: Side) -> List<Point> {
   claim result.size == 2
 
-  line = route.trace(risk.finding.spans.on(side)[0])
+  line = trace_along(route.legs(), risk.finding.spans.on(side)[0])
   [line[0], line[line.size - 1]]
 }
 

@@ -228,7 +228,7 @@ fn stretch_ends(study: Study) -> List<List<Point>> {
   stretches = study.assess().risks.filter(risk => risk.finding.kind == :stretch)
   stretches
     .map(risk => Side.all.flat_map(side => {
-      line = study.route(side).trace(risk.finding.spans.on(side)[0])
+      line = trace_along(study.route(side).legs(), risk.finding.spans.on(side)[0])
       line[..1] + line[line.size - 1..]
     }))
     .sorted_by(ends => ends[0].east)
