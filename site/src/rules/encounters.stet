@@ -1,10 +1,9 @@
 // Finding where the drawn parts of two routes come close, and telling stretches from crossings.
-import graph
-import ./closeness { Share, are_close, closeness_is_mutual, middle_of }
+import ./closeness { Share, are_close }
+import ./contacts { Contact, contacts, has_contact, runs_between }
 import ./finding { Basis, Finding, Kind }
 import ./geometry { Point, Segment, Span }
-import ./nearness { part_near }
-import ./path { Leg, Path, Stop, legs_of, trace_along }
+import ./path { Leg, Path, Stop, trace_along }
 import ./sides { Both, Side }
 import ./straightening { keeping, stops_to_keep }
 
@@ -23,9 +22,6 @@ const largest_kink = 2
 // How long a scrap that rounding leaves can be, and how far from its crossing, in metres.
 const largest_scrap = 4
 
-// Two segments that come within reach of each other, and the metres of each that do.
-data Contact { legs: Both<Leg>, spans: Both<Span> }
-
 // Contacts that run into each other make one finding, however many segments they're drawn with.
 pub fn find(routes: Both<Path>, reach: Int) -> List<Finding> {
   claim every finding in result { finding.rests_on_all_it_covers(routes) }
@@ -33,8 +29,8 @@ pub fn find(routes: Both<Path>, reach: Int) -> List<Finding> {
   claim lists_close_points(routes, reach, result)
 
   legs = Both { main: routes.main.legs(), backup: routes.backup.legs() }
-  all = contacts(legs, reach)
-  joined = join_up(all)
+  spec all = contacts(legs, reach)
+  joined = runs_between(legs, reach)
   runs = gather_scraps(joined, joined.map(run => classify(run, routes, legs, reach)))
   findings = runs.map(run => describe(run, routes, legs, reach))
   prove every one in all {
@@ -69,88 +65,6 @@ pub spec fn lists_close_points_of(main: Leg, backup: Leg, reach: Int, findings: 
   }
 }
 
-// The pairs of close segments that made up the finding with this basis. It needs no routes, since
-// they may have been redrawn since.
-pub fn close_pairs(basis: Both<Basis>, reach: Int) -> List<Both<Segment>> {
-  legs = Both { main: legs_of(basis.main.segments), backup: legs_of(basis.backup.segments) }
-  all = contacts(legs, reach)
-
-  // Where the routes loop, some of these segments meet again in a finding of their own. So this one
-  // is the run that has them all. If none has, as when a crossing has scraps, all the pairs count.
-  for run in join_up(all) {
-    if Side.all.all(side => Set.of(run.map(one => one.legs.on(side))).size == legs.on(side).size) {
-      return run.map(one => one.segments())
-    }
-  }
-
-  all.map(one => one.segments())
-}
-
-fn Contact.segments(self) -> Both<Segment> {
-  Both { main: @legs.main.segment, backup: @legs.backup.segment }
-}
-
-// The straight line of an undisclosed segment is only a placeholder, so it isn't measured.
-fn contacts(legs: Both<List<Leg>>, reach: Int) -> List<Contact> {
-  claim every one in result {
-    legs.main.has(one.legs.main) and legs.backup.has(one.legs.backup)
-  }
-
-  claim every main in legs.main {
-    every backup in legs.backup { has_contact(result, main, backup, reach) }
-  }
-
-  backup_legs = legs.backup.filter(leg => leg.segment.is_disclosed)
-  legs.main.filter(leg => leg.segment.is_disclosed).flat_map(main => {
-    backup_legs.filter_map(backup => contact(main, backup, reach))
-  })
-}
-
-fn contact(main: Leg, backup: Leg, reach: Int) -> Contact? {
-  claim if result is some(one) { one.legs == Both { main, backup } }
-  claim every here: Share {
-    every there: Share {
-      if are_close(main.segment, here, backup.segment, there, reach) {
-        result is some(one) and one.takes_in(:main, here) and one.takes_in(:backup, there)
-      }
-    }
-  }
-
-  on_main = try part_near(main.segment, backup.segment, reach)
-  on_backup = try part_near(backup.segment, main.segment, reach)
-  Contact {
-    legs: Both { main, backup },
-    spans: Both {
-      main: on_main.shifted(main.span.from),
-      backup: on_backup.shifted(backup.span.from),
-    },
-  }
-}
-
-fn join_up(all: [Contact]) -> List<List<Contact>> {
-  claim every one in all {
-    any run in result { run.has(one) }
-  }
-
-  // Contacts can only touch if their legs do, on both routes. So they're looked up by the metres at
-  // which their legs end, which spares comparing each with every other.
-  var sets = graph.UnionFind.new(), by_ends = Map<(Int, Int), List<Size>>()
-  for i, later in all {
-    for ends in later.leg_ends() {
-      edit neighbours = by_ends.get_or_insert(ends, [])
-      for j in neighbours {
-        if later.touches(all[j]) { _ = sets.union(i, j) }
-      }
-
-      neighbours.push(i)
-    }
-  }
-
-  var runs = Map<Int, List<Contact>>()
-  for i, one in all { runs.get_or_insert(sets.find(i), []).push(one) }
-  runs.values()
-}
-
 // Where points are about a metre apart, rounding leaves scraps of closeness at a crossing's edge.
 // They're part of that crossing, and not pinch points beside it.
 fn gather_scraps(runs: [List<Contact>], kinds: [Kind]) -> List<List<Contact>> {
@@ -181,15 +95,6 @@ fn is_scrap_of(scrap: Both<Span>, whole: Both<Span>) -> Bool {
     (part, beside) = (scrap.on(side), whole.on(side))
     max(part.from - beside.to, beside.from - part.to) <= largest_scrap
   })
-}
-
-fn Contact.leg_ends(self) -> [(Int, Int); 4] {
-  (main, backup) = (@legs.main.span, @legs.backup.span)
-  [(main.from, backup.from), (main.from, backup.to), (main.to, backup.from), (main.to, backup.to)]
-}
-
-fn Contact.touches(self, other: Contact) -> Bool {
-  @spans.main.touches(other.spans.main) and @spans.backup.touches(other.spans.backup)
 }
 
 fn describe(run: [Contact], routes: Both<Path>, legs: Both<List<Leg>>, reach: Int) -> Finding {

@@ -93,35 +93,6 @@ test "so are routes of 400 points where every segment is close to every other" {
   expect find(Both { main: coil, backup: coil }, 500).size == 1
 }
 
-// Joins contacts by comparing each with every other.
-fn join_slowly(all: [Contact]) -> List<List<Contact>> {
-  var labels = List.filled_by(all.size, i => i)
-  for i, one in all {
-    for j, other in all {
-      if Side.all.all(side => one.spans.on(side).touches(other.spans.on(side))) {
-        (kept, dropped) = (min(labels[i], labels[j]), max(labels[i], labels[j]))
-        labels = labels.map(label => if label == dropped { kept } else { label })
-      }
-    }
-  }
-
-  var runs = List.filled(all.size, List<Contact>())
-  for i, one in all { runs[labels[i]].push(one) }
-  runs.filter(run => not run.is_empty())
-}
-
-test "contacts are joined just when they run into each other" (
-  main: [Sketch],
-  backup: [Sketch],
-  reach: Cell,
-) {
-  all = contacts(
-    Both { main: sketched(main).legs(), backup: sketched(backup).legs() },
-    1 + reach * 3,
-  )
-  expect join_up(all) == join_slowly(all)
-}
-
 table Spacing | metres: F64 {
   finest      | 0.4
   finer       | 1.0

@@ -2,7 +2,7 @@
 // change without the answers that rest on it lapsing.
 import json { Json }
 import time
-import ./encounters { close_pairs }
+import ./contacts { close_pairs }
 import ./finding { Basis, Finding, Kind }
 import ./path { Leg, Path, Stop }
 import ./sides { Both, Side }

@@ -1,32 +1,6 @@
 // Why each pair of close points ends up in a finding: it's in a contact, which is in a run.
 part of encounters
 
-spec fn Contact.takes_in(self, side: Side, here: Share) -> Bool {
-  leg = @legs.on(side)
-  span = @spans.on(side)
-  every metre in 0..leg.segment.length() {
-    if here == middle_of(metre, leg.segment.length()) {
-      span.from <= leg.span.from + metre < span.to
-    }
-  }
-}
-
-spec fn has_contact(all: [Contact], main: Leg, backup: Leg, reach: Int) -> Bool {
-  every here: Share {
-    every there: Share {
-      if main.segment.is_disclosed
-          and backup.segment.is_disclosed
-          and are_close(main.segment, here, backup.segment, there, reach) {
-        any one in all {
-          one.legs == Both { main, backup }
-            and one.takes_in(:main, here)
-            and one.takes_in(:backup, there)
-        }
-      }
-    }
-  }
-}
-
 spec fn includes(finding: Finding, one: Contact) -> Bool {
   finding.kind is :stretch | :crossing | :pinch
     and includes_on(finding, one, :main)
