@@ -10,11 +10,6 @@ import ./sides { Both, Side }
 // Two segments that come within reach of each other, and the metres of each that do.
 pub data Contact { legs: Both<Leg>, spans: Both<Span> }
 
-// Contacts that run into each other make one run, however many segments they're drawn with.
-pub fn runs_between(legs: Both<List<Leg>>, reach: Int) -> List<List<Contact>> {
-  join_up(contacts(legs, reach))
-}
-
 // The straight line of an undisclosed segment is only a placeholder, so it isn't measured.
 pub fn contacts(legs: Both<List<Leg>>, reach: Int) -> List<Contact> {
   claim every one in result {
@@ -78,7 +73,8 @@ fn contact(main: Leg, backup: Leg, reach: Int) -> Contact? {
   }
 }
 
-fn join_up(all: [Contact]) -> List<List<Contact>> {
+// Contacts that run into each other make one run, however many segments they're drawn with.
+pub fn runs_of(all: [Contact]) -> List<List<Contact>> {
   claim every one in all {
     any run in result { run.has(one) }
   }
@@ -115,7 +111,8 @@ fn Contact.touches(self, other: Contact) -> Bool {
 // they may have been redrawn since.
 pub fn close_pairs(basis: Both<Basis>, reach: Int) -> List<Both<Segment>> {
   legs = Both { main: legs_of(basis.main.segments), backup: legs_of(basis.backup.segments) }
-  runs_in_finding(runs_between(legs, reach), legs).flat_map(run => run.map(one => one.segments()))
+  runs_in_finding(runs_of(contacts(legs, reach)), legs)
+    .flat_map(run => run.map(one => one.segments()))
 }
 
 // A finding's segments can make several runs. If one run has them all, the others are findings of

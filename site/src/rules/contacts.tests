@@ -26,5 +26,5 @@ test "contacts are joined just when they run into each other" (
     Both { main: sketched(main).legs(), backup: sketched(backup).legs() },
     1 + reach * 3,
   )
-  expect join_up(all) == join_slowly(all)
+  expect runs_of(all) == join_slowly(all)
 }

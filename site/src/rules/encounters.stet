@@ -1,6 +1,6 @@
 // Finding where the drawn parts of two routes come close, and telling stretches from crossings.
 import ./closeness { Share, are_close }
-import ./contacts { Contact, contacts, has_contact, runs_between }
+import ./contacts { Contact, contacts, has_contact, runs_of }
 import ./finding { Basis, Finding, Kind }
 import ./geometry { Point, Segment, Span }
 import ./path { Leg, Path, Stop, trace_along }
@@ -22,17 +22,26 @@ const largest_kink = 2
 // How long a scrap that rounding leaves can be, and how far from its crossing, in metres.
 const largest_scrap = 4
 
-// Contacts that run into each other make one finding, however many segments they're drawn with.
+// One place where the routes are close. `spans` go from its first metre to its last, on each.
+type Encounter { contacts: List<Contact>, spans: Both<Span>, kind: Kind }
+  claim @kind is :stretch | :crossing | :pinch
+  claim every one in @contacts {
+    every side: Side {
+      @spans.on(side).from <= one.spans.on(side).from
+        and one.spans.on(side).to <= @spans.on(side).to
+    }
+  }
+
+// Each stretch, crossing and pinch point.
 pub fn find(routes: Both<Path>, reach: Int) -> List<Finding> {
   claim every finding in result { finding.rests_on_all_it_covers(routes) }
   claim every finding in result { finding.reach == reach }
   claim lists_close_points(routes, reach, result)
 
   legs = Both { main: routes.main.legs(), backup: routes.backup.legs() }
-  spec all = contacts(legs, reach)
-  joined = runs_between(legs, reach)
-  runs = gather_scraps(joined, joined.map(run => classify(run, routes, legs, reach)))
-  findings = runs.map(run => describe(run, routes, legs, reach))
+  all = contacts(legs, reach)
+  found = encounters_of(all, routes, legs, reach)
+  findings = found.map(encounter => describe(encounter, legs, reach))
   prove every one in all {
     any finding in findings { includes(finding, one) }
   }
@@ -65,56 +74,48 @@ pub spec fn lists_close_points_of(main: Leg, backup: Leg, reach: Int, findings: 
   }
 }
 
-// Where points are about a metre apart, rounding leaves scraps of closeness at a crossing's edge.
-// They're part of that crossing, and not pinch points beside it.
-fn gather_scraps(runs: [List<Contact>], kinds: [Kind]) -> List<List<Contact>> {
-  claim every run in runs {
-    every one in run {
-      any whole in result { whole.has(one) }
-    }
+// Each run of contacts is one encounter, except that a crossing takes in its scraps.
+fn encounters_of(
+  all: [Contact],
+  routes: Both<Path>,
+  legs: Both<List<Leg>>,
+  reach: Int,
+) -> List<Encounter> {
+  claim every one in all {
+    any encounter in result { encounter.contacts.has(one) }
   }
 
-  extents = runs.map(run => Both { main: extent(run, :main), backup: extent(run, :backup) })
-  var gathered = Map<Int, List<Contact>>()
-  for i, run in runs {
-    var owner = i
-    for j, kind in kinds {
-      if kinds[i] == :pinch and kind == :crossing and is_scrap_of(extents[i], extents[j]) {
-        owner = j
-      }
-    }
+  unmerged = runs_of(all).map(run => Encounter.of(run, routes, legs, reach))
+  gather_scraps(unmerged).map(parts => merged(parts, routes, legs, reach))
+}
 
-    gathered.get_or_insert(owner, []).extend(run)
+fn Encounter.of(
+  take run: List<Contact>,
+  routes: Both<Path>,
+  legs: Both<List<Leg>>,
+  reach: Int,
+) -> Encounter {
+  spans = Both { main: extent(run, :main), backup: extent(run, :backup) }
+  lines = Side.all.map(side => trace_along(legs.on(side), spans.on(side)))
+  kind: Kind = if run_together(lines[0], lines[1], reach) {
+    :stretch
+  } else if run.any(one => cross(one.legs.main.segment, one.legs.backup.segment, routes)) {
+    :crossing
+  } else {
+    :pinch
   }
 
-  gathered.values()
+  Encounter { contacts: run, spans, kind }
 }
 
-fn is_scrap_of(scrap: Both<Span>, whole: Both<Span>) -> Bool {
-  min(scrap.main.length(), scrap.backup.length()) <= largest_scrap and Side.all.all(side => {
-    (part, beside) = (scrap.on(side), whole.on(side))
-    max(part.from - beside.to, beside.from - part.to) <= largest_scrap
-  })
-}
-
-fn describe(run: [Contact], routes: Both<Path>, legs: Both<List<Leg>>, reach: Int) -> Finding {
+fn extent(run: [Contact], side: Side) -> Span {
   claim every one in run {
-    if legs.main.has(one.legs.main) and legs.backup.has(one.legs.backup) { includes(result, one) }
+    result.from <= one.spans.on(side).from and one.spans.on(side).to <= result.to
   }
 
-  Finding {
-    kind: classify(run, routes, legs, reach),
-    basis: Both { main: basis(run, :main, legs.main), backup: basis(run, :backup, legs.backup) },
-    spans: Both { main: [extent(run, :main)], backup: [extent(run, :backup)] },
-    reach,
-  }
-}
-
-fn classify(run: [Contact], routes: Both<Path>, legs: Both<List<Leg>>, reach: Int) -> Kind {
-  lines = Side.all.map(side => trace_along(legs.on(side), extent(run, side)))
-  if run_together(lines[0], lines[1], reach) { return :stretch }
-  if run.any(it => cross(it.legs.main.segment, it.legs.backup.segment, routes)) { return :crossing }
-  :pinch
+  var whole = run[0].spans.on(side)
+  for one in run { whole = whole.joined(one.spans.on(side)) }
+  whole
 }
 
 // Whether the close parts of two routes make a stretch.
@@ -142,28 +143,71 @@ fn cross(main: Segment, backup: Segment, routes: Both<Path>) -> Bool {
   })
 }
 
-fn extent(run: [Contact], side: Side) -> Span {
-  claim every one in run {
-    result.from <= one.spans.on(side).from and one.spans.on(side).to <= result.to
+// Where points are about a metre apart, rounding leaves scraps of closeness at a crossing's edge.
+// They're part of that crossing, so they go in its group. Any other encounter is a group of one.
+fn gather_scraps(encounters: [Encounter]) -> List<List<Encounter>> {
+  claim every one in encounters {
+    any group in result { group.has(one) }
   }
 
-  var whole = run[0].spans.on(side)
-  for one in run { whole = whole.joined(one.spans.on(side)) }
-  whole
+  var groups = Map<Size, List<Encounter>>()
+  for i, one in encounters {
+    owner = encounters.find_last_where(other => one.is_scrap_of(other)) else i
+    groups.get_or_insert(owner, []).push(one)
+  }
+
+  groups.values()
+}
+
+fn Encounter.is_scrap_of(self, other: Encounter) -> Bool {
+  @kind == :pinch
+    and other.kind == :crossing
+    and min(@spans.main.length(), @spans.backup.length()) <= largest_scrap
+    and Side.all.all(side => {
+      (part, beside) = (@spans.on(side), other.spans.on(side))
+      max(part.from - beside.to, beside.from - part.to) <= largest_scrap
+    })
+}
+
+// Scraps make a crossing longer, which can make it a stretch, so it's judged afresh if it has any.
+fn merged(parts: [Encounter], routes: Both<Path>, legs: Both<List<Leg>>, reach: Int) -> Encounter {
+  claim every part in parts {
+    every one in part.contacts { result.contacts.has(one) }
+  }
+
+  if parts is [only] { return only }
+  Encounter.of(parts.flat_map(part => part.contacts), routes, legs, reach)
+}
+
+fn describe(encounter: Encounter, legs: Both<List<Leg>>, reach: Int) -> Finding {
+  claim every one in encounter.contacts {
+    if legs.main.has(one.legs.main) and legs.backup.has(one.legs.backup) { includes(result, one) }
+  }
+
+  Finding {
+    kind: encounter.kind,
+    basis: Both {
+      main: basis(encounter, :main, legs.main),
+      backup: basis(encounter, :backup, legs.backup),
+    },
+    spans: Both { main: [encounter.spans.main], backup: [encounter.spans.backup] },
+    reach,
+  }
 }
 
 // The segments that it covers or that take part, each once, in the route's order.
-fn basis(run: [Contact], side: Side, legs: [Leg]) -> Basis {
+fn basis(encounter: Encounter, side: Side, legs: [Leg]) -> Basis {
   claim every leg in legs {
-    if leg.span.overlaps(extent(run, side)) or any one in run { one.legs.on(side) == leg } {
+    if leg.span.overlaps(encounter.spans.on(side))
+        or any one in encounter.contacts { one.legs.on(side) == leg } {
       result.segments.has(leg.segment)
     }
   }
 
-  covered = extent(run, side)
+  covered = encounter.spans.on(side)
   var segments = List<Segment>()
   for leg in legs {
-    is_in = leg.span.overlaps(covered) or run.any(one => one.legs.on(side) == leg)
+    is_in = leg.span.overlaps(covered) or encounter.contacts.any(one => one.legs.on(side) == leg)
     if is_in and not segments.has(leg.segment) { segments.push(leg.segment) }
   }
 
