@@ -2,9 +2,9 @@
 import ../assessment { Risk }
 import ../closeness { is_within }
 import ../finding { Kind }
-import ../geometry { Point, Segment }
-import ../path { Path, point_along }
-import ../sides { Both, Side }
+import ../geometry { Point, Segment, Span }
+import ../path { Leg, Path, point_along }
+import ../sides { Both }
 
 // How far a stretch's end may move, in metres. The rule is 10 m, and this leaves room for the two
 // places' being rounded to the grid.
@@ -18,13 +18,14 @@ pub fn extents_of(risks: [Risk], routes: Both<Path>) -> List<Extent> {
   legs = Both { main: routes.main.legs(), backup: routes.backup.legs() }
   risks.map(risk => {
     spans = risk.finding.spans
-    ends = Side.all.flat_map(side => spans.on(side).flat_map(span => {
-      [span.from, span.to].filter_map(metre => point_along(legs.on(side), metre))
-    }))
-
+    ends = ends_of(spans.main, legs.main) + ends_of(spans.backup, legs.backup)
     lengths = (spans.main + spans.backup).map(span => span.length())
     Extent { kind: risk.finding.kind, ends, lengths }
   })
+}
+
+pub fn ends_of(spans: [Span], legs: [Leg]) -> List<Point> {
+  spans.flat_map(span => [span.from, span.to].filter_map(metre => point_along(legs, metre)))
 }
 
 // Each stretch in either list is in the other, with none of its ends over 10 m away.
@@ -44,11 +45,11 @@ spec fn has_stretches_of(ours: [Extent], theirs: [Extent]) -> Bool {
   }
 }
 
-// The ends of each stretch that has come, gone or moved too far.
-pub fn moved_stretches(before: [Extent], after: [Extent]) -> List<Point> {
+// Each stretch that has come, gone or moved too far.
+pub fn unmatched_stretches(before: [Extent], after: [Extent]) -> List<Extent> {
   claim if result.is_empty() { are_same_stretches(before, after) }
 
-  (missing(before, after) + missing(after, before)).flat_map(stretch => stretch.ends)
+  missing(before, after) + missing(after, before)
 }
 
 fn missing(ours: [Extent], theirs: [Extent]) -> List<Extent> {
@@ -65,8 +66,8 @@ fn Extent.is_near(self, other: Extent) -> Bool {
   true
 }
 
-// The ends of each risk that has changed at all.
-pub fn changed_risks(before: [Extent], after: [Extent]) -> List<Point> {
+// Each risk that has changed at all.
+pub fn changed_extents(before: [Extent], after: [Extent]) -> List<Extent> {
   (was, now) = (Set.of(before), Set.of(after))
-  (before + after).filter(one => was.has(one) != now.has(one)).flat_map(one => one.ends)
+  (before + after).filter(one => was.has(one) != now.has(one))
 }

@@ -1,8 +1,8 @@
-import ../geometry { Coordinate }
+import ../geometry { Coordinate, Point }
 import ../helpers { hiding, naming, reply, through }
-import ../path { Stop }
+import ../path { Stop, trace_along }
 import ../review { Verdict }
-import ../straightening { keeping, stops_to_keep }
+import ./baseline { best_of }
 
 fn study_of(main: Path, backup: Path) -> Study { Study.of(Both { main, backup }) }
 
