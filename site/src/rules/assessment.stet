@@ -4,6 +4,7 @@ import ./encounters { lists_close_points, lists_close_points_of }
 import ./exposure { Band, Exposure, Profile, count_metres, exposure_at }
 import ./finding { Basis, Finding }
 import ./path { Leg, Path }
+import ./reminders { reminder, spent_answers }
 import ./review { Answer, Reply, Review }
 import ./sides { Both, Side }
 import ./survey
@@ -226,14 +227,6 @@ fn list_risks(review: Review, findings: [Finding]) -> List<Risk> {
   risks
 }
 
-fn spent_answers(review: Review, findings: [Finding]) -> List<Answer> {
-  review.answers.filter(answer => not findings.any(finding => answer.stands_for(finding)))
-}
-
-fn reminder(spent: [Answer], finding: Finding) -> Reply? {
-  spent.last_where(answer => answer.resembles(finding))?.reply
-}
-
 fn count_unlisted(review: Review, risks: [Risk]) -> Int {
   spec are_current = every risk in risks { risk.reply == review.reply_to(risk.finding) }
   claim if are_current and result == 0 { keeps_confirmations(review.answers, risks) }
@@ -250,8 +243,8 @@ fn is_unlisted(answers: [Answer], index: Size, risks: [Risk]) -> Bool {
 
 // A finding that shows an earlier clearance doesn't count as listing a confirmation.
 fn lists(finding: Finding, confirmation: Answer, earlier: [Answer]) -> Bool {
-  (confirmation.stands_for(finding) or confirmation.is_part_of(finding))
-    and not earlier.any(answer => answer.reply.verdict == :cleared and answer.stands_for(finding))
+  (confirmation.counts_for(finding) or confirmation.has_grown_into(finding))
+    and not earlier.any(answer => answer.reply.verdict == :cleared and answer.counts_for(finding))
 }
 
 fn outlook(routes: Both<Path>, risks: [Risk], unlisted: Int) -> Outlook {

@@ -22,6 +22,11 @@ pub data Reply { verdict: Verdict, note: Text, day: time.Date }
 pub Reply is Json
 
 // A reply, with the segments and sites that it was about, exactly as they were drawn then.
+//
+// `has_lapsed` means that it can never count again. Either something that it rests on was redrawn,
+// or it's a clearance that a later confirmation overruled, or it's from an older study and its site
+// couldn't be found. One that only doesn't count at today's reach hasn't lapsed, though the page
+// shows it in the same way.
 pub data Answer {
   kind: Kind,
   basis: Both<Basis>,
@@ -32,29 +37,29 @@ pub data Answer {
 
 pub Answer is Json
 
-// Cables that are safely apart for one size of accident may not be for a larger one.
-pub fn Answer.stands_for(self, finding: Finding) -> Bool {
-  @is_about(finding) and (@reply.verdict == :confirmed or @reach >= finding.reach)
-}
-
-// Whether a finding takes in all that this was about, as when a wider reach has made it grow.
-pub fn Answer.is_part_of(self, finding: Finding) -> Bool {
-  @reach <= finding.reach
-    and is_within(@basis.main, finding.basis.main)
-    and is_within(@basis.backup, finding.basis.backup)
-}
-
-fn is_within(part: Basis, whole: Basis) -> Bool {
-  part.site_at == whole.site_at and part.segments.all(segment => whole.segments.has(segment))
-}
-
-// An older study may have told stretches from crossings another way, so the kind can differ. But an
-// answer about one point says nothing of a stretch that only shows at another reach.
-fn Answer.is_about(self, finding: Finding) -> Bool {
+// It was given for this very risk, at whatever reach, and hasn't lapsed.
+fn Answer.is_exactly_for(self, finding: Finding) -> Bool {
   not @has_lapsed
     and finding.kind != :undisclosed
     and (@kind == finding.kind or @kind == :stretch or @reach == finding.reach)
     and @basis == finding.basis
+}
+
+// It's for this very risk, and holds at the risk's reach. Cables that are safely apart for one size
+// of accident may not be for a larger one.
+pub fn Answer.counts_for(self, finding: Finding) -> Bool {
+  @is_exactly_for(finding) and (@reply.verdict == :confirmed or @reach >= finding.reach)
+}
+
+// The risk has all that this was about and perhaps more, as it does at a wider reach.
+pub fn Answer.has_grown_into(self, finding: Finding) -> Bool {
+  @reach <= finding.reach
+    and is_all_in(@basis.main, finding.basis.main)
+    and is_all_in(@basis.backup, finding.basis.backup)
+}
+
+fn is_all_in(part: Basis, whole: Basis) -> Bool {
+  part.site_at == whole.site_at and part.segments.all(segment => whole.segments.has(segment))
 }
 
 // Whether every segment and site of `basis` is on `route` as it's drawn now.
@@ -98,9 +103,9 @@ pub fn Review.lapsed_count(self) -> Int { @answers.count(answer => answer.has_la
 
 // The reply that holds for a finding, if any does.
 pub fn Review.reply_to(self, finding: Finding) -> Reply? {
-  claim (result is not none) == any answer in @answers { answer.stands_for(finding) }
+  claim (result is not none) == any answer in @answers { answer.counts_for(finding) }
   claim if result is some(reply) {
-    any answer in @answers { answer.stands_for(finding) and answer.reply == reply }
+    any answer in @answers { answer.counts_for(finding) and answer.reply == reply }
   }
 
   claim if finding.kind == :undisclosed { result is none }
@@ -112,7 +117,7 @@ pub fn Review.reply_to(self, finding: Finding) -> Reply? {
     }
   }
 
-  @answers.first_where(answer => answer.stands_for(finding))?.reply
+  @answers.first_where(answer => answer.counts_for(finding))?.reply
 }
 
 // Records a reply in place of any that the finding had. It's refused for an undisclosed segment,
@@ -125,7 +130,7 @@ pub fn Review.answer(edit self, finding: Finding, take reply: Reply) -> Bool {
     reply: old reply,
   }
 
-  spec others = (old @answers).filter(other => not other.is_about(finding))
+  spec others = (old @answers).filter(other => not other.is_exactly_for(finding))
   claim result == (finding.kind != :undisclosed and are_on(finding.basis, @routes))
   claim if result { @reply_to(finding) == reply } else { identical(self, old self) }
   claim @routes == old @routes
@@ -172,8 +177,8 @@ fn overruled(earlier: [Answer], latest: Answer) -> List<Answer> {
   nearby = earlier.filter(answer => {
     answer.reply.verdict == :cleared
       and not answer.has_lapsed
-      and coincide(answer.basis.main, latest.basis.main)
-      and coincide(answer.basis.backup, latest.basis.backup)
+      and share_a_segment(answer.basis.main, latest.basis.main)
+      and share_a_segment(answer.basis.backup, latest.basis.backup)
   })
 
   if nearby.is_empty() or latest.kind == :same_place { return nearby }
@@ -182,17 +187,17 @@ fn overruled(earlier: [Answer], latest: Answer) -> List<Answer> {
 }
 
 // They have the same site, or neither has one, and some segment is in both.
-fn coincide(one: Basis, other: Basis) -> Bool {
+fn share_a_segment(one: Basis, other: Basis) -> Bool {
   one.site == other.site
     and one.site_at == other.site_at
     and one.segments.any(segment => other.segments.has(segment))
 }
 
 pub fn Review.reopen(edit self, finding: Finding) {
-  claim @answers == (old @answers).filter(answer => not answer.is_about(finding))
+  claim @answers == (old @answers).filter(answer => not answer.is_exactly_for(finding))
   claim @routes == old @routes
 
-  @answers.retain(answer => not answer.is_about(finding))
+  @answers.retain(answer => not answer.is_exactly_for(finding))
 }
 
 // Replaces one route. An answer lapses just when something that it rests on is no longer there, and
@@ -262,32 +267,4 @@ pub spec fn Review.is_swap_of(self, before: Review) -> Bool {
 pub proof fn swapping_keeps_replies(before: Review, after: Review, finding: Finding) {
   require after.is_swap_of(before)
   claim after.reply_to(finding.swapped()) == before.reply_to(finding)
-}
-
-// Whether an answer seems to be about an earlier drawing of this finding. That only decides whether
-// it's shown there as a reminder, and never counts for anything.
-pub fn Answer.resembles(self, finding: Finding) -> Bool {
-  if finding.kind == :undisclosed or (@kind == :same_place) != (finding.kind == :same_place) {
-    return false
-  }
-
-  Side.all.all(side => overlap(@basis.on(side), finding.basis.on(side)))
-    and not Side.all.all(side => is_elsewhere(@basis.on(side), finding.basis.on(side)))
-}
-
-// If both sites are further than this from where they were, they're only namesakes.
-const largest_move = 50
-
-fn is_elsewhere(before: Basis, now: Basis) -> Bool {
-  before.site_at is some(was)
-    and now.site_at is some(point)
-    and was.distance_to(point) > largest_move
-}
-
-fn overlap(before: Basis, now: Basis) -> Bool {
-  if before.site is some(was) and now.site is some(site) {
-    return was.name == site.name or before.segments == now.segments
-  }
-
-  before.segments.any(was => now.segments.any(it => it.from == was.from or it.to == was.to))
 }

@@ -1,5 +1,6 @@
 import ./helpers { Cell, Sketch, hiding, naming, point, reply, sketched, through }
 import ./path { SiteKind }
+import ./reminders { is_reminder_for }
 import ./study { Study }
 import ./survey { find_risks }
 
@@ -31,7 +32,7 @@ test "a clearance lapses if either segment is redrawn, by so much as a metre" {
   expect is_cleared(review)
   review.redraw(side, moving(review.routes.on(side), stop))
   expect not is_cleared(review)
-  expect review.answers[0].resembles(only_finding(review))
+  expect is_reminder_for(review.answers[0], only_finding(review))
 }
 
 test "it stays if only other segments are" {
@@ -78,7 +79,7 @@ test "a saved answer that only knew the segments at a site's point is just a rem
   routes = tunnel_routes()
   var review = cleared(routes.main, routes.backup)
   review.answers[0].basis.main.segments = routes.main.segments()[2..4]
-  expect not is_cleared(review) and review.answers[0].resembles(only_finding(review))
+  expect not is_cleared(review) and is_reminder_for(review.answers[0], only_finding(review))
 }
 
 test "a clearance holds for a smaller accident, but not for a larger one" {
@@ -159,7 +160,7 @@ test "an answer about a site goes with that site alone, however many have its na
   review.redraw(side, naming(routes.on(side), chosen, "Renamed", kind))
   review.redraw(side, routes.on(side))
   expect review.answers[0].has_lapsed
-  expect findings.map(finding => review.answers[0].resembles(finding)) == just_chosen
+  expect findings.map(finding => is_reminder_for(review.answers[0], finding)) == just_chosen
 }
 
 test "an older answer with no points stands if only one site fits it, and otherwise lapses" {
@@ -170,7 +171,7 @@ test "an older answer with no points stands if only one site fits it, and otherw
   for side in Side.all { review.answers[0].basis.on(side).site_at = none }
   review.locate_sites()
   expect (review.reply_to(findings[0]) is not none) == stands
-  expect review.reply_to(findings[1]) is none and review.answers[0].resembles(findings[0])
+  expect review.reply_to(findings[1]) is none and is_reminder_for(review.answers[0], findings[0])
 }
 
 test "a clearance that an older study has overruled is ended as that's opened" {

@@ -15,7 +15,7 @@ pub fn redrawing_lapses(before: Review, reach: Int, side: Side, route: Path) -> 
       every leg in legs {
         if covers(finding, side, leg) and not segments.has(leg.segment) {
           every i, answer in before.answers {
-            if answer.stands_for(finding) { after.answers[i].has_lapsed }
+            if answer.counts_for(finding) { after.answers[i].has_lapsed }
           }
         }
       }
