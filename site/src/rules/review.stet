@@ -1,5 +1,5 @@
-// The two routes, and the carriers' answers about them. They're kept together so that no route can
-// change without the answers that rest on it lapsing.
+// The two routes, the carriers' answers about them, and which of those answers count. They're kept
+// together so that no route can change without the answers that rest on it lapsing.
 import json { Json }
 import time
 import ./contacts { close_pairs }
@@ -8,6 +8,7 @@ import ./path { Leg, Path, Stop }
 import ./sides { Both, Side }
 import ./survey
 
+part older_studies
 part proofs/lapsing
 
 pub table Verdict | label: Str {
@@ -41,7 +42,7 @@ pub Answer is Json
 fn Answer.is_exactly_for(self, finding: Finding) -> Bool {
   not @has_lapsed
     and finding.kind != :undisclosed
-    and (@kind == finding.kind or @kind == :stretch or @reach == finding.reach)
+    and (@kind == finding.kind or @outlasts_change_of_kind(finding))
     and @basis == finding.basis
 }
 
@@ -75,9 +76,8 @@ pub fn is_on(basis: Basis, route: Path) -> Bool {
     and (basis.site is none or route.stops.any(stop => names_stop(basis, stop)))
 }
 
-// An answer in an older study has no point for its site, until `locate_sites` has found it.
 fn names_stop(basis: Basis, stop: Stop) -> Bool {
-  stop.site == basis.site and stop.at == (basis.site_at else stop.at)
+  stop.site == basis.site and (basis.site_at == stop.at or lacks_site_point(basis))
 }
 
 fn are_on(basis: Both<Basis>, routes: Both<Path>) -> Bool {
@@ -150,13 +150,6 @@ pub fn Review.answer(edit self, finding: Finding, take reply: Reply) -> Bool {
   true
 }
 
-// An older study may still hold clearances that have been overruled.
-pub fn Review.end_overruled(edit self) {
-  var settled = List<Answer>()
-  for answer in @answers { settled = followed_by(settled, answer) }
-  @answers = settled
-}
-
 fn followed_by(earlier: [Answer], latest: Answer) -> List<Answer> {
   ended = overruled(earlier, latest)
   earlier.map(answer => Answer { ..answer, has_lapsed: answer.has_lapsed or ended.has(answer) })
@@ -217,36 +210,6 @@ pub fn Review.redraw(edit self, side: Side, take route: Path) {
   }
 
   @routes.on(side) = route
-}
-
-// Gives the answers in an older study the points of their sites. One that can't be placed lapses.
-pub fn Review.locate_sites(edit self) {
-  claim every i, before in old @answers { @answers[i].has_lapsed or not before.has_lapsed }
-
-  @answers = @answers.map(answer => answer.located(@routes))
-}
-
-fn Answer.located(self, routes: Both<Path>) -> Answer {
-  main = locate(@basis.main, routes.main) else return Answer { ..self, has_lapsed: true }
-  backup = locate(@basis.backup, routes.backup) else return Answer { ..self, has_lapsed: true }
-  Answer { ..self, basis: Both { main, backup } }
-}
-
-// The basis with its site's point, or none unless just one stop fits it.
-fn locate(basis: Basis, route: Path) -> Basis? {
-  claim if is_on(basis, route) and result is some(located) { is_on(located, route) }
-
-  if basis.site_at is not none { return basis }
-  site = basis.site else return basis
-  var fitting = List<Stop>()
-  for i, stop in route.stops {
-    if stop.site == site and route.footprint(i, site).segments == basis.segments {
-      fitting.push(stop)
-    }
-  }
-
-  [only] = fitting else return none
-  Basis { ..basis, site_at: only.at }
 }
 
 // Makes the backup the main route, and the main the backup. Every answer goes with its routes.

@@ -169,7 +169,7 @@ test "an older answer with no points stands if only one site fits it, and otherw
   findings = find_risks(review.routes, 20)
   expect review.answer(findings[0], reply(:cleared))
   for side in Side.all { review.answers[0].basis.on(side).site_at = none }
-  review.locate_sites()
+  mend(edit review)
   expect (review.reply_to(findings[0]) is not none) == stands
   expect review.reply_to(findings[1]) is none and is_reminder_for(review.answers[0], findings[0])
 }

@@ -5,7 +5,7 @@ import ./detour { Detour, backwards, discloses_nothing, splice }
 import ./geometry { Point }
 import ./globe { Position, is_in_range }
 import ./path { Path }
-import ./review { Review, is_on }
+import ./review { Review, is_on, mend }
 import ./sides { Both, Side }
 
 pub type Reach = Int where 1 <= it <= 500, "Enter from 1 to 500 metres."
@@ -46,8 +46,7 @@ pub fn Study.blank() -> Study { Study.of(Both { main: Path {}, backup: Path {} }
 // Reads a saved study. Decoding it checks that no answer stands for a segment that isn't there.
 pub fn Study.read(text: Str) -> Study? {
   var study = try json.try_decode<Study>(text)
-  study.review.locate_sites()
-  study.review.end_overruled()
+  mend(edit study.review)
   ids = study.detours.map(detour => detour.id)
   has_sound_ids = Set.of(ids).size == ids.size and ids.all(id => id > 0)
   if has_sound_ids and study.is_within_range() { study } else { none }
