@@ -4,9 +4,11 @@ import extra/undo { History }
 import widgets/toasts
 import ./attention
 import ./rules/example
+import ./rules/finding { Finding }
 import ./rules/geometry { Point }
 import ./rules/globe { too_far }
 import ./rules/path { Path }
+import ./rules/review { Reply }
 import ./rules/study { Line, Study }
 
 live saved = storage.slot(
@@ -38,18 +40,35 @@ pub live preview: Study? = if attention.previewed is some(id) {
 pub live shown: Study = @preview else @study
 pub live assessment = @shown.assess()
 
-// Every change to the study comes through here, and is one step to undo.
+// Each change to the study is one step to undo. All but an answer come through here, so whatever
+// lapses here has been redrawn.
 pub fn change(make_change: fn(edit Study)) {
+  changed = try_change(make_change) else return
+  announce_lapses(changed.review.lapsed_count() - @saved.value.review.lapsed_count())
+  keep(changed)
+}
+
+// A confirmation can make clearances lapse too, by overruling them, but that's no news to her.
+pub fn answer(finding: Finding, reply: Reply) {
+  keep(try_change(study => _ = study.review.answer(finding, reply)) else return)
+}
+
+// The study with the change made, or none if that's no change or is refused.
+fn try_change(make_change: fn(edit Study)) -> Study? {
   @drag = none
   var changed = copy @saved.value
   make_change(edit changed)
-  if changed == @saved.value { return }
+  if changed == @saved.value { return none }
   if @saved.value.origin is some(origin) and changed.origin != origin {
     panic("a study keeps its origin")
   }
 
-  if not changed.is_within_range() { return refuse_far_point() }
-  announce_lapses(@saved.value, changed)
+  if changed.is_within_range() { return changed }
+  refuse_far_point()
+  none
+}
+
+fn keep(changed: Study) {
   @history.record(@saved.value)
   @saved.set(changed)
 }
@@ -61,10 +80,8 @@ pub fn replace_study(other: Study) {
   restore(other)
 }
 
-// A clearance that she overrules lapses too, but that's no news to her.
-fn announce_lapses(before: Study, after: Study) {
-  count = after.review.lapsed_count() - before.review.lapsed_count()
-  if count <= 0 or after.review.routes == before.review.routes { return }
+fn announce_lapses(count: Int) {
+  if count <= 0 { return }
   toasts.show(
     "{count.with_noun("answer has", "answers have")} lapsed, since the route was redrawn.",
     kind: :warning,

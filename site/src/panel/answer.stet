@@ -80,7 +80,7 @@ view Question(finding: Finding) {
 
     day = locale.local_date(Clock.now()) else panic("today is a date")
     reply = Reply { verdict, note: @note.trim(), day }
-    desk.change(study => _ = study.review.answer(finding, reply))
+    desk.answer(finding, reply)
     keep_draft(finding, "")
     Window.focus("reopen")
   }

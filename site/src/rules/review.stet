@@ -150,6 +150,7 @@ pub fn Review.answer(edit self, finding: Finding, take reply: Reply) -> Bool {
   true
 }
 
+// The answers with one more at their end, and each that it overrules lapsed.
 fn followed_by(earlier: [Answer], latest: Answer) -> List<Answer> {
   ended = overruled(earlier, latest)
   earlier.map(answer => Answer { ..answer, has_lapsed: answer.has_lapsed or ended.has(answer) })
