@@ -4,7 +4,8 @@ import ../attention
 import ../desk
 import ../map/drawing
 import ../map/viewport
-import ../rules/listing { Unagreed, Unclear, Unreadable }
+import ../rules/listing { Unagreed, Unclear }
+import ../rules/refusal { Unreadable }
 import ../rules/sides { Side }
 
 pub type Subject = route | detour

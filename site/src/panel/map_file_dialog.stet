@@ -8,10 +8,10 @@ import ../desk
 import ../map/drawing
 import ../map/viewport
 import ../rules/detour { splice }
-import ../rules/listing { Unreadable, start_afresh }
 import ../rules/map_file/plan { Plan }
 import ../rules/map_file/reading
 import ../rules/map_file/shape { Shape }
+import ../rules/refusal { Unreadable, start_afresh }
 import ../rules/sides { Side }
 import ../rules/study { Study }
 import ./listing_dialog { Subject }

@@ -7,10 +7,7 @@ import ./detour { splice }
 import ./geometry { Coordinate, Point, max_coordinate }
 import ./globe { Position, coordinates, too_far }
 import ./path { Path, Site, SiteKind, SiteLength, Stop, kind_in }
-
-pub data Unreadable { why: Text }
-
-pub const start_afresh = "This study is drawn in metres on a flat grid, so start a new study to use latitude and longitude."
+import ./refusal { Unreadable, start_afresh }
 
 // A name whose kind can't be told. It may not be a site at all, but a remark such as "unknown".
 pub data Unclear { key line: Int, name: Text }
@@ -37,7 +34,12 @@ pub fn write(path: Path, origin: Position? = none) -> Text {
 pub fn first_position(text: Str) -> Position? {
   var rows = List<(Int, List<Text>)>(), is_headed = false
   for i, line in text.lines() {
-    cells = split(i, line) else continue
+    cells = split(line) catch flaw {
+      // `read` reports this one in its turn, and the other lines still show if they're degrees.
+      if flaw == :open_quote { continue }
+      fail problem(i, flaw.why)
+    }
+
     if cells.size < 2 { continue }
     if rows.is_empty() and heading(cells) is some(column) {
       is_headed = column == :latitude
@@ -99,7 +101,7 @@ fn Row.unclear(self) -> Unclear? {
 fn read_rows(text: Str, origin: Position?) -> List<Row> {
   var rows = List<Row>(), numbers = List<Text>()
   for i, line in text.lines() {
-    cells = split(i, line) else fail problem(i, "has a quotation mark that isn't closed")
+    cells = split(line) catch flaw { fail problem(i, flaw.why) }
     if cells.is_empty() { continue }
     if rows.is_empty() and heading(cells) is some(column) {
       if column == :latitude and origin is none { fail in_degrees() }
@@ -130,19 +132,23 @@ fn in_degrees() -> Unreadable {
 
 fn problem(index: Int, why: Str) -> Unreadable { Unreadable { why: "Line {index + 1} {why}." } }
 
+// What keeps a line from being split into cells.
+table Flaw     | why: Str {
+  open_quote   | "has a quotation mark that isn't closed"
+  blank_first  | "has a blank first cell"
+  blank_second | "has a blank second cell"
+}
+
 // The cells of a line that aren't blank. A spreadsheet puts tabs between them.
-fn split(index: Int, line: Str) -> List<Text>? {
-  rows = csv.rows(line, if line.has('\t') { '\t' } else { ',' }) catch _ { return none }
+fn split(line: Str) -> List<Text> {
+  rows = csv.rows(line, if line.has('\t') { '\t' } else { ',' }) catch _ { fail Flaw.open_quote }
   cells = rows.flat_map(row => row.map(cell => Text(cell.trim())))
   filled = cells.filter(cell => not cell.is_empty())
+  if filled.is_empty() { return [] }
 
   // The first two are only known by their places, so a later cell mustn't move up into one.
-  if not filled.is_empty()
-      and cells.find_where(cell => cell.is_empty()) is some(blank)
-      and blank < 2 {
-    fail problem(index, "has a blank {if blank == 0 { "first" } else { "second" }} cell")
-  }
-
+  if cells[0].is_empty() { fail Flaw.blank_first }
+  if cells.get(1) == "" { fail Flaw.blank_second }
   filled
 }
 

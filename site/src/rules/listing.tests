@@ -32,6 +32,9 @@ fn complaint(text: Str) -> Text {
 test "a mistake is refused, with its line" {
   expect complaint("0,0\n5") == "Line 2 needs two numbers, east and north."
   expect complaint("0,0\n\n5,five") == "Line 3 has “five” where a number should be."
+  expect complaint("0,0\n5,5,\"Depot") == "Line 2 has a quotation mark that isn't closed."
+  expect complaint("0,0\n,5") == "Line 2 has a blank first cell."
+  expect complaint("0,0\n5,") == "Line 2 has a blank second cell."
   expect complaint("0,1e9") == "Line 1 is more than 10,000 km out."
   expect complaint("0,0,undisclosed").starts_with("Line 1 is the start")
   expect complaint("0,0\n9,9,Depot,undisclosd").starts_with("Line 2 has “undisclosd”")

@@ -1,7 +1,7 @@
 // The shapes in a GeoJSON file, in its order.
 import json { Node }
 import ../globe { Position }
-import ../listing { Unreadable }
+import ../refusal { Unreadable }
 import ./shape { Form, Shape, position_in_file }
 
 pub fn read(text: Str) -> List<Shape> {

@@ -1,6 +1,6 @@
 // The shapes in a KML file, in its order.
 import ../globe { Position }
-import ../listing { Unreadable }
+import ../refusal { Unreadable }
 import ./shape { Form, Shape, position_in_file }
 import ./tags
 

@@ -1,8 +1,8 @@
 // What a file would become, given the engineer's choices. The preview shows this, and agreeing to
 // it takes this very path.
 import ../globe { Position, Spot, too_far }
-import ../listing { Unreadable }
 import ../path { Path, Site, Stop }
+import ../refusal { Unreadable }
 import ./chain {
   Corner, Strand, are_apart, arrange, has_all_of, hides_gaps, is_either_way, is_gap, lay,
 }

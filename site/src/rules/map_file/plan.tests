@@ -1,5 +1,6 @@
 import ../geometry { Point }
 import ../helpers { point, position }
+import ../listing
 import ./reading
 import ./samples { kml_file, kml_line, kml_point }
 

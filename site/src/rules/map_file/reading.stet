@@ -1,5 +1,5 @@
 // Telling what kind of file a carrier has sent. Its contents decide, whatever it's called.
-import ../listing { Unreadable }
+import ../refusal { Unreadable }
 import ./geojson
 import ./kml
 import ./shape { Shape }

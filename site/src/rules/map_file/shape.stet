@@ -1,7 +1,7 @@
 // One thing that's drawn in a carrier's map file, and what the engineer has chosen to do with it.
 import unicode
 import ../globe { Position }
-import ../listing { Unreadable }
+import ../refusal { Unreadable }
 
 // `other` says what the shape is, such as "a polygon".
 pub type Form = line(Positions) | point(Position) | other(Text)
