@@ -1,14 +1,10 @@
 // Editing a whole route, or entering a detour, as rows of text.
 import widgets/dialog
-import ../attention
 import ../desk
-import ../map/drawing
-import ../map/viewport
 import ../rules/listing { Unagreed, Unclear }
 import ../rules/refusal { Unreadable }
 import ../rules/sides { Side }
-
-pub type Subject = route | detour
+import ./entry { Subject, enter }
 
 const sample_in_metres =
   "200, 300, Dock Road PoP\n520, 300\n900, 640, Old Bridge, bridge, 80\n1400, 700, undisclosed"
@@ -27,7 +23,7 @@ pub view ListingDialog(subject: Subject, side: Side, on.close) {
   is_flat = desk.study.origin is none
 
   fn apply(agreed: [Unclear]) {
-    enter(subject, side, @text, agreed) catch e {
+    enter_list(subject, side, @text, agreed) catch e {
       match e {
         Unreadable(mistake) => @problem = mistake.why
         Unagreed(question) => @unclear = question.names
@@ -36,7 +32,6 @@ pub view ListingDialog(subject: Subject, side: Side, on.close) {
       return
     }
 
-    viewport.fit()
     on.close()
   }
 
@@ -103,21 +98,13 @@ view Question(names: [Unclear], on.agree, on.back) {
   </dialog.AlertDialog>
 }
 
-fn enter(subject: Subject, side: Side, text: Str, agreed: [Unclear]) {
+fn enter_list(subject: Subject, side: Side, text: Str, agreed: [Unclear]) {
   var origin = desk.study.origin
   if origin is none and desk.study.takes_degrees() { origin = listing.first_position(text) }
-  match subject {
-    :route => {
-      path = listing.read(text, agreed, origin)
-      desk.change(study => {
-        if origin is some(first) { study.set_origin(first) }
-        study.redraw(:route(side), path)
-      })
-
-      drawing.finish()
-      attention.clear()
-    }
-    :detour =>
-      drawing.add_detour(side, listing.read_detour(text, desk.study.route(side), agreed, origin))
+  path = match subject {
+    :route => listing.read(text, agreed, origin)
+    :detour => listing.read_detour(text, desk.study.route(side), agreed, origin)
   }
+
+  enter(subject, side, path, origin)
 }

@@ -3,18 +3,15 @@ import browser
 import icons { Icon }
 import uploads
 import widgets/dialog
-import ../attention
 import ../desk
-import ../map/drawing
-import ../map/viewport
-import ../rules/detour { splice }
+import ../rules/detour { can_splice }
 import ../rules/map_file/plan { Plan }
 import ../rules/map_file/reading
 import ../rules/map_file/shape { Shape }
 import ../rules/refusal { Unreadable, start_afresh }
 import ../rules/sides { Side }
 import ../rules/study { Study }
-import ./listing_dialog { Subject }
+import ./entry { Subject, enter }
 import ./map_file_preview { Contents }
 
 const on_flat_grid = "A map file is in degrees. {start_afresh}"
@@ -80,7 +77,7 @@ fn propose(study: Study, subject: Subject, side: Side, shapes: [Shape]) -> Propo
     return Proposal { problem: e.why }
   }
 
-  if subject == :detour and splice(study.route(side), plan.path) is none {
+  if subject == :detour and not can_splice(study.route(side), plan.path) {
     return Proposal {
       plan,
       problem: "A detour's ends have to be two different points on its route.",
@@ -95,7 +92,7 @@ view Preview(subject: Subject, side: Side, edit shapes: List<Shape>, on.close) {
 
   fn agree() {
     plan = @proposal.plan else return
-    enter(subject, side, plan)
+    enter(subject, side, plan.path, plan.origin, may_turn: true)
     on.close()
   }
 
@@ -107,21 +104,4 @@ view Preview(subject: Subject, side: Side, edit shapes: List<Shape>, on.close) {
       "Use this {subject.name}"
     </button>
   </footer>
-}
-
-fn enter(subject: Subject, side: Side, plan: Plan) {
-  match subject {
-    :route => {
-      desk.change(study => {
-        study.set_origin(plan.origin)
-        study.redraw_either_way(side, plan.path)
-      })
-
-      drawing.finish()
-      attention.clear()
-    }
-    :detour => drawing.add_detour(side, plan.path)
-  }
-
-  viewport.fit()
 }

@@ -32,6 +32,14 @@ pub fn splice(route: Path, detour: Path) -> Path? {
   replaced(route, cut, detour)
 }
 
+// Whether `splice` would give a route, without the work of building it.
+pub fn can_splice(route: Path, detour: Path) -> Bool {
+  claim result == joins(route, detour)
+
+  ends = detour.ends()
+  not ends.is_empty() and ends[0] != ends[1] and ends.all(end => passes(route, end))
+}
+
 // The route with the detour in the place of `cut`.
 fn replaced(route: Path, cut: Cut, detour: Path) -> Path {
   spec was = route.segments()

@@ -3,7 +3,7 @@
 // Only the first two are needed. Where there's an origin, they're latitude and longitude instead.
 import csv
 import unicode
-import ./detour { splice }
+import ./detour { can_splice }
 import ./geometry { Coordinate, Point, max_coordinate }
 import ./globe { Position, coordinates, too_far }
 import ./path { Path, Site, SiteKind, SiteLength, Stop, kind_in }
@@ -64,7 +64,7 @@ pub fn read_detour(
   origin: Position? = none,
 ) -> Path {
   rows = read_rows(text, origin)
-  if splice(route, Path { stops: rows.map(row => row.stop) }) is none {
+  if not can_splice(route, Path { stops: rows.map(row => row.stop) }) {
     fail Unreadable { why: "The first and last rows have to be two different points on the route." }
   }
 
