@@ -126,16 +126,16 @@ fn Baseline.moved_stretches(self, trial: Trial) -> List<Breach> {
     if result.is_empty() { are_same_stretches(was, now.left_by_offers[i]) }
   }
 
-  var moved = List<Extent>()
+  var found = List<Breach>()
   for i, was in @snapshot.at_reaches {
-    moved += unmatched_stretches(was.extents, trial.snapshot.at_reaches[i].extents)
+    found += stretch_breaches(was.extents, trial.snapshot.at_reaches[i].extents)
   }
 
   for i, was in @snapshot.left_by_offers {
-    moved += unmatched_stretches(was, trial.snapshot.left_by_offers[i])
+    found += stretch_breaches(was, trial.snapshot.left_by_offers[i])
   }
 
-  moved.map(stretch => Breach { places: stretch.ends })
+  found
 }
 
 // The same offers have to be best. One metre can decide that, and it may be in any risk that has
@@ -217,6 +217,12 @@ fn is_passed_alike(junction: Point, route: Path, kept: [Size]) -> Bool {
 
 fn breach_at(risk: Risk, side: Side, legs: [Leg]) -> Breach {
   Breach { places: ends_of(risk.finding.spans.on(side), legs) }
+}
+
+fn stretch_breaches(before: [Extent], after: [Extent]) -> List<Breach> {
+  claim if result.is_empty() { are_same_stretches(before, after) }
+
+  unmatched_stretches(before, after).map(stretch => Breach { places: stretch.ends })
 }
 
 // The risks that are only in `before`, or have lost their reminders, and those only in `after`.
